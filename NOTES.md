@@ -1,0 +1,17 @@
+# Notes
+
+## Open questions
+- **Is separating threads a rule or a preference?** The spec says that the command "separates" fields written by different threads. It's taken as a rule, since one trace shows only one interleaving. So a recommendation can cost more than a division that mixes two such fields. Pinning them lifts the rule.
+- **What are "different threads"?** Two fields are rivals if each is written by a thread that never writes the other. So a thread that sets up every field makes no rivals, and neither do workers that all write the same fields. The replay decides those cases.
+- **What is "rare"?** A part is rare if at most a quarter of the instances in the trace touch it. Only a rare part is recommended behind an index.
+- The spec gives no input formats, cache or cost. README.md has the ones chosen.
+
+## Rules that must always hold
+1. Every field of my record appears in exactly one part.
+2. Fields that I pinned together are in the same part.
+3. A division is recommended only if its replayed cost, with its index reads, is below the original's.
+4. The counts that I'm shown are exactly those of a fresh replay of my whole trace.
+5. Fields written by different threads aren't recommended in one part, unless I pinned them together.
+6. A mistake in my record or trace is reported with its line, and is never skipped or guessed at.
+
+## Other rules
