@@ -1,0 +1,191 @@
+// Reads a record's declaration, which is a small subset of C. The last struct is the record, and
+// those before it are types for its fields. Anything whose layout isn't known is refused.
+import scan { Scanner }
+import ./record { ByteCount, Field, FieldId, Record, Shape }
+
+const word_bytes = ascii_set_where(c => c is 'a'..='z' | 'A'..='Z' | '0'..='9' | '_')
+const pointer_shape = Shape { size: 8, align: 8 }
+const qualifiers: List<Text> = ["const", "volatile", "restrict"]
+
+const number_words: List<Text> = [
+  "signed", "unsigned", "char", "short", "int", "long", "float", "double",
+]
+
+// Each of these is aligned to its size. Signs have been removed from the name.
+table scalar_size(name: Str) -> ByteCount? {
+  "char" or "bool" or "_Bool" or "int8_t" or "uint8_t" => 1
+  "short" or "short int" or "int16_t" or "uint16_t" => 2
+  "" or "int" or "float" or "int32_t" or "uint32_t" => 4
+  "long" or "long int" or "long long" or "long long int" => 8
+  "double" or "int64_t" or "uint64_t" => 8
+  "size_t" or "ssize_t" or "ptrdiff_t" or "intptr_t" or "uintptr_t" => 8
+  "long double"                       => 16
+  else                                => none
+}
+
+// The type at the start of a declaration. One with no known shape can still be pointed to.
+data BaseType { text: Text, shape: Shape?, least_align: ByteCount, offset: Size }
+
+type Parser { scanner: Scanner, types: Map<Text, Shape> }
+
+pub fn parse(text: Str) -> Record {
+  scanner = scan.new(text, scan.Comments { line: "//", open: "/*", close: "*/" })
+  var parser = Parser { scanner, types: Map() }, last: Record? = none
+  while parser.scanner.skip_to_token() is not none { last = parser.read_struct() }
+  last else fail parser.scanner.error("expected a struct")
+}
+
+// Reads `struct Tag { … };` or `typedef struct Tag { … } Name;`, where a typedef needs no tag.
+fn Parser.read_struct(edit self) -> Record {
+  start = @next_offset()
+  is_typedef = @scanner.eat_keyword("typedef", word_bytes)
+  if not @scanner.eat_keyword("struct", word_bytes) { fail @scanner.error("expected a struct") }
+  has_tag = not (is_typedef and @scanner.skip_to_token() == '{')
+  tag = if has_tag { @read_name() } else { "" }
+  fields = @read_fields()
+  name = if is_typedef { @read_name() } else { tag }
+  @scanner.expect_token(";")
+
+  if fields.is_empty() { fail @scanner.error_at(start, "{name} has no fields") }
+  packing = record.pack(fields.map(field => field.shape))
+  size = ByteCount.of(packing.size) else fail @too_large(start, name)
+  shape = Shape { size, align: packing.align }
+  if has_tag { @define("struct {tag}", shape, start) }
+  if is_typedef { @define(name, shape, start) }
+  Record { name, fields, pins: [] }
+}
+
+fn Parser.define(edit self, name: Str, shape: Shape, offset: Size) {
+  if @types.has(name) { fail @scanner.error_at(offset, "{name} is declared twice") }
+  @types[name] = shape
+}
+
+fn Parser.read_fields(edit self) -> List<Field> {
+  var fields = List<Field>(), names = Set<Text>()
+  @scanner.expect_token("\{")
+  while not @scanner.eat_token("}") {
+    base = @read_base_type()
+    loop {
+      start = @next_offset()
+      field = @read_field(base)
+      if names.has(field.name) {
+        fail @scanner.error_at(start, "{field.name} is declared twice")
+      }
+
+      names.add(field.name)
+      fields.push(field)
+      if not @scanner.eat_token(",") { break }
+    }
+
+    if @scanner.skip_to_token() == ':' { fail @scanner.error("bit fields aren't supported") }
+    @scanner.expect_token(";")
+  }
+
+  fields
+}
+
+fn Parser.read_base_type(edit self) -> BaseType {
+  var words = List<Text>(), least_align: ByteCount = 1
+  if @eat_one_of(["alignas", "_Alignas"]) is some(keyword) {
+    @scanner.expect_token("(")
+    least_align = @read_count()
+    if not least_align.is_power_of_two() { fail @scanner.error("expected a power of two") }
+    @scanner.expect_token(")")
+    words.push("{keyword}({least_align})")
+  }
+
+  words.append(@read_all_of(qualifiers))
+  offset = @next_offset()
+  (name, shape) = @read_type_name()
+  words.push(name)
+  words.append(@read_all_of(qualifiers))
+  BaseType { text: words.join(" "), shape, least_align, offset }
+}
+
+fn Parser.read_type_name(edit self) -> (Text, Shape?) {
+  words = @read_all_of(number_words)
+  if not words.is_empty() {
+    unsigned_name = words.filter(word => word != "signed" and word != "unsigned").join(" ")
+    return (words.join(" "), scalar_shape(unsigned_name))
+  }
+
+  keyword = @eat_one_of(["struct", "union", "enum"])
+  if keyword is not none and @scanner.skip_to_token() == '{' {
+    fail @scanner.error("a type can't be declared inside the record")
+  }
+
+  word = @read_name()
+  name = if keyword is some(kind) { "{kind} {word}" } else { word }
+  (name, @types.get(name) else scalar_shape(name))
+}
+
+fn scalar_shape(name: Str) -> Shape? { scalar_size(name).map(size => Shape { size, align: size }) }
+
+// Reads what follows the type, as in `*names[4]`.
+fn Parser.read_field(edit self, base: BaseType) -> Field {
+  var declaration = "{base.text} ", known_shape = base.shape
+  while @scanner.eat_token("*") {
+    known_shape = pointer_shape
+    declaration.add("*")
+    for qualifier in @read_all_of(qualifiers) { declaration.add("{qualifier} ") }
+  }
+
+  start = @next_offset()
+  name = @read_name()
+  declaration.add(name)
+  item = known_shape else fail @scanner.error_at(base.offset, "the size of {base.text} isn't known")
+
+  var size = item.size
+  while @scanner.eat_token("[") {
+    count = @read_count()
+    @scanner.expect_token("]")
+    size = ByteCount.of(size * count) else fail @too_large(start, name)
+    declaration.add("[{count}]")
+  }
+
+  Field { name, declaration, shape: Shape { size, align: max(item.align, base.least_align) } }
+}
+
+fn Parser.read_name(edit self) -> Text {
+  start = @next_offset()
+  word = @scanner.eat_word(word_bytes)
+  if word.is_empty() or word[0].is_digit() or number_words.has(word) {
+    fail @scanner.error_at(start, "expected a name")
+  }
+
+  word
+}
+
+// A leading zero is refused, since C would read the number as octal.
+fn Parser.read_count(edit self) -> ByteCount {
+  start = @next_offset()
+  word = @scanner.eat_word(word_bytes)
+  if not word.starts_with("0") and word.parse_digits(10) is some(number) {
+    if ByteCount.of(number) is some(count) { return count }
+  }
+
+  fail @scanner.error_at(start, "expected a decimal number from 1 to {record.max_bytes}")
+}
+
+fn Parser.eat_one_of(edit self, keywords: [Text]) -> Text? {
+  for keyword in keywords {
+    if @scanner.eat_keyword(keyword, word_bytes) { return keyword }
+  }
+
+  none
+}
+
+fn Parser.read_all_of(edit self, keywords: [Text]) -> List<Text> {
+  var found = List<Text>()
+  while @eat_one_of(keywords) is some(keyword) { found.push(keyword) }
+  found
+}
+
+fn Parser.next_offset(edit self) -> Size {
+  _ = @scanner.skip_to_token()
+  @scanner.offset()
+}
+
+fn Parser.too_large(self, offset: Size, name: Str) -> scan.ParseError {
+  @scanner.error_at(offset, "{name} is larger than {record.max_bytes >> 20} MiB")
+}

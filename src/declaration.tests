@@ -1,0 +1,63 @@
+fn shape_of(member: Str) -> (Int, Int) {
+  shape = parse("struct Inner \{ char a; short b[2]; }; struct R \{ {member}; };").fields[0].shape
+  (shape.size, shape.align)
+}
+
+fn mistake(text: Str) -> Text {
+  _ = parse(text) catch e { return "{e.line}: {e.message}" }
+  "accepted"
+}
+
+test "fields have the sizes and alignments of 64-bit C" {
+  expect shape_of("unsigned char a") == (1, 1)
+  expect shape_of("unsigned a") == (4, 4)
+  expect shape_of("const long long int a") == (8, 8)
+  expect shape_of("long double a") == (16, 16)
+  expect shape_of("uint16_t a[3][5]") == (30, 2)
+  expect shape_of("struct Unknown *a[2]") == (16, 8)
+  expect shape_of("struct Inner a[2]") == (12, 2)
+  expect shape_of("alignas(32) char a[5]") == (5, 32)
+}
+
+test "the last struct is the record, and each field keeps its own declaration" {
+  found = parse(`
+    typedef struct { float x, y; } Point;  // a comment
+    typedef struct Tag { Point at; char *const name, /* another */ initial[2]; } Ship;
+    `)
+  expect found.name == "Ship" and found.size() == 24
+  expect found.fields.map(field => field.declaration)
+    == ["Point at", "char *const name", "char initial[2]"]
+}
+
+test "a mistake is reported with its line" {
+  expect mistake("") == "1: expected a struct"
+  expect mistake("struct R \{\n};") == "1: R has no fields"
+  expect mistake("struct R \{\nint a;\nchar a; };") == "3: a is declared twice"
+  expect mistake("struct R \{\nMutex lock; };") == "2: the size of Mutex isn't known"
+  expect mistake("struct R \{ struct R inner; };") == "1: the size of struct R isn't known"
+  expect mistake("struct R \{ int a : 3; };") == "1: bit fields aren't supported"
+  expect mistake("struct R \{ union \{ int a; } b; };")
+    == "1: a type can't be declared inside the record"
+  expect mistake("struct R \{ alignas(3) int a; };") == "1: expected a power of two"
+  expect mistake("struct R \{ int a;") == "1: expected a name"
+  expect mistake("struct R \{ int a; }; struct R \{ int b; };") == "1: struct R is declared twice"
+}
+
+test "an array's length is a positive decimal number" {
+  expect mistake(
+    "struct R \{ char a[{each("", "0", "010", "N", "-1", "99999999999999999999")}]; };"
+  ) == "1: expected a decimal number from 1 to 67108864"
+}
+
+test "a record can have 64 MiB and no more" {
+  expect parse("struct R \{ char a[67108864]; };").size() == 1 << 26
+  expect mistake("struct R \{ char a[67108864], b; };") == "1: R is larger than 64 MiB"
+  expect mistake("struct R \{ int a[67108864][67108864]; };") == "1: a is larger than 64 MiB"
+}
+
+test "a damaged declaration doesn't panic" (position: u8, new_byte: u8?) {
+  var text = copy `typedef struct T { alignas(8) const int *a[2], b; /* c */ } R;`.bytes
+  at = Int(position) % text.size
+  if new_byte is some(byte) { text[at] = byte } else { text.truncate(at) }
+  _ = mistake(text.utf8_lossy())
+}
