@@ -26,13 +26,51 @@ table scalar_size(name: Str) -> ByteCount? {
 // The type at the start of a declaration. One with no known shape can still be pointed to.
 data BaseType { text: Text, shape: Shape?, least_align: ByteCount, offset: Size }
 
-type Parser { scanner: Scanner, types: Map<Text, Shape> }
+// The names in a `#pragma pin`, which are looked up once the record is known.
+data PinLine { names: List<Text>, offset: Size }
+
+type Parser { scanner: Scanner, types: Map<Text, Shape>, pins: List<PinLine> = [] }
 
 pub fn parse(text: Str) -> Record {
   scanner = scan.new(text, scan.Comments { line: "//", open: "/*", close: "*/" })
   var parser = Parser { scanner, types: Map() }, last: Record? = none
-  while parser.scanner.skip_to_token() is not none { last = parser.read_struct() }
-  last else fail parser.scanner.error("expected a struct")
+  while parser.scanner.skip_to_token() is some(byte) {
+    if byte == '#' { parser.read_directive() } else { last = parser.read_struct() }
+  }
+
+  found = last else fail parser.scanner.error("expected a struct")
+  pins = parser.resolve_pins(found)
+  Record { ..found, pins }
+}
+
+// Other directives are refused, since one such as `#pragma pack` or `#if` changes the layout.
+fn Parser.read_directive(edit self) {
+  offset = @next_offset()
+  @scanner.expect_token("#")
+  if @scanner.eat_keyword("include", word_bytes) {
+    _ = @scanner.eat_until('\n')
+    return
+  }
+
+  is_pragma = @scanner.eat_keyword("pragma", word_bytes)
+  if is_pragma and @scanner.eat_keyword("once", word_bytes) { return }
+  if not is_pragma or not @scanner.eat_keyword("pin", word_bytes) {
+    fail @scanner.error_at(offset, "expected #include, #pragma once or #pragma pin")
+  }
+
+  var names = List<Text>()
+  @scanner.expect_token("(")
+  names.push(@read_name())
+  while @scanner.eat_token(",") { names.push(@read_name()) }
+  @scanner.expect_token(")")
+  @pins.push(PinLine { names, offset })
+}
+
+fn Parser.resolve_pins(self, found: Record) -> List<List<FieldId>> {
+  ids = found.ids_by_name()
+  @pins.map(pin => pin.names.map(name => {
+    ids.get(name) else fail @scanner.error_at(pin.offset, "{found.name} has no field {name}")
+  }))
 }
 
 // Reads `struct Tag { … };` or `typedef struct Tag { … } Name;`, where a typedef needs no tag.

@@ -61,3 +61,20 @@ test "a damaged declaration doesn't panic" (position: u8, new_byte: u8?) {
   if new_byte is some(byte) { text[at] = byte } else { text.truncate(at) }
   _ = mistake(text.utf8_lossy())
 }
+
+test "pins can come before or after the record" {
+  found = parse(`
+    #pragma once
+    #include <stdint.h>
+    #pragma pin(c, a)
+    struct R { int a, b, c; };
+    #pragma pin(b, c)
+    `)
+  expect found.pins == [[2, 0], [1, 2]]
+}
+
+test "an unknown pinned field or directive is refused" {
+  expect mistake("struct R \{ int a; };\n#pragma pin(a, b)") == "2: R has no field b"
+  expect mistake("{each("#pragma pack(1)", "#define N 4", "#if 0")}\nstruct R \{ int a; };")
+    == "1: expected #include, #pragma once or #pragma pin"
+}

@@ -38,3 +38,17 @@ pub fn Record.ids_by_name(self) -> Map<Text, FieldId> {
   for id, field in @fields { ids[field.name] = id }
   ids
 }
+
+// Returns, for each field, the first field that a chain of pins ties it to, which may be itself.
+pub fn Record.pin_leaders(self) -> List<FieldId> {
+  var leaders = List.filled_by(@fields.size, id => Size(id))
+  for pin in @pins {
+    joined = Set.of(pin.map(id => leaders[id]))
+    first = joined.keys().min() else continue
+    for edit leader in leaders {
+      if joined.has(leader) { leader = first }
+    }
+  }
+
+  leaders
+}

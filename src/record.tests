@@ -18,3 +18,9 @@ test "members are aligned, don't overlap, and have no needless padding" (drawn: 
 
   expect end <= packing.size < end + packing.align
 }
+
+test "pins that overlap form one group" {
+  field = Field { name: "", declaration: "", shape: Shape { size: 1, align: 1 } }
+  pinned = Record { name: "R", fields: List.filled(6, field), pins: [[5, 3], [1, 4], [4, 5]] }
+  expect pinned.pin_leaders() == [0, 1, 2, 1, 1, 1]
+}
