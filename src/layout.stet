@@ -1,0 +1,95 @@
+// Where a division puts everything in memory. The arrays follow one another from address 0, in the
+// order of their parts, and each starts on a new cache line. An index with an array of its own
+// comes just before its part. An index that's beside a field comes after all the fields of that
+// part.
+import bitset { BitSet }
+import ./division { Division, Part }
+import ./record { FieldId, Record, Shape }
+import ./trace { Trace }
+
+pub const index_shape = Shape { size: 4, align: 4 }
+
+// One member of an array's rows. In row n, it's at start + n * stride.
+pub data Column { start: Int, stride: Int, size: Int }
+
+// Which instances have a row in an indexed part. The rows are in the order of their instances.
+pub type Rows { present: List<u64>, before: List<Int>, pub readonly count: Int }
+
+pub fn Rows.new(traced: Trace, fields: [FieldId]) -> Rows {
+  var ranks = BitSet.new(), before = List<Int>(), count = 0
+  for id in fields { ranks.add_all(traced.usage[id].instance_ranks) }
+  for word in ranks.key() {
+    before.push(count)
+    count += word.count_ones()
+  }
+
+  Rows { present: copy ranks.key(), before, count }
+}
+
+// Takes the rank of an instance that has a row.
+pub inline fn Rows.row_of(self, rank: u32) -> Int {
+  lower_bits = (u64(1) << (rank % 64)) - 1
+  @before[rank / 64] + (@present[rank / 64] & lower_bits).count_ones()
+}
+
+pub data Array { stride: Int, row_count: Int }
+
+pub data Layout {
+  homes: List<Size>,           // by field, the position of its part
+  columns: List<Column>,       // by field
+  arrays: List<Array>,         // by part
+  rows: Map<Size, Rows>,       // by indexed part
+  indexes: Map<Size, Column>,  // by indexed part
+  bytes: Int,                  // in all the arrays, without the gaps between them
+}
+
+// Returns, for each part, the parts whose indexes it holds.
+pub fn hosted_parts(parts: [Part], homes: [Size]) -> List<List<Size>> {
+  var hosted = List.filled(parts.size, List<Size>())
+  for at, part in parts {
+    if part.storage is :index_beside(host) { hosted[homes[host]].push(at) }
+  }
+
+  hosted
+}
+
+// The division has to be free of flaws.
+pub fn Layout.new(declared: Record, traced: Trace, divided: Division, line_bytes: Int) -> Layout {
+  homes = divided.homes(declared.fields.size)
+  hosted = hosted_parts(divided.parts, homes)
+  var columns = List.filled(homes.size, Column { start: 0, stride: 0, size: 0 })
+  var arrays = List<Array>(), rows = Map<Size, Rows>(), indexes = Map<Size, Column>()
+  var memory = Memory { line_bytes }
+  for at, part in divided.parts {
+    if part.storage is :index_array {
+      indexes[at] = memory.add_array([index_shape], traced.instance_count)[0]
+    }
+
+    var row_count: Int = traced.instance_count
+    if part.storage is not :direct {
+      own_rows = Rows(traced, part.fields)
+      row_count = own_rows.count
+      rows[at] = own_rows
+    }
+
+    shapes = part.fields.map(id => declared.fields[id].shape) + hosted[at].map(_ => index_shape)
+    members = memory.add_array(shapes, row_count)
+    for k, id in part.fields { columns[id] = members[k] }
+    for k, guest in hosted[at] { indexes[guest] = members[part.fields.size + k] }
+    arrays.push(Array { stride: members[0].stride, row_count })
+  }
+
+  Layout { homes, columns, arrays, rows, indexes, bytes: memory.used }
+}
+
+type Memory { line_bytes: Int, end: Int = 0, used: Int = 0 }
+
+fn Memory.add_array(edit self, members: [Shape], row_count: Int) -> List<Column> {
+  packing = record.pack(members)
+  base = @end.round_up(max(@line_bytes, packing.align))
+  @end = base + packing.size * row_count
+  @used += packing.size * row_count
+  List.filled_by(members.size, k => {
+    Column { start: base + packing.offsets[k], stride: packing.size, size: members[k].size }
+  })
+}
