@@ -22,7 +22,7 @@ pub fn Geometry.lines(self) -> Int { @sets * @ways }
 const no_line = -1
 
 pub type Caches {
-  geometry: Geometry,
+  pub readonly geometry: Geometry,
   thread_count: Size,
   // By set, then thread, then way, with the most recently used first. The threads' copies of a set
   // are side by side, since a write may search them all.

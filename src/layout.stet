@@ -38,7 +38,7 @@ pub data Layout {
   homes: List<Size>,           // by field, the position of its part
   columns: List<Column>,       // by field
   arrays: List<Array>,         // by part
-  rows: Map<Size, Rows>,       // by indexed part
+  rows: List<Rows>,            // by part, and empty for a direct one
   indexes: Map<Size, Column>,  // by indexed part
   bytes: Int,                  // in all the arrays, without the gaps between them
 }
@@ -58,20 +58,16 @@ pub fn Layout.new(declared: Record, traced: Trace, divided: Division, line_bytes
   homes = divided.homes(declared.fields.size)
   hosted = hosted_parts(divided.parts, homes)
   var columns = List.filled(homes.size, Column { start: 0, stride: 0, size: 0 })
-  var arrays = List<Array>(), rows = Map<Size, Rows>(), indexes = Map<Size, Column>()
+  var arrays = List<Array>(), rows = List<Rows>(), indexes = Map<Size, Column>()
   var memory = Memory { line_bytes }
   for at, part in divided.parts {
     if part.storage is :index_array {
       indexes[at] = memory.add_array([index_shape], traced.instance_count)[0]
     }
 
-    var row_count: Int = traced.instance_count
-    if part.storage is not :direct {
-      own_rows = Rows(traced, part.fields)
-      row_count = own_rows.count
-      rows[at] = own_rows
-    }
-
+    is_direct = part.storage is :direct
+    rows.push(if is_direct { Rows(traced, []) } else { Rows(traced, part.fields) })
+    row_count: Int = if is_direct { traced.instance_count } else { rows[at].count }
     shapes = part.fields.map(id => declared.fields[id].shape) + hosted[at].map(_ => index_shape)
     members = memory.add_array(shapes, row_count)
     for k, id in part.fields { columns[id] = members[k] }

@@ -1,0 +1,130 @@
+// A slow replay that's written from README.md's description, and calls none of the program's code.
+// It works from the trace's text, and visits every byte.
+import ./division { Division }
+import ./record { Record }
+import ./replay { Counts, Machine }
+
+data Line { instance: Int, thread: Text, is_write: Bool, names: List<Text> }
+
+// The addresses of one member's bytes, for each instance that has a row.
+type Addresses = Map<Int, List<Int>>
+
+data Member { name: Text, size: Int, align: Int }
+
+fn add_array(
+  members: [Member],
+  instances: [Int],
+  line_bytes: Int,
+  edit next: Int,
+  edit memory: Map<Text, Addresses>,
+) {
+  while next % line_bytes != 0 or members.any(member => next % member.align != 0) { next += 1 }
+  for instance in instances {
+    for member in members {
+      while next % member.align != 0 { next += 1 }
+      addresses = List.filled_by(member.size, k => next + k)
+      memory.get_or_insert(member.name, Map())[instance] = addresses
+      next += member.size
+    }
+
+    while members.any(member => next % member.align != 0) { next += 1 }
+  }
+}
+
+fn index_of(part: Int) -> Member { Member { name: "index {part}", size: 4, align: 4 } }
+
+fn place(
+  declared: Record,
+  lines: [Line],
+  divided: Division,
+  line_bytes: Int,
+) -> Map<Text, Addresses> {
+  all = List.filled_by((lines.map(line => line.instance).max() else -1) + 1, n => Int(n))
+  var next = 0, memory = Map<Text, Addresses>()
+  for at, part in divided.parts {
+    var members = part.fields.map(id => {
+      field = declared.fields[id]
+      Member { name: field.name, size: field.shape.size, align: field.shape.align }
+    })
+
+    instances = all.filter(n => {
+      part.storage is :direct
+        or lines.any(line => line.instance == n and members.any(m => line.names.has(m.name)))
+    })
+
+    for other, guest in divided.parts {
+      if guest.storage is :index_beside(host) and part.fields.has(host) {
+        members.push(index_of(other))
+      }
+    }
+
+    if part.storage is :index_array {
+      add_array([index_of(at)], all, line_bytes, edit next, edit memory)
+    }
+
+    add_array(members, instances, line_bytes, edit next, edit memory)
+  }
+
+  memory
+}
+
+// Each thread's lines are in one list, oldest first.
+type World {
+  machine: Machine,
+  held: Map<Text, List<Int>>,
+  fetches: Int = 0,
+  invalidations: Int = 0,
+}
+
+fn World.touch_byte(edit self, thread: Str, address: Int, is_write: Bool) {
+  geometry = @machine.geometry
+  line = address / geometry.line_bytes
+  edit own = @held.get_or_insert(thread, [])
+  if not own.has(line) { @fetches += 1 }
+  own.retain(other => other != line)
+  own.push(line)
+  in_set = own.filter(other => other % geometry.sets == line % geometry.sets)
+  if in_set.size > geometry.ways { own.retain(other => other != in_set[0]) }
+  if not is_write { return }
+  for name, edit theirs in @held {
+    if name != thread and theirs.has(line) {
+      @invalidations += 1
+      theirs.retain(other => other != line)
+    }
+  }
+}
+
+pub fn replay(declared: Record, text: Str, machine: Machine, divided: Division) -> Counts {
+  lines = text.lines().map(source => {
+    words = source.words().map(word => "{word}")
+    instance = words[0].to_int() else panic("the tests write valid traces")
+    Line { instance, thread: words[1], is_write: words[2] == "w", names: copy words[3..] }
+  })
+
+  memory = place(declared, lines, divided, machine.geometry.line_bytes)
+  var world = World { machine, held: Map() }, accesses = 0, index_reads = 0
+  for line in lines {
+    var touches = List<(Text, Bool)>()
+    for name in line.names {
+      accesses += 1
+      for at, part in divided.parts {
+        is_indexed =
+          part.storage is not :direct and part.fields.any(id => declared.fields[id].name == name)
+        if is_indexed and not touches.has((index_of(at).name, false)) {
+          index_reads += 1
+          touches.push((index_of(at).name, false))
+        }
+      }
+
+      touches.push((name, line.is_write))
+    }
+
+    for (name, is_write) in touches {
+      rows = memory.get(name) else panic("every member has a place")
+      addresses = rows.get(line.instance) else panic("every touched instance has a row")
+      for address in addresses { world.touch_byte(line.thread, address, is_write) }
+    }
+  }
+
+  Counts { accesses, index_reads, fetches: world.fetches, invalidations: world.invalidations }
+}
