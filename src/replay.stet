@@ -12,6 +12,9 @@ pub data Machine { geometry: Geometry, fetch_price: Price, invalidation_price: P
 
 pub data Counts { accesses: Int, index_reads: Int, fetches: Int, invalidations: Int }
 
+// A division, with the counts from its replay.
+pub data Outcome { divided: Division, counts: Counts }
+
 pub fn Machine.cost(self, counts: Counts) -> i128 {
   i128(counts.accesses)
     + i128(counts.index_reads)
@@ -22,7 +25,7 @@ pub fn Machine.cost(self, counts: Counts) -> i128 {
 // Replays the whole trace, starting with empty caches. The division has to be free of flaws.
 pub fn replay(declared: Record, traced: Trace, machine: Machine, divided: Division) -> Counts {
   placed = Layout(declared, traced, divided, machine.geometry.line_bytes)
-  run(placed, Caches(machine.geometry, traced.thread_count), traced.actions, traced.steps)
+  run(placed, Caches(machine.geometry, traced.thread_names.size), traced.actions, traced.steps)
 }
 
 // Consecutive bytes that an action touches. They're in the instance's own row, unless they belong

@@ -25,7 +25,7 @@ pub data Trace {
   steps: List<Step>,
   actions: List<Action>,
   usage: List<Usage>,  // by field
-  thread_count: Size,
+  thread_names: List<Text>,
   instance_count: Size,  // one more than the highest instance
   touched_count: Size,   // the instances that appear
 }
@@ -91,8 +91,8 @@ pub fn Builder.finish(take self) -> Trace {
   for step in steps { instance_count = max(instance_count, Int(step.instance) + 1) }
   touched_count = rank_instances(edit steps)
   usage = measure_usage(@field_ids.size, @actions, steps)
-  thread_count = @thread_ids.size
-  Trace { steps, actions: take @actions, usage, thread_count, instance_count, touched_count }
+  thread_names = @thread_ids.keys()
+  Trace { steps, actions: take @actions, usage, thread_names, instance_count, touched_count }
 }
 
 // Which of 64 neighboring instances appear, and how many appear before them.

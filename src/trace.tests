@@ -7,7 +7,8 @@ test "a trace is read into steps, and each field's use is counted" {
   expect found.steps.map(step => (step.instance, step.action))
     == [(70, 0), (3, 1), (900, 0), (3, 2)]
   expect found.actions[1] == Action { thread: 1, is_write: true, fields: [1, 1] }
-  expect (found.thread_count, found.instance_count, found.touched_count) == (2, 901, 3)
+  expect found.thread_names == ["main", "io"]
+  expect (found.instance_count, found.touched_count) == (901, 3)
   expect found.usage.map(usage => (usage.reads, usage.writes)) == [(2, 0), (2, 3), (0, 0)]
   expect found.usage.map(usage => usage.writers.list()) == [[], [0, 1], []]
   expect found.usage.map(usage => usage.instance_ranks.list()) == [[1, 2], [0, 1, 2], []]

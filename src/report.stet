@@ -1,0 +1,150 @@
+// Words the results: the parts as C structs, and their counts beside the original's.
+import printf
+import unicode
+import ./division { Division }
+import ./layout { Layout }
+import ./notation
+import ./record { Record }
+import ./replay { Counts, Machine, Outcome }
+import ./trace { Trace, Usage }
+
+const max_named_writers = 3
+
+// Shows a division beside the original. With no division, it says to keep the original.
+pub fn report(
+  declared: Record,
+  traced: Trace,
+  machine: Machine,
+  original: Counts,
+  other: Outcome?,
+) -> Text {
+  var outcomes: List<Outcome> = [Outcome { divided: division.original(declared), counts: original }]
+  if other is some(outcome) { outcomes.push(outcome) }
+  layouts = outcomes.map(outcome => {
+    Layout(declared, traced, outcome.divided, machine.geometry.line_bytes)
+  })
+
+  shown = outcomes[outcomes.size - 1].divided
+  var sections: List<Text> = [
+    summary(declared, traced, machine, original),
+    verdict(machine.cost(original), other.map(outcome => machine.cost(outcome.counts))),
+  ]
+
+  sections.append(structs(declared, traced, shown, layouts[layouts.size - 1]))
+  sections.push(count_table(machine, outcomes, layouts))
+  sections.push("Division: {notation.format(declared, shown)}\n")
+  sections.join("\n")
+}
+
+fn summary(declared: Record, traced: Trace, machine: Machine, counts: Counts) -> Text {
+  geometry = machine.geometry
+  lines = [
+    "Record: {declared.name}, with {counted(declared.fields.size, "field")}"
+      + " in {counted(declared.size(), "byte")}",
+    "Trace:  {counted(counts.accesses, "access", "es")}"
+      + " to {counted(traced.touched_count, "instance")}"
+      + " by {counted(traced.thread_names.size, "thread")}",
+    "Cache:  {counted(geometry.lines() * geometry.line_bytes, "byte")} for each thread,"
+      + " {geometry.ways}-way, with {geometry.line_bytes}-byte lines",
+    "Cost:   accesses + index reads + {machine.fetch_price} * lines fetched"
+      + " + {machine.invalidation_price} * invalidations",
+  ]
+
+  lines.join("\n") + "\n"
+}
+
+fn verdict(original: i128, other: i128?) -> Text {
+  cost = other else return "Keep the original: no division that was tried costs less.\n"
+  if cost < original {
+    "Recommended: this division costs {percent(original - cost, original)} less.\n"
+  } else if cost == original {
+    "Not recommended: this division costs the same.\n"
+  } else {
+    "Not recommended: this division costs {percent(cost - original, original)} more.\n"
+  }
+}
+
+// Rounds down, so that a saving is never overstated.
+fn percent(part: i128, whole: i128) -> Text {
+  tenths = part * 1000 / whole
+  if tenths == 0 { "under 0.1%" } else { "{tenths / 10}.{tenths % 10}%" }
+}
+
+fn structs(declared: Record, traced: Trace, divided: Division, placed: Layout) -> List<Text> {
+  hosted = layout.hosted_parts(divided.parts, placed.homes)
+  List.filled_by(divided.parts.size, at => {
+    part = divided.parts[at]
+    var rows = part.fields.map(id => {
+      member_row(declared.fields[id].declaration, describe_usage(traced, traced.usage[id]))
+    })
+
+    for guest in hosted[at] {
+      rows.push(
+        member_row(
+          "uint32_t {index_name(declared, guest)}",
+          "a row of {struct_name(declared, guest)}",
+        )
+      )
+    }
+
+    array = placed.arrays[at]
+    found_by = match part.storage {
+      :direct => "one for each instance"
+      :index_array => "found through a separate array of uint32_t"
+      :index_beside(host) =>
+        "found through {struct_name(declared, placed.homes[host])}.{index_name(declared, at)}"
+    }
+
+    "// {counted(array.row_count, "row")} of {counted(array.stride, "byte")}, {found_by}\n"
+      + "struct {struct_name(declared, at)} \{\n{unicode.format_table(rows, [:left, :left])}};\n"
+  })
+}
+
+fn member_row(declaration: Str, comment: Str) -> List<Text> { ["  {declaration};", "// {comment}"] }
+
+fn struct_name(declared: Record, part: Int) -> Text { "{declared.name}_{part + 1}" }
+
+fn index_name(declared: Record, part: Int) -> Text {
+  var name = "index_{part + 1}"
+  while declared.fields.any(field => field.name == name) { name.add("_") }
+  name
+}
+
+fn describe_usage(traced: Trace, usage: Usage) -> Text {
+  if usage.accesses() == 0 { return "never touched" }
+  if usage.writes == 0 { return counted(usage.reads, "read") }
+  writers = usage.writers.list()
+  names = if writers.size > max_named_writers {
+    counted(writers.size, "thread")
+  } else {
+    writers.map(thread => printf.replace_control_chars(traced.thread_names[thread])).join(", ")
+  }
+
+  "{counted(usage.reads, "read")}, {counted(usage.writes, "write")} ({names})"
+}
+
+fn count_table(machine: Machine, outcomes: [Outcome], layouts: [Layout]) -> Text {
+  counts = outcomes.map(outcome => outcome.counts)
+  headings: List<Text> = ["", "original", "divided"]
+  rows: List<List<Text>> = [
+    copy headings[..outcomes.size + 1],
+    number_row("accesses", counts.map(each => i128(each.accesses))),
+    number_row("index reads", counts.map(each => i128(each.index_reads))),
+    number_row("lines fetched", counts.map(each => i128(each.fetches))),
+    number_row("invalidations", counts.map(each => i128(each.invalidations))),
+    number_row("cost", counts.map(each => machine.cost(each))),
+    number_row("bytes of memory", layouts.map(placed => i128(placed.bytes))),
+  ]
+
+  unicode.format_table(rows, [:left, :right, :right])
+}
+
+fn number_row(label: Str, numbers: [i128]) -> List<Text> {
+  var row: List<Text> = [label]
+  for number in numbers { row.push("{number}".with_commas()) }
+  row
+}
+
+fn counted(count: Int, noun: Str, plural_ending: Str = "s") -> Text {
+  "{count.with_commas()} {noun}{if count == 1 { "" } else { plural_ending }}"
+}
