@@ -41,6 +41,8 @@ pub fn Record.ids_by_name(self) -> Map<Text, FieldId> {
 
 // Returns, for each field, the first field that a chain of pins ties it to, which may be itself.
 pub fn Record.pin_leaders(self) -> List<FieldId> {
+  claim result.size == @fields.size
+
   var leaders = List.filled_by(@fields.size, id => Size(id))
   for pin in @pins {
     joined = Set.of(pin.map(id => leaders[id]))

@@ -1,0 +1,118 @@
+// Decides what to recommend. The search only proposes divisions, so it can guess and sample as it
+// likes. Each proposal is checked here, and replayed afresh on the whole trace.
+import parallel
+import ./division { Division, Part, has_each_field_once, keeps_pins }
+import ./record { FieldId, Record }
+import ./replay { Counts, Machine, Outcome, replay }
+import ./trace { Trace, Usage }
+
+pub data Advice { original: Counts, better: Outcome? }
+
+// Of proposals that cost the same, the first is chosen.
+pub fn choose(declared: Record, traced: Trace, machine: Machine, proposals: [Division]) -> Advice {
+  require traced.usage.size == declared.fields.size
+
+  claim result.original == replay(declared, traced, machine, division.original(declared))
+  claim if result.better is some(chosen) {
+    has_each_field_once(chosen.divided.parts, declared.fields.size)
+      and keeps_pins(chosen.divided.parts, declared.pins)
+      and separates_rivals(chosen.divided.parts, traced.usage, declared.pin_leaders())
+      and chosen.counts == replay(declared, traced, machine, chosen.divided)
+      and full_cost(machine, chosen.counts) < full_cost(machine, result.original)
+  }
+
+  // Whoever adopts the advice loses no field.
+  claim if result.better is some(chosen) {
+    every id in 0..declared.fields.size {
+      any part in chosen.divided.parts { part.fields.has(id) }
+    }
+  }
+
+  leaders = declared.pin_leaders()
+  var candidates: List<Division> = [division.original(declared)]
+  candidates.append(proposals.filter(proposal => is_allowed(declared, traced, leaders, proposal)))
+  counts = parallel.map(candidates, candidate => replay(declared, traced, machine, candidate))
+  best = cheapest(machine, counts)
+  if best == 0 { return Advice { original: counts[0], better: none } }
+  Advice {
+    original: counts[0],
+    better: Outcome { divided: candidates[best], counts: counts[best] },
+  }
+}
+
+fn cheapest(machine: Machine, counts: [Counts]) -> Size {
+  require counts.size > 0
+  claim result < counts.size
+  claim every other in counts {
+    full_cost(machine, counts[result]) <= full_cost(machine, other)
+  }
+
+  claim result == 0 or full_cost(machine, counts[result]) < full_cost(machine, counts[0])
+
+  var best: Size = 0
+  for at in 1..counts.size {
+    if machine.cost(counts[at]) < machine.cost(counts[best]) { best = at }
+  }
+
+  best
+}
+
+// The cost as README.md gives it. It's kept apart from Machine.cost, which it checks.
+spec fn full_cost(machine: Machine, counts: Counts) -> Int {
+  counts.accesses
+    + counts.index_reads
+    + counts.fetches * machine.fetch_price
+    + counts.invalidations * machine.invalidation_price
+}
+
+// Returns whether a division may be recommended, whatever it costs.
+pub fn is_allowed(
+  declared: Record,
+  traced: Trace,
+  pin_leaders: [FieldId],
+  divided: Division,
+) -> Bool {
+  require traced.usage.size == declared.fields.size, pin_leaders.size == declared.fields.size
+  claim if result {
+    has_each_field_once(divided.parts, declared.fields.size)
+      and keeps_pins(divided.parts, declared.pins)
+      and separates_rivals(divided.parts, traced.usage, pin_leaders)
+  }
+
+  divided.flaw(declared) is none
+    and divided.parts.all(part => not has_rivals(part.fields, traced.usage, pin_leaders))
+}
+
+fn has_rivals(fields: [FieldId], usage: [Usage], pin_leaders: [FieldId]) -> Bool {
+  for a in fields {
+    if usage[a].writers.is_empty() { continue }
+    for b in fields {
+      if pin_leaders[a] != pin_leaders[b] and are_rivals(usage[a], usage[b]) { return true }
+    }
+  }
+
+  false
+}
+
+// Two fields are rivals if each is written by a thread that never writes the other.
+pub fn are_rivals(a: Usage, b: Usage) -> Bool {
+  not a.writers.has_all(b.writers) and not b.writers.has_all(a.writers)
+}
+
+spec fn separates_rivals(parts: [Part], usage: [Usage], pin_leaders: [FieldId]) -> Bool {
+  every part in parts {
+    every a in part.fields {
+      every b in part.fields {
+        pin_leaders[a] == pin_leaders[b]
+          or writes_all_of(usage[a], usage[b])
+          or writes_all_of(usage[b], usage[a])
+      }
+    }
+  }
+}
+
+spec fn writes_all_of(a: Usage, b: Usage) -> Bool {
+  every thread: Int {
+    if b.writers.has(thread) { a.writers.has(thread) }
+  }
+}
