@@ -5,20 +5,23 @@ import cli
 import io
 import settings
 import system
+import ./advice
 import ./cache { Extent, Geometry }
 import ./declaration
-import ./division
+import ./division { Division }
 import ./notation
 import ./record { Record }
 import ./replay { Machine, Outcome, Price }
 import ./report
+import ./search { Effort }
 import ./trace { Trace }
 
 // Divides a record into arrays, so that the loops in a trace fetch less memory.
 data Options {
   record: cli.File,               // a C struct, with any `#pragma pin(a, b)`
   trace: cli.FileOrDash,          // lines of `INSTANCE THREAD r|w FIELD...`
-  replay: Text,                   // replay this division, as in 'x y | mass | name @x'
+  replay: Text?,                  // skip the search, and replay this, as in 'x y | mass | name @x'
+  effort: Effort = 1,             // search up to N times as long
   cache: Text = "32K",            // the size of each thread's cache
   ways: Extent = 8,               // the lines in each set
   line: Extent = 64,              // the bytes in a line
@@ -51,14 +54,18 @@ fn main() -> u8 {
 fn run(options: Options) {
   machine = read_machine(options)
   declared = read_record(options.record)
-  divided = notation.parse(declared, options.replay) catch e {
-    fail Failure { problem: :bad_usage, message: "--replay: {e.message}" }
+  given = options.replay.map(text => read_division(declared, text))
+  traced = read_trace(declared, options.trace)
+  text = if given is some(divided) {
+    original = replay.replay(declared, traced, machine, division.original(declared))
+    counts = replay.replay(declared, traced, machine, divided)
+    report.report(declared, traced, machine, original, Outcome { divided, counts })
+  } else {
+    proposals = search.propose(declared, traced, machine, options.effort)
+    chosen = advice.choose(declared, traced, machine, proposals)
+    report.report(declared, traced, machine, chosen.original, chosen.better)
   }
 
-  traced = read_trace(declared, options.trace)
-  original = replay.replay(declared, traced, machine, division.original(declared))
-  other = Outcome { counts: replay.replay(declared, traced, machine, divided), divided }
-  text = report.report(declared, traced, machine, original, other)
   io.with_stdout(add => add(text)) catch e {
     fail Failure { problem: :output_lost, message: "the output is incomplete: {e}" }
   }
@@ -89,6 +96,12 @@ fn read_record(file: cli.File) -> Record {
   // Only a comment can have bytes that aren't ASCII, so its encoding doesn't matter.
   declaration.parse(source.utf8_lossy().trim_prefix("\u{feff}")) catch e {
     fail Failure { problem: :bad_input, message: "{file.text()}:{e.line}: {e.message}" }
+  }
+}
+
+fn read_division(declared: Record, text: Str) -> Division {
+  notation.parse(declared, text) catch e {
+    fail Failure { problem: :bad_usage, message: "--replay: {e.message}" }
   }
 }
 

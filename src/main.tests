@@ -48,3 +48,19 @@ test "each mistake has its message and exit code" with scenarios {
     )
   })
 }
+
+test "a fresh replay of the recommended division prints the same report" with scenarios {
+  with_tool(() => {
+    shown = run_command("ship.h sweep")
+    expect shown.stdout.ends_with("\nDivision: x y | name\n")
+    expect run_command("ship.h sweep --replay 'x y | name'") == shown
+  })
+}
+
+test "an empty trace gives no reason to divide" with scenarios {
+  with_tool(() => {
+    shown = run_command("ship.h -", input: "")
+    expect shown.exit_code == 0 and shown.stdout.contains("\nKeep the original")
+    expect shown.stdout.ends_with("\nDivision: x name y\n")
+  })
+}

@@ -1,0 +1,69 @@
+import random
+import ./helpers { machine_of, random_case, record_of, trace_of }
+import ./notation
+import ./plain
+
+fn recommended(members: Str, text: Str, pins: Str = "") -> Text? {
+  declared = record_of(members, pins)
+  traced = trace_of(declared, text)
+  machine = machine_of(4, 4, 64)
+  chosen = advice.choose(declared, traced, machine, propose(declared, traced, machine, 1))
+  chosen.better.map(outcome => notation.format(declared, outcome.divided))
+}
+
+fn sweep(action: Str) -> Text { List.filled_by(256, n => "{n} {action}\n").join("") }
+
+fn scattered(action: Str) -> Text {
+  List.filled_by(256, n => "{n * 101 % 256} {action}\n").join("")
+}
+
+test "fields that are used together get a part of their own" {
+  members = "float x; char name[20]; float y; double mass; char notes[100];"
+  text = scattered("t r x y") + sweep("t r mass")
+  expect recommended(members, text) == "x y | mass | name notes"
+  expect recommended(members, text, "#pragma pin(mass, name)") == "x y | mass name | notes"
+}
+
+test "a rare field goes behind an index, which fits in the padding of a busy part" {
+  lines = List.filled_by(256, n => "{n} t r key flags{if n % 16 == 0 { " error" } else { "" }}\n")
+  text = scattered("t r key flags") + lines.join("")
+  expect recommended(
+    "long key; long error; int flags; char name[48];",
+    text,
+    "#pragma pin(key, flags)",
+  ) == "key flags | error @key | name"
+}
+
+test "a field that most instances touch isn't put behind an index" {
+  text = List.filled_by(200, n => "{n * 16} t r a\n").join("")
+  expect recommended("int a; char b[60];", text) is none
+}
+
+test "counters that different threads write are separated" {
+  text = List.filled_by(200, n => "{n % 4} one w sent\n{n % 4} two w received\n").join("")
+  expect recommended("long sent, received;", text) == "sent | received"
+}
+
+test "a record that's always used whole is kept" {
+  expect recommended("long a, b, c, d;", scattered("t r a b c d")) is none
+  expect recommended("long a;", sweep("t r a")) is none
+  expect recommended("long a, b;", "") is none
+}
+
+test "whatever is recommended keeps the rules, by the plain replay" (seed: u64) {
+  var rng = random.new(seed)
+  helpers.Case { declared, text, traced, machine } = random_case(edit rng)
+  chosen = advice.choose(declared, traced, machine, propose(declared, traced, machine, 1))
+  before = chosen.original
+  expect before == plain.replay(declared, text, machine, division.original(declared))
+  outcome = chosen.better else return
+  after = outcome.counts
+  expect after == plain.replay(declared, text, machine, outcome.divided)
+  expect after.index_reads + 40 * (after.fetches + after.invalidations)
+    < 40 * (before.fetches + before.invalidations)
+
+  parts = outcome.divided.parts
+  expect parts.flat_map(part => part.fields).sorted()
+    == List.filled_by(declared.fields.size, id => Size(id))
+  for pin in declared.pins { expect parts.any(part => pin.all(id => part.fields.has(id))) }
+}
