@@ -1,6 +1,6 @@
 // Looks for cheap divisions. It starts from each guess in turn, cheapest first, and makes any move
-// that lowers the replayed cost, until none does or its budget is spent. The budget counts work and
-// not time, so the answer is the same on every run and every computer.
+// that lowers the cost of a sample, until none does or its budget is spent. The budget counts work
+// and not time, so the answer is the same on every run and every computer.
 import parallel
 import ./advice
 import ./cache { Caches }
@@ -10,6 +10,7 @@ import ./layout { Layout, Rows }
 import ./moves
 import ./record { FieldId, Record }
 import ./replay { Machine }
+import ./sample { Sample }
 import ./trace { Trace }
 
 // A multiple of the usual budget.
@@ -20,6 +21,11 @@ const usual_budget = 3_000_000_000
 
 // Checking and laying out a field takes about as long as this many touches.
 const work_per_field = 100
+
+// A window has to be long enough to fill the cache, or the sample would show no evictions.
+const window_count = 64
+const min_window_size = 4096
+const window_steps_per_line = 8
 
 // With the original, that's eight replays of the whole trace.
 const shortlist_size = 7
@@ -35,6 +41,7 @@ data Scored { divided: Division, score: Score }
 type Judge {
   declared: read Record,
   traced: read Trace,
+  sampled: read Sample,
   machine: Machine,
   pin_leaders: List<FieldId>,
 }
@@ -46,9 +53,12 @@ pub fn propose(
   machine: Machine,
   effort: Effort,
 ) -> List<Division> {
-  judge = Judge { declared, traced, machine, pin_leaders: declared.pin_leaders() }
+  window_size = max(min_window_size, window_steps_per_line * machine.geometry.lines())
+  sampled = Sample(traced, window_count, window_size)
+  judge = Judge { declared, traced, sampled, machine, pin_leaders: declared.pin_leaders() }
   bundles = grouping.bundles(declared, traced)
-  guesses = grouping.guesses(traced, bundles, Visits(traced, bundles, traced.actions, traced.steps))
+  guesses =
+    grouping.guesses(traced, bundles, Visits(traced, bundles, sampled.actions, sampled.steps))
   starts = ranked(parallel.map(guesses, guess => judge.score(guess)).filter_map(each => each))
 
   var found = copy starts, trials_left = usual_budget * Int(effort) / judge.work_per_trial()
@@ -93,7 +103,7 @@ fn Judge.score(self, take untidy: Division) -> Scored? {
   if placed.indexes.any((part, _) => not @is_rare(placed.rows[part])) { return none }
 
   caches = Caches(@machine.geometry, @traced.thread_names.size)
-  cost = @machine.cost(replay.run(placed, caches, @traced.actions, @traced.steps))
+  cost = @machine.cost(replay.run(placed, caches, @sampled.actions, @sampled.steps))
   Scored { score: (cost, divided.parts.size + placed.indexes.size), divided }
 }
 
@@ -103,11 +113,11 @@ fn Judge.is_rare(self, rows: Rows) -> Bool { 0 < rows.count * rare_one_in <= @tr
 // Estimates the work of one call of score.
 fn Judge.work_per_trial(self) -> Int {
   geometry = @machine.geometry
-  touches = @traced.actions.map(action => {
+  touches = @sampled.actions.map(action => {
     action.fields.sum(id => 1 + @declared.fields[id].shape.size / geometry.line_bytes)
   })
 
-  @traced.steps.sum(step => touches[step.action])
+  @sampled.steps.sum(step => touches[step.action])
     + @declared.fields.size * work_per_field
     + geometry.lines() * @traced.thread_names.size
 }
