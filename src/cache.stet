@@ -21,15 +21,18 @@ pub fn Geometry.lines(self) -> Int { @sets * @ways }
 
 const no_line = -1
 
+// The cached lines that have one hash. If thread t holds any, bit t % 64 of `suspects` is set. A
+// bit may stay set after its lines have gone, which only costs a needless search.
+data Bucket { copies: Int = 0, suspects: u64 = 0 }
+
 pub type Caches {
   pub readonly geometry: Geometry,
   thread_count: Size,
   // By set, then thread, then way, with the most recently used first. The threads' copies of a set
   // are side by side, since a write may search them all.
   lines: List<Int>,
-  // How many cached lines have each hash. If a write finds only its own here, it needs no search.
-  // One thread has nothing to search, so it leaves these alone.
-  copies: List<Int>,
+  // By hash. These spare a write from searching every other cache, so one thread needs none.
+  buckets: List<Bucket>,
   pub readonly fetches: Int = 0,
   pub readonly invalidations: Int = 0,
 }
@@ -38,23 +41,32 @@ pub fn Caches.new(geometry: Geometry, thread_count: Size) -> Caches {
   capacity = geometry.lines() * thread_count
   hash_count = if thread_count > 1 { 2 << capacity.bit_width() } else { 0 }
   lines = List.filled(capacity, no_line)
-  Caches { geometry, thread_count, lines, copies: List.filled(hash_count, 0) }
+  Caches { geometry, thread_count, lines, buckets: List.filled(hash_count, Bucket {}) }
 }
 
 // A line is an address divided by the size of a line.
 pub inline fn Caches.touch(edit self, thread: ThreadId, line: Int, is_write: Bool) {
   first = @first_way(thread, line)
-  evicted = move_to_front(edit @lines[first..first + @geometry.ways], line)
-  if evicted != line { @fetches += 1 }
-  if @thread_count == 1 { return }
-
-  if evicted != line {
-    @copies[@hash(line)] += 1
-    if evicted != no_line { @copies[@hash(evicted)] -= 1 }
+  if @lines[first] != line {
+    evicted = move_to_front(edit @lines[first..first + @geometry.ways], line)
+    if evicted != line { @record_fetch(thread, line, evicted) }
   }
 
-  if is_write and @copies[@hash(line)] > 1 { @invalidate_others(thread, line) }
+  if is_write and @thread_count > 1 and @buckets[@hash(line)].copies > 1 {
+    @invalidate_others(thread, line)
+  }
 }
+
+inline fn Caches.record_fetch(edit self, thread: ThreadId, line: Int, evicted: Int) {
+  @fetches += 1
+  if @thread_count == 1 { return }
+  if evicted != no_line { @buckets[@hash(evicted)].copies -= 1 }
+  edit bucket = @buckets[@hash(line)]
+  bucket.suspects = suspect_bit(thread) | (if bucket.copies == 0 { 0 } else { bucket.suspects })
+  bucket.copies += 1
+}
+
+inline fn suspect_bit(thread: ThreadId) -> u64 { u64(1) << (thread % 64) }
 
 // Returns the line itself if the set had it, and otherwise what fell off the end.
 inline fn move_to_front(edit ways: [Int], line: Int) -> Int {
@@ -69,17 +81,28 @@ inline fn move_to_front(edit ways: [Int], line: Int) -> Int {
 
 fn Caches.invalidate_others(edit self, writer: ThreadId, line: Int) {
   hash = @hash(line)
-  for thread in 0..@thread_count {
-    if thread == writer { continue }
-    first = @first_way(thread, line)
-    edit ways = @lines[first..first + @geometry.ways]
-    found = ways.find(line) else continue
-    for way in found..ways.size - 1 { ways[way] = ways[way + 1] }
-    ways[ways.size - 1] = no_line
-    @invalidations += 1
-    @copies[hash] -= 1
-    if @copies[hash] == 1 { return }
+  var suspects = @buckets[hash].suspects
+  while suspects != 0 {
+    for thread in suspects.trailing_zeros()..@thread_count by 64 {
+      first = @first_way(thread, line)
+      if thread != writer and remove(edit @lines[first..first + @geometry.ways], line) {
+        @invalidations += 1
+        @buckets[hash].copies -= 1
+      }
+    }
+
+    suspects &= suspects - 1
   }
+
+  if @buckets[hash].copies == 1 { @buckets[hash].suspects = suspect_bit(writer) }
+}
+
+// Returns whether the set had the line. The gap goes to the end, where the next fetch fills it.
+inline fn remove(edit ways: [Int], line: Int) -> Bool {
+  found = ways.find(line) else return false
+  for way in found..ways.size - 1 { ways[way] = ways[way + 1] }
+  ways[ways.size - 1] = no_line
+  true
 }
 
 inline fn Caches.first_way(self, thread: ThreadId, line: Int) -> Int {
@@ -88,5 +111,5 @@ inline fn Caches.first_way(self, thread: ThreadId, line: Int) -> Int {
 
 // The factor is 2^64 over the golden ratio.
 inline fn Caches.hash(self, line: Int) -> Int {
-  Int((u64(line) *% 0x9e37_79b9_7f4a_7c15).mul_high(u64(@copies.size)))
+  Int((u64(line) *% 0x9e37_79b9_7f4a_7c15).mul_high(u64(@buckets.size)))
 }

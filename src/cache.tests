@@ -33,3 +33,9 @@ test "sets and lines come in powers of two" {
   expect Geometry.of(513, 8, 64) is none
   expect Geometry.of(64, 8, 64) is none
 }
+
+test "a write finds every holder, when there are more threads than suspect bits" {
+  var touches = List.filled_by(200, thread => (ThreadId(thread), 6, false))
+  touches.extend([(64, 6, true), (0, 6, false), (128, 6, true)])
+  expect counts(200, touches) == (202, 199 + 2)
+}

@@ -19,8 +19,13 @@ pub type Effort = u16 where it >= 1
 // In touches of a line. This takes a few seconds on four cores.
 const usual_budget = 3_000_000_000
 
-// Checking and laying out a field takes about as long as this many touches.
+// Roughly what a trial's preparations take, in touches.
 const work_per_field = 100
+const work_per_action_field = 20
+const work_per_cache_line = 8
+
+// Searching this many ways takes about as long as a touch.
+const ways_per_touch = 32
 
 // A window has to be long enough to fill the cache, or the sample would show no evictions.
 const window_count = 64
@@ -117,7 +122,15 @@ fn Judge.work_per_trial(self) -> Int {
     action.fields.sum(id => 1 + @declared.fields[id].shape.size / geometry.line_bytes)
   })
 
-  @sampled.steps.sum(step => touches[step.action])
-    + @declared.fields.size * work_per_field
-    + geometry.lines() * @traced.thread_names.size
+  thread_count = @traced.thread_names.size
+
+  // A field may be compared with the others in its part, and its instances may be given rows.
+  work_on_each_field = work_per_field + @declared.fields.size / 4 + @traced.touched_count / 64
+
+  // A touch may search its own set, and those of a 64th of the other threads.
+  ways_searched = geometry.ways * (1 + thread_count / 64)
+  @sampled.steps.sum(step => touches[step.action]) * ways_searched.ceil_div(ways_per_touch)
+    + @sampled.actions.sum(action => action.fields.size) * work_per_action_field
+    + @declared.fields.size * work_on_each_field
+    + geometry.lines() * thread_count * work_per_cache_line
 }
