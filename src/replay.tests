@@ -36,3 +36,17 @@ test "the largest record and the highest instance don't overflow an address" {
   parts: List<Part> = [Part { fields: [2] }, Part { fields: [1, 0], storage: :index_beside(2) }]
   expect replay(declared, traced, machine_of(1, 2, 1 << 20), Division { parts }).index_reads == 1
 }
+
+test "the counts are those of the plain replay, with more than 64 threads" (seed: u64) {
+  var rng = random.new(seed)
+  declared = record_of("long a, b;")
+  lines = List.filled_by(300, _ => {
+    "{rng.below(12)} t{rng.below(100)} {["r a", "r b", "r a b", "w b"][rng.below(4)]}"
+  })
+
+  text = lines.join("\n")
+  machine = machine_of(2, 1, 16)
+  divided = random_division(2, edit rng)
+  expect replay(declared, trace_of(declared, text), machine, divided)
+    == plain.replay(declared, text, machine, divided)
+}

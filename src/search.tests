@@ -67,3 +67,39 @@ test "whatever is recommended keeps the rules, by the plain replay" (seed: u64) 
     == List.filled_by(declared.fields.size, id => Size(id))
   for pin in declared.pins { expect parts.any(part => pin.all(id => part.fields.has(id))) }
 }
+
+// Every way to put the fields in direct parts.
+fn partitions(field_count: Size) -> List<Division> {
+  var all: List<Division> = [Division { parts: [] }]
+  for id in 0..field_count {
+    all = all.flat_map(divided => List.filled_by(divided.parts.size + 1, at => {
+      var parts = divided.parts
+      if at == parts.size { parts.push(division.Part { fields: [] }) }
+      parts[at].fields.push(id)
+      Division { parts }
+    }))
+  }
+
+  all
+}
+
+fn best_cost(case: helpers.Case, proposals: [Division]) -> i128 {
+  chosen = advice.choose(case.declared, case.traced, case.machine, proposals)
+  case.machine.cost(chosen.better?.counts else chosen.original)
+}
+
+// The search can miss the best division, so this uses fixed cases, and judges it on their total.
+test "on small records, the search does about as well as trying every partition" {
+  var rng = random.new(1), searched: i128 = 0, exhaustive: i128 = 0
+  for _ in 0..100 {
+    case = random_case(edit rng)
+    all = partitions(case.declared.fields.size)
+    least = best_cost(case, all.map(each => moves.tidy(case.declared, case.traced, each)))
+    exhaustive += least
+
+    // A gain from an index in one case mustn't hide a miss in another.
+    searched += max(least, best_cost(case, propose(case.declared, case.traced, case.machine, 1)))
+  }
+
+  expect searched * 100 <= exhaustive * 101
+}
