@@ -64,7 +64,9 @@ pub fn propose(
   bundles = grouping.bundles(declared, traced)
   guesses =
     grouping.guesses(traced, bundles, Visits(traced, bundles, sampled.actions, sampled.steps))
-  starts = ranked(parallel.map(guesses, guess => judge.score(guess)).filter_map(each => each))
+  indexed_guesses = guesses.map(guess => judge.with_rare_parts_indexed(guess))
+  scored = parallel.map(guesses + indexed_guesses, guess => judge.score(guess))
+  starts = ranked(scored.filter_map(each => each))
 
   var found = copy starts, trials_left = usual_budget * Int(effort) / judge.work_per_trial()
   for start in starts { found.push(judge.climb(bundles, start, edit trials_left)) }
@@ -76,6 +78,18 @@ fn ranked(all: [Scored]) -> List<Scored> {
   var kept = List<Scored>()
   for each in all.sorted_by(scored => scored.score) { kept.push_unique(each) }
   kept
+}
+
+// An index often pays only after its host has given up a field to make room. No single move does
+// both, so the search also starts from divisions that have their indexes already.
+fn Judge.with_rare_parts_indexed(self, guess: Division) -> Division {
+  var parts = guess.parts
+  host = parts[0].fields[0]
+  for edit part in parts[1..] {
+    if @is_rare(Rows(@traced, part.fields)) { part.storage = :index_beside(host) }
+  }
+
+  Division { parts }
 }
 
 // Goes round the bundles, and makes the best move of each, until a whole round has gained nothing.

@@ -34,6 +34,14 @@ test "a rare field goes behind an index, which fits in the padding of a busy par
   ) == "key flags | error @key | name"
 }
 
+test "a field gives up its place in the padding, if an index makes better use of it" {
+  lines =
+    List.filled_by(256, n => "{n} t r key flags alive{if n % 8 == 0 { " error" } else { "" }}\n")
+  members = "long key; long error; int flags; char alive; char name[48];"
+  expect recommended(members, lines.join(""), "#pragma pin(key, flags)")
+    == "key flags | alive | error @key | name"
+}
+
 test "a field that most instances touch isn't put behind an index" {
   text = List.filled_by(200, n => "{n * 16} t r a\n").join("")
   expect recommended("int a; char b[60];", text) is none
