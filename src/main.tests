@@ -61,6 +61,7 @@ test "an empty trace gives no reason to divide" with scenarios {
   with_tool(() => {
     shown = run_command("ship.h -", input: "")
     expect shown.exit_code == 0 and shown.stdout.contains("\nKeep the original")
+    expect shown.stdout.contains("\nstruct Ship \{\n")
     expect shown.stdout.ends_with("\nDivision: x name y\n")
   })
 }

@@ -95,8 +95,9 @@ fn structs(declared: Record, traced: Trace, divided: Division, placed: Layout) -
         "found through {struct_name(declared, placed.homes[host])}.{index_name(declared, at)}"
     }
 
+    name = if divided.parts.size == 1 { declared.name } else { struct_name(declared, at) }
     "// {counted(array.row_count, "row")} of {counted(array.stride, "byte")}, {found_by}\n"
-      + "struct {struct_name(declared, at)} \{\n{unicode.format_table(rows, [:left, :left])}};\n"
+      + "struct {name} \{\n{unicode.format_table(rows, [:left, :left])}};\n"
   })
 }
 
