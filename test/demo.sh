@@ -1,0 +1,27 @@
+#!/bin/sh
+# Runs the demo through the built program, at its own size and at ten million lines.
+set -e
+demo=$(dirname "$0")/../demo
+
+# Searches, and checks that a fresh replay of the printed division gives the same report.
+search_and_replay() {
+  awk "$@" -f "$demo/trace.awk" | "$PROGRAM" "$demo/particle.h" - > searched
+  division=$(sed -n 's/^Division: //p' searched)
+  awk "$@" -f "$demo/trace.awk" | "$PROGRAM" "$demo/particle.h" - --replay "$division" > replayed
+  diff searched replayed
+}
+
+search_and_replay
+grep -q '^Recommended: this division costs 81.1% less' searched
+grep -q '^Division: .*| last_hit_time last_hit_by bounces @position |' searched
+
+# The search sees only a sample of this one, but the counts have to cover it all.
+search_and_replay -v frames=25 -v particles=100000
+grep -q '^Recommended' searched
+grep -Eq '^accesses +20,327,550 +20,327,550$' searched
+
+code=0
+echo '0 main r nothing' | "$PROGRAM" "$demo/particle.h" - > out 2> err || code=$?
+test "$code" = 1
+test ! -s out
+grep -q 'the record has no field nothing' err
