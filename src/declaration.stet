@@ -5,7 +5,7 @@ import ./record { ByteCount, Field, FieldId, Record, Shape }
 
 const word_bytes = ascii_set_where(c => c is 'a'..='z' | 'A'..='Z' | '0'..='9' | '_')
 const pointer_shape = Shape { size: 8, align: 8 }
-const qualifiers: List<Text> = ["const", "volatile", "restrict"]
+const qualifiers: List<Text> = ["const", "volatile", "restrict", "_Atomic"]
 
 const number_words: List<Text> = [
   "signed", "unsigned", "char", "short", "int", "long", "float", "double",
@@ -137,7 +137,11 @@ fn Parser.read_base_type(edit self) -> BaseType {
   (name, shape) = @read_type_name()
   words.push(name)
   words.append(@read_all_of(qualifiers))
-  BaseType { text: words.join(" "), shape, least_align, offset }
+
+  // A compiler may align an atomic struct more strictly than a plain one.
+  is_atomic_struct = words.has("_Atomic") and @types.has(name)
+  known_shape = if is_atomic_struct { none } else { shape }
+  BaseType { text: words.join(" "), shape: known_shape, least_align, offset }
 }
 
 fn Parser.read_type_name(edit self) -> (Text, Shape?) {
@@ -168,6 +172,7 @@ fn Parser.read_field(edit self, base: BaseType) -> Field {
     for qualifier in @read_all_of(qualifiers) { declaration.add("{qualifier} ") }
   }
 
+  if @scanner.skip_to_token() == '(' { fail @scanner.error("write this pointer as void *") }
   start = @next_offset()
   name = @read_name()
   declaration.add(name)

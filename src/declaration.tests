@@ -12,6 +12,7 @@ test "fields have the sizes and alignments of 64-bit C" {
   expect shape_of("unsigned char a") == (1, 1)
   expect shape_of("unsigned a") == (4, 4)
   expect shape_of("const long long int a") == (8, 8)
+  expect shape_of("_Atomic uint64_t a") == (8, 8)
   expect shape_of("long double a") == (16, 16)
   expect shape_of("uint16_t a[3][5]") == (30, 2)
   expect shape_of("struct Unknown *a[2]") == (16, 8)
@@ -35,6 +36,10 @@ test "a mistake is reported with its line" {
   expect mistake("struct R \{\nint a;\nchar a; };") == "3: a is declared twice"
   expect mistake("struct R \{\nMutex lock; };") == "2: the size of Mutex isn't known"
   expect mistake("struct R \{ struct R inner; };") == "1: the size of struct R isn't known"
+  expect mistake("struct R \{ void (*f)(int); };") == "1: write this pointer as void *"
+  expect mistake("struct P \{ int x, y; }; struct R \{ _Atomic struct P p; };")
+    == "1: the size of _Atomic struct P isn't known"
+  expect mistake("struct R \{ int a; };\n/* open\n#pragma pin(a)") == "2: expected a struct"
   expect mistake("struct R \{ int a : 3; };") == "1: bit fields aren't supported"
   expect mistake("struct R \{ union \{ int a; } b; };")
     == "1: a type can't be declared inside the record"

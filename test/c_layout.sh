@@ -21,7 +21,7 @@ struct Outer {
   const char *volatile h;
   unsigned i;
   long long int j;
-  size_t k;
+  _Atomic size_t k;
   int16_t l;
 };
 END
