@@ -15,3 +15,13 @@
 6. A mistake in my record or trace is reported with its line, and is never skipped or guessed at.
 
 ## Other rules
+- The same input and options always give the same report, on any number of cores.
+- Of two divisions that cost the search the same, it prefers the one with fewer parts and indexes. So an untouched field may sit in a cold part, or serve as its padding.
+- The search lists the busiest part first, and a part's most aligned fields first. `--replay` keeps the order that it's given.
+- A recommendation can be a single part, if reordering the fields is what helps.
+- A part that's never touched isn't recommended behind an index.
+- `--replay` refuses a division that loses or repeats a field, splits a pin, or keeps an index beside a field that's itself behind one. It accepts rivals in one part, and an index on any part, and its verdict goes by cost alone.
+- An empty trace isn't an error, and keeps the original.
+- Unions, enums, bit fields, function pointers, atomic structs and typedefs of anything but a struct's definition are refused. So is any directive but `#include`, which isn't followed, `#pragma once` and `#pragma pin`.
+- An instance is at most 4,294,967,295, which is what an index holds. A record has at most 64 MiB, so that addresses fit in 64 bits. A cache has at most 1 GiB, and its line size and number of sets are powers of two.
+- A percentage is rounded down.

@@ -1,3 +1,58 @@
 # splitter
 
-Studies an access trace, and divides a large record into separate arrays so that common loops fetch less memory. SPEC.md describes it.
+Studies a trace of which fields a program touched, and divides a large C struct into separate arrays so that its loops fetch less memory. It groups fields that are used together, tries rare ones behind an index, and separates those that different threads write. It replays the trace against a small cache model, and prints the cheapest division that it found, or says to keep the original.
+
+    stet build
+    awk -f demo/trace.awk | tmp/main demo/particle.h -
+
+That prints six structs in place of the demo's one, and ends with:
+
+                       original    divided
+    accesses            407,120    407,120
+    index reads               0      2,180
+    lines fetched       226,521     39,310
+    invalidations        26,450          0
+    cost             10,525,960  1,981,700
+    bytes of memory   1,160,000  1,050,232
+
+    Division: age position velocity mass | color frames_drawn | alive | last_hit_time last_hit_by bounces @position | id created_at name | notes
+
+Bars separate the parts. `@position` puts a part behind an index that's kept in `position`'s part, and a bare `@` keeps the index in an array of its own. To check those counts, or to try a division of your own, pass it to `--replay`:
+
+    awk -f demo/trace.awk | tmp/main demo/particle.h - --replay 'age position velocity mass alive | color frames_drawn | last_hit_time last_hit_by bounces @ | id created_at name notes'
+
+`--help` lists the options for the cache, the costs and the search's effort. The exit code is 0 for any report, 1 for a mistake in the record or the trace, 2 for a wrong option or an unreadable file, and 3 if output was lost.
+
+## Input
+**The record** is the last struct in a C file, such as [demo/particle.h](demo/particle.h), with the sizes of x86-64 Linux. Its fields can be C's and stdint.h's numbers, pointers, earlier structs, and arrays of those, with `const`, `volatile`, `_Atomic` or a leading `alignas(N)`. Write any other type as bytes, as in `alignas(8) char lock[40];`. Outside the struct, `#pragma pin(a, b)` keeps fields in one part.
+
+**The trace** is a file, or `-` for standard input. It has a line for each visit, in the order that they happened. A line that begins with `#` is a comment.
+
+    # INSTANCE THREAD r|w FIELD...
+    17 physics r position velocity
+    17 physics w position
+
+An instance is a position in the record's array, and a thread is any word. Each field that's named is one access, to all of its bytes.
+
+## The model
+- Each part is an array of C structs. The arrays follow one another in memory, each from the start of a cache line, and are as long as the trace's highest instance needs.
+- A part behind an index has rows only for the instances that touch it, in their order. The index has 4 bytes, and is the last member of its host, or else an array just before its part. A line of the trace reads it once, before its first field in that part.
+- Each thread has its own set-associative cache, which evicts the least recently used line. It starts empty, and is 32 KiB and 8-way with 64-byte lines by default. A write removes the line from every other cache, and each copy that's removed is one invalidation.
+- The cost is accesses + index reads + 40 × lines fetched + 40 × invalidations, by default.
+
+There's no prefetcher, shared cache or charge for allocating a row, so measure the real program after you change it.
+
+The search runs on a sample of a long trace, and can miss the best division. Its best few are then replayed on the whole trace. On four cores, a trace of 40 million lines (1.2 GB) takes about 6 seconds and 500 MB.
+
+## What's proved
+These hold for whatever the search proposes, because each proposal goes through a proved check in src/advice.stet:
+- A recommended division has every field in exactly one part, and keeps pinned fields together. So does one that `--replay` accepts.
+- Its cost, with its index reads, is below the original's.
+- Its counts, and the original's, are what the replay returns for the whole trace.
+- It has no part with two fields that are each written by a thread that never writes the other, unless they're pinned together. Finding a field's writers, and following a chain of pins, are only tested.
+
+The rest is only tested:
+- The replay's counts are compared with a slow, byte-by-byte model, on generated records, traces, caches and divisions.
+- The printed division is replayed by a second run, which has to print the same report.
+- The search finds known answers, and on small records comes within 1% in total of trying every partition.
+- Reading the inputs and printing the report have examples, and a C compiler confirms the printed sizes.
