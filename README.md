@@ -54,5 +54,5 @@ These hold for whatever the search proposes, because each proposal goes through 
 The rest is only tested:
 - The replay's counts are compared with a slow, byte-by-byte model, on generated records, traces, caches and divisions.
 - The printed division is replayed by a second run, which has to print the same report.
-- The search finds known answers, and on small records comes within 1% in total of trying every partition.
-- Reading the inputs and printing the report have examples, and a C compiler confirms the printed sizes.
+- That a cheaper division is found and chosen at all: the search finds known answers, and on small records comes within 1% in total of trying every partition.
+- Reading the inputs and printing the report, with `--replay`'s verdict, have examples, and a C compiler confirms the printed sizes.
