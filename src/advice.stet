@@ -4,7 +4,8 @@ import parallel
 import ./division { Division, Part, has_each_field_once, keeps_pins }
 import ./record { FieldId, Record }
 import ./replay { Counts, Machine, Outcome, replay }
-import ./trace { Trace, Usage }
+import ./trace { Trace }
+import ./usage { Usage }
 
 pub data Advice { original: Counts, better: Outcome? }
 

@@ -1,6 +1,6 @@
 // The cache model. Each thread has its own set-associative cache, which evicts the line that was
 // least recently used. A write removes the line from every other thread's cache.
-import ./trace { ThreadId }
+import ./segment { ThreadId }
 
 pub const max_bytes = 1 << 30
 

@@ -2,7 +2,8 @@
 import ./advice
 import ./division { Division, Part }
 import ./record { FieldId, Record }
-import ./trace { Action, Step, Trace }
+import ./segment { Segment }
+import ./trace { Trace }
 
 // Fields that pins tie together, or one field that has no pin. A bundle is never split.
 pub data Bundle { fields: List<FieldId>, accesses: Int }
@@ -26,7 +27,7 @@ pub type Visits {
   kinds: List<List<Size>>,  // by bundle, the kinds that touch it
 }
 
-pub fn Visits.new(traced: Trace, all: [Bundle], actions: [Action], steps: [Step]) -> Visits {
+pub fn Visits.new(traced: Trace, all: [Bundle], sampled: Segment) -> Visits {
   var bundle_of = List.filled(traced.usage.size, Size(0))
   for at, bundle in all {
     for id in bundle.fields { bundle_of[id] = at }
@@ -34,13 +35,13 @@ pub fn Visits.new(traced: Trace, all: [Bundle], actions: [Action], steps: [Step]
 
   var counts = Map<List<Size>, Int>()
   var open = List.filled(traced.thread_names.size, Visit { instance: 0, touched: [] })
-  for step in steps {
-    action = actions[step.action]
+  sampled.all_steps(step => {
+    action = sampled.actions.at(step.action)
     edit visit = open[action.thread]
     if visit.instance != step.instance { visit.close(edit counts) }
     visit.instance = step.instance
     for id in action.fields { visit.touched.push(bundle_of[id]) }
-  }
+  })
 
   for edit visit in open { visit.close(edit counts) }
 

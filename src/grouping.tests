@@ -1,10 +1,11 @@
 import random
 import ./helpers { random_case, record_of, trace_of }
 import ./notation
+import ./sample
 
 fn all_guesses(declared: Record, traced: Trace) -> List<Division> {
   all = bundles(declared, traced)
-  guesses(traced, all, Visits(traced, all, traced.actions, traced.steps))
+  guesses(traced, all, Visits(traced, all, sample.sample(traced, 1, 1000)))
 }
 
 fn guessed(text: Str, pins: Str = "") -> List<Text> {

@@ -3,18 +3,83 @@ import random
 import ./cache { Extent, Geometry }
 import ./declaration
 import ./division { Division, Part, Storage }
+import ./plain_trace { Line }
 import ./record { Record }
 import ./replay { Machine }
-import ./trace { Trace }
+import ./segment { Segment, Step }
+import ./trace { SegmentLimits, Trace }
 
 pub fn record_of(members: Str, pins: Str = "") -> Record {
   declaration.parse("struct R \{ {members} };\n{pins}")
 }
 
-pub fn trace_of(declared: Record, text: Str) -> Trace {
-  var builder = trace.Builder.new(declared)
+pub fn trace_of(declared: Record, text: Str, limits: SegmentLimits = SegmentLimits {}) -> Trace {
+  var builder = trace.Builder.new(declared, limits)
   for line in text.lines() { builder.add_line(line) }
   builder.finish()
+}
+
+pub fn steps_of(piece: Segment) -> List<Step> {
+  var steps = List<Step>()
+  piece.all_steps(step => steps.push(step))
+  steps
+}
+
+// Unpacks a trace's segments, or its sample, into what the plain reader gives.
+pub fn lines_of(declared: Record, traced: Trace, segments: [Segment]) -> List<Line> {
+  segments.flat_map(piece => steps_of(piece).map(step => {
+    action = piece.actions.at(step.action)
+    thread = traced.thread_names[action.thread]
+    names = action.fields.map(id => declared.fields[id].name).join(" ")
+    usual = " {thread} {if action.is_write { "w" } else { "r" }} {names}"
+    odd = piece.actions.odd_spelling(step.action).utf8_lossy()
+    Line {
+      instance: step.instance,
+      source: if odd.is_empty() { usual } else { odd },
+      thread,
+      is_write: action.is_write,
+      fields: action.fields.map(id => Int(id)),
+    }
+  }))
+}
+
+// Limits that cut even a short trace into several segments, or else the usual ones.
+pub fn random_limits(edit rng: random.Rng) -> SegmentLimits {
+  if rng.below(3) == 0 { return SegmentLimits {} }
+  SegmentLimits { steps: 1 + rng.below(60), actions: 1 + rng.below(8) }
+}
+
+// Has fields named f0, f1 and so on.
+pub fn numbered_record(field_count: Size) -> Record {
+  record_of(List.filled_by(field_count, id => "int f{id};").join(" "))
+}
+
+// A trace of a numbered record, in all the ways that one may be written.
+pub fn untidy_text(field_count: Size, edit rng: random.Rng) -> Text {
+  sources = List.filled_by(1 + rng.below(30), _ => {
+    var words: List<Text> = [
+      "{["t", "wörker", "t#"][rng.below(3)]}{rng.below(3)}",
+      ["r", "w"][rng.below(2)],
+    ]
+    for _ in 0..=rng.below([2, 6, 40][rng.below(3)]) { words.push("f{rng.below(field_count)}") }
+    if rng.below(3) > 0 { return " " + words.join(" ") }
+    words.map(word => "{[" ", " ", "\t", "  "][rng.below(4)]}{word}").join("")
+      + ["", " "][rng.below(2)]
+  })
+
+  var text = ""
+  bits = rng.below(33)
+  for _ in 0..rng.below(300) {
+    if rng.below(20) == 0 {
+      text.add(["\n", " \t\r\n", "# 1 t r f0\n", " ", "00", "000000000000"][rng.below(6)])
+    }
+
+    instance = rng.below(1 << (if rng.below(2) == 0 { bits } else { rng.below(bits + 1) }))
+    text.add("{instance}{sources[rng.below(1 + rng.below(sources.size))]}")
+    text.add(if rng.below(10) == 0 { "\r\n" } else { "\n" })
+  }
+
+  text
 }
 
 pub fn machine_of(sets: Extent, ways: Extent, line_bytes: Extent) -> Machine {
@@ -49,7 +114,8 @@ pub fn random_case(edit rng: random.Rng) -> Case {
 
   declared = record_of(members, pins)
   machine = machine_of(1 << rng.below(4), 1 + rng.below(4), 1 << rng.below(8))
-  Case { declared, traced: trace_of(declared, text), text, machine }
+  limits = SegmentLimits { steps: 1 + text.size % 128 }
+  Case { declared, traced: trace_of(declared, text, limits), text, machine }
 }
 
 // Returns any division that has each field once. It takes no notice of pins.

@@ -16,20 +16,20 @@ pub data Column { start: Int, stride: Int, size: Int }
 pub type Rows { present: List<u64>, before: List<Int>, pub readonly count: Int }
 
 pub fn Rows.new(traced: Trace, fields: [FieldId]) -> Rows {
-  var ranks = BitSet.new(), before = List<Int>(), count = 0
-  for id in fields { ranks.add_all(traced.usage[id].instance_ranks) }
-  for word in ranks.key() {
+  var slots = BitSet.new(), before = List<Int>(), count = 0
+  for id in fields { slots.add_all(traced.usage[id].instance_slots) }
+  for word in slots.key() {
     before.push(count)
     count += word.count_ones()
   }
 
-  Rows { present: copy ranks.key(), before, count }
+  Rows { present: copy slots.key(), before, count }
 }
 
-// Takes the rank of an instance that has a row.
-pub inline fn Rows.row_of(self, rank: u32) -> Int {
-  lower_bits = (u64(1) << (rank % 64)) - 1
-  @before[rank / 64] + (@present[rank / 64] & lower_bits).count_ones()
+// Takes the slot of an instance that has a row.
+pub inline fn Rows.row_of(self, slot: Size) -> Int {
+  lower_bits = (u64(1) << (slot % 64)) - 1
+  @before[slot / 64] + (@present[slot / 64] & lower_bits).count_ones()
 }
 
 pub data Array { stride: Int, row_count: Int }

@@ -35,7 +35,7 @@ test "rows go to the instances that touch the part, in order" (has_row: List<Boo
   expect rows.count == marks.count(mark => mark)
   for n, mark in marks {
     if mark {
-      expect rows.row_of(u32(n)) == marks[..n].count(earlier => earlier)
+      expect rows.row_of(n) == marks[..n].count(earlier => earlier)
     }
   }
 }

@@ -3,7 +3,9 @@ import ./cache { Caches, Geometry }
 import ./division { Division }
 import ./layout { Column, Layout }
 import ./record { Record }
-import ./trace { Action, Step, Trace }
+import ./segment { Action, Segment }
+import ./slots { Slots }
+import ./trace { Trace }
 
 // In units of one access that hits the cache.
 pub type Price = u32
@@ -25,7 +27,7 @@ pub fn Machine.cost(self, counts: Counts) -> i128 {
 // Replays the whole trace, starting with empty caches. The division has to be free of flaws.
 pub fn replay(declared: Record, traced: Trace, machine: Machine, divided: Division) -> Counts {
   placed = Layout(declared, traced, divided, machine.geometry.line_bytes)
-  run(placed, Caches(machine.geometry, traced.thread_names.size), traced.actions, traced.steps)
+  run(placed, Caches(machine.geometry, traced.thread_names.size), traced.slots, traced.segments)
 }
 
 // Consecutive bytes that an action touches. They're in the instance's own row, unless they belong
@@ -35,27 +37,33 @@ data Span { column: Column, indexed_part: Size?, is_write: Bool }
 // An action, with its fields turned into spans, so that the replay's loop looks nothing up.
 data Routine { first_span: Size, end_span: Size, thread: Size, accesses: Int, index_reads: Int }
 
-pub fn run(placed: Layout, take caches: Caches, actions: [Action], steps: [Step]) -> Counts {
+pub fn run(placed: Layout, take caches: Caches, slots: Slots, segments: [Segment]) -> Counts {
   var spans = List<Span>(), accesses = 0, index_reads = 0
   line_bytes = caches.geometry.line_bytes
   line_shift = line_bytes.trailing_zeros()
-  routines = actions.map(action => compile(placed, action, line_bytes, edit spans))
-  for step in steps {
-    routine = routines[step.action]
-    accesses += routine.accesses
-    index_reads += routine.index_reads
-    for span in spans[routine.first_span..routine.end_span] {
-      row = if span.indexed_part is some(at) {
-        placed.rows[at].row_of(step.rank)
-      } else {
-        Int(step.instance)
-      }
+  for piece in segments {
+    spans.clear()
+    routines = List.filled_by(
+      piece.actions.count(),
+      id => compile(placed, piece.actions.at(id), line_bytes, edit spans),
+    )
+    piece.all_steps(step => {
+      routine = routines[step.action]
+      accesses += routine.accesses
+      index_reads += routine.index_reads
+      for span in spans[routine.first_span..routine.end_span] {
+        row = if span.indexed_part is some(at) {
+          placed.rows[at].row_of(slots.slot_of(step.instance))
+        } else {
+          Int(step.instance)
+        }
 
-      start = span.column.start + row * span.column.stride
-      for line in (start >> line_shift)..=((start + span.column.size - 1) >> line_shift) {
-        caches.touch(routine.thread, line, span.is_write)
+        start = span.column.start + row * span.column.stride
+        for line in (start >> line_shift)..=((start + span.column.size - 1) >> line_shift) {
+          caches.touch(routine.thread, line, span.is_write)
+        }
       }
-    }
+    })
   }
 
   Counts { accesses, index_reads, fetches: caches.fetches, invalidations: caches.invalidations }

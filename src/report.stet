@@ -6,7 +6,8 @@ import ./layout { Layout }
 import ./notation
 import ./record { Record }
 import ./replay { Counts, Machine, Outcome }
-import ./trace { Trace, Usage }
+import ./trace { Trace }
+import ./usage { Usage }
 
 const max_named_writers = 3
 

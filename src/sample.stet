@@ -1,48 +1,31 @@
 // A part of a long trace, on which the search can afford to try thousands of divisions.
 import random
-import ./trace { Action, Step, Trace }
-
-// The steps refer to the sample's own actions.
-pub data Sample { actions: List<Action>, steps: List<Step> }
+import ./segment { Actions, Segment }
+import ./trace { Trace }
 
 // The steps that are kept from the first use of a field that the windows miss.
 const steps_for_missed_field = 64
 
+// Consecutive steps, by their positions in the trace or in a segment.
+data Stretch { from: Int, to: Int }
+
 // Keeps a window of consecutive steps from each of `window_count` equal stretches of the trace. A
 // trace that's no longer than the windows is kept whole. Every field that the trace touches is in
 // the sample, since the search would otherwise see no harm in putting it anywhere.
-pub fn Sample.new(traced: Trace, window_count: Int, window_size: Int) -> Sample {
+pub fn sample(traced: Trace, window_count: Int, window_size: Int) -> Segment {
   require window_count > 0, window_size > 0
 
-  if traced.steps.size <= window_count * window_size {
-    return Sample { actions: traced.actions, steps: traced.steps }
+  if traced.step_count <= window_count * window_size {
+    return gather(traced.segments, [Stretch { from: 0, to: traced.step_count }])
   }
 
-  starts = window_starts(traced.steps.size, window_count, window_size)
-  var coverage = Coverage(traced)
-  for start in starts {
-    for step in traced.steps[start..start + window_size] { _ = coverage.add(traced, step.action) }
-  }
-
-  var sample = Sample { actions: [], steps: [] }, new_ids = Map<u32, u32>()
-  var next_window = 0, keep_until = 0
-  for at, step in traced.steps {
-    if starts.get(next_window) == at {
-      keep_until = max(keep_until, at + window_size)
-      next_window += 1
-    }
-
-    if coverage.add(traced, step.action) {
-      keep_until = max(keep_until, at + steps_for_missed_field)
-    }
-
-    if at >= keep_until { continue }
-    action = new_ids.get_or_insert(step.action, u32(sample.actions.size))
-    if action == sample.actions.size { sample.actions.push(traced.actions[step.action]) }
-    sample.steps.push(Step { ..step, action })
-  }
-
-  sample
+  windows = window_starts(traced.step_count, window_count, window_size)
+    .map(from => Stretch { from, to: from + window_size })
+  windowed = gather(traced.segments, windows)
+  extras = first_uses(traced, windowed.actions)
+    .map(from => Stretch { from, to: from + steps_for_missed_field })
+  if extras.is_empty() { return windowed }
+  gather(traced.segments, (windows + extras).sorted_by(stretch => stretch.from))
 }
 
 // Evenly spaced windows could all land on the same loop of a trace that repeats, so each is moved
@@ -53,20 +36,77 @@ fn window_starts(step_count: Int, window_count: Int, window_size: Int) -> List<I
   List.filled_by(window_count, k => k * stretch + rng.below(stretch - window_size + 1))
 }
 
-type Coverage { has_action: List<Bool>, has_field: List<Bool> }
-
-fn Coverage.new(traced: Trace) -> Coverage {
-  Coverage {
-    has_action: List.filled(traced.actions.size, false),
-    has_field: List.filled(traced.usage.size, false),
+// Returns the position of each step that's the first to use a field that no known action has.
+fn first_uses(traced: Trace, known: Actions) -> List<Int> {
+  var is_missed = traced.usage.map(each => each.accesses() > 0), positions = List<Int>()
+  for id in 0..known.count() {
+    for field in known.at(id).fields { is_missed[field] = false }
   }
+
+  var position = 0
+  for piece in traced.segments {
+    if not is_missed.has(true) { break }
+    var is_seen = List.filled(piece.actions.count(), false)
+    piece.all_steps(step => {
+      if not replace(edit is_seen[step.action], true) {
+        fields = piece.actions.at(step.action).fields
+        if fields.any(field => is_missed[field]) { positions.push(position) }
+        for field in fields { is_missed[field] = false }
+      }
+
+      position += 1
+    })
+  }
+
+  positions
 }
 
-// Returns whether the action has a field that hadn't been covered.
-fn Coverage.add(edit self, traced: Trace, action: u32) -> Bool {
-  if replace(edit @has_action[action], true) { return false }
-  fields = traced.actions[action].fields
-  has_new_field = fields.any(id => not @has_field[id])
-  for id in fields { @has_field[id] = true }
-  has_new_field
+// Copies the steps that any stretch has into one segment. The stretches are sorted by their starts.
+fn gather(segments: [Segment], stretches: [Stretch]) -> Segment {
+  var kept = Gathered {}, first = 0, next = 0, done = 0
+  for piece in segments {
+    var new_ids = List<u32?>()
+    end = first + piece.step_count
+    while stretches.get(next) is some(stretch) and stretch.from < end {
+      from = max(stretch.from, done)
+      done = max(done, min(stretch.to, end))
+      new_ids.grow_to(piece.actions.count(), none)
+      kept.add(piece, Stretch { from: from - first, to: done - first }, edit new_ids)
+      if stretch.to > end { break }
+      next += 1
+    }
+
+    first = end
+  }
+
+  Segment(take kept.actions, kept.instances, kept.action_ids)
+}
+
+// An action's thread, whether it writes, its fields and any odd spelling.
+type ActionKey = (Size, Bool, List<u32>, List<u8>)
+
+type Gathered {
+  actions: Actions = Actions(),
+  ids_by_key: Map<ActionKey, u32> = Map(),
+  instances: List<u32> = [],
+  action_ids: List<u32> = [],
+}
+
+// `new_ids` remembers what each of the segment's actions has become.
+fn Gathered.add(edit self, piece: Segment, stretch: Stretch, edit new_ids: [u32?]) {
+  piece.each_step(stretch.from, stretch.to, step => {
+    id = new_ids[step.action] else @id_of(piece.actions, step.action)
+    new_ids[step.action] = id
+    @instances.push(step.instance)
+    @action_ids.push(id)
+  })
+}
+
+fn Gathered.id_of(edit self, source: Actions, id: Size) -> u32 {
+  action = source.at(id)
+  spelling = source.odd_spelling(id)
+  key: ActionKey = (action.thread, action.is_write, copy action.fields, copy spelling)
+  new_id = @ids_by_key.get_or_insert(key, u32(@actions.count()))
+  if new_id == @actions.count() { _ = @actions.add(action, spelling) }
+  new_id
 }

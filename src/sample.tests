@@ -1,4 +1,7 @@
-import ./helpers { record_of, trace_of }
+import ./helpers {
+  lines_of, numbered_record, random_limits, record_of, steps_of, trace_of, untidy_text,
+}
+import ./plain_trace
 
 // Line n is about instance n, so a step shows where it came from.
 fn numbered(line_count: Size, field_on: fn(Int) -> Text) -> Trace {
@@ -8,11 +11,11 @@ fn numbered(line_count: Size, field_on: fn(Int) -> Text) -> Trace {
 
 test "a short trace is kept whole" {
   traced = numbered(40, _ => "a")
-  expect Sample(traced, 4, 10).steps == traced.steps
+  expect steps_of(sample(traced, 4, 10)) == steps_of(traced.segments[0])
 }
 
 test "a long trace gives a window from each stretch" {
-  instances = Sample(numbered(1000, _ => "a"), 4, 10).steps.map(step => Int(step.instance))
+  instances = steps_of(sample(numbered(1000, _ => "a"), 4, 10)).map(step => Int(step.instance))
   expect instances.size == 40
   for k in 0..4 {
     (first, last) = (instances[10 * k], instances[10 * k + 9])
@@ -30,12 +33,28 @@ test "the sample keeps each step's meaning and order, and misses no field" (
 ) {
   line_count = Int(rare_line) + 1 + Int(extra_lines)
   traced = numbered(line_count, n => if n == rare_line { "c" } else { ["a", "b a"][n % 2] })
-  sample = Sample(traced, window_count, window_size)
-  for at, step in sample.steps {
-    expect sample.actions[step.action] == traced.actions[traced.steps[step.instance].action]
-    expect at == 0 or sample.steps[at - 1].instance < step.instance
+  declared = record_of("int a, b, c;")
+  all = lines_of(declared, traced, traced.segments)
+  kept = lines_of(declared, traced, [sample(traced, window_count, window_size)])
+  for at, line in kept {
+    expect line == all[line.instance]
+    expect at == 0 or kept[at - 1].instance < line.instance
   }
 
-  expect Set.of(sample.actions.flat_map(action => action.fields))
-    == Set.of(traced.actions.flat_map(action => action.fields))
+  expect Set.of(kept.flat_map(line => line.fields)) == Set.of(all.flat_map(line => line.fields))
+}
+
+test "the sample is the plain one, with one action for each different source" (
+  seed: u64,
+  window_count: Few,
+  window_size: Few,
+) {
+  var rng = random.new(seed)
+  declared = numbered_record(1 + rng.below(60))
+  text = untidy_text(declared.fields.size, edit rng)
+  traced = trace_of(declared, text, random_limits(edit rng))
+  sampled = sample(traced, window_count, window_size)
+  expected = plain_trace.sample(plain_trace.lines(declared, text), window_count, window_size)
+  expect sampled.actions.count() == Set.of(expected.map(line => line.source)).size
+  expect lines_of(declared, traced, [sampled]) == expected
 }

@@ -10,7 +10,8 @@ import ./layout { Layout, Rows }
 import ./moves
 import ./record { FieldId, Record }
 import ./replay { Machine }
-import ./sample { Sample }
+import ./sample
+import ./segment { Segment }
 import ./trace { Trace }
 
 // A multiple of the usual budget.
@@ -46,7 +47,7 @@ data Scored { divided: Division, score: Score }
 type Judge {
   declared: read Record,
   traced: read Trace,
-  sampled: read Sample,
+  sampled: [Segment],
   machine: Machine,
   pin_leaders: List<FieldId>,
 }
@@ -59,11 +60,10 @@ pub fn propose(
   effort: Effort,
 ) -> List<Division> {
   window_size = max(min_window_size, window_steps_per_line * machine.geometry.lines())
-  sampled = Sample(traced, window_count, window_size)
+  sampled = [sample.sample(traced, window_count, window_size)]
   judge = Judge { declared, traced, sampled, machine, pin_leaders: declared.pin_leaders() }
   bundles = grouping.bundles(declared, traced)
-  guesses =
-    grouping.guesses(traced, bundles, Visits(traced, bundles, sampled.actions, sampled.steps))
+  guesses = grouping.guesses(traced, bundles, Visits(traced, bundles, sampled[0]))
   indexed_guesses = guesses.map(guess => judge.with_rare_parts_indexed(guess))
   scored = parallel.map(guesses + indexed_guesses, guess => judge.score(guess))
   starts = ranked(scored.filter_map(each => each))
@@ -122,7 +122,7 @@ fn Judge.score(self, take untidy: Division) -> Scored? {
   if placed.indexes.any((part, _) => not @is_rare(placed.rows[part])) { return none }
 
   caches = Caches(@machine.geometry, @traced.thread_names.size)
-  cost = @machine.cost(replay.run(placed, caches, @sampled.actions, @sampled.steps))
+  cost = @machine.cost(replay.run(placed, caches, @traced.slots, @sampled))
   Scored { score: (cost, divided.parts.size + placed.indexes.size), divided }
 }
 
@@ -132,9 +132,13 @@ fn Judge.is_rare(self, rows: Rows) -> Bool { 0 < rows.count * rare_one_in <= @tr
 // Estimates the work of one call of score.
 fn Judge.work_per_trial(self) -> Int {
   geometry = @machine.geometry
-  touches = @sampled.actions.map(action => {
+  actions = List.filled_by(@sampled[0].actions.count(), id => @sampled[0].actions.at(id))
+  touches = actions.map(action => {
     action.fields.sum(id => 1 + @declared.fields[id].shape.size / geometry.line_bytes)
   })
+
+  var all_touches = 0
+  @sampled[0].all_steps(step => { all_touches += touches[step.action] })
 
   thread_count = @traced.thread_names.size
 
@@ -143,8 +147,8 @@ fn Judge.work_per_trial(self) -> Int {
 
   // A touch may search its own set, and those of a 64th of the other threads.
   ways_searched = geometry.ways * (1 + thread_count / 64)
-  @sampled.steps.sum(step => touches[step.action]) * ways_searched.ceil_div(ways_per_touch)
-    + @sampled.actions.sum(action => action.fields.size) * work_per_action_field
+  all_touches * ways_searched.ceil_div(ways_per_touch)
+    + actions.sum(action => action.fields.size) * work_per_action_field
     + @declared.fields.size * work_on_each_field
     + geometry.lines() * thread_count * work_per_cache_line
 }

@@ -1,47 +1,45 @@
-// An access trace. Each line reads `INSTANCE THREAD r|w FIELD...`, as in `17 physics w x y`.
-//
-// A loop repeats the same few lines for many instances. So all that follows the instance is parsed
-// only the first time that it's seen, and is kept once, as an Action.
+// An access trace. Each line reads `INSTANCE THREAD r|w FIELD...`, as in `17 physics w x y`. All
+// that follows the instance is parsed only the first time that its segment has it.
 import bitset { BitSet }
 import ./record { FieldId, Record }
+import ./segment { Action, Actions, Segment, ThreadId }
+import ./slots { Slots }
+import ./usage { Usage }
 
 const blanks = ascii_set(" \t")
 
-// Threads are numbered from 0, in the order that they appear.
-pub type ThreadId = Size
-
-pub data Action { thread: ThreadId, is_write: Bool, fields: List<FieldId> }
-
-// One line. The rank is the number of lower instances that appear anywhere in the trace, so a table
-// that's indexed by it stays small however sparse the instances are.
-pub data Step { instance: u32, rank: u32, action: u32 }
-
-// How the whole trace uses one field.
-pub data Usage { reads: Int, writes: Int, writers: BitSet, instance_ranks: BitSet }
-
-pub fn Usage.accesses(self) -> Int { @reads + @writes }
-
 pub data Trace {
-  steps: List<Step>,
-  actions: List<Action>,
+  segments: List<Segment>,
   usage: List<Usage>,  // by field
   thread_names: List<Text>,
+  slots: Slots,
+  step_count: Size,
   instance_count: Size,  // one more than the highest instance
   touched_count: Size,   // the instances that appear
 }
 
 pub data LineError { line: Int, message: Text }
 
+// A segment ends when it has this many of either.
+pub data SegmentLimits { steps: Size = 1 << 18, actions: Size = (1 << 14) - 1 }
+
 pub type Builder {
   field_ids: Map<Text, FieldId>,
+  limits: SegmentLimits,
   thread_ids: Map<Text, ThreadId> = Map(),
-  action_ids: Map<List<u8>, u32> = Map(),
-  actions: List<Action> = [],
-  steps: List<Step> = [],
   line_number: Int = 0,
+  segments: List<Segment> = [],
+  // The rest is about the segment that's being read.
+  action_ids: Map<List<u8>, u32> = Map(),
+  actions: Actions = Actions(),
+  step_instances: List<u32> = [],
+  step_actions: List<u32> = [],
+  line_fields: List<u32> = [],  // only kept to be used again
 }
 
-pub fn Builder.new(declared: Record) -> Builder { Builder { field_ids: declared.ids_by_name() } }
+pub fn Builder.new(declared: Record, limits: SegmentLimits = SegmentLimits {}) -> Builder {
+  Builder { field_ids: declared.ids_by_name(), limits }
+}
 
 // Blank lines, and those that begin with #, are ignored.
 pub fn Builder.add_line(edit self, line: [u8]) {
@@ -54,7 +52,9 @@ pub fn Builder.add_line(edit self, line: [u8]) {
   number = line[start..end].parse_digits(10) else fail @bad_instance()
   instance = u32.of(number) else fail @bad_instance()
   action = @action_ids.get(line[end..]) else @add_action(line[end..])
-  @steps.push(Step { instance, rank: 0, action })
+  @step_instances.push(instance)
+  @step_actions.push(action)
+  if @step_actions.size >= @limits.steps or @actions.count() >= @limits.actions { @end_segment() }
 }
 
 fn Builder.add_action(edit self, source: [u8]) -> u32 {
@@ -67,16 +67,28 @@ fn Builder.add_action(edit self, source: [u8]) -> u32 {
     else => fail @error("expected r or w, but found {words[1]}")
   }
 
-  fields = words[2..].map(name => {
-    @field_ids.get(name) else fail @error("the record has no field {name}")
-  })
+  @line_fields.clear()
+  for name in words[2..] {
+    field = @field_ids.get(name) else fail @error("the record has no field {name}")
+    @line_fields.push(u32(field))
+  }
 
-  id = u32.of(@actions.size) else fail @error("the trace has too many different lines")
   next_thread = @thread_ids.size
   thread = @thread_ids.get_or_insert(words[0], next_thread)
-  @actions.push(Action { thread, is_write, fields })
+  is_usual = source.size == words.sum(word => 1 + word.size)
+    and source.count(byte => byte == ' ') == words.size
+  action = Action { thread, is_write, fields: @line_fields }
+  id = @actions.add(action, if is_usual { source[..0] } else { source })
   @action_ids[copy source] = id
   id
+}
+
+fn Builder.end_segment(edit self) {
+  if @step_actions.is_empty() { return }
+  @segments.push(Segment(replace(edit @actions, Actions()), @step_instances, @step_actions))
+  @action_ids.clear()
+  @step_instances.clear()
+  @step_actions.clear()
 }
 
 fn Builder.error(self, message: Str) -> LineError { LineError { line: @line_number, message } }
@@ -87,60 +99,29 @@ fn Builder.bad_instance(self) -> LineError {
 }
 
 pub fn Builder.finish(take self) -> Trace {
-  var steps = take @steps, instance_count: Size = 0
-  for step in steps { instance_count = max(instance_count, Int(step.instance) + 1) }
-  touched_count = rank_instances(edit steps)
-  usage = measure_usage(@field_ids.size, @actions, steps)
-  thread_names = @thread_ids.keys()
-  Trace { steps, actions: take @actions, usage, thread_names, instance_count, touched_count }
+  var builder = self
+  builder.end_segment()
+  summarize(builder.field_ids.size, take builder.segments, builder.thread_ids.keys())
 }
 
-// Which of 64 neighboring instances appear, and how many appear before them.
-data Block { present: u64 = 0, before: Size = 0 }
-
-// Fills in each step's rank, and returns the number of different instances.
-fn rank_instances(edit steps: [Step]) -> Size {
-  var blocks = Map<u32, Block>(), count: Size = 0
-  for step in steps {
-    blocks.get_or_insert(step.instance / 64, Block {}).present |= bit_of(step.instance)
+fn summarize(
+  field_count: Size,
+  take segments: List<Segment>,
+  take thread_names: List<Text>,
+) -> Trace {
+  step_count = Size(segments.sum(piece => piece.step_count))
+  instance_count = segments.map(piece => piece.instance_count).max() else 0
+  slots = Slots(segments, step_count, instance_count)
+  by_field = usage.measure(field_count, segments, slots)
+  var touched = BitSet.new()
+  for each in by_field { touched.add_all(each.instance_slots) }
+  Trace {
+    segments,
+    usage: by_field,
+    thread_names,
+    slots,
+    step_count,
+    instance_count,
+    touched_count: touched.count(),
   }
-
-  for key in blocks.keys().sorted() {
-    edit block = blocks.get(key) else panic("the key came from this map")
-    block.before = count
-    count += block.present.count_ones()
-  }
-
-  steps.parallel_chunks(1 << 16, (_, edit chunk) => {
-    for edit step in chunk {
-      block = blocks.get(step.instance / 64) else panic("every instance has a block")
-      step.rank = u32(block.before + (block.present & (bit_of(step.instance) - 1)).count_ones())
-    }
-  })
-
-  count
-}
-
-fn bit_of(instance: u32) -> u64 { u64(1) << (instance % 64) }
-
-fn measure_usage(field_count: Size, actions: [Action], steps: [Step]) -> List<Usage> {
-  unused = Usage { reads: 0, writes: 0, writers: BitSet.new(), instance_ranks: BitSet.new() }
-  var usage = List.filled(field_count, unused), repeats = List.filled(actions.size, 0)
-  for step in steps {
-    repeats[step.action] += 1
-    for field in actions[step.action].fields { usage[field].instance_ranks.add(step.rank) }
-  }
-
-  for id, action in actions {
-    for field in action.fields {
-      if action.is_write {
-        usage[field].writes += repeats[id]
-        usage[field].writers.add(action.thread)
-      } else {
-        usage[field].reads += repeats[id]
-      }
-    }
-  }
-
-  usage
 }

@@ -1,25 +1,30 @@
-import ./helpers { record_of, trace_of }
+import random
+import ./helpers {
+  lines_of, numbered_record, random_limits, record_of, steps_of, trace_of, untidy_text,
+}
+import ./plain_trace
 
 fn parsed(text: Str) -> Trace { trace_of(record_of("int a, b, c;"), text) }
 
 test "a trace is read into steps, and each field's use is counted" {
   found = parsed("# a comment\n70 main r a b\n\n 3\tio  w b b\n900 main r a b\n3 main w b")
-  expect found.steps.map(step => (step.instance, step.action))
+  expect steps_of(found.segments[0]).map(step => (step.instance, step.action))
     == [(70, 0), (3, 1), (900, 0), (3, 2)]
-  expect found.actions[1] == Action { thread: 1, is_write: true, fields: [1, 1] }
+  second = found.segments[0].actions.at(1)
+  expect second.thread == 1 and second.is_write and second.fields == [1, 1]
   expect found.thread_names == ["main", "io"]
   expect (found.instance_count, found.touched_count) == (901, 3)
-  expect found.usage.map(usage => (usage.reads, usage.writes)) == [(2, 0), (2, 3), (0, 0)]
-  expect found.usage.map(usage => usage.writers.list()) == [[], [0, 1], []]
-  expect found.usage.map(usage => usage.instance_ranks.list()) == [[1, 2], [0, 1, 2], []]
+  expect found.usage.map(used => (used.reads, used.writes)) == [(2, 0), (2, 3), (0, 0)]
+  expect found.usage.map(used => used.writers.list()) == [[], [0, 1], []]
+  expect found.usage.map(used => used.instance_slots.list()) == [[70, 900], [3, 70, 900], []]
 }
 
-test "an instance's rank is the number of lower ones" (near: List<u8>, far: List<u32>) {
-  instances = near.map(n => u32(n)) + far
+test "a sparse instance's slot is the number of lower ones" (near: List<u8>, far: List<u32>) {
+  instances = near.map(n => u32(n)) + far + [1_000_000]
   found = parsed(instances.map(n => "{n} t r a").join("\n"))
   distinct = Set.of(instances).keys()
   expect found.touched_count == distinct.size
-  expect found.steps.map(step => Int(step.rank))
+  expect instances.map(n => Int(found.slots.slot_of(n)))
     == instances.map(n => Int(distinct.count(other => other < n)))
 }
 
@@ -44,5 +49,46 @@ test "a damaged line doesn't panic" (position: u8, new_byte: u8?) {
   at = Int(position) % line.size
   if new_byte is some(byte) { line[at] = byte } else { line.truncate(at) }
   builder.add_line(line) catch e { expect e.line == 1 }
-  expect builder.finish().steps.size <= 1
+  expect builder.finish().step_count <= 1
+}
+
+test "the steps and the usage are those of the plain reader" (seed: u64) {
+  var rng = random.new(seed)
+  field_count = 1 + rng.below([3, 200][rng.below(2)])
+  check_against_plain(
+    numbered_record(field_count),
+    untidy_text(field_count, edit rng),
+    random_limits(edit rng),
+  )
+}
+
+test "a record with too many fields for passes gets the same usage" {
+  var rng = random.new(1)
+  check_against_plain(numbered_record(1025), untidy_text(1025, edit rng), SegmentLimits {
+    steps: 9,
+  })
+}
+
+fn check_against_plain(declared: Record, text: Str, limits: SegmentLimits) {
+  found = trace_of(declared, text, limits)
+  lines = plain_trace.lines(declared, text)
+  expect lines_of(declared, found, found.segments) == lines
+  expect found.thread_names == Set.of(lines.map(line => line.thread)).keys()
+
+  instances = Set.of(lines.map(line => line.instance)).keys().sorted()
+  expect (found.step_count, found.touched_count) == (lines.size, instances.size)
+  expect found.instance_count == (instances.last() else -1) + 1
+  slot_list = instances.map(n => found.slots.slot_of(u32(n)))
+  expect slot_list == Set.of(slot_list).keys().sorted()
+
+  for id, used in found.usage {
+    uses = lines.filter(line => line.fields.has(id))
+    writes = uses.filter(line => line.is_write)
+    expect used.accesses() == uses.sum(line => line.fields.count(field => field == id))
+    expect used.writes == writes.sum(line => line.fields.count(field => field == id))
+    expect Set.of(used.writers.list().map(thread => found.thread_names[thread]))
+      == Set.of(writes.map(line => line.thread))
+    expect Set.of(used.instance_slots.list())
+      == Set.of(uses.map(line => found.slots.slot_of(u32(line.instance))))
+  }
 }

@@ -1,0 +1,44 @@
+// A plain reader and sampler, which keep a whole trace in one list and go through it line by line.
+// They call none of the program's code. The tests give them only valid traces.
+import random
+import ./record { Record }
+
+// The source is all that follows the instance.
+pub data Line { instance: Int, source: Text, thread: Text, is_write: Bool, fields: List<Int> }
+
+pub fn lines(declared: Record, text: Str) -> List<Line> {
+  text.lines().filter_map(line => {
+    words = line.words().list()
+    if words.is_empty() or words[0].starts_with("#") { return none }
+    Line {
+      instance: words[0].to_int() else panic("the trace is valid"),
+      source: line.trim_start()[words[0].size..],
+      thread: words[1],
+      is_write: words[2] == "w",
+      fields: words[3..].map(name => {
+        Int(
+          declared.fields.find_where(field => field.name == name) else panic("the trace is valid")
+        )
+      }),
+    }
+  })
+}
+
+pub fn sample(all: [Line], window_count: Int, window_size: Int) -> List<Line> {
+  if all.size <= window_count * window_size { return copy all }
+  var rng = random.new(0), covered = Set<Int>(), kept = List<Line>(), keep_until = 0
+  stretch = all.size / window_count
+  starts = List.filled_by(window_count, k => k * stretch + rng.below(stretch - window_size + 1))
+  for start in starts {
+    for line in all[start..start + window_size] { covered.extend(line.fields) }
+  }
+
+  for at, line in all {
+    if starts.has(at) { keep_until = max(keep_until, at + window_size) }
+    if line.fields.any(id => not covered.has(id)) { keep_until = max(keep_until, at + 64) }
+    covered.extend(line.fields)
+    if at < keep_until { kept.push(line) }
+  }
+
+  kept
+}

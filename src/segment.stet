@@ -1,0 +1,110 @@
+// A stretch of a trace, packed so that a line usually takes four bytes.
+//
+// A loop repeats the same few lines for many instances. So all that follows the instance is kept
+// once, as an action. Each segment numbers its own actions, which keeps the numbers short, and the
+// tables that they index small, however many different lines the whole trace has.
+
+// Threads are numbered from 0, in the order that they appear.
+pub type ThreadId = Size
+
+pub data Action { thread: ThreadId, is_write: Bool, fields: [u32] }
+
+data Head { end_field: Size, thread: u32, is_write: Bool }
+
+pub type Actions {
+  heads: List<Head> = [],
+  fields: List<u32> = [],
+  // The text of each action whose words don't simply follow one space each. Two lines that are
+  // spaced differently count as different actions.
+  odd_spellings: Map<Size, List<u8>> = Map(),
+}
+
+pub fn Actions.new() -> Actions { Actions {} }
+
+pub inline fn Actions.count(self) -> Size { @heads.size }
+
+pub inline fn Actions.at(self, id: Int) -> Action {
+  head = @heads[id]
+  first_field = if id == 0 { 0 } else { @heads[id - 1].end_field }
+  Action {
+    thread: head.thread,
+    is_write: head.is_write,
+    fields: @fields[first_field..head.end_field],
+  }
+}
+
+// Is empty for an action that's spaced in the usual way.
+pub fn Actions.odd_spelling(self, id: Size) -> [u8] {
+  spelling = @odd_spellings.get(id) else return ""
+  spelling
+}
+
+// Returns the new action's number.
+pub fn Actions.add(edit self, action: Action, odd_spelling: [u8]) -> u32 {
+  id = @heads.size
+  if not odd_spelling.is_empty() { @odd_spellings[id] = copy odd_spelling }
+  @fields.extend(action.fields)
+  @heads.push(Head {
+    end_field: @fields.size,
+    thread: u32(action.thread),
+    is_write: action.is_write,
+  })
+
+  u32(id)
+}
+
+// One line.
+pub data Step { instance: u32, action: u32 }
+
+type InstanceBits = Int where 0 <= it < 32
+
+type Packing =
+  | narrow(words: List<u32>, instance_bits: InstanceBits)  // the action is above the instance
+  | wide(instances: List<u32>, actions: List<u32>)
+
+pub type Segment {
+  pub readonly actions: Actions,
+  pub readonly step_count: Size,
+  pub readonly instance_count: Size,  // one more than the highest instance
+  packing: Packing,
+}
+
+// Step n is action `action_ids[n]` on `instances[n]`.
+pub simd fn Segment.new(take actions: Actions, instances: [u32], action_ids: [u32]) -> Segment {
+  require instances.size == action_ids.size
+
+  step_count = instances.size
+  var highest: u32 = 0
+  for instance in instances { highest = max(highest, instance) }
+  instance_count = if step_count == 0 { 0 } else { Int(highest) + 1 }
+  bits = highest.bit_width()
+  if bits == 32 or bits + actions.count().bit_width() > 32 {
+    return Segment {
+      actions,
+      step_count,
+      instance_count,
+      packing: :wide(copy instances, copy action_ids),
+    }
+  }
+
+  var words = List.filled(step_count, u32(0))
+  for at in 0..step_count { words[at] = (action_ids[at] <<% bits) | instances[at] }
+  Segment { actions, step_count, instance_count, packing: :narrow(words, bits) }
+}
+
+// Calls `visit` with each step from `from` up to `to`.
+pub inline fn Segment.each_step(self, from: Int, to: Int, visit: fn(Step)) {
+  match @packing {
+    :narrow(words, bits) => {
+      low_bits = (u32(1) << bits) - 1
+      for word in words[from..to] {
+        visit(Step { instance: word & low_bits, action: word >> bits })
+      }
+    }
+    :wide(instances, actions) => {
+      for at in from..to { visit(Step { instance: instances[at], action: actions[at] }) }
+    }
+  }
+}
+
+pub inline fn Segment.all_steps(self, visit: fn(Step)) { @each_step(0, @step_count, visit) }
