@@ -15,7 +15,7 @@ pub fn record_of(members: Str, pins: Str = "") -> Record {
 
 pub fn trace_of(declared: Record, text: Str, limits: SegmentLimits = SegmentLimits {}) -> Trace {
   var builder = trace.Builder.new(declared, limits)
-  for line in text.lines() { builder.add_line(line) }
+  builder.add_lines(if text.is_empty() or text.ends_with("\n") { text } else { "{text}\n" })
   builder.finish()
 }
 

@@ -15,6 +15,7 @@ import ./replay { Machine, Outcome, Price }
 import ./report
 import ./search { Effort }
 import ./trace { Trace }
+import ./trace_file
 
 // Divides a record into arrays, so that the loops in a trace fetch less memory.
 data Options {
@@ -106,8 +107,7 @@ fn read_division(declared: Record, text: Str) -> Division {
 }
 
 fn read_trace(declared: Record, file: cli.FileOrDash) -> Trace {
-  var builder = trace.Builder(declared)
-  io.reader_or_stdin(file.path()).each_line(line => builder.add_line(line)) catch e {
+  trace_file.read(declared, file.path()) catch e {
     fail match e {
       trace.LineError(bad) => Failure {
         problem: :bad_input,
@@ -116,6 +116,4 @@ fn read_trace(declared: Record, file: cli.FileOrDash) -> Trace {
       io.Error(reason) => Failure { problem: :unreadable, message: "{reason}" }
     }
   }
-
-  builder.finish()
 }

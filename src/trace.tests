@@ -71,18 +71,18 @@ test "a record with too many fields for passes gets the same usage" {
 
 fn check_against_plain(declared: Record, text: Str, limits: SegmentLimits) {
   found = trace_of(declared, text, limits)
-  lines = plain_trace.lines(declared, text)
-  expect lines_of(declared, found, found.segments) == lines
-  expect found.thread_names == Set.of(lines.map(line => line.thread)).keys()
+  expected = plain_trace.lines(declared, text)
+  expect lines_of(declared, found, found.segments) == expected
+  expect found.thread_names == Set.of(expected.map(line => line.thread)).keys()
 
-  instances = Set.of(lines.map(line => line.instance)).keys().sorted()
-  expect (found.step_count, found.touched_count) == (lines.size, instances.size)
+  instances = Set.of(expected.map(line => line.instance)).keys().sorted()
+  expect (found.step_count, found.touched_count) == (expected.size, instances.size)
   expect found.instance_count == (instances.last() else -1) + 1
   slot_list = instances.map(n => found.slots.slot_of(u32(n)))
   expect slot_list == Set.of(slot_list).keys().sorted()
 
   for id, used in found.usage {
-    uses = lines.filter(line => line.fields.has(id))
+    uses = expected.filter(line => line.fields.has(id))
     writes = uses.filter(line => line.is_write)
     expect used.accesses() == uses.sum(line => line.fields.count(field => field == id))
     expect used.writes == writes.sum(line => line.fields.count(field => field == id))
@@ -91,4 +91,32 @@ fn check_against_plain(declared: Record, text: Str, limits: SegmentLimits) {
     expect Set.of(used.instance_slots.list())
       == Set.of(uses.map(line => found.slots.slot_of(u32(line.instance))))
   }
+}
+
+// Returns the lines that were read, or the mistake.
+fn outcome(add: fn(edit Builder) fails LineError) -> (List<plain_trace.Line>, LineError?) {
+  declared = numbered_record(3)
+  var builder = Builder(declared)
+  add(edit builder) catch e { return ([], e) }
+  found = builder.finish()
+  (lines_of(declared, found, found.segments), none)
+}
+
+test "a damaged trace is read in batches just as it is line by line" (seed: u64, any_byte: u8) {
+  var rng = random.new(seed)
+  var text = concat([untidy_text(3, edit rng), "\n\n"])
+  at = rng.below(text.size - 1)
+  byte = [any_byte, 0, '\n', '\r', ' ', '/', ':', '9', 0xb0][rng.below(9)]
+  if rng.below(2) == 0 { text[at] = byte } else { text.insert(at, byte) }
+  expect outcome((edit builder) => builder.add_lines(text)) == outcome((edit builder) => {
+    for line in text[..text.size - 1].split('\n') {
+      builder.add_line(line.strip_suffix("\r") else line)
+    }
+  })
+}
+
+test "a line that's nearly a known one is still refused" {
+  known = "1 t r a\n".repeat(300)
+  bad = each("4294967296 t r a", "10000000000000000 t r a", "1x t r a", " t r a", "1 t r a\0")
+  expect parsed(known + bad + "\n" + known) fails LineError { line: 301, .. }
 }
