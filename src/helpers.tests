@@ -3,20 +3,21 @@ import random
 import ./cache { Extent, Geometry }
 import ./declaration
 import ./division { Division, Part, Storage }
+import ./excerpt { Builder, SegmentLimits }
 import ./plain_trace { Line }
 import ./record { Record }
 import ./replay { Machine }
 import ./segment { Segment, Step }
-import ./trace { SegmentLimits, Trace }
+import ./trace { Trace }
 
 pub fn record_of(members: Str, pins: Str = "") -> Record {
   declaration.parse("struct R \{ {members} };\n{pins}")
 }
 
 pub fn trace_of(declared: Record, text: Str, limits: SegmentLimits = SegmentLimits {}) -> Trace {
-  var builder = trace.Builder.new(declared, limits)
+  var builder = Builder(declared, limits)
   builder.add_lines(if text.is_empty() or text.ends_with("\n") { text } else { "{text}\n" })
-  builder.finish()
+  Trace(declared, builder.finish())
 }
 
 pub fn steps_of(piece: Segment) -> List<Step> {

@@ -9,6 +9,7 @@ import ./advice
 import ./cache { Extent, Geometry }
 import ./declaration
 import ./division { Division }
+import ./excerpt
 import ./notation
 import ./record { Record }
 import ./replay { Machine, Outcome, Price }
@@ -109,7 +110,7 @@ fn read_division(declared: Record, text: Str) -> Division {
 fn read_trace(declared: Record, file: cli.FileOrDash) -> Trace {
   trace_file.read(declared, file.path()) catch e {
     fail match e {
-      trace.LineError(bad) => Failure {
+      excerpt.LineError(bad) => Failure {
         problem: :bad_input,
         message: "{file.text()}:{bad.line}: {bad.message}",
       }

@@ -92,6 +92,10 @@ pub simd fn Segment.new(take actions: Actions, instances: [u32], action_ids: [u3
   Segment { actions, step_count, instance_count, packing: :narrow(words, bits) }
 }
 
+pub fn Segment.renumber_threads(edit self, new_ids: [ThreadId]) {
+  for edit head in @actions.heads { head.thread = u32(new_ids[head.thread]) }
+}
+
 // Calls `visit` with each step from `from` up to `to`.
 pub inline fn Segment.each_step(self, from: Int, to: Int, visit: fn(Step)) {
   match @packing {

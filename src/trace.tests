@@ -1,4 +1,5 @@
 import random
+import ./excerpt { Builder, LineError, SegmentLimits }
 import ./helpers {
   lines_of, numbered_record, random_limits, record_of, steps_of, trace_of, untidy_text,
 }
@@ -49,7 +50,7 @@ test "a damaged line doesn't panic" (position: u8, new_byte: u8?) {
   at = Int(position) % line.size
   if new_byte is some(byte) { line[at] = byte } else { line.truncate(at) }
   builder.add_line(line) catch e { expect e.line == 1 }
-  expect builder.finish().step_count <= 1
+  expect builder.finish().segments.sum(piece => piece.step_count) <= 1
 }
 
 test "the steps and the usage are those of the plain reader" (seed: u64) {
@@ -98,7 +99,7 @@ fn outcome(add: fn(edit Builder) fails LineError) -> (List<plain_trace.Line>, Li
   declared = numbered_record(3)
   var builder = Builder(declared)
   add(edit builder) catch e { return ([], e) }
-  found = builder.finish()
+  found = Trace(declared, builder.finish())
   (lines_of(declared, found, found.segments), none)
 }
 

@@ -20,6 +20,12 @@ search_and_replay -v frames=25 -v particles=100000
 grep -q '^Recommended' searched
 grep -Eq '^accesses +20,327,550 +20,327,550$' searched
 
+# A file is read in ranges on all cores, and has to give what the pipe did.
+awk -v frames=25 -v particles=100000 -f "$demo/trace.awk" > trace
+"$PROGRAM" "$demo/particle.h" trace --replay "$division" | diff searched -
+STET_CORES=1 "$PROGRAM" "$demo/particle.h" - --replay "$division" < trace | diff searched -
+rm trace
+
 code=0
 echo '0 main r nothing' | "$PROGRAM" "$demo/particle.h" - > out 2> err || code=$?
 test "$code" = 1

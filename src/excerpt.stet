@@ -1,0 +1,169 @@
+// Reads consecutive lines of a trace. All that follows a line's instance is parsed only the first
+// time that its segment has it.
+import ./lines
+import ./record { FieldId, Record }
+import ./segment { Action, Actions, Segment, ThreadId }
+import ./sources { Place, Sources }
+
+const blanks = ascii_set(" \t")
+const batch_size = 256
+
+pub data LineError { line: Int, message: Text }
+
+// Lines and threads are numbered as if the excerpt were the whole trace.
+pub data Excerpt {
+  segments: List<Segment> = [],
+  thread_ids: Map<Text, ThreadId> = Map(),
+  line_count: Int = 0,
+}
+
+// Adds the lines that come next.
+pub fn Excerpt.append(edit self, take next: Excerpt) {
+  new_ids = next.thread_ids.map((name, _) => {
+    unused = @thread_ids.size
+    ThreadId(@thread_ids.get_or_insert(name, unused))
+  })
+
+  @line_count += next.line_count
+  for edit piece in next.segments { piece.renumber_threads(new_ids) }
+  @segments.append(take next.segments)
+}
+
+// A segment ends when it has this many of either.
+pub data SegmentLimits { steps: Size = 1 << 18, actions: Size = sources.max_actions }
+  where steps > 0 and 0 < actions <= sources.max_actions
+
+pub type Builder {
+  field_ids: Map<Text, FieldId>,
+  limits: SegmentLimits,
+  thread_ids: Map<Text, ThreadId> = Map(),
+  line_number: Int = 0,
+  segments: List<Segment> = [],
+  // The rest is about the segment that's being read.
+  sources: Sources = Sources(),
+  actions: Actions = Actions(),
+  step_instances: List<u32> = [],
+  step_actions: List<u32> = [],
+  // These are only kept to be used again.
+  line_ends: List<Size> = [],
+  line_fields: List<u32> = [],
+}
+
+pub fn Builder.new(declared: Record, limits: SegmentLimits = SegmentLimits {}) -> Builder {
+  Builder { field_ids: declared.ids_by_name(), limits }
+}
+
+// Takes lines that each end in LF or CR LF.
+pub fn Builder.add_lines(edit self, text: [u8]) {
+  var ends = replace(edit @line_ends, []), next = 0
+  line_count = lines.find_line_ends(text, edit ends)
+  within_reach = ends[..line_count].partition_point(feed => feed <= text.size - lines.reach)
+  while next < within_reach {
+    next += @add_batch(text, start_of(ends, next), ends[next..min(next + batch_size, within_reach)])
+  }
+
+  for at in within_reach..line_count { @add_ended_line(text[start_of(ends, at)..ends[at]]) }
+  @line_ends = ends
+}
+
+inline fn start_of(ends: [Size], line: Int) -> Size {
+  if line == 0 { 0 } else { ends[line - 1] + 1 }
+}
+
+// Looks up the lines' sources all at once, and leaves only the new or unusual ones to add_line.
+// Returns how many lines it added. It stops if the segment ends, as the next has other actions.
+fn Builder.add_batch(edit self, text: [u8], start: Size, ends: [Size]) -> Size {
+  require ends.size <= batch_size
+
+  var instances = [u32(0); batch_size], ids = [u32(0); batch_size]
+  var places = [Place { start: 0, size: 0 }; batch_size]
+  count = min(ends.size, @limits.steps - @step_actions.size)
+  lines.split_lines(text, start, ends[..count], edit instances[..count], edit places[..count])
+  @sources.find_all(text, places[..count], edit ids[..count])
+
+  segment_count = @segments.size
+  var next: Size = 0
+  while next < count and @segments.size == segment_count {
+    if ids[next] == sources.unknown {
+      @add_ended_line(text[(if next == 0 { start } else { start_of(ends, next) })..ends[next]])
+      next += 1
+    } else {
+      end = next + (ids[next..count].find(sources.unknown) else count - next)
+      @step_instances.extend(instances[next..end])
+      @step_actions.extend(ids[next..end])
+      @line_number += end - next
+      @end_segment_if_full()
+      next = end
+    }
+  }
+
+  next
+}
+
+fn Builder.add_ended_line(edit self, line: [u8]) { @add_line(line.strip_suffix("\r") else line) }
+
+// Blank lines, and those that begin with #, are ignored.
+pub fn Builder.add_line(edit self, line: [u8]) {
+  @line_number += 1
+  start = line.skip(0, blanks)
+  if start == line.size or line[start] == '#' { return }
+
+  var end = start
+  while end < line.size and not blanks.has(line[end]) { end += 1 }
+  number = line[start..end].parse_digits(10) else fail @bad_instance()
+  instance = u32.of(number) else fail @bad_instance()
+  action = @sources.find(line[end..]) else @add_action(line[end..])
+  @step_instances.push(instance)
+  @step_actions.push(action)
+  @end_segment_if_full()
+}
+
+fn Builder.end_segment_if_full(edit self) {
+  if @step_actions.size >= @limits.steps or @actions.count() >= @limits.actions { @end_segment() }
+}
+
+fn Builder.add_action(edit self, source: [u8]) -> u32 {
+  text = source.utf8() else fail @error("the line isn't UTF-8")
+  words = text.words().list()
+  if words.size < 3 { fail @error("expected INSTANCE THREAD r|w FIELD...") }
+  is_write = match words[1] {
+    "r" => false
+    "w" => true
+    else => fail @error("expected r or w, but found {words[1]}")
+  }
+
+  @line_fields.clear()
+  for name in words[2..] {
+    field = @field_ids.get(name) else fail @error("the record has no field {name}")
+    @line_fields.push(u32(field))
+  }
+
+  next_thread = @thread_ids.size
+  thread = @thread_ids.get_or_insert(words[0], next_thread)
+  is_usual = source.size == words.sum(word => 1 + word.size)
+    and source.count(byte => byte == ' ') == words.size
+  action = Action { thread, is_write, fields: @line_fields }
+  id = @actions.add(action, if is_usual { source[..0] } else { source })
+  @sources.add(source)
+  id
+}
+
+fn Builder.end_segment(edit self) {
+  if @step_actions.is_empty() { return }
+  @segments.push(Segment(replace(edit @actions, Actions()), @step_instances, @step_actions))
+  @sources.clear()
+  @step_instances.clear()
+  @step_actions.clear()
+}
+
+fn Builder.error(self, message: Str) -> LineError { LineError { line: @line_number, message } }
+
+// An index has four bytes, which is what limits an instance's number.
+fn Builder.bad_instance(self) -> LineError {
+  @error("expected an instance from 0 to {u32.max_value()}")
+}
+
+pub fn Builder.finish(take self) -> Excerpt {
+  @end_segment()
+  Excerpt { segments: take @segments, thread_ids: take @thread_ids, line_count: @line_number }
+}

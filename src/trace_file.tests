@@ -1,0 +1,44 @@
+import random
+import system { FakeDisk }
+import ./helpers { lines_of, numbered_record, untidy_text }
+import ./plain_trace { Line }
+
+with Fs, Disk, FileInfo, FileControl = FakeDisk.new()
+
+fn read_text(text: Str, range_bytes: Int) -> (List<Line>, List<Text>) {
+  declared = numbered_record(5)
+  io.save("trace", text)
+  traced = read(declared, "trace", range_bytes)
+  (lines_of(declared, traced, traced.segments), traced.thread_names)
+}
+
+test "wherever a file is cut into ranges, it gives the plain reader's lines" (seed: u64) {
+  var rng = random.new(seed)
+  text = untidy_text(5, edit rng) + ["", "7 last r f0"][rng.below(2)]
+  expected = plain_trace.lines(numbered_record(5), text)
+  range_bytes = 4 + text.size / (1 + rng.below(12))
+  expect read_text(["", byte_order_mark][rng.below(2)] + text, range_bytes)
+    == (expected, Set.of(expected.map(line => line.thread)).keys())
+}
+
+test "a line can span several ranges, and several reads" {
+  text = "1 a r f0\n2 b w{" f1".repeat(30_000)}\n\n3 a r f2\r\n"
+  expect read_text(text, each(10_000, 1 << 20)).0 == plain_trace.lines(numbered_record(5), text)
+}
+
+test "the first mistake is reported, with its line in the whole file" {
+  text = "1 t r f0\n\n# note\n2 t r f1\r\n3 t r f9\n4 t r f0\nx\n"
+  expect read_text(text, each(4..50)) fails LineError {
+    line: 5,
+    message: "the record has no field f9",
+  }
+}
+
+test "only the file's first line may have a byte-order mark, and only a line feed takes a CR" {
+  expect read_text("1 t r f0\n{byte_order_mark}1 t r f0\n", each(4..20)) fails LineError {
+    line: 2,
+    ..,
+  }
+
+  expect read_text("1 t r f0\n\r", each(4..20)) fails LineError { line: 2, .. }
+}
