@@ -41,6 +41,7 @@ pub data Layout {
   rows: List<Rows>,            // by part, and empty for a direct one
   indexes: Map<Size, Column>,  // by indexed part
   bytes: Int,                  // in all the arrays, without the gaps between them
+  end: Int,                    // the address after the last array
 }
 
 // Returns, for each part, the parts whose indexes it holds.
@@ -75,7 +76,7 @@ pub fn Layout.new(declared: Record, traced: Trace, divided: Division, line_bytes
     arrays.push(Array { stride: members[0].stride, row_count })
   }
 
-  Layout { homes, columns, arrays, rows, indexes, bytes: memory.used }
+  Layout { homes, columns, arrays, rows, indexes, bytes: memory.used, end: memory.end }
 }
 
 type Memory { line_bytes: Int, end: Int = 0, used: Int = 0 }

@@ -3,6 +3,7 @@
 // Reads the command line and the two files, and prints the report.
 import cli
 import io
+import parallel
 import settings
 import system
 import ./advice
@@ -59,8 +60,11 @@ fn run(options: Options) {
   given = options.replay.map(text => read_division(declared, text))
   traced = read_trace(declared, options.trace)
   text = if given is some(divided) {
-    original = replay.replay(declared, traced, machine, division.original(declared))
-    counts = replay.replay(declared, traced, machine, divided)
+    (original, counts) = parallel.both_complete(
+      () => replay.replay(declared, traced, machine, division.original(declared)),
+      () => replay.replay(declared, traced, machine, divided),
+    )
+
     report.report(declared, traced, machine, original, Outcome { divided, counts })
   } else {
     proposals = search.propose(declared, traced, machine, options.effort)

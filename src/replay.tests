@@ -1,6 +1,6 @@
 import random
 import ./division { Part }
-import ./helpers { machine_of, random_case, random_division, record_of, trace_of }
+import ./helpers { machine_of, random_case, random_division, random_limits, record_of, trace_of }
 import ./plain
 
 test "a loop over two small fields, counted by hand" {
@@ -49,4 +49,66 @@ test "the counts are those of the plain replay, with more than 64 threads" (seed
   divided = random_division(2, edit rng)
   expect replay(declared, trace_of(declared, text), machine, divided)
     == plain.replay(declared, text, machine, divided)
+}
+
+// Replays with the general model, whether or not the vector one could be used.
+fn general_replay(declared: Record, traced: Trace, machine: Machine, divided: Division) -> Counts {
+  geometry = machine.geometry
+  placed = Layout(declared, traced, divided, geometry.line_bytes)
+  model: Model = :general(Caches(geometry, traced.thread_names.size))
+  run_with(model, Routines(placed, traced.slots, geometry.line_bytes), traced.segments)
+}
+
+test "the general model's counts are those of the plain replay" (seed: u64) {
+  var rng = random.new(seed)
+  case = random_case(edit rng)
+  divided = random_division(case.declared.fields.size, edit rng)
+  expect general_replay(case.declared, case.traced, case.machine, divided)
+    == plain.replay(case.declared, case.text, case.machine, divided)
+}
+
+// These are too long, or their instances too high, for the plain replay.
+test "the two models agree, for any ways, threads, sizes and instances" (seed: u64) {
+  var rng = random.new(seed)
+  members = List.filled_by(12, id => {
+    "{["char", "short", "int", "long"][rng.below(4)]} f{id}[{1 + rng.below(1 << rng.below(6))}];"
+  })
+
+  declared = record_of(members.join(" "))
+  thread_count = 1 + rng.below([4, 34][rng.below(2)])
+  lowest = rng.below(1 << rng.below(32))
+  spread = 1 + rng.below(100)
+  lines = List.filled_by(rng.below(700), _ => {
+    names = List.filled_by(1 + rng.below(1 + rng.below(10)), _ => "f{rng.below(12)}").join(" ")
+    "{lowest + rng.below(spread)} t{rng.below(thread_count)} {["r", "r", "w"][rng.below(3)]} {names}"
+  })
+
+  traced = trace_of(declared, lines.join("\n"), random_limits(edit rng))
+  machine = machine_of(1 << rng.below(5), min(1 + rng.below(12), 8), 4 << rng.below(7))
+  divided = random_division(12, edit rng)
+  expect replay(declared, traced, machine, divided)
+    == general_replay(declared, traced, machine, divided)
+}
+
+test "the vector model is used up to its limits, and is right there" {
+  declared = record_of("char a;")
+  (highest, line_bytes, is_vector) = each(
+    (4_294_967_294, 64, true),
+    (4_294_967_295, 64, false),
+    (536_870_911, 1, true),
+    (536_870_912, 1, false),
+  )
+
+  traced = trace_of(declared, "0 one r a\n{highest} one r a\n{highest} two w a\n0 one r a")
+  machine = machine_of(1, 8, line_bytes)
+  placed = Layout(declared, traced, division.original(declared), line_bytes)
+  expect (Model(placed, machine.geometry, 2) is :vector(_)) == is_vector
+  expect run(placed, machine.geometry, traced, traced.segments)
+    == Counts { accesses: 4, index_reads: 0, fetches: 3, invalidations: 1 }
+}
+
+test "a step with more lines than the queue holds is replayed whole" {
+  declared = record_of("char a[8]; char big[5000];")
+  traced = trace_of(declared, "0 t r a\n".repeat(300) + "0 t r big a\n" + "0 t r a\n".repeat(300))
+  expect replay(declared, traced, machine_of(2, 4, 1), division.original(declared)).fetches == 5016
 }

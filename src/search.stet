@@ -3,7 +3,6 @@
 // and not time, so the answer is the same on every run and every computer.
 import parallel
 import ./advice
-import ./cache { Caches }
 import ./division { Division }
 import ./grouping { Bundle, Visits }
 import ./layout { Layout, Rows }
@@ -121,8 +120,7 @@ fn Judge.score(self, take untidy: Division) -> Scored? {
   placed = Layout(@declared, @traced, divided, @machine.geometry.line_bytes)
   if placed.indexes.any((part, _) => not @is_rare(placed.rows[part])) { return none }
 
-  caches = Caches(@machine.geometry, @traced.thread_names.size)
-  cost = @machine.cost(replay.run(placed, caches, @traced.slots, @sampled))
+  cost = @machine.cost(replay.run(placed, @machine.geometry, @traced, @sampled))
   Scored { score: (cost, divided.parts.size + placed.indexes.size), divided }
 }
 
@@ -138,7 +136,7 @@ fn Judge.work_per_trial(self) -> Int {
   })
 
   var all_touches = 0
-  @sampled[0].all_steps(step => { all_touches += touches[step.action] })
+  for id, repeats in @sampled[0].repeats { all_touches += repeats * touches[id] }
 
   thread_count = @traced.thread_names.size
 

@@ -64,6 +64,7 @@ type Packing =
 
 pub type Segment {
   pub readonly actions: Actions,
+  pub readonly repeats: List<Int>,  // by action, the steps that have it
   pub readonly step_count: Size,
   pub readonly instance_count: Size,  // one more than the highest instance
   packing: Packing,
@@ -73,23 +74,19 @@ pub type Segment {
 pub simd fn Segment.new(take actions: Actions, instances: [u32], action_ids: [u32]) -> Segment {
   require instances.size == action_ids.size
 
-  step_count = instances.size
-  var highest: u32 = 0
+  var repeats = List.filled(actions.count(), 0), highest: u32 = 0
+  for id in action_ids { repeats[id] += 1 }
   for instance in instances { highest = max(highest, instance) }
-  instance_count = if step_count == 0 { 0 } else { Int(highest) + 1 }
+
   bits = highest.bit_width()
-  if bits == 32 or bits + actions.count().bit_width() > 32 {
-    return Segment {
-      actions,
-      step_count,
-      instance_count,
-      packing: :wide(copy instances, copy action_ids),
-    }
+  packing: Packing = if bits == 32 or bits + actions.count().bit_width() > 32 {
+    :wide(copy instances, copy action_ids)
+  } else {
+    :narrow(List.filled_by(instances.size, at => (action_ids[at] <<% bits) | instances[at]), bits)
   }
 
-  var words = List.filled(step_count, u32(0))
-  for at in 0..step_count { words[at] = (action_ids[at] <<% bits) | instances[at] }
-  Segment { actions, step_count, instance_count, packing: :narrow(words, bits) }
+  instance_count = if instances.is_empty() { 0 } else { Int(highest) + 1 }
+  Segment { actions, repeats, step_count: instances.size, instance_count, packing }
 }
 
 pub fn Segment.renumber_threads(edit self, new_ids: [ThreadId]) {
@@ -112,3 +109,22 @@ pub inline fn Segment.each_step(self, from: Int, to: Int, visit: fn(Step)) {
 }
 
 pub inline fn Segment.all_steps(self, visit: fn(Step)) { @each_step(0, @step_count, visit) }
+
+// Fills the two with the steps from `from` on.
+pub simd fn Segment.unpack(self, from: Int, edit instances: [u32], edit action_ids: [u32]) {
+  require instances.size == action_ids.size
+
+  to = from + instances.size
+  match @packing {
+    :narrow(words, bits) => {
+      low_bits = (u32(1) << bits) - 1
+      for at, word in words[from..to] {
+        (instances[at], action_ids[at]) = (word & low_bits, word >> bits)
+      }
+    }
+    :wide(all_instances, all_ids) => {
+      instances.copy_from(all_instances[from..to])
+      action_ids.copy_from(all_ids[from..to])
+    }
+  }
+}

@@ -61,9 +61,7 @@ fn count_accesses(field_count: Size, segments: [Segment]) -> List<Usage> {
 }
 
 fn add_accesses(edit all: [Usage], piece: Segment) {
-  var repeats = List.filled(piece.actions.count(), 0)
-  piece.all_steps(step => { repeats[step.action] += 1 })
-  for id, count in repeats {
+  for id, count in piece.repeats {
     action = piece.actions.at(id)
     for field in action.fields {
       if action.is_write {

@@ -1,0 +1,92 @@
+// Turns a segment's actions into spans of bytes, so that a replay's loop looks nothing up.
+import ./layout { Column, Layout }
+import ./segment { Action, Segment, Step, ThreadId }
+import ./slots { Slots }
+
+// Consecutive bytes that an action touches. They're in the instance's own row, unless they belong
+// to an indexed part.
+pub data Span { column: Column, indexed_part: Size?, is_write: Bool }
+
+// One action's spans.
+pub data Routine { first_span: Size, end_span: Size, thread: ThreadId }
+
+pub type Routines {
+  placed: read Layout,
+  slots: read Slots,
+  line_shift: Int,
+  indexes: List<Column?>,  // by part
+  pub readonly spans: List<Span> = [],
+  pub readonly by_action: List<Routine> = [],
+  // These are totals for all the segments so far.
+  pub readonly accesses: Int = 0,
+  pub readonly index_reads: Int = 0,
+}
+
+pub fn Routines.new(placed: Layout, slots: Slots, line_bytes: Int) -> Routines {
+  indexes = List.filled_by(placed.arrays.size, part => placed.indexes.get(part))
+  Routines { placed, slots, line_shift: line_bytes.trailing_zeros(), indexes }
+}
+
+// Replaces the routines with those of another segment.
+pub fn Routines.compile(edit self, piece: Segment) {
+  @spans.clear()
+  @by_action.clear()
+  var looked_up = List<Size>()
+  for id, repeats in piece.repeats {
+    action = piece.actions.at(id)
+    first_span = @spans.size
+    looked_up.clear()
+    @add_spans(action, edit looked_up)
+    @by_action.push(Routine { first_span, end_span: @spans.size, thread: action.thread })
+    @accesses += repeats * action.fields.size
+    @index_reads += repeats * looked_up.size
+  }
+}
+
+// An action reads a part's index once, just before its first field in that part.
+inline fn Routines.add_spans(edit self, action: Action, edit looked_up: List<Size>) {
+  var last_home = -1
+  for id in action.fields {
+    home = @placed.homes[id]
+    if @indexes[home] is some(index) and not looked_up.has(home) {
+      looked_up.push(home)
+      @spans.push(Span { column: index, indexed_part: none, is_write: false })
+    }
+
+    column = @placed.columns[id]
+    if last_home != home
+        or not extend(edit @spans[@spans.size - 1].column, column, 1 << @line_shift) {
+      indexed_part: Size? = if @indexes[home] is none { none } else { home }
+      @spans.push(Span { column, indexed_part, is_write: action.is_write })
+    }
+
+    last_home = home
+  }
+}
+
+// Joins the next field of the same row to a span, if that can't change the counts. A gap that's
+// shorter than a line has no line of its own, and touching a line twice running does nothing more
+// than touching it once.
+inline fn extend(edit span: Column, next: Column, line_bytes: Int) -> Bool {
+  gap = next.start - (span.start + span.size)
+  if not (0 <= gap < line_bytes) { return false }
+  span.size += gap + next.size
+  true
+}
+
+// Calls `touch` with the thread, the line and whether it's a write, for each line of a step.
+pub inline fn Routines.each_touch(self, step: Step, touch: fn(ThreadId, Int, Bool)) {
+  routine = @by_action[step.action]
+  for span in @spans[routine.first_span..routine.end_span] {
+    row = if span.indexed_part is some(at) {
+      @placed.rows[at].row_of(@slots.slot_of(step.instance))
+    } else {
+      Int(step.instance)
+    }
+
+    start = span.column.start + row * span.column.stride
+    for line in (start >> @line_shift)..=((start + span.column.size - 1) >> @line_shift) {
+      touch(routine.thread, line, span.is_write)
+    }
+  }
+}
