@@ -2,6 +2,7 @@
 //
 // Reads the command line and the two files, and prints the report.
 import cli
+import cores
 import io
 import parallel
 import settings
@@ -67,7 +68,7 @@ fn run(options: Options) {
 
     report.report(declared, traced, machine, original, Outcome { divided, counts })
   } else {
-    proposals = search.propose(declared, traced, machine, options.effort)
+    proposals = search.propose(declared, traced, machine, options.effort, cores.count())
     chosen = advice.choose(declared, traced, machine, proposals)
     report.report(declared, traced, machine, chosen.original, chosen.better)
   }

@@ -28,27 +28,56 @@ pub fn Machine.cost(self, counts: Counts) -> i128 {
 // Replays the whole trace, starting with empty caches. The division has to be free of flaws.
 pub fn replay(declared: Record, traced: Trace, machine: Machine, divided: Division) -> Counts {
   placed = Layout(declared, traced, divided, machine.geometry.line_bytes)
-  run(placed, machine.geometry, traced, traced.segments)
+  Replay(placed, machine.geometry, traced).run_all(traced.segments)
 }
 
-// The segments are the trace's own, or a sample of it.
-pub fn run(placed: Layout, geometry: Geometry, traced: Trace, segments: [Segment]) -> Counts {
-  run_with(
-    Model(placed, geometry, traced.thread_names.size),
-    Routines(placed, traced.slots, geometry.line_bytes),
-    segments,
-  )
+// A replay that's under way.
+pub type Replay { model: Model, compiled: Routines }
+
+pub fn Replay.new(placed: Layout, geometry: Geometry, traced: Trace) -> Replay {
+  Replay {
+    model: Model(placed, geometry, traced.thread_names.size),
+    compiled: Routines(placed, traced.slots, geometry.line_bytes),
+  }
 }
 
-fn run_with(take model: Model, take compiled: Routines, segments: [Segment]) -> Counts {
+fn Replay.run_all(take self, segments: [Segment]) -> Counts {
   for piece in segments {
-    compiled.compile(piece)
-    model.prepare(compiled)
-    model.run(compiled, piece, 0, piece.step_count)
+    @begin(piece)
+    @run(piece, 0, piece.step_count)
   }
 
-  (fetches, invalidations) = model.counts()
-  Counts { accesses: compiled.accesses, index_reads: compiled.index_reads, fetches, invalidations }
+  @counts()
+}
+
+// Gets ready for a segment, and counts all of its accesses and index reads.
+pub fn Replay.begin(edit self, piece: Segment) {
+  @compiled.compile(piece)
+  if edit @model is :vector(fast) { fast.prepare(@compiled) }
+}
+
+// Takes the segment that was begun last, and replays its steps from `from` up to `to`.
+pub fn Replay.run(edit self, piece: Segment, from: Int, to: Int) {
+  match edit @model {
+    :vector(fast) => fast.run(@compiled, piece, from, to)
+    :general(caches) => piece.each_step(from, to, step => {
+      @compiled.each_touch(step, (thread, line, is_write) => caches.touch(thread, line, is_write))
+    })
+  }
+}
+
+pub fn Replay.counts(self) -> Counts {
+  (fetches, invalidations) = match @model {
+    :vector(fast) => (fast.caches.fetches, fast.caches.invalidations)
+    :general(caches) => (caches.fetches, caches.invalidations)
+  }
+
+  Counts {
+    accesses: @compiled.accesses,
+    index_reads: @compiled.index_reads,
+    fetches,
+    invalidations,
+  }
 }
 
 // The two give the same counts. The vector one is several times as fast, but has limits.
@@ -58,26 +87,5 @@ fn Model.new(placed: Layout, geometry: Geometry, thread_count: Size) -> Model {
   match take VectorReplay.of(placed, geometry, thread_count) {
     some(fast) => :vector(fast)
     none => :general(Caches(geometry, thread_count))
-  }
-}
-
-fn Model.prepare(edit self, compiled: Routines) {
-  if edit self is :vector(fast) { fast.prepare(compiled) }
-}
-
-fn Model.run(edit self, compiled: Routines, piece: Segment, from: Int, to: Int) {
-  match edit self {
-    :vector(fast) => fast.run(compiled, piece, from, to)
-    :general(caches) => piece.each_step(from, to, step => {
-      compiled.each_touch(step, (thread, line, is_write) => caches.touch(thread, line, is_write))
-    })
-  }
-}
-
-// Returns the fetches and the invalidations so far.
-fn Model.counts(self) -> (Int, Int) {
-  match self {
-    :vector(fast) => (fast.caches.fetches, fast.caches.invalidations)
-    :general(caches) => (caches.fetches, caches.invalidations)
   }
 }

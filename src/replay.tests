@@ -56,7 +56,8 @@ fn general_replay(declared: Record, traced: Trace, machine: Machine, divided: Di
   geometry = machine.geometry
   placed = Layout(declared, traced, divided, geometry.line_bytes)
   model: Model = :general(Caches(geometry, traced.thread_names.size))
-  run_with(model, Routines(placed, traced.slots, geometry.line_bytes), traced.segments)
+  compiled = Routines(placed, traced.slots, geometry.line_bytes)
+  Replay { model, compiled }.run_all(traced.segments)
 }
 
 test "the general model's counts are those of the plain replay" (seed: u64) {
@@ -103,7 +104,7 @@ test "the vector model is used up to its limits, and is right there" {
   machine = machine_of(1, 8, line_bytes)
   placed = Layout(declared, traced, division.original(declared), line_bytes)
   expect (Model(placed, machine.geometry, 2) is :vector(_)) == is_vector
-  expect run(placed, machine.geometry, traced, traced.segments)
+  expect replay(declared, traced, machine, division.original(declared))
     == Counts { accesses: 4, index_reads: 0, fetches: 3, invalidations: 1 }
 }
 

@@ -1,0 +1,80 @@
+import random
+import ./advice
+import ./helpers { Case, random_case, random_division }
+import ./layout { Rows }
+import ./replay
+import ./sample
+
+// Replays the whole of a short trace, and never gives up.
+fn plain_score(case: Case, take untidy: Division) -> Scored? {
+  Case { declared, traced, machine, .. } = case
+  divided = moves.tidy(declared, traced, untidy)
+  if not advice.is_allowed(declared, traced, declared.pin_leaders(), divided) { return none }
+  indexed = divided.parts.filter(part => part.storage is not :direct)
+  row_counts = indexed.map(part => Rows(traced, part.fields).count)
+  if row_counts.any(count => count == 0 or 4 * count > traced.touched_count) { return none }
+  cost = machine.cost(replay.replay(declared, traced, machine, divided))
+  Scored { score: (cost, divided.parts.size + indexed.size), divided }
+}
+
+// Tries one move at a time, and returns where it ends and the budget that's left.
+fn plain_climb(case: Case, bundles: [Bundle], start: Scored, budget: Int) -> (Scored, Int) {
+  var best = start, turn = 0, turns_without_gain = 0, trials_left = budget
+  while turns_without_gain < bundles.size and trials_left > 0 {
+    bundle = bundles[turn % bundles.size]
+    all_moves = moves.moves_for(best.divided, bundle)
+    tried = all_moves.first_items(trials_left)
+    results = tried.map(move => plain_score(case, moves.apply(best.divided, bundle, move)))
+    trials_left -= tried.size
+    turn += 1
+    turns_without_gain += 1
+    for result in take results {
+      if result is some(scored) and scored.score < best.score {
+        best = scored
+        turns_without_gain = 0
+      }
+    }
+  }
+
+  (best, trials_left)
+}
+
+// A test has one core, so this stands in for several, whose jobs finish in any order.
+fn climb_out_of_order(
+  judging: Judge,
+  bundles: [Bundle],
+  start: Scored,
+  budget: Int,
+  edit rng: random.Rng,
+) -> (Scored, Int) {
+  var round = Round(start, first_turn: 0, budget), running = List<Job>()
+  core_count = 1 + rng.below(12)
+  loop {
+    while running.size < core_count and round.next_job(bundles) is some(job) { running.push(job) }
+    if not running.is_empty() {
+      round.finish_job(run_job(judging, bundles, running.swap_remove(rng.below(running.size))))
+    } else if not round.start_again() {
+      return (round.best, round.trials_left)
+    }
+  }
+}
+
+test "a climb ends where the plain one does, whatever order its jobs finish in" (seed: u64) {
+  var rng = random.new(seed)
+  case = random_case(edit rng)
+  Case { declared, traced, machine, .. } = case
+  sampled = sample.sample(traced, 1, 1000)
+  judging = Judge { declared, traced, sampled, machine, pin_leaders: declared.pin_leaders() }
+  bundles = grouping.bundles(declared, traced)
+  apart = Division { parts: bundles.map(bundle => division.Part { fields: bundle.fields }) }
+  start = plain_score(case, random_division(declared.fields.size, edit rng))
+    else plain_score(case, apart)
+    else panic("bundles may always be apart")
+
+  budget = rng.below([30, 1000][rng.below(2)])
+  expected = plain_climb(case, bundles, start, budget)
+  var trials_left = budget
+  found = climb(judging, bundles, start, edit trials_left, core_count: 1)
+  expect (found, trials_left) == expected
+  expect climb_out_of_order(judging, bundles, start, budget, edit rng) == expected
+}
