@@ -2,44 +2,97 @@
 //
 // Most turns gain nothing, so the cores don't wait for one turn to end before they start the next.
 // When a turn does gain, the work on later ones is dropped. The answer is that of going in order.
+//
+// A trial takes up to three kinds of job. Its move is made and checked, the floors of any new parts
+// are measured, and then it's replayed, unless those show that it can't win.
 import parallel
 import ./division { Division }
+import ./floors { Floor, FloorId, Floors, Key }
 import ./grouping { Bundle }
-import ./judge { Judge, Scored }
+import ./judge { Judge, Score, Scored }
 import ./moves { Move }
 
-pub fn climb(
+// Each floor takes a pass over the sample, so a division with more parts is replayed without them.
+const max_parts_for_floors = 64
+
+// The floors are forgotten once there are this many, so that a long search doesn't fill the memory.
+const max_floors = 4096
+
+pub type Climber {
+  judging: read Judge,
+  bundles: [Bundle],
+  uses_floors: Bool,
+  core_count: Int,
+  pub readonly trials_left: Int,
+  known: Floors = Floors(),
+} where core_count > 0
+
+pub fn Climber.new(
   judging: Judge,
   bundles: [Bundle],
-  take start: Scored,
-  edit trials_left: Int,
+  budget: Int,
+  uses_floors: Bool,
   core_count: Int,
-) -> Scored {
-  require core_count > 0
+) -> Climber {
+  Climber { judging, bundles, uses_floors, core_count, trials_left: budget }
+}
 
-  var round = Round(start, first_turn: 0, trials_left)
+pub fn Climber.climb(edit self, take start: Scored) -> Scored {
+  var round = Round(start, first_turn: 0, @trials_left, replace(edit @known, Floors()))
   loop {
     round = parallel.work_through(
       round,
-      at_once: core_count,
-      next: (edit agenda) => agenda.next_job(bundles),
-      run: (take job) => run_job(judging, bundles, job),
+      at_once: @core_count,
+      next: (edit agenda) => agenda.next_job(@judging, @bundles),
+      run: (take job) => @run_job(job),
       finish: (edit agenda, take outcome) => agenda.finish_job(outcome),
     )
 
     if not round.start_again() { break }
   }
 
-  trials_left = round.trials_left
+  @trials_left = round.trials_left
+  @known = take round.known
   take round.best
 }
 
 // Which move of which turn a trial is, and the budget that's left after that turn.
 data Ticket { turn: Int, move: Int, trials_left: Int }
 
-data Job { ticket: Ticket, from: Division, move: Move, limit: i128 }
+type Job =
+  | make(Ticket, from: Division, Move)
+  | measure(FloorId, Division, part: Size)
+  | replay(Ticket, Division, limit: i128, Floor)
+
+type Outcome =
+  | dropped
+  | made(Ticket, Division, List<Key>)
+  | measured(FloorId, Floor)
+  | replayed(Gain)
+
+fn Climber.run_job(self, take job: Job) -> Outcome {
+  match take job {
+    :make(ticket, from, move) => {
+      bundle = @bundles[ticket.turn % @bundles.size]
+      divided = @judging.admit(moves.apply(from, bundle, move)) else return :dropped
+      has_floors = @uses_floors and divided.parts.size <= max_parts_for_floors
+      keys = if has_floors { floors.keys_of(divided, @judging.declared.fields.size) } else { [] }
+      :made(ticket, divided, keys)
+    }
+    :measure(id, divided, part) => :measured(id, @judging.floor_of(divided, part))
+    :replay(ticket, divided, limit, floor) => {
+      scored = @judging.score(divided, limit, floor) else return :dropped
+      :replayed(Gain { ticket, scored })
+    }
+  }
+}
+
+// A trial that's been made, but not replayed. It has a floor for each part, or for none.
+data Waiting { ticket: Ticket, divided: Division, floor_ids: List<FloorId> }
 
 data Gain { ticket: Ticket, scored: Scored }
+
+fn Gain.order(self) -> (Int, Score, Int) { (@ticket.turn, @scored.score, @ticket.move) }
 
 // The trials from one division, until one of them gains or every bundle has had a turn.
 type Round {
@@ -47,23 +100,52 @@ type Round {
   first_turn: Int,
   next_turn: Int,
   trials_left: Int,
+  known: Floors,
   moves: List<Move> = [],  // of the turn before the next
   next_move: Int = 0,
+  waiting: List<Waiting> = [],
   gain: Gain? = none,  // the best so far, in the earliest turn that has one
 }
 
-fn Round.new(take best: Scored, first_turn: Int, trials_left: Int) -> Round {
-  Round { best, first_turn, next_turn: first_turn, trials_left }
+fn Round.new(take best: Scored, first_turn: Int, trials_left: Int, take known: Floors) -> Round {
+  if known.count() > max_floors { known = Floors() }
+  Round { best, first_turn, next_turn: first_turn, trials_left, known }
 }
 
 // Makes the move that gained. Returns false if none did.
 fn Round.start_again(edit self) -> Bool {
   Gain { ticket, scored } = @gain.take() else return false
-  self = Round(scored, ticket.turn + 1, ticket.trials_left)
+  self = Round(scored, ticket.turn + 1, ticket.trials_left, replace(edit @known, Floors()))
   true
 }
 
-fn Round.next_job(edit self, bundles: [Bundle]) -> Job? {
+fn Round.next_job(edit self, judging: Judge, bundles: [Bundle]) -> Job? {
+  @job_for_waiting(judging) else @next_trial(bundles)
+}
+
+// Drops the trials that can't win, until it finds one that needs a job.
+fn Round.job_for_waiting(edit self, judging: Judge) -> Job? {
+  var at = 0
+  while at < @waiting.size {
+    limit = @limit_for(@waiting[at].ticket)
+    if limit is none {
+      _ = @waiting.remove(at)
+    } else if @known.start_one_of(@waiting[at].floor_ids) is some(part) {
+      return :measure(@waiting[at].floor_ids[part], @waiting[at].divided, part)
+    } else if @known.total(@waiting[at].floor_ids) is some(floor) {
+      trial = @waiting.remove(at)
+      if limit is some(most) and judging.least_cost(floor) <= most {
+        return :replay(trial.ticket, take trial.divided, most, floor)
+      }
+    } else {
+      at += 1
+    }
+  }
+
+  none
+}
+
+fn Round.next_trial(edit self, bundles: [Bundle]) -> Job? {
   while @next_move == @moves.size {
     if @gain is not none or @next_turn - @first_turn == bundles.size or @trials_left <= 0 {
       return none
@@ -77,9 +159,9 @@ fn Round.next_job(edit self, bundles: [Bundle]) -> Job? {
   }
 
   ticket = Ticket { turn: @next_turn - 1, move: @next_move, trials_left: @trials_left }
-  limit = try @limit_for(ticket)
+  if @limit_for(ticket) is none { return none }
   @next_move += 1
-  Job { ticket, from: @best.divided, move: @moves[ticket.move], limit }
+  :make(ticket, @best.divided, @moves[ticket.move])
 }
 
 // Returns the most that a trial could cost and still be chosen, or none if it has come too late.
@@ -89,17 +171,19 @@ fn Round.limit_for(self, ticket: Ticket) -> i128? {
   if gain.ticket.turn == ticket.turn { gain.scored.score.0 } else { @best.score.0 }
 }
 
-fn run_job(judging: Judge, bundles: [Bundle], take job: Job) -> Gain? {
-  bundle = bundles[job.ticket.turn % bundles.size]
-  divided = try judging.admit(moves.apply(take job.from, bundle, job.move))
-  Gain { ticket: job.ticket, scored: try judging.score(divided, job.limit) }
+fn Round.finish_job(edit self, take outcome: Outcome) {
+  match take outcome {
+    :dropped => {}
+    :made(ticket, divided, keys) => {
+      var floor_ids = List<FloorId>()
+      for key in take keys { floor_ids.push(@known.id_of(key)) }
+      @waiting.push(Waiting { ticket, divided, floor_ids })
+    }
+    :measured(id, floor) => @known.record(id, floor)
+    :replayed(found) => {
+      if found.scored.score >= @best.score { return }
+      if @gain is some(other) and other.order() < found.order() { return }
+      @gain = found
+    }
+  }
 }
-
-fn Round.finish_job(edit self, take outcome: Gain?) {
-  found = outcome else return
-  if found.scored.score >= @best.score { return }
-  if @gain is some(other) and other.order() < found.order() { return }
-  @gain = found
-}
-
-fn Gain.order(self) -> (Int, judge.Score, Int) { (@ticket.turn, @scored.score, @ticket.move) }

@@ -40,19 +40,15 @@ fn plain_climb(case: Case, bundles: [Bundle], start: Scored, budget: Int) -> (Sc
 }
 
 // A test has one core, so this stands in for several, whose jobs finish in any order.
-fn climb_out_of_order(
-  judging: Judge,
-  bundles: [Bundle],
-  start: Scored,
-  budget: Int,
-  edit rng: random.Rng,
-) -> (Scored, Int) {
-  var round = Round(start, first_turn: 0, budget), running = List<Job>()
-  core_count = 1 + rng.below(12)
+fn Climber.climb_out_of_order(self, start: Scored, edit rng: random.Rng) -> (Scored, Int) {
+  var round = Round(start, first_turn: 0, @trials_left, Floors()), running = List<Job>()
   loop {
-    while running.size < core_count and round.next_job(bundles) is some(job) { running.push(job) }
+    while running.size < @core_count and round.next_job(@judging, @bundles) is some(job) {
+      running.push(job)
+    }
+
     if not running.is_empty() {
-      round.finish_job(run_job(judging, bundles, running.swap_remove(rng.below(running.size))))
+      round.finish_job(@run_job(running.swap_remove(rng.below(running.size))))
     } else if not round.start_again() {
       return (round.best, round.trials_left)
     }
@@ -64,7 +60,7 @@ test "a climb ends where the plain one does, whatever order its jobs finish in" 
   case = random_case(edit rng)
   Case { declared, traced, machine, .. } = case
   sampled = sample.sample(traced, 1, 1000)
-  judging = Judge { declared, traced, sampled, machine, pin_leaders: declared.pin_leaders() }
+  judging = Judge(declared, traced, sampled, machine)
   bundles = grouping.bundles(declared, traced)
   apart = Division { parts: bundles.map(bundle => division.Part { fields: bundle.fields }) }
   start = plain_score(case, random_division(declared.fields.size, edit rng))
@@ -73,8 +69,9 @@ test "a climb ends where the plain one does, whatever order its jobs finish in" 
 
   budget = rng.below([30, 1000][rng.below(2)])
   expected = plain_climb(case, bundles, start, budget)
-  var trials_left = budget
-  found = climb(judging, bundles, start, edit trials_left, core_count: 1)
-  expect (found, trials_left) == expected
-  expect climb_out_of_order(judging, bundles, start, budget, edit rng) == expected
+  var climber =
+    Climber(judging, bundles, budget, uses_floors: rng.below(4) > 0, core_count: 1 + rng.below(12))
+  expect climber.climb_out_of_order(start, edit rng) == expected
+  found = climber.climb(start)
+  expect (found, climber.trials_left) == expected
 }

@@ -1,30 +1,36 @@
 // Scores divisions for the search, by replaying a sample of the trace.
 import ./advice
 import ./division { Division }
+import ./floors { Floor, no_floor, stretch_count }
 import ./layout { Layout, Rows }
 import ./moves
 import ./record { FieldId, Record }
-import ./replay { Machine, Replay }
+import ./replay { Counts, Machine, Replay }
+import ./routines { Addresses }
 import ./segment { Segment }
 import ./trace { Trace }
 
 // A part is rare if no more than one in this many of the trace's instances touch it.
 const rare_one_in = 4
 
-// A replay may be given up at the start of each of this many stretches of the sample.
-const stretch_count = 32
-
 // Lower is better. Of two divisions that cost the same, the one with fewer parts and indexes wins.
 pub type Score = (i128, Int)
 
 pub data Scored { divided: Division, score: Score }
 
-pub data Judge {
-  declared: read Record,
-  traced: read Trace,
-  sampled: read Segment,
-  machine: Machine,
+pub type Judge {
+  pub readonly declared: read Record,
+  pub readonly traced: read Trace,
+  pub readonly sampled: read Segment,
+  pub readonly machine: Machine,
   pin_leaders: List<FieldId>,
+  accesses: Int,  // in the sample
+}
+
+pub fn Judge.new(declared: Record, traced: Trace, sampled: Segment, machine: Machine) -> Judge {
+  var accesses = 0
+  for id, repeats in sampled.repeats { accesses += repeats * sampled.actions.at(id).fields.size }
+  Judge { declared, traced, sampled, machine, pin_leaders: declared.pin_leaders(), accesses }
 }
 
 // Returns the division tidied, or none if it couldn't be recommended.
@@ -43,18 +49,46 @@ pub fn Judge.is_rare(self, fields: [FieldId]) -> Bool {
   0 < Rows(@traced, fields).count * rare_one_in <= @traced.touched_count
 }
 
-// Takes a division that's been admitted. Returns none as soon as it's sure to cost over the limit.
-pub fn Judge.score(self, take divided: Division, limit: i128 = i128.max_value()) -> Scored? {
+// Takes a division that's been admitted, and the sum of its parts' floors if that's known. Returns
+// none as soon as it's sure to cost over the limit.
+pub fn Judge.score(
+  self,
+  take divided: Division,
+  limit: i128 = i128.max_value(),
+  floor: Floor = no_floor,
+) -> Scored? {
   placed = Layout(@declared, @traced, divided, @machine.geometry.line_bytes)
   var replayed = Replay(placed, @machine.geometry, @traced)
   replayed.begin(@sampled)
   for stretch in 0..stretch_count {
-    if @machine.cost(replayed.counts()) > limit { return none }
+    counts = replayed.counts()
+    least = Counts { ..counts, fetches: counts.fetches + floor[stretch] }
+    if @machine.cost(least) > limit { return none }
     replayed.run(@sampled, @start_of(stretch), @start_of(stretch + 1))
   }
 
   cost = @machine.cost(replayed.counts())
   Scored { score: (cost, divided.parts.size + placed.indexes.size), divided }
+}
+
+pub fn Judge.least_cost(self, floor: Floor) -> i128 {
+  @machine.cost(Counts { accesses: @accesses, index_reads: 0, fetches: floor[0], invalidations: 0 })
+}
+
+// Replays one part's array as if it had the caches to itself.
+pub fn Judge.floor_of(self, divided: Division, part: Size) -> Floor {
+  placed = Layout(@declared, @traced, divided, @machine.geometry.line_bytes)
+  start = placed.columns[divided.parts[part].fields[0]].start
+  array = placed.arrays[part]
+  var replayed = Replay(placed, @machine.geometry, @traced), floor = [0; stretch_count]
+  replayed.begin(@sampled, only: Addresses { start, end: start + array.stride * array.row_count })
+  for stretch in 0..stretch_count {
+    floor[stretch] = replayed.counts().fetches
+    replayed.run(@sampled, @start_of(stretch), @start_of(stretch + 1))
+  }
+
+  for edit fetches in floor { fetches = replayed.counts().fetches - fetches }
+  floor
 }
 
 fn Judge.start_of(self, stretch: Int) -> Int { @sampled.step_count * stretch / stretch_count }

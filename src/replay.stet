@@ -3,10 +3,12 @@ import ./cache { Caches, Geometry }
 import ./division { Division }
 import ./layout { Layout }
 import ./record { Record }
-import ./routines { Routines }
-import ./segment { Segment }
+import ./routines { Addresses, Routines, everywhere }
+import ./segment { Segment, Step }
 import ./trace { Trace }
 import ./vector_replay { VectorReplay }
+
+const steps_at_once = 512
 
 // In units of one access that hits the cache.
 pub type Price = u32
@@ -32,7 +34,7 @@ pub fn replay(declared: Record, traced: Trace, machine: Machine, divided: Divisi
 }
 
 // A replay that's under way.
-pub type Replay { model: Model, compiled: Routines }
+pub type Replay { model: Model, compiled: Routines, skips_steps: Bool = false }
 
 pub fn Replay.new(placed: Layout, geometry: Geometry, traced: Trace) -> Replay {
   Replay {
@@ -50,19 +52,39 @@ fn Replay.run_all(take self, segments: [Segment]) -> Counts {
   @counts()
 }
 
-// Gets ready for a segment, and counts all of its accesses and index reads.
-pub fn Replay.begin(edit self, piece: Segment) {
-  @compiled.compile(piece)
+// Gets ready for a segment, and counts all of its accesses and index reads. Only the arrays in
+// `only` will be touched.
+pub fn Replay.begin(edit self, piece: Segment, only: Addresses = everywhere) {
+  @compiled.compile(piece, only)
+  @skips_steps = @compiled.is_busy.has(false)
   if edit @model is :vector(fast) { fast.prepare(@compiled) }
 }
 
 // Takes the segment that was begun last, and replays its steps from `from` up to `to`.
 pub fn Replay.run(edit self, piece: Segment, from: Int, to: Int) {
-  match edit @model {
-    :vector(fast) => fast.run(@compiled, piece, from, to)
-    :general(caches) => piece.each_step(from, to, step => {
-      @compiled.each_touch(step, (thread, line, is_write) => caches.touch(thread, line, is_write))
-    })
+  var instances = [u32(0); steps_at_once], actions = [u32(0); steps_at_once]
+  for first in from..to by steps_at_once {
+    var count = min(steps_at_once, to - first)
+    if @skips_steps {
+      count =
+        piece.unpack_some(first, @compiled.is_busy, edit instances[..count], edit actions[..count])
+    } else {
+      piece.unpack(first, edit instances[..count], edit actions[..count])
+    }
+
+    match edit @model {
+      :vector(fast) => fast.run(@compiled, instances[..count], actions[..count])
+      :general(caches) => run_general(edit caches, @compiled, instances[..count], actions[..count])
+    }
+  }
+}
+
+fn run_general(edit caches: Caches, compiled: Routines, instances: [u32], actions: [u32]) {
+  for at, instance in instances {
+    compiled.each_touch(
+      Step { instance, action: actions[at] },
+      (thread, line, is_write) => caches.touch(thread, line, is_write),
+    )
   }
 }
 

@@ -10,6 +10,13 @@ pub data Span { column: Column, indexed_part: Size?, is_write: Bool }
 // One action's spans.
 pub data Routine { first_span: Size, end_span: Size, thread: ThreadId }
 
+// Memory from `start` up to `end`.
+pub data Addresses { start: Int, end: Int }
+
+pub const everywhere = Addresses { start: 0, end: Int.max_value() }
+
+inline fn Addresses.has(self, column: Column) -> Bool { @start <= column.start < @end }
+
 pub type Routines {
   placed: read Layout,
   slots: read Slots,
@@ -17,6 +24,7 @@ pub type Routines {
   indexes: List<Column?>,  // by part
   pub readonly spans: List<Span> = [],
   pub readonly by_action: List<Routine> = [],
+  pub readonly is_busy: List<Bool> = [],  // by action, whether it has any spans
   // These are totals for all the segments so far.
   pub readonly accesses: Int = 0,
   pub readonly index_reads: Int = 0,
@@ -27,33 +35,45 @@ pub fn Routines.new(placed: Layout, slots: Slots, line_bytes: Int) -> Routines {
   Routines { placed, slots, line_shift: line_bytes.trailing_zeros(), indexes }
 }
 
-// Replaces the routines with those of another segment.
-pub fn Routines.compile(edit self, piece: Segment) {
+// Replaces the routines with those of another segment. They leave out any array that isn't in
+// `only`.
+pub fn Routines.compile(edit self, piece: Segment, only: Addresses) {
   @spans.clear()
   @by_action.clear()
+  @is_busy.clear()
   var looked_up = List<Size>()
   for id, repeats in piece.repeats {
     action = piece.actions.at(id)
     first_span = @spans.size
     looked_up.clear()
-    @add_spans(action, edit looked_up)
+    @add_spans(action, only, edit looked_up)
     @by_action.push(Routine { first_span, end_span: @spans.size, thread: action.thread })
+    @is_busy.push(@spans.size > first_span)
     @accesses += repeats * action.fields.size
     @index_reads += repeats * looked_up.size
   }
 }
 
 // An action reads a part's index once, just before its first field in that part.
-inline fn Routines.add_spans(edit self, action: Action, edit looked_up: List<Size>) {
+inline fn Routines.add_spans(
+  edit self,
+  action: Action,
+  only: Addresses,
+  edit looked_up: List<Size>,
+) {
   var last_home = -1
   for id in action.fields {
     home = @placed.homes[id]
     if @indexes[home] is some(index) and not looked_up.has(home) {
       looked_up.push(home)
-      @spans.push(Span { column: index, indexed_part: none, is_write: false })
+      if only.has(index) {
+        @spans.push(Span { column: index, indexed_part: none, is_write: false })
+        last_home = -1
+      }
     }
 
     column = @placed.columns[id]
+    if not only.has(column) { continue }
     if last_home != home
         or not extend(edit @spans[@spans.size - 1].column, column, 1 << @line_shift) {
       indexed_part: Size? = if @indexes[home] is none { none } else { home }

@@ -2,7 +2,7 @@
 // that lowers the cost of a sample, until none does or its budget is spent. The budget counts work
 // and not time, so the answer is the same on every run and every computer.
 import parallel
-import ./climb { climb }
+import ./climb { Climber }
 import ./division { Division }
 import ./grouping { Visits }
 import ./judge { Judge, Scored }
@@ -30,6 +30,9 @@ const window_count = 64
 const min_window_size = 4096
 const window_steps_per_line = 8
 
+// On a shorter sample, measuring a floor takes about as long as the replay that it might save.
+const min_steps_for_floors = 4096
+
 // With the original, that's eight replays of the whole trace.
 const shortlist_size = 7
 
@@ -43,18 +46,17 @@ pub fn propose(
 ) -> List<Division> {
   window_size = max(min_window_size, window_steps_per_line * machine.geometry.lines())
   sampled = sample.sample(traced, window_count, window_size)
-  judging = Judge { declared, traced, sampled, machine, pin_leaders: declared.pin_leaders() }
+  judging = Judge(declared, traced, sampled, machine)
   bundles = grouping.bundles(declared, traced)
   guesses = grouping.guesses(traced, bundles, Visits(traced, bundles, sampled))
   indexed_guesses = guesses.map(guess => with_rare_parts_indexed(judging, guess))
   scored = parallel.map(guesses + indexed_guesses, guess => judging.score(try judging.admit(guess)))
   starts = ranked(scored.filter_map(each => each))
 
-  var found = copy starts, trials_left = usual_budget * Int(effort) / work_per_trial(judging)
-  for start in starts {
-    found.push(climb(judging, bundles, start, edit trials_left, core_count))
-  }
-
+  budget = usual_budget * Int(effort) / work_per_trial(judging)
+  uses_floors = sampled.step_count >= min_steps_for_floors
+  var found = copy starts, climber = Climber(judging, bundles, budget, uses_floors, core_count)
+  for start in starts { found.push(climber.climb(start)) }
   ranked(found).first_items(shortlist_size).map(each => each.divided)
 }
 

@@ -128,3 +128,36 @@ pub simd fn Segment.unpack(self, from: Int, edit instances: [u32], edit action_i
     }
   }
 }
+
+// The same, but keeps only the steps whose actions are wanted, and returns how many those are.
+pub fn Segment.unpack_some(
+  self,
+  from: Int,
+  is_wanted: [Bool],
+  edit instances: [u32],
+  edit action_ids: [u32],
+) -> Size {
+  require instances.size == action_ids.size
+
+  // Each step is stored, and then perhaps overwritten, since a branch would be hard to predict.
+  var count: Size = 0
+  match @packing {
+    :narrow(words, bits) => {
+      for word in words[from..from + instances.size] {
+        instances[count] = word
+        count += Int(is_wanted[word >> bits])
+      }
+
+      low_bits = (u32(1) << bits) - 1
+      for at in 0..count {
+        (instances[at], action_ids[at]) = (instances[at] & low_bits, instances[at] >> bits)
+      }
+    }
+    :wide(all_instances, all_ids) => for at in from..from + instances.size {
+      (instances[count], action_ids[count]) = (all_instances[at], all_ids[at])
+      count += Int(is_wanted[all_ids[at]])
+    }
+  }
+
+  count
+}

@@ -3,10 +3,9 @@
 import ./cache { Geometry }
 import ./layout { Layout }
 import ./routines { Routines, Span }
-import ./segment { Segment, Step }
+import ./segment { Step }
 import ./vector_cache { Row, Shift, VectorCaches, bits_of, compare, mark, permute, store }
 
-const steps_at_once = 512
 const queue_size = 2048
 
 // Up to eight bytes that an action touches, in order, with at least one in each of its lines. Lane
@@ -44,6 +43,7 @@ pub fn VectorReplay.prepare(edit self, compiled: Routines) {
 }
 
 inline fn Probes.fill(edit self, spans: [Span], thread: Size, line_bytes: Int) {
+  if spans.is_empty() { return }
   var count = 0
   for span in spans {
     if span.indexed_part is not none { return }
@@ -71,37 +71,34 @@ inline fn Probes.fill(edit self, spans: [Span], thread: Size, line_bytes: Int) {
   @is_regular = true
 }
 
-// Replays the segment's steps from `from` up to `to`.
-pub fn VectorReplay.run(edit self, compiled: Routines, piece: Segment, from: Int, to: Int) {
-  var instances = [u32(0); steps_at_once], actions = [u32(0); steps_at_once], queued: Size = 0
-  for first in from..to by steps_at_once {
-    count = min(steps_at_once, to - first)
-    piece.unpack(first, edit instances[..count], edit actions[..count])
-    var next = 0
-    while next < count {
-      next += queue_regular(
-        instances[next..count],
-        actions[next..count],
-        @probes,
-        @byte_shift,
-        @caches.line_shift,
-        edit @queue,
+// Step n is action `actions[n]` on `instances[n]`.
+pub fn VectorReplay.run(edit self, compiled: Routines, instances: [u32], actions: [u32]) {
+  require instances.size == actions.size
+
+  var next = 0, queued: Size = 0
+  while next < actions.size {
+    next += queue_regular(
+      instances[next..],
+      actions[next..],
+      @probes,
+      @byte_shift,
+      @caches.line_shift,
+      edit @queue,
+      edit queued,
+    )
+    if next < actions.size and not @probes[actions[next]].is_regular {
+      @queue_irregular(
+        compiled,
+        Step { instance: instances[next], action: actions[next] },
         edit queued,
       )
-      if next < count and not @probes[actions[next]].is_regular {
-        @queue_irregular(
-          compiled,
-          Step { instance: instances[next], action: actions[next] },
-          edit queued,
-        )
-        next += 1
-      }
-
-      if queued > queue_size { @flush(edit queued) }
+      next += 1
     }
 
-    @flush(edit queued)
+    if queued > queue_size { @flush(edit queued) }
   }
+
+  @flush(edit queued)
 }
 
 inline fn VectorReplay.flush(edit self, edit queued: Size) {
