@@ -12,7 +12,7 @@ const write_bit: u32 = 1
 const thread_shift = 2
 
 // No line has these low bits.
-const no_line = u32.max_value()
+pub const no_line = u32.max_value()
 
 // A write searches every thread's set, in a loop that's unrolled for the next of these counts. With
 // more threads, the other model's way of finding them is quicker.
@@ -114,7 +114,10 @@ simd fn VectorCaches.touch_each<threads>(edit self, touches: [u32]) {
 
       if bits_of(compare(copies, [0; 8])) != 0xff {
         for k in 0..8 { removed[k] = removed[k] +% copies[k] }
-        remove_all(edit lines[first..first + 8 * threads], line, @removals)
+
+        // With a count that's only known as it runs, the sets are loaded again here, which saves
+        // the search above from keeping them all in registers.
+        remove_all(edit lines[first..first + 8 * @thread_count], line, @removals)
       }
     }
 

@@ -4,7 +4,7 @@ import ./cache { Geometry }
 import ./layout { Layout }
 import ./routines { Routines, Span }
 import ./segment { Step }
-import ./vector_cache { Row, Shift, VectorCaches, bits_of, compare, mark, permute, store }
+import ./vector_cache { Row, Shift, VectorCaches, bits_of, compare, mark, no_line, permute, store }
 
 const queue_size = 2048
 
@@ -127,6 +127,7 @@ simd fn queue_regular(
 ) -> Size {
   require instances.size == actions.size
 
+  var earlier = [no_line; 8]
   for at in 0..instances.size {
     probes = all_probes[actions[at]]
     if queued > queue_size or not probes.is_regular { return at }
@@ -139,7 +140,14 @@ simd fn queue_regular(
       touches[k] = ((address >> byte_shift) <<% line_shift) | probes.marks[k]
     }
 
-    repeats = bits_of(compare(touches, permute(touches, [7, 0, 1, 2, 3, 4, 5, 6])))
+    // Touching a line twice running does nothing more than touching it once. The first lane follows
+    // the last step's last.
+    for k in 0..8 {
+      earlier[k] = if k == 7 { earlier[k] } else { touches[k] }
+    }
+
+    repeats = bits_of(compare(touches, permute(earlier, [7, 0, 1, 2, 3, 4, 5, 6])))
+    earlier = copy touches
     store(edit queue, queued, permute(touches, packings.orders[repeats]))
     queued += packings.sizes[repeats]
   }
@@ -147,16 +155,15 @@ simd fn queue_regular(
   instances.size
 }
 
-// By the mask of the lanes that repeat the one before, the other lanes and how many they are. The
-// first lane is always kept.
+// By the mask of the lanes that repeat the one before, the other lanes and how many they are.
 data Packings { orders: [Row; 256], sizes: [Size; 256] }
 
 const packings: Packings = list_packings()
 
 fn list_packings() -> Packings {
-  var orders = [[u32(0); 8]; 256], sizes = [Size(1); 256]
+  var orders = [[u32(0); 8]; 256], sizes = [Size(0); 256]
   for repeats in 0..256 {
-    for lane in 1..8 {
+    for lane in 0..8 {
       if repeats & (1 << lane) != 0 { continue }
       orders[repeats][sizes[repeats]] = u32(lane)
       sizes[repeats] += 1
