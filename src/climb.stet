@@ -4,10 +4,12 @@
 // When a turn does gain, the work on later ones is dropped. The answer is that of going in order.
 //
 // A trial takes up to three kinds of job. Its move is made and checked, the floors of any new parts
-// are measured, and then it's replayed, unless those show that it can't win.
+// are measured, and then it's replayed, unless those show that it can't win, or one like it has
+// been replayed already.
 import parallel
 import ./division { Division }
-import ./floors { Floor, FloorId, Floors, Key }
+import ./floors { Floor, FloorId, Floors }
+import ./footprint { Start, TouchedPart }
 import ./grouping { Bundle }
 import ./judge { Judge, Score, Scored }
 import ./moves { Move }
@@ -15,8 +17,15 @@ import ./moves { Move }
 // Each floor takes a pass over the sample, so a division with more parts is replayed without them.
 const max_parts_for_floors = 64
 
-// The floors are forgotten once there are this many, so that a long search doesn't fill the memory.
-const max_floors = 4096
+// All is forgotten once this many floors or costs are known, so that a long search doesn't fill the
+// memory.
+const max_known = 4096
+
+// The footprints of a division's touched parts, and where they start.
+type Placement = List<(FloorId, Start)>
+
+// What earlier trials have found.
+data Known { floors: Floors = Floors(), costs: Map<Placement, i128> = Map() }
 
 pub type Climber {
   judging: read Judge,
@@ -24,7 +33,7 @@ pub type Climber {
   uses_floors: Bool,
   core_count: Int,
   pub readonly trials_left: Int,
-  known: Floors = Floors(),
+  known: Known = Known {},
 } where core_count > 0
 
 pub fn Climber.new(
@@ -38,7 +47,7 @@ pub fn Climber.new(
 }
 
 pub fn Climber.climb(edit self, take start: Scored) -> Scored {
-  var round = Round(start, first_turn: 0, @trials_left, replace(edit @known, Floors()))
+  var round = Round(start, first_turn: 0, @trials_left, replace(edit @known, Known {}))
   loop {
     round = parallel.work_through(
       round,
@@ -62,13 +71,13 @@ data Ticket { turn: Int, move: Int, trials_left: Int }
 type Job =
   | make(Ticket, from: Division, Move)
   | measure(FloorId, Division, part: Size)
-  | replay(Ticket, Division, limit: i128, Floor)
+  | replay(Trial, limit: i128, Floor)
 
 type Outcome =
   | dropped
-  | made(Ticket, Division, List<Key>)
+  | made(Ticket, Division, List<TouchedPart>)
   | measured(FloorId, Floor)
-  | replayed(Gain)
+  | replayed(Gain, Placement)
 
 fn Climber.run_job(self, take job: Job) -> Outcome {
   match take job {
@@ -76,19 +85,20 @@ fn Climber.run_job(self, take job: Job) -> Outcome {
       bundle = @bundles[ticket.turn % @bundles.size]
       divided = @judging.admit(moves.apply(from, bundle, move)) else return :dropped
       has_floors = @uses_floors and divided.parts.size <= max_parts_for_floors
-      keys = if has_floors { floors.keys_of(divided, @judging.declared.fields.size) } else { [] }
-      :made(ticket, divided, keys)
+      parts = if has_floors { @judging.touched_parts(divided) } else { [] }
+      :made(ticket, divided, parts)
     }
     :measure(id, divided, part) => :measured(id, @judging.floor_of(divided, part))
-    :replay(ticket, divided, limit, floor) => {
+    :replay(trial, limit, floor) => {
+      Trial { ticket, divided, placement, .. } = take trial
       scored = @judging.score(divided, limit, floor) else return :dropped
-      :replayed(Gain { ticket, scored })
+      :replayed(Gain { ticket, scored }, placement)
     }
   }
 }
 
-// A trial that's been made, but not replayed. It has a floor for each part, or for none.
-data Waiting { ticket: Ticket, divided: Division, floor_ids: List<FloorId> }
+// A trial that's been made, but not replayed. Its lists go by touched part, or else are empty.
+data Trial { ticket: Ticket, divided: Division, parts: List<Size>, placement: Placement }
 
 data Gain { ticket: Ticket, scored: Scored }
 
@@ -100,22 +110,22 @@ type Round {
   first_turn: Int,
   next_turn: Int,
   trials_left: Int,
-  known: Floors,
+  known: Known,
   moves: List<Move> = [],  // of the turn before the next
   next_move: Int = 0,
-  waiting: List<Waiting> = [],
+  waiting: List<Trial> = [],
   gain: Gain? = none,  // the best so far, in the earliest turn that has one
 }
 
-fn Round.new(take best: Scored, first_turn: Int, trials_left: Int, take known: Floors) -> Round {
-  if known.count() > max_floors { known = Floors() }
+fn Round.new(take best: Scored, first_turn: Int, trials_left: Int, take known: Known) -> Round {
+  if max(known.floors.count(), known.costs.size) > max_known { known = Known {} }
   Round { best, first_turn, next_turn: first_turn, trials_left, known }
 }
 
 // Makes the move that gained. Returns false if none did.
 fn Round.start_again(edit self) -> Bool {
   Gain { ticket, scored } = @gain.take() else return false
-  self = Round(scored, ticket.turn + 1, ticket.trials_left, replace(edit @known, Floors()))
+  self = Round(scored, ticket.turn + 1, ticket.trials_left, replace(edit @known, Known {}))
   true
 }
 
@@ -123,23 +133,30 @@ fn Round.next_job(edit self, judging: Judge, bundles: [Bundle]) -> Job? {
   @job_for_waiting(judging) else @next_trial(bundles)
 }
 
-// Drops the trials that can't win, until it finds one that needs a job.
+// Settles the trials that it can, until it finds one that needs a job.
 fn Round.job_for_waiting(edit self, judging: Judge) -> Job? {
   var at = 0
   while at < @waiting.size {
-    limit = @limit_for(@waiting[at].ticket)
-    if limit is none {
+    trial = @waiting[at]
+    floor_ids = trial.placement.map(((id, _)) => id)
+    limit = @limit_for(trial.ticket) else {
       _ = @waiting.remove(at)
-    } else if @known.start_one_of(@waiting[at].floor_ids) is some(part) {
-      return :measure(@waiting[at].floor_ids[part], @waiting[at].divided, part)
-    } else if @known.total(@waiting[at].floor_ids) is some(floor) {
-      trial = @waiting.remove(at)
-      if limit is some(most) and judging.least_cost(floor) <= most {
-        return :replay(trial.ticket, take trial.divided, most, floor)
-      }
-    } else {
-      at += 1
+      continue
     }
+
+    if @known.floors.start_one_of(floor_ids) is some(k) {
+      return :measure(floor_ids[k], trial.divided, trial.parts[k])
+    }
+
+    floor = @known.floors.total(floor_ids) else {
+      at += 1
+      continue
+    }
+
+    ready = @waiting.remove(at)
+    if judging.least_cost(floor) > limit { continue }
+    cost = @known.costs.get(ready.placement) else return :replay(ready, limit, floor)
+    @offer(Gain { ticket: ready.ticket, scored: Scored(ready.divided, cost) })
   }
 
   none
@@ -174,16 +191,25 @@ fn Round.limit_for(self, ticket: Ticket) -> i128? {
 fn Round.finish_job(edit self, take outcome: Outcome) {
   match take outcome {
     :dropped => {}
-    :made(ticket, divided, keys) => {
-      var floor_ids = List<FloorId>()
-      for key in take keys { floor_ids.push(@known.id_of(key)) }
-      @waiting.push(Waiting { ticket, divided, floor_ids })
+    :made(ticket, divided, touched) => {
+      var trial = Trial { ticket, divided, parts: [], placement: [] }
+      for each in take touched {
+        trial.parts.push(each.part)
+        trial.placement.push((@known.floors.id_of(take each.footprint), each.start))
+      }
+
+      @waiting.push(trial)
     }
-    :measured(id, floor) => @known.record(id, floor)
-    :replayed(found) => {
-      if found.scored.score >= @best.score { return }
-      if @gain is some(other) and other.order() < found.order() { return }
-      @gain = found
+    :measured(id, floor) => @known.floors.record(id, floor)
+    :replayed(found, placement) => {
+      if not placement.is_empty() { @known.costs[placement] = found.scored.score.0 }
+      @offer(found)
     }
   }
+}
+
+fn Round.offer(edit self, take found: Gain) {
+  if found.scored.score >= @best.score { return }
+  if @gain is some(other) and other.order() < found.order() { return }
+  @gain = found
 }

@@ -41,7 +41,7 @@ fn plain_climb(case: Case, bundles: [Bundle], start: Scored, budget: Int) -> (Sc
 
 // A test has one core, so this stands in for several, whose jobs finish in any order.
 fn Climber.climb_out_of_order(self, start: Scored, edit rng: random.Rng) -> (Scored, Int) {
-  var round = Round(start, first_turn: 0, @trials_left, Floors()), running = List<Job>()
+  var round = Round(start, first_turn: 0, @trials_left, Known {}), running = List<Job>()
   loop {
     while running.size < @core_count and round.next_job(@judging, @bundles) is some(job) {
       running.push(job)

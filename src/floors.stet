@@ -6,9 +6,7 @@
 // out. So each fetch of that replay is a fetch of the real one. Where the array starts doesn't
 // matter, as that only rotates the sets. So a part's floor holds in every division that has the
 // part.
-import ./division { Division }
-import ./layout
-import ./record { FieldId }
+import ./footprint { Footprint }
 
 // A replay may be given up at the start of each of this many stretches of the sample.
 pub const stretch_count = 32
@@ -18,32 +16,20 @@ pub type Floor = [Int; stretch_count]
 
 pub const no_floor: Floor = [0; stretch_count]
 
-// All that a part's floor depends on. The guests are the parts whose indexes it holds.
-pub data Key { fields: List<FieldId>, is_indexed: Bool, guests: List<List<FieldId>> }
-
-pub fn keys_of(divided: Division, field_count: Size) -> List<Key> {
-  hosted = layout.hosted_parts(divided.parts, divided.homes(field_count))
-  List.filled_by(divided.parts.size, at => Key {
-    fields: divided.parts[at].fields,
-    is_indexed: divided.parts[at].storage is not :direct,
-    guests: hosted[at].map(guest => divided.parts[guest].fields),
-  })
-}
-
 // A position in Floors.
 pub type FloorId = Size
 
 type State = wanted | started | known(Floor)
 
 // The floors that a search has asked for. Each is measured once, by whichever core is free.
-pub type Floors { ids: Map<Key, FloorId> = Map(), states: List<State> = [] }
+pub type Floors { ids: Map<Footprint, FloorId> = Map(), states: List<State> = [] }
 
 pub fn Floors.new() -> Floors { Floors {} }
 
 pub fn Floors.count(self) -> Size { @states.size }
 
-pub fn Floors.id_of(edit self, take key: Key) -> FloorId {
-  id = @ids.get_or_insert(key, @states.size)
+pub fn Floors.id_of(edit self, take shape: Footprint) -> FloorId {
+  id = @ids.get_or_insert(shape, @states.size)
   if id == @states.size { @states.push(:wanted) }
   id
 }

@@ -2,6 +2,7 @@
 import ./advice
 import ./division { Division }
 import ./floors { Floor, no_floor, stretch_count }
+import ./footprint { TouchedPart }
 import ./layout { Layout, Rows }
 import ./moves
 import ./record { FieldId, Record }
@@ -17,6 +18,11 @@ const rare_one_in = 4
 pub type Score = (i128, Int)
 
 pub data Scored { divided: Division, score: Score }
+
+pub fn Scored.new(take divided: Division, cost: i128) -> Scored {
+  index_count = divided.parts.count(part => part.storage is not :direct)
+  Scored { score: (cost, divided.parts.size + index_count), divided }
+}
 
 pub type Judge {
   pub readonly declared: read Record,
@@ -57,7 +63,7 @@ pub fn Judge.score(
   limit: i128 = i128.max_value(),
   floor: Floor = no_floor,
 ) -> Scored? {
-  placed = Layout(@declared, @traced, divided, @machine.geometry.line_bytes)
+  placed = @layout_of(divided)
   var replayed = Replay(placed, @machine.geometry, @traced)
   replayed.begin(@sampled)
   for stretch in 0..stretch_count {
@@ -67,8 +73,11 @@ pub fn Judge.score(
     replayed.run(@sampled, @start_of(stretch), @start_of(stretch + 1))
   }
 
-  cost = @machine.cost(replayed.counts())
-  Scored { score: (cost, divided.parts.size + placed.indexes.size), divided }
+  Scored(divided, @machine.cost(replayed.counts()))
+}
+
+pub fn Judge.touched_parts(self, divided: Division) -> List<TouchedPart> {
+  footprint.touched_parts(@traced, @machine.geometry, divided, @layout_of(divided))
 }
 
 pub fn Judge.least_cost(self, floor: Floor) -> i128 {
@@ -77,7 +86,7 @@ pub fn Judge.least_cost(self, floor: Floor) -> i128 {
 
 // Replays one part's array as if it had the caches to itself.
 pub fn Judge.floor_of(self, divided: Division, part: Size) -> Floor {
-  placed = Layout(@declared, @traced, divided, @machine.geometry.line_bytes)
+  placed = @layout_of(divided)
   start = placed.columns[divided.parts[part].fields[0]].start
   array = placed.arrays[part]
   var replayed = Replay(placed, @machine.geometry, @traced), floor = [0; stretch_count]
@@ -89,6 +98,10 @@ pub fn Judge.floor_of(self, divided: Division, part: Size) -> Floor {
 
   for edit fetches in floor { fetches = replayed.counts().fetches - fetches }
   floor
+}
+
+fn Judge.layout_of(self, divided: Division) -> Layout {
+  Layout(@declared, @traced, divided, @machine.geometry.line_bytes)
 }
 
 fn Judge.start_of(self, stretch: Int) -> Int { @sampled.step_count * stretch / stretch_count }

@@ -1,5 +1,5 @@
 import random
-import ./floors { Key }
+import ./footprint { Footprint, Start }
 import ./helpers { Case, machine_of, random_case, random_division, record_of, trace_of }
 import ./notation
 import ./sample
@@ -15,16 +15,16 @@ test "a part's floor counts the fetches that it would have alone" {
 }
 
 test "no stretch has fewer fetches than its floors, whichever division they came from" (seed: u64) {
-  var rng = random.new(seed), known = Map<Key, Floor>()
+  var rng = random.new(seed), known = Map<Footprint, Floor>()
   Case { declared, traced, machine, .. } = random_case(edit rng)
   sampled = sample.sample(traced, 1, 1000)
   judging = Judge(declared, traced, sampled, machine)
   for _ in 0..8 {
     divided = random_division(declared.fields.size, edit rng)
     var total = [0; stretch_count]
-    for part, key in floors.keys_of(divided, declared.fields.size) {
-      floor = judging.floor_of(divided, part)
-      expect known.get_or_insert(key, floor) == floor
+    for touched in judging.touched_parts(divided) {
+      floor = judging.floor_of(divided, touched.part)
+      expect known.get_or_insert(touched.footprint, floor) == floor
       for stretch in 0..stretch_count { total[stretch] += floor[stretch] }
     }
 
@@ -41,5 +41,30 @@ test "no stretch has fewer fetches than its floors, whichever division they came
     cost = machine.cost(replayed.counts())
     expect judging.least_cost(total) <= cost
     expect judging.score(divided, cost, total)?.score.0 == cost
+  }
+}
+
+fn placement(judging: Judge, divided: Division) -> List<(Footprint, Start)> {
+  judging.touched_parts(divided).map(each => (each.footprint, each.start))
+}
+
+test "moving padding or an untouched field can leave the footprints as they were" {
+  declared = record_of("long a, b, spare, unused; int c; char d;")
+  traced = trace_of(declared, "0 t r a c\n9 t w b")
+  judging = Judge(declared, traced, traced.segments[0], machine_of(4, 2, 64))
+  before = placement(judging, notation.parse(declared, "a b spare c | unused d"))
+  expect placement(judging, notation.parse(declared, "unused b a c d | spare")) == before
+  expect placement(judging, notation.parse(declared, "a b c | spare unused d")) != before
+}
+
+test "divisions with the same footprints and starts cost the same" (seed: u64) {
+  var rng = random.new(seed), costs = Map<List<(Footprint, Start)>, i128>()
+  Case { declared, traced, machine, .. } = random_case(edit rng)
+  sampled = sample.sample(traced, 1, 1000)
+  judging = Judge(declared, traced, sampled, machine)
+  for _ in 0..40 {
+    divided = random_division(declared.fields.size, edit rng)
+    cost = machine.cost(replay.replay(declared, traced, machine, divided))
+    expect costs.get_or_insert(placement(judging, divided), cost) == cost
   }
 }

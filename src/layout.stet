@@ -12,6 +12,11 @@ pub const index_shape = Shape { size: 4, align: 4 }
 // One member of an array's rows. In row n, it's at start + n * stride.
 pub data Column { start: Int, stride: Int, size: Int }
 
+// Two bytes of a row that are in one aligned block of this size share a line, in every row.
+pub inline fn Column.block_bytes(self, line_bytes: Int) -> Int {
+  min(@stride & -@stride, line_bytes)
+}
+
 // Which instances have a row in an indexed part. The rows are in the order of their instances.
 pub type Rows { present: List<u64>, before: List<Int>, pub readonly count: Int }
 

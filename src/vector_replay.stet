@@ -48,9 +48,7 @@ inline fn Probes.fill(edit self, spans: [Span], thread: Size, line_bytes: Int) {
   for span in spans {
     if span.indexed_part is not none { return }
     layout.Column { start, stride, size } = span.column
-
-    // Two bytes in one aligned block of this size share a line, in every row.
-    grain = min(stride & -stride, line_bytes)
+    block = span.column.block_bytes(line_bytes)
     last = start + size - 1
     var address = start
     loop {
@@ -59,7 +57,7 @@ inline fn Probes.fill(edit self, spans: [Span], thread: Size, line_bytes: Int) {
       @strides[count] = u32(stride)
       @marks[count] = mark(thread, span.is_write)
       count += 1
-      if address ^ last < grain { break }
+      if address ^ last < block { break }
       address = min(address + line_bytes, last)
     }
   }
