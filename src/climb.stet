@@ -30,20 +30,13 @@ data Known { floors: Floors = Floors(), costs: Map<Placement, i128> = Map() }
 pub type Climber {
   judging: read Judge,
   bundles: [Bundle],
-  uses_floors: Bool,
   core_count: Int,
   pub readonly trials_left: Int,
   known: Known = Known {},
 } where core_count > 0
 
-pub fn Climber.new(
-  judging: Judge,
-  bundles: [Bundle],
-  budget: Int,
-  uses_floors: Bool,
-  core_count: Int,
-) -> Climber {
-  Climber { judging, bundles, uses_floors, core_count, trials_left: budget }
+pub fn Climber.new(judging: Judge, bundles: [Bundle], budget: Int, core_count: Int) -> Climber {
+  Climber { judging, bundles, core_count, trials_left: budget }
 }
 
 pub fn Climber.climb(edit self, take start: Scored) -> Scored {
@@ -84,7 +77,7 @@ fn Climber.run_job(self, take job: Job) -> Outcome {
     :make(ticket, from, move) => {
       bundle = @bundles[ticket.turn % @bundles.size]
       divided = @judging.admit(moves.apply(from, bundle, move)) else return :dropped
-      has_floors = @uses_floors and divided.parts.size <= max_parts_for_floors
+      has_floors = @judging.has_floors and divided.parts.size <= max_parts_for_floors
       parts = if has_floors { @judging.touched_parts(divided) } else { [] }
       :made(ticket, divided, parts)
     }

@@ -60,7 +60,7 @@ test "a climb ends where the plain one does, whatever order its jobs finish in" 
   case = random_case(edit rng)
   Case { declared, traced, machine, .. } = case
   sampled = sample.sample(traced, 1, 1000)
-  judging = Judge(declared, traced, sampled, machine)
+  judging = Judge(declared, traced, sampled, machine, has_floors: rng.below(4) > 0)
   bundles = grouping.bundles(declared, traced)
   apart = Division { parts: bundles.map(bundle => division.Part { fields: bundle.fields }) }
   start = plain_score(case, random_division(declared.fields.size, edit rng))
@@ -69,8 +69,7 @@ test "a climb ends where the plain one does, whatever order its jobs finish in" 
 
   budget = rng.below([30, 1000][rng.below(2)])
   expected = plain_climb(case, bundles, start, budget)
-  var climber =
-    Climber(judging, bundles, budget, uses_floors: rng.below(4) > 0, core_count: 1 + rng.below(12))
+  var climber = Climber(judging, bundles, budget, core_count: 1 + rng.below(12))
   expect climber.climb_out_of_order(start, edit rng) == expected
   found = climber.climb(start)
   expect (found, climber.trials_left) == expected

@@ -1,4 +1,5 @@
 // Scores divisions for the search, by replaying a sample of the trace.
+import parallel
 import ./advice
 import ./division { Division }
 import ./floors { Floor, no_floor, stretch_count }
@@ -31,12 +32,30 @@ pub type Judge {
   pub readonly machine: Machine,
   pin_leaders: List<FieldId>,
   accesses: Int,  // in the sample
+  pub readonly has_floors: Bool,
+  steps_by_field: List<StepsByField>,  // by stretch, if it has floors
 }
 
-pub fn Judge.new(declared: Record, traced: Trace, sampled: Segment, machine: Machine) -> Judge {
+pub fn Judge.new(
+  declared: Record,
+  traced: Trace,
+  sampled: Segment,
+  machine: Machine,
+  has_floors: Bool,
+) -> Judge {
   var accesses = 0
   for id, repeats in sampled.repeats { accesses += repeats * sampled.actions.at(id).fields.size }
-  Judge { declared, traced, sampled, machine, pin_leaders: declared.pin_leaders(), accesses }
+  steps_by_field = parallel.filled_by(if has_floors { stretch_count } else { 0 }, stretch => {
+    StepsByField(
+      declared.fields.size,
+      sampled,
+      start_of(sampled, stretch),
+      start_of(sampled, stretch + 1),
+    )
+  })
+
+  pin_leaders = declared.pin_leaders()
+  Judge { declared, traced, sampled, machine, pin_leaders, accesses, has_floors, steps_by_field }
 }
 
 // Returns the division tidied, or none if it couldn't be recommended.
@@ -70,7 +89,7 @@ pub fn Judge.score(
     counts = replayed.counts()
     least = Counts { ..counts, fetches: counts.fetches + floor[stretch] }
     if @machine.cost(least) > limit { return none }
-    replayed.run(@sampled, @start_of(stretch), @start_of(stretch + 1))
+    replayed.run(@sampled, start_of(@sampled, stretch), start_of(@sampled, stretch + 1))
   }
 
   Scored(divided, @machine.cost(replayed.counts()))
@@ -86,14 +105,21 @@ pub fn Judge.least_cost(self, floor: Floor) -> i128 {
 
 // Replays one part's array as if it had the caches to itself.
 pub fn Judge.floor_of(self, divided: Division, part: Size) -> Floor {
+  require @has_floors
+
   placed = @layout_of(divided)
-  start = placed.columns[divided.parts[part].fields[0]].start
+  guests = layout.hosted_parts(divided.parts, placed.homes)[part]
+  fields = divided.parts[part].fields + guests.flat_map(guest => divided.parts[guest].fields)
+  start = placed.columns[fields[0]].start
   array = placed.arrays[part]
-  var replayed = Replay(placed, @machine.geometry, @traced), floor = [0; stretch_count]
+  var replayed = Replay(placed, @machine.geometry, @traced)
   replayed.begin(@sampled, only: Addresses { start, end: start + array.stride * array.row_count })
+
+  var floor = [0; stretch_count], chosen = List<u64>()
   for stretch in 0..stretch_count {
     floor[stretch] = replayed.counts().fetches
-    replayed.run(@sampled, @start_of(stretch), @start_of(stretch + 1))
+    @steps_by_field[stretch].union(fields, edit chosen)
+    replayed.run_chosen(@sampled, start_of(@sampled, stretch), chosen)
   }
 
   for edit fetches in floor { fetches = replayed.counts().fetches - fetches }
@@ -104,4 +130,30 @@ fn Judge.layout_of(self, divided: Division) -> Layout {
   Layout(@declared, @traced, divided, @machine.geometry.line_bytes)
 }
 
-fn Judge.start_of(self, stretch: Int) -> Int { @sampled.step_count * stretch / stretch_count }
+fn start_of(sampled: Segment, stretch: Int) -> Int { sampled.step_count * stretch / stretch_count }
+
+// For each field, a bit for each step of a stretch, which is set if the step names the field.
+type StepsByField { words_per_field: Size, words: List<u64> }
+
+fn StepsByField.new(field_count: Size, sampled: Segment, from: Int, to: Int) -> StepsByField {
+  words_per_field = Size((to - from).ceil_div(64))
+  var words = List.filled(field_count * words_per_field, u64(0)), at = 0
+  sampled.each_step(from, to, step => {
+    for field in sampled.actions.at(step.action).fields {
+      words[field * words_per_field + at / 64] |= u64(1) << (at % 64)
+    }
+
+    at += 1
+  })
+
+  StepsByField { words_per_field, words }
+}
+
+// Sets `steps` to those that name any of the fields.
+fn StepsByField.union(self, fields: [FieldId], edit steps: List<u64>) {
+  steps.clear()
+  steps.grow_to(@words_per_field, 0)
+  for field in fields {
+    for at, word in @words[field * @words_per_field..][..@words_per_field] { steps[at] |= word }
+  }
+}

@@ -7,7 +7,7 @@ import ./sample
 test "a part's floor counts the fetches that it would have alone" {
   declared = record_of("char a[64], b[64];")
   traced = trace_of(declared, "0 t r a b\n1 t r a b\n".repeat(16))
-  judging = Judge(declared, traced, traced.segments[0], machine_of(1, 2, 64))
+  judging = Judge(declared, traced, traced.segments[0], machine_of(1, 2, 64), has_floors: true)
   divided = notation.parse(declared, "a | b")
   expect judging.floor_of(divided, 1)[..3] == [2, 1, 0]
   expect judging.score(divided)?.score == (64 + 40 * 64, 2)
@@ -18,7 +18,7 @@ test "no stretch has fewer fetches than its floors, whichever division they came
   var rng = random.new(seed), known = Map<Footprint, Floor>()
   Case { declared, traced, machine, .. } = random_case(edit rng)
   sampled = sample.sample(traced, 1, 1000)
-  judging = Judge(declared, traced, sampled, machine)
+  judging = Judge(declared, traced, sampled, machine, has_floors: true)
   for _ in 0..8 {
     divided = random_division(declared.fields.size, edit rng)
     var total = [0; stretch_count]
@@ -33,7 +33,7 @@ test "no stretch has fewer fetches than its floors, whichever division they came
     replayed.begin(sampled)
     for stretch in 0..stretch_count {
       before = replayed.counts().fetches
-      replayed.run(sampled, judging.start_of(stretch), judging.start_of(stretch + 1))
+      replayed.run(sampled, start_of(sampled, stretch), start_of(sampled, stretch + 1))
       expect replayed.counts().fetches - before >= total[stretch] - (total.get(stretch + 1) else 0)
     }
 
@@ -51,7 +51,7 @@ fn placement(judging: Judge, divided: Division) -> List<(Footprint, Start)> {
 test "moving padding or an untouched field can leave the footprints as they were" {
   declared = record_of("long a, b, spare, unused; int c; char d;")
   traced = trace_of(declared, "0 t r a c\n9 t w b")
-  judging = Judge(declared, traced, traced.segments[0], machine_of(4, 2, 64))
+  judging = Judge(declared, traced, traced.segments[0], machine_of(4, 2, 64), has_floors: true)
   before = placement(judging, notation.parse(declared, "a b spare c | unused d"))
   expect placement(judging, notation.parse(declared, "unused b a c d | spare")) == before
   expect placement(judging, notation.parse(declared, "a b c | spare unused d")) != before
@@ -61,7 +61,7 @@ test "divisions with the same footprints and starts cost the same" (seed: u64) {
   var rng = random.new(seed), costs = Map<List<(Footprint, Start)>, i128>()
   Case { declared, traced, machine, .. } = random_case(edit rng)
   sampled = sample.sample(traced, 1, 1000)
-  judging = Judge(declared, traced, sampled, machine)
+  judging = Judge(declared, traced, sampled, machine, has_floors: true)
   for _ in 0..40 {
     divided = random_division(declared.fields.size, edit rng)
     cost = machine.cost(replay.replay(declared, traced, machine, divided))

@@ -34,7 +34,7 @@ pub fn replay(declared: Record, traced: Trace, machine: Machine, divided: Divisi
 }
 
 // A replay that's under way.
-pub type Replay { model: Model, compiled: Routines, skips_steps: Bool = false }
+pub type Replay { model: Model, compiled: Routines }
 
 pub fn Replay.new(placed: Layout, geometry: Geometry, traced: Trace) -> Replay {
   Replay {
@@ -56,7 +56,6 @@ fn Replay.run_all(take self, segments: [Segment]) -> Counts {
 // `only` will be touched.
 pub fn Replay.begin(edit self, piece: Segment, only: Addresses = everywhere) {
   @compiled.compile(piece, only)
-  @skips_steps = @compiled.is_busy.has(false)
   if edit @model is :vector(fast) { fast.prepare(@compiled) }
 }
 
@@ -64,18 +63,26 @@ pub fn Replay.begin(edit self, piece: Segment, only: Addresses = everywhere) {
 pub fn Replay.run(edit self, piece: Segment, from: Int, to: Int) {
   var instances = [u32(0); steps_at_once], actions = [u32(0); steps_at_once]
   for first in from..to by steps_at_once {
-    var count = min(steps_at_once, to - first)
-    if @skips_steps {
-      count =
-        piece.unpack_some(first, @compiled.is_busy, edit instances[..count], edit actions[..count])
-    } else {
-      piece.unpack(first, edit instances[..count], edit actions[..count])
-    }
+    count = min(steps_at_once, to - first)
+    piece.unpack(first, edit instances[..count], edit actions[..count])
+    @run_steps(instances[..count], actions[..count])
+  }
+}
 
-    match edit @model {
-      :vector(fast) => fast.run(@compiled, instances[..count], actions[..count])
-      :general(caches) => run_general(edit caches, @compiled, instances[..count], actions[..count])
-    }
+// The same for only some steps, which `chosen` has as Segment.unpack_chosen takes them.
+pub fn Replay.run_chosen(edit self, piece: Segment, from: Int, chosen: [u64]) {
+  var instances = [u32(0); 2 * steps_at_once], actions = [u32(0); 2 * steps_at_once], first = from
+  for words in chosen.chunks(instances.size / 64) {
+    count = piece.unpack_chosen(first, words, edit instances, edit actions)
+    @run_steps(instances[..count], actions[..count])
+    first += instances.size
+  }
+}
+
+fn Replay.run_steps(edit self, instances: [u32], actions: [u32]) {
+  match edit @model {
+    :vector(fast) => fast.run(@compiled, instances, actions)
+    :general(caches) => run_general(edit caches, @compiled, instances, actions)
   }
 }
 

@@ -24,7 +24,6 @@ pub type Routines {
   indexes: List<Column?>,  // by part
   pub readonly spans: List<Span> = [],
   pub readonly by_action: List<Routine> = [],
-  pub readonly is_busy: List<Bool> = [],  // by action, whether it has any spans
   // These are totals for all the segments so far.
   pub readonly accesses: Int = 0,
   pub readonly index_reads: Int = 0,
@@ -40,7 +39,6 @@ pub fn Routines.new(placed: Layout, slots: Slots, line_bytes: Int) -> Routines {
 pub fn Routines.compile(edit self, piece: Segment, only: Addresses) {
   @spans.clear()
   @by_action.clear()
-  @is_busy.clear()
   var looked_up = List<Size>()
   for id, repeats in piece.repeats {
     action = piece.actions.at(id)
@@ -48,7 +46,6 @@ pub fn Routines.compile(edit self, piece: Segment, only: Addresses) {
     looked_up.clear()
     @add_spans(action, only, edit looked_up)
     @by_action.push(Routine { first_span, end_span: @spans.size, thread: action.thread })
-    @is_busy.push(@spans.size > first_span)
     @accesses += repeats * action.fields.size
     @index_reads += repeats * looked_up.size
   }

@@ -33,6 +33,9 @@ const window_steps_per_line = 8
 // On a shorter sample, measuring a floor takes about as long as the replay that it might save.
 const min_steps_for_floors = 4096
 
+// Floors need a bit for each field and step of the sample.
+const max_fields_for_floors = 512
+
 // With the original, that's eight replays of the whole trace.
 const shortlist_size = 7
 
@@ -46,7 +49,9 @@ pub fn propose(
 ) -> List<Division> {
   window_size = max(min_window_size, window_steps_per_line * machine.geometry.lines())
   sampled = sample.sample(traced, window_count, window_size)
-  judging = Judge(declared, traced, sampled, machine)
+  has_floors =
+    sampled.step_count >= min_steps_for_floors and declared.fields.size <= max_fields_for_floors
+  judging = Judge(declared, traced, sampled, machine, has_floors)
   bundles = grouping.bundles(declared, traced)
   guesses = grouping.guesses(traced, bundles, Visits(traced, bundles, sampled))
   indexed_guesses = guesses.map(guess => with_rare_parts_indexed(judging, guess))
@@ -54,8 +59,7 @@ pub fn propose(
   starts = ranked(scored.filter_map(each => each))
 
   budget = usual_budget * Int(effort) / work_per_trial(judging)
-  uses_floors = sampled.step_count >= min_steps_for_floors
-  var found = copy starts, climber = Climber(judging, bundles, budget, uses_floors, core_count)
+  var found = copy starts, climber = Climber(judging, bundles, budget, core_count)
   for start in starts { found.push(climber.climb(start)) }
   ranked(found).first_items(shortlist_size).map(each => each.divided)
 }

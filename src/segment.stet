@@ -3,6 +3,7 @@
 // A loop repeats the same few lines for many instances. So all that follows the instance is kept
 // once, as an action. Each segment numbers its own actions, which keeps the numbers short, and the
 // tables that they index small, however many different lines the whole trace has.
+import ./rows
 
 // Threads are numbered from 0, in the order that they appear.
 pub type ThreadId = Size
@@ -129,33 +130,56 @@ pub simd fn Segment.unpack(self, from: Int, edit instances: [u32], edit action_i
   }
 }
 
-// The same, but keeps only the steps whose actions are wanted, and returns how many those are.
-pub fn Segment.unpack_some(
+// Fills the two with the steps that the bits choose, and returns how many those are. Bit k of word
+// n chooses step `from + 64 * n + k`.
+pub fn Segment.unpack_chosen(
   self,
   from: Int,
-  is_wanted: [Bool],
+  chosen: [u64],
   edit instances: [u32],
   edit action_ids: [u32],
 ) -> Size {
-  require instances.size == action_ids.size
-
-  // Each step is stored, and then perhaps overwritten, since a branch would be hard to predict.
-  var count: Size = 0
   match @packing {
     :narrow(words, bits) => {
-      for word in words[from..from + instances.size] {
-        instances[count] = word
-        count += Int(is_wanted[word >> bits])
-      }
-
+      count = pick(words[from..], chosen, edit instances)
       low_bits = (u32(1) << bits) - 1
       for at in 0..count {
         (instances[at], action_ids[at]) = (instances[at] & low_bits, instances[at] >> bits)
       }
+
+      count
     }
-    :wide(all_instances, all_ids) => for at in from..from + instances.size {
-      (instances[count], action_ids[count]) = (all_instances[at], all_ids[at])
-      count += Int(is_wanted[all_ids[at]])
+    :wide(all_instances, all_ids) => {
+      _ = pick(all_instances[from..], chosen, edit instances)
+      pick(all_ids[from..], chosen, edit action_ids)
+    }
+  }
+}
+
+// Copies the chosen items to the start of `picked`, which needs room for them all.
+simd fn pick(items: [u32], chosen: [u64], edit picked: [u32]) -> Size {
+  var count: Size = 0
+  for n, word in chosen {
+    if items.size >= 64 * n + 64 {
+      block = items[64 * n..64 * n + 64]
+      edit room = picked[count..count + 64]
+      var taken = 0
+      for k in 0..8 {
+        taken += rows.pack(
+          rows.load(block, 8 * k),
+          u32((~word >> (8 * k)) & 0xff),
+          edit room,
+          taken,
+        )
+      }
+
+      count += taken
+    } else {
+      for k, item in items[64 * n..] {
+        if (word >> k) & 1 == 0 { continue }
+        picked[count] = item
+        count += 1
+      }
     }
   }
 

@@ -3,9 +3,9 @@
 // A touch is one u32. From the top, it has the line, the thread, a spare bit, and a bit for a
 // write. So its low bits are the position of its set, in units of two lanes.
 import ./cache { Geometry }
+import ./rows { Row, bits_of, compare, load, permute, store }
 import ./segment { ThreadId }
 
-pub type Row = [u32; 8]
 pub type Shift = Int where 0 <= it < 32
 
 const write_bit: u32 = 1
@@ -136,45 +136,4 @@ inline fn remove_all(edit sets: [u32], line: Row, removals: [Row; 256]) {
     for k in 0..8 { held[k] |= same[k] }
     store(edit sets, at, permute(held, removals[bits_of(same)]))
   }
-}
-
-inline fn load(items: [u32], at: Int) -> Row {
-  require 0 <= at <= items.size - 8
-
-  var row = [u32(0); 8]
-  for k in 0..8 { row[k] = items[at + k] }
-  row
-}
-
-pub inline fn store(edit items: [u32], at: Int, row: Row) {
-  require 0 <= at <= items.size - 8
-
-  for k in 0..8 { items[at + k] = row[k] }
-}
-
-// A lane is all ones where the two are equal, and otherwise zero.
-pub inline fn compare(a: Row, b: Row) -> Row {
-  var same = [u32(0); 8]
-  for k in 0..8 {
-    same[k] = if a[k] == b[k] { u32.max_value() } else { 0 }
-  }
-
-  same
-}
-
-// Bit k is the top bit of lane k.
-pub inline fn bits_of(row: Row) -> u32 {
-  var bits: u32 = 0
-  for k in 0..8 {
-    bits |= if i32.wrap(row[k]) < 0 { u32(1) << k } else { 0 }
-  }
-
-  bits & 0xff
-}
-
-// Lane k comes from lane `order[k]`.
-pub inline fn permute(row: Row, order: Row) -> Row {
-  var moved = [u32(0); 8]
-  for k in 0..8 { moved[k] = row[order[k] & 7] }
-  moved
 }

@@ -3,8 +3,9 @@
 import ./cache { Geometry }
 import ./layout { Layout }
 import ./routines { Routines, Span }
+import ./rows { Row, bits_of, compare, permute }
 import ./segment { Step }
-import ./vector_cache { Row, Shift, VectorCaches, bits_of, compare, mark, no_line, permute, store }
+import ./vector_cache { Shift, VectorCaches, mark, no_line }
 
 const queue_size = 2048
 
@@ -146,27 +147,8 @@ simd fn queue_regular(
 
     repeats = bits_of(compare(touches, permute(earlier, [7, 0, 1, 2, 3, 4, 5, 6])))
     earlier = copy touches
-    store(edit queue, queued, permute(touches, packings.orders[repeats]))
-    queued += packings.sizes[repeats]
+    queued += rows.pack(touches, repeats, edit queue, queued)
   }
 
   instances.size
-}
-
-// By the mask of the lanes that repeat the one before, the other lanes and how many they are.
-data Packings { orders: [Row; 256], sizes: [Size; 256] }
-
-const packings: Packings = list_packings()
-
-fn list_packings() -> Packings {
-  var orders = [[u32(0); 8]; 256], sizes = [Size(0); 256]
-  for repeats in 0..256 {
-    for lane in 0..8 {
-      if repeats & (1 << lane) != 0 { continue }
-      orders[repeats][sizes[repeats]] = u32(lane)
-      sizes[repeats] += 1
-    }
-  }
-
-  Packings { orders, sizes }
 }
