@@ -124,28 +124,36 @@ fn Builder.end_segment_if_full(edit self) {
 
 fn Builder.add_action(edit self, source: [u8]) -> u32 {
   text = source.utf8() else fail @error("the line isn't UTF-8")
-  words = text.words().list()
-  if words.size < 3 { fail @error("expected INSTANCE THREAD r|w FIELD...") }
-  is_write = match words[1] {
+  var words = text.words()
+  (some(thread_name), some(mode), some(first_name)) = (words.next(), words.next(), words.next())
+    else fail @error("expected INSTANCE THREAD r|w FIELD...")
+  is_write = match mode {
     "r" => false
     "w" => true
-    else => fail @error("expected r or w, but found {words[1]}")
+    else => fail @error("expected r or w, but found {mode}")
   }
 
   @line_fields.clear()
-  for name in words[2..] {
-    field = @field_ids.get(name) else fail @error("the record has no field {name}")
-    @line_fields.push(u32(field))
+  @add_field(first_name)
+  var letters = thread_name.size + mode.size + first_name.size
+  while words.next() is some(name) {
+    @add_field(name)
+    letters += name.size
   }
 
   next_thread = @thread_ids.size
-  thread = @thread_ids.get_or_insert(words[0], next_thread)
-  is_usual = source.size == words.sum(word => 1 + word.size)
-    and source.count(byte => byte == ' ') == words.size
+  thread = @thread_ids.get_or_insert(thread_name, next_thread)
+  word_count = 2 + @line_fields.size
+  is_usual = source.size == letters + word_count and source.count(byte => byte == ' ') == word_count
   action = Action { thread, is_write, fields: @line_fields }
   id = @actions.add(action, if is_usual { source[..0] } else { source })
   @sources.add(source)
   id
+}
+
+inline fn Builder.add_field(edit self, name: Str) {
+  field = @field_ids.get(name) else fail @error("the record has no field {name}")
+  @line_fields.push(u32(field))
 }
 
 fn Builder.end_segment(edit self) {

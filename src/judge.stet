@@ -31,7 +31,6 @@ pub type Judge {
   pub readonly sampled: read Segment,
   pub readonly machine: Machine,
   pin_leaders: List<FieldId>,
-  accesses: Int,  // in the sample
   pub readonly has_floors: Bool,
   steps_by_field: List<StepsByField>,  // by stretch, if it has floors
 }
@@ -43,8 +42,6 @@ pub fn Judge.new(
   machine: Machine,
   has_floors: Bool,
 ) -> Judge {
-  var accesses = 0
-  for id, repeats in sampled.repeats { accesses += repeats * sampled.actions.at(id).fields.size }
   steps_by_field = parallel.filled_by(if has_floors { stretch_count } else { 0 }, stretch => {
     StepsByField(
       declared.fields.size,
@@ -55,7 +52,7 @@ pub fn Judge.new(
   })
 
   pin_leaders = declared.pin_leaders()
-  Judge { declared, traced, sampled, machine, pin_leaders, accesses, has_floors, steps_by_field }
+  Judge { declared, traced, sampled, machine, pin_leaders, has_floors, steps_by_field }
 }
 
 // Returns the division tidied, or none if it couldn't be recommended.
@@ -100,7 +97,12 @@ pub fn Judge.touched_parts(self, divided: Division) -> List<TouchedPart> {
 }
 
 pub fn Judge.least_cost(self, floor: Floor) -> i128 {
-  @machine.cost(Counts { accesses: @accesses, index_reads: 0, fetches: floor[0], invalidations: 0 })
+  @machine.cost(Counts {
+    accesses: @sampled.accesses,
+    index_reads: 0,
+    fetches: floor[0],
+    invalidations: 0,
+  })
 }
 
 // Replays one part's array as if it had the caches to itself.
@@ -112,8 +114,9 @@ pub fn Judge.floor_of(self, divided: Division, part: Size) -> Floor {
   fields = divided.parts[part].fields + guests.flat_map(guest => divided.parts[guest].fields)
   start = placed.columns[fields[0]].start
   array = placed.arrays[part]
-  var replayed = Replay(placed, @machine.geometry, @traced)
-  replayed.begin(@sampled, only: Addresses { start, end: start + array.stride * array.row_count })
+  only = Addresses { start, end: start + array.stride * array.row_count }
+  var replayed = Replay(placed, @machine.geometry, @traced, only)
+  replayed.begin(@sampled)
 
   var floor = [0; stretch_count], chosen = List<u64>()
   for stretch in 0..stretch_count {

@@ -3,8 +3,8 @@ import ./cache { Caches, Geometry }
 import ./division { Division }
 import ./layout { Layout }
 import ./record { Record }
-import ./routines { Addresses, Routines, everywhere }
-import ./segment { Segment, Step }
+import ./routines { Addresses, Routine, Routines, everywhere }
+import ./segment { Segment }
 import ./trace { Trace }
 import ./vector_replay { VectorReplay }
 
@@ -34,12 +34,18 @@ pub fn replay(declared: Record, traced: Trace, machine: Machine, divided: Divisi
 }
 
 // A replay that's under way.
-pub type Replay { model: Model, compiled: Routines }
+pub type Replay { model: Model, compiled: Routines, accesses: Int = 0 }
 
-pub fn Replay.new(placed: Layout, geometry: Geometry, traced: Trace) -> Replay {
+// Only the arrays in `only` will be touched.
+pub fn Replay.new(
+  placed: Layout,
+  geometry: Geometry,
+  traced: Trace,
+  only: Addresses = everywhere,
+) -> Replay {
   Replay {
-    model: Model(placed, geometry, traced.thread_names.size),
-    compiled: Routines(placed, traced.slots, geometry.line_bytes),
+    model: Model(placed, geometry, traced.thread_names.size, only),
+    compiled: Routines(placed, traced.slots, geometry.line_bytes, only),
   }
 }
 
@@ -52,11 +58,19 @@ fn Replay.run_all(take self, segments: [Segment]) -> Counts {
   @counts()
 }
 
-// Gets ready for a segment, and counts all of its accesses and index reads. Only the arrays in
-// `only` will be touched.
-pub fn Replay.begin(edit self, piece: Segment, only: Addresses = everywhere) {
-  @compiled.compile(piece, only)
-  if edit @model is :vector(fast) { fast.prepare(@compiled) }
+// Gets ready for a segment, and counts all of its accesses and index reads.
+pub fn Replay.begin(edit self, piece: Segment) {
+  @accesses += piece.accesses
+  @compiled.clear()
+  match edit @model {
+    :vector(fast) => fast.begin(piece, edit @compiled)
+    :general(_, by_action) => {
+      by_action.clear()
+      for id, repeats in piece.repeats {
+        by_action.push(@compiled.add(piece.actions.at(id), repeats))
+      }
+    }
+  }
 }
 
 // Takes the segment that was begun last, and replays its steps from `from` up to `to`.
@@ -82,39 +96,29 @@ pub fn Replay.run_chosen(edit self, piece: Segment, from: Int, chosen: [u64]) {
 fn Replay.run_steps(edit self, instances: [u32], actions: [u32]) {
   match edit @model {
     :vector(fast) => fast.run(@compiled, instances, actions)
-    :general(caches) => run_general(edit caches, @compiled, instances, actions)
-  }
-}
-
-fn run_general(edit caches: Caches, compiled: Routines, instances: [u32], actions: [u32]) {
-  for at, instance in instances {
-    compiled.each_touch(
-      Step { instance, action: actions[at] },
-      (thread, line, is_write) => caches.touch(thread, line, is_write),
-    )
+    :general(caches, by_action) => for at, instance in instances {
+      @compiled.each_touch(by_action[actions[at]], instance, (thread, line, is_write) => {
+        caches.touch(thread, line, is_write)
+      })
+    }
   }
 }
 
 pub fn Replay.counts(self) -> Counts {
   (fetches, invalidations) = match @model {
     :vector(fast) => (fast.caches.fetches, fast.caches.invalidations)
-    :general(caches) => (caches.fetches, caches.invalidations)
+    :general(caches, _) => (caches.fetches, caches.invalidations)
   }
 
-  Counts {
-    accesses: @compiled.accesses,
-    index_reads: @compiled.index_reads,
-    fetches,
-    invalidations,
-  }
+  Counts { accesses: @accesses, index_reads: @compiled.index_reads, fetches, invalidations }
 }
 
 // The two give the same counts. The vector one is several times as fast, but has limits.
-type Model = vector(VectorReplay) | general(Caches)
+type Model = vector(VectorReplay) | general(Caches, by_action: List<Routine>)
 
-fn Model.new(placed: Layout, geometry: Geometry, thread_count: Size) -> Model {
-  match take VectorReplay.of(placed, geometry, thread_count) {
+fn Model.new(placed: Layout, geometry: Geometry, thread_count: Size, only: Addresses) -> Model {
+  match take VectorReplay.of(placed, geometry, thread_count, only) {
     some(fast) => :vector(fast)
-    none => :general(Caches(geometry, thread_count))
+    none => :general(Caches(geometry, thread_count), [])
   }
 }

@@ -55,8 +55,8 @@ test "the counts are those of the plain replay, with more than 64 threads" (seed
 fn general_replay(declared: Record, traced: Trace, machine: Machine, divided: Division) -> Counts {
   geometry = machine.geometry
   placed = Layout(declared, traced, divided, geometry.line_bytes)
-  model: Model = :general(Caches(geometry, traced.thread_names.size))
-  compiled = Routines(placed, traced.slots, geometry.line_bytes)
+  model: Model = :general(Caches(geometry, traced.thread_names.size), [])
+  compiled = Routines(placed, traced.slots, geometry.line_bytes, everywhere)
   Replay { model, compiled }.run_all(traced.segments)
 }
 
@@ -103,7 +103,7 @@ test "the vector model is used up to its limits, and is right there" {
   traced = trace_of(declared, "0 one r a\n{highest} one r a\n{highest} two w a\n0 one r a")
   machine = machine_of(1, 8, line_bytes)
   placed = Layout(declared, traced, division.original(declared), line_bytes)
-  expect (Model(placed, machine.geometry, 2) is :vector(_)) == is_vector
+  expect (Model(placed, machine.geometry, 2, everywhere) is :vector(_)) == is_vector
   expect replay(declared, traced, machine, division.original(declared))
     == Counts { accesses: 4, index_reads: 0, fetches: 3, invalidations: 1 }
 }

@@ -1,6 +1,6 @@
 // Turns a segment's actions into spans of bytes, so that a replay's loop looks nothing up.
 import ./layout { Column, Layout }
-import ./segment { Action, Segment, Step, ThreadId }
+import ./segment { Action, ThreadId }
 import ./slots { Slots }
 
 // Consecutive bytes that an action touches. They're in the instance's own row, unless they belong
@@ -15,62 +15,56 @@ pub data Addresses { start: Int, end: Int }
 
 pub const everywhere = Addresses { start: 0, end: Int.max_value() }
 
-inline fn Addresses.has(self, column: Column) -> Bool { @start <= column.start < @end }
+pub inline fn Addresses.has(self, column: Column) -> Bool { @start <= column.start < @end }
 
 pub type Routines {
   placed: read Layout,
   slots: read Slots,
   line_shift: Int,
   indexes: List<Column?>,  // by part
-  pub readonly spans: List<Span> = [],
-  pub readonly by_action: List<Routine> = [],
-  // These are totals for all the segments so far.
-  pub readonly accesses: Int = 0,
-  pub readonly index_reads: Int = 0,
+  only: Addresses,
+  spans: List<Span> = [],
+  looked_up: List<Size> = [],         // only kept to be used again
+  pub readonly index_reads: Int = 0,  // in all the segments so far
 }
 
-pub fn Routines.new(placed: Layout, slots: Slots, line_bytes: Int) -> Routines {
+// The routines leave out any array that isn't in `only`.
+pub fn Routines.new(placed: Layout, slots: Slots, line_bytes: Int, only: Addresses) -> Routines {
   indexes = List.filled_by(placed.arrays.size, part => placed.indexes.get(part))
-  Routines { placed, slots, line_shift: line_bytes.trailing_zeros(), indexes }
+  Routines { placed, slots, line_shift: line_bytes.trailing_zeros(), indexes, only }
 }
 
-// Replaces the routines with those of another segment. They leave out any array that isn't in
-// `only`.
-pub fn Routines.compile(edit self, piece: Segment, only: Addresses) {
-  @spans.clear()
-  @by_action.clear()
-  var looked_up = List<Size>()
-  for id, repeats in piece.repeats {
-    action = piece.actions.at(id)
-    first_span = @spans.size
-    looked_up.clear()
-    @add_spans(action, only, edit looked_up)
-    @by_action.push(Routine { first_span, end_span: @spans.size, thread: action.thread })
-    @accesses += repeats * action.fields.size
-    @index_reads += repeats * looked_up.size
-  }
+// Forgets the routines of the last segment.
+pub fn Routines.clear(edit self) { @spans.clear() }
+
+// Takes an action that has this many steps.
+pub fn Routines.add(edit self, action: Action, repeats: Int) -> Routine {
+  first_span = @spans.size
+  @looked_up.clear()
+  @add_spans(action)
+  @index_reads += repeats * @looked_up.size
+  Routine { first_span, end_span: @spans.size, thread: action.thread }
+}
+
+pub inline fn Routines.spans_of(self, routine: Routine) -> [Span] {
+  @spans[routine.first_span..routine.end_span]
 }
 
 // An action reads a part's index once, just before its first field in that part.
-inline fn Routines.add_spans(
-  edit self,
-  action: Action,
-  only: Addresses,
-  edit looked_up: List<Size>,
-) {
+inline fn Routines.add_spans(edit self, action: Action) {
   var last_home = -1
   for id in action.fields {
     home = @placed.homes[id]
-    if @indexes[home] is some(index) and not looked_up.has(home) {
-      looked_up.push(home)
-      if only.has(index) {
+    if @indexes[home] is some(index) and not @looked_up.has(home) {
+      @looked_up.push(home)
+      if @only.has(index) {
         @spans.push(Span { column: index, indexed_part: none, is_write: false })
         last_home = -1
       }
     }
 
     column = @placed.columns[id]
-    if not only.has(column) { continue }
+    if not @only.has(column) { continue }
     if last_home != home
         or not extend(edit @spans[@spans.size - 1].column, column, 1 << @line_shift) {
       indexed_part: Size? = if @indexes[home] is none { none } else { home }
@@ -92,13 +86,17 @@ inline fn extend(edit span: Column, next: Column, line_bytes: Int) -> Bool {
 }
 
 // Calls `touch` with the thread, the line and whether it's a write, for each line of a step.
-pub inline fn Routines.each_touch(self, step: Step, touch: fn(ThreadId, Int, Bool)) {
-  routine = @by_action[step.action]
-  for span in @spans[routine.first_span..routine.end_span] {
+pub inline fn Routines.each_touch(
+  self,
+  routine: Routine,
+  instance: u32,
+  touch: fn(ThreadId, Int, Bool),
+) {
+  for span in @spans_of(routine) {
     row = if span.indexed_part is some(at) {
-      @placed.rows[at].row_of(@slots.slot_of(step.instance))
+      @placed.rows[at].row_of(@slots.slot_of(instance))
     } else {
-      Int(step.instance)
+      Int(instance)
     }
 
     start = span.column.start + row * span.column.stride

@@ -66,6 +66,7 @@ type Packing =
 pub type Segment {
   pub readonly actions: Actions,
   pub readonly repeats: List<Int>,  // by action, the steps that have it
+  pub readonly accesses: Int,
   pub readonly step_count: Size,
   pub readonly instance_count: Size,  // one more than the highest instance
   packing: Packing,
@@ -87,7 +88,9 @@ pub simd fn Segment.new(take actions: Actions, instances: [u32], action_ids: [u3
   }
 
   instance_count = if instances.is_empty() { 0 } else { Int(highest) + 1 }
-  Segment { actions, repeats, step_count: instances.size, instance_count, packing }
+  var accesses = 0
+  for id, count in repeats { accesses += count * actions.at(id).fields.size }
+  Segment { actions, repeats, accesses, step_count: instances.size, instance_count, packing }
 }
 
 pub fn Segment.renumber_threads(edit self, new_ids: [ThreadId]) {
