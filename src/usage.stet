@@ -108,15 +108,20 @@ fn mark_fields(edit touched: [u64], piece: Segment, slots: Slots, first_field: I
   })
 }
 
-// Returns 64 bit strings. Bit n of string k is bit k of word n.
+// Returns 64 bit strings. Bit n of string k is bit k of word n. Each ends at its last word that
+// isn't zero.
 fn transposed(words: [u64]) -> List<List<u64>> {
-  var columns = List.filled(64, List.filled(words.size.ceil_div(64), u64(0)))
+  var columns = List.filled(64, List<u64>())
   for at in 0..words.size by 64 {
     var square = [u64(0); 64]
     count = min(64, words.size - at)
     square[..count].copy_from(words[at..at + count])
     transpose(edit square)
-    for k in 0..64 { columns[k][at / 64] = square[k] }
+    for k, word in square {
+      if word == 0 { continue }
+      columns[k].grow_to(at / 64, 0)
+      columns[k].push(word)
+    }
   }
 
   columns
