@@ -1,7 +1,5 @@
 // Finds the action that a source stands for. A source is all that follows a line's instance.
 
-import hint
-
 // A source up to this long is compared as one block. Any other is kept in a Map.
 pub const key_bytes = 64
 
@@ -30,7 +28,6 @@ pub fn Sources.clear(edit self) {
 }
 
 pub fn Sources.find(self, source: [u8]) -> u32? {
-  hint.no_inline()
   if source.size > key_bytes { return @long_ids.get(source) }
   key = padded_key(source)
   var cell = home_cell(key)
@@ -61,7 +58,6 @@ pub simd fn Sources.find_all(self, text: [u8], places: [Place], edit ids: [u32])
     if place.size <= key_bytes and guess >= 0 and are_equal(@keys[guess], key_at(text, place)) {
       ids[at] = u32(guess)
     } else {
-      hint.cold_path()
       ids[at] = @find(text[place.start..place.start + place.size]) else unknown
     }
   }
