@@ -1,0 +1,30 @@
+#!/bin/sh
+# Runs the benchmark's load, on several cores and on one. The search has to end where it did when it
+# replayed every trial in full, in order.
+set -e
+bench=$(dirname "$0")/../bench
+awk -f "$bench/trace.awk" > trace
+sh "$bench/run.sh" "$PROGRAM" trace > report
+STET_CORES=1 "$PROGRAM" "$bench/connection.h" trace | diff report -
+rm trace
+
+tail -n 9 report | tr '|' '\n' | sed 's/ $//' > ending
+diff - ending <<'END'
+                    original      divided
+accesses          29,210,494   29,210,494
+index reads                0            0
+lines fetched     10,951,324    7,067,871
+invalidations        160,018      164,563
+cost             473,664,174  318,507,854
+bytes of memory  129,600,000  126,400,000
+
+Division: read_buf body_left recv_seq flags read_pos read_len requests tokens user_id status header_count keep_alive method parse_state host debug_name
+ last_active deadline
+ timeout_ms read_cap write_cap state
+ handler context tls fd cipher session_key priority
+ bytes_in bytes_out
+ write_buf send_seq rtt write_pos write_len window error_code retries error_text cert_hash
+ id created_at peer_port local_port peer_addr local_addr
+ upgrade proxy_id trace_id
+ closed_at pool_next pool_prev score quota magic vlan user_agent region reserved
+END
