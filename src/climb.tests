@@ -57,6 +57,17 @@ fn Climber.climb_out_of_order(self, start: Scored, edit rng: random.Rng) -> (Sco
 
 test "a climb ends where the plain one does, whatever order its jobs finish in" (seed: u64) {
   var rng = random.new(seed)
+  check_against_plain(edit rng)
+}
+
+// Ties, and gains that finish out of order, are too rare to count on meeting in a few new cases.
+test "the same holds for many fixed cases" {
+  set_time_limit(120s)
+  var rng = random.new(1)
+  for _ in 0..150 { check_against_plain(edit rng) }
+}
+
+fn check_against_plain(edit rng: random.Rng) {
   case = random_case(edit rng)
   Case { declared, traced, machine, .. } = case
   sampled = sample.sample(traced, 1, 1000)
@@ -70,7 +81,10 @@ test "a climb ends where the plain one does, whatever order its jobs finish in" 
   budget = rng.below([30, 1000][rng.below(2)])
   expected = plain_climb(case, bundles, start, budget)
   var climber = Climber(judging, bundles, budget, core_count: 1 + rng.below(12))
-  expect climber.climb_out_of_order(start, edit rng) == expected
+  for _ in 0..3 {
+    expect climber.climb_out_of_order(start, edit rng) == expected
+  }
+
   found = climber.climb(start)
   expect (found, climber.trials_left) == expected
 }

@@ -68,3 +68,18 @@ test "divisions with the same footprints and starts cost the same" (seed: u64) {
     expect costs.get_or_insert(placement(judging, divided), cost) == cost
   }
 }
+
+test "a footprint tells where a field ends, as well as where it starts" {
+  declared = record_of("char a[40], short_pad[8], long_pad[32], rest[48];")
+  traced = trace_of(declared, "0 t r a")
+  judging = Judge(declared, traced, traced.segments[0], machine_of(1, 2, 64), has_floors: true)
+  expect placement(judging, notation.parse(declared, "short_pad a long_pad rest"))
+    != placement(judging, notation.parse(declared, "long_pad a short_pad rest"))
+}
+
+test "a host's floor includes the reads of the indexes that it holds" {
+  declared = record_of("int a, b;")
+  traced = trace_of(declared, "0 t r b\n0 t r a\n99 t r b")
+  judging = Judge(declared, traced, traced.segments[0], machine_of(1, 8, 64), has_floors: true)
+  expect judging.floor_of(notation.parse(declared, "a | b @a"), 0)[0] == 2
+}
