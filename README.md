@@ -42,7 +42,18 @@ An instance is a position in the record's array, and a thread is any word. Each 
 
 There's no prefetcher, shared cache or charge for allocating a row, so measure the real program after you change it.
 
-The search runs on a sample of a long trace, and can miss the best division. Its best few are then replayed on the whole trace. On four cores, a trace of 40 million lines (1.2 GB) takes about 6 seconds and 500 MB.
+The search runs on a sample of a long trace, and can miss the best division. Its best few are then replayed on the whole trace.
+
+## Speed
+bench/ has a server's record of 60 fields, and a trace of it with 10 million lines (400 MB). On four cores, a search and then a `--replay` of its answer take about 1.4 seconds together, and 60 MB:
+
+    awk -f bench/trace.awk > tmp/load
+    time bench/run.sh tmp/main tmp/load
+
+Memory grows by about four bytes a line, and a file is read faster than a pipe. These take longer:
+- A trace in which threads often take lines from each other, since fewer divisions can be ruled out without replaying them. With five times the invalidations, that load takes about 3 seconds.
+- A trace whose lines seldom repeat. With each line's fields picked at random, it takes about 4 seconds and 400 MB.
+- More than 8 ways, 32 threads or 4 GiB of arrays, which need a replay that's about four times as slow.
 
 ## What's proved
 These hold for whatever the search proposes, because each proposal goes through a proved check in src/advice.stet:
@@ -52,7 +63,9 @@ These hold for whatever the search proposes, because each proposal goes through 
 - It has no part with two fields that are each written by a thread that never writes the other, unless they're pinned together. Finding a field's writers, and following a chain of pins, are only tested.
 
 The rest is only tested:
-- The replay's counts are compared with a slow, byte-by-byte model, on generated records, traces, caches and divisions.
+- The replay's counts are compared with a slow, byte-by-byte model, on generated records, traces, caches and divisions. The fast replay is also compared with the general one, on larger cases.
+- The search's shortcuts change no answer: it's compared with one that replays every trial in full, in order.
 - The printed division is replayed by a second run, which has to print the same report.
 - That a cheaper division is found and chosen at all: the search finds known answers, and on small records comes within 1% in total of trying every partition.
-- Reading the inputs and printing the report, with `--replay`'s verdict, have examples, and a C compiler confirms the printed sizes.
+- Reading and sampling a trace are compared with a plain reader, wherever the file is cut between cores.
+- Reading the record and printing the report, with `--replay`'s verdict, have examples, and a C compiler confirms the printed sizes.
