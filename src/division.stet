@@ -2,6 +2,8 @@
 // sound.
 import ./record { FieldId, Record }
 
+part proofs/division
+
 // A direct part has a row for every instance. The others have rows only for the instances that
 // touch them, and find a row by an index. That index is either in an array of its own, or is added
 // to the direct part that has the given field.
@@ -45,10 +47,25 @@ pub spec fn keeps_pins(parts: [Part], pins: [List<FieldId>]) -> Bool {
   }
 }
 
+// A part has fields, and an index that's beside a field can be reached without another index.
+pub spec fn can_be_stored(parts: [Part]) -> Bool {
+  every part in parts {
+    part.fields.size > 0
+      and if part.storage is :index_beside(host) {
+        any other in parts { other.fields.has(host) and other.storage is :direct }
+      }
+  }
+}
+
+pub spec fn is_sound(divided: Division, declared: Record) -> Bool {
+  has_each_field_once(divided.parts, declared.fields.size)
+    and keeps_pins(divided.parts, declared.pins)
+    and can_be_stored(divided.parts)
+}
+
 // Returns the first reason why this isn't a division of the record, or none if it is one.
 pub fn Division.flaw(self, declared: Record) -> Flaw? {
-  claim if result is none { has_each_field_once(@parts, declared.fields.size) }
-  claim if result is none { keeps_pins(@parts, declared.pins) }
+  claim (result is none) == is_sound(self, declared)
 
   if coverage_flaw(@parts, declared.fields.size) is some(flaw) { return flaw }
   if pin_flaw(@parts, declared.pins) is some(flaw) { return flaw }
@@ -106,10 +123,50 @@ fn pin_flaw(parts: [Part], pins: [List<FieldId>]) -> Flaw? {
 
 // Returns the position of each field's part. Every field has to be in exactly one.
 pub fn Division.homes(self, field_count: Size) -> List<Size> {
+  claim result.size == field_count
+  claim if has_each_field_once(@parts, field_count) { are_homes(@parts, result) }
+
+  proof if has_each_field_once(@parts, field_count) {
+    each_field_has_one_place(@parts, field_count)
+  }
+
   var homes = List.filled(field_count, Size(0))
   for at, part in @parts {
-    for id in part.fields { homes[id] = at }
+    invariant if has_no_repeats(@parts) {
+      every k in 0..at {
+        every id in @parts[k].fields { id < field_count and homes[id] == k }
+      }
+    }
+
+    for done, id in part.fields {
+      invariant if has_no_repeats(@parts) {
+        every k in 0..at {
+          every other in @parts[k].fields { other < field_count and homes[other] == k }
+        }
+      }
+
+      invariant every other in part.fields[..done] { other < field_count and homes[other] == at }
+
+      homes[id] = at
+    }
   }
 
   homes
+}
+
+pub spec fn are_homes(parts: [Part], homes: [Size]) -> Bool {
+  (every id, home in homes { home < parts.size and parts[home].fields.has(id) })
+    and every at, part in parts {
+      every id in part.fields { id < homes.size and homes[id] == at }
+    }
+}
+
+pub spec fn has_no_repeats(parts: [Part]) -> Bool {
+  every a, one in parts {
+    every b, other in parts {
+      every i, x in one.fields {
+        every j, y in other.fields { x != y or (a == b and i == j) }
+      }
+    }
+  }
 }
