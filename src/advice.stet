@@ -2,7 +2,7 @@
 // likes. Each proposal is checked here, and replayed afresh on the whole trace.
 import parallel
 import ./division { Division, Part, has_each_field_once, keeps_pins }
-import ./record { FieldId, Record }
+import ./record { FieldId, Record, are_leaders, are_tied }
 import ./replay { Counts, Machine, Outcome, replay }
 import ./trace { Trace }
 import ./usage { Usage }
@@ -17,7 +17,7 @@ pub fn choose(declared: Record, traced: Trace, machine: Machine, proposals: [Div
   claim if result.better is some(chosen) {
     has_each_field_once(chosen.divided.parts, declared.fields.size)
       and keeps_pins(chosen.divided.parts, declared.pins)
-      and separates_rivals(chosen.divided.parts, traced.usage, declared.pin_leaders())
+      and separates_rivals(chosen.divided.parts, traced.usage, declared.pins)
       and chosen.counts == replay(declared, traced, machine, chosen.divided)
       and full_cost(machine, chosen.counts) < full_cost(machine, result.original)
   }
@@ -74,10 +74,10 @@ pub fn is_allowed(
   divided: Division,
 ) -> Bool {
   require traced.usage.size == declared.fields.size, pin_leaders.size == declared.fields.size
-  claim if result {
+  claim if result and are_leaders(pin_leaders, declared) {
     has_each_field_once(divided.parts, declared.fields.size)
       and keeps_pins(divided.parts, declared.pins)
-      and separates_rivals(divided.parts, traced.usage, pin_leaders)
+      and separates_rivals(divided.parts, traced.usage, declared.pins)
   }
 
   divided.flaw(declared) is none
@@ -100,11 +100,11 @@ pub fn are_rivals(a: Usage, b: Usage) -> Bool {
   not a.writers.has_all(b.writers) and not b.writers.has_all(a.writers)
 }
 
-spec fn separates_rivals(parts: [Part], usage: [Usage], pin_leaders: [FieldId]) -> Bool {
+spec fn separates_rivals(parts: [Part], usage: [Usage], pins: [List<FieldId>]) -> Bool {
   every part in parts {
     every a in part.fields {
       every b in part.fields {
-        pin_leaders[a] == pin_leaders[b]
+        are_tied(pins, a, b)
           or writes_all_of(usage[a], usage[b])
           or writes_all_of(usage[b], usage[a])
       }

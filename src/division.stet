@@ -138,17 +138,7 @@ pub fn Division.homes(self, field_count: Size) -> List<Size> {
       }
     }
 
-    for done, id in part.fields {
-      invariant if has_no_repeats(@parts) {
-        every k in 0..at {
-          every other in @parts[k].fields { other < field_count and homes[other] == k }
-        }
-      }
-
-      invariant every other in part.fields[..done] { other < field_count and homes[other] == at }
-
-      homes[id] = at
-    }
+    for id in part.fields { homes[id] = at }
   }
 
   homes

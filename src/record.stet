@@ -1,4 +1,5 @@
 // The record that's being divided, and how C lays out a struct on a 64-bit processor.
+part proofs/record
 
 // With this limit, the arrays of any division of 2^32 instances fit in 64-bit addresses.
 pub const max_bytes = 1 << 26
@@ -14,6 +15,9 @@ pub data Field { name: Text, declaration: Text, shape: Shape }
 
 // Each pin lists fields that have to stay in one part. Pins may overlap.
 pub data Record { name: Text, fields: List<Field>, pins: List<List<FieldId>> }
+  where every pin in pins {
+    every id in pin { id < fields.size }
+  }
 
 pub data Packing { offsets: List<Int>, size: Int, align: ByteCount }
 
@@ -39,17 +43,67 @@ pub fn Record.ids_by_name(self) -> Map<Text, FieldId> {
   ids
 }
 
+// Two fields are tied if no part could have just one of them without splitting a pin.
+pub spec fn are_tied(pins: [List<FieldId>], a: FieldId, b: FieldId) -> Bool {
+  every group: List<FieldId> {
+    if splits_no_pin(group, pins) { group.has(a) == group.has(b) }
+  }
+}
+
+spec fn splits_no_pin(group: [FieldId], pins: [List<FieldId>]) -> Bool {
+  every pin in pins {
+    every a in pin {
+      every b in pin { group.has(a) == group.has(b) }
+    }
+  }
+}
+
+// Two fields have the same leader exactly when they're tied.
+pub spec fn are_leaders(leaders: [FieldId], declared: Record) -> Bool {
+  leaders.size == declared.fields.size and every a in 0..leaders.size {
+    every b in 0..leaders.size { (leaders[a] == leaders[b]) == are_tied(declared.pins, a, b) }
+  }
+}
+
 // Returns, for each field, the first field that a chain of pins ties it to, which may be itself.
 pub fn Record.pin_leaders(self) -> List<FieldId> {
-  claim result.size == @fields.size
+  claim are_leaders(result, self)
 
   var leaders = List.filled_by(@fields.size, id => Size(id))
-  for pin in @pins {
+  for done, pin in @pins {
+    invariant leaders.size == @fields.size
+    invariant every id, leader in leaders { are_tied(@pins, id, leader) }
+    invariant share_leaders(@pins[..done], leaders)
+
     joined = Set.of(pin.map(id => leaders[id]))
     first = joined.keys().min() else continue
-    for edit leader in leaders {
+    spec before = leaders
+    prove every id in pin { joined.has(before[id]) }
+    prove every leader in joined {
+      any id in pin { before[id] == leader }
+    }
+
+    prove every a in pin {
+      every b in pin { are_tied(@pins, a, b) }
+    }
+
+    prove every leader in joined { are_tied(@pins, leader, first) }
+    for at, edit leader in leaders {
+      invariant leaders.size == before.size
+      invariant every id in 0..before.size {
+        leaders[id] == if id < at and joined.has(before[id]) { first } else { before[id] }
+      }
+
       if joined.has(leader) { leader = first }
     }
+  }
+
+  prove every a in 0..leaders.size {
+    every b in 0..leaders.size {
+      if leaders[a] != leaders[b] { not are_tied(@pins, a, b) }
+    }
+  } by {
+    can_be_parted(@pins, leaders, a, b)
   }
 
   leaders
