@@ -5,6 +5,8 @@
 // tables that they index small, however many different lines the whole trace has.
 import ./rows
 
+part proofs/segment
+
 // Threads are numbered from 0, in the order that they appear.
 pub type ThreadId = Size
 
@@ -19,6 +21,12 @@ pub type Actions {
   // spaced differently count as different actions.
   odd_spellings: Map<Size, List<u8>> = Map(),
 }
+  claim every id, head in @heads { first_field(@heads, id) <= head.end_field <= @fields.size }
+  claim first_field(@heads, @heads.size) == @fields.size
+
+spec fn first_field(heads: [Head], id: Int) -> Int {
+  if 0 < id <= heads.size { heads[id - 1].end_field } else { 0 }
+}
 
 pub fn Actions.new() -> Actions { Actions {} }
 
@@ -26,12 +34,12 @@ pub inline fn Actions.count(self) -> Size { @heads.size }
 
 pub inline fn Actions.at(self, id: Int) -> Action {
   head = @heads[id]
-  first_field = if id == 0 { 0 } else { @heads[id - 1].end_field }
-  Action {
-    thread: head.thread,
-    is_write: head.is_write,
-    fields: @fields[first_field..head.end_field],
-  }
+  start = if id == 0 { 0 } else { @heads[id - 1].end_field }
+  Action { thread: head.thread, is_write: head.is_write, fields: @fields[start..head.end_field] }
+}
+
+pub spec fn Actions.field_count(self, id: Int) -> Int {
+  if 0 <= id < @count() { @at(id).fields.size } else { 0 }
 }
 
 // Is empty for an action that's spaced in the usual way.
@@ -42,6 +50,10 @@ pub fn Actions.odd_spelling(self, id: Size) -> [u8] {
 
 // Returns the new action's number.
 pub fn Actions.add(edit self, action: Action, odd_spelling: [u8]) -> u32 {
+  claim result == (old self).count() and @count() == result + 1
+  claim @at(result) == action
+  claim every id in 0..Int(result) { @at(id) == (old self).at(id) }
+
   id = @heads.size
   if not odd_spelling.is_empty() { @odd_spellings[id] = copy odd_spelling }
   @fields.extend(action.fields)
@@ -71,13 +83,55 @@ pub type Segment {
   pub readonly instance_count: Size,  // one more than the highest instance
   packing: Packing,
 }
+  claim @packing.holds(@step_count)
+  claim every step in @steps() {
+    step.instance < @instance_count and step.action < @actions.count()
+  }
+  claim @repeats.size == @actions.count()
+  claim every id, count in @repeats { count == @steps().count(step => step.action == id) }
+  claim @accesses == @steps().sum(step => @actions.field_count(step.action))
+
+pub spec fn Segment.steps(self) -> [Step] { @packing.steps() }
+
+spec fn Packing.steps(self) -> [Step] {
+  match self {
+    :narrow(words, bits) =>
+      words.map(word => Step { instance: word & ((u32(1) << bits) - 1), action: word >> bits })
+    :wide(instances, actions) => range_list(0, instances.size)
+      .map(at => Step { instance: instances[at], action: actions.get(at) else 0 })
+  }
+}
+
+spec fn Packing.holds(self, step_count: Int) -> Bool {
+  match self {
+    :narrow(words, _) => words.size == step_count
+    :wide(instances, actions) => instances.size == step_count and actions.size == step_count
+  }
+}
+
+// The two lists have these steps' instances and actions.
+pub spec fn are_steps(instances: [u32], action_ids: [u32], steps: [Step]) -> Bool {
+  instances.size == steps.size and action_ids.size == steps.size and every at, step in steps {
+    step.instance == instances[at] and step.action == action_ids[at]
+  }
+}
 
 // Step n is action `action_ids[n]` on `instances[n]`.
 pub simd fn Segment.new(take actions: Actions, instances: [u32], action_ids: [u32]) -> Segment {
   require instances.size == action_ids.size
+  claim are_steps(instances, action_ids, result.steps())
+  claim identical(result.actions, old actions)
 
   var repeats = List.filled(actions.count(), 0), highest: u32 = 0
-  for id in action_ids { repeats[id] += 1 }
+  for at, id in action_ids {
+    invariant every earlier in action_ids[..at] { earlier < actions.count() }
+    invariant every action, count in repeats {
+      count == action_ids[..at].count(each => each == action)
+    }
+
+    repeats[id] += 1
+  }
+
   for instance in instances { highest = max(highest, instance) }
 
   bits = highest.bit_width()
@@ -87,14 +141,53 @@ pub simd fn Segment.new(take actions: Actions, instances: [u32], action_ids: [u3
     :narrow(List.filled_by(instances.size, at => (action_ids[at] <<% bits) | instances[at]), bits)
   }
 
+  prove are_steps(instances, action_ids, packing.steps()) by {
+    if packing is :narrow(_, _) {
+      prove every at in 0..instances.size { unpacks(instances[at], action_ids[at], bits) } by {
+        word_unpacks(instances[at], action_ids[at], bits, highest, actions.count())
+      }
+    }
+  }
+
+  prove action_ids == packing.steps().map(step => step.action)
+
   instance_count = if instances.is_empty() { 0 } else { Int(highest) + 1 }
   var accesses = 0
-  for id, count in repeats { accesses += count * actions.at(id).fields.size }
+  for id, count in repeats {
+    invariant accesses == packing.steps()
+      .sum(step => if step.action < id { actions.field_count(step.action) } else { 0 })
+
+    proof sum_adds_action(packing.steps(), id, action => actions.field_count(action))
+    accesses += count * actions.at(id).fields.size
+  }
+
   Segment { actions, repeats, accesses, step_count: instances.size, instance_count, packing }
 }
 
 pub fn Segment.renumber_threads(edit self, new_ids: [ThreadId]) {
-  for edit head in @actions.heads { head.thread = u32(new_ids[head.thread]) }
+  claim @steps() == (old self).steps() and @actions.count() == (old self).actions.count()
+  claim every id in 0..@actions.count() {
+    was = (old self).actions.at(id)
+    @actions.at(id) == Action { ..was, thread: new_ids[was.thread] }
+  }
+
+  spec before = @actions.heads
+  for at, edit head in @actions.heads {
+    invariant @actions.heads.size == before.size
+    invariant every id, was in before {
+      if id < at {
+        was.thread < new_ids.size and @actions.heads[id].thread == new_ids[was.thread]
+      } else {
+        @actions.heads[id].thread == was.thread
+      }
+    }
+
+    invariant every id, was in before {
+      @actions.heads[id].end_field == was.end_field and @actions.heads[id].is_write == was.is_write
+    }
+
+    head.thread = u32(new_ids[head.thread])
+  }
 }
 
 // Calls `visit` with each step from `from` up to `to`.
@@ -117,6 +210,8 @@ pub inline fn Segment.all_steps(self, visit: fn(Step)) { @each_step(0, @step_cou
 // Fills the two with the steps from `from` on.
 pub simd fn Segment.unpack(self, from: Int, edit instances: [u32], edit action_ids: [u32]) {
   require instances.size == action_ids.size
+  claim from >= 0 and from + instances.size <= @step_count
+  claim are_steps(instances, action_ids, @steps()[from..from + instances.size])
 
   to = from + instances.size
   match @packing {
