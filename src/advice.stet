@@ -4,8 +4,9 @@ import parallel
 import ./division { Division, Part, has_each_field_once, keeps_pins }
 import ./record { FieldId, Record, are_leaders, are_tied }
 import ./replay { Counts, Machine, Outcome, replay }
+import ./segment { Segment }
 import ./trace { Trace }
-import ./usage { Usage }
+import ./usage { Usage, is_writer }
 
 pub data Advice { original: Counts, better: Outcome? }
 
@@ -17,7 +18,7 @@ pub fn choose(declared: Record, traced: Trace, machine: Machine, proposals: [Div
   claim if result.better is some(chosen) {
     has_each_field_once(chosen.divided.parts, declared.fields.size)
       and keeps_pins(chosen.divided.parts, declared.pins)
-      and separates_rivals(chosen.divided.parts, traced.usage, declared.pins)
+      and separates_rivals(chosen.divided.parts, traced.segments, declared.pins)
       and chosen.counts == replay(declared, traced, machine, chosen.divided)
       and full_cost(machine, chosen.counts) < full_cost(machine, result.original)
   }
@@ -77,7 +78,7 @@ pub fn is_allowed(
   claim if result and are_leaders(pin_leaders, declared) {
     has_each_field_once(divided.parts, declared.fields.size)
       and keeps_pins(divided.parts, declared.pins)
-      and separates_rivals(divided.parts, traced.usage, declared.pins)
+      and separates_rivals(divided.parts, traced.segments, declared.pins)
   }
 
   divided.flaw(declared) is none
@@ -100,20 +101,19 @@ pub fn are_rivals(a: Usage, b: Usage) -> Bool {
   not a.writers.has_all(b.writers) and not b.writers.has_all(a.writers)
 }
 
-spec fn separates_rivals(parts: [Part], usage: [Usage], pins: [List<FieldId>]) -> Bool {
+spec fn separates_rivals(parts: [Part], segments: [Segment], pins: [List<FieldId>]) -> Bool {
   every part in parts {
     every a in part.fields {
       every b in part.fields {
-        are_tied(pins, a, b)
-          or writes_all_of(usage[a], usage[b])
-          or writes_all_of(usage[b], usage[a])
+        are_tied(pins, a, b) or writes_all_of(segments, a, b) or writes_all_of(segments, b, a)
       }
     }
   }
 }
 
-spec fn writes_all_of(a: Usage, b: Usage) -> Bool {
+// Every thread that writes b also writes a.
+spec fn writes_all_of(segments: [Segment], a: FieldId, b: FieldId) -> Bool {
   every thread: Int {
-    if b.writers.has(thread) { a.writers.has(thread) }
+    if is_writer(segments, thread, b) { is_writer(segments, thread, a) }
   }
 }

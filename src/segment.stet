@@ -33,6 +33,9 @@ pub fn Actions.new() -> Actions { Actions {} }
 pub inline fn Actions.count(self) -> Size { @heads.size }
 
 pub inline fn Actions.at(self, id: Int) -> Action {
+  require 0 <= id < @heads.size
+  claim never panics
+
   head = @heads[id]
   start = if id == 0 { 0 } else { @heads[id - 1].end_field }
   Action { thread: head.thread, is_write: head.is_write, fields: @fields[start..head.end_field] }

@@ -4,19 +4,24 @@ import ./excerpt { Excerpt }
 import ./record { Record }
 import ./segment { Segment }
 import ./slots { Slots }
-import ./usage { Usage }
+import ./usage { Usage, lists_writers }
 
-pub data Trace {
-  segments: List<Segment>,
-  usage: List<Usage>,  // by field
-  thread_names: List<Text>,
-  slots: Slots,
-  step_count: Size,
-  instance_count: Size,  // one more than the highest instance
-  touched_count: Size,   // the instances that appear
+pub type Trace {
+  pub readonly segments: List<Segment>,
+  pub readonly usage: List<Usage>,  // by field
+  pub readonly thread_names: List<Text>,
+  pub readonly slots: Slots,
+  pub readonly step_count: Size,
+  pub readonly instance_count: Size,  // one more than the highest instance
+  pub readonly touched_count: Size,   // the instances that appear
 }
+  claim lists_writers(@usage, @segments)
+  claim every piece in @segments { piece.instance_count <= @instance_count }
 
 pub fn Trace.new(declared: Record, take whole: Excerpt) -> Trace {
+  claim identical(result.segments, (old whole).segments)
+    and result.usage.size == declared.fields.size
+
   segments = take whole.segments
   step_count = Size(segments.sum(piece => piece.step_count))
   instance_count = segments.map(piece => piece.instance_count).max() else 0

@@ -1,7 +1,7 @@
 // Counts how a whole trace uses each field.
 import bitset { BitSet }
 import parallel
-import ./segment { Segment }
+import ./segment { Action, Actions, Segment }
 import ./slots { Slots }
 
 // Each pass over the trace finds the instances of 64 fields. Beyond this many fields, it's quicker
@@ -12,12 +12,38 @@ const max_fields_for_passes = 1024
 const steps_per_word = 4
 const max_parts = 4
 
+// Reads and writes are counted in this many shares of the segments, side by side.
+const max_shares = 16
+
 pub data Usage { reads: Int, writes: Int, writers: BitSet, instance_slots: BitSet }
 
 pub fn Usage.accesses(self) -> Int { @reads + @writes }
 
+// Some line of the trace has this thread write this field.
+pub spec fn is_writer(segments: [Segment], thread: Int, field: Int) -> Bool {
+  any piece in segments {
+    any step in piece.steps() { is_write_by(piece.actions, step.action, thread, field) }
+  }
+}
+
+spec fn is_write_by(actions: Actions, id: Int, thread: Int, field: Int) -> Bool {
+  if not (0 <= id < actions.count()) { return false }
+  action = actions.at(id)
+  action.is_write and action.thread == thread and any named in action.fields { named == field }
+}
+
+pub spec fn lists_writers(all: [Usage], segments: [Segment]) -> Bool {
+  every field, used in all {
+    every thread: Int {
+      used.writers.has(thread) == is_writer(segments, thread, field)
+    }
+  }
+}
+
 // Returns each field's usage.
 pub fn measure(field_count: Size, segments: [Segment], slots: Slots) -> List<Usage> {
+  claim result.size == field_count and lists_writers(result, segments)
+
   var all = count_accesses(field_count, segments)
   if field_count > max_fields_for_passes {
     for piece in segments {
@@ -44,32 +70,99 @@ pub fn measure(field_count: Size, segments: [Segment], slots: Slots) -> List<Usa
 
 // Fills in all but the instances.
 fn count_accesses(field_count: Size, segments: [Segment]) -> List<Usage> {
-  unused = Usage { reads: 0, writes: 0, writers: BitSet.new(), instance_slots: BitSet.new() }
-  parallel.fold(
-    segments.size,
-    16,
-    List.filled(field_count, unused),
-    (edit all, at) => add_accesses(edit all, segments[at]),
-    (edit all, take later) => {
-      for field, each in later {
-        all[field].reads += each.reads
-        all[field].writes += each.writes
-        all[field].writers.add_all(each.writers)
-      }
-    },
+  claim result.size == field_count and lists_writers(result, segments)
+
+  shares = parallel.filled_by(
+    min(segments.size, max_shares),
+    k => tally(field_count, share_of(segments, k)),
   )
+  var all = tally(field_count, [])
+  for k, share in shares {
+    invariant all.size == field_count
+      and lists_writers(all, segments[..share_start(segments.size, k)])
+
+    spec before = all
+    for field, each in share {
+      invariant all.size == field_count
+      invariant every id, used in all {
+        every thread: Int {
+          used.writers.has(thread)
+            == (before[id].writers.has(thread) or (id < field and share[id].writers.has(thread)))
+        }
+      }
+
+      all[field].reads += each.reads
+      all[field].writes += each.writes
+      all[field].writers.add_all(each.writers)
+    }
+  }
+
+  all
+}
+
+fn share_of(segments: [Segment], k: Int) -> [Segment] {
+  segments[share_start(segments.size, k)..share_start(segments.size, k + 1)]
+}
+
+fn share_start(segment_count: Size, k: Int) -> Int {
+  if segment_count <= max_shares { k } else { segment_count * k / max_shares }
+}
+
+fn tally(field_count: Size, segments: [Segment]) -> List<Usage> {
+  claim result.size == field_count and lists_writers(result, segments)
+
+  unused = Usage { reads: 0, writes: 0, writers: BitSet.new(), instance_slots: BitSet.new() }
+  var all = List.filled(field_count, unused)
+  for done, piece in segments {
+    invariant all.size == field_count and lists_writers(all, segments[..done])
+
+    add_accesses(edit all, piece)
+  }
+
+  all
 }
 
 fn add_accesses(edit all: [Usage], piece: Segment) {
+  claim every field, used in all {
+    every thread: Int {
+      used.writers.has(thread)
+        == ((old all)[field].writers.has(thread)
+          or any step in piece.steps() { is_write_by(piece.actions, step.action, thread, field) })
+    }
+  }
+
   for id, count in piece.repeats {
-    action = piece.actions.at(id)
-    for field in action.fields {
-      if action.is_write {
-        all[field].writes += count
-        all[field].writers.add(action.thread)
-      } else {
-        all[field].reads += count
+    invariant every field, used in all {
+      every thread: Int {
+        used.writers.has(thread)
+          == ((old all)[field].writers.has(thread) or any step in piece.steps() {
+            step.action < id and is_write_by(piece.actions, step.action, thread, field)
+          })
       }
+    }
+
+    prove (count > 0) == any step in piece.steps() { step.action == id }
+    if count > 0 { add_action(edit all, piece.actions.at(id), count) }
+  }
+}
+
+inline fn add_action(edit all: [Usage], action: Action, count: Int) {
+  claim every field, used in all {
+    every thread: Int {
+      used.writers.has(thread)
+        == ((old all)[field].writers.has(thread)
+          or (action.is_write
+            and action.thread == thread
+            and any named in action.fields { named == field }))
+    }
+  }
+
+  for field in action.fields {
+    if action.is_write {
+      all[field].writes += count
+      all[field].writers.add(action.thread)
+    } else {
+      all[field].reads += count
     }
   }
 }
