@@ -1,7 +1,7 @@
 // Decides what to recommend. The search only proposes divisions, so it can guess and sample as it
 // likes. Each proposal is checked here, and replayed afresh on the whole trace.
 import parallel
-import ./division { Division, Part, has_each_field_once, keeps_pins }
+import ./division { Division, Part, is_sound }
 import ./record { FieldId, Record, are_leaders, are_tied }
 import ./replay { Counts, Machine, Outcome, replay }
 import ./segment { Segment }
@@ -16,11 +16,18 @@ pub fn choose(declared: Record, traced: Trace, machine: Machine, proposals: [Div
 
   claim result.original == replay(declared, traced, machine, division.original(declared))
   claim if result.better is some(chosen) {
-    has_each_field_once(chosen.divided.parts, declared.fields.size)
-      and keeps_pins(chosen.divided.parts, declared.pins)
-      and separates_rivals(chosen.divided.parts, traced.segments, declared.pins)
+    proposals.has(chosen.divided)
+      and may_be_recommended(declared, traced, chosen.divided)
       and chosen.counts == replay(declared, traced, machine, chosen.divided)
       and full_cost(machine, chosen.counts) < full_cost(machine, result.original)
+  }
+
+  // No proposal that keeps the rules would have been cheaper than the advice.
+  claim every proposal in proposals {
+    if may_be_recommended(declared, traced, proposal) {
+      full_cost(machine, result.better?.counts else result.original)
+        <= full_cost(machine, replay(declared, traced, machine, proposal))
+    }
   }
 
   // Whoever adopts the advice loses no field.
@@ -36,6 +43,8 @@ pub fn choose(declared: Record, traced: Trace, machine: Machine, proposals: [Div
   counts = parallel.map(candidates, candidate => replay(declared, traced, machine, candidate))
   best = cheapest(machine, counts)
   if best == 0 { return Advice { original: counts[0], better: none } }
+
+  proof division.each_field_has_one_place(candidates[best].parts, declared.fields.size)
   Advice {
     original: counts[0],
     better: Outcome { divided: candidates[best], counts: counts[best] },
@@ -67,6 +76,10 @@ spec fn full_cost(machine: Machine, counts: Counts) -> Int {
     + counts.invalidations * machine.invalidation_price
 }
 
+pub spec fn may_be_recommended(declared: Record, traced: Trace, divided: Division) -> Bool {
+  is_sound(divided, declared) and separates_rivals(divided.parts, traced.segments, declared.pins)
+}
+
 // Returns whether a division may be recommended, whatever it costs.
 pub fn is_allowed(
   declared: Record,
@@ -75,10 +88,8 @@ pub fn is_allowed(
   divided: Division,
 ) -> Bool {
   require traced.usage.size == declared.fields.size, pin_leaders.size == declared.fields.size
-  claim if result and are_leaders(pin_leaders, declared) {
-    has_each_field_once(divided.parts, declared.fields.size)
-      and keeps_pins(divided.parts, declared.pins)
-      and separates_rivals(divided.parts, traced.segments, declared.pins)
+  claim if are_leaders(pin_leaders, declared) {
+    result == may_be_recommended(declared, traced, divided)
   }
 
   divided.flaw(declared) is none
