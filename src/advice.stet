@@ -2,11 +2,15 @@
 // likes. Each proposal is checked here, and replayed afresh on the whole trace.
 import parallel
 import ./division { Division, Part, is_sound }
+import ./layout { Rows }
 import ./record { FieldId, Record, are_leaders, are_tied }
 import ./replay { Counts, Machine, Outcome, replay }
 import ./segment { Segment }
 import ./trace { Trace }
 import ./usage { Usage, is_writer }
+
+// A part is rare if no more than one in this many of the trace's instances touch it.
+const rare_one_in = 4
 
 pub data Advice { original: Counts, better: Outcome? }
 
@@ -77,7 +81,9 @@ spec fn full_cost(machine: Machine, counts: Counts) -> Int {
 }
 
 pub spec fn may_be_recommended(declared: Record, traced: Trace, divided: Division) -> Bool {
-  is_sound(divided, declared) and separates_rivals(divided.parts, traced.segments, declared.pins)
+  is_sound(divided, declared)
+    and separates_rivals(divided.parts, traced.segments, declared.pins)
+    and indexes_only_rare_parts(divided.parts, traced)
 }
 
 // Returns whether a division may be recommended, whatever it costs.
@@ -94,6 +100,19 @@ pub fn is_allowed(
 
   divided.flaw(declared) is none
     and divided.parts.all(part => not has_rivals(part.fields, traced.usage, pin_leaders))
+    and divided.parts.all(part => part.storage is :direct or is_rare(traced, part.fields))
+}
+
+// A part that's never touched has nothing to gain from an index.
+pub fn is_rare(traced: Trace, fields: [FieldId]) -> Bool {
+  0 < Rows(traced, fields).count * rare_one_in <= traced.touched_count
+}
+
+// The rule as NOTES.md gives it. A part has a row for each instance that touches it.
+spec fn indexes_only_rare_parts(parts: [Part], traced: Trace) -> Bool {
+  every part in parts {
+    part.storage is :direct or 1 <= Rows(traced, part.fields).count <= traced.touched_count / 4
+  }
 }
 
 fn has_rivals(fields: [FieldId], usage: [Usage], pin_leaders: [FieldId]) -> Bool {

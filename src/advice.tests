@@ -1,11 +1,17 @@
-import ./helpers { machine_of, record_of, trace_of }
+import random
+import ./helpers { Case, machine_of, random_case, random_division, record_of, trace_of }
 import ./notation
+import ./plain_trace
 
-// Runs each line as a loop over 64 instances, and returns the proposal that's recommended.
-fn chosen(lines: [Str], proposals: [Str], pins: Str = "", fetch_price: u32 = 40) -> Text? {
+// Runs each line as a loop over this many instances.
+fn loops(lines: [Str], instance_count: Size = 64) -> Text {
+  lines.flat_map(line => List.filled_by(instance_count, n => "{n} {line}\n")).join("")
+}
+
+// Returns the proposal that's recommended.
+fn chosen(text: Str, proposals: [Str], pins: Str = "", fetch_price: u32 = 40) -> Text? {
   members = "int a, b; char big[120];"
   declared = record_of(members, pins)
-  text = lines.flat_map(line => List.filled_by(64, n => "{n} {line}\n")).join("")
   divisions = proposals.map(proposal => notation.parse(record_of(members), proposal))
   machine = Machine { ..machine_of(4, 4, 64), fetch_price }
   advice = choose(declared, trace_of(declared, text), machine, divisions)
@@ -13,29 +19,50 @@ fn chosen(lines: [Str], proposals: [Str], pins: Str = "", fetch_price: u32 = 40)
 }
 
 test "the cheapest proposal is chosen, and the first of any that tie" {
-  expect chosen(["t r a"], ["a b | big", "a | b big", "a | b | big"]) == "a | b big"
+  expect chosen(loops(["t r a"]), ["a b | big", "a | b big", "a | b | big"]) == "a | b big"
 }
 
 test "a division that only ties with the original isn't recommended" {
-  expect chosen(["t r a"], ["a big b"]) is none
-  expect chosen(["t r a"], []) is none
-  expect chosen([], ["a | b big"]) is none
+  expect chosen(loops(["t r a"]), ["a big b"]) is none
+  expect chosen(loops(["t r a"]), []) is none
+  expect chosen(loops([]), ["a | b big"]) is none
 }
 
 test "index reads can outweigh the fetches that they save" {
-  lines = ["t r a", "t r a"]
-  expect chosen(lines, ["a @ | b big"], fetch_price: 2) == "a @ | b big"
-  expect chosen(lines, ["a @ | b big"], fetch_price: 1) is none
+  text = loops(["t r a", "t r a"]) + loops(["t r b"], 256)
+  expect chosen(text, ["a @ | b big"], fetch_price: 2) == "a @ | b big"
+  expect chosen(text, ["a @ | b big"], fetch_price: 1) is none
+}
+
+test "a cheaper proposal is passed over unless what it indexes is touched, and rare" {
+  proposals = [each("a | b @ | big", "a | b @a | big")]
+  expect chosen(loops(["t r a"]) + loops(["t r b"], 16), proposals) == proposals[0]
+  expect chosen(loops(["t r a"]) + loops(["t r b"], 17), proposals) is none
+  expect chosen(loops(["t r a"], 63) + loops(["t r b"], 16), proposals) is none
+  expect chosen(loops(["t r a"]), proposals) is none
+}
+
+test "a part is rare by how many instances touch any of its fields" (seed: u64) {
+  var rng = random.new(seed)
+  Case { declared, text, traced, .. } = random_case(edit rng)
+  lines = plain_trace.lines(declared, text)
+  all = Set.of(lines.map(line => line.instance))
+  for part in random_division(declared.fields.size, edit rng).parts {
+    uses = lines.filter(line => part.fields.any(id => line.fields.has(id)))
+    touching = Set.of(uses.map(line => line.instance))
+    expect Rows(traced, part.fields).count == touching.size
+    expect is_rare(traced, part.fields) == (0 < 4 * touching.size <= all.size)
+  }
 }
 
 test "a cheaper proposal that splits a pin is passed over" {
-  expect chosen(["t r a"], ["a | b big", "a b | big"], "#pragma pin(a, b)") == "a b | big"
+  expect chosen(loops(["t r a"]), ["a | b big", "a b | big"], "#pragma pin(a, b)") == "a b | big"
 }
 
 test "rivals share a part only if they're pinned" {
-  rivals = ["one w a", "two w b"]
+  rivals = loops(["one w a", "two w b"])
   expect chosen(rivals, ["a b | big"]) is none
   expect chosen(rivals, ["a b | big"], "#pragma pin(a, b)") == "a b | big"
-  expect chosen(["setup w a b", "one w a"], ["a b | big"]) == "a b | big"
-  expect chosen(["setup w a b", "one w a", "two w b"], ["a b | big"]) is none
+  expect chosen(loops(["setup w a b", "one w a"]), ["a b | big"]) == "a b | big"
+  expect chosen(loops(["setup w a b", "one w a", "two w b"]), ["a b | big"]) is none
 }

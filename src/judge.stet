@@ -4,16 +4,13 @@ import ./advice
 import ./division { Division }
 import ./floors { Floor, no_floor, stretch_count }
 import ./footprint { TouchedPart }
-import ./layout { Layout, Rows }
+import ./layout { Layout }
 import ./moves
 import ./record { FieldId, Record }
 import ./replay { Counts, Machine, Replay }
 import ./routines { Addresses }
 import ./segment { Segment }
 import ./trace { Trace }
-
-// A part is rare if no more than one in this many of the trace's instances touch it.
-const rare_one_in = 4
 
 // Lower is better. Of two divisions that cost the same, the one with fewer parts and indexes wins.
 pub type Score = (i128, Int)
@@ -59,16 +56,7 @@ pub fn Judge.new(
 pub fn Judge.admit(self, take untidy: Division) -> Division? {
   divided = moves.tidy(@declared, @traced, untidy)
   if not advice.is_allowed(@declared, @traced, @pin_leaders, divided) { return none }
-  if divided.parts.any(part => part.storage is not :direct and not @is_rare(part.fields)) {
-    return none
-  }
-
   divided
-}
-
-// A part that's never touched has nothing to gain from an index.
-pub fn Judge.is_rare(self, fields: [FieldId]) -> Bool {
-  0 < Rows(@traced, fields).count * rare_one_in <= @traced.touched_count
 }
 
 // Takes a division that's been admitted, and the sum of its parts' floors if that's known. Returns

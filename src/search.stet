@@ -2,6 +2,7 @@
 // that lowers the cost of a sample, until none does or its budget is spent. The budget counts work
 // and not time, so the answer is the same on every run and every computer.
 import parallel
+import ./advice
 import ./climb { Climber }
 import ./division { Division }
 import ./grouping { Visits }
@@ -77,7 +78,7 @@ fn with_rare_parts_indexed(judging: Judge, guess: Division) -> Division {
   var parts = guess.parts
   host = parts[0].fields[0]
   for edit part in parts[1..] {
-    if judging.is_rare(part.fields) { part.storage = :index_beside(host) }
+    if advice.is_rare(judging.traced, part.fields) { part.storage = :index_beside(host) }
   }
 
   Division { parts }

@@ -1,5 +1,4 @@
 import random
-import ./advice
 import ./helpers { machine_of, random_case, record_of, trace_of }
 import ./moves
 import ./notation
