@@ -73,7 +73,7 @@ fn cheapest(machine: Machine, counts: [Counts]) -> Size {
 }
 
 // The cost as README.md gives it. It's kept apart from Machine.cost, which it checks.
-spec fn full_cost(machine: Machine, counts: Counts) -> Int {
+pub spec fn full_cost(machine: Machine, counts: Counts) -> Int {
   counts.accesses
     + counts.index_reads
     + counts.fetches * machine.fetch_price

@@ -56,6 +56,14 @@ fn main() -> u8 {
 }
 
 fn run(options: Options) {
+  // Only a division that the user asked for is shown without keeping all of the advice's rules.
+  claim before report.report(declared, traced, machine, original, shown) {
+    if options.replay is none and shown is some(outcome) {
+      advice.may_be_recommended(declared, traced, outcome.divided)
+        and advice.full_cost(machine, outcome.counts) < advice.full_cost(machine, original)
+    }
+  }
+
   machine = read_machine(options)
   declared = read_record(options.record)
   given = options.replay.map(text => read_division(declared, text))

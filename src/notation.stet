@@ -20,11 +20,7 @@ pub fn format(declared: Record, divided: Division) -> Text {
 }
 
 pub fn parse(declared: Record, text: Str) -> Division {
-  claim if succeeds {
-    division.has_each_field_once(result.parts, declared.fields.size)
-  }
-
-  claim if succeeds { division.keeps_pins(result.parts, declared.pins) }
+  claim if succeeds { division.is_sound(result, declared) }
 
   ids = declared.ids_by_name()
   divided = Division { parts: text.split('|').map(part => parse_part(ids, part)) }

@@ -1,11 +1,12 @@
 // Words the results: the parts as C structs, and their counts beside the original's.
 import printf
 import unicode
+import ./advice { full_cost }
 import ./division { Division }
 import ./layout { Layout }
 import ./notation
 import ./record { Record }
-import ./replay { Counts, Machine, Outcome }
+import ./replay { Counts, Machine, Outcome, replay }
 import ./trace { Trace }
 import ./usage { Usage }
 
@@ -19,6 +20,22 @@ pub fn report(
   original: Counts,
   other: Outcome?,
 ) -> Text {
+  // Whichever way a division came here, it's sound, and its counts are those of a fresh replay.
+  proved require original == replay(declared, traced, machine, division.original(declared))
+  proved require if other is some(outcome) {
+    division.is_sound(outcome.divided, declared)
+      and outcome.counts == replay(declared, traced, machine, outcome.divided)
+  }
+
+  claim verdict called
+  claim before verdict(cost_before, cost_after) {
+    cost_before == full_cost(machine, original)
+      and (cost_after is none) == (other is none)
+      and if other is some(outcome) and cost_after is some(cost) {
+        cost == full_cost(machine, outcome.counts)
+      }
+  }
+
   var outcomes: List<Outcome> = [Outcome { divided: division.original(declared), counts: original }]
   if other is some(outcome) { outcomes.push(outcome) }
   layouts = outcomes.map(outcome => {
@@ -55,6 +72,8 @@ fn summary(declared: Record, traced: Trace, machine: Machine, counts: Counts) ->
 }
 
 fn verdict(original: i128, other: i128?) -> Text {
+  claim result.starts_with("Recommended") == (other is some(divided) and divided < original)
+
   cost = other else return "Keep the original: no division that was tried costs less.\n"
   if cost < original {
     "Recommended: this division costs {percent(original - cost, original)} less.\n"
