@@ -1,5 +1,8 @@
 // These tests run the real main on a simulated machine.
+import random
 import server/scenarios { CommandResult, run_command }
+import ./helpers { Case, random_case, random_division }
+import ./plain
 
 const ship = "struct Ship \{ float x; char name[120]; float y; };\n#pragma pin(x, y)\n"
 
@@ -64,4 +67,105 @@ test "an empty trace gives no reason to divide" with scenarios {
     expect shown.stdout.contains("\nstruct Ship \{\n")
     expect shown.stdout.ends_with("\nDivision: x name y\n")
   })
+}
+
+test "an unreadable record or an unknown option is refused" with scenarios {
+  with_tool(() => {
+    expect run_command("gone.h sweep") == refusal(2, "\"gone.h\": no such file or folder")
+    refused = run_command("ship.h sweep --colour")
+    expect refused.exit_code == 2 and refused.stdout.is_empty()
+  })
+}
+
+// Runs the tool on a case, with these options as well as those for its machine.
+fn report_on(case: Case, options: Str) -> Text {
+  Case { declared, text, machine, .. } = case
+  members = declared.fields.map(field => "{field.declaration};\n").join("")
+  pins = declared.pins.map(pin => pin.map(id => declared.fields[id].name).join(", "))
+  header = "struct R \{\n{members}};\n" + pins.map(pin => "#pragma pin({pin})\n").join("")
+  Geometry { sets, ways, line_bytes } = machine.geometry
+  cache = "--cache {sets * ways * line_bytes} --ways {ways} --line {line_bytes}"
+  prices = "--fetch-cost {machine.fetch_price} --invalidation-cost {machine.invalidation_price}"
+  var shown = ""
+  scenarios.run(main, autostart: false, files: [("r.h", header), ("trace", text)], () => {
+    shown = run_command("r.h trace {cache} {prices} {options}").stdout
+  })
+
+  shown
+}
+
+// Returns the rest of the report's line that begins with the label.
+fn after_label(shown: Str, label: Str) -> Text {
+  line = shown.lines().first_where(each => each.starts_with(label)) else panic("no {label}")
+  line[label.size..]
+}
+
+// Compares the report's table and its verdict with the plain model's, and returns the costs.
+fn check_report(shown: Str, case: Case, divisions: [Division]) -> List<Int> {
+  Case { declared, text, machine, .. } = case
+  counts = divisions.map(divided => plain.replay(declared, text, machine, divided))
+  costs = counts.map(each => {
+    each.accesses
+      + each.index_reads
+      + each.fetches * machine.fetch_price
+      + each.invalidations * machine.invalidation_price
+  })
+
+  rows: List<(Text, List<Int>)> = [
+    ("accesses", counts.map(each => each.accesses)),
+    ("index reads", counts.map(each => each.index_reads)),
+    ("lines fetched", counts.map(each => each.fetches)),
+    ("invalidations", counts.map(each => each.invalidations)),
+    ("cost", costs),
+    (
+      "bytes of memory",
+      divisions.map(each => plain.bytes_of_memory(declared, text, machine, each)),
+    ),
+  ]
+
+  for (label, numbers) in rows {
+    printed = after_label(shown, label).words().map(word => "{word}")
+    expect printed == numbers.map(n => n.with_commas())
+  }
+
+  expect shown.contains("\nRecommended: ") == (costs.size == 2 and costs[1] < costs[0])
+  costs
+}
+
+fn priced_case(edit rng: random.Rng) -> Case {
+  var case = random_case(edit rng)
+  case.machine.fetch_price = u32(rng.below(1 << rng.below(33)))
+  case.machine.invalidation_price = u32(rng.below(1 << rng.below(33)))
+  case
+}
+
+test "--replay prints the plain model's table and verdict" (seed: u64) with scenarios {
+  var rng = random.new(seed), case = priced_case(edit rng)
+  case.declared.pins.clear()
+  divided = random_division(case.declared.fields.size, edit rng)
+  written = notation.format(case.declared, divided)
+  shown = report_on(case, "--replay '{written}'")
+  expect after_label(shown, "Division: ") == written
+
+  costs = check_report(shown, case, [division.original(case.declared), divided])
+  if costs[0] == costs[1] { return }
+  tenths = (costs[1] - costs[0]).abs() * 1000 / costs[0]
+  amount = if tenths == 0 { "under 0.1" } else { "{tenths / 10}.{tenths % 10}" }
+  expect shown.contains("costs {amount}% {if costs[1] < costs[0] { "less" } else { "more" }}.")
+}
+
+test "a search prints the plain model's table for the division it names" (seed: u64)
+    with scenarios {
+  var rng = random.new(seed)
+  case = priced_case(edit rng)
+  shown = report_on(case, "")
+  named = notation.parse(case.declared, after_label(shown, "Division: "))
+  original = division.original(case.declared)
+  if shown.contains("\nKeep the original") {
+    expect named == original
+    _ = check_report(shown, case, [original])
+  } else {
+    costs = check_report(shown, case, [original, named])
+    expect costs[1] < costs[0]
+  }
 }

@@ -11,36 +11,33 @@ type Addresses = Map<Int, List<Int>>
 
 data Member { name: Text, size: Int, align: Int }
 
-fn add_array(
-  members: [Member],
-  instances: [Int],
-  line_bytes: Int,
-  edit next: Int,
-  edit memory: Map<Text, Addresses>,
-) {
+// Only the bytes in an array count as used, and not the gaps between arrays.
+data Memory { by_member: Map<Text, Addresses> = Map(), next: Int = 0, used: Int = 0 }
+
+fn Memory.add_array(edit self, members: [Member], instances: [Int], line_bytes: Int) {
+  var next = @next
   while next % line_bytes != 0 or members.any(member => next % member.align != 0) { next += 1 }
+  start = next
   for instance in instances {
     for member in members {
       while next % member.align != 0 { next += 1 }
       addresses = List.filled_by(member.size, k => next + k)
-      memory.get_or_insert(member.name, Map())[instance] = addresses
+      @by_member.get_or_insert(member.name, Map())[instance] = addresses
       next += member.size
     }
 
     while members.any(member => next % member.align != 0) { next += 1 }
   }
+
+  @used += next - start
+  @next = next
 }
 
 fn index_of(part: Int) -> Member { Member { name: "index {part}", size: 4, align: 4 } }
 
-fn place(
-  declared: Record,
-  lines: [Line],
-  divided: Division,
-  line_bytes: Int,
-) -> Map<Text, Addresses> {
+fn place(declared: Record, lines: [Line], divided: Division, line_bytes: Int) -> Memory {
   all = List.filled_by((lines.map(line => line.instance).max() else -1) + 1, n => Int(n))
-  var next = 0, memory = Map<Text, Addresses>()
+  var memory = Memory {}
   for at, part in divided.parts {
     var members = part.fields.map(id => {
       field = declared.fields[id]
@@ -58,11 +55,9 @@ fn place(
       }
     }
 
-    if part.storage is :index_array {
-      add_array([index_of(at)], all, line_bytes, edit next, edit memory)
-    }
+    if part.storage is :index_array { memory.add_array([index_of(at)], all, line_bytes) }
 
-    add_array(members, instances, line_bytes, edit next, edit memory)
+    memory.add_array(members, instances, line_bytes)
   }
 
   memory
@@ -94,13 +89,20 @@ fn World.touch_byte(edit self, thread: Str, address: Int, is_write: Bool) {
   }
 }
 
-pub fn replay(declared: Record, text: Str, machine: Machine, divided: Division) -> Counts {
-  lines = text.lines().map(source => {
+fn lines_in(text: Str) -> List<Line> {
+  text.lines().map(source => {
     words = source.words().map(word => "{word}")
     instance = words[0].to_int() else panic("the tests write valid traces")
     Line { instance, thread: words[1], is_write: words[2] == "w", names: copy words[3..] }
   })
+}
 
+pub fn bytes_of_memory(declared: Record, text: Str, machine: Machine, divided: Division) -> Int {
+  place(declared, lines_in(text), divided, machine.geometry.line_bytes).used
+}
+
+pub fn replay(declared: Record, text: Str, machine: Machine, divided: Division) -> Counts {
+  lines = lines_in(text)
   memory = place(declared, lines, divided, machine.geometry.line_bytes)
   var world = World { machine, held: Map() }, accesses = 0, index_reads = 0
   for line in lines {
@@ -120,7 +122,7 @@ pub fn replay(declared: Record, text: Str, machine: Machine, divided: Division) 
     }
 
     for (name, is_write) in touches {
-      rows = memory.get(name) else panic("every member has a place")
+      rows = memory.by_member.get(name) else panic("every member has a place")
       addresses = rows.get(line.instance) else panic("every touched instance has a row")
       for address in addresses { world.touch_byte(line.thread, address, is_write) }
     }
