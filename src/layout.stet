@@ -7,10 +7,34 @@ import ./division { Division, Part }
 import ./record { FieldId, Record, Shape }
 import ./trace { Trace }
 
+part proofs/layout
+
 pub const index_shape = Shape { size: 4, align: 4 }
 
 // One member of an array's rows. In row n, it's at start + n * stride.
-pub data Column { start: Int, stride: Int, size: Int }
+pub data Column { start: Int, stride: Int, size: Int, row_count: Int }
+
+pub spec fn Column.address(self, row: Int) -> Int { @start + row * @stride }
+
+// No byte of one, in any row, is a byte of the other.
+pub spec fn are_apart(a: Column, b: Column) -> Bool {
+  opaque
+
+  every r in 0..a.row_count {
+    every s in 0..b.row_count {
+      a.address(r) + a.size <= b.address(s) or b.address(s) + b.size <= a.address(r)
+    }
+  }
+}
+
+// All of its rows are between the two addresses, and none overlaps the next.
+pub spec fn Column.lies_within(self, from: Int, to: Int) -> Bool {
+  @row_count == 0
+    or (@row_count > 0
+      and 0 < @size <= @stride
+      and from <= @start
+      and @address(@row_count - 1) + @size <= to)
+}
 
 // Two bytes of a row that are in one aligned block of this size share a line, in every row.
 pub inline fn Column.block_bytes(self, line_bytes: Int) -> Int {
@@ -63,7 +87,7 @@ pub fn hosted_parts(parts: [Part], homes: [Size]) -> List<List<Size>> {
 pub fn Layout.new(declared: Record, traced: Trace, divided: Division, line_bytes: Int) -> Layout {
   homes = divided.homes(declared.fields.size)
   hosted = hosted_parts(divided.parts, homes)
-  var columns = List.filled(homes.size, Column { start: 0, stride: 0, size: 0 })
+  var columns = List.filled(homes.size, Column { start: 0, stride: 0, size: 0, row_count: 0 })
   var arrays = List<Array>(), rows = List<Rows>(), indexes = Map<Size, Column>()
   var memory = Memory { line_bytes }
   for at, part in divided.parts {
@@ -87,11 +111,39 @@ pub fn Layout.new(declared: Record, traced: Trace, divided: Division, line_bytes
 type Memory { line_bytes: Int, end: Int = 0, used: Int = 0 }
 
 fn Memory.add_array(edit self, members: [Shape], row_count: Int) -> List<Column> {
+  require @line_bytes.is_power_of_two(), row_count >= 0, @end >= 0
+  claim @line_bytes == old @line_bytes and @end >= old @end
+  claim result.size == members.size
+  claim every k, column in result {
+    column.size == members[k].size
+      and column.row_count == row_count
+      and column.lies_within((old @end).round_up(@line_bytes), @end)
+  }
+
+  claim every k, a in result {
+    every j in 0..k { are_apart(result[j], a) }
+  }
+
   packing = record.pack(members)
   base = @end.round_up(max(@line_bytes, packing.align))
+  prove packing.align.is_power_of_two()
+  proof starts_a_line(@end, @line_bytes, packing.align)
   @end = base + packing.size * row_count
   @used += packing.size * row_count
-  List.filled_by(members.size, k => {
-    Column { start: base + packing.offsets[k], stride: packing.size, size: members[k].size }
+  columns = List.filled_by(members.size, k => {
+    Column {
+      start: base + packing.offsets[k],
+      stride: packing.size,
+      size: members[k].size,
+      row_count,
+    }
   })
+
+  prove every k, a in columns {
+    every j in 0..k { are_apart(columns[j], a) }
+  } by {
+    neighbors_are_apart(columns[j], a)
+  }
+
+  columns
 }

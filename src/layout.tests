@@ -17,14 +17,14 @@ test "arrays follow one another, each from the start of a line" {
 
 test "an index can fit in its host's padding" {
   placed = layout_with(:index_beside(0))
-  expect placed.indexes.get(1) == Column { start: 12, stride: 16, size: 4 }
+  expect placed.indexes.get(1) == Column { start: 12, stride: 16, size: 4, row_count: 100 }
   expect placed.arrays == [Array { stride: 16, row_count: 100 }, Array { stride: 10, row_count: 2 }]
   expect placed.bytes == 1620
 }
 
 test "an index's own array comes before its part" {
   placed = layout_with(:index_array)
-  expect placed.indexes.get(1) == Column { start: 1664, stride: 4, size: 4 }
+  expect placed.indexes.get(1) == Column { start: 1664, stride: 4, size: 4, row_count: 100 }
   expect placed.columns[2].start == 2176 and placed.bytes == 2020
 }
 

@@ -78,7 +78,7 @@ pub fn Probes.fill_from_spans(edit self, routine: Routine, compiled: Routines, l
   var count = 0
   for span in compiled.spans_of(routine) {
     if span.indexed_part is not none { return }
-    Column { start, stride, size } = span.column
+    Column { start, stride, size, .. } = span.column
     last = start + size - 1
     var address = start
     loop {

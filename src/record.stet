@@ -5,7 +5,7 @@ part proofs/record
 pub const max_bytes = 1 << 26
 
 pub type ByteCount = Int where 1 <= it <= max_bytes
-pub data Shape { size: ByteCount, align: ByteCount }
+pub data Shape { size: ByteCount, align: ByteCount } where align.is_power_of_two()
 
 // A field's position in the record's declaration.
 pub type FieldId = Size
@@ -24,8 +24,31 @@ pub data Packing { offsets: List<Int>, size: Int, align: ByteCount }
 // Places the members in order, each at a multiple of its alignment. The size includes the padding
 // that keeps the next item of an array aligned.
 pub fn pack(members: [Shape]) -> Packing {
+  claim are_packed(members, result.offsets)
+  claim result.size % result.align == 0
+  claim end_before(members, result.offsets, members.size)
+    <= result.size
+    < end_before(members, result.offsets, members.size) + result.align
+  claim result.align == (members.map(member => member.align).max() else 1)
+
+  // No member overlaps another, or the next item of an array.
+  claim every k, member in members {
+    0 <= result.offsets[k]
+      and result.offsets[k] + member.size <= result.size
+      and every j in 0..k { result.offsets[j] + members[j].size <= result.offsets[k] }
+  }
+
   var offsets = List<Int>(), end = 0, align: ByteCount = 1
-  for member in members {
+  for done, member in members {
+    invariant are_packed(members[..done], offsets) and end == end_before(members, offsets, done)
+    invariant end >= 0
+    invariant align == (members[..done].map(each => each.align).max() else 1)
+    invariant every k in 0..done {
+      0 <= offsets[k]
+        and offsets[k] + members[k].size <= end
+        and every j in 0..k { offsets[j] + members[j].size <= offsets[k] }
+    }
+
     offset = end.round_up(member.align)
     offsets.push(offset)
     end = offset + member.size
@@ -33,6 +56,18 @@ pub fn pack(members: [Shape]) -> Packing {
   }
 
   Packing { offsets, size: end.round_up(align), align }
+}
+
+// Each member is at the first multiple of its alignment that's past the one before it.
+spec fn are_packed(members: [Shape], offsets: [Int]) -> Bool {
+  offsets.size == members.size and every k, member in members {
+    end = end_before(members, offsets, k)
+    offsets[k] % member.align == 0 and end <= offsets[k] < end + member.align
+  }
+}
+
+spec fn end_before(members: [Shape], offsets: [Int], k: Int) -> Int {
+  if 0 < k <= min(members.size, offsets.size) { offsets[k - 1] + members[k - 1].size } else { 0 }
 }
 
 pub fn Record.size(self) -> Int { pack(@fields.map(field => field.shape)).size }
