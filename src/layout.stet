@@ -63,14 +63,34 @@ pub inline fn Rows.row_of(self, slot: Size) -> Int {
 
 pub data Array { stride: Int, row_count: Int }
 
-pub data Layout {
-  homes: List<Size>,           // by field, the position of its part
-  columns: List<Column>,       // by field
-  arrays: List<Array>,         // by part
-  rows: List<Rows>,            // by part, and empty for a direct one
-  indexes: Map<Size, Column>,  // by indexed part
-  bytes: Int,                  // in all the arrays, without the gaps between them
-  end: Int,                    // the address after the last array
+pub type Layout {
+  pub readonly homes: List<Size>,           // by field, the position of its part
+  pub readonly columns: List<Column>,       // by field
+  pub readonly arrays: List<Array>,         // by part
+  pub readonly rows: List<Rows>,            // by part, and empty for a direct one
+  pub readonly indexes: Map<Size, Column>,  // by indexed part
+  pub readonly bytes: Int,                  // in all the arrays, without the gaps between them
+  pub readonly end: Int,                    // the address after the last array
+}
+  claim @end >= 0 and all_end_by(@columns, @indexes, @end)
+  claim none_overlap(@columns, @indexes)
+
+pub spec fn all_end_by(columns: [Column], indexes: Map<Size, Column>, end: Int) -> Bool {
+  (every column in columns { column.lies_within(0, end) })
+    and every _, index in indexes { index.lies_within(0, end) }
+}
+
+// No two fields, no two indexes, and no field and index share a byte.
+spec fn none_overlap(columns: [Column], indexes: Map<Size, Column>) -> Bool {
+  (every a, one in columns {
+    every b, other in columns { a == b or are_apart(one, other) }
+  })
+    and (every a, one in indexes {
+      every b, other in indexes { a == b or are_apart(one, other) }
+    })
+    and every column in columns {
+      every _, index in indexes { are_apart(column, index) }
+    }
 }
 
 // Returns, for each part, the parts whose indexes it holds.
@@ -91,21 +111,54 @@ pub fn Layout.new(declared: Record, traced: Trace, divided: Division, line_bytes
   var arrays = List<Array>(), rows = List<Rows>(), indexes = Map<Size, Column>()
   var memory = Memory { line_bytes }
   for at, part in divided.parts {
+    invariant memory.end >= 0 and all_end_by(columns, indexes, memory.end)
+    invariant none_overlap(columns, indexes)
+
     if part.storage is :index_array {
-      indexes[at] = memory.add_array([index_shape], traced.instance_count)[0]
+      spec start = memory.end
+      own = memory.add_array([index_shape], traced.instance_count)
+      proof new_array_is_clear(columns, indexes, start, own, memory.end)
+      assign(edit columns, edit indexes, [], [at], own, proof_only(memory.end))
     }
 
     is_direct = part.storage is :direct
     rows.push(if is_direct { Rows(traced, []) } else { Rows(traced, part.fields) })
     row_count: Int = if is_direct { traced.instance_count } else { rows[at].count }
     shapes = part.fields.map(id => declared.fields[id].shape) + hosted[at].map(_ => index_shape)
+    spec start = memory.end
     members = memory.add_array(shapes, row_count)
-    for k, id in part.fields { columns[id] = members[k] }
-    for k, guest in hosted[at] { indexes[guest] = members[part.fields.size + k] }
+    proof new_array_is_clear(columns, indexes, start, members, memory.end)
+    assign(edit columns, edit indexes, part.fields, hosted[at], members, proof_only(memory.end))
     arrays.push(Array { stride: members[0].stride, row_count })
   }
 
   Layout { homes, columns, arrays, rows, indexes, bytes: memory.used, end: memory.end }
+}
+
+// Gives an array's members to the fields, and then to the indexes of the guests.
+fn assign(
+  edit columns: [Column],
+  edit indexes: Map<Size, Column>,
+  fields: [FieldId],
+  guests: [Size],
+  members: [Column],
+  end: ProofOnly<Int>,
+) {
+  proved require members.size == fields.size + guests.size
+  proved require can_take(columns, indexes, members, 0, end)
+  claim can_take(columns, indexes, members, members.size, end)
+
+  for k, id in fields {
+    invariant can_take(columns, indexes, members, k, end)
+
+    columns[id] = members[k]
+  }
+
+  for k, guest in guests {
+    invariant can_take(columns, indexes, members, fields.size + k, end)
+
+    indexes[guest] = members[fields.size + k]
+  }
 }
 
 type Memory { line_bytes: Int, end: Int = 0, used: Int = 0 }

@@ -28,3 +28,62 @@ proof fn neighbors_are_apart(a: Column, b: Column) {
     }
   }
 }
+
+// Nothing overlaps so far, and nor would the members from `next` on.
+spec fn can_take(
+  columns: [Column],
+  indexes: Map<Size, Column>,
+  members: [Column],
+  next: Int,
+  end: Int,
+) -> Bool {
+  all_end_by(columns, indexes, end)
+    and none_overlap(columns, indexes)
+    and every k, member in members {
+      k < next
+        or (member.lies_within(0, end)
+          and (every column in columns { are_apart(column, member) })
+          and (every _, index in indexes { are_apart(index, member) })
+          and every j in 0..k { are_apart(members[j], member) })
+    }
+}
+
+proof fn apart_either_way(a: Column, b: Column) {
+  about are_apart(a, b)
+  claim are_apart(a, b) == are_apart(b, a)
+}
+
+proof fn later_is_apart(a: Column, b: Column, middle: Int, end: Int) {
+  require a.lies_within(0, middle), b.lies_within(middle, end)
+  claim are_apart(a, b)
+
+  prove every r in 0..a.row_count { r * a.stride <= (a.row_count - 1) * a.stride }
+  prove every s in 0..b.row_count { s * b.stride >= 0 }
+}
+
+proof fn new_array_is_clear(
+  columns: [Column],
+  indexes: Map<Size, Column>,
+  start: Int,
+  members: [Column],
+  end: Int,
+) {
+  require 0 <= start <= end, all_end_by(columns, indexes, start), none_overlap(columns, indexes)
+  require every k, member in members {
+    member.lies_within(start, end) and every j in 0..k { are_apart(members[j], member) }
+  }
+
+  claim can_take(columns, indexes, members, 0, end)
+
+  prove every member in members {
+    every column in columns { are_apart(column, member) }
+  } by {
+    later_is_apart(column, member, start, end)
+  }
+
+  prove every member in members {
+    every _, index in indexes { are_apart(index, member) }
+  } by {
+    later_is_apart(index, member, start, end)
+  }
+}
