@@ -3,7 +3,7 @@
 // comes just before its part. An index that's beside a field comes after all the fields of that
 // part.
 import bitset { BitSet }
-import ./division { Division, Part }
+import ./division { Division, Part, are_homes, is_sound }
 import ./record { FieldId, Record, Shape }
 import ./trace { Trace }
 
@@ -95,8 +95,12 @@ spec fn none_overlap(columns: [Column], indexes: Map<Size, Column>) -> Bool {
 
 // Returns, for each part, the parts whose indexes it holds.
 pub fn hosted_parts(parts: [Part], homes: [Size]) -> List<List<Size>> {
+  claim result.size == parts.size and lists_guests(result, parts, homes, parts.size)
+
   var hosted = List.filled(parts.size, List<Size>())
   for at, part in parts {
+    invariant hosted.size == parts.size and lists_guests(hosted, parts, homes, at)
+
     if part.storage is :index_beside(host) { hosted[homes[host]].push(at) }
   }
 
@@ -105,14 +109,29 @@ pub fn hosted_parts(parts: [Part], homes: [Size]) -> List<List<Size>> {
 
 // The division has to be free of flaws.
 pub fn Layout.new(declared: Record, traced: Trace, divided: Division, line_bytes: Int) -> Layout {
+  require line_bytes.is_power_of_two()
+  claim has_row_counts(result.arrays, result.rows, divided.parts, traced.instance_count)
+  claim if is_sound(divided, declared) {
+    are_homes(divided.parts, result.homes)
+      and has_fields(result.columns, result.homes, result.arrays, declared)
+      and has_indexes(result.indexes, result.homes, divided.parts, divided.parts.size, traced)
+      and parts_share_no_line(result.columns, result.homes, line_bytes)
+  }
+
+  spec sound = is_sound(divided, declared)
   homes = divided.homes(declared.fields.size)
   hosted = hosted_parts(divided.parts, homes)
+  proof if sound { hosts_are_direct(divided.parts, homes, hosted) }
   var columns = List.filled(homes.size, Column { start: 0, stride: 0, size: 0, row_count: 0 })
   var arrays = List<Array>(), rows = List<Rows>(), indexes = Map<Size, Column>()
   var memory = Memory { line_bytes }
   for at, part in divided.parts {
-    invariant memory.end >= 0 and all_end_by(columns, indexes, memory.end)
-    invariant none_overlap(columns, indexes)
+    invariant memory.end >= 0 and memory.line_bytes == line_bytes
+    invariant all_end_by(columns, indexes, memory.end) and none_overlap(columns, indexes)
+    invariant has_row_counts(arrays, rows, divided.parts[..at], traced.instance_count)
+    invariant if sound { has_fields(columns, homes, arrays, declared) }
+    invariant if sound { has_indexes(indexes, homes, divided.parts, at, traced) }
+    invariant if sound { parts_share_no_line(columns, homes, line_bytes) }
 
     if part.storage is :index_array {
       spec start = memory.end
@@ -135,6 +154,70 @@ pub fn Layout.new(declared: Record, traced: Trace, divided: Division, line_bytes
   Layout { homes, columns, arrays, rows, indexes, bytes: memory.used, end: memory.end }
 }
 
+// A direct part has a row for every instance, and any other has just its own rows.
+pub spec fn has_row_counts(
+  arrays: [Array],
+  rows: [Rows],
+  parts: [Part],
+  instance_count: Int,
+) -> Bool {
+  arrays.size == parts.size and rows.size == parts.size and every at, part in parts {
+    arrays[at].row_count == if part.storage is :direct { instance_count } else { rows[at].count }
+  }
+}
+
+// Each field of these arrays has all of its bytes in each of their rows.
+pub spec fn has_fields(
+  columns: [Column],
+  homes: [Size],
+  arrays: [Array],
+  declared: Record,
+) -> Bool {
+  columns.size == declared.fields.size
+    and homes.size == columns.size
+    and every id, column in columns {
+      if homes[id] < arrays.size {
+        column.size == declared.fields[id].shape.size
+          and column.row_count == arrays[homes[id]].row_count
+      } else {
+        column.row_count == 0
+      }
+    }
+}
+
+// Once the arrays of this many parts are placed, they have just the indexes that they should, each
+// with four bytes for every instance.
+pub spec fn has_indexes(
+  indexes: Map<Size, Column>,
+  homes: [Size],
+  parts: [Part],
+  placed: Int,
+  traced: Trace,
+) -> Bool {
+  (every at, part in parts {
+    indexes.has(at) == match part.storage {
+      :direct => false
+      :index_array => at < placed
+      :index_beside(host) => host < homes.size and homes[host] < placed
+    }
+  }) and every _, index in indexes { index.size == 4 and index.row_count == traced.instance_count }
+}
+
+// Fields of different parts are never in one cache line, which is what keeps threads apart.
+spec fn parts_share_no_line(columns: [Column], homes: [Size], line_bytes: Int) -> Bool {
+  line_bytes > 0 and homes.size == columns.size and every a, earlier in columns {
+    every b, later in columns {
+      if homes[a] < homes[b] and later.row_count != 0 {
+        earlier.lies_within(0, line_start(later.start, line_bytes))
+      }
+    }
+  }
+}
+
+spec fn line_start(address: Int, line_bytes: Int) -> Int {
+  if line_bytes > 0 { address / line_bytes * line_bytes } else { address }
+}
+
 // Gives an array's members to the fields, and then to the indexes of the guests.
 fn assign(
   edit columns: [Column],
@@ -147,15 +230,19 @@ fn assign(
   proved require members.size == fields.size + guests.size
   proved require can_take(columns, indexes, members, 0, end)
   claim can_take(columns, indexes, members, members.size, end)
+  claim has_given_fields(columns, old columns, fields, members)
+  claim has_given_indexes(indexes, old indexes, guests, members[fields.size..])
 
   for k, id in fields {
     invariant can_take(columns, indexes, members, k, end)
+    invariant has_given_fields(columns, old columns, fields[..k], members)
 
     columns[id] = members[k]
   }
 
   for k, guest in guests {
     invariant can_take(columns, indexes, members, fields.size + k, end)
+    invariant has_given_indexes(indexes, old indexes, guests[..k], members[fields.size..])
 
     indexes[guest] = members[fields.size + k]
   }
@@ -171,6 +258,12 @@ fn Memory.add_array(edit self, members: [Shape], row_count: Int) -> List<Column>
     column.size == members[k].size
       and column.row_count == row_count
       and column.lies_within((old @end).round_up(@line_bytes), @end)
+  }
+
+  claim every column in result {
+    column.row_count == 0 or line_start(column.start, @line_bytes) >= old @end
+  } by {
+    if column.row_count != 0 { line_is_past(old @end, column.start, @line_bytes) }
   }
 
   claim every k, a in result {

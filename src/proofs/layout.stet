@@ -87,3 +87,58 @@ proof fn new_array_is_clear(
     later_is_apart(index, member, start, end)
   }
 }
+
+proof fn line_is_past(end: Int, address: Int, line_bytes: Int) {
+  require line_bytes > 0, 0 <= end, address >= next_multiple(end, line_bytes)
+  claim end <= line_start(address, line_bytes)
+}
+
+spec fn lists_guests(hosted: [List<Size>], parts: [Part], homes: [Size], below: Int) -> Bool {
+  (every at, guests in hosted {
+    every guest in guests {
+      guest < parts.size
+        and parts[guest].storage is :index_beside(host)
+        and host < homes.size
+        and homes[host] == at
+    }
+  })
+    and every guest, part in parts {
+      if guest < below and part.storage is :index_beside(host) {
+        host < homes.size
+          and homes[host] < hosted.size
+          and any each in hosted[homes[host]] { each == guest }
+      }
+    }
+}
+
+proof fn hosts_are_direct(parts: [Part], homes: [Size], hosted: [List<Size>]) {
+  require division.can_be_stored(parts), are_homes(parts, homes)
+  require hosted.size == parts.size, lists_guests(hosted, parts, homes, parts.size)
+  claim every at, guests in hosted { guests.size == 0 or parts[at].storage is :direct } by {
+    if guests.size > 0 and parts[guests[0]].storage is :index_beside(host) {
+      prove any other in parts { other.fields.has(host) and other.storage is :direct }
+    }
+  }
+}
+
+spec fn has_given_fields(
+  now: [Column],
+  before: [Column],
+  fields: [FieldId],
+  members: [Column],
+) -> Bool {
+  now.size == before.size and fields.size <= members.size and every id, column in now {
+    (column == before[id] and every field in fields { field != id })
+      or any k, field in fields { field == id and column == members[k] }
+  }
+}
+
+spec fn has_given_indexes(
+  now: Map<Size, Column>,
+  before: Map<Size, Column>,
+  guests: [Size],
+  members: [Column],
+) -> Bool {
+  (every part: Size { now.has(part) == (before.has(part) or guests.has(part)) })
+    and every part, index in now { before.get(part) == index or members.has(index) }
+}
