@@ -1,6 +1,9 @@
 // The cache model. Each thread has its own set-associative cache, which evicts the line that was
 // least recently used. A write removes the line from every other thread's cache.
+import ./cache_rules { Touch, after_use, dropped, fetches_of, held, invalidations_of }
 import ./segment { ThreadId }
+
+part proofs/cache
 
 pub const max_bytes = 1 << 30
 
@@ -26,42 +29,86 @@ const no_line = -1
 data Bucket { copies: Int = 0, suspects: u64 = 0 }
 
 pub type Caches {
-  pub readonly geometry: Geometry,
+  contents: Contents,
+  pub readonly touches: ProofOnly<List<Touch>> = proof_only([]),  // all of them so far
+  pub readonly fetches: Int = 0,
+  pub readonly invalidations: Int = 0,
+}
+  claim @contents.follow(@touches)
+  claim @fetches == fetches_of(@touches, @geometry())
+  claim @invalidations == invalidations_of(@touches, @geometry(), @thread_count())
+
+pub spec fn Caches.geometry(self) -> Geometry { @contents.geometry }
+
+pub spec fn Caches.thread_count(self) -> Int { @contents.thread_count }
+
+type Contents {
+  geometry: Geometry,
   thread_count: Size,
   // By set, then thread, then way, with the most recently used first. The threads' copies of a set
   // are side by side, since a write may search them all.
   lines: List<Int>,
   // By hash. These spare a write from searching every other cache, so one thread needs none.
   buckets: List<Bucket>,
-  pub readonly fetches: Int = 0,
-  pub readonly invalidations: Int = 0,
 }
 
 pub fn Caches.new(geometry: Geometry, thread_count: Size) -> Caches {
+  claim result.touches == []
+    and result.geometry() == geometry
+    and result.thread_count() == thread_count
+
   capacity = geometry.lines() * thread_count
   hash_count = if thread_count > 1 { 2 << capacity.bit_width() } else { 0 }
   lines = List.filled(capacity, no_line)
-  Caches { geometry, thread_count, lines, buckets: List.filled(hash_count, Bucket {}) }
+  contents = Contents { geometry, thread_count, lines, buckets: List.filled(hash_count, Bucket {}) }
+  proof starts_empty(contents)
+  Caches { contents }
 }
 
 // A line is an address divided by the size of a line.
 pub inline fn Caches.touch(edit self, thread: ThreadId, line: Int, is_write: Bool) {
-  first = @first_way(thread, line)
-  if @lines[first] != line {
-    evicted = move_to_front(edit @lines[first..first + @geometry.ways], line)
-    if evicted != line { @record_fetch(thread, line, evicted) }
-  }
+  require thread < @contents.thread_count, line >= 0
+  claim @touches == old @touches + [Touch { thread, line, is_write }]
+  claim @geometry() == (old self).geometry() and @thread_count() == (old self).thread_count()
 
-  if is_write and @thread_count > 1 and @buckets[@hash(line)].copies > 1 {
-    @invalidate_others(thread, line)
-  }
+  spec before = @contents
+  is_fetch = @contents.load(thread, line)
+  spec loaded = @contents
+  proof load_follows_rules(@touches, Touch { thread, line, is_write }, before, loaded)
+  if is_write { @invalidations += @contents.invalidate_others(thread, line) }
+  proof touch_follows_rules(@touches, Touch { thread, line, is_write }, before, loaded, @contents)
+  @fetches += Int(is_fetch)
+  @touches = proof_only(@touches + [Touch { thread, line, is_write }])
 }
 
-inline fn Caches.record_fetch(edit self, thread: ThreadId, line: Int, evicted: Int) {
-  @fetches += 1
+// Returns whether the line had to be fetched.
+inline fn Contents.load(edit self, thread: ThreadId, line: Int) -> Bool {
+  proved require @can_touch(thread, line)
+  claim @has_loaded(old self, thread, line)
+  claim result == not (old self).has(thread, line)
+
+  first = @first_way(thread, line)
+  proof row_fits(self, thread, line % @geometry.sets)
+  if @lines[first] == line { return false }
+  evicted = move_to_front(edit @lines[first..first + @geometry.ways], line)
+  if evicted != line { @record_fetch(thread, line, evicted) }
+  proof load_keeps_rules(old self, self, thread, line, evicted)
+  evicted != line
+}
+
+inline fn Contents.record_fetch(edit self, thread: ThreadId, line: Int, evicted: Int) {
+  proved require @thread_count == 1 or @buckets.size > 0
+  claim @lines == old @lines and @is_shaped_like(old self)
+  claim if @thread_count == 1 {
+    @buckets == old @buckets
+  } else {
+    has_recorded(@buckets, old @buckets, thread, line, evicted)
+  }
+
   if @thread_count == 1 { return }
   if evicted != no_line { @buckets[@hash(evicted)].copies -= 1 }
   edit bucket = @buckets[@hash(line)]
+
   bucket.suspects = suspect_bit(thread) | (if bucket.copies == 0 { 0 } else { bucket.suspects })
   bucket.copies += 1
 }
@@ -70,8 +117,15 @@ inline fn suspect_bit(thread: ThreadId) -> u64 { u64(1) << (thread % 64) }
 
 // Returns the line itself if the set had it, and otherwise what fell off the end.
 inline fn move_to_front(edit ways: [Int], line: Int) -> Int {
+  proved require ways.size > 0
+  claim ways == promoted(old ways, line) and result == (old ways)[reused_way(old ways, line)]
+
   var carried = line
-  for edit way in ways {
+  for at, edit way in ways {
+    invariant at <= reused_way(old ways, line) + 1
+      and (at == ways.size or at <= reused_way(old ways, line))
+    invariant carried == if at == 0 { line } else { (old ways)[at - 1] }
+
     carried = replace(edit way, carried)
     if carried == line { break }
   }
@@ -79,37 +133,99 @@ inline fn move_to_front(edit ways: [Int], line: Int) -> Int {
   carried
 }
 
-fn Caches.invalidate_others(edit self, writer: ThreadId, line: Int) {
+// Takes a line that the writer has. Returns how many copies it removed.
+inline fn Contents.invalidate_others(edit self, writer: ThreadId, line: Int) -> Int {
+  proved require @can_touch(writer, line), @has(writer, line), @others_have_once(writer, line)
+  claim @has_invalidated(old self, writer, line) and result == (old self).sharers(writer, line)
+
+  if @thread_count > 1 and @buckets[@hash(line)].copies > 1 {
+    return @search_suspects(writer, line)
+  }
+
+  proof only_copy(self, writer, line)
+  prove every t in 0..@thread_count { t == writer or not @has(t, line) }
+  0
+}
+
+fn Contents.search_suspects(edit self, writer: ThreadId, line: Int) -> Int {
+  proved require @can_touch(writer, line), @has(writer, line), @others_have_once(writer, line)
+  proved require @thread_count > 1
+  claim @has_invalidated(old self, writer, line) and result == (old self).sharers(writer, line)
+
   hash = @hash(line)
-  var suspects = @buckets[hash].suspects
+  var suspects = @buckets[hash].suspects, removed = 0
   while suspects != 0 {
-    for thread in suspects.trailing_zeros()..@thread_count by 64 {
-      first = @first_way(thread, line)
-      if thread != writer and remove(edit @lines[first..first + @geometry.ways], line) {
-        @invalidations += 1
-        @buckets[hash].copies -= 1
+    invariant removed + @sharers(writer, line) == (old self).sharers(writer, line)
+    invariant every t in 0..@thread_count {
+      t == writer or not @has(t, line) or is_suspect(suspects, t)
+    }
+
+    var thread = suspects.trailing_zeros()
+    while thread < @thread_count {
+      invariant thread >= 0 and thread % 64 == suspects.trailing_zeros()
+      invariant @is_invalidating(old self, writer, line)
+      invariant every t in 0..@thread_count {
+        t == writer
+          or not @has(t, line)
+          or (is_suspect(suspects, t) and (t >= thread or t % 64 != thread % 64))
       }
+
+      if thread != writer {
+        spec before = self
+        removed += Int(@remove_copy(thread, line, hash))
+        proof removal_goes_on(old self, before, self, writer, thread, line)
+      }
+
+      thread += 64
+    }
+
+    prove every t in 0..@thread_count {
+      if t != writer and @has(t, line) { is_suspect(suspects & (suspects - 1), t) }
+    } by {
+      lowest_suspect(suspects, t)
     }
 
     suspects &= suspects - 1
   }
 
+  prove every t in 0..@thread_count { t == writer or not @has(t, line) }
+  spec searched = self
   if @buckets[hash].copies == 1 { @buckets[hash].suspects = suspect_bit(writer) }
+  proof forgetting_keeps_rules(searched, self, writer, line)
+  removed
+}
+
+// Returns whether the thread had the line.
+inline fn Contents.remove_copy(edit self, thread: ThreadId, line: Int, hash: Int) -> Bool {
+  proved require @can_touch(thread, line), @thread_count > 1, hash == hash_of(line, @buckets.size)
+  claim @has_removed(old self, thread, line)
+  claim result == (old self).has(thread, line)
+
+  first = @first_way(thread, line)
+  proof row_fits(self, thread, line % @geometry.sets)
+  had_it = remove(edit @lines[first..first + @geometry.ways], line)
+  if had_it { @buckets[hash].copies -= 1 }
+  proof removal_keeps_rules(old self, self, thread, line)
+  had_it
 }
 
 // Returns whether the set had the line. The gap goes to the end, where the next fetch fills it.
 inline fn remove(edit ways: [Int], line: Int) -> Bool {
+  claim ways == removed_from(old ways, line) and result == (old ways).has(line)
+
   found = ways.find(line) else return false
   for way in found..ways.size - 1 { ways[way] = ways[way + 1] }
   ways[ways.size - 1] = no_line
   true
 }
 
-inline fn Caches.first_way(self, thread: ThreadId, line: Int) -> Int {
+inline fn Contents.first_way(self, thread: ThreadId, line: Int) -> Int {
   ((line & (@geometry.sets - 1)) * @thread_count + thread) * @geometry.ways
 }
 
 // The factor is 2^64 over the golden ratio.
-inline fn Caches.hash(self, line: Int) -> Int {
+inline fn Contents.hash(self, line: Int) -> Int {
+  claim result == hash_of(line, @buckets.size)
+
   Int((u64(line) *% 0x9e37_79b9_7f4a_7c15).mul_high(u64(@buckets.size)))
 }

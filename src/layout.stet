@@ -99,8 +99,6 @@ pub fn hosted_parts(parts: [Part], homes: [Size]) -> List<List<Size>> {
 
   var hosted = List.filled(parts.size, List<Size>())
   for at, part in parts {
-    invariant hosted.size == parts.size and lists_guests(hosted, parts, homes, at)
-
     if part.storage is :index_beside(host) { hosted[homes[host]].push(at) }
   }
 
@@ -235,14 +233,12 @@ fn assign(
 
   for k, id in fields {
     invariant can_take(columns, indexes, members, k, end)
-    invariant has_given_fields(columns, old columns, fields[..k], members)
 
     columns[id] = members[k]
   }
 
   for k, guest in guests {
     invariant can_take(columns, indexes, members, fields.size + k, end)
-    invariant has_given_indexes(indexes, old indexes, guests[..k], members[fields.size..])
 
     indexes[guest] = members[fields.size + k]
   }
@@ -262,8 +258,6 @@ fn Memory.add_array(edit self, members: [Shape], row_count: Int) -> List<Column>
 
   claim every column in result {
     column.row_count == 0 or line_start(column.start, @line_bytes) >= old @end
-  } by {
-    if column.row_count != 0 { line_is_past(old @end, column.start, @line_bytes) }
   }
 
   claim every k, a in result {

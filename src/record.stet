@@ -43,11 +43,6 @@ pub fn pack(members: [Shape]) -> Packing {
     invariant are_packed(members[..done], offsets) and end == end_before(members, offsets, done)
     invariant end >= 0
     invariant align == (members[..done].map(each => each.align).max() else 1)
-    invariant every k in 0..done {
-      0 <= offsets[k]
-        and offsets[k] + members[k].size <= end
-        and every j in 0..k { offsets[j] + members[j].size <= offsets[k] }
-    }
 
     offset = end.round_up(member.align)
     offsets.push(offset)

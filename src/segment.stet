@@ -176,17 +176,12 @@ pub fn Segment.renumber_threads(edit self, new_ids: [ThreadId]) {
 
   spec before = @actions.heads
   for at, edit head in @actions.heads {
-    invariant @actions.heads.size == before.size
     invariant every id, was in before {
       if id < at {
         was.thread < new_ids.size and @actions.heads[id].thread == new_ids[was.thread]
       } else {
         @actions.heads[id].thread == was.thread
       }
-    }
-
-    invariant every id, was in before {
-      @actions.heads[id].end_field == was.end_field and @actions.heads[id].is_write == was.is_write
     }
 
     head.thread = u32(new_ids[head.thread])

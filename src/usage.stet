@@ -83,7 +83,6 @@ fn count_accesses(field_count: Size, segments: [Segment]) -> List<Usage> {
 
     spec before = all
     for field, each in share {
-      invariant all.size == field_count
       invariant every id, used in all {
         every thread: Int {
           used.writers.has(thread)
@@ -113,11 +112,7 @@ fn tally(field_count: Size, segments: [Segment]) -> List<Usage> {
 
   unused = Usage { reads: 0, writes: 0, writers: BitSet.new(), instance_slots: BitSet.new() }
   var all = List.filled(field_count, unused)
-  for done, piece in segments {
-    invariant all.size == field_count and lists_writers(all, segments[..done])
-
-    add_accesses(edit all, piece)
-  }
+  for piece in segments { add_accesses(edit all, piece) }
 
   all
 }

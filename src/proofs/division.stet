@@ -5,10 +5,6 @@ proof fn appears_twice(parts: [Part], a: Int, i: Int, b: Int, j: Int) {
   require 0 <= a <= b < parts.size, 0 <= i < parts[a].fields.size, 0 <= j < parts[b].fields.size
   require parts[a].fields[i] == parts[b].fields[j], a < b or i < j
   claim appearances(parts, parts[a].fields[i]) >= 2
-
-  id = parts[a].fields[i]
-  fields = parts[b].fields
-  prove fields[j..].count(field => field == id) >= 1
 }
 
 pub proof fn each_field_has_one_place(parts: [Part], field_count: Size) {

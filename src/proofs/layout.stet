@@ -9,7 +9,6 @@ proof fn starts_a_line(end: Int, line_bytes: Int, align: Int) {
   claim next_multiple(end, max(line_bytes, align)) >= next_multiple(end, line_bytes)
 
   prove max(line_bytes, align) % line_bytes == 0
-  prove next_multiple(end, max(line_bytes, align)) % line_bytes == 0
 }
 
 spec fn next_multiple(n: Int, step: Int) -> Int {
@@ -21,12 +20,6 @@ proof fn neighbors_are_apart(a: Column, b: Column) {
   require a.stride == b.stride, a.size > 0, b.size > 0
   require a.start + a.size <= b.start, b.start + b.size <= a.start + a.stride
   claim are_apart(a, b)
-
-  prove every r in 0..a.row_count {
-    every s in 0..b.row_count {
-      if r <= s { r * a.stride <= s * a.stride } else { (s + 1) * a.stride <= r * a.stride }
-    }
-  }
 }
 
 // Nothing overlaps so far, and nor would the members from `next` on.
@@ -53,14 +46,6 @@ proof fn apart_either_way(a: Column, b: Column) {
   claim are_apart(a, b) == are_apart(b, a)
 }
 
-proof fn later_is_apart(a: Column, b: Column, middle: Int, end: Int) {
-  require a.lies_within(0, middle), b.lies_within(middle, end)
-  claim are_apart(a, b)
-
-  prove every r in 0..a.row_count { r * a.stride <= (a.row_count - 1) * a.stride }
-  prove every s in 0..b.row_count { s * b.stride >= 0 }
-}
-
 proof fn new_array_is_clear(
   columns: [Column],
   indexes: Map<Size, Column>,
@@ -74,23 +59,6 @@ proof fn new_array_is_clear(
   }
 
   claim can_take(columns, indexes, members, 0, end)
-
-  prove every member in members {
-    every column in columns { are_apart(column, member) }
-  } by {
-    later_is_apart(column, member, start, end)
-  }
-
-  prove every member in members {
-    every _, index in indexes { are_apart(index, member) }
-  } by {
-    later_is_apart(index, member, start, end)
-  }
-}
-
-proof fn line_is_past(end: Int, address: Int, line_bytes: Int) {
-  require line_bytes > 0, 0 <= end, address >= next_multiple(end, line_bytes)
-  claim end <= line_start(address, line_bytes)
 }
 
 spec fn lists_guests(hosted: [List<Size>], parts: [Part], homes: [Size], below: Int) -> Bool {
@@ -114,11 +82,7 @@ spec fn lists_guests(hosted: [List<Size>], parts: [Part], homes: [Size], below: 
 proof fn hosts_are_direct(parts: [Part], homes: [Size], hosted: [List<Size>]) {
   require division.can_be_stored(parts), are_homes(parts, homes)
   require hosted.size == parts.size, lists_guests(hosted, parts, homes, parts.size)
-  claim every at, guests in hosted { guests.size == 0 or parts[at].storage is :direct } by {
-    if guests.size > 0 and parts[guests[0]].storage is :index_beside(host) {
-      prove any other in parts { other.fields.has(host) and other.storage is :direct }
-    }
-  }
+  claim every at, guests in hosted { guests.size == 0 or parts[at].storage is :direct }
 }
 
 spec fn has_given_fields(
