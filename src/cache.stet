@@ -156,9 +156,6 @@ fn Contents.search_suspects(edit self, writer: ThreadId, line: Int) -> Int {
   var suspects = @buckets[hash].suspects, removed = 0
   while suspects != 0 {
     invariant removed + @sharers(writer, line) == (old self).sharers(writer, line)
-    invariant every t in 0..@thread_count {
-      t == writer or not @has(t, line) or is_suspect(suspects, t)
-    }
 
     var thread = suspects.trailing_zeros()
     while thread < @thread_count {

@@ -4,7 +4,7 @@ import ./layout { Column, Layout }
 import ./routines { Addresses, Routine, Routines }
 import ./rows { Row }
 import ./segment { Action }
-import ./vector_cache { mark }
+import ./vector_cache { is_mark, mark }
 
 // Lane k is at starts[k] + instance * strides[k], and spare lanes repeat the last. An action that
 // needs more lanes, or that touches an indexed part, isn't regular, and goes by its routine. This
@@ -15,6 +15,14 @@ pub data Probes {
   marks: Row = [0; 8],
   is_regular: Bool = false,
   routine: Routine = Routine { first_span: 0, end_span: 0, thread: 0 },
+}
+
+pub spec fn Probes.is_by_one_of(self, thread_count: Int) -> Bool {
+  if @is_regular {
+    every k in 0..8 { is_mark(@marks[k], thread_count) }
+  } else {
+    @routine.thread < thread_count
+  }
 }
 
 // A field's first and last bytes, and the lanes that it takes.
@@ -47,6 +55,12 @@ pub fn of_fields(placed: Layout, line_bytes: Int, only: Addresses) -> List<Field
 // Takes the fields one by one, which is quick, and is enough for most actions. Returns whether it
 // was.
 pub inline fn Probes.fill_from_fields(edit self, action: Action, by_field: [FieldProbes]) -> Bool {
+  claim if result {
+    @routine == old @routine and every k in 0..8 { is_mark(@marks[k], action.thread + 1) }
+  } else {
+    self == old self
+  }
+
   var starts = [u32(0); 8], strides = [u32(0); 8], count: u32 = 0
   for id in action.fields {
     field = by_field[id]
@@ -74,6 +88,9 @@ pub inline fn Probes.fill_from_fields(edit self, action: Action, by_field: [Fiel
 
 // A span can cover many neighboring fields in a few lanes.
 pub fn Probes.fill_from_spans(edit self, routine: Routine, compiled: Routines, line_bytes: Int) {
+  proved require not @is_regular
+  claim @is_by_one_of(routine.thread + 1)
+
   @routine = routine
   var count = 0
   for span in compiled.spans_of(routine) {
@@ -82,6 +99,9 @@ pub fn Probes.fill_from_spans(edit self, routine: Routine, compiled: Routines, l
     last = start + size - 1
     var address = start
     loop {
+      invariant 0 <= count <= 8
+        and (count == 0 or every k in 0..8 { is_mark(@marks[k], routine.thread + 1) })
+
       if count == 8 { return }
       @starts[count..].fill(u32(address))
       @strides[count..].fill(u32(stride))

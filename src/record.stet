@@ -42,7 +42,6 @@ pub fn pack(members: [Shape]) -> Packing {
   for done, member in members {
     invariant are_packed(members[..done], offsets) and end == end_before(members, offsets, done)
     invariant end >= 0
-    invariant align == (members[..done].map(each => each.align).max() else 1)
 
     offset = end.round_up(member.align)
     offsets.push(offset)

@@ -97,10 +97,15 @@ fn Replay.run_steps(edit self, instances: [u32], actions: [u32]) {
   match edit @model {
     :vector(fast) => fast.run(@compiled, instances, actions)
     :general(caches, by_action) => for at, instance in instances {
-      @compiled.each_touch(by_action[actions[at]], instance, (thread, line, is_write) => {
-        caches.touch(thread, line, is_write)
-      })
+      run_routine(edit caches, @compiled, by_action[actions[at]], instance)
     }
+  }
+}
+
+inline fn run_routine(edit caches: Caches, compiled: Routines, routine: Routine, instance: u32) {
+  for span in compiled.spans_of(routine) {
+    (first, end) = compiled.lines_of(span, instance)
+    for line in first..end { caches.touch(routine.thread, line, span.is_write) }
   }
 }
 

@@ -85,23 +85,14 @@ inline fn extend(edit span: Column, next: Column, line_bytes: Int) -> Bool {
   true
 }
 
-// Calls `touch` with the thread, the line and whether it's a write, for each line of a step.
-pub inline fn Routines.each_touch(
-  self,
-  routine: Routine,
-  instance: u32,
-  touch: fn(ThreadId, Int, Bool),
-) {
-  for span in @spans_of(routine) {
-    row = if span.indexed_part is some(at) {
-      @placed.rows[at].row_of(@slots.slot_of(instance))
-    } else {
-      Int(instance)
-    }
-
-    start = span.column.start + row * span.column.stride
-    for line in (start >> @line_shift)..=((start + span.column.size - 1) >> @line_shift) {
-      touch(routine.thread, line, span.is_write)
-    }
+// Returns the first line that a step touches in a span, and the one after its last.
+pub inline fn Routines.lines_of(self, span: Span, instance: u32) -> (Int, Int) {
+  row = if span.indexed_part is some(at) {
+    @placed.rows[at].row_of(@slots.slot_of(instance))
+  } else {
+    Int(instance)
   }
+
+  start = span.column.start + row * span.column.stride
+  (start >> @line_shift, ((start + span.column.size - 1) >> @line_shift) + 1)
 }

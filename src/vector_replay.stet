@@ -5,8 +5,8 @@ import ./layout { Layout }
 import ./probes { FieldProbes, Probes }
 import ./routines { Addresses, Routine, Routines }
 import ./rows { bits_of, compare, permute }
-import ./segment { Segment }
-import ./vector_cache { Shift, VectorCaches, mark, no_line }
+import ./segment { Segment, ThreadId }
+import ./vector_cache { Shift, VectorCaches, are_touches, has_room, mark, no_line, word_keeps_mark }
 
 const queue_size = 2048
 
@@ -16,6 +16,12 @@ pub type VectorReplay {
   by_field: List<FieldProbes>,
   probes: List<Probes> = [],  // by action
   queue: Box<[u32; queue_size + 8]>,
+}
+  claim every each in @probes { each.is_by_one_of(@caches.real_threads) }
+
+spec fn VectorReplay.has_queued(self, queued: Int) -> Bool {
+  0 <= queued <= queue_size + 8
+    and are_touches(@queue[..queued], @caches.line_shift, @caches.real_threads)
 }
 
 // Returns none unless addresses fit in 32 bits, and the vector model can have these caches.
@@ -40,6 +46,7 @@ pub simd fn VectorReplay.begin(edit self, piece: Segment, edit compiled: Routine
   @probes.reserve(piece.repeats.size)
   for id, repeats in piece.repeats {
     action = piece.actions.at(id)
+    if action.thread >= @caches.real_threads { panic("every thread has a cache") }
     @probes.push(Probes {})
     edit added = @probes[id]
     if not added.fill_from_fields(action, @by_field) {
@@ -54,6 +61,8 @@ pub fn VectorReplay.run(edit self, compiled: Routines, instances: [u32], actions
 
   var next = 0, queued: Size = 0
   while next < actions.size {
+    invariant @has_queued(queued)
+
     next += queue_regular(
       instances[next..],
       actions[next..],
@@ -62,6 +71,7 @@ pub fn VectorReplay.run(edit self, compiled: Routines, instances: [u32], actions
       @caches.line_shift,
       edit @queue,
       edit queued,
+      proof_only(@caches.real_threads),
     )
     if next < actions.size and not @probes[actions[next]].is_regular {
       @queue_irregular(compiled, @probes[actions[next]].routine, instances[next], edit queued)
@@ -75,6 +85,8 @@ pub fn VectorReplay.run(edit self, compiled: Routines, instances: [u32], actions
 }
 
 inline fn VectorReplay.flush(edit self, edit queued: Size) {
+  proved require @has_queued(queued)
+
   @caches.touch_all(@queue[..queued])
   queued = 0
 }
@@ -86,11 +98,29 @@ fn VectorReplay.queue_irregular(
   instance: u32,
   edit queued: Size,
 ) {
-  compiled.each_touch(routine, instance, (thread, line, is_write) => {
-    if queued > queue_size { @flush(edit queued) }
-    @queue[queued] = u32(line << @caches.line_shift) | mark(thread, is_write)
-    queued += 1
-  })
+  proved require @has_queued(queued), routine.thread < @caches.real_threads
+  claim @has_queued(queued)
+
+  for span in compiled.spans_of(routine) {
+    (first, end) = compiled.lines_of(span, instance)
+    for line in first..end { @queue_one(routine.thread, line, span.is_write, edit queued) }
+  }
+}
+
+inline fn VectorReplay.queue_one(
+  edit self,
+  thread: ThreadId,
+  line: Int,
+  is_write: Bool,
+  edit queued: Size,
+) {
+  proved require @has_queued(queued), thread < @caches.real_threads
+  claim @has_queued(queued) and @caches.real_threads == old @caches.real_threads
+
+  if queued > queue_size { @flush(edit queued) }
+  @queue[queued] = u32(line << @caches.line_shift) | mark(thread, is_write)
+  proof word_keeps_mark(u32(line), mark(thread, is_write), @caches.line_shift, @caches.real_threads)
+  queued += 1
 }
 
 // Queues the touches of steps until one isn't regular or the queue is full, and returns how many
@@ -103,11 +133,18 @@ simd fn queue_regular(
   line_shift: Shift,
   edit queue: [u32; queue_size + 8],
   edit queued: Size,
+  thread_count: ProofOnly<Size>,
 ) -> Size {
   require instances.size == actions.size
+  proved require has_room(line_shift, thread_count, 0),
+    every each in all_probes { each.is_by_one_of(thread_count) }
+  proved require queued <= queue.size, are_touches(queue[..queued], line_shift, thread_count)
+  claim queued <= queue.size and are_touches(queue[..queued], line_shift, thread_count)
 
   var earlier = [no_line; 8]
   for at in 0..instances.size {
+    invariant queued <= queue.size and are_touches(queue[..queued], line_shift, thread_count)
+
     lanes = all_probes[actions[at]]
     if queued > queue_size or not lanes.is_regular { return at }
 
@@ -117,6 +154,10 @@ simd fn queue_regular(
     for k in 0..8 {
       address = lanes.starts[k] +% lanes.strides[k] *% instances[at]
       touches[k] = ((address >> byte_shift) <<% line_shift) | lanes.marks[k]
+    }
+
+    prove every k in 0..8 {
+      vector_cache.touch_of(touches[k], line_shift).thread < thread_count
     }
 
     // Touching a line twice running does nothing more than touching it once. The first lane follows
