@@ -1,6 +1,8 @@
 // README.md's cache model, for claims. It says what a list of touches costs, and is never run.
 import ./cache { Geometry }
 
+part proofs/cache_rules
+
 // A line is an address divided by the size of a line.
 pub spec data Touch { thread: Int, line: Int, is_write: Bool }
 
@@ -59,4 +61,18 @@ pub spec fn other_holders(
 ) -> Int {
   range_list(0, max(thread_count, 0))
     .count(thread => thread != next.thread and holds(touches, geometry, thread, next.line))
+}
+
+// A check on the rules themselves. Only a line that was fetched can be taken away, and only once.
+pub proof fn counts_add_up(touches: [Touch], geometry: Geometry, thread_count: Int) {
+  require thread_count >= 0, every touch in touches { touch.line >= 0 }
+  claim 0
+    <= invalidations_of(touches, geometry, thread_count)
+    <= fetches_of(touches, geometry)
+    <= touches.size
+
+  held_lines_were_fetched(touches, geometry, thread_count)
+  if touches.size > 0 {
+    counts_add_up(touches[..touches.size - 1], geometry, thread_count)
+  }
 }
