@@ -102,7 +102,7 @@ pub fn Judge.floor_of(self, divided: Division, part: Size) -> Floor {
   fields = divided.parts[part].fields + guests.flat_map(guest => divided.parts[guest].fields)
   start = placed.columns[fields[0]].start
   array = placed.arrays[part]
-  only = Addresses { start, end: start + array.stride * array.row_count }
+  only = Addresses { first: start, last: start + array.stride * array.row_count - 1 }
   var replayed = Replay(placed, @machine.geometry, @traced, only)
   replayed.begin(@sampled)
 

@@ -57,8 +57,16 @@ pub fn Rows.new(traced: Trace, fields: [FieldId]) -> Rows {
 
 // Takes the slot of an instance that has a row.
 pub inline fn Rows.row_of(self, slot: Size) -> Int {
+  claim result == @row(slot)
+
   lower_bits = (u64(1) << (slot % 64)) - 1
   @before[slot / 64] + (@present[slot / 64] & lower_bits).count_ones()
+}
+
+// The same for claims, which need an answer for every slot.
+pub spec fn Rows.row(self, slot: Int) -> Int {
+  if not (0 <= slot < 64 * min(@before.size, @present.size)) { return 0 }
+  @before[slot / 64] + (@present[slot / 64] & ((u64(1) << (slot % 64)) - 1)).count_ones()
 }
 
 pub data Array { stride: Int, row_count: Int }
@@ -69,6 +77,7 @@ pub type Layout {
   pub readonly arrays: List<Array>,         // by part
   pub readonly rows: List<Rows>,            // by part, and empty for a direct one
   pub readonly indexes: Map<Size, Column>,  // by indexed part
+  pub readonly instance_count: Size,        // the rows of a direct part, or of an index
   pub readonly bytes: Int,                  // in all the arrays, without the gaps between them
   pub readonly end: Int,                    // the address after the last array
 }
@@ -93,6 +102,26 @@ spec fn none_overlap(columns: [Column], indexes: Map<Size, Column>) -> Bool {
     }
 }
 
+// All that a replay needs of a layout.
+pub spec fn Layout.is_complete(self) -> Bool {
+  @homes.size == @columns.size
+    and (every _, index in @indexes { index.size > 0 and @has_all_rows(index) })
+    and every id, column in @columns {
+      column.size > 0
+        and @homes[id] < @arrays.size
+        and column.stride == @arrays[@homes[id]].stride
+        and (@indexes.has(@homes[id]) or @has_all_rows(column))
+    }
+}
+
+// The column is inside the layout's memory, for every instance.
+pub spec fn Layout.has_all_rows(self, column: Column) -> Bool {
+  @instance_count == 0
+    or (column.start >= 0
+      and column.stride >= 0
+      and column.address(@instance_count - 1) + column.size <= @end)
+}
+
 // Returns, for each part, the parts whose indexes it holds.
 pub fn hosted_parts(parts: [Part], homes: [Size]) -> List<List<Size>> {
   claim result.size == parts.size and lists_guests(result, parts, homes, parts.size)
@@ -115,6 +144,9 @@ pub fn Layout.new(declared: Record, traced: Trace, divided: Division, line_bytes
       and has_indexes(result.indexes, result.homes, divided.parts, divided.parts.size, traced)
       and parts_share_no_line(result.columns, result.homes, line_bytes)
   }
+
+  claim result.instance_count == traced.instance_count
+  claim if is_sound(divided, declared) { result.is_complete() }
 
   spec sound = is_sound(divided, declared)
   homes = divided.homes(declared.fields.size)
@@ -149,7 +181,16 @@ pub fn Layout.new(declared: Record, traced: Trace, divided: Division, line_bytes
     arrays.push(Array { stride: members[0].stride, row_count })
   }
 
-  Layout { homes, columns, arrays, rows, indexes, bytes: memory.used, end: memory.end }
+  Layout {
+    homes,
+    columns,
+    arrays,
+    rows,
+    indexes,
+    instance_count: traced.instance_count,
+    bytes: memory.used,
+    end: memory.end,
+  }
 }
 
 // A direct part has a row for every instance, and any other has just its own rows.
@@ -176,6 +217,7 @@ pub spec fn has_fields(
     and every id, column in columns {
       if homes[id] < arrays.size {
         column.size == declared.fields[id].shape.size
+          and column.stride == arrays[homes[id]].stride
           and column.row_count == arrays[homes[id]].row_count
       } else {
         column.row_count == 0
@@ -253,7 +295,8 @@ fn Memory.add_array(edit self, members: [Shape], row_count: Int) -> List<Column>
   claim every k, column in result {
     column.size == members[k].size
       and column.row_count == row_count
-      and column.lies_within((old @end).round_up(@line_bytes), @end)
+      and column.stride == result[0].stride
+      and column.lies_within(next_multiple(old @end, @line_bytes), @end)
   }
 
   claim every column in result {

@@ -47,7 +47,15 @@ fn find_blocks(segments: [Segment]) -> Map<u32, Block> {
 
 // Takes an instance that appears in the trace.
 pub inline fn Slots.slot_of(self, instance: u32) -> Size {
+  claim result == @slot(instance)
+
   if @blocks.is_empty() { instance } else { @rank_of(instance) }
+}
+
+// The same for claims, which need an answer for every instance.
+pub spec fn Slots.slot(self, instance: u32) -> Int {
+  block = @blocks.get(instance / 64) else return instance
+  block.before + (block.present & (bit_of(instance) - 1)).count_ones()
 }
 
 fn Slots.rank_of(self, instance: u32) -> Size {

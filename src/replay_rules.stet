@@ -1,0 +1,98 @@
+// README.md's account of what a trace touches, for claims. It takes every field and every line in
+// turn, with no shortcuts, and is never run.
+import ./cache_rules { Touch, squeezed, squeezed_join }
+import ./layout { Column, Layout }
+import ./segment { Action, Actions, Segment, Step }
+import ./slots { Slots }
+
+part proofs/replay_rules
+
+// All that decides which line a byte of the record is in.
+pub spec data Scene { placed: Layout, slots: Slots, line_bytes: Int }
+
+pub spec fn trace_touches(scene: Scene, segments: [Segment]) -> [Touch] {
+  last = segments.last() else return []
+  trace_touches(scene, segments[..segments.size - 1])
+    + step_touches(scene, last.actions, last.steps())
+}
+
+pub spec fn step_touches(scene: Scene, actions: Actions, steps: [Step]) -> [Touch] {
+  last = steps.last() else return []
+  before = step_touches(scene, actions, steps[..steps.size - 1])
+  if last.action >= actions.count() { return before }
+  action = actions.at(last.action)
+  before + action_touches(scene, action, action.fields.size, last.instance)
+}
+
+// The touches of an action's first `count` fields.
+pub spec fn action_touches(scene: Scene, action: Action, count: Int, instance: u32) -> [Touch] {
+  if not (0 < count <= action.fields.size) { return [] }
+  action_touches(scene, action, count - 1, instance)
+    + index_touches(scene, action, count - 1, instance)
+    + field_touches(scene, action, count - 1, instance)
+}
+
+pub spec fn index_touches(scene: Scene, action: Action, k: Int, instance: u32) -> [Touch] {
+  if not reads_index(scene, action, k) { return [] }
+  index = scene.index_of(scene.home_of(action, k)) else return []
+  row_touches(index, instance, action.thread, false, scene.line_bytes)
+}
+
+pub spec fn field_touches(scene: Scene, action: Action, k: Int, instance: u32) -> [Touch] {
+  column = scene.placed.columns.get(action.fields.get(k) else 0) else return []
+  home = scene.home_of(action, k)
+  row = if scene.index_of(home) is none { Int(instance) } else { scene.indexed_row(home, instance) }
+  row_touches(column, row, action.thread, action.is_write, scene.line_bytes)
+}
+
+// A line of the trace reads a part's index once, before its first field in that part.
+pub spec fn reads_index(scene: Scene, action: Action, k: Int) -> Bool {
+  home = scene.home_of(action, k)
+  scene.index_of(home) is not none and every j in 0..k { scene.home_of(action, j) != home }
+}
+
+// Among an action's first `count` fields.
+pub spec fn action_index_reads(scene: Scene, action: Action, count: Int) -> Int {
+  if count <= 0 { return 0 }
+  action_index_reads(scene, action, count - 1) + Int(reads_index(scene, action, count - 1))
+}
+
+// Every line from that of the member's first byte to that of its last.
+pub spec fn row_touches(
+  column: Column,
+  row: Int,
+  thread: Int,
+  is_write: Bool,
+  line_bytes: Int,
+) -> [Touch] {
+  start = column.address(row)
+  sweep(thread, is_write, line_of(start, line_bytes), line_of(start + column.size - 1, line_bytes))
+}
+
+pub spec fn sweep(thread: Int, is_write: Bool, first: Int, last: Int) -> [Touch] {
+  decreases last - first + 1
+
+  if last < first { return [] }
+  sweep(thread, is_write, first, last - 1) + [Touch { thread, line: last, is_write }]
+}
+
+pub spec fn line_of(address: Int, line_bytes: Int) -> Int {
+  opaque
+
+  if line_bytes > 0 { address.floor_div(line_bytes) } else { 0 }
+}
+
+// The part that has an action's kth field.
+pub spec fn Scene.home_of(self, action: Action, k: Int) -> Size {
+  @placed.homes.get(action.fields.get(k) else 0) else 0
+}
+
+pub spec fn Scene.index_of(self, part: Size) -> Column? { @placed.indexes.get(part) }
+
+// The proofs take an instance's row in an indexed part from the code. Tests check it.
+pub spec fn Scene.indexed_row(self, part: Size, instance: u32) -> Int {
+  opaque
+
+  rows = @placed.rows.get(part) else return 0
+  rows.row(@slots.slot(instance))
+}
