@@ -51,6 +51,15 @@ pub spec fn reads_index(scene: Scene, action: Action, k: Int) -> Bool {
   scene.index_of(home) is not none and every j in 0..k { scene.home_of(action, j) != home }
 }
 
+pub spec fn index_reads_of(scene: Scene, piece: Segment) -> Int {
+  piece.steps().sum(step => step_index_reads(scene, piece.actions, step.action))
+}
+
+spec fn step_index_reads(scene: Scene, actions: Actions, id: Int) -> Int {
+  if not (0 <= id < actions.count()) { return 0 }
+  action_index_reads(scene, actions.at(id), actions.field_count(id))
+}
+
 // Among an action's first `count` fields.
 pub spec fn action_index_reads(scene: Scene, action: Action, count: Int) -> Int {
   if count <= 0 { return 0 }

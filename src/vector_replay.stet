@@ -2,10 +2,11 @@
 // so that no branch depends on how many there are.
 import ./cache { Geometry }
 import ./layout { Layout }
-import ./probes { FieldProbes, Probes }
-import ./routines { Addresses, Routine, Routines }
+import ./probes { FieldProbes, Probes, later_spans_change_nothing }
+import ./replay_rules { Scene, index_reads_add_up, index_reads_below }
+import ./routines { Addresses, Routine, Routines, Span, everywhere }
 import ./rows { bits_of, compare, permute }
-import ./segment { Segment, ThreadId }
+import ./segment { Actions, Segment, ThreadId }
 import ./vector_cache { Shift, VectorCaches, are_touches, has_room, mark, no_line, word_keeps_mark }
 
 const queue_size = 2048
@@ -31,6 +32,13 @@ pub fn VectorReplay.of(
   thread_count: Size,
   only: Addresses,
 ) -> VectorReplay? {
+  claim if result is some(made) {
+    made.caches.touches == []
+      and made.caches.geometry == geometry
+      and made.caches.real_threads == thread_count
+      and if only == everywhere and placed.is_complete() { made.suits(placed, geometry.line_bytes) }
+  }
+
   if placed.end > u32.max_value() { return none }
   VectorReplay {
     caches: try VectorCaches.of(geometry, thread_count, placed.end.ceil_div(geometry.line_bytes)),
@@ -40,19 +48,82 @@ pub fn VectorReplay.of(
   }
 }
 
+// It leaves out none of this layout, all of whose addresses and lines fit in a u32.
+pub spec fn VectorReplay.suits(self, placed: Layout, line_bytes: Int) -> Bool {
+  line_bytes == 1 << @byte_shift
+    and placed.end <= u32.max_value()
+    and has_room(@caches.line_shift, @caches.real_threads, placed.end.ceil_div(line_bytes))
+    and probes.describe(@by_field, placed, line_bytes)
+}
+
+pub spec fn VectorReplay.is_whole(self, compiled: Routines) -> Bool {
+  compiled.are_whole() and @suits(compiled.scene().placed, compiled.scene().line_bytes)
+}
+
+// It has probes for just these actions.
+pub spec fn VectorReplay.is_ready(self, compiled: Routines, actions: Actions) -> Bool {
+  @probes.size == actions.count()
+    and are_ready(@probes, compiled.scene(), compiled.all_spans(), actions)
+}
+
 // Gets ready for a segment. Only the actions that need it are given routines.
 pub simd fn VectorReplay.begin(edit self, piece: Segment, edit compiled: Routines) {
+  claim compiled.is_like(old compiled) and @caches == old @caches
+  claim if (old self).is_whole(old compiled) {
+    @is_whole(compiled)
+      and @is_ready(compiled, piece.actions)
+      and compiled.index_reads
+        == old compiled.index_reads
+          + index_reads_below(compiled.scene(), piece, piece.actions.count())
+  }
+
+  spec whole: Scene? = if @is_whole(compiled) { compiled.scene() } else { none }
   @probes.clear()
   @probes.reserve(piece.repeats.size)
   for id, repeats in piece.repeats {
+    invariant compiled.is_like(old compiled)
+      and every each in @probes { each.is_by_one_of(@caches.real_threads) }
+    invariant @probes.size == id
+    invariant if whole is some(scene) {
+      are_ready(@probes, scene, compiled.all_spans(), piece.actions)
+        and compiled.index_reads == old compiled.index_reads + index_reads_below(scene, piece, id)
+    }
+
     action = piece.actions.at(id)
     if action.thread >= @caches.real_threads { panic("every thread has a cache") }
+    spec earlier = compiled.all_spans()
     @probes.push(Probes {})
     edit added = @probes[id]
-    if not added.fill_from_fields(action, @by_field) {
-      added.fill_from_spans(compiled.add(action, repeats), compiled, 1 << @byte_shift)
+    if not added.fill_from_fields(action, @by_field, proof_only(whole)) {
+      added.fill_from_spans(action, compiled.add(action, repeats), compiled, 1 << @byte_shift)
+    } else {
+      proof if whole is some(scene) {
+        later_spans_change_nothing(added, scene, [], earlier, action)
+      }
+    }
+
+    proof if whole is some(scene) { index_reads_add_up(scene, piece, id) }
+    prove every k in 0..id {
+      if whole is some(scene) {
+        @probes[k].are_for(scene, compiled.all_spans(), piece.actions.at(k))
+      }
+    } by {
+      if whole is some(scene) {
+        later_spans_change_nothing(
+          @probes[k],
+          scene,
+          earlier,
+          compiled.all_spans(),
+          piece.actions.at(k),
+        )
+      }
     }
   }
+}
+
+spec fn are_ready(all: [Probes], scene: Scene, spans: [Span], actions: Actions) -> Bool {
+  all.size <= actions.count()
+    and every id, each in all { each.are_for(scene, spans, actions.at(id)) }
 }
 
 // Step n is action `actions[n]` on `instances[n]`.

@@ -63,7 +63,7 @@ pub spec fn is_routine(scene: Scene, spans: [Span], action: Action) -> Bool {
 }
 
 // The span for an action's kth field alone.
-spec fn is_field_span(scene: Scene, span: Span, action: Action, k: Int) -> Bool {
+pub spec fn is_field_span(scene: Scene, span: Span, action: Action, k: Int) -> Bool {
   0 <= k < action.fields.size
     and scene.placed.columns.get(action.fields[k]) == span.column
     and is_in_part(scene, span, action, scene.home_of(action, k))
@@ -88,9 +88,11 @@ spec fn lists_lookups(scene: Scene, looked_up: [Size], action: Action, count: In
   }
 }
 
-proof fn no_spans_yet(scene: Scene, action: Action) { claim stand_for(scene, [], action, 0, false) }
+pub proof fn no_spans_yet(scene: Scene, action: Action) {
+  claim stand_for(scene, [], action, 0, false)
+}
 
-proof fn index_is_skipped(scene: Scene, spans: [Span], action: Action, k: Int) {
+pub proof fn index_is_skipped(scene: Scene, spans: [Span], action: Action, k: Int) {
   require stand_for(scene, spans, action, k, false), not reads_index(scene, action, k)
   claim stand_for(scene, spans, action, k, true)
 
@@ -121,7 +123,7 @@ proof fn index_is_added(scene: Scene, spans: [Span], span: Span, action: Action,
   }
 }
 
-proof fn field_is_added(scene: Scene, spans: [Span], span: Span, action: Action, k: Int) {
+pub proof fn field_is_added(scene: Scene, spans: [Span], span: Span, action: Action, k: Int) {
   require stand_for(scene, spans, action, k, true), is_field_span(scene, span, action, k)
   claim stand_for(scene, spans + [span], action, k + 1, false)
 
