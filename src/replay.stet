@@ -95,7 +95,7 @@ pub fn Replay.run_chosen(edit self, piece: Segment, from: Int, chosen: [u64]) {
 
 fn Replay.run_steps(edit self, instances: [u32], actions: [u32]) {
   match edit @model {
-    :vector(fast) => fast.run(@compiled, instances, actions)
+    :vector(fast) => fast.run(@compiled, instances, actions, proof_only(none))
     :general(caches, by_action) => for at, instance in instances {
       run_routine(edit caches, @compiled, by_action[actions[at]], instance)
     }

@@ -96,6 +96,10 @@ pub spec fn is_dropped(dropped: Int, lane: Int) -> Bool {
   0 <= dropped < 256 and 0 <= lane < 8 and dropped & (1 << lane) != 0
 }
 
+pub proof fn top_bits_are_lanes(row: Row) {
+  claim every k in 0..8 { is_dropped(top_bits(row), k) == (top_bit(row[k]) == 1) } by { cases k }
+}
+
 // By the mask of the lanes that are dropped, the other lanes and how many they are.
 type Packings { orders: [Row; 256], sizes: [Size; 256] }
   claim every dropped in 0..256 {

@@ -56,3 +56,116 @@ pub proof fn index_reads_add_up(scene: Scene, piece: Segment, id: Int) {
     action => step_index_reads(scene, piece.actions, action),
   )
 }
+
+// Some steps of a segment, for a replay that leaves nothing out.
+pub spec data Batch { scene: Scene, actions: Actions, steps: [Step] }
+
+pub spec fn Batch.part(self, from: Int, to: Int) -> Batch {
+  Batch { ..self, steps: if 0 <= from <= to <= @steps.size { @steps[from..to] } else { [] } }
+}
+
+pub spec fn Batch.is_given_as(self, instances: [u32], action_ids: [u32]) -> Bool {
+  segment.are_steps(instances, action_ids, @steps) and every step in @steps {
+    step.instance < @scene.placed.instance_count and step.action < @actions.count()
+  }
+}
+
+// Apart from repeats, `after` is `before` and then the touches of the first `count` steps.
+pub spec fn Batch.leads(self, before: [Touch], after: [Touch], count: Int) -> Bool {
+  opaque
+
+  0 <= count <= @steps.size
+    and squeezed(after) == squeezed(before + step_touches(@scene, @actions, @steps[..count]))
+}
+
+// Apart from repeats, these are the touches of one step.
+pub spec fn Batch.has_step(self, at: Int, touches: [Touch]) -> Bool {
+  0 <= at < @steps.size
+    and @steps[at].action < @actions.count()
+    and squeezed(touches) == squeezed(
+      action_touches(
+        @scene,
+        @actions.at(@steps[at].action),
+        @actions.field_count(@steps[at].action),
+        @steps[at].instance,
+      )
+    )
+}
+
+pub proof fn no_steps_yet(batch: Batch, touches: [Touch]) { claim batch.leads(touches, touches, 0) }
+
+pub proof fn step_is_added(
+  batch: Batch,
+  start: [Touch],
+  before: [Touch],
+  added: [Touch],
+  after: [Touch],
+  at: Int,
+) {
+  require batch.leads(start, before, at),
+    batch.has_step(at, added),
+    squeezed(after) == squeezed(before + added)
+  claim batch.leads(start, after, at + 1)
+
+  step = batch.steps[at]
+  earlier = step_touches(batch.scene, batch.actions, batch.steps[..at])
+  own = action_touches(
+    batch.scene,
+    batch.actions.at(step.action),
+    batch.actions.field_count(step.action),
+    step.instance,
+  )
+  prove batch.steps[..at + 1][..at] == batch.steps[..at]
+  prove start + step_touches(batch.scene, batch.actions, batch.steps[..at + 1])
+    == (start + earlier) + own
+  squeezed_join(before, added, start + earlier, own)
+}
+
+proof fn steps_split(scene: Scene, actions: Actions, a: [Step], b: [Step]) {
+  claim step_touches(scene, actions, a + b)
+    == step_touches(scene, actions, a) + step_touches(scene, actions, b)
+
+  if b.size == 0 { return }
+  steps_split(scene, actions, a, b[..b.size - 1])
+  prove (a + b)[..a.size + b.size - 1] == a + b[..b.size - 1]
+}
+
+pub proof fn steps_are_added(
+  batch: Batch,
+  start: [Touch],
+  before: [Touch],
+  after: [Touch],
+  at: Int,
+  end: Int,
+  count: Int,
+) {
+  require at <= end <= batch.steps.size,
+    batch.leads(start, before, at),
+    batch.part(at, end).leads(before, after, count)
+  claim batch.leads(start, after, at + count)
+
+  (earlier, later) = (batch.steps[..at], batch.steps[at..end][..count])
+  prove earlier + later == batch.steps[..at + count]
+  steps_split(batch.scene, batch.actions, earlier, later)
+  (done, added) = (
+    step_touches(batch.scene, batch.actions, earlier),
+    step_touches(batch.scene, batch.actions, later),
+  )
+  squeezed_join(before, added, start + done, added)
+  prove (start + done) + added == start + (done + added)
+}
+
+pub proof fn history_is_kept(
+  batch: Batch,
+  history: [Touch],
+  before: [Touch],
+  after: [Touch],
+  count: Int,
+) {
+  require batch.leads(before, after, count)
+  claim batch.leads(history + before, history + after, count)
+
+  added = step_touches(batch.scene, batch.actions, batch.steps[..count])
+  squeezed_join(history, after, history, before + added)
+  prove history + (before + added) == (history + before) + added
+}

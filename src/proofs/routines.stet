@@ -232,3 +232,8 @@ pub spec fn sweep_bounds(scene: Scene, span: Span, instance: u32, first: Int, la
   first == line_of(start, scene.line_bytes)
     and last == line_of(start + span.column.size - 1, scene.line_bytes)
 }
+
+pub spec fn Routines.touches_of(self, routine: Routine, instance: u32) -> [Touch] {
+  if not (routine.first_span <= routine.end_span <= @spans.size) { return [] }
+  routine_touches(@scene(), @spans[routine.first_span..routine.end_span], routine.thread, instance)
+}
