@@ -42,6 +42,10 @@ pub spec fn Caches.geometry(self) -> Geometry { @contents.geometry }
 
 pub spec fn Caches.thread_count(self) -> Int { @contents.thread_count }
 
+pub spec fn Caches.is_like(self, other: Caches) -> Bool {
+  @geometry() == other.geometry() and @thread_count() == other.thread_count()
+}
+
 type Contents {
   geometry: Geometry,
   thread_count: Size,
@@ -69,7 +73,7 @@ pub fn Caches.new(geometry: Geometry, thread_count: Size) -> Caches {
 pub inline fn Caches.touch(edit self, thread: ThreadId, line: Int, is_write: Bool) {
   require thread < @contents.thread_count, line >= 0
   claim @touches == old @touches + [Touch { thread, line, is_write }]
-  claim @geometry() == (old self).geometry() and @thread_count() == (old self).thread_count()
+  claim @is_like(old self)
 
   spec before = @contents
   is_fetch = @contents.load(thread, line)

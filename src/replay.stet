@@ -1,12 +1,18 @@
 // Replays a trace against the cache model, and prices what it counts.
 import ./cache { Caches, Geometry }
-import ./division { Division }
+import ./cache_rules { Touch, fetches_of, invalidations_of, squeezed }
+import ./division { Division, is_sound }
 import ./layout { Layout }
 import ./record { Record }
-import ./routines { Addresses, Routine, Routines, everywhere }
-import ./segment { Segment }
+import ./replay_rules {
+  Batch, Scene, accesses_of, index_reads_below, index_reads_of, no_steps_yet, sweep, trace_touches,
+}
+import ./routines { Addresses, Routine, Routines, everywhere, routine_touches }
+import ./segment { Actions, Segment }
 import ./trace { Trace }
 import ./vector_replay { VectorReplay }
+
+part proofs/replay
 
 const steps_at_once = 512
 
@@ -29,8 +35,34 @@ pub fn Machine.cost(self, counts: Counts) -> i128 {
 
 // Replays the whole trace, starting with empty caches. The division has to be free of flaws.
 pub fn replay(declared: Record, traced: Trace, machine: Machine, divided: Division) -> Counts {
+  claim if is_sound(divided, declared) {
+    line_bytes = machine.geometry.line_bytes
+    scene = Scene {
+      placed: Layout(declared, traced, divided, line_bytes),
+      slots: traced.slots,
+      line_bytes,
+    }
+
+    follows_rules(result, scene, traced.segments, machine.geometry, traced.thread_names.size)
+  }
+
   placed = Layout(declared, traced, divided, machine.geometry.line_bytes)
   Replay(placed, machine.geometry, traced).run_all(traced.segments)
+}
+
+// These are the counts that README.md's model gives.
+pub spec fn follows_rules(
+  counts: Counts,
+  scene: Scene,
+  segments: [Segment],
+  geometry: Geometry,
+  thread_count: Int,
+) -> Bool {
+  touches = trace_touches(scene, segments)
+  counts.accesses == accesses_of(segments)
+    and counts.index_reads == segments.sum(piece => index_reads_of(scene, piece))
+    and counts.fetches == fetches_of(touches, geometry)
+    and counts.invalidations == invalidations_of(touches, geometry, thread_count)
 }
 
 // A replay that's under way.
@@ -43,6 +75,17 @@ pub fn Replay.new(
   traced: Trace,
   only: Addresses = everywhere,
 ) -> Replay {
+  claim identical(result.compiled.scene(), Scene {
+    placed,
+    slots: traced.slots,
+    line_bytes: geometry.line_bytes,
+  })
+
+  claim result.geometry() == geometry
+    and result.thread_count() == traced.thread_names.size
+    and result.has_played([])
+  claim if only == everywhere and placed.is_complete() { result.is_whole() }
+
   Replay {
     model: Model(placed, geometry, traced.thread_names.size, only),
     compiled: Routines(placed, traced.slots, geometry.line_bytes, only),
@@ -50,24 +93,82 @@ pub fn Replay.new(
 }
 
 fn Replay.run_all(take self, segments: [Segment]) -> Counts {
-  for piece in segments {
-    @begin(piece)
-    @run(piece, 0, piece.step_count)
+  claim if (old self).is_whole() and (old self).has_played([]) and every piece in segments {
+    piece.instance_count <= (old self).compiled.scene().placed.instance_count
+  } {
+    follows_rules(
+      result,
+      (old self).compiled.scene(),
+      segments,
+      (old self).geometry(),
+      (old self).thread_count(),
+    )
   }
 
+  spec scene = @compiled.scene()
+  spec is_exact = @is_whole()
+    and @has_played([])
+    and every piece in segments { piece.instance_count <= scene.placed.instance_count }
+  for at, piece in segments {
+    invariant @is_like(old self)
+    invariant if is_exact { @is_whole() and @has_played(segments[..at]) }
+
+    spec before = @touches()
+    @begin(piece)
+    @run(piece, 0, piece.step_count)
+    proof if is_exact {
+      prove piece.steps()[0..piece.step_count] == piece.steps()
+      segment_is_added(scene, segments, at, before, @touches())
+    }
+  }
+
+  proof cache_rules.squeezing_keeps_counts(@touches(), @geometry(), @thread_count())
+  proof cache_rules.squeezing_keeps_counts(
+    trace_touches(scene, segments),
+    @geometry(),
+    @thread_count(),
+  )
   @counts()
 }
 
 // Gets ready for a segment, and counts all of its accesses and index reads.
 pub fn Replay.begin(edit self, piece: Segment) {
+  claim @is_like(old self)
+    and @touches() == (old self).touches()
+    and @accesses == old @accesses + piece.accesses
+  claim if (old self).is_whole() {
+    @is_ready(piece.actions)
+      and @compiled.index_reads
+        == old @compiled.index_reads + index_reads_of(@compiled.scene(), piece)
+  }
+
   @accesses += piece.accesses
   @compiled.clear()
   match edit @model {
     :vector(fast) => fast.begin(piece, edit @compiled)
-    :general(_, by_action) => {
-      by_action.clear()
-      for id, repeats in piece.repeats {
-        by_action.push(@compiled.add(piece.actions.at(id), repeats))
+    :general(_, by_action) => add_routines(edit by_action, edit @compiled, piece)
+  }
+}
+
+fn add_routines(edit by_action: List<Routine>, edit compiled: Routines, piece: Segment) {
+  claim compiled.is_like(old compiled) and by_action.size == piece.actions.count()
+  claim compiled.index_reads == old compiled.index_reads + index_reads_of(compiled.scene(), piece)
+  claim if compiled.are_whole() { are_routines(by_action, compiled, piece.actions) }
+
+  by_action.clear()
+  for id, repeats in piece.repeats {
+    invariant compiled.is_like(old compiled) and by_action.size == id
+    invariant compiled.index_reads
+      == old compiled.index_reads + index_reads_below(compiled.scene(), piece, id)
+    invariant if compiled.are_whole() { are_routines(by_action, compiled, piece.actions) }
+
+    spec earlier = compiled.all_spans()
+    by_action.push(compiled.add(piece.actions.at(id), repeats))
+    proof replay_rules.index_reads_add_up(compiled.scene(), piece, id)
+    prove every routine in by_action[..id] {
+      if routine.first_span <= routine.end_span <= earlier.size {
+        compiled.all_spans()[routine.first_span..routine.end_span]
+          == earlier[routine.first_span..routine.end_span]
       }
     }
   }
@@ -75,11 +176,46 @@ pub fn Replay.begin(edit self, piece: Segment) {
 
 // Takes the segment that was begun last, and replays its steps from `from` up to `to`.
 pub fn Replay.run(edit self, piece: Segment, from: Int, to: Int) {
-  var instances = [u32(0); steps_at_once], actions = [u32(0); steps_at_once]
-  for first in from..to by steps_at_once {
+  claim @is_like(old self)
+  claim if (old self).can_run(piece) and 0 <= from <= to <= piece.step_count {
+    @is_whole() and @batch(piece).part(from, to).leads((old self).touches(), @touches(), to - from)
+  }
+
+  spec is_exact = @can_run(piece) and 0 <= from <= to <= piece.step_count
+  spec batch = @batch(piece).part(from, to)
+  proof no_steps_yet(batch, @touches())
+  var instances = [u32(0); steps_at_once], actions = [u32(0); steps_at_once], first = from
+  while first < to {
+    invariant @is_like(old self)
+    invariant if is_exact {
+      from <= first <= to
+        and @is_ready(piece.actions)
+        and batch.leads((old self).touches(), @touches(), first - from)
+    }
+
     count = min(steps_at_once, to - first)
     piece.unpack(first, edit instances[..count], edit actions[..count])
-    @run_steps(instances[..count], actions[..count])
+    spec before = @touches()
+    spec next = batch.part(first - from, first - from + count)
+    prove if is_exact { next.steps == piece.steps()[first..first + count] }
+    @run_steps(
+      instances[..count],
+      actions[..count],
+      proof_only(if is_exact { some(next) } else { none }),
+    )
+    proof if is_exact {
+      replay_rules.steps_are_added(
+        batch,
+        (old self).touches(),
+        before,
+        @touches(),
+        first - from,
+        first - from + count,
+        count,
+      )
+    }
+
+    first += count
   }
 }
 
@@ -88,24 +224,74 @@ pub fn Replay.run_chosen(edit self, piece: Segment, from: Int, chosen: [u64]) {
   var instances = [u32(0); 2 * steps_at_once], actions = [u32(0); 2 * steps_at_once], first = from
   for words in chosen.chunks(instances.size / 64) {
     count = piece.unpack_chosen(first, words, edit instances, edit actions)
-    @run_steps(instances[..count], actions[..count])
+    @run_steps(instances[..count], actions[..count], proof_only(none))
     first += instances.size
   }
 }
 
-fn Replay.run_steps(edit self, instances: [u32], actions: [u32]) {
+// The batch is given if nothing is left out.
+fn Replay.run_steps(edit self, instances: [u32], actions: [u32], whole: ProofOnly<Batch?>) {
+  proved require if whole is some(batch) {
+    identical(batch.scene, @compiled.scene())
+      and batch.is_given_as(instances, actions)
+      and @is_ready(batch.actions)
+  }
+
+  claim @is_like(old self)
+  claim if whole is some(batch) {
+    @is_ready(batch.actions) and batch.leads((old self).touches(), @touches(), actions.size)
+  }
+
   match edit @model {
-    :vector(fast) => fast.run(@compiled, instances, actions, proof_only(none))
-    :general(caches, by_action) => for at, instance in instances {
-      run_routine(edit caches, @compiled, by_action[actions[at]], instance)
+    :vector(fast) => fast.run(@compiled, instances, actions, whole)
+    :general(caches, by_action) => {
+      spec start = caches.touches
+      proof if whole is some(batch) { no_steps_yet(batch, start) }
+      for at, instance in instances {
+        invariant caches.geometry() == (old self).geometry()
+          and caches.thread_count() == (old self).thread_count()
+        invariant if whole is some(batch) { batch.leads(start, caches.touches, at) }
+
+        routine = by_action[actions[at]]
+        spec before = caches.touches
+        run_routine(edit caches, @compiled, routine, instance)
+        proof if whole is some(batch) {
+          prove @compiled.has(routine, batch.actions.at(actions[at]))
+          replay_rules.step_is_added(
+            batch,
+            start,
+            before,
+            @compiled.touches_of(routine, instance),
+            caches.touches,
+            at,
+          )
+        }
+      }
     }
   }
 }
 
 inline fn run_routine(edit caches: Caches, compiled: Routines, routine: Routine, instance: u32) {
-  for span in compiled.spans_of(routine) {
+  claim caches.is_like(old caches)
+    and caches.touches == old caches.touches + compiled.touches_of(routine, instance)
+
+  spans = compiled.spans_of(routine)
+  for at, span in spans {
+    invariant caches.is_like(old caches)
+    invariant caches.touches
+      == old caches.touches
+        + routine_touches(compiled.scene(), spans[..at], routine.thread, instance)
+
+    spec before = caches.touches
     (first, end) = compiled.lines_of(span, instance)
-    for line in first..end { caches.touch(routine.thread, line, span.is_write) }
+    for line in first..end {
+      invariant caches.is_like(old caches)
+        and caches.touches == before + sweep(routine.thread, span.is_write, first, line - 1)
+
+      caches.touch(routine.thread, line, span.is_write)
+    }
+
+    prove spans[..at + 1][..at] == spans[..at]
   }
 }
 

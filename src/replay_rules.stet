@@ -10,6 +10,11 @@ part proofs/replay_rules
 // All that decides which line a byte of the record is in.
 pub spec data Scene { placed: Layout, slots: Slots, line_bytes: Int }
 
+// Each field that a line names is one access.
+pub spec fn accesses_of(segments: [Segment]) -> Int {
+  segments.sum(piece => piece.steps().sum(step => piece.actions.field_count(step.action)))
+}
+
 pub spec fn trace_touches(scene: Scene, segments: [Segment]) -> [Touch] {
   last = segments.last() else return []
   trace_touches(scene, segments[..segments.size - 1])
