@@ -40,7 +40,7 @@ pub type Caches {
 
 pub spec fn Caches.geometry(self) -> Geometry { @contents.geometry }
 
-pub spec fn Caches.thread_count(self) -> Int { @contents.thread_count }
+pub inline fn Caches.thread_count(self) -> Size { @contents.thread_count }
 
 pub spec fn Caches.is_like(self, other: Caches) -> Bool {
   @geometry() == other.geometry() and @thread_count() == other.thread_count()
@@ -71,7 +71,7 @@ pub fn Caches.new(geometry: Geometry, thread_count: Size) -> Caches {
 
 // A line is an address divided by the size of a line.
 pub inline fn Caches.touch(edit self, thread: ThreadId, line: Int, is_write: Bool) {
-  require thread < @contents.thread_count, line >= 0
+  proved require thread < @thread_count(), line >= 0
   claim @touches == old @touches + [Touch { thread, line, is_write }]
   claim @is_like(old self)
 

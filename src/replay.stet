@@ -272,6 +272,7 @@ fn Replay.run_steps(edit self, instances: [u32], actions: [u32], whole: ProofOnl
 }
 
 inline fn run_routine(edit caches: Caches, compiled: Routines, routine: Routine, instance: u32) {
+  require routine.thread < caches.thread_count()
   claim caches.is_like(old caches)
     and caches.touches == old caches.touches + compiled.touches_of(routine, instance)
 
@@ -284,6 +285,7 @@ inline fn run_routine(edit caches: Caches, compiled: Routines, routine: Routine,
 
     spec before = caches.touches
     (first, end) = compiled.lines_of(span, instance)
+    if first < 0 { panic("a layout starts at address 0") }
     for line in first..end {
       invariant caches.is_like(old caches)
         and caches.touches == before + sweep(routine.thread, span.is_write, first, line - 1)
