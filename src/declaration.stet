@@ -4,6 +4,9 @@ import scan { Scanner }
 import ./record { ByteCount, Field, FieldId, Record, Shape }
 
 const word_bytes = ascii_set_where(c => c is 'a'..='z' | 'A'..='Z' | '0'..='9' | '_')
+const blanks = ascii_set(" \t\r")
+const bracket_or_line_end = ascii_set(">\n")
+const quote_or_line_end = ascii_set("\"\n")
 const pointer_shape = Shape { size: 8, align: 8 }
 const qualifiers: List<Text> = ["const", "volatile", "restrict", "_Atomic"]
 
@@ -33,6 +36,7 @@ type Parser { scanner: Scanner, types: Map<Text, Shape>, pins: List<PinLine> = [
 
 pub fn parse(text: Str) -> Record {
   scanner = scan.new(text, scan.Comments { line: "//", open: "/*", close: "*/" })
+  check_line_ends(scanner, text)
   var parser = Parser { scanner, types: Map() }, last: Record? = none
   while parser.scanner.skip_to_token() is some(byte) {
     if byte == '#' { parser.read_directive() } else { last = parser.read_struct() }
@@ -43,17 +47,36 @@ pub fn parse(text: Str) -> Record {
   Record { ..found, pins }
 }
 
+// Before it looks for comments, a compiler ends a line at a lone CR, and joins one that ends in a
+// backslash to the next. Either can move a comment's end, and so hide a field or reveal one.
+fn check_line_ends(scanner: Scanner, text: Str) {
+  var start: Size = 0
+  for line in text.split('\n') {
+    content = line.trim_end()
+    if content.has('\r') {
+      fail scanner.error_at(start, "a line has to end in LF or CR LF")
+    }
+
+    if (content.strip_suffix("\\") else content.strip_suffix("??/")) is some(joined)
+        and (joined.contains("//") or joined.ends_with("*")) {
+      fail scanner.error_at(start, "C would join this comment's line to the next")
+    }
+
+    start += line.size + 1
+  }
+}
+
 // Other directives are refused, since one such as `#pragma pack` or `#if` changes the layout.
 fn Parser.read_directive(edit self) {
   offset = @next_offset()
   @scanner.expect_token("#")
   if @scanner.eat_keyword("include", word_bytes) {
-    _ = @scanner.eat_until('\n')
-    return
+    @skip_header_name()
+    return @end_directive()
   }
 
   is_pragma = @scanner.eat_keyword("pragma", word_bytes)
-  if is_pragma and @scanner.eat_keyword("once", word_bytes) { return }
+  if is_pragma and @scanner.eat_keyword("once", word_bytes) { return @end_directive() }
   if not is_pragma or not @scanner.eat_keyword("pin", word_bytes) {
     fail @scanner.error_at(offset, "expected #include, #pragma once or #pragma pin")
   }
@@ -64,6 +87,43 @@ fn Parser.read_directive(edit self) {
   while @scanner.eat_token(",") { names.push(@read_name()) }
   @scanner.expect_token(")")
   @pins.push(PinLine { names, offset })
+  @end_directive()
+}
+
+// It's in angle brackets or quotes, or else is a macro's name.
+fn Parser.skip_header_name(edit self) {
+  @skip_within_line()
+  if @scanner.eat("<") {
+    _ = @scanner.eat_until_one_of(bracket_or_line_end)
+    if @scanner.eat(">") { return }
+  } else if @scanner.eat("\"") {
+    _ = @scanner.eat_until_one_of(quote_or_line_end)
+    if @scanner.eat("\"") { return }
+  } else if not @scanner.eat_while(word_bytes).is_empty() {
+    return
+  }
+
+  fail @scanner.error("expected a header's name")
+}
+
+// A compiler would ignore anything else on the line, so it mustn't be read as a declaration.
+fn Parser.end_directive(edit self) {
+  @skip_within_line()
+  if @scanner.eat("//") { _ = @scanner.eat_until('\n') }
+  if not @scanner.is_at_end() and not @scanner.eat("\n") {
+    fail @scanner.error("expected the end of the directive's line")
+  }
+}
+
+// To C, a line goes on through a block comment, however many lines that has.
+fn Parser.skip_within_line(edit self) {
+  loop {
+    @scanner.skip_while(blanks)
+    start = @scanner.offset()
+    if not @scanner.eat("/*") { return }
+    _ = @scanner.eat_until_text("*/")
+    if not @scanner.eat("*/") { fail @scanner.error_at(start, "the comment has no end") }
+  }
 }
 
 fn Parser.resolve_pins(self, found: Record) -> List<List<FieldId>> {

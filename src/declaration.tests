@@ -83,3 +83,38 @@ test "an unknown pinned field or directive is refused" {
   expect mistake("{each("#pragma pack(1)", "#define N 4", "#if 0")}\nstruct R \{ int a; };")
     == "1: expected #include, #pragma once or #pragma pin"
 }
+
+test "a line end that would move a comment's end is refused" {
+  joined = "2: C would join this comment's line to the next"
+  ending = each("\\\n", "\\\r\n", "\\ \n", "??/\n")
+  expect mistake("struct R \{\n int a; // in C:{ending} long b;\n};") == joined
+  expect mistake("struct R \{\n int a; /* *{ending}/ long b; /* */\n};") == joined
+  expect mistake("struct R \{\n int a; // a\r long b;\n};") == "2: a line has to end in LF or CR LF"
+  expect parse("struct R \{\r\n int a; /* /{ending} long b; */\r\n};").fields.size == 1
+}
+
+test "a comment that begins after a directive hides what's in it" {
+  directive = each(
+    "#include <a//b.h>",
+    `#include "a/*b.h"`,
+    "#include NAME",
+    "#pragma once",
+    "#pragma pin(a)",
+  )
+  expect parse("struct R \{ int a; };\n{directive} /* was\nstruct S \{ long a; }; // */\n").name
+    == "R"
+  expect parse("{directive} /* one\n two */ // three\r\nstruct R \{ int a; };").name == "R"
+  expect mistake("struct R \{ int a; };\n{directive} /* open") == "2: the comment has no end"
+}
+
+test "a directive has its line to itself" {
+  start = "struct R \{ int a; };\n{each("#include <a.h>", "#pragma once", "#pragma pin(a)")}"
+  message = "expected the end of the directive's line"
+  expect mistake("{start} {each("", "\\\n")}struct S \{ long a; };") == "2: {message}"
+  expect mistake("{start} /*\n*/ struct S \{ long a; };") == "3: {message}"
+}
+
+test "an #include names a header" {
+  expect mistake("#include{each("", " <a.h", ` "a.h`)}\nstruct R \{ int a; };")
+    == "1: expected a header's name"
+}
