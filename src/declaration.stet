@@ -8,10 +8,19 @@ const blanks = ascii_set(" \t\r")
 const bracket_or_line_end = ascii_set(">\n")
 const quote_or_line_end = ascii_set("\"\n")
 const pointer_shape = Shape { size: 8, align: 8 }
-const qualifiers: List<Text> = ["const", "volatile", "restrict", "_Atomic"]
+const qualifiers: List<Text> = ["const", "volatile", "_Atomic"]
+const pointer_qualifiers: List<Text> = qualifiers + ["restrict"]
 
 const number_words: List<Text> = [
   "signed", "unsigned", "char", "short", "int", "long", "float", "double",
+]
+
+// The rest of C11's keywords, and one that compilers add to a number's type.
+const other_keywords: List<Text> = [
+  "auto", "break", "case", "continue", "default", "do", "else", "enum", "extern", "for", "goto",
+  "if", "inline", "register", "return", "sizeof", "static", "struct", "switch", "typedef", "union",
+  "void", "while", "_Alignas", "_Alignof", "_Bool", "_Complex", "_Generic", "_Imaginary",
+  "_Noreturn", "_Static_assert", "_Thread_local", "__int128",
 ]
 
 // Each of these is aligned to its size. Signs have been removed from the name.
@@ -27,7 +36,7 @@ table scalar_size(name: Str) -> ByteCount? {
 }
 
 // The type at the start of a declaration. One with no known shape can still be pointed to.
-data BaseType { text: Text, shape: Shape?, least_align: ByteCount, offset: Size }
+data BaseType { text: Text, shape: Shape?, align: ByteCount?, offset: Size }
 
 // The names in a `#pragma pin`, which are looked up once the record is known.
 data PinLine { names: List<Text>, offset: Size }
@@ -183,13 +192,14 @@ fn Parser.read_fields(edit self) -> List<Field> {
 }
 
 fn Parser.read_base_type(edit self) -> BaseType {
-  var words = List<Text>(), least_align: ByteCount = 1
+  var words = List<Text>(), align: ByteCount? = none
   if @eat_one_of(["alignas", "_Alignas"]) is some(keyword) {
     @scanner.expect_token("(")
-    least_align = @read_count()
-    if not least_align.is_power_of_two() { fail @scanner.error("expected a power of two") }
+    asked = @read_count()
+    if not asked.is_power_of_two() { fail @scanner.error("expected a power of two") }
     @scanner.expect_token(")")
-    words.push("{keyword}({least_align})")
+    words.push("{keyword}({asked})")
+    align = asked
   }
 
   words.append(@read_all_of(qualifiers))
@@ -201,15 +211,19 @@ fn Parser.read_base_type(edit self) -> BaseType {
   // A compiler may align an atomic struct more strictly than a plain one.
   is_atomic_struct = words.has("_Atomic") and @types.has(name)
   known_shape = if is_atomic_struct { none } else { shape }
-  BaseType { text: words.join(" "), shape: known_shape, least_align, offset }
+  BaseType { text: words.join(" "), shape: known_shape, align, offset }
 }
 
 fn Parser.read_type_name(edit self) -> (Text, Shape?) {
   words = @read_all_of(number_words)
   if not words.is_empty() {
     unsigned_name = words.filter(word => word != "signed" and word != "unsigned").join(" ")
-    return (words.join(" "), scalar_shape(unsigned_name))
+    most_signs = if words.has("float") or words.has("double") { 0 } else { 1 }
+    has_extra_sign = words.count(word => word == "signed" or word == "unsigned") > most_signs
+    return (words.join(" "), if has_extra_sign { none } else { scalar_shape(unsigned_name) })
   }
+
+  if @eat_one_of(["void", "_Bool", "__int128"]) is some(word) { return (word, scalar_shape(word)) }
 
   keyword = @eat_one_of(["struct", "union", "enum"])
   if keyword is not none and @scanner.skip_to_token() == '{' {
@@ -229,7 +243,7 @@ fn Parser.read_field(edit self, base: BaseType) -> Field {
   while @scanner.eat_token("*") {
     known_shape = pointer_shape
     declaration.add("*")
-    for qualifier in @read_all_of(qualifiers) { declaration.add("{qualifier} ") }
+    for qualifier in @read_all_of(pointer_qualifiers) { declaration.add("{qualifier} ") }
   }
 
   if @scanner.skip_to_token() == '(' { fail @scanner.error("write this pointer as void *") }
@@ -246,17 +260,26 @@ fn Parser.read_field(edit self, base: BaseType) -> Field {
     declaration.add("[{count}]")
   }
 
-  Field { name, declaration, shape: Shape { size, align: max(item.align, base.least_align) } }
+  align = base.align else item.align
+  if align < item.align {
+    fail @scanner.error_at(start, "{name} needs an alignment of {item.align}")
+  }
+
+  Field { name, declaration, shape: Shape { size, align } }
 }
 
 fn Parser.read_name(edit self) -> Text {
   start = @next_offset()
   word = @scanner.eat_word(word_bytes)
-  if word.is_empty() or word[0].is_digit() or number_words.has(word) {
+  if word.is_empty() or word[0].is_digit() or is_keyword(word) {
     fail @scanner.error_at(start, "expected a name")
   }
 
   word
+}
+
+fn is_keyword(word: Str) -> Bool {
+  number_words.has(word) or pointer_qualifiers.has(word) or other_keywords.has(word)
 }
 
 // A leading zero is refused, since C would read the number as octal.

@@ -118,3 +118,12 @@ test "an #include names a header" {
   expect mistake("#include{each("", " <a.h", ` "a.h`)}\nstruct R \{ int a; };")
     == "1: expected a header's name"
 }
+
+test "what a C compiler wouldn't take as a field isn't given a size" {
+  type_name = each("unsigned float", "signed long double", "signed unsigned", "void", "__int128")
+  expect mistake("struct R \{ {type_name} a; };") == "1: the size of {type_name} isn't known"
+  expect mistake("struct R \{ alignas(4) char a, *b; };") == "1: b needs an alignment of 8"
+  member =
+    each("double _Complex", "unsigned __int128", "int static", "int a, const", "restrict int a")
+  expect mistake("struct R \{ {member}; };") == "1: expected a name"
+}
