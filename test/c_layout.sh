@@ -1,5 +1,6 @@
 #!/bin/sh
-# Has a C compiler confirm that the printed structs compile, and have the sizes that are printed.
+# Has a C compiler confirm that the printed structs compile and have the sizes that are printed, and
+# that their fields have the types that it reads in the header.
 set -e
 if ! command -v cc > /dev/null || [ "$(uname -sm)" != "Linux x86_64" ]; then
   echo "needs a C compiler for x86-64 Linux" > "$SKIP_FILE"
@@ -26,18 +27,45 @@ struct Outer {
 };
 END
 
-for division in 'a b c d e f g h i j k l' 'l d a | g c f @a | e i @d | k b @ | j h'; do
-  echo '0 main w a' | "$PROGRAM" record.h - --replay "$division" > report
-  {
-    echo '#include "record.h"'
-    awk '
-      /^Record:/ { printf "_Static_assert(sizeof(struct Outer) == %d, \"Outer\");\n", $(NF - 1) }
-      /^\/\/ / { size = $5 }
-      /^struct / { name = "Printed_" $2; print "struct " name " {"; next }
-      name { print }
-      /^};/ { printf "_Static_assert(sizeof(struct %s) == %d, \"%s\");\n", name, size, name; name = "" }
-    ' report
-  } > check.c
+# Takes a header, its record's type and a division.
+check() {
+  "$PROGRAM" "$1" - --replay "$3" < /dev/null > report
+  awk -v header="$1" -v record="$2" '
+    function assert(fact) { facts = facts "_Static_assert(" fact ", \"" header "\");\n" }
+    BEGIN {
+      split("stdalign stdbool stddef stdint sys/types", includes, " ")
+      for (k in includes) print "#include <" includes[k] ".h>"
+      print "#include \"" header "\""
+    }
+    /^(Record:|\/\/ )/ { gsub(",", "") }
+    /^Record:/ { assert("sizeof(" record ") == " $(NF - 1)) }
+    /^\/\/ / { size = $5 }
+    /^struct / { name = "struct Printed_" $2; print name " {"; next }
+    name { print }
+    name && /never touched/ {
+      field = $0
+      sub(/[[;].*/, "", field)
+      sub(/.*[ *]/, "", field)
+      printed = "((" name " *)0)->" field
+      declared = "((" record " *)0)->" field
+      assert("_Generic(&" printed ", __typeof__(&" declared "): 1)")
+      assert("__alignof__(" printed ") == __alignof__(" declared ")")
+    }
+    /^};/ { assert("sizeof(" name ") == " size); name = "" }
+    END { printf "%s", facts }
+  ' report > check.c
   grep -q 'sizeof(struct Printed_' check.c
-  cc -std=c11 -fsyntax-only check.c
-done
+  grep -q '_Generic' check.c
+  cc -std=c11 -w -fsyntax-only check.c
+}
+
+check record.h 'struct Outer' 'a b c d e f g h i j k l'
+check record.h 'struct Outer' 'l d a | g c f @a | e i @d | k b @ | j h'
+
+# A division names every field that was written, so one that's missed or imagined is refused.
+awk -v count=150 -f "$(dirname "$0")/headers.awk" > cases
+test "$(wc -l < cases)" = 150
+while IFS=';' read -r n record apart grouped; do
+  check "$n.h" "$record" "$apart"
+  check "$n.h" "$record" "$grouped"
+done < cases
