@@ -106,7 +106,12 @@ fn Builder.add_ended_line(edit self, line: [u8]) { @add_line(line.strip_suffix("
 pub fn Builder.add_line(edit self, line: [u8]) {
   @line_number += 1
   start = line.skip(0, blanks)
-  if start == line.size or line[start] == '#' { return }
+  if start == line.size { return }
+  if line[start] == '#' {
+    // If a trace's lines ended in CR alone, one comment would hide all the rest.
+    if line.trim_end().has('\r') { fail @error("a line has to end in LF or CR LF") }
+    return
+  }
 
   var end = start
   while end < line.size and not blanks.has(line[end]) { end += 1 }

@@ -1,5 +1,5 @@
 // A plain reader and sampler, which keep a whole trace in one list and go through it line by line.
-// They call none of the program's code. The tests give them only valid traces.
+// They call none of the program's code. Apart from first_mistake, they take only valid traces.
 import random
 import ./record { Record }
 
@@ -22,6 +22,29 @@ pub fn lines(declared: Record, text: Str) -> List<Line> {
       }),
     }
   })
+}
+
+// Takes lines that each end in LF, and returns the number of the first that README.md doesn't
+// allow.
+pub fn first_mistake(declared: Record, text: [u8]) -> Int? {
+  all = text.split('\n').list()
+  all
+    .find_where(line => not is_valid(declared, line.strip_suffix("\r") else line))
+    .map(at => at + 1)
+}
+
+fn is_valid(declared: Record, line: [u8]) -> Bool {
+  pieces =
+    line.split_where(byte => byte == ' ' or byte == '\t').filter(piece => not piece.is_empty())
+  first = pieces.first() else return true
+  if first[0] == '#' { return not line.trim_end().has('\r') }
+  words = line.words().list()
+  line.utf8() is not none
+    and first.all(byte => byte.is_digit())
+    and (first.to_int() is some(instance) and instance < 1 << 32)
+    and words.size >= 4
+    and (words[2] == "r" or words[2] == "w")
+    and words[3..].all(name => declared.fields.any(field => field.name.bytes == name))
 }
 
 pub fn sample(all: [Line], window_count: Int, window_size: Int) -> List<Line> {

@@ -121,3 +121,30 @@ test "a line that's nearly a known one is still refused" {
   bad = each("4294967296 t r a", "10000000000000000 t r a", "1x t r a", " t r a", "1 t r a\0")
   expect parsed(known + bad + "\n" + known) fails LineError { line: 301, .. }
 }
+
+test "a damaged trace is refused at its first bad line, or else read whole" (
+  seed: u64,
+  any_byte: u8,
+) {
+  var rng = random.new(seed)
+  var text = concat([untidy_text(3, edit rng), "\n\n"])
+  for _ in 0..=rng.below(2) {
+    at = rng.below(text.size - 1)
+    byte = [any_byte, 0, '\n', '\r', ' ', '#', '-', '9', 0xb0][rng.below(9)]
+    if rng.below(2) == 0 { text[at] = byte } else { text.insert(at, byte) }
+  }
+
+  declared = numbered_record(3)
+  (found, mistake) = outcome((edit builder) => builder.add_lines(text))
+  expect mistake?.line == plain_trace.first_mistake(declared, text)
+  if mistake is none {
+    expect found == plain_trace.lines(declared, text.utf8_lossy())
+  }
+}
+
+test "a comment can't hide lines that end in CR alone" {
+  expect parsed("# a note\r1 t r a\r2 t r a\r") fails LineError {
+    line: 1,
+    message: "a line has to end in LF or CR LF",
+  }
+}

@@ -42,3 +42,14 @@ test "only the file's first line may have a byte-order mark, and only a line fee
 
   expect read_text("1 t r f0\n\r", each(4..20)) fails LineError { line: 2, .. }
 }
+
+test "a failing disk gives an error or the whole trace, and never a part of it" {
+  declared = numbered_record(5)
+  text = List.filled_by(40, n => "{n} t{n % 3} r f{n % 5}\n").join("")
+  range_bytes = each(100, 1000)
+  io.save("trace", text)
+  simulate(() => {
+    traced = read(declared, "trace", range_bytes) catch io.Error(_) { return }
+    expect lines_of(declared, traced, traced.segments) == plain_trace.lines(declared, text)
+  })
+}
