@@ -3,6 +3,7 @@ import random
 import server/scenarios { CommandResult, run_command }
 import ./helpers { Case, random_case, random_division }
 import ./plain
+import ./plain_trace
 
 const ship = "struct Ship \{ float x; char name[120]; float y; };\n#pragma pin(x, y)\n"
 
@@ -128,8 +129,41 @@ fn check_report(shown: Str, case: Case, divisions: [Division]) -> List<Int> {
     expect printed == numbers.map(n => n.with_commas())
   }
 
+  check_structs(shown, case, divisions[divisions.size - 1])
   expect shown.contains("\nRecommended: ") == (costs.size == 2 and costs[1] < costs[0])
   costs
+}
+
+// The structs are what a user pastes, so they have to be the division that was counted.
+fn check_structs(shown: Str, case: Case, divided: Division) {
+  sections = shown.split_text("\n\n").filter(section => section.starts_with("// "))
+  expect sections.size == divided.parts.size
+
+  var bytes = 0
+  for at, part in divided.parts {
+    lines = sections[at].lines()
+    guest_count =
+      divided.parts.count(other => other.storage is :index_beside(host) and part.fields.has(host))
+    members = lines[2..lines.size - 1].map(line => "{line.cut(';').0.trim()}")
+    expect members[..part.fields.size]
+      == part.fields.map(id => case.declared.fields[id].declaration)
+    expect members[part.fields.size..].map(member => member.starts_with("uint32_t index_"))
+      == List.filled(guest_count, true)
+    expect lines[0].ends_with("one for each instance") == (part.storage is :direct)
+
+    // As in `// 3 rows of 16 bytes`.
+    words = lines[0].words().list()
+    bytes += number_in(words[1]) * number_in(words[4])
+  }
+
+  highest = plain_trace.lines(case.declared, case.text).map(line => line.instance).max() else -1
+  index_bytes = 4 * (highest + 1) * divided.parts.count(part => part.storage is :index_array)
+  expect bytes + index_bytes
+    == plain.bytes_of_memory(case.declared, case.text, case.machine, divided)
+}
+
+fn number_in(word: Str) -> Int {
+  word.replace(",", "").to_int() else panic("{word} isn't a number")
 }
 
 fn priced_case(edit rng: random.Rng) -> Case {

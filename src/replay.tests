@@ -51,6 +51,29 @@ test "the counts are those of the plain replay, with more than 64 threads" (seed
     == plain.replay(declared, text, machine, divided)
 }
 
+test "the counts are those of the plain replay, with more than 8 ways" (seed: u64) {
+  var rng = random.new(seed)
+  case = random_case(edit rng)
+  machine = machine_of(1 << rng.below(3), 9 + rng.below(12), 1 << rng.below(6))
+  divided = random_division(case.declared.fields.size, edit rng)
+  expect replay(case.declared, case.traced, machine, divided)
+    == plain.replay(case.declared, case.text, machine, divided)
+}
+
+// The proofs take each instance's row from the code, and the plain replay can't reach these.
+test "sparse instances get the rows of an indexed part in order" (far: List<u32>, near: List<u8>) {
+  declared = record_of("int a, b;")
+  instances = far + near.map(n => u32(n) + 1_000_000)
+  lines =
+    List.filled_by(instances.size, k => "{instances[k]} t r {if k % 3 == 0 { "a" } else { "b" }}")
+  traced = trace_of(declared, lines.join("\n"))
+  with_rows =
+    Set.of(List.filled_by(instances.size.ceil_div(3), k => instances[3 * k])).keys().sorted()
+  rows = layout.Rows(traced, [0])
+  expect rows.count == with_rows.size
+  for row, instance in with_rows { expect rows.row_of(traced.slots.slot_of(instance)) == row }
+}
+
 // Replays with the general model, whether or not the vector one could be used.
 fn general_replay(declared: Record, traced: Trace, machine: Machine, divided: Division) -> Counts {
   geometry = machine.geometry

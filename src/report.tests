@@ -51,3 +51,10 @@ test "only a lower cost is recommended" {
   expect verdict(100, 350) == "Not recommended: this division costs 250.0% more.\n"
   expect verdict(100, none) == "Keep the original: no division that was tried costs less.\n"
 }
+
+test "a field's writers are named, unless there are more than three" {
+  declared = record_of("int a, b;")
+  traced = trace_of(declared, "0 one w a b\n0 two w a b\n0 three w a b\n0 four w b\n0 four r a")
+  expect traced.usage.map(used => describe_usage(traced, used))
+    == ["1 read, 3 writes (one, two, three)", "0 reads, 4 writes (4 threads)"]
+}

@@ -53,3 +53,10 @@ test "a failing disk gives an error or the whole trace, and never a part of it" 
     expect lines_of(declared, traced, traced.segments) == plain_trace.lines(declared, text)
   })
 }
+
+test "a file that's cut short while it's read isn't taken for the whole trace" {
+  io.save("trace", "1 t r f0\n".repeat(20))
+  file = io.open("trace")
+  Disk.size.answer_next(:ok(each(181, 900)))
+  expect read_ranges(numbered_record(5), file, each(10, 45, 100)) fails io.Error { .. }
+}

@@ -31,3 +31,11 @@ echo '0 main r nothing' | "$PROGRAM" "$demo/particle.h" - > out 2> err || code=$
 test "$code" = 1
 test ! -s out
 grep -q 'the record has no field nothing' err
+
+# A report that can't be written mustn't look like a success.
+if [ -w /dev/full ]; then
+  code=0
+  "$PROGRAM" "$demo/particle.h" - < /dev/null > /dev/full 2> err || code=$?
+  test "$code" = 3
+  grep -q 'the output is incomplete' err
+fi
