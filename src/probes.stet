@@ -217,8 +217,6 @@ pub fn Probes.fill_from_spans(
     proof if is_whole {
       span_is_ended(scene, lanes, spans[..at], span, address, routine.thread)
     }
-
-    prove spans[..at] + [span] == spans[..at + 1]
   }
 
   @is_regular = count > 0

@@ -160,17 +160,9 @@ fn add_routines(edit by_action: List<Routine>, edit compiled: Routines, piece: S
     invariant compiled.is_like(old compiled) and by_action.size == id
     invariant compiled.index_reads
       == old compiled.index_reads + index_reads_below(compiled.scene(), piece, id)
-    invariant if compiled.are_whole() { are_routines(by_action, compiled, piece.actions) }
 
-    spec earlier = compiled.all_spans()
     by_action.push(compiled.add(piece.actions.at(id), repeats))
     proof replay_rules.index_reads_add_up(compiled.scene(), piece, id)
-    prove every routine in by_action[..id] {
-      if routine.first_span <= routine.end_span <= earlier.size {
-        compiled.all_spans()[routine.first_span..routine.end_span]
-          == earlier[routine.first_span..routine.end_span]
-      }
-    }
   }
 }
 
@@ -183,10 +175,8 @@ pub fn Replay.run(edit self, piece: Segment, from: Int, to: Int) {
 
   spec is_exact = @can_run(piece) and 0 <= from <= to <= piece.step_count
   spec batch = @batch(piece).part(from, to)
-  proof no_steps_yet(batch, @touches())
   var instances = [u32(0); steps_at_once], actions = [u32(0); steps_at_once], first = from
   while first < to {
-    invariant @is_like(old self)
     invariant if is_exact {
       from <= first <= to
         and @is_ready(piece.actions)
@@ -197,7 +187,6 @@ pub fn Replay.run(edit self, piece: Segment, from: Int, to: Int) {
     piece.unpack(first, edit instances[..count], edit actions[..count])
     spec before = @touches()
     spec next = batch.part(first - from, first - from + count)
-    prove if is_exact { next.steps == piece.steps()[first..first + count] }
     @run_steps(
       instances[..count],
       actions[..count],
@@ -278,11 +267,6 @@ inline fn run_routine(edit caches: Caches, compiled: Routines, routine: Routine,
 
   spans = compiled.spans_of(routine)
   for at, span in spans {
-    invariant caches.is_like(old caches)
-    invariant caches.touches
-      == old caches.touches
-        + routine_touches(compiled.scene(), spans[..at], routine.thread, instance)
-
     spec before = caches.touches
     (first, end) = compiled.lines_of(span, instance)
     if first < 0 { panic("a layout starts at address 0") }

@@ -78,7 +78,6 @@ inline fn Routines.add_spans(edit self, action: Action) {
 
   spec scene = @scene()
   spec first = @spans.size
-  proof no_spans_yet(scene, action)
   var last_home = -1
   for k, id in action.fields {
     invariant (old @spans).is_prefix_of(@spans) and lists_lookups(scene, @looked_up, action, k)
@@ -104,10 +103,8 @@ inline fn Routines.add_spans(edit self, action: Action) {
       }
     } else {
       prove not reads_index(scene, action, k)
-      proof if @are_whole() { index_is_skipped(scene, so_far, action, k) }
     }
 
-    prove lists_lookups(scene, @looked_up, action, k + 1)
     column = @placed.columns[id]
     if not @only.has(column) { continue }
     indexed_part: Size? = if @indexes[home] is none { none } else { home }

@@ -97,7 +97,7 @@ pub spec fn is_dropped(dropped: Int, lane: Int) -> Bool {
 }
 
 pub proof fn top_bits_are_lanes(row: Row) {
-  claim every k in 0..8 { is_dropped(top_bits(row), k) == (top_bit(row[k]) == 1) } by { cases k }
+  claim every k in 0..8 { is_dropped(top_bits(row), k) == (top_bit(row[k]) == 1) }
 }
 
 // By the mask of the lanes that are dropped, the other lanes and how many they are.

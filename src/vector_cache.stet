@@ -253,7 +253,6 @@ inline fn count_hit(edit hits: Row, same: Row, way: ProofOnly<Int>) {
   claim lane_sum(hits) == lane_sum(old hits) + Int(way < 8)
 
   for k in 0..8 { hits[k] = hits[k] -% same[k] }
-  prove every k in 0..8 { hits[k] == (old hits)[k] + Int(k == way) }
 }
 
 // Counts the copies that threads other than the writer have, by way. `same` marks the writer's own.

@@ -103,21 +103,6 @@ pub simd fn VectorReplay.begin(edit self, piece: Segment, edit compiled: Routine
     }
 
     proof if whole is some(scene) { index_reads_add_up(scene, piece, id) }
-    prove every k in 0..id {
-      if whole is some(scene) {
-        @probes[k].are_for(scene, compiled.all_spans(), piece.actions.at(k))
-      }
-    } by {
-      if whole is some(scene) {
-        later_spans_change_nothing(
-          @probes[k],
-          scene,
-          earlier,
-          compiled.all_spans(),
-          piece.actions.at(k),
-        )
-      }
-    }
   }
 }
 
@@ -257,15 +242,11 @@ inline fn VectorReplay.queue_one(
     == (old self).with_queue(old queued) + [Touch { thread, line, is_write }]
 
   if queued > queue_size { @flush(edit queued) }
-  spec before = @queue[..queued]
   @queue[queued] = u32(line << @caches.line_shift) | mark(thread, is_write)
   prove 0 <= line < 1 << (32 - @caches.line_shift)
-      and u32(line) <<% @caches.line_shift == line << @caches.line_shift by {
-    cases @caches.line_shift
-  }
+    and u32(line) <<% @caches.line_shift == line << @caches.line_shift
 
   proof word_keeps_mark(u32(line), mark(thread, is_write), @caches.line_shift, @caches.real_threads)
-  prove @queue[..queued + 1] == before + [@queue[queued]]
   queued += 1
 }
 

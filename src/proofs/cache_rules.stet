@@ -15,8 +15,6 @@ pub spec fn squeezed(touches: [Touch]) -> [Touch] {
 pub proof fn one_more(touches: [Touch], next: Touch) {
   claim squeezed(touches + [next])
     == if touches.last() == next { squeezed(touches) } else { squeezed(touches) + [next] }
-
-  prove (touches + [next])[..touches.size] == touches
 }
 
 spec fn glued(a: [Touch], b: [Touch]) -> [Touch] {
@@ -39,7 +37,6 @@ pub proof fn squeezed_join(a: [Touch], b: [Touch], like_a: [Touch], like_b: [Tou
   claim squeezed(a + b) == squeezed(like_a + like_b)
 
   squeezes_in_halves(a, b)
-  squeezes_in_halves(like_a, like_b)
 }
 
 proof fn held_is_squeezed(touches: [Touch], geometry: Geometry, thread: Int, set: Int) {
@@ -54,8 +51,6 @@ proof fn held_is_squeezed(touches: [Touch], geometry: Geometry, thread: Int, set
       last.line,
       geometry.ways,
     )
-  } else {
-    prove (squeezed(before) + [last])[..squeezed(before).size] == squeezed(before)
   }
 }
 
@@ -77,13 +72,6 @@ pub proof fn toucher_holds_line(touches: [Touch], geometry: Geometry, thread: In
   } else {
     true
   }
-
-  line = touches[touches.size - 1].line
-  repeat_changes_nothing(
-    held(touches[..touches.size - 1], geometry, thread, line % geometry.sets),
-    line,
-    geometry.ways,
-  )
 }
 
 pub proof fn squeezing_keeps_counts(touches: [Touch], geometry: Geometry, thread_count: Int) {
@@ -98,8 +86,6 @@ pub proof fn squeezing_keeps_counts(touches: [Touch], geometry: Geometry, thread
     toucher_holds_line(before, geometry, last.thread)
     prove every thread in 0..thread_count {
       not (last.is_write and thread != last.thread and holds(before, geometry, thread, last.line))
-    } by {
-      toucher_holds_line(before, geometry, thread)
     }
   } else {
     set = last.line % geometry.sets
@@ -107,11 +93,7 @@ pub proof fn squeezing_keeps_counts(touches: [Touch], geometry: Geometry, thread
     prove every thread in 0..thread_count {
       holds(squeezed(before), geometry, thread, last.line)
         == holds(before, geometry, thread, last.line)
-    } by {
-      held_is_squeezed(before, geometry, thread, set)
     }
-
-    prove (squeezed(before) + [last])[..squeezed(before).size] == squeezed(before)
   }
 }
 
@@ -152,8 +134,6 @@ proof fn thread_gains(
         0
       }
 
-  prove (touches + [next])[..touches.size] == touches
-
   if set_count > 0 { thread_gains(touches, geometry, thread, next, set_count - 1) }
 }
 
@@ -193,5 +173,4 @@ proof fn held_lines_were_fetched(touches: [Touch], geometry: Geometry, thread_co
   before = touches[..touches.size - 1]
   held_lines_were_fetched(before, geometry, thread_count)
   all_gain(before, geometry, last, thread_count)
-  prove before + [last] == touches
 }

@@ -73,11 +73,6 @@ pub proof fn later_spans_change_nothing(
 ) {
   require filled.are_for(scene, spans, action), spans.is_prefix_of(more)
   claim filled.are_for(scene, more, action)
-
-  if not filled.is_regular {
-    (first, end) = (filled.routine.first_span, filled.routine.end_span)
-    prove spans[first..end] == more[first..end]
-  }
 }
 
 // Bytes that share a line in every row
@@ -122,10 +117,6 @@ proof fn blocks_decide_line(
   require address >= 0, stride_blocks >= 0, row >= 0, block > 0, blocks_per_line > 0
   claim line_of(address + row * (stride_blocks * block), block * blocks_per_line)
     == (address / block + row * stride_blocks) / blocks_per_line
-
-  moved = address + row * (stride_blocks * block)
-  prove moved / block == address / block + row * stride_blocks
-  prove moved / (block * blocks_per_line) == moved / block / blocks_per_line
 }
 
 // What of_fields finds, for a replay that leaves nothing out.
@@ -220,7 +211,6 @@ proof fn span_is_begun(scene: Scene, lanes: [Lane], spans: [Span], next: Span, t
   } by {
     added = [lane.touch(instance, scene.line_bytes)]
     earlier = lane_touches(lanes, instance, scene.line_bytes)
-    prove touches_up_to(scene, next, next.column.start, thread, instance) == added
     prove lane_touches(lanes + [lane], instance, scene.line_bytes) == earlier + added
     squeezed_join(earlier, added, routine_touches(scene, spans, thread, instance), added)
   }
@@ -251,27 +241,10 @@ proof fn span_goes_on(
     earlier = lane_touches(lanes, instance, size)
     whole_spans = routine_touches(scene, spans, thread, instance)
     begun = touches_up_to(scene, next, from, thread, instance)
-    line = line_of(to + offset, size)
     lines_are_near(next.column.start + offset, from + offset, size)
     lines_are_near(from + offset, to + offset, size)
-    sweeps_join(
-      thread,
-      next.is_write,
-      line_of(next.column.start + offset, size),
-      line_of(from + offset, size),
-      line,
-      line,
-    )
-    prove sweep(thread, next.is_write, line, line) == added
     prove lane_touches(lanes + [lane], instance, size) == earlier + added
     squeezed_join(earlier, added, whole_spans + begun, added)
-    squeezed_join(
-      whole_spans,
-      begun + added,
-      whole_spans,
-      touches_up_to(scene, next, to, thread, instance),
-    )
-    prove (whole_spans + begun) + added == whole_spans + (begun + added)
   }
 }
 
@@ -292,12 +265,6 @@ proof fn span_is_ended(
       scene.line_bytes,
     )
   claim cover(scene, lanes, spans + [next], thread)
-
-  prove (spans + [next])[..spans.size] == spans
-  prove every instance: u32 {
-    touches_up_to(scene, next, address, thread, instance)
-      == routines.span_touches(scene, next, thread, instance)
-  }
 }
 
 // The rows have these lanes, and the spare ones repeat the last.
@@ -319,11 +286,6 @@ proof fn spare_lanes_add_nothing(all: [Lane], count: Int, instance: u32, line_by
   if all.size == count { return }
   fewer = all[..all.size - 1]
   spare_lanes_add_nothing(fewer, count, instance, line_bytes)
-  last = all[all.size - 1].touch(instance, line_bytes)
-  prove fewer[..count] == all[..count]
-  prove lane_touches(all, instance, line_bytes)
-    == lane_touches(fewer, instance, line_bytes) + [last]
-  cache_rules.one_more(lane_touches(fewer, instance, line_bytes), last)
 }
 
 proof fn lanes_are_done(
@@ -340,7 +302,6 @@ proof fn lanes_are_done(
   claim act_as(scene, filled.lanes(), action) and stay_inside(filled.lanes(), scene.placed)
 
   prove every k in 0..8 { filled.lanes()[k] == lanes[min(k, lanes.size - 1)] }
-  prove filled.lanes()[..lanes.size] == lanes
   prove every instance: u32 {
     squeezed(lane_touches(filled.lanes(), instance, scene.line_bytes))
       == squeezed(action_touches(scene, action, action.fields.size, instance))
@@ -387,9 +348,6 @@ spec fn cover_fields(
 
 proof fn no_fields_yet(scene: Scene, action: Action) {
   claim cover_fields(scene, [], [], action, 0)
-
-  no_lanes_yet(scene, action.thread)
-  routines.no_spans_yet(scene, action)
 }
 
 proof fn field_is_covered(
@@ -421,19 +379,10 @@ proof fn field_is_covered(
   span_is_begun(scene, lanes, spans, span, thread)
   begun = lanes + [lane_at(span, field.first, thread)]
   if field.lanes == 1 {
-    prove begun == lanes + field_lanes(field, action)
     span_is_ended(scene, begun, spans, span, field.first, thread)
   } else {
     span_goes_on(scene, begun, spans, span, field.first, field.last, thread)
     prove begun + [lane_at(span, field.last, thread)] == lanes + field_lanes(field, action)
-    span_is_ended(
-      scene,
-      begun + [lane_at(span, field.last, thread)],
-      spans,
-      span,
-      field.last,
-      thread,
-    )
   }
 }
 
@@ -451,11 +400,7 @@ proof fn fields_are_done(
   claim filled.are_for(scene, [], action)
     and action_index_reads(scene, action, action.fields.size) == 0
 
-  if lanes.size > 0 {
-    lanes_are_done(filled, scene, lanes, spans, action)
-  } else {
-    prove spans == []
-  }
+  if lanes.size > 0 { lanes_are_done(filled, scene, lanes, spans, action) }
 }
 
 spec fn Probes.has_added(self, lanes: [Lane], thread: Int) -> Bool {

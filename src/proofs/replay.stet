@@ -82,7 +82,5 @@ proof fn segment_is_added(
   claim squeezed(after) == squeezed(trace_touches(scene, segments[..at + 1]))
 
   added = replay_rules.step_touches(scene, segments[at].actions, segments[at].steps())
-  prove segments[..at + 1][..at] == segments[..at]
-  prove segments[at].steps()[..segments[at].steps().size] == segments[at].steps()
   cache_rules.squeezed_join(before, added, trace_touches(scene, segments[..at]), added)
 }

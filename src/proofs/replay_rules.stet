@@ -17,12 +17,8 @@ pub proof fn sweeps_join(thread: Int, is_write: Bool, a: Int, b: Int, c: Int, d:
   last = Touch { thread, line: d, is_write }
   if d == c {
     prove sweep(thread, is_write, c, d) == [last]
-    cache_rules.one_more(sweep(thread, is_write, a, b), last)
   } else {
     sweeps_join(thread, is_write, a, b, c, d - 1)
-    shorter = sweep(thread, is_write, a, b) + sweep(thread, is_write, c, d - 1)
-    squeezed_join(shorter, [last], sweep(thread, is_write, a, d - 1), [last])
-    prove shorter + [last] == sweep(thread, is_write, a, b) + sweep(thread, is_write, c, d)
   }
 }
 
@@ -115,9 +111,6 @@ pub proof fn step_is_added(
     batch.actions.field_count(step.action),
     step.instance,
   )
-  prove batch.steps[..at + 1][..at] == batch.steps[..at]
-  prove start + step_touches(batch.scene, batch.actions, batch.steps[..at + 1])
-    == (start + earlier) + own
   squeezed_join(before, added, start + earlier, own)
 }
 
@@ -127,7 +120,6 @@ proof fn steps_split(scene: Scene, actions: Actions, a: [Step], b: [Step]) {
 
   if b.size == 0 { return }
   steps_split(scene, actions, a, b[..b.size - 1])
-  prove (a + b)[..a.size + b.size - 1] == a + b[..b.size - 1]
 }
 
 pub proof fn steps_are_added(
@@ -145,14 +137,12 @@ pub proof fn steps_are_added(
   claim batch.leads(start, after, at + count)
 
   (earlier, later) = (batch.steps[..at], batch.steps[at..end][..count])
-  prove earlier + later == batch.steps[..at + count]
   steps_split(batch.scene, batch.actions, earlier, later)
   (done, added) = (
     step_touches(batch.scene, batch.actions, earlier),
     step_touches(batch.scene, batch.actions, later),
   )
   squeezed_join(before, added, start + done, added)
-  prove (start + done) + added == start + (done + added)
 }
 
 pub proof fn history_is_kept(
@@ -167,5 +157,4 @@ pub proof fn history_is_kept(
 
   added = step_touches(batch.scene, batch.actions, batch.steps[..count])
   squeezed_join(history, after, history, before + added)
-  prove history + (before + added) == (history + before) + added
 }

@@ -95,8 +95,6 @@ pub proof fn no_spans_yet(scene: Scene, action: Action) {
 pub proof fn index_is_skipped(scene: Scene, spans: [Span], action: Action, k: Int) {
   require stand_for(scene, spans, action, k, false), not reads_index(scene, action, k)
   claim stand_for(scene, spans, action, k, true)
-
-  prove every instance: u32 { index_touches(scene, action, k, instance).size == 0 }
 }
 
 proof fn index_is_added(scene: Scene, spans: [Span], span: Span, action: Action, k: Int) {
@@ -106,14 +104,12 @@ proof fn index_is_added(scene: Scene, spans: [Span], span: Span, action: Action,
     not span.is_write
   claim stand_for(scene, spans + [span], action, k, true)
 
-  prove (spans + [span])[..spans.size] == spans
   prove every instance: u32 {
     squeezed(routine_touches(scene, spans + [span], action.thread, instance)) == squeezed(
       action_touches(scene, action, k, instance) + index_touches(scene, action, k, instance)
     )
   } by {
     added = index_touches(scene, action, k, instance)
-    prove added == span_touches(scene, span, action.thread, instance)
     squeezed_join(
       routine_touches(scene, spans, action.thread, instance),
       added,
@@ -127,13 +123,11 @@ pub proof fn field_is_added(scene: Scene, spans: [Span], span: Span, action: Act
   require stand_for(scene, spans, action, k, true), is_field_span(scene, span, action, k)
   claim stand_for(scene, spans + [span], action, k + 1, false)
 
-  prove (spans + [span])[..spans.size] == spans
   prove every instance: u32 {
     squeezed(routine_touches(scene, spans + [span], action.thread, instance))
       == squeezed(action_touches(scene, action, k + 1, instance))
   } by {
     added = field_touches(scene, action, k, instance)
-    prove added == span_touches(scene, span, action.thread, instance)
     earlier = action_touches(scene, action, k, instance) + index_touches(scene, action, k, instance)
     squeezed_join(routine_touches(scene, spans, action.thread, instance), added, earlier, added)
   }
@@ -167,9 +161,7 @@ proof fn join_touches_both(
   (row, size) = (span_row(scene, a, instance), scene.line_bytes)
   (a_first, b_first) = (a.column.address(row), b.column.address(row))
   (a_last, b_last) = (a_first + a.column.size - 1, b_first + b.column.size - 1)
-  lines_are_near(a_first, a_last, size)
   lines_are_near(a_last, b_first, size)
-  lines_are_near(b_first, b_last, size)
   sweeps_join(
     thread,
     a.is_write,
@@ -194,7 +186,6 @@ proof fn field_is_joined(
 
   (rest, last) = (spans[..spans.size - 1], spans[spans.size - 1])
   field_is_added(scene, spans, span, action, k)
-  prove (spans + [span])[..spans.size] == spans and (rest + [joined])[..rest.size] == rest
   prove every instance: u32 {
     squeezed(routine_touches(scene, rest + [joined], action.thread, instance))
       == squeezed(routine_touches(scene, spans + [span], action.thread, instance))
@@ -204,7 +195,6 @@ proof fn field_is_joined(
       + span_touches(scene, span, action.thread, instance)
     join_touches_both(scene, joined, last, span, action.thread, instance)
     squeezed_join(earlier, span_touches(scene, joined, action.thread, instance), earlier, both)
-    prove routine_touches(scene, spans + [span], action.thread, instance) == earlier + both
   }
 }
 

@@ -59,19 +59,6 @@ spec fn word_at(lanes: Probes, k: Int, instance: u32, byte_shift: Shift, line_sh
     | lanes.marks[k]
 }
 
-proof fn address_doesnt_wrap(
-  start: u32,
-  stride: u32,
-  instance: u32,
-  instance_count: Int,
-  end: Int,
-) {
-  require instance < instance_count, start + (instance_count - 1) * stride < end <= u32.max_value()
-  claim start +% stride *% instance == start + Int(instance) * stride < end
-
-  prove Int(instance) * stride <= (instance_count - 1) * stride
-}
-
 proof fn line_fits(address: u32, end: Int, byte_shift: Shift) {
   require address < end
   claim address >> byte_shift == line_of(address, 1 << byte_shift) < end.ceil_div(1 << byte_shift)
@@ -105,15 +92,6 @@ proof fn words_are_the_step(
   prove every k in 0..8 {
     touch_of(words[k], line_shift) == lanes.lanes()[k].touch(instance, batch.scene.line_bytes)
   } by {
-    prove lanes.lanes()[k].start + (placed.instance_count - 1) * lanes.lanes()[k].stride
-      < placed.end
-    address_doesnt_wrap(
-      lanes.starts[k],
-      lanes.strides[k],
-      instance,
-      placed.instance_count,
-      placed.end,
-    )
     address = lanes.starts[k] +% lanes.strides[k] *% instance
     line_fits(address, placed.end, byte_shift)
     word_keeps_mark(address >> byte_shift, lanes.marks[k], line_shift, thread_count)
