@@ -15,7 +15,7 @@ pub data Field { name: Text, declaration: Text, shape: Shape }
 
 // Each pin lists fields that have to stay in one part. Pins may overlap.
 pub data Record { name: Text, fields: List<Field>, pins: List<List<FieldId>> }
-  where every pin in pins {
+  where fields.size > 0 and every pin in pins {
     every id in pin { id < fields.size }
   }
 
