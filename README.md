@@ -56,16 +56,27 @@ Memory grows by about four bytes a line, and a file is read faster than a pipe. 
 - More than 8 ways, 32 threads or 4 GiB of arrays, which need a replay that's about four times as slow.
 
 ## What's proved
-These hold for whatever the search proposes, because each proposal goes through a proved check in src/advice.stet:
-- A recommended division has every field in exactly one part, and keeps pinned fields together. So does one that `--replay` accepts.
-- Its cost, with its index reads, is below the original's.
-- Its counts, and the original's, are what the replay returns for the whole trace.
-- It has no part with two fields that are each written by a thread that never writes the other, unless they're pinned together. Finding a field's writers, and following a chain of pins, are only tested.
+The proofs start from a record and a trace that have been read, and end at the numbers that the report is given. They cover every run that gets as far as a report.
 
-The rest is only tested:
-- The replay's counts are compared with a slow, byte-by-byte model, on generated records, traces, caches and divisions. The fast replay is also compared with the general one, on larger cases.
-- The search's shortcuts change no answer: it's compared with one that replays every trial in full, in order.
+**The advice,** whatever the search proposes:
+- A recommended division has every field in exactly one part, and keeps pinned fields together. So does one that `--replay` accepts.
+- Its cost, with its index reads, is below the original's, and no proposal that keeps these rules is cheaper. If any such proposal beats the original, one is recommended.
+- It has no part with two fields that are each written by a thread that never writes the other, unless a chain of pins ties them together.
+- A part behind an index has at least one row, and at most a quarter as many as the trace has instances. Counting those rows and instances is only tested.
+- The verdict says "Recommended" exactly when the division costs less than the original. For `--replay`, that's its only test: it doesn't look at rivals or at what's rare.
+
+**The counts,** for a search and for `--replay`:
+- The accesses, index reads, lines fetched and invalidations are those of the model above, for the whole trace. src/replay_rules.stet and src/cache_rules.stet state that model, with no shortcuts. This holds for the vector replay and the general one, and none of the vector one's addresses or totals wraps around.
+- A step unpacks as it was packed.
+- By those rules, there are no more invalidations than fetches, and no more fetches than lines touched.
+- The counts are for the program's own layout. That gives every field and index all of its bytes in each row, no two of them overlap, and fields of different parts never share a cache line. A struct's members are packed by C's rules. Each array's exact addresses, and which row an instance has behind an index, are only tested.
+
+It's checked as the program runs that each line's thread has a cache, and that the other arithmetic doesn't overflow. It isn't proved that a run never panics.
+
+**The rest is only tested:**
+- Reading the record. A C compiler confirms the fields, types and sizes of 150 generated headers with comments, and of the structs that are printed for them. Refusals have examples.
+- Reading and sampling a trace are compared with a plain reader, wherever the file is cut between cores. A damaged trace has to be refused at its first bad line, and a failing disk mustn't give part of one.
+- Every number in the printed table, with the bytes of memory, is compared with a slow, byte-by-byte model, on generated records, traces, caches, prices and divisions. So is the verdict, and the printed structs have to match the division. The rest of the report's wording has examples.
 - The printed division is replayed by a second run, which has to print the same report.
-- That a cheaper division is found and chosen at all: the search finds known answers, and on small records comes within 1% in total of trying every partition.
-- Reading and sampling a trace are compared with a plain reader, wherever the file is cut between cores.
-- Reading the record and printing the report, with `--replay`'s verdict, have examples, and a C compiler confirms the printed sizes.
+- That the search proposes a cheaper division at all: it finds known answers, and on small records comes within 1% in total of trying every partition.
+- The search's shortcuts change no answer: it's compared with one that replays every trial in full, in order.
