@@ -28,11 +28,6 @@ pub fn original(declared: Record) -> Division {
   claim result.parts.size == 1 and every at, id in result.parts[0].fields { id == at }
 
   fields = List.filled_by(declared.fields.size, id => Size(id))
-  prove every id in 0..fields.size { fields.count(field => field == id) == 1 } by {
-    prove fields[..id].count(field => field == id) == 0
-      and fields[id + 1..].count(field => field == id) == 0
-    prove fields == fields[..id] + [fields[id]] + fields[id + 1..]
-  }
 
   prove every id in 0..fields.size { fields.has(id) }
   Division { parts: [Part { fields }] }

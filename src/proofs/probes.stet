@@ -212,7 +212,6 @@ proof fn span_is_begun(scene: Scene, lanes: [Lane], spans: [Span], next: Span, t
     added = [lane.touch(instance, scene.line_bytes)]
     earlier = lane_touches(lanes, instance, scene.line_bytes)
     prove lane_touches(lanes + [lane], instance, scene.line_bytes) == earlier + added
-    squeezed_join(earlier, added, routine_touches(scene, spans, thread, instance), added)
   }
 }
 
@@ -239,12 +238,9 @@ proof fn span_goes_on(
     offset = instance * next.column.stride
     added = [lane.touch(instance, size)]
     earlier = lane_touches(lanes, instance, size)
-    whole_spans = routine_touches(scene, spans, thread, instance)
-    begun = touches_up_to(scene, next, from, thread, instance)
     lines_are_near(next.column.start + offset, from + offset, size)
     lines_are_near(from + offset, to + offset, size)
     prove lane_touches(lanes + [lane], instance, size) == earlier + added
-    squeezed_join(earlier, added, whole_spans + begun, added)
   }
 }
 
