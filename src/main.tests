@@ -61,6 +61,36 @@ test "a fresh replay of the recommended division prints the same report" with sc
   })
 }
 
+// Returns the verdict on a division of a record that has two small fields and a large one.
+fn verdict_on(divided: Str, text: Str, pins: Str = "") -> Text {
+  var shown = ""
+  header = "struct R \{ int a, b; char big[120]; };\n{pins}"
+  scenarios.run(main, autostart: false, files: [("r.h", header), ("trace", text)], () => {
+    shown = run_command("r.h trace --replay '{divided}'").stdout
+  })
+
+  shown.split_text("\n\n").list()[1]
+}
+
+fn each_instance(action: Str) -> Text { List.filled_by(64, n => "{n} {action}\n").join("") }
+
+test "--replay doesn't recommend rivals in one part, unless they're pinned" with scenarios {
+  text = each_instance("one w a") + each_instance("two w b")
+  expect verdict_on("a b | big", text)
+    == "Not recommended: this division costs 86.0% less, but different threads write a and b."
+  expect verdict_on("a b | big", text, "#pragma pin(a, b)")
+    == "Recommended: this division costs 86.0% less."
+}
+
+test "--replay recommends an index only for a rare part" with scenarios {
+  expect verdict_on("a @ | b big", each_instance("t r a"))
+    == "Not recommended: this division costs 82.9% less,"
+      + " but a is behind an index, in a part that 64 of 64 instances touch."
+  expect verdict_on("a | big b @", each_instance("t r a"))
+    == "Not recommended: this division costs 91.4% less,"
+      + " but big is behind an index, in a part that 0 of 64 instances touch."
+}
+
 test "an empty trace gives no reason to divide" with scenarios {
   with_tool(() => {
     shown = run_command("ship.h -", input: "")
