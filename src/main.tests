@@ -131,7 +131,7 @@ fn after_label(shown: Str, label: Str) -> Text {
   line[label.size..]
 }
 
-// Compares the report's table and its verdict with the plain model's, and returns the costs.
+// Compares the report's table and its structs with the plain model's, and returns the costs.
 fn check_report(shown: Str, case: Case, divisions: [Division]) -> List<Int> {
   Case { declared, text, machine, .. } = case
   counts = divisions.map(divided => plain.replay(declared, text, machine, divided))
@@ -160,7 +160,6 @@ fn check_report(shown: Str, case: Case, divisions: [Division]) -> List<Int> {
   }
 
   check_structs(shown, case, divisions[divisions.size - 1])
-  expect shown.contains("\nRecommended: ") == (costs.size == 2 and costs[1] < costs[0])
   costs
 }
 
@@ -212,10 +211,13 @@ test "--replay prints the plain model's table and verdict" (seed: u64) with scen
   expect after_label(shown, "Division: ") == written
 
   costs = check_report(shown, case, [division.original(case.declared), divided])
+  is_allowed = plain_trace.is_allowed(case.declared, case.text, divided)
+  expect shown.contains("\nRecommended: ") == (is_allowed and costs[1] < costs[0])
   if costs[0] == costs[1] { return }
   tenths = (costs[1] - costs[0]).abs() * 1000 / costs[0]
   amount = if tenths == 0 { "under 0.1" } else { "{tenths / 10}.{tenths % 10}" }
-  expect shown.contains("costs {amount}% {if costs[1] < costs[0] { "less" } else { "more" }}.")
+  ending = if costs[1] > costs[0] { "more." } else if is_allowed { "less." } else { "less, but " }
+  expect shown.contains("costs {amount}% {ending}")
 }
 
 test "a search prints the plain model's table for the division it names" (seed: u64)
@@ -226,10 +228,10 @@ test "a search prints the plain model's table for the division it names" (seed: 
   named = notation.parse(case.declared, after_label(shown, "Division: "))
   original = division.original(case.declared)
   if shown.contains("\nKeep the original") {
-    expect named == original
+    expect named == original and not shown.contains("\nRecommended: ")
     _ = check_report(shown, case, [original])
   } else {
     costs = check_report(shown, case, [original, named])
-    expect costs[1] < costs[0]
+    expect costs[1] < costs[0] and shown.contains("\nRecommended: ")
   }
 }

@@ -1,6 +1,7 @@
 // A plain reader and sampler, which keep a whole trace in one list and go through it line by line.
 // They call none of the program's code. Apart from first_mistake, they take only valid traces.
 import random
+import ./division { Division }
 import ./record { Record }
 
 // The source is all that follows the instance.
@@ -64,4 +65,34 @@ pub fn sample(all: [Line], window_count: Int, window_size: Int) -> List<Line> {
   }
 
   kept
+}
+
+// Returns whether a division has only rare parts behind indexes, and no rivals in one part.
+pub fn is_allowed(declared: Record, text: Str, divided: Division) -> Bool {
+  all = lines(declared, text)
+  instances = Set.of(all.map(line => line.instance))
+  divided.parts.all(part => {
+    uses = all.filter(line => part.fields.any(id => line.fields.has(id)))
+    touching = Set.of(uses.map(line => line.instance))
+    (part.storage is :direct or 0 < 4 * touching.size <= instances.size)
+      and part.fields.all(a => part.fields.all(b => {
+        (of_a, of_b) = (writers_of(all, a), writers_of(all, b))
+        tied_to(declared, a).has(b) or of_a.has_all(of_b) or of_b.has_all(of_a)
+      }))
+  })
+}
+
+fn writers_of(all: [Line], id: Int) -> Set<Text> {
+  Set.of(all.filter(line => line.is_write and line.fields.has(id)).map(line => line.thread))
+}
+
+fn tied_to(declared: Record, id: Size) -> Set<Size> {
+  var tied = Set.of([id])
+  for _ in declared.pins {
+    for pin in declared.pins {
+      if pin.any(other => tied.has(other)) { tied.extend(pin) }
+    }
+  }
+
+  tied
 }

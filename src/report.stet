@@ -1,7 +1,7 @@
 // Words the results: the parts as C structs, and their counts beside the original's.
 import printf
 import unicode
-import ./advice { full_cost }
+import ./advice { full_cost, may_be_recommended }
 import ./division { Division }
 import ./layout { Layout }
 import ./notation
@@ -34,6 +34,14 @@ pub fn report(
       and if other is some(outcome) and cost_after is some(cost) {
         cost == full_cost(machine, outcome.counts)
       }
+  }
+
+  // "Recommended" means the same of a user's own division as of the search's.
+  claim every verdict returned said {
+    said.starts_with("Recommended")
+      == (other is some(outcome)
+        and may_be_recommended(declared, traced, outcome.divided)
+        and full_cost(machine, outcome.counts) < full_cost(machine, original))
   }
 
   var outcomes: List<Outcome> = [Outcome { divided: division.original(declared), counts: original }]

@@ -76,25 +76,7 @@ test "whatever is recommended keeps the rules, by the plain replay" (seed: u64) 
   expect parts.flat_map(part => part.fields).sorted()
     == List.filled_by(declared.fields.size, id => Size(id))
   for pin in declared.pins { expect parts.any(part => pin.all(id => part.fields.has(id))) }
-
-  lines = plain_trace.lines(declared, text)
-  leaders = declared.pin_leaders()
-  for part in parts {
-    uses = lines.filter(line => part.fields.any(id => line.fields.has(id)))
-    touching = Set.of(uses.map(line => line.instance)).size
-    all = Set.of(lines.map(line => line.instance)).size
-    expect part.storage is :direct or 0 < 4 * touching <= all
-    for a in part.fields {
-      for b in part.fields {
-        (of_a, of_b) = (writers_of(lines, a), writers_of(lines, b))
-        expect leaders[a] == leaders[b] or of_a.has_all(of_b) or of_b.has_all(of_a)
-      }
-    }
-  }
-}
-
-fn writers_of(lines: [plain_trace.Line], id: Int) -> Set<Text> {
-  Set.of(lines.filter(line => line.is_write and line.fields.has(id)).map(line => line.thread))
+  expect plain_trace.is_allowed(declared, text, outcome.divided)
 }
 
 // Every way to put the fields in direct parts.
