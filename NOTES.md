@@ -3,7 +3,6 @@
 ## Open questions
 - **Is separating threads a rule or a preference?** The spec says that the command "separates" fields written by different threads. It's taken as a rule, since one trace shows only one interleaving. So a recommendation can cost more than a division that mixes two such fields. Pinning them lifts the rule.
 - **What are "different threads"?** Two fields are rivals if each is written by a thread that never writes the other. So a thread that sets up every field makes no rivals, and neither do workers that all write the same fields. The replay decides those cases.
-- **Should `--replay` say "Recommended" of a division that has rivals in one part?** It does if the division is cheaper, since it's there to price whatever it's given. Rule 5 is kept by what the search recommends. If it's meant for `--replay` too, that needs another verdict.
 - **What is "rare"?** A part is rare if at most a quarter of the instances in the trace touch it. Only a rare part is recommended behind an index.
 - The spec gives no input formats, cache or cost. README.md has the ones chosen.
 
@@ -21,7 +20,7 @@
 - The search lists the busiest part first, and a part's most aligned fields first. `--replay` keeps the order that it's given.
 - A recommendation can be a single part, if reordering the fields is what helps.
 - A part that's never touched isn't recommended behind an index.
-- `--replay` refuses a division that loses or repeats a field, splits a pin, or keeps an index beside a field that's itself behind one. It accepts rivals in one part, and an index on any part, and its verdict goes by cost alone.
+- `--replay` refuses a division that loses or repeats a field, splits a pin, or keeps an index beside a field that's itself behind one. It prices rivals in one part, and an index on any part, but recommends only what the search could. If a cheaper division isn't recommended, the verdict gives one reason.
 - An empty trace isn't an error, and keeps the original.
 - Unions, enums, bit fields, function pointers, atomic structs and typedefs of anything but a struct's definition are refused. So is any directive but `#include`, which isn't followed, `#pragma once` and `#pragma pin`.
 - A directive has its line to itself, apart from comments. A backslash or `??/` at the end of a line is refused if it could move a comment's end.

@@ -63,7 +63,7 @@ The proofs start from a record and a trace that have been read, and end at the n
 - Its cost, with its index reads, is below the original's, and no proposal that keeps these rules is cheaper. If any such proposal beats the original, one is recommended.
 - It has no part with two fields that are each written by a thread that never writes the other, unless a chain of pins ties them together.
 - A part behind an index has at least one row, and at most a quarter as many as the trace has instances. Counting those rows and instances is only tested.
-- The verdict says "Recommended" exactly when the division costs less than the original. For `--replay`, that's its only test: it doesn't look at rivals or at what's rare.
+- The verdict says "Recommended" exactly when the division keeps all of these rules and costs less than the original. That goes for `--replay` too.
 
 **The counts,** for a search and for `--replay`:
 - The accesses, index reads, lines fetched and invalidations are those of the model above, for the whole trace. src/replay_rules.stet and src/cache_rules.stet state that model, with no shortcuts. This holds for the vector replay and the general one, and none of the vector one's addresses or totals wraps around.

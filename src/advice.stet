@@ -98,9 +98,32 @@ pub fn is_allowed(
     result == may_be_recommended(declared, traced, divided)
   }
 
-  divided.flaw(declared) is none
-    and divided.parts.all(part => not has_rivals(part.fields, traced.usage, pin_leaders))
-    and divided.parts.all(part => part.storage is :direct or is_rare(traced, part.fields))
+  divided.flaw(declared) is none and objection(declared, traced, pin_leaders, divided) is none
+}
+
+// Why a sound division can't be recommended, however cheap it is.
+pub type Objection = rivals(FieldId, FieldId) | not_rare(Part)
+
+pub fn objection(
+  declared: Record,
+  traced: Trace,
+  pin_leaders: [FieldId],
+  divided: Division,
+) -> Objection? {
+  require traced.usage.size == declared.fields.size, pin_leaders.size == declared.fields.size
+  claim if are_leaders(pin_leaders, declared) and is_sound(divided, declared) {
+    (result is none) == may_be_recommended(declared, traced, divided)
+  }
+
+  for part in divided.parts {
+    if find_rivals(declared, traced, pin_leaders, part.fields) is some((a, b)) {
+      return :rivals(a, b)
+    }
+
+    if part.storage is not :direct and not is_rare(traced, part.fields) { return :not_rare(part) }
+  }
+
+  none
 }
 
 // A part that's never touched has nothing to gain from an index.
@@ -115,15 +138,26 @@ spec fn indexes_only_rare_parts(parts: [Part], traced: Trace) -> Bool {
   }
 }
 
-fn has_rivals(fields: [FieldId], usage: [Usage], pin_leaders: [FieldId]) -> Bool {
+fn find_rivals(
+  declared: Record,
+  traced: Trace,
+  pin_leaders: [FieldId],
+  fields: [FieldId],
+) -> (FieldId, FieldId)? {
+  require traced.usage.size == declared.fields.size
+  claim if are_leaders(pin_leaders, declared) and every id in fields { id < declared.fields.size } {
+    (result is none) == has_no_rivals(fields, traced.segments, declared.pins)
+  }
+
+  usage = traced.usage
   for a in fields {
     if usage[a].writers.is_empty() { continue }
     for b in fields {
-      if pin_leaders[a] != pin_leaders[b] and are_rivals(usage[a], usage[b]) { return true }
+      if pin_leaders[a] != pin_leaders[b] and are_rivals(usage[a], usage[b]) { return (a, b) }
     }
   }
 
-  false
+  none
 }
 
 // Two fields are rivals if each is written by a thread that never writes the other.
@@ -132,11 +166,13 @@ pub fn are_rivals(a: Usage, b: Usage) -> Bool {
 }
 
 spec fn separates_rivals(parts: [Part], segments: [Segment], pins: [List<FieldId>]) -> Bool {
-  every part in parts {
-    every a in part.fields {
-      every b in part.fields {
-        are_tied(pins, a, b) or writes_all_of(segments, a, b) or writes_all_of(segments, b, a)
-      }
+  every part in parts { has_no_rivals(part.fields, segments, pins) }
+}
+
+spec fn has_no_rivals(fields: [FieldId], segments: [Segment], pins: [List<FieldId>]) -> Bool {
+  every a in fields {
+    every b in fields {
+      are_tied(pins, a, b) or writes_all_of(segments, a, b) or writes_all_of(segments, b, a)
     }
   }
 }

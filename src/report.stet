@@ -1,9 +1,9 @@
 // Words the results: the parts as C structs, and their counts beside the original's.
 import printf
 import unicode
-import ./advice { full_cost, may_be_recommended }
+import ./advice { Objection, full_cost, may_be_recommended }
 import ./division { Division }
-import ./layout { Layout }
+import ./layout { Layout, Rows }
 import ./notation
 import ./record { Record }
 import ./replay { Counts, Machine, Outcome, replay }
@@ -20,6 +20,8 @@ pub fn report(
   original: Counts,
   other: Outcome?,
 ) -> Text {
+  require traced.usage.size == declared.fields.size
+
   // Whichever way a division came here, it's sound, and its counts are those of a fresh replay.
   proved require original == replay(declared, traced, machine, division.original(declared))
   proved require if other is some(outcome) {
@@ -28,7 +30,7 @@ pub fn report(
   }
 
   claim verdict called
-  claim before verdict(cost_before, cost_after) {
+  claim before verdict(cost_before, cost_after, _) {
     cost_before == full_cost(machine, original)
       and (cost_after is none) == (other is none)
       and if other is some(outcome) and cost_after is some(cost) {
@@ -51,9 +53,14 @@ pub fn report(
   })
 
   shown = outcomes[outcomes.size - 1].divided
+  objection = advice.objection(declared, traced, declared.pin_leaders(), shown)
   var sections: List<Text> = [
     summary(declared, traced, machine, original),
-    verdict(machine.cost(original), other.map(outcome => machine.cost(outcome.counts))),
+    verdict(
+      machine.cost(original),
+      other.map(outcome => machine.cost(outcome.counts)),
+      objection.map(each => explain(declared, traced, each)),
+    ),
   ]
 
   sections.append(structs(declared, traced, shown, layouts[layouts.size - 1]))
@@ -79,16 +86,31 @@ fn summary(declared: Record, traced: Trace, machine: Machine, counts: Counts) ->
   lines.join("\n") + "\n"
 }
 
-fn verdict(original: i128, other: i128?) -> Text {
-  claim result.starts_with("Recommended") == (other is some(divided) and divided < original)
+fn verdict(original: i128, other: i128?, objection: Text? = none) -> Text {
+  claim result.starts_with("Recommended")
+    == (other is some(divided) and divided < original and objection is none)
 
   cost = other else return "Keep the original: no division that was tried costs less.\n"
   if cost < original {
-    "Recommended: this division costs {percent(original - cost, original)} less.\n"
+    saving = percent(original - cost, original)
+    reason = objection else return "Recommended: this division costs {saving} less.\n"
+    "Not recommended: this division costs {saving} less, but {reason}.\n"
   } else if cost == original {
     "Not recommended: this division costs the same.\n"
   } else {
     "Not recommended: this division costs {percent(cost - original, original)} more.\n"
+  }
+}
+
+fn explain(declared: Record, traced: Trace, objection: Objection) -> Text {
+  fields = declared.fields
+  match objection {
+    :rivals(a, b) => "different threads write {fields[a].name} and {fields[b].name}"
+    :not_rare(part) => {
+      touching = Rows(traced, part.fields).count.with_commas()
+      "{fields[part.fields[0]].name} is behind an index, in a part that {touching} of"
+        + " {counted(traced.touched_count, "instance")} touch"
+    }
   }
 }
 

@@ -13,7 +13,7 @@ test "the report shows each part, its index and its counts" {
       Cache:  32,768 bytes for each thread, 8-way, with 64-byte lines
       Cost:   accesses + index reads + 40 * lines fetched + 40 * invalidations
 
-      Recommended: this division costs 75.0% less.
+      Not recommended: this division costs 75.0% less, but name is behind an index, in a part that 1 of 2 instances touch.
 
       // 2,000 rows of 16 bytes, one for each instance
       struct R_1 \{
