@@ -6,7 +6,20 @@ bench=$(dirname "$0")/../bench
 awk -f "$bench/trace.awk" > trace
 sh "$bench/run.sh" "$PROGRAM" trace > report
 STET_CORES=1 "$PROGRAM" "$bench/connection.h" trace | diff report -
-rm trace
+
+# Spacing means nothing. This much of the load is enough for the search to spend its whole budget.
+head -n 300000 trace > tidy
+awk 'BEGIN { state = 1 } {
+  line = $1
+  for (k = 2; k <= NF; k++) {
+    state = state * 16807 % 2147483647
+    line = line substr("            ", 1, 1 + state % 12) $k
+  }
+  print line
+}' tidy > spaced
+"$PROGRAM" "$bench/connection.h" tidy > tidy_report
+"$PROGRAM" "$bench/connection.h" spaced | diff tidy_report -
+rm trace tidy spaced
 
 tail -n 9 report | tr '|' '\n' | sed 's/ $//' > ending
 diff - ending <<'END'
