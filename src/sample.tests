@@ -44,7 +44,7 @@ test "the sample keeps each step's meaning and order, and misses no field" (
   expect Set.of(kept.flat_map(line => line.fields)) == Set.of(all.flat_map(line => line.fields))
 }
 
-test "the sample is the plain one, with one action for each different source" (
+test "the sample is the plain one, with one action for each meaning, however spelled" (
   seed: u64,
   window_count: Few,
   window_size: Few,
@@ -55,6 +55,25 @@ test "the sample is the plain one, with one action for each different source" (
   traced = trace_of(declared, text, random_limits(edit rng))
   sampled = sample(traced, window_count, window_size)
   expected = plain_trace.sample(plain_trace.lines(declared, text), window_count, window_size)
-  expect sampled.actions.count() == Set.of(expected.map(line => line.source)).size
+  meanings = Set.of(expected.map(line => (line.thread, line.is_write, line.fields)))
+  expect sampled.actions.count() == meanings.size
   expect lines_of(declared, traced, [sampled]) == expected
+}
+
+// The search sees no more of a trace's lines than this, so it can't tell the two apart.
+test "spacing, comments and line ends don't change the sample" (
+  seed: u64,
+  window_count: Few,
+  window_size: Few,
+) {
+  var rng = random.new(seed)
+  declared = numbered_record(1 + rng.below(3))
+  text = untidy_text(declared.fields.size, edit rng)
+  tidy = plain_trace.lines(declared, text).map(line => {
+    names = line.fields.map(id => declared.fields[id].name).join(" ")
+    "{line.instance} {line.thread} {if line.is_write { "w" } else { "r" }} {names}\n"
+  })
+
+  expect sample(trace_of(declared, text, random_limits(edit rng)), window_count, window_size)
+    == sample(trace_of(declared, tidy.join("")), window_count, window_size)
 }
