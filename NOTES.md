@@ -15,7 +15,7 @@
 6. A mistake in my record or trace is reported with its line, and is never skipped or guessed at.
 
 ## Other rules
-- The same input and options always give the same report, on any number of cores.
+- The same input and options always give the same report, on any number of cores. A trace's spacing, comments and line ends don't change it.
 - Of two divisions that cost the search the same, it prefers the one with fewer parts and indexes. So an untouched field may sit in a cold part, or serve as its padding.
 - The search lists the busiest part first, and a part's most aligned fields first. `--replay` keeps the order that it's given.
 - A recommendation can be a single part, if reordering the fields is what helps.

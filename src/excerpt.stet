@@ -140,18 +140,11 @@ fn Builder.add_action(edit self, source: [u8]) -> u32 {
 
   @line_fields.clear()
   @add_field(first_name)
-  var letters = thread_name.size + mode.size + first_name.size
-  while words.next() is some(name) {
-    @add_field(name)
-    letters += name.size
-  }
+  while words.next() is some(name) { @add_field(name) }
 
   next_thread = @thread_ids.size
   thread = @thread_ids.get_or_insert(thread_name, next_thread)
-  word_count = 2 + @line_fields.size
-  is_usual = source.size == letters + word_count and source.count(byte => byte == ' ') == word_count
-  action = Action { thread, is_write, fields: @line_fields }
-  id = @actions.add(action, if is_usual { source[..0] } else { source })
+  id = @actions.add(Action { thread, is_write, fields: @line_fields })
   @sources.add(source)
   id
 }

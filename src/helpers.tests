@@ -27,17 +27,12 @@ pub fn steps_of(piece: Segment) -> List<Step> {
 }
 
 // Unpacks a trace's segments, or its sample, into what the plain reader gives.
-pub fn lines_of(declared: Record, traced: Trace, segments: [Segment]) -> List<Line> {
+pub fn lines_of(traced: Trace, segments: [Segment]) -> List<Line> {
   segments.flat_map(piece => steps_of(piece).map(step => {
     action = piece.actions.at(step.action)
-    thread = traced.thread_names[action.thread]
-    names = action.fields.map(id => declared.fields[id].name).join(" ")
-    usual = " {thread} {if action.is_write { "w" } else { "r" }} {names}"
-    odd = piece.actions.odd_spelling(step.action).utf8_lossy()
     Line {
       instance: step.instance,
-      source: if odd.is_empty() { usual } else { odd },
-      thread,
+      thread: traced.thread_names[action.thread],
       is_write: action.is_write,
       fields: action.fields.map(id => Int(id)),
     }

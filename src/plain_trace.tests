@@ -4,8 +4,7 @@ import random
 import ./division { Division }
 import ./record { Record }
 
-// The source is all that follows the instance.
-pub data Line { instance: Int, source: Text, thread: Text, is_write: Bool, fields: List<Int> }
+pub data Line { instance: Int, thread: Text, is_write: Bool, fields: List<Int> }
 
 pub fn lines(declared: Record, text: Str) -> List<Line> {
   text.lines().filter_map(line => {
@@ -13,7 +12,6 @@ pub fn lines(declared: Record, text: Str) -> List<Line> {
     if words.is_empty() or words[0].starts_with("#") { return none }
     Line {
       instance: words[0].to_int() else panic("the trace is valid"),
-      source: line.trim_start()[words[0].size..],
       thread: words[1],
       is_write: words[2] == "w",
       fields: words[3..].map(name => {

@@ -82,8 +82,8 @@ fn gather(segments: [Segment], stretches: [Stretch]) -> Segment {
   Segment(take kept.actions, kept.instances, kept.action_ids)
 }
 
-// An action's thread, whether it writes, its fields and any odd spelling.
-type ActionKey = (Size, Bool, List<u32>, List<u8>)
+// An action's thread, whether it writes, and its fields.
+type ActionKey = (Size, Bool, List<u32>)
 
 type Gathered {
   actions: Actions = Actions(),
@@ -104,9 +104,8 @@ fn Gathered.add(edit self, piece: Segment, stretch: Stretch, edit new_ids: [u32?
 
 fn Gathered.id_of(edit self, source: Actions, id: Size) -> u32 {
   action = source.at(id)
-  spelling = source.odd_spelling(id)
-  key: ActionKey = (action.thread, action.is_write, copy action.fields, copy spelling)
+  key: ActionKey = (action.thread, action.is_write, copy action.fields)
   new_id = @ids_by_key.get_or_insert(key, u32(@actions.count()))
-  if new_id == @actions.count() { _ = @actions.add(action, spelling) }
+  if new_id == @actions.count() { _ = @actions.add(action) }
   new_id
 }

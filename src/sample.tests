@@ -34,8 +34,8 @@ test "the sample keeps each step's meaning and order, and misses no field" (
   line_count = Int(rare_line) + 1 + Int(extra_lines)
   traced = numbered(line_count, n => if n == rare_line { "c" } else { ["a", "b a"][n % 2] })
   declared = record_of("int a, b, c;")
-  all = lines_of(declared, traced, traced.segments)
-  kept = lines_of(declared, traced, [sample(traced, window_count, window_size)])
+  all = lines_of(traced, traced.segments)
+  kept = lines_of(traced, [sample(traced, window_count, window_size)])
   for at, line in kept {
     expect line == all[line.instance]
     expect at == 0 or kept[at - 1].instance < line.instance
@@ -57,7 +57,7 @@ test "the sample is the plain one, with one action for each meaning, however spe
   expected = plain_trace.sample(plain_trace.lines(declared, text), window_count, window_size)
   meanings = Set.of(expected.map(line => (line.thread, line.is_write, line.fields)))
   expect sampled.actions.count() == meanings.size
-  expect lines_of(declared, traced, [sampled]) == expected
+  expect lines_of(traced, [sampled]) == expected
 }
 
 // The search sees no more of a trace's lines than this, so it can't tell the two apart.

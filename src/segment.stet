@@ -14,13 +14,7 @@ pub data Action { thread: ThreadId, is_write: Bool, fields: [u32] }
 
 data Head { end_field: Size, thread: u32, is_write: Bool }
 
-pub type Actions {
-  heads: List<Head> = [],
-  fields: List<u32> = [],
-  // The text of each action whose words don't simply follow one space each. Two lines that are
-  // spaced differently count as different actions.
-  odd_spellings: Map<Size, List<u8>> = Map(),
-}
+pub type Actions { heads: List<Head> = [], fields: List<u32> = [] }
   claim every id, head in @heads { first_field(@heads, id) <= head.end_field <= @fields.size }
   claim first_field(@heads, @heads.size) == @fields.size
 
@@ -45,20 +39,13 @@ pub spec fn Actions.field_count(self, id: Int) -> Int {
   if 0 <= id < @count() { @at(id).fields.size } else { 0 }
 }
 
-// Is empty for an action that's spaced in the usual way.
-pub fn Actions.odd_spelling(self, id: Size) -> [u8] {
-  spelling = @odd_spellings.get(id) else return ""
-  spelling
-}
-
 // Returns the new action's number.
-pub fn Actions.add(edit self, action: Action, odd_spelling: [u8]) -> u32 {
+pub fn Actions.add(edit self, action: Action) -> u32 {
   claim result == (old self).count() and @count() == result + 1
   claim @at(result) == action
   claim every id in 0..Int(result) { @at(id) == (old self).at(id) }
 
   id = @heads.size
-  if not odd_spelling.is_empty() { @odd_spellings[id] = copy odd_spelling }
   @fields.extend(action.fields)
   @heads.push(Head {
     end_field: @fields.size,

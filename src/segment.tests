@@ -4,7 +4,7 @@ import ./helpers { steps_of }
 test "steps come back as they went in, whether all are unpacked or only some" (seed: u64) {
   var rng = random.new(seed), actions = Actions()
   for _ in 0..=rng.below(9) {
-    _ = actions.add(Action { thread: 0, is_write: false, fields: [0] }, "")
+    _ = actions.add(Action { thread: 0, is_write: false, fields: [0] })
   }
 
   bits = [rng.below(33), 28 + rng.below(5)][rng.below(2)]

@@ -73,7 +73,7 @@ test "a record with too many fields for passes gets the same usage" {
 fn check_against_plain(declared: Record, text: Str, limits: SegmentLimits) {
   found = trace_of(declared, text, limits)
   expected = plain_trace.lines(declared, text)
-  expect lines_of(declared, found, found.segments) == expected
+  expect lines_of(found, found.segments) == expected
   expect found.thread_names == Set.of(expected.map(line => line.thread)).keys()
 
   instances = Set.of(expected.map(line => line.instance)).keys().sorted()
@@ -100,7 +100,7 @@ fn outcome(add: fn(edit Builder) fails LineError) -> (List<plain_trace.Line>, Li
   var builder = Builder(declared)
   add(edit builder) catch e { return ([], e) }
   found = Trace(declared, builder.finish())
-  (lines_of(declared, found, found.segments), none)
+  (lines_of(found, found.segments), none)
 }
 
 test "a damaged trace is read in batches just as it is line by line" (seed: u64, any_byte: u8) {
