@@ -1,3 +1,4 @@
+import ./declaration
 import ./helpers { machine_of, record_of, trace_of }
 
 test "the report shows each part, its index and its counts" {
@@ -57,4 +58,24 @@ test "a field's writers are named, unless there are more than three" {
   traced = trace_of(declared, "0 one w a b\n0 two w a b\n0 three w a b\n0 four w b\n0 four r a")
   expect traced.usage.map(used => describe_usage(traced, used))
     == ["1 read, 3 writes (one, two, three)", "0 reads, 4 writes (4 threads)"]
+}
+
+fn printed_tags(header: Str, divided: Str) -> List<Text> {
+  declared = declaration.parse(header)
+  (traced, parsed) = (trace_of(declared, ""), notation.parse(declared, divided))
+  structs(declared, traced, parsed, Layout(declared, traced, parsed, 64))
+    .map(printed => "{printed.lines()[1].words().list()[1]}")
+}
+
+test "a part doesn't take a tag that the header uses for something else" {
+  expect printed_tags("struct R_1 \{ char c[9]; }; struct R \{ struct R_1 a; int b; };", "b | a")
+    == ["R_1_", "R_2"]
+  expect printed_tags("struct R \{ union R_2 *a; enum R_2_ *b; };", "a | b") == ["R_1", "R_2__"]
+  expect printed_tags("typedef struct R_1 \{ int a, b; } R;", "a | b") == ["R_1_", "R_2"]
+  expect printed_tags("struct R \{ int c; }; typedef struct \{ struct R a; } R;", "a") == ["R_"]
+}
+
+test "a single part takes the record's place" {
+  expect printed_tags("struct R \{ struct R *a; int b; };", "b a") == ["R"]
+  expect printed_tags("typedef struct R \{ struct R *a; int b; } R;", "b a") == ["R"]
 }
