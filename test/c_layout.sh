@@ -27,10 +27,11 @@ struct Outer {
 };
 END
 
-# Takes a header, its record's type and a division.
+# Takes a header, its record's type, its record's tag and a division. The structs are compiled as
+# they're printed, apart from one that's meant to replace the record.
 check() {
-  "$PROGRAM" "$1" - --replay "$3" < /dev/null > report
-  awk -v header="$1" -v record="$2" '
+  "$PROGRAM" "$1" - --replay "$4" < /dev/null > report
+  awk -v header="$1" -v record="$2" -v tag="$3" -v division="$4" '
     function assert(fact) { facts = facts "_Static_assert(" fact ", \"" header "\");\n" }
     BEGIN {
       split("stdalign stdbool stddef stdint sys/types", includes, " ")
@@ -40,7 +41,11 @@ check() {
     /^(Record:|\/\/ )/ { gsub(",", "") }
     /^Record:/ { assert("sizeof(" record ") == " $(NF - 1)) }
     /^\/\/ / { size = $5 }
-    /^struct / { name = "struct Printed_" $2; print name " {"; next }
+    /^struct / {
+      name = "struct " ($2 == tag && !index(division, "|") ? "Replacement" : $2)
+      print name " {"
+      next
+    }
     name { print }
     name && /never touched/ {
       field = $0
@@ -54,18 +59,18 @@ check() {
     /^};/ { assert("sizeof(" name ") == " size); name = "" }
     END { printf "%s", facts }
   ' report > check.c
-  grep -q 'sizeof(struct Printed_' check.c
+  test "$(grep -c 'sizeof(' check.c)" = $((1 + $(echo "$4" | tr '|' '\n' | wc -l)))
   grep -q '_Generic' check.c
   cc -std=c11 -w -fsyntax-only check.c
 }
 
-check record.h 'struct Outer' 'a b c d e f g h i j k l'
-check record.h 'struct Outer' 'l d a | g c f @a | e i @d | k b @ | j h'
+check record.h 'struct Outer' Outer 'a b c d e f g h i j k l'
+check record.h 'struct Outer' Outer 'l d a | g c f @a | e i @d | k b @ | j h'
 
 # A division names every field that was written, so one that's missed or imagined is refused.
 awk -v count=150 -f "$(dirname "$0")/headers.awk" > cases
 test "$(wc -l < cases)" = 150
-while IFS=';' read -r n record apart grouped; do
-  check "$n.h" "$record" "$apart"
-  check "$n.h" "$record" "$grouped"
+while IFS=';' read -r n record tag apart grouped; do
+  check "$n.h" "$record" "$tag" "$apart"
+  check "$n.h" "$record" "$tag" "$grouped"
 done < cases

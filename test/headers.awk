@@ -1,5 +1,6 @@
 # Writes `count` C headers, N.h, with every kind of field and with comments wherever C allows one.
-# For each it prints a line: N, the record's type, and divisions of it, all separated by semicolons.
+# For each it prints a line: N, the record's type and tag, and divisions of it, between semicolons.
+# The other types have names that the record's parts would like to have.
 
 # Every awk gives the same numbers with this.
 function below(n) {
@@ -40,11 +41,11 @@ function members(count,    text, type, align, first, stars, k) {
   while (count-- > 0) {
     type = below(4) == 0 && structs ? one_of(substr(structs, 2)) : one_of(scalars)
     if (below(4) == 0) type = one_of("const;volatile;const volatile") " " type
-    else if (type !~ /S[0-9]/ && below(6) == 0) type = one_of("_Atomic " type ";" type " _Atomic")
-    align = type ~ /S[0-9]/ ? 128 : 2 ^ (4 + below(4))
+    else if (type !~ /Record/ && below(6) == 0) type = one_of("_Atomic " type ";" type " _Atomic")
+    align = type ~ /Record/ ? 128 : 2 ^ (4 + below(4))
     if (below(8) == 0) type = one_of("alignas;_Alignas") " ( " align " ) " type
     stars = below(12) == 0
-    if (stars) type = one_of("void;struct Unknown;union Other")
+    if (stars) type = one_of("void;struct Unknown;union Record_4")
     text = text spaced(type)
     for (first = 1; first || below(4) == 0; first = 0) {
       names[++field_count] = one_of("f;int_;const_;_;struct") field_count
@@ -58,12 +59,12 @@ function members(count,    text, type, align, first, stars, k) {
   return text
 }
 
-# Returns a struct's definition, and leaves its type in `defined`.
-function definition(name, count,    kind, tag) {
+# Returns a struct's definition, and leaves its type in `defined` and any tag in `tag`.
+function definition(name, count,    kind) {
   kind = below(3)
+  tag = kind == 2 ? "" : name
   defined = kind == 0 ? "struct " name : name
   if (kind == 0) return spaced(defined " {") members(count) spaced("} ;")
-  tag = kind == 1 ? name : ""
   return spaced("typedef struct " tag " {") members(count) spaced("} " name " ;")
 }
 
@@ -95,13 +96,13 @@ BEGIN {
     structs = ""
     text = directive("#pragma once") directive("#include <stdint.h>")
     for (inner = below(3); inner > 0; inner--) {
-      text = text definition("S" inner, 1 + below(3))
+      text = text definition("Record_1" (inner == 2 ? "_" : ""), 1 + below(3))
       structs = structs ";" defined
     }
     text = text definition("Record", 1 + below(8))
     text = text directive("#pragma pin(" names[1] ")") directive("#include <stddef.h>")
     printf "%s", text > (n ".h")
     close(n ".h")
-    print n ";" defined ";" division(1) ";" division(4)
+    print n ";" defined ";" tag ";" division(1) ";" division(4)
   }
 }
