@@ -38,20 +38,30 @@ table scalar_size(name: Str) -> ByteCount? {
 // The type at the start of a declaration. One with no known shape can still be pointed to.
 data BaseType { text: Text, shape: Shape?, align: ByteCount?, offset: Size }
 
+// A struct's name is that of its typedef, or else its tag. The tag is empty if it has none.
+data Definition { name: Text, tag: Text, fields: List<Field> }
+
 // The names in a `#pragma pin`, which are looked up once the record is known.
 data PinLine { names: List<Text>, offset: Size }
 
-type Parser { scanner: Scanner, types: Map<Text, Shape>, pins: List<PinLine> = [] }
+type Parser {
+  scanner: Scanner,
+  types: Map<Text, Shape>,
+  tags: Set<Text> = Set(),  // of every struct, union and enum that's been mentioned
+  pins: List<PinLine> = [],
+}
 
 pub fn parse(text: Str) -> Record {
   scanner = scan.new(text, scan.Comments { line: "//", open: "/*", close: "*/" })
   check_line_ends(scanner, text)
-  var parser = Parser { scanner, types: Map() }, last: Record? = none
+  var parser = Parser { scanner, types: Map() }, last: Definition? = none
   while parser.scanner.skip_to_token() is some(byte) {
     if byte == '#' { parser.read_directive() } else { last = parser.read_struct() }
   }
 
-  found = last else fail parser.scanner.error("expected a struct")
+  Definition { name, tag, fields } = last else fail parser.scanner.error("expected a struct")
+  if name == tag { _ = parser.tags.swap_remove(tag) }
+  found = Record { name, fields, other_tags: parser.tags }
   pins = parser.resolve_pins(found)
   Record { ..found, pins }
 }
@@ -143,7 +153,7 @@ fn Parser.resolve_pins(self, found: Record) -> List<List<FieldId>> {
 }
 
 // Reads `struct Tag { … };` or `typedef struct Tag { … } Name;`, where a typedef needs no tag.
-fn Parser.read_struct(edit self) -> Record {
+fn Parser.read_struct(edit self) -> Definition {
   start = @next_offset()
   is_typedef = @scanner.eat_keyword("typedef", word_bytes)
   if not @scanner.eat_keyword("struct", word_bytes) { fail @scanner.error("expected a struct") }
@@ -159,7 +169,8 @@ fn Parser.read_struct(edit self) -> Record {
   shape = Shape { size, align: packing.align }
   if has_tag { @define("struct {tag}", shape, start) }
   if is_typedef { @define(name, shape, start) }
-  Record { name, fields, pins: [] }
+  if has_tag { @tags.add(tag) }
+  Definition { name, tag, fields }
 }
 
 fn Parser.define(edit self, name: Str, shape: Shape, offset: Size) {
@@ -231,6 +242,7 @@ fn Parser.read_type_name(edit self) -> (Text, Shape?) {
   }
 
   word = @read_name()
+  if keyword is not none { @tags.add(word) }
   name = if keyword is some(kind) { "{kind} {word}" } else { word }
   (name, @types.get(name) else scalar_shape(name))
 }

@@ -13,8 +13,12 @@ pub type FieldId = Size
 // The declaration is the field's C source, as in `char name[64]`.
 pub data Field { name: Text, declaration: Text, shape: Shape }
 
-// Each pin lists fields that have to stay in one part. Pins may overlap.
-pub data Record { name: Text, fields: List<Field>, pins: List<List<FieldId>> }
+pub data Record {
+  name: Text,
+  fields: List<Field>,
+  pins: List<List<FieldId>> = [],  // each has fields that have to stay in one part, and may overlap
+  other_tags: Set<Text> = Set(),   // those in the header that a printed struct mustn't take
+}
   where fields.size > 0 and every pin in pins {
     every id in pin { id < fields.size }
   }

@@ -145,7 +145,12 @@ fn structs(declared: Record, traced: Trace, divided: Division, placed: Layout) -
         "found through {struct_name(declared, placed.homes[host])}.{index_name(declared, at)}"
     }
 
-    name = if divided.parts.size == 1 { declared.name } else { struct_name(declared, at) }
+    name = if divided.parts.size == 1 {
+      free_tag(declared, declared.name)
+    } else {
+      struct_name(declared, at)
+    }
+
     "// {counted(array.row_count, "row")} of {counted(array.stride, "byte")}, {found_by}\n"
       + "struct {name} \{\n{unicode.format_table(rows, [:left, :left])}};\n"
   })
@@ -153,7 +158,14 @@ fn structs(declared: Record, traced: Trace, divided: Division, placed: Layout) -
 
 fn member_row(declaration: Str, comment: Str) -> List<Text> { ["  {declaration};", "// {comment}"] }
 
-fn struct_name(declared: Record, part: Int) -> Text { "{declared.name}_{part + 1}" }
+fn struct_name(declared: Record, part: Int) -> Text {
+  free_tag(declared, "{declared.name}_{part + 1}")
+}
+
+fn free_tag(declared: Record, take tag: Text) -> Text {
+  while declared.other_tags.has(tag) { tag.add("_") }
+  tag
+}
 
 fn index_name(declared: Record, part: Int) -> Text {
   var name = "index_{part + 1}"
