@@ -86,7 +86,7 @@ test "an unknown pinned field or directive is refused" {
 
 test "a line end that would move a comment's end is refused" {
   joined = "2: C would join this comment's line to the next"
-  ending = each("\\\n", "\\\r\n", "\\ \n", "??/\n")
+  ending = each("\\\n", "\\\r\n", "\\ \n", "\\\u{b}\n", "\\\0\n", "??/\n")
   expect mistake("struct R \{\n int a; // in C:{ending} long b;\n};") == joined
   expect mistake("struct R \{\n int a; /* *{ending}/ long b; /* */\n};") == joined
   expect mistake("struct R \{\n int a; // a\r long b;\n};") == "2: a line has to end in LF or CR LF"
@@ -112,6 +112,15 @@ test "a directive has its line to itself" {
   message = "expected the end of the directive's line"
   expect mistake("{start} {each("", "\\\n")}struct S \{ long a; };") == "2: {message}"
   expect mistake("{start} /*\n*/ struct S \{ long a; };") == "3: {message}"
+}
+
+test "a directive doesn't follow a struct on its line, or run on to the next" {
+  expect mistake("struct R \{ int a; };{each(" ", "\u{c}", " /*\n*/ ")}#pragma once")
+    .ends_with(": a directive has to begin its line")
+  line_end = each("\n", " // note\r\n")
+  broken = each("#|include <a.h>", "#pragma|once", "#pragma pin(a,|a)", "#pragma pin(a|)")
+  expect mistake("struct R \{ int a; };\n{broken.replace("|", line_end)}")
+    == "2: a directive has to be on one line"
 }
 
 test "an #include names a header" {
