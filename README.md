@@ -74,7 +74,7 @@ The proofs start from a record and a trace that have been read, and end at the n
 It's checked as the program runs that each line's thread has a cache, and that the replay's other arithmetic doesn't overflow. It isn't proved that a run never panics.
 
 **The rest is only tested:**
-- Reading the record. A C compiler confirms the fields, types and sizes of 150 generated headers with comments, and of the structs that are printed for them. Refusals have examples.
+- Reading the record. A C compiler confirms the fields, types and sizes of 150 generated headers with comments, and of the structs that are printed for them. It also has to compile, to the same size, whatever is accepted of a header that's damaged at each byte. Other refusals have examples.
 - Reading and sampling a trace are compared with a plain reader, wherever the file is cut between cores. A damaged trace has to be refused at its first bad line, and a failing disk mustn't give part of one.
 - Every number in the printed table, with the bytes of memory, is compared with a slow, byte-by-byte model, on generated records, traces, caches, prices and divisions. So is the verdict, and the printed structs have to match the division. The rest of the report's wording has examples.
 - The printed division is replayed by a second run, which has to print the same report.

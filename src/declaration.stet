@@ -4,7 +4,8 @@ import scan { Scanner }
 import ./record { ByteCount, Field, FieldId, Record, Shape }
 
 const word_bytes = ascii_set_where(c => c is 'a'..='z' | 'A'..='Z' | '0'..='9' | '_')
-const blanks = ascii_set(" \t\r")
+const blanks = ascii_set(" \t\r\u{c}")
+const blanks_after_backslash = ascii_set(" \t\r\u{c}\u{b}\0")
 const bracket_or_line_end = ascii_set(">\n")
 const quote_or_line_end = ascii_set("\"\n")
 const pointer_shape = Shape { size: 8, align: 8 }
@@ -71,11 +72,11 @@ pub fn parse(text: Str) -> Record {
 fn check_line_ends(scanner: Scanner, text: Str) {
   var start: Size = 0
   for line in text.split('\n') {
-    content = line.trim_end()
-    if content.has('\r') {
+    if line.trim_end().has('\r') {
       fail scanner.error_at(start, "a line has to end in LF or CR LF")
     }
 
+    content = line.trim_chars(blanks_after_backslash)
     if (content.strip_suffix("\\") else content.strip_suffix("??/")) is some(joined)
         and (joined.contains("//") or joined.ends_with("*")) {
       fail scanner.error_at(start, "C would join this comment's line to the next")
@@ -89,21 +90,29 @@ fn check_line_ends(scanner: Scanner, text: Str) {
 fn Parser.read_directive(edit self) {
   offset = @next_offset()
   @scanner.expect_token("#")
+  @continue_directive()
   if @scanner.eat_keyword("include", word_bytes) {
     @skip_header_name()
     return @end_directive()
   }
 
   is_pragma = @scanner.eat_keyword("pragma", word_bytes)
+  if is_pragma { @continue_directive() }
   if is_pragma and @scanner.eat_keyword("once", word_bytes) { return @end_directive() }
   if not is_pragma or not @scanner.eat_keyword("pin", word_bytes) {
     fail @scanner.error_at(offset, "expected #include, #pragma once or #pragma pin")
   }
 
   var names = List<Text>()
+  @continue_directive()
   @scanner.expect_token("(")
-  names.push(@read_name())
-  while @scanner.eat_token(",") { names.push(@read_name()) }
+  loop {
+    @continue_directive()
+    names.push(@read_name())
+    @continue_directive()
+    if not @scanner.eat(",") { break }
+  }
+
   @scanner.expect_token(")")
   @pins.push(PinLine { names, offset })
   @end_directive()
@@ -123,6 +132,14 @@ fn Parser.skip_header_name(edit self) {
   }
 
   fail @scanner.error("expected a header's name")
+}
+
+// The scanner would look for the next token on any line.
+fn Parser.continue_directive(edit self) {
+  @skip_within_line()
+  if @scanner.rest.starts_with("\n") or @scanner.rest.starts_with("//") {
+    fail @scanner.error("a directive has to be on one line")
+  }
 }
 
 // A compiler would ignore anything else on the line, so it mustn't be read as a declaration.
@@ -162,6 +179,8 @@ fn Parser.read_struct(edit self) -> Definition {
   fields = @read_fields()
   name = if is_typedef { @read_name() } else { tag }
   @scanner.expect_token(";")
+  @skip_within_line()
+  if @scanner.peek_byte() == '#' { fail @scanner.error("a directive has to begin its line") }
 
   if fields.is_empty() { fail @scanner.error_at(start, "{name} has no fields") }
   packing = record.pack(fields.map(field => field.shape))

@@ -20,12 +20,13 @@ check() {
   cc -std=c11 -w -fsyntax-only check.c || { cat -v damaged.h; exit 1; }
 }
 
+# It has no pointer, since one may point to any name, which could be a typedef from an #include.
 cat > whole.h <<'END'
 # pragma once
 #include <stddef.h>
 struct R { // x
   long a; /* y */
-  char *b[2];
+  char b[2];
 };
 #pragma pin(a, b)
 END
