@@ -136,3 +136,15 @@ test "what a C compiler wouldn't take as a field isn't given a size" {
     each("double _Complex", "unsigned __int128", "int static", "int a, const", "restrict int a")
   expect mistake("struct R \{ {member}; };") == "1: expected a name"
 }
+
+test "a number's words can come in any order, and stdint.h has more than its exact widths" {
+  expect shape_of("int unsigned short a") == (2, 2)
+  expect shape_of("unsigned const int a") == (4, 4)
+  expect shape_of("uintmax_t a") == (8, 8)
+  expect shape_of("int_least16_t a") == (2, 2)
+}
+
+test "a pointer can't be to a number that C doesn't have" {
+  type_name = each("unsigned float", "signed unsigned", "long char")
+  expect mistake("struct R \{ {type_name} *a; };") == "1: {type_name} isn't a type"
+}
