@@ -148,3 +148,34 @@ test "a pointer can't be to a number that C doesn't have" {
   type_name = each("unsigned float", "signed unsigned", "long char")
   expect mistake("struct R \{ {type_name} *a; };") == "1: {type_name} isn't a type"
 }
+
+// From section 6.7.2 of C11, which lets each one's words come in any order.
+table c_number_size(sorted_words: Str) -> Int? {
+  "char" or "char signed" or "char unsigned" => 1
+  "short" or "short signed" or "int short" or "int short signed" => 2
+  "short unsigned" or "int short unsigned"   => 2
+  "int" or "signed" or "int signed" or "unsigned" or "int unsigned" or "float" => 4
+  "long" or "long signed" or "int long" or "int long signed" => 8
+  "long unsigned" or "int long unsigned"     => 8
+  "long long" or "long long signed" or "int long long" or "int long long signed" => 8
+  "long long unsigned" or "int long long unsigned" or "double" => 8
+  "double long"                              => 16
+  else                                       => none
+}
+
+fn size_of(member: Str) -> Int? {
+  shape_of(member).0 catch _ { none }
+}
+
+test "any four words for a number are taken exactly when C takes them" {
+  choices: List<Text> = [
+    "", "const", "signed", "unsigned", "char", "short", "int", "long", "float", "double",
+  ]
+  for n in 0..10_000 {
+    words = [1, 10, 100, 1000].map(place => choices[n / place % 10])
+    size = c_number_size(words.filter(word => word != "" and word != "const").sorted().join(" "))
+    written = words.join(" ")
+    expect size_of("{written} a") == size
+    expect size_of("{written} *a") == size.map(_ => 8)
+  }
+}

@@ -67,6 +67,15 @@ check() {
 check record.h 'struct Outer' Outer 'a b c d e f g h i j k l'
 check record.h 'struct Outer' Outer 'l d a | g c f @a | e i @d | k b @ | j h'
 
+# Every number that the compiler's own stdint.h has, but for four whose size depends on the C library.
+types=$(echo '#include <stdint.h>' | cc -E - | grep -Eow 'u?int[a-z0-9_]*_t' | sort -u |
+  grep -Ev 'fast(16|32)')
+for type in $types; do
+  echo "struct Number { char a; $type b; };" > number.h
+  check number.h 'struct Number' Number 'a | b'
+done
+test "$(echo "$types" | wc -l)" -ge 24
+
 # A division names every field that was written, so one that's missed or imagined is refused.
 awk -v count=150 -f "$(dirname "$0")/headers.awk" > cases
 test "$(wc -l < cases)" = 150
