@@ -23,9 +23,9 @@
 - `--replay` refuses a division that loses or repeats a field, splits a pin, or keeps an index beside a field that's itself behind one. It prices rivals in one part, and an index on any part, but recommends only what the search could. If a cheaper division isn't recommended, the verdict gives one reason.
 - The parts of a record R are printed as `struct R_1` and so on, or as `struct R` if there's one. Underscores are added to any name that the header already uses for something else.
 - An empty trace isn't an error, and keeps the original.
-- Unions, enums, bit fields, function pointers, atomic structs and typedefs of anything but a struct's definition are refused. So is any directive but `#include`, which isn't followed, `#pragma once` and `#pragma pin`.
+- Unions, enums, bit fields, function pointers, atomic structs, the form `_Atomic(T)` and typedefs of anything but a struct's definition are refused. So is any directive but `#include`, which isn't followed, `#pragma once` and `#pragma pin`.
 - A directive is on one line, and has it to itself, apart from comments. A backslash or `??/` at the end of a line is refused if it could move a comment's end.
-- A keyword as a name, a sign on a floating type or a second sign, and an `alignas` below the type's own are refused, as C refuses them.
+- A keyword as a name, words that make no number, such as `unsigned float`, and an `alignas` below the type's own are refused, as C refuses them. A pointer may be to any name, since an `#include` could declare it.
 - Lines end in LF or CR LF. A CR in the middle of a line is refused in a record, and in a trace's comment.
 - An instance is at most 4,294,967,295, which is what an index holds. A record has at most 64 MiB, so that addresses fit in 64 bits. A cache has at most 1 GiB, and its line size and number of sets are powers of two.
 - A percentage is rounded down.

@@ -24,7 +24,7 @@ Bars separate the parts. `@position` puts a part behind an index that's kept in 
 `--help` lists the options for the cache, the costs and the search's effort. The exit code is 0 for any report, 1 for a mistake in the record or the trace, 2 for a wrong option or an unreadable file, and 3 if output was lost.
 
 ## Input
-**The record** is the last struct in a C file, such as [demo/particle.h](demo/particle.h), with the sizes of x86-64 Linux. Its fields can be C's and stdint.h's numbers, pointers, earlier structs, and arrays of those, with `const`, `volatile`, `_Atomic` or a leading `alignas(N)`. Write any other type as bytes, as in `alignas(8) char lock[40];`. Outside the struct, `#pragma pin(a, b)` keeps fields in one part.
+**The record** is the last struct in a C file, such as [demo/particle.h](demo/particle.h), with the sizes of x86-64 Linux. Its fields can be C's and stdint.h's numbers, pointers, earlier structs, and arrays of those, with `const`, `volatile`, `_Atomic` or a leading `alignas(N)`. The exceptions are complex numbers, and `int_fast16_t`, `int_fast32_t` and their unsigned forms, whose sizes depend on the C library. Write any other type as bytes, as in `alignas(8) char lock[40];`. Outside the struct, `#pragma pin(a, b)` keeps fields in one part.
 
 **The trace** is a file, or `-` for standard input. It has a line for each visit, in the order that they happened. A line that begins with `#` is a comment.
 

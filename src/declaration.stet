@@ -12,9 +12,8 @@ const pointer_shape = Shape { size: 8, align: 8 }
 const qualifiers: List<Text> = ["const", "volatile", "_Atomic"]
 const pointer_qualifiers: List<Text> = qualifiers + ["restrict"]
 
-const number_words: List<Text> = [
-  "signed", "unsigned", "char", "short", "int", "long", "float", "double",
-]
+const signs: List<Text> = ["signed", "unsigned"]
+const number_words: List<Text> = signs + ["char", "short", "int", "long", "float", "double"]
 
 // The rest of C11's keywords, and one that compilers add to a number's type.
 const other_keywords: List<Text> = [
@@ -24,16 +23,19 @@ const other_keywords: List<Text> = [
   "_Noreturn", "_Static_assert", "_Thread_local", "__int128",
 ]
 
-// Each of these is aligned to its size. Signs have been removed from the name.
+// Each of these is aligned to its size. A name's words are sorted, and its sign has been removed.
+// The size of a fast 16 or 32 bits depends on the C library.
 table scalar_size(name: Str) -> ByteCount? {
   "char" or "bool" or "_Bool" or "int8_t" or "uint8_t" => 1
-  "short" or "short int" or "int16_t" or "uint16_t" => 2
-  "" or "int" or "float" or "int32_t" or "uint32_t" => 4
-  "long" or "long int" or "long long" or "long long int" => 8
-  "double" or "int64_t" or "uint64_t" => 8
+  "int_least8_t" or "uint_least8_t" or "int_fast8_t" or "uint_fast8_t" => 1
+  "short" or "int short" or "int16_t" or "uint16_t" or "int_least16_t" or "uint_least16_t" => 2
+  "" or "int" or "float" or "int32_t" or "uint32_t" or "int_least32_t" or "uint_least32_t" => 4
+  "long" or "int long" or "long long" or "int long long" => 8
+  "double" or "int64_t" or "uint64_t" or "intmax_t" or "uintmax_t" => 8
+  "int_least64_t" or "uint_least64_t" or "int_fast64_t" or "uint_fast64_t" => 8
   "size_t" or "ssize_t" or "ptrdiff_t" or "intptr_t" or "uintptr_t" => 8
-  "long double"                       => 16
-  else                                => none
+  "double long" => 16
+  else          => none
 }
 
 // The type at the start of a declaration. One with no known shape can still be pointed to.
@@ -245,12 +247,12 @@ fn Parser.read_base_type(edit self) -> BaseType {
 }
 
 fn Parser.read_type_name(edit self) -> (Text, Shape?) {
-  words = @read_all_of(number_words)
+  start = @next_offset()
+  words = @read_all_of(number_words + qualifiers)
   if not words.is_empty() {
-    unsigned_name = words.filter(word => word != "signed" and word != "unsigned").join(" ")
-    most_signs = if words.has("float") or words.has("double") { 0 } else { 1 }
-    has_extra_sign = words.count(word => word == "signed" or word == "unsigned") > most_signs
-    return (words.join(" "), if has_extra_sign { none } else { scalar_shape(unsigned_name) })
+    text = words.join(" ")
+    shape = number_shape(words) else fail @scanner.error_at(start, "{text} isn't a type")
+    return (text, shape)
   }
 
   if @eat_one_of(["void", "_Bool", "__int128"]) is some(word) { return (word, scalar_shape(word)) }
@@ -264,6 +266,15 @@ fn Parser.read_type_name(edit self) -> (Text, Shape?) {
   if keyword is not none { @tags.add(word) }
   name = if keyword is some(kind) { "{kind} {word}" } else { word }
   (name, @types.get(name) else scalar_shape(name))
+}
+
+// C takes a number's words in any order, with qualifiers among them.
+fn number_shape(words: [Text]) -> Shape? {
+  most_signs = if words.has("float") or words.has("double") { 0 } else { 1 }
+  if words.count(word => signs.has(word)) > most_signs { return none }
+  scalar_shape(
+    words.filter(word => not signs.has(word) and not qualifiers.has(word)).sorted().join(" ")
+  )
 }
 
 fn scalar_shape(name: Str) -> Shape? { scalar_size(name).map(size => Shape { size, align: size }) }

@@ -129,7 +129,9 @@ test "an #include names a header" {
 }
 
 test "what a C compiler wouldn't take as a field isn't given a size" {
-  type_name = each("unsigned float", "signed long double", "signed unsigned", "void", "__int128")
+  number = each("unsigned float", "signed long double", "signed unsigned")
+  expect mistake("struct R \{ {number} a; };") == "1: {number} isn't a type"
+  type_name = each("void", "__int128", "int_fast16_t", "uint_fast32_t")
   expect mistake("struct R \{ {type_name} a; };") == "1: the size of {type_name} isn't known"
   expect mistake("struct R \{ alignas(4) char a, *b; };") == "1: b needs an alignment of 8"
   member =
