@@ -39,3 +39,13 @@ if [ -w /dev/full ]; then
   test "$code" = 3
   grep -q 'the output is incomplete' err
 fi
+
+# Nor may one whose reader has gone.
+mkfifo gone
+: < gone &
+exec 3> gone
+wait
+code=0
+"$PROGRAM" "$demo/particle.h" - < /dev/null >&3 2> err || code=$?
+test "$code" = 3
+grep -q 'the output is incomplete' err
