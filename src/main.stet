@@ -81,7 +81,7 @@ fn run(options: Options) {
     report.report(declared, traced, machine, chosen.original, chosen.better)
   }
 
-  io.with_stdout(add => add(text)) catch e {
+  io.write_stdout(text) catch e {
     fail Failure { problem: :output_lost, message: "the output is incomplete: {e}" }
   }
 }
