@@ -26,13 +26,13 @@ pub fn choose(declared: Record, traced: Trace, machine: Machine, proposals: [Div
       and full_cost(machine, chosen.counts) < full_cost(machine, result.original)
   }
 
-  // No proposal that keeps the rules would have been cheaper than the advice.
-  claim every proposal in proposals {
-    if may_be_recommended(declared, traced, proposal) {
-      full_cost(machine, result.better?.counts else result.original)
-        <= full_cost(machine, replay(declared, traced, machine, proposal))
-    }
-  }
+  claim none_is_cheaper(
+    declared,
+    traced,
+    machine,
+    proposals,
+    result.better?.counts else result.original,
+  )
 
   // Whoever adopts the advice loses no field.
   claim if result.better is some(chosen) {
@@ -78,6 +78,21 @@ pub spec fn full_cost(machine: Machine, counts: Counts) -> Int {
     + counts.index_reads
     + counts.fetches * machine.fetch_price
     + counts.invalidations * machine.invalidation_price
+}
+
+// No proposal that keeps the rules costs less than these counts.
+pub spec fn none_is_cheaper(
+  declared: Record,
+  traced: Trace,
+  machine: Machine,
+  proposals: [Division],
+  counts: Counts,
+) -> Bool {
+  every proposal in proposals {
+    if may_be_recommended(declared, traced, proposal) {
+      full_cost(machine, counts) <= full_cost(machine, replay(declared, traced, machine, proposal))
+    }
+  }
 }
 
 pub spec fn may_be_recommended(declared: Record, traced: Trace, divided: Division) -> Bool {

@@ -64,6 +64,27 @@ fn run(options: Options) {
     }
   }
 
+  // Nothing better that the search proposed is kept from the user.
+  claim before report.report(declared, traced, machine, original, shown) {
+    if options.replay is none {
+      last search.propose returned proposals
+        and advice.none_is_cheaper(
+          declared,
+          traced,
+          machine,
+          proposals,
+          shown?.counts else original,
+        )
+    }
+  }
+
+  // A division that the user asked for is the one that's shown.
+  claim before report.report(_, _, _, _, shown) {
+    if options.replay is not none {
+      last read_division returned given and shown is some(outcome) and outcome.divided == given
+    }
+  }
+
   machine = read_machine(options)
   declared = read_record(options.record)
   given = options.replay.map(text => read_division(declared, text))
