@@ -69,7 +69,7 @@ The proofs start from a record and a trace that have been read, and end at the n
 - The accesses, index reads, lines fetched and invalidations are those of the model above, for the whole trace. src/replay_rules.stet and src/cache_rules.stet state that model, with no shortcuts. This holds for the vector replay and the general one, and none of the vector one's addresses or totals wraps around.
 - A step unpacks as it was packed. Picking out just some steps, which only the search does, is only tested.
 - By those rules, there are no more invalidations than fetches, and no more fetches than touches of a line.
-- The counts are for the program's own layout. That gives every field and index all of its bytes in each row, no two of them overlap, and fields of different parts never share a cache line. A struct's members are packed by C's rules. Each array's exact addresses, and which row an instance has behind an index, are only tested.
+- The counts are for the program's own layout. That gives every field and index all of its bytes in each row, no two of them overlap, and fields of different parts never share a cache line. A part's fields are in the division's order, at the offsets that C gives them. Where each array starts, the size of its rows, where an index is, and which row an instance has behind an index, are only tested.
 
 It's checked as the program runs that each line's thread has a cache, and that the replay's other arithmetic doesn't overflow. It isn't proved that a run never panics.
 

@@ -143,6 +143,7 @@ pub fn Layout.new(declared: Record, traced: Trace, divided: Division, line_bytes
       and has_fields(result.columns, result.homes, result.arrays, declared)
       and has_indexes(result.indexes, result.homes, divided.parts, divided.parts.size, traced)
       and parts_share_no_line(result.columns, result.homes, line_bytes)
+      and are_structs(result.columns, divided.parts, declared)
   }
 
   claim result.instance_count == traced.instance_count
@@ -162,6 +163,7 @@ pub fn Layout.new(declared: Record, traced: Trace, divided: Division, line_bytes
     invariant if sound { has_fields(columns, homes, arrays, declared) }
     invariant if sound { has_indexes(indexes, homes, divided.parts, at, traced) }
     invariant if sound { parts_share_no_line(columns, homes, line_bytes) }
+    invariant if sound { are_structs(columns, divided.parts[..at], declared) }
 
     if part.storage is :index_array {
       spec start = memory.end
@@ -177,7 +179,18 @@ pub fn Layout.new(declared: Record, traced: Trace, divided: Division, line_bytes
     spec start = memory.end
     members = memory.add_array(shapes, row_count)
     proof new_array_is_clear(columns, indexes, start, members, memory.end)
+    spec before = columns
     assign(edit columns, edit indexes, part.fields, hosted[at], members, proof_only(memory.end))
+    proof if sound {
+      division.each_field_has_one_place(divided.parts, declared.fields.size)
+      prove every k, id in part.fields { columns[id] == members[k] }
+      prove every j in 0..at {
+        every id in divided.parts[j].fields { columns[id] == before[id] }
+      }
+
+      prove is_struct(columns, part.fields, declared)
+    }
+
     arrays.push(Array { stride: members[0].stride, row_count })
   }
 
@@ -223,6 +236,30 @@ pub spec fn has_fields(
         column.row_count == 0
       }
     }
+}
+
+spec fn are_structs(columns: [Column], parts: [Part], declared: Record) -> Bool {
+  every part in parts { is_struct(columns, part.fields, declared) }
+}
+
+// The fields lie in each row in this order, as C would place them.
+spec fn is_struct(columns: [Column], fields: [FieldId], declared: Record) -> Bool {
+  (every id in fields { id < columns.size and id < declared.fields.size })
+    and every k, id in fields {
+      k == 0
+        or comes_next(
+          columns[fields[0]],
+          columns[fields[k - 1]],
+          columns[id],
+          declared.fields[id].shape.align,
+        )
+    }
+}
+
+// A member is at the first offset in its row that's aligned, and past the one before it.
+spec fn comes_next(first: Column, before: Column, member: Column, align: Int) -> Bool {
+  end = before.start + before.size
+  align > 0 and (member.start - first.start) % align == 0 and end <= member.start < end + align
 }
 
 // Once the arrays of this many parts are placed, they have just the indexes that they should, each
@@ -297,6 +334,10 @@ fn Memory.add_array(edit self, members: [Shape], row_count: Int) -> List<Column>
       and column.row_count == row_count
       and column.stride == result[0].stride
       and column.lies_within(next_multiple(old @end, @line_bytes), @end)
+  }
+
+  claim every k in 1..result.size {
+    comes_next(result[0], result[k - 1], result[k], members[k].align)
   }
 
   claim every column in result {
