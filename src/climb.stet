@@ -17,15 +17,12 @@ import ./moves { Move }
 // Each floor takes a pass over the sample, so a division with more parts is replayed without them.
 const max_parts_for_floors = 64
 
-// All is forgotten once this many floors or costs are known, so that a long search doesn't fill the
-// memory.
-const max_known = 4096
-
 // The footprints of a division's touched parts, and where they start.
 type Placement = List<(FloorId, Start)>
 
-// What earlier trials have found.
-data Known { floors: Floors = Floors(), costs: Map<Placement, i128> = Map() }
+// What earlier trials have found. All is forgotten once there are more floors or costs than the
+// capacity, so that a long search doesn't fill the memory.
+data Known { capacity: Int = 4096, floors: Floors = Floors(), costs: Map<Placement, i128> = Map() }
 
 pub type Climber {
   judging: read Judge,
@@ -111,7 +108,10 @@ type Round {
 }
 
 fn Round.new(take best: Scored, first_turn: Int, trials_left: Int, take known: Known) -> Round {
-  if max(known.floors.count(), known.costs.size) > max_known { known = Known {} }
+  if max(known.floors.count(), known.costs.size) > known.capacity {
+    known = Known { capacity: known.capacity }
+  }
+
   Round { best, first_turn, next_turn: first_turn, trials_left, known }
 }
 

@@ -41,7 +41,7 @@ fn plain_climb(case: Case, bundles: [Bundle], start: Scored, budget: Int) -> (Sc
 
 // A test has one core, so this stands in for several, whose jobs finish in any order.
 fn Climber.climb_out_of_order(self, start: Scored, edit rng: random.Rng) -> (Scored, Int) {
-  var round = Round(start, first_turn: 0, @trials_left, Known {}), running = List<Job>()
+  var round = Round(start, first_turn: 0, @trials_left, @known), running = List<Job>()
   loop {
     while running.size < @core_count and round.next_job(@judging, @bundles) is some(job) {
       running.push(job)
@@ -81,7 +81,10 @@ fn check_against_plain(edit rng: random.Rng) {
   budget = rng.below([30, 1000][rng.below(2)])
   expected = plain_climb(case, bundles, start, budget)
   var climber = Climber(judging, bundles, budget, core_count: 1 + rng.below(12))
-  for _ in 0..3 {
+
+  // The search forgets what it knows at every gain, at some of them, and then at none.
+  for capacity in [0, 5, 4096] {
+    climber.known = Known { capacity }
     expect climber.climb_out_of_order(start, edit rng) == expected
   }
 
