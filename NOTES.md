@@ -4,6 +4,7 @@
 - **Is separating threads a rule or a preference?** The spec says that the command "separates" fields written by different threads. It's taken as a rule, since one trace shows only one interleaving. So a recommendation can cost more than a division that mixes two such fields. Pinning them lifts the rule.
 - **What are "different threads"?** Two fields are rivals if each is written by a thread that never writes the other. So a thread that sets up every field makes no rivals, and neither do workers that all write the same fields. The replay decides those cases.
 - **What is "rare"?** A part is rare if at most a quarter of the instances in the trace touch it. Only a rare part is recommended behind an index.
+- **How many threads can a trace have?** The spec gives no limit, and none is set, but each costs about 100 KB on four cores, so a few hundred thousand would use up the memory. If such traces matter, the caches should be kept sparsely, or threads shared among a fixed number of cores.
 - The spec gives no input formats, cache or cost. README.md has the ones chosen.
 
 ## Rules that must always hold

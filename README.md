@@ -21,7 +21,7 @@ Bars separate the parts. `@position` puts a part behind an index that's kept in 
 
     awk -f demo/trace.awk | tmp/main demo/particle.h - --replay 'age position velocity mass alive | color frames_drawn | last_hit_time last_hit_by bounces @ | id created_at name notes'
 
-`--help` lists the options for the cache, the costs and the search's effort. The exit code is 0 for any report, 1 for a mistake in the record or the trace, 2 for a wrong option or an unreadable file, and 3 if output was lost.
+`--help` lists the options for the cache, the costs and the search's effort. The exit code is 0 for any report, 1 for a mistake in the record or the trace, 2 for a wrong option or an unreadable file, 3 if the report was lost, and 102 if memory ran out.
 
 ## Input
 **The record** is the last struct in a C file, such as [demo/particle.h](demo/particle.h), with the sizes of x86-64 Linux. Its fields can be C's and stdint.h's numbers, pointers, earlier structs, and arrays of those, with `const`, `volatile`, `_Atomic` or a leading `alignas(N)`. The exceptions are complex numbers, and `int_fast16_t`, `int_fast32_t` and their unsigned forms, whose sizes depend on the C library. Write any other type as bytes, as in `alignas(8) char lock[40];`. Outside the struct, `#pragma pin(a, b)` keeps fields in one part.
@@ -55,6 +55,8 @@ Memory grows by about four bytes a line, and a file is read faster than a pipe. 
 - A trace whose lines seldom repeat. With each line's fields picked at random, it takes about 4 seconds and 400 MB.
 - More than 8 ways, 32 threads or 4 GiB of arrays, which need a replay that's about four times as slow.
 
+Each replay also keeps a whole cache for every thread, however little that thread does, and a search runs one on each core. So a trace of just 1 MB that names 40,000 threads takes about 3.5 GB and 11 seconds, and 100 threads with `--cache 32M --ways 16` take 1.7 GB. If your program starts a thread for each task, name the core or the pool's worker in the trace instead.
+
 ## What's proved
 The proofs start from a record and a trace that have been read, and end at the numbers that the report is given. They cover every run that gets as far as a report.
 
@@ -79,4 +81,4 @@ It's checked as the program runs that each line's thread has a cache, and that t
 - Every number in the printed table, with the bytes of memory, is compared with a slow, byte-by-byte model, on generated records, traces, caches, prices and divisions. So is the verdict, and the printed structs have to match the division. The rest of the report's wording has examples.
 - The printed division is replayed by a second run, which has to print the same report.
 - That the search proposes a cheaper division at all: it finds known answers, and on small records comes within 1% in total of trying every partition.
-- The search's shortcuts change no answer: it's compared with one that replays every trial in full, in order.
+- The search's shortcuts change no answer: it's compared with one that replays every trial in full, in order. Nor does a trace's spacing.
