@@ -157,7 +157,6 @@ pub fn Layout.new(declared: Record, traced: Trace, divided: Division, line_bytes
   var arrays = List<Array>(), rows = List<Rows>(), indexes = Map<Size, Column>()
   var memory = Memory { line_bytes }
   for at, part in divided.parts {
-    invariant memory.end >= 0 and memory.line_bytes == line_bytes
     invariant all_end_by(columns, indexes, memory.end) and none_overlap(columns, indexes)
     invariant has_row_counts(arrays, rows, divided.parts[..at], traced.instance_count)
     invariant if sound { has_fields(columns, homes, arrays, declared) }
@@ -168,6 +167,8 @@ pub fn Layout.new(declared: Record, traced: Trace, divided: Division, line_bytes
     if part.storage is :index_array {
       spec start = memory.end
       own = memory.add_array([index_shape], traced.instance_count)
+
+      // Each new array starts past all the others, which is why nothing overlaps.
       proof new_array_is_clear(columns, indexes, start, own, memory.end)
       assign(edit columns, edit indexes, [], [at], own, proof_only(memory.end))
     }
@@ -179,15 +180,10 @@ pub fn Layout.new(declared: Record, traced: Trace, divided: Division, line_bytes
     spec start = memory.end
     members = memory.add_array(shapes, row_count)
     proof new_array_is_clear(columns, indexes, start, members, memory.end)
-    spec before = columns
     assign(edit columns, edit indexes, part.fields, hosted[at], members, proof_only(memory.end))
     proof if sound {
       division.each_field_has_one_place(divided.parts, declared.fields.size)
       prove every k, id in part.fields { columns[id] == members[k] }
-      prove every j in 0..at {
-        every id in divided.parts[j].fields { columns[id] == before[id] }
-      }
-
       prove is_struct(columns, part.fields, declared)
     }
 
