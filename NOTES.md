@@ -22,7 +22,7 @@
 - A recommendation can be a single part, if reordering the fields is what helps.
 - A part that's never touched isn't recommended behind an index.
 - `--replay` refuses a division that loses or repeats a field, splits a pin, or keeps an index beside a field that's itself behind one. It prices rivals in one part, and an index on any part, but recommends only what the search could. If a cheaper division isn't recommended, the verdict gives one reason.
-- The parts of a record R are printed as `struct R_1` and so on, or as `struct R` if there's one. Underscores are added to any name that the header already uses for something else.
+- The parts of a record R are printed as `struct R_1` and so on, or as `struct R` if there's one. Underscores are added to a name that the header already has as the tag of another type.
 - An empty trace isn't an error, and keeps the original.
 - Unions, enums, bit fields, function pointers, atomic structs, the form `_Atomic(T)` and typedefs of anything but a struct's definition are refused. So is any directive but `#include`, which isn't followed, `#pragma once` and `#pragma pin`.
 - A directive is on one line, and has it to itself, apart from comments. A backslash or `??/` at the end of a line is refused if it could move a comment's end.

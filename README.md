@@ -65,7 +65,7 @@ The proofs start from a record and a trace that have been read, and end at the n
 - Its cost, with its index reads, is below the original's, and no proposal that keeps these rules is cheaper. If any such proposal beats the original, one is recommended.
 - It has no part with two fields that are each written by a thread that never writes the other, unless a chain of pins ties them together.
 - A part behind an index has at least one row, and at most a quarter as many as the trace has instances. Counting those rows and instances is only tested.
-- The verdict says "Recommended" exactly when the division keeps all of these rules and costs less than the original. That goes for `--replay` too.
+- The verdict says "Recommended" exactly when the division costs less than the original, and keeps the rules above on pins, threads and indexes. That goes for `--replay` too.
 
 **The counts,** for a search and for `--replay`:
 - The accesses, index reads, lines fetched and invalidations are those of the model above, for the whole trace. src/replay_rules.stet and src/cache_rules.stet state that model, with no shortcuts. This holds for the vector replay and the general one, and none of the vector one's addresses or totals wraps around.
@@ -81,4 +81,4 @@ It's checked as the program runs that each line's thread has a cache, and that t
 - Every number in the printed table, with the bytes of memory, is compared with a slow, byte-by-byte model, on generated records, traces, caches, prices and divisions. So is the verdict, and the printed structs have to match the division. The rest of the report's wording has examples.
 - The printed division is replayed by a second run, which has to print the same report.
 - That the search proposes a cheaper division at all: it finds known answers, and on small records comes within 1% in total of trying every partition.
-- The search's shortcuts change no answer: it's compared with one that replays every trial in full, in order. Nor does a trace's spacing.
+- The search's shortcuts change no answer: it's compared with one that replays every trial in full, in order. A trace's spacing doesn't change the sample that it's given.
