@@ -1,7 +1,7 @@
 // Reads a record's declaration, which is a small subset of C. The last struct is the record, and
 // those before it are types for its fields. Anything whose layout isn't known is refused.
 import scan { Scanner }
-import ./record { ByteCount, Field, FieldId, Record, Shape }
+import ./record { ByteCount, Field, FieldId, Member, Record, Shape, StructId }
 
 const word_bytes = ascii_set_where(c => c is 'a'..='z' | 'A'..='Z' | '0'..='9' | '_')
 const blanks = ascii_set(" \t\r\u{c}")
@@ -39,7 +39,9 @@ table scalar_size(name: Str) -> ByteCount? {
 }
 
 // The type at the start of a declaration. One with no known shape can still be pointed to.
-data BaseType { text: Text, shape: Shape?, align: ByteCount?, offset: Size }
+data BaseType { text: Text, shape: Shape?, struct_id: StructId?, align: ByteCount?, offset: Size }
+
+data StructType { id: StructId, shape: Shape }
 
 // A struct's name is that of its typedef, or else its tag. The tag is empty if it has none.
 data Definition { name: Text, tag: Text, fields: List<Field> }
@@ -49,7 +51,8 @@ data PinLine { names: List<Text>, offset: Size }
 
 type Parser {
   scanner: Scanner,
-  types: Map<Text, Shape>,
+  types: Map<Text, StructType>,
+  structs: List<Map<Text, Member>> = [],
   tags: Set<Text> = Set(),  // of every struct, union and enum that's been mentioned
   pins: List<PinLine> = [],
 }
@@ -64,7 +67,7 @@ pub fn parse(text: Str) -> Record {
 
   Definition { name, tag, fields } = last else fail parser.scanner.error("expected a struct")
   if name == tag { _ = parser.tags.swap_remove(tag) }
-  found = Record { name, fields, other_tags: parser.tags }
+  found = Record { name, fields, other_tags: parser.tags, structs: parser.structs }
   pins = parser.resolve_pins(found)
   Record { ..found, pins }
 }
@@ -187,16 +190,22 @@ fn Parser.read_struct(edit self) -> Definition {
   if fields.is_empty() { fail @scanner.error_at(start, "{name} has no fields") }
   packing = record.pack(fields.map(field => field.shape))
   size = ByteCount.of(packing.size) else fail @too_large(start, name)
-  shape = Shape { size, align: packing.align }
-  if has_tag { @define("struct {tag}", shape, start) }
-  if is_typedef { @define(name, shape, start) }
+  defined = StructType { id: @structs.size, shape: Shape { size, align: packing.align } }
+  var members = Map<Text, Member>()
+  for k, field in fields {
+    members[field.name] = Member { field, offset: packing.offsets[k] }
+  }
+
+  @structs.push(members)
+  if has_tag { @define("struct {tag}", defined, start) }
+  if is_typedef { @define(name, defined, start) }
   if has_tag { @tags.add(tag) }
   Definition { name, tag, fields }
 }
 
-fn Parser.define(edit self, name: Str, shape: Shape, offset: Size) {
+fn Parser.define(edit self, name: Str, defined: StructType, offset: Size) {
   if @types.has(name) { fail @scanner.error_at(offset, "{name} is declared twice") }
-  @types[name] = shape
+  @types[name] = defined
 }
 
 fn Parser.read_fields(edit self) -> List<Field> {
@@ -241,9 +250,10 @@ fn Parser.read_base_type(edit self) -> BaseType {
   words.append(@read_all_of(qualifiers))
 
   // A compiler may align an atomic struct more strictly than a plain one.
-  is_atomic_struct = words.has("_Atomic") and @types.has(name)
+  struct_id = @types.get(name)?.id
+  is_atomic_struct = words.has("_Atomic") and struct_id is not none
   known_shape = if is_atomic_struct { none } else { shape }
-  BaseType { text: words.join(" "), shape: known_shape, align, offset }
+  BaseType { text: words.join(" "), shape: known_shape, struct_id, align, offset }
 }
 
 fn Parser.read_type_name(edit self) -> (Text, Shape?) {
@@ -265,7 +275,7 @@ fn Parser.read_type_name(edit self) -> (Text, Shape?) {
   word = @read_name()
   if keyword is not none { @tags.add(word) }
   name = if keyword is some(kind) { "{kind} {word}" } else { word }
-  (name, @types.get(name) else scalar_shape(name))
+  (name, @types.get(name)?.shape else scalar_shape(name))
 }
 
 // C takes a number's words in any order, with qualifiers among them.
@@ -281,9 +291,10 @@ fn scalar_shape(name: Str) -> Shape? { scalar_size(name).map(size => Shape { siz
 
 // Reads what follows the type, as in `*names[4]`.
 fn Parser.read_field(edit self, base: BaseType) -> Field {
-  var declaration = "{base.text} ", known_shape = base.shape
+  var declaration = "{base.text} ", known_shape = base.shape, struct_id = base.struct_id
   while @scanner.eat_token("*") {
     known_shape = pointer_shape
+    struct_id = none
     declaration.add("*")
     for qualifier in @read_all_of(pointer_qualifiers) { declaration.add("{qualifier} ") }
   }
@@ -294,12 +305,13 @@ fn Parser.read_field(edit self, base: BaseType) -> Field {
   declaration.add(name)
   item = known_shape else fail @scanner.error_at(base.offset, "the size of {base.text} isn't known")
 
-  var size = item.size
+  var size = item.size, counts = List<ByteCount>()
   while @scanner.eat_token("[") {
     count = @read_count()
     @scanner.expect_token("]")
     size = ByteCount.of(size * count) else fail @too_large(start, name)
     declaration.add("[{count}]")
+    counts.push(count)
   }
 
   align = base.align else item.align
@@ -307,7 +319,7 @@ fn Parser.read_field(edit self, base: BaseType) -> Field {
     fail @scanner.error_at(start, "{name} needs an alignment of {item.align}")
   }
 
-  Field { name, declaration, shape: Shape { size, align } }
+  Field { name, declaration, shape: Shape { size, align }, counts, struct_id }
 }
 
 fn Parser.read_name(edit self) -> Text {

@@ -10,14 +10,26 @@ pub data Shape { size: ByteCount, align: ByteCount } where align.is_power_of_two
 // A field's position in the record's declaration.
 pub type FieldId = Size
 
-// The declaration is the field's C source, as in `char name[64]`.
-pub data Field { name: Text, declaration: Text, shape: Shape }
+// A position in the record's list of structs.
+pub type StructId = Size
+
+pub data Field {
+  name: Text,
+  declaration: Text,  // its C source, as in `char name[64]`
+  shape: Shape,
+  counts: List<ByteCount> = [],  // if it's an array, the items in each dimension
+  struct_id: StructId? = none,   // if it's a struct or an array of them, and not a pointer
+}
+
+// A field of one of the header's structs.
+pub data Member { field: Field, offset: Int }
 
 pub data Record {
   name: Text,
   fields: List<Field>,
   pins: List<List<FieldId>> = [],  // each has fields that have to stay in one part, and may overlap
-  other_tags: Set<Text> = Set(),   // those in the header that a printed struct mustn't take
+  other_tags: Set<Text> = Set(),  // those in the header that a printed struct mustn't take
+  structs: List<Map<Text, Member>> = [],  // the header's, each with its members by name
 }
   where fields.size > 0 and every pin in pins {
     every id in pin { id < fields.size }
