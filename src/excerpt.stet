@@ -1,6 +1,7 @@
 // Reads consecutive lines of a trace. All that follows a line's instance is parsed only the first
 // time that its segment has it.
 import ./lines
+import ./pieces { Piece }
 import ./record { FieldId, Record }
 import ./segment { Action, Actions, Segment, ThreadId }
 import ./sources { Place, Sources }
@@ -34,6 +35,7 @@ pub data SegmentLimits { steps: Size = 1 << 18, actions: Size = sources.max_acti
   where steps > 0 and 0 < actions <= sources.max_actions
 
 pub type Builder {
+  declared: read Record,
   field_ids: Map<Text, FieldId>,
   limits: SegmentLimits,
   thread_ids: Map<Text, ThreadId> = Map(),
@@ -47,10 +49,11 @@ pub type Builder {
   // These are only kept to be used again.
   line_ends: List<Size> = [],
   line_fields: List<u32> = [],
+  line_pieces: List<Piece> = [],
 }
 
 pub fn Builder.new(declared: Record, limits: SegmentLimits = SegmentLimits {}) -> Builder {
-  Builder { field_ids: declared.ids_by_name(), limits }
+  Builder { declared, field_ids: declared.ids_by_name(), limits }
 }
 
 // Takes lines that each end in LF or CR LF.
@@ -139,18 +142,37 @@ fn Builder.add_action(edit self, source: [u8]) -> u32 {
   }
 
   @line_fields.clear()
+  @line_pieces.clear()
   @add_field(first_name)
   while words.next() is some(name) { @add_field(name) }
 
   next_thread = @thread_ids.size
   thread = @thread_ids.get_or_insert(thread_name, next_thread)
-  id = @actions.add(Action { thread, is_write, fields: @line_fields })
+  id = @actions.add(Action { thread, is_write, fields: @line_fields, pieces: @line_pieces })
   @sources.add(source)
   id
 }
 
 inline fn Builder.add_field(edit self, name: Str) {
-  field = @field_ids.get(name) else fail @error("the record has no field {name}")
+  if @line_pieces.is_empty() and @field_ids.get(name) is some(field) {
+    return @line_fields.push(u32(field))
+  }
+
+  (field, piece) = pieces.find(@declared, @field_ids, name) catch e { fail @error(e.message) }
+  @add_access(field, piece)
+}
+
+// A line has no pieces until one of its accesses touches less than a whole field.
+fn Builder.add_access(edit self, field: FieldId, piece: Piece) {
+  fields = @declared.fields
+  if not @line_pieces.is_empty() or piece != pieces.whole(fields[field]) {
+    for earlier in @line_fields[@line_pieces.size..] {
+      @line_pieces.push(pieces.whole(fields[earlier]))
+    }
+
+    @line_pieces.push(piece)
+  }
+
   @line_fields.push(u32(field))
 }
 

@@ -4,6 +4,7 @@ import ./cache { Extent, Geometry }
 import ./declaration
 import ./division { Division, Part, Storage }
 import ./excerpt { Builder, SegmentLimits }
+import ./pieces
 import ./plain_trace { Line }
 import ./record { Record }
 import ./replay { Machine }
@@ -27,7 +28,7 @@ pub fn steps_of(piece: Segment) -> List<Step> {
 }
 
 // Unpacks a trace's segments, or its sample, into what the plain reader gives.
-pub fn lines_of(traced: Trace, segments: [Segment]) -> List<Line> {
+pub fn lines_of(declared: Record, traced: Trace, segments: [Segment]) -> List<Line> {
   segments.flat_map(piece => steps_of(piece).map(step => {
     action = piece.actions.at(step.action)
     Line {
@@ -35,6 +36,10 @@ pub fn lines_of(traced: Trace, segments: [Segment]) -> List<Line> {
       thread: traced.thread_names[action.thread],
       is_write: action.is_write,
       fields: action.fields.map(id => Int(id)),
+      bytes: List.filled_by(action.fields.size, k => {
+        touched = action.pieces.get(k) else pieces.whole(declared.fields[action.fields[k]])
+        List.filled_by(touched.size, byte => touched.offset + Int(byte))
+      }),
     }
   }))
 }
@@ -45,19 +50,25 @@ pub fn random_limits(edit rng: random.Rng) -> SegmentLimits {
   SegmentLimits { steps: 1 + rng.below(60), actions: 1 + rng.below(8) }
 }
 
-// Has fields named f0, f1 and so on.
+// Has fields named f0, f1 and so on. The even ones have one item, and the odd ones have two.
 pub fn numbered_record(field_count: Size) -> Record {
-  record_of(List.filled_by(field_count, id => "int f{id};").join(" "))
+  record_of(List.filled_by(field_count, id => "short f{id}[{1 + id % 2}];").join(" "))
 }
 
 // A trace of a numbered record, in all the ways that one may be written.
 pub fn untidy_text(field_count: Size, edit rng: random.Rng) -> Text {
+  has_pieces = rng.below(2) == 0
   sources = List.filled_by(1 + rng.below(30), _ => {
     var words: List<Text> = [
       "{["t", "wörker", "t#"][rng.below(3)]}{rng.below(3)}",
       ["r", "w"][rng.below(2)],
     ]
-    for _ in 0..=rng.below([2, 6, 40][rng.below(3)]) { words.push("f{rng.below(field_count)}") }
+    for _ in 0..=rng.below([2, 6, 40][rng.below(3)]) {
+      id = rng.below(field_count)
+      is_piece = has_pieces and rng.below(3) == 0
+      words.push(if is_piece { "f{id}[{rng.below(1 + id % 2)}]" } else { "f{id}" })
+    }
+
     if rng.below(3) > 0 { return " " + words.join(" ") }
     words.map(word => "{[" ", " ", "\t", "  "][rng.below(4)]}{word}").join("")
       + ["", " "][rng.below(2)]
@@ -87,18 +98,24 @@ pub data Case { declared: Record, text: Text, traced: Trace, machine: Machine }
 
 const types: List<Text> = ["char", "short", "int", "double", "long double", "alignas(32) char"]
 
-pub fn random_case(edit rng: random.Rng) -> Case {
+pub fn random_case(edit rng: random.Rng, has_pieces: Bool = false) -> Case {
   field_count = 1 + rng.below(7)
-  var members = "", pins = "", text = ""
+  var members = "", pins = "", text = "", counts = List<Int>()
   for id in 0..field_count {
-    members.add("{types[rng.below(types.size)]} f{id}[{1 + rng.below(3)}]; ")
+    item = types[rng.below(types.size)]
+    counts.push(1 + rng.below(if has_pieces { 12 } else { 3 }))
+    members.add("{item} f{id}[{counts[id]}]; ")
     if rng.below(6) == 0 { pins.add("#pragma pin(f{id}, f{rng.below(field_count)})\n") }
   }
 
   // Each loop visits some of the instances, and its lines are mixed with those of the others.
   thread_count = 1 + rng.below(4)
   loops = List.filled_by(1 + rng.below(5), _ => {
-    names = List.filled_by(1 + rng.below(4), _ => "f{rng.below(field_count)}")
+    names = List.filled_by(1 + rng.below(4), _ => {
+      id = rng.below(field_count)
+      if has_pieces and rng.below(3) > 0 { "f{id}[{rng.below(counts[id])}]" } else { "f{id}" }
+    })
+
     ("t{rng.below(thread_count)} {["r", "w"][rng.below(2)]} {names.join(" ")}", 1 << rng.below(5))
   })
 

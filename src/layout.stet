@@ -4,6 +4,7 @@
 // part.
 import bitset { BitSet }
 import ./division { Division, Part, are_homes, is_sound }
+import ./pieces { Piece }
 import ./record { FieldId, Record, Shape }
 import ./trace { Trace }
 
@@ -15,6 +16,13 @@ pub const index_shape = Shape { size: 4, align: 4 }
 pub data Column { start: Int, stride: Int, size: Int, row_count: Int }
 
 pub spec fn Column.address(self, row: Int) -> Int { @start + row * @stride }
+
+// Just these bytes of the member, in each row.
+pub inline fn Column.narrowed_to(self, piece: Piece) -> Column {
+  require Int(piece.offset) + piece.size <= @size
+
+  Column { ..self, start: @start + piece.offset, size: piece.size }
+}
 
 // No byte of one, in any row, is a byte of the other.
 pub spec fn are_apart(a: Column, b: Column) -> Bool {

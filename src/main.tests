@@ -196,7 +196,7 @@ fn number_in(word: Str) -> Int {
 }
 
 fn priced_case(edit rng: random.Rng) -> Case {
-  var case = random_case(edit rng)
+  var case = random_case(edit rng, has_pieces: each(false, true))
   case.machine.fetch_price = u32(rng.below(1 << rng.below(33)))
   case.machine.invalidation_price = u32(rng.below(1 << rng.below(33)))
   case
@@ -234,4 +234,84 @@ test "a search prints the plain model's table for the division it names" (seed: 
     costs = check_report(shown, case, [original, named])
     expect costs[1] < costs[0] and shown.contains("\nRecommended: ")
   }
+}
+
+fn run_with(header: Str, text: Str, arguments: Str) -> CommandResult {
+  var ran = CommandResult {}
+  scenarios.run(main, autostart: false, files: [("r.h", header), ("run.trace", text)], () => {
+    ran = run_command("r.h {arguments}", input: if arguments.starts_with("-") { text } else { "" })
+  })
+
+  ran
+}
+
+const routes = """
+  typedef struct \{ uint8_t ttl; double rtt; } Hop;
+  struct R \{
+    uint32_t key;
+    uint32_t sizes[256];
+    Hop hops[8];
+    uint16_t grid[3][40];
+    Hop *next;
+  };
+  """
+
+test "a trace may name pieces of fields" with scenarios {
+  text = """
+    0 t r key sizes[15]
+    0 t w sizes[255] sizes[0]
+    1 t r key hops[2].rtt hops[3]
+    1 t w grid[1][2]
+    2 t r key grid[1]
+    3 t r key hops
+
+    """
+  expected = """
+    Record: R, with 5 fields in 1,408 bytes
+    Trace:  12 accesses to 4 instances by 1 thread
+    Cache:  32,768 bytes for each thread, 8-way, with 64-byte lines
+    Cost:   accesses + index reads + 40 * lines fetched + 40 * invalidations
+
+    Recommended: this division costs 34.9% less.
+
+    // 4 rows of 4 bytes, one for each instance
+    struct R_1 \{
+      uint32_t key;  // 4 reads
+    };
+
+    // 4 rows of 1,024 bytes, one for each instance
+    struct R_2 \{
+      uint32_t sizes[256];  // 1 read, 2 writes (t)
+    };
+
+    // 4 rows of 128 bytes, one for each instance
+    struct R_3 \{
+      Hop hops[8];  // 3 reads
+    };
+
+    // 4 rows of 248 bytes, one for each instance
+    struct R_4 \{
+      uint16_t grid[3][40];  // 1 read, 1 write (t)
+      Hop *next;             // never touched
+    };
+
+                     original  divided
+    accesses               12       12
+    index reads             0        0
+    lines fetched          14        9
+    invalidations           0        0
+    cost                  572      372
+    bytes of memory     5,632    5,616
+
+    Division: key | sizes | hops | grid next
+
+    """
+  expect run_with(routes, text, "run.trace --replay 'key | sizes | hops | grid next'")
+    == CommandResult { stdout: expected }
+}
+
+test "a subscript out of range is a mistake in the trace" with scenarios {
+  text = "0 t r sizes[255] hops[7].ttl\n0 t r grid[2][39] next\n0 t r grid[0][40]\n"
+  expect run_with(routes, text, "run.trace")
+    == refusal(1, "run.trace:3: expected a subscript of grid[0] from 0 to 39")
 }

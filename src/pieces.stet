@@ -1,10 +1,12 @@
 // Finds the bytes that C gives a piece of a field, such as `sizes[3]` or `hops[2].rtt`.
-import ./record { FieldId, Record }
+import ./record { Field, FieldId, Record }
 
 const selectors = ascii_set("[.")
 
 // Consecutive bytes of a field, counted from its start. It may have all of them.
 pub data Piece { offset: u32, size: u32 } where size > 0
+
+pub fn whole(field: Field) -> Piece { Piece { offset: 0, size: u32(field.shape.size) } }
 
 pub data PieceError { message: Text }
 

@@ -1,10 +1,9 @@
 // A slow replay that's written from README.md's description, and calls none of the program's code.
 // It works from the trace's text, and visits every byte.
 import ./division { Division }
+import ./plain_trace { Line }
 import ./record { Record }
 import ./replay { Counts, Machine }
-
-data Line { instance: Int, thread: Text, is_write: Bool, names: List<Text> }
 
 // The addresses of one member's bytes, for each instance that has a row.
 type Addresses = Map<Int, List<Int>>
@@ -46,7 +45,7 @@ fn place(declared: Record, lines: [Line], divided: Division, line_bytes: Int) ->
 
     instances = all.filter(n => {
       part.storage is :direct
-        or lines.any(line => line.instance == n and members.any(m => line.names.has(m.name)))
+        or lines.any(line => line.instance == n and part.fields.any(id => line.fields.has(id)))
     })
 
     for other, guest in divided.parts {
@@ -89,42 +88,33 @@ fn World.touch_byte(edit self, thread: Str, address: Int, is_write: Bool) {
   }
 }
 
-fn lines_in(text: Str) -> List<Line> {
-  text.lines().map(source => {
-    words = source.words().map(word => "{word}")
-    instance = words[0].to_int() else panic("the tests write valid traces")
-    Line { instance, thread: words[1], is_write: words[2] == "w", names: copy words[3..] }
-  })
-}
-
 pub fn bytes_of_memory(declared: Record, text: Str, machine: Machine, divided: Division) -> Int {
-  place(declared, lines_in(text), divided, machine.geometry.line_bytes).used
+  place(declared, plain_trace.lines(declared, text), divided, machine.geometry.line_bytes).used
 }
 
 pub fn replay(declared: Record, text: Str, machine: Machine, divided: Division) -> Counts {
-  lines = lines_in(text)
+  lines = plain_trace.lines(declared, text)
   memory = place(declared, lines, divided, machine.geometry.line_bytes)
   var world = World { machine, held: Map() }, accesses = 0, index_reads = 0
   for line in lines {
-    var touches = List<(Text, Bool)>()
-    for name in line.names {
+    var touches = List<(Text, Bool, List<Int>)>()
+    for k, id in line.fields {
       accesses += 1
       for at, part in divided.parts {
-        is_indexed =
-          part.storage is not :direct and part.fields.any(id => declared.fields[id].name == name)
-        if is_indexed and not touches.has((index_of(at).name, false)) {
+        is_indexed = part.storage is not :direct and part.fields.any(other => other == id)
+        if is_indexed and not touches.any(touch => touch.0 == index_of(at).name) {
           index_reads += 1
-          touches.push((index_of(at).name, false))
+          touches.push((index_of(at).name, false, [0, 1, 2, 3]))
         }
       }
 
-      touches.push((name, line.is_write))
+      touches.push((declared.fields[id].name, line.is_write, line.bytes[k]))
     }
 
-    for (name, is_write) in touches {
+    for (name, is_write, bytes) in touches {
       rows = memory.by_member.get(name) else panic("every member has a place")
       addresses = rows.get(line.instance) else panic("every touched instance has a row")
-      for address in addresses { world.touch_byte(line.thread, address, is_write) }
+      for byte in bytes { world.touch_byte(line.thread, addresses[byte], is_write) }
     }
   }
 

@@ -4,23 +4,42 @@ import random
 import ./division { Division }
 import ./record { Record }
 
-pub data Line { instance: Int, thread: Text, is_write: Bool, fields: List<Int> }
+// For each of its fields, it has the bytes that are touched, counted from the field's start.
+pub data Line {
+  instance: Int,
+  thread: Text,
+  is_write: Bool,
+  fields: List<Int>,
+  bytes: List<List<Int>>,
+}
 
 pub fn lines(declared: Record, text: Str) -> List<Line> {
   text.lines().filter_map(line => {
     words = line.words().list()
     if words.is_empty() or words[0].starts_with("#") { return none }
+    accesses = words[3..].map(word => access(declared, word) else panic("the trace is valid"))
     Line {
       instance: words[0].to_int() else panic("the trace is valid"),
       thread: words[1],
       is_write: words[2] == "w",
-      fields: words[3..].map(name => {
-        Int(
-          declared.fields.find_where(field => field.name == name) else panic("the trace is valid")
-        )
-      }),
+      fields: accesses.map(each => each.0),
+      bytes: accesses.map(each => each.1),
     }
   })
+}
+
+// Returns the field that a word names, and which of its bytes. The only pieces that it knows are
+// the items of a plain array.
+fn access(declared: Record, word: [u8]) -> (Int, List<Int>)? {
+  (name, subscript) = word.cut('[')
+  id = try declared.fields.find_where(field => field.name.bytes == name)
+  field = declared.fields[id]
+  all = List.filled_by(field.shape.size, byte => Int(byte))
+  digits = try (subscript else return (id, all)).strip_suffix("]")
+  count = try (try field.declaration.cut('[').1).trim_suffix("]").to_int()
+  item = try digits.to_int()
+  if not digits.all(byte => byte.is_digit()) or item >= count { return none }
+  (id, all.filter(byte => byte * count / all.size == item))
 }
 
 // Takes lines that each end in LF, and returns the number of the first that README.md doesn't
@@ -43,7 +62,7 @@ fn is_valid(declared: Record, line: [u8]) -> Bool {
     and (first.to_int() is some(instance) and instance < 1 << 32)
     and words.size >= 4
     and (words[2] == "r" or words[2] == "w")
-    and words[3..].all(name => declared.fields.any(field => field.name.bytes == name))
+    and words[3..].all(word => access(declared, word) is not none)
 }
 
 pub fn sample(all: [Line], window_count: Int, window_size: Int) -> List<Line> {

@@ -88,7 +88,7 @@ inline fn is_one_line(column: Column, address: u32, line_bytes: Int) -> Bool {
   is_in_block
 }
 
-// Takes the fields one by one, which is quick, and is enough for most actions. Returns whether it
+// Takes whole fields one by one, which is quick, and is enough for most actions. Returns whether it
 // was. The scene is given if nothing is left out of the replay.
 pub inline fn Probes.fill_from_fields(
   edit self,
@@ -107,6 +107,7 @@ pub inline fn Probes.fill_from_fields(
     @are_for(scene, [], action) and action_index_reads(scene, action, action.fields.size) == 0
   }
 
+  if not action.pieces.is_empty() { return false }
   var starts = [u32(0); 8], strides = [u32(0); 8], count: u32 = 0
   marks = [mark(action.thread, action.is_write); 8]
   spec var lanes: [Lane] = []

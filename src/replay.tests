@@ -17,6 +17,20 @@ test "a loop over two small fields, counted by hand" {
     == Counts { accesses: 130, index_reads: 1, fetches: 12 + 1 + 2, invalidations: 0 }
 }
 
+test "a piece is charged for its own lines, and a write to it takes no others" {
+  declared = record_of("char tag; short sizes[256];")
+  traced = trace_of(declared, "0 one r sizes[0] sizes[31]\n0 two w sizes[30]\n0 one r sizes[31]")
+  machine = machine_of(8, 2, 64)
+  expect replay(declared, traced, machine, division.original(declared))
+    == Counts { accesses: 4, index_reads: 0, fetches: 3, invalidations: 1 }
+
+  // With no tag before them, the first 32 items are in one line.
+  parts: List<Part> = [Part { fields: [1] }, Part { fields: [0] }]
+  expect replay(declared, trace_of(declared, "0 one r sizes[0] sizes[31]"), machine, Division {
+    parts,
+  }).fetches == 1
+}
+
 test "the cost includes every count" {
   machine = Machine { ..machine_of(1, 1, 64), fetch_price: 100, invalidation_price: 1000 }
   expect machine.cost(Counts { accesses: 1, index_reads: 20, fetches: 3, invalidations: 4 }) == 4321
@@ -24,7 +38,7 @@ test "the cost includes every count" {
 
 test "the counts are those of the plain replay" (seed: u64) {
   var rng = random.new(seed)
-  case = random_case(edit rng)
+  case = random_case(edit rng, has_pieces: each(false, true))
   divided = random_division(case.declared.fields.size, edit rng)
   expect replay(case.declared, case.traced, case.machine, divided)
     == plain.replay(case.declared, case.text, case.machine, divided)
@@ -53,7 +67,7 @@ test "the counts are those of the plain replay, with more than 64 threads" (seed
 
 test "the counts are those of the plain replay, with more than 8 ways" (seed: u64) {
   var rng = random.new(seed)
-  case = random_case(edit rng)
+  case = random_case(edit rng, has_pieces: each(false, true))
   machine = machine_of(1 << rng.below(3), 9 + rng.below(12), 1 << rng.below(6))
   divided = random_division(case.declared.fields.size, edit rng)
   expect replay(case.declared, case.traced, machine, divided)
@@ -85,7 +99,7 @@ fn general_replay(declared: Record, traced: Trace, machine: Machine, divided: Di
 
 test "the general model's counts are those of the plain replay" (seed: u64) {
   var rng = random.new(seed)
-  case = random_case(edit rng)
+  case = random_case(edit rng, has_pieces: each(false, true))
   divided = random_division(case.declared.fields.size, edit rng)
   expect general_replay(case.declared, case.traced, case.machine, divided)
     == plain.replay(case.declared, case.text, case.machine, divided)

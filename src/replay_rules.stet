@@ -10,7 +10,7 @@ part proofs/replay_rules
 // All that decides which line a byte of the record is in.
 pub spec data Scene { placed: Layout, slots: Slots, line_bytes: Int }
 
-// Each field that a line names is one access.
+// Each field or piece that a line names is one access.
 pub spec fn accesses_of(segments: [Segment]) -> Int {
   segments.sum(piece => piece.steps().sum(step => piece.actions.field_count(step.action)))
 }
@@ -47,7 +47,10 @@ pub spec fn field_touches(scene: Scene, action: Action, k: Int, instance: u32) -
   column = scene.placed.columns.get(action.fields.get(k) else 0) else return []
   home = scene.home_of(action, k)
   row = if scene.index_of(home) is none { Int(instance) } else { scene.indexed_row(home, instance) }
-  row_touches(column, row, action.thread, action.is_write, scene.line_bytes)
+  piece = action.pieces.get(k)
+    else return row_touches(column, row, action.thread, action.is_write, scene.line_bytes)
+  start = column.address(row) + piece.offset
+  byte_touches(start, piece.size, action.thread, action.is_write, scene.line_bytes)
 }
 
 // A line of the trace reads a part's index once, before its first field in that part.
@@ -71,7 +74,7 @@ pub spec fn action_index_reads(scene: Scene, action: Action, count: Int) -> Int 
   action_index_reads(scene, action, count - 1) + Int(reads_index(scene, action, count - 1))
 }
 
-// Every line from that of the member's first byte to that of its last.
+// All of a member's bytes in one row.
 pub spec fn row_touches(
   column: Column,
   row: Int,
@@ -79,8 +82,18 @@ pub spec fn row_touches(
   is_write: Bool,
   line_bytes: Int,
 ) -> [Touch] {
-  start = column.address(row)
-  sweep(thread, is_write, line_of(start, line_bytes), line_of(start + column.size - 1, line_bytes))
+  byte_touches(column.address(row), column.size, thread, is_write, line_bytes)
+}
+
+// Every line from that of the first byte to that of the last.
+spec fn byte_touches(
+  start: Int,
+  size: Int,
+  thread: Int,
+  is_write: Bool,
+  line_bytes: Int,
+) -> [Touch] {
+  sweep(thread, is_write, line_of(start, line_bytes), line_of(start + size - 1, line_bytes))
 }
 
 pub spec fn sweep(thread: Int, is_write: Bool, first: Int, last: Int) -> [Touch] {

@@ -105,7 +105,8 @@ inline fn Routines.add_spans(edit self, action: Action) {
       prove not reads_index(scene, action, k)
     }
 
-    column = @placed.columns[id]
+    whole = @placed.columns[id]
+    column = if action.pieces.get(k) is some(piece) { whole.narrowed_to(piece) } else { whole }
     if not @only.has(column) { continue }
     indexed_part: Size? = if @indexes[home] is none { none } else { home }
     span = Span { column, indexed_part, is_write: action.is_write }
@@ -130,7 +131,7 @@ inline fn Routines.add_spans(edit self, action: Action) {
   }
 }
 
-// Joins the next field of the same row to a span, if that can't change the counts. A gap that's
+// Joins the next bytes of the same row to a span, if that can't change the counts. A gap that's
 // shorter than a line has no line of its own, and touching a line twice running does nothing more
 // than touching it once.
 inline fn extend(edit span: Column, next: Column, line_bytes: Int) -> Bool {

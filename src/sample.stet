@@ -1,5 +1,6 @@
 // A part of a long trace, on which the search can afford to try thousands of divisions.
 import random
+import ./pieces { Piece }
 import ./segment { Actions, Segment }
 import ./trace { Trace }
 
@@ -82,8 +83,8 @@ fn gather(segments: [Segment], stretches: [Stretch]) -> Segment {
   Segment(take kept.actions, kept.instances, kept.action_ids)
 }
 
-// An action's thread, whether it writes, and its fields.
-type ActionKey = (Size, Bool, List<u32>)
+// An action's thread, whether it writes, its fields and their pieces.
+type ActionKey = (Size, Bool, List<u32>, List<Piece>)
 
 type Gathered {
   actions: Actions = Actions(),
@@ -104,7 +105,7 @@ fn Gathered.add(edit self, piece: Segment, stretch: Stretch, edit new_ids: [u32?
 
 fn Gathered.id_of(edit self, source: Actions, id: Size) -> u32 {
   action = source.at(id)
-  key: ActionKey = (action.thread, action.is_write, copy action.fields)
+  key: ActionKey = (action.thread, action.is_write, copy action.fields, copy action.pieces)
   new_id = @ids_by_key.get_or_insert(key, u32(@actions.count()))
   if new_id == @actions.count() { _ = @actions.add(action) }
   new_id

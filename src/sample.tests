@@ -34,8 +34,8 @@ test "the sample keeps each step's meaning and order, and misses no field" (
   line_count = Int(rare_line) + 1 + Int(extra_lines)
   traced = numbered(line_count, n => if n == rare_line { "c" } else { ["a", "b a"][n % 2] })
   declared = record_of("int a, b, c;")
-  all = lines_of(traced, traced.segments)
-  kept = lines_of(traced, [sample(traced, window_count, window_size)])
+  all = lines_of(declared, traced, traced.segments)
+  kept = lines_of(declared, traced, [sample(traced, window_count, window_size)])
   for at, line in kept {
     expect line == all[line.instance]
     expect at == 0 or kept[at - 1].instance < line.instance
@@ -55,9 +55,9 @@ test "the sample is the plain one, with one action for each meaning, however spe
   traced = trace_of(declared, text, random_limits(edit rng))
   sampled = sample(traced, window_count, window_size)
   expected = plain_trace.sample(plain_trace.lines(declared, text), window_count, window_size)
-  meanings = Set.of(expected.map(line => (line.thread, line.is_write, line.fields)))
+  meanings = Set.of(expected.map(line => (line.thread, line.is_write, line.fields, line.bytes)))
   expect sampled.actions.count() == meanings.size
-  expect lines_of(traced, [sampled]) == expected
+  expect lines_of(declared, traced, [sampled]) == expected
 }
 
 // The search sees no more of a trace's lines than this, so it can't tell the two apart.
@@ -70,7 +70,13 @@ test "spacing, comments and line ends don't change the sample" (
   declared = numbered_record(1 + rng.below(3))
   text = untidy_text(declared.fields.size, edit rng)
   tidy = plain_trace.lines(declared, text).map(line => {
-    names = line.fields.map(id => declared.fields[id].name).join(" ")
+    names = List
+      .filled_by(line.fields.size, k => {
+        (field, bytes) = (declared.fields[line.fields[k]], line.bytes[k])
+        if bytes.size == field.shape.size { field.name } else { "{field.name}[{bytes[0] / 2}]" }
+      })
+      .join(" ")
+
     "{line.instance} {line.thread} {if line.is_write { "w" } else { "r" }} {names}\n"
   })
 

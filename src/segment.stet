@@ -3,6 +3,7 @@
 // A loop repeats the same few lines for many instances. So all that follows the instance is kept
 // once, as an action. Each segment numbers its own actions, which keeps the numbers short, and the
 // tables that they index small, however many different lines the whole trace has.
+import ./pieces { Piece }
 import ./rows
 
 part proofs/segment
@@ -10,12 +11,17 @@ part proofs/segment
 // Threads are numbered from 0, in the order that they appear.
 pub type ThreadId = Size
 
-pub data Action { thread: ThreadId, is_write: Bool, fields: [u32] }
+// It makes one access to each of `fields`, and `pieces` has the bytes that each one touches. If
+// they all touch whole fields it's empty, so that such an action takes a third of the memory.
+pub data Action { thread: ThreadId, is_write: Bool, fields: [u32], pieces: [Piece] = [] }
 
-data Head { end_field: Size, thread: u32, is_write: Bool }
+data Head { end_field: Size, thread: u32, is_write: Bool, has_pieces: Bool }
 
-pub type Actions { heads: List<Head> = [], fields: List<u32> = [] }
+// A piece is at the same position as its field. The gaps between actions' pieces are never read.
+pub type Actions { heads: List<Head> = [], fields: List<u32> = [], pieces: List<Piece> = [] }
   claim every id, head in @heads { first_field(@heads, id) <= head.end_field <= @fields.size }
+  claim every head in @heads { not head.has_pieces or head.end_field <= @pieces.size }
+  claim @pieces.size <= @fields.size
   claim first_field(@heads, @heads.size) == @fields.size
 
 spec fn first_field(heads: [Head], id: Int) -> Int {
@@ -32,7 +38,12 @@ pub inline fn Actions.at(self, id: Int) -> Action {
 
   head = @heads[id]
   start = if id == 0 { 0 } else { @heads[id - 1].end_field }
-  Action { thread: head.thread, is_write: head.is_write, fields: @fields[start..head.end_field] }
+  Action {
+    thread: head.thread,
+    is_write: head.is_write,
+    fields: @fields[start..head.end_field],
+    pieces: if head.has_pieces { @pieces[start..head.end_field] } else { [] },
+  }
 }
 
 pub spec fn Actions.field_count(self, id: Int) -> Int {
@@ -41,16 +52,24 @@ pub spec fn Actions.field_count(self, id: Int) -> Int {
 
 // Returns the new action's number.
 pub fn Actions.add(edit self, action: Action) -> u32 {
+  require action.pieces.is_empty() or action.pieces.size == action.fields.size
   claim result == (old self).count() and @count() == result + 1
   claim @at(result) == action
   claim every id in 0..Int(result) { @at(id) == (old self).at(id) }
 
   id = @heads.size
+  has_pieces = not action.pieces.is_empty()
+  if has_pieces {
+    @pieces.grow_to(@fields.size, action.pieces[0])
+    @pieces.extend(action.pieces)
+  }
+
   @fields.extend(action.fields)
   @heads.push(Head {
     end_field: @fields.size,
     thread: u32(action.thread),
     is_write: action.is_write,
+    has_pieces,
   })
 
   u32(id)

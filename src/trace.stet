@@ -1,4 +1,4 @@
-// An access trace. Each line reads `INSTANCE THREAD r|w FIELD...`, as in `17 physics w x y`.
+// An access trace. Each line reads `INSTANCE THREAD r|w FIELD...`, as in `17 physics w x y[2]`.
 import bitset { BitSet }
 import ./excerpt { Excerpt }
 import ./record { Record }

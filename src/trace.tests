@@ -43,10 +43,13 @@ test "a mistake is reported with its line" {
     line: 2,
     message: "the record has no field d",
   }
+
+  expect parsed("1 t r a\n1 t r a b[0]") fails LineError { line: 2, message: "b isn't an array" }
 }
 
 test "a damaged line doesn't panic" (position: u8, new_byte: u8?) {
-  var line = copy "4294967295 main w a b".bytes, builder = Builder(record_of("int a, b;"))
+  declared = record_of("int a, b, c[12];")
+  var line = copy "4294967295 main w a b c[11]".bytes, builder = Builder(declared)
   at = Int(position) % line.size
   if new_byte is some(byte) { line[at] = byte } else { line.truncate(at) }
   builder.add_line(line) catch e { expect e.line == 1 }
@@ -73,7 +76,7 @@ test "a record with too many fields for passes gets the same usage" {
 fn check_against_plain(declared: Record, text: Str, limits: SegmentLimits) {
   found = trace_of(declared, text, limits)
   expected = plain_trace.lines(declared, text)
-  expect lines_of(found, found.segments) == expected
+  expect lines_of(declared, found, found.segments) == expected
   expect found.thread_names == Set.of(expected.map(line => line.thread)).keys()
 
   instances = Set.of(expected.map(line => line.instance)).keys().sorted()
@@ -100,7 +103,7 @@ fn outcome(add: fn(edit Builder) fails LineError) -> (List<plain_trace.Line>, Li
   var builder = Builder(declared)
   add(edit builder) catch e { return ([], e) }
   found = Trace(declared, builder.finish())
-  (lines_of(found, found.segments), none)
+  (lines_of(declared, found, found.segments), none)
 }
 
 test "a damaged trace is read in batches just as it is line by line" (seed: u64, any_byte: u8) {
@@ -130,7 +133,7 @@ test "a damaged trace is refused at its first bad line, or else read whole" (
   var text = concat([untidy_text(3, edit rng), "\n\n"])
   for _ in 0..=rng.below(2) {
     at = rng.below(text.size - 1)
-    byte = [any_byte, 0, '\n', '\r', ' ', '#', '-', '9', 0xb0][rng.below(9)]
+    byte = [any_byte, 0, '\n', '\r', ' ', '#', '-', '9', 0xb0, '[', ']', '.'][rng.below(12)]
     if rng.below(2) == 0 { text[at] = byte } else { text.insert(at, byte) }
   }
 

@@ -9,7 +9,7 @@ fn read_text(text: Str, range_bytes: Int) -> (List<Line>, List<Text>) {
   declared = numbered_record(5)
   io.save("trace", text)
   traced = read(declared, "trace", range_bytes)
-  (lines_of(traced, traced.segments), traced.thread_names)
+  (lines_of(declared, traced, traced.segments), traced.thread_names)
 }
 
 test "wherever a file is cut into ranges, it gives the plain reader's lines" (seed: u64) {
@@ -50,7 +50,7 @@ test "a failing disk gives an error or the whole trace, and never a part of it" 
   io.save("trace", text)
   simulate(() => {
     traced = read(declared, "trace", range_bytes) catch io.Error(_) { return }
-    expect lines_of(traced, traced.segments) == plain_trace.lines(declared, text)
+    expect lines_of(declared, traced, traced.segments) == plain_trace.lines(declared, text)
   })
 }
 
