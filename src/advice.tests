@@ -59,6 +59,12 @@ test "a cheaper proposal that splits a pin is passed over" {
   expect chosen(loops(["t r a"]), ["a | b big", "a b | big"], "#pragma pin(a, b)") == "a b | big"
 }
 
+test "threads that write only pieces of two fields make them rivals" {
+  both = loops(["one r a big[119]", "one w a"])
+  expect chosen(both + loops(["two w big[119]"]), ["big a | b"]) is none
+  expect chosen(both + loops(["two r big[119]"]), ["big a | b"]) == "big a | b"
+}
+
 test "rivals share a part only if they're pinned" {
   rivals = loops(["one w a", "two w b"])
   expect chosen(rivals, ["a b | big"]) is none

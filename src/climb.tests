@@ -57,7 +57,7 @@ fn Climber.climb_out_of_order(self, start: Scored, edit rng: random.Rng) -> (Sco
 
 test "a climb ends where the plain one does, whatever order its jobs finish in" (seed: u64) {
   var rng = random.new(seed)
-  check_against_plain(edit rng)
+  check_against_plain(edit rng, has_pieces: each(false, true))
 }
 
 // Ties, and gains that finish out of order, are too rare to count on meeting in a few new cases.
@@ -67,8 +67,8 @@ test "the same holds for many fixed cases" {
   for _ in 0..150 { check_against_plain(edit rng) }
 }
 
-fn check_against_plain(edit rng: random.Rng) {
-  case = random_case(edit rng)
+fn check_against_plain(edit rng: random.Rng, has_pieces: Bool = false) {
+  case = random_case(edit rng, has_pieces)
   Case { declared, traced, machine, .. } = case
   sampled = sample.sample(traced, 1, 1000)
   judging = Judge(declared, traced, sampled, machine, has_floors: rng.below(4) > 0)

@@ -7,8 +7,8 @@ import ./record { FieldId }
 import ./trace { Trace }
 
 // The first and last blocks that a member covers in its row. A block is the most bytes that share a
-// line in every row.
-data Cover { first: Int, last: Int }
+// line in every row. If it's touched in pieces, which block each is in depends on its exact offset.
+data Cover { first: Int, last: Int, offset: Int? }
 
 // All that matters about one array, apart from where it starts. It lists only touched fields.
 pub data Footprint {
@@ -23,9 +23,10 @@ pub data Start { set: Int, index_set: Int? }
 
 pub data TouchedPart { part: Size, footprint: Footprint, start: Start }
 
-// Leaves out the parts that are never touched.
+// Leaves out the parts that are never touched. `has_pieces` goes by field.
 pub fn touched_parts(
   traced: Trace,
+  has_pieces: [Bool],
   geometry: Geometry,
   divided: Division,
   placed: Layout,
@@ -43,7 +44,9 @@ pub fn touched_parts(
     footprint = Footprint {
       stride: first.stride,
       is_indexed: part.storage is not :direct,
-      fields: touched[at].map(id => (id, cover(placed.columns[id], first.start, block))),
+      fields: touched[at].map(
+        id => (id, cover(placed.columns[id], first.start, block, has_pieces[id]))
+      ),
       indexes: guests.map(
         guest => (touched[guest], cover(index_of(placed, guest), first.start, block))
       ),
@@ -65,9 +68,10 @@ pub fn touched_parts(
   found
 }
 
-fn cover(column: Column, base: Int, block: Int) -> Cover {
+fn cover(column: Column, base: Int, block: Int, has_pieces: Bool = false) -> Cover {
   offset = column.start - base
-  Cover { first: offset / block, last: (offset + column.size - 1) / block }
+  (first, last) = (offset / block, (offset + column.size - 1) / block)
+  Cover { first, last, offset: if has_pieces and first < last { offset } else { none } }
 }
 
 fn index_of(placed: Layout, part: Size) -> Column {

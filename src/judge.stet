@@ -6,6 +6,7 @@ import ./floors { Floor, no_floor, stretch_count }
 import ./footprint { TouchedPart }
 import ./layout { Layout }
 import ./moves
+import ./pieces
 import ./record { FieldId, Record }
 import ./replay { Counts, Machine, Replay }
 import ./routines { Addresses }
@@ -28,6 +29,7 @@ pub type Judge {
   pub readonly sampled: read Segment,
   pub readonly machine: Machine,
   pin_leaders: List<FieldId>,
+  has_pieces: List<Bool>,  // by field, whether any step of the sample touches only some of it
   pub readonly has_floors: Bool,
   steps_by_field: List<StepsByField>,  // by stretch, if it has floors
 }
@@ -49,7 +51,21 @@ pub fn Judge.new(
   })
 
   pin_leaders = declared.pin_leaders()
-  Judge { declared, traced, sampled, machine, pin_leaders, has_floors, steps_by_field }
+  has_pieces = find_fields_in_pieces(declared, sampled)
+  Judge { declared, traced, sampled, machine, pin_leaders, has_pieces, has_floors, steps_by_field }
+}
+
+fn find_fields_in_pieces(declared: Record, sampled: Segment) -> List<Bool> {
+  var has_pieces = List.filled(declared.fields.size, false)
+  for id in 0..sampled.actions.count() {
+    action = sampled.actions.at(id)
+    for k, piece in action.pieces {
+      field = action.fields[k]
+      if piece != pieces.whole(declared.fields[field]) { has_pieces[field] = true }
+    }
+  }
+
+  has_pieces
 }
 
 // Returns the division tidied, or none if it couldn't be recommended.
@@ -81,7 +97,7 @@ pub fn Judge.score(
 }
 
 pub fn Judge.touched_parts(self, divided: Division) -> List<TouchedPart> {
-  footprint.touched_parts(@traced, @machine.geometry, divided, @layout_of(divided))
+  footprint.touched_parts(@traced, @has_pieces, @machine.geometry, divided, @layout_of(divided))
 }
 
 pub fn Judge.least_cost(self, floor: Floor) -> i128 {

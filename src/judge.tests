@@ -16,7 +16,7 @@ test "a part's floor counts the fetches that it would have alone" {
 
 test "no stretch has fewer fetches than its floors, whichever division they came from" (seed: u64) {
   var rng = random.new(seed), known = Map<Footprint, Floor>()
-  Case { declared, traced, machine, .. } = random_case(edit rng)
+  Case { declared, traced, machine, .. } = random_case(edit rng, has_pieces: each(false, true))
   sampled = sample.sample(traced, 1, 1000)
   judging = Judge(declared, traced, sampled, machine, has_floors: true)
   for _ in 0..8 {
@@ -59,7 +59,7 @@ test "moving padding or an untouched field can leave the footprints as they were
 
 test "divisions with the same footprints and starts cost the same" (seed: u64) {
   var rng = random.new(seed), costs = Map<List<(Footprint, Start)>, i128>()
-  Case { declared, traced, machine, .. } = random_case(edit rng)
+  Case { declared, traced, machine, .. } = random_case(edit rng, has_pieces: each(false, true))
   sampled = sample.sample(traced, 1, 1000)
   judging = Judge(declared, traced, sampled, machine, has_floors: true)
   for _ in 0..40 {
@@ -72,6 +72,14 @@ test "divisions with the same footprints and starts cost the same" (seed: u64) {
 test "a footprint tells where a field ends, as well as where it starts" {
   declared = record_of("char a[40], short_pad[8], long_pad[32], rest[48];")
   traced = trace_of(declared, "0 t r a")
+  judging = Judge(declared, traced, traced.segments[0], machine_of(1, 2, 64), has_floors: true)
+  expect placement(judging, notation.parse(declared, "short_pad a long_pad rest"))
+    != placement(judging, notation.parse(declared, "long_pad a short_pad rest"))
+}
+
+test "a footprint tells where a field's pieces are, as well as where it starts and ends" {
+  declared = record_of("char a[100], short_pad[8], long_pad[16], rest[4];")
+  traced = trace_of(declared, "0 t r a[0] a[50]")
   judging = Judge(declared, traced, traced.segments[0], machine_of(1, 2, 64), has_floors: true)
   expect placement(judging, notation.parse(declared, "short_pad a long_pad rest"))
     != placement(judging, notation.parse(declared, "long_pad a short_pad rest"))

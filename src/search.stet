@@ -88,8 +88,10 @@ fn with_rare_parts_indexed(judging: Judge, guess: Division) -> Division {
 fn work_per_trial(judging: Judge) -> Int {
   geometry = judging.machine.geometry
   actions = List.filled_by(judging.sampled.actions.count(), id => judging.sampled.actions.at(id))
-  touches = actions.map(action => {
+  touches = actions.map(action => if action.pieces.is_empty() {
     action.fields.sum(id => 1 + judging.declared.fields[id].shape.size / geometry.line_bytes)
+  } else {
+    action.pieces.sum(piece => 1 + Int(piece.size) / geometry.line_bytes)
   })
 
   var all_touches = 0

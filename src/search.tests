@@ -54,6 +54,22 @@ test "counters that different threads write are separated" {
   expect recommended("long sent, received;", text) == "sent | received"
 }
 
+test "an array is weighed by the items that are touched" {
+  members = "long key; char spare[56]; int sizes[254];"
+  expect recommended(members, scattered("t r key sizes[0]")) == "key sizes | spare"
+  expect recommended(members, scattered("t r key sizes[200]")) == "key | sizes | spare"
+}
+
+test "a piece of a large field doesn't use up the budget as the whole field would" {
+  declared = record_of("char big[1000000];")
+  work = ["big[7]", "big"].map(name => {
+    traced = trace_of(declared, sweep("t r {name}"))
+    work_per_trial(Judge(declared, traced, traced.segments[0], machine_of(4, 4, 64), false))
+  })
+
+  expect work[1] - work[0] == 256 * 1_000_000 / 64
+}
+
 test "a record that's always used whole is kept" {
   expect recommended("long a, b, c, d;", scattered("t r a b c d")) is none
   expect recommended("long a;", sweep("t r a")) is none
@@ -62,7 +78,8 @@ test "a record that's always used whole is kept" {
 
 test "whatever is recommended keeps the rules, by the plain replay" (seed: u64) {
   var rng = random.new(seed)
-  helpers.Case { declared, text, traced, machine } = random_case(edit rng)
+  helpers.Case { declared, text, traced, machine } =
+    random_case(edit rng, has_pieces: each(false, true))
   chosen = advice.choose(declared, traced, machine, propose(declared, traced, machine, 1))
   before = chosen.original
   expect before == plain.replay(declared, text, machine, division.original(declared))
