@@ -1,29 +1,43 @@
 // Reads consecutive lines of a trace. All that follows a line's instance is parsed only the first
-// time that its segment has it.
+// time that its segment has it. A line that gives an address becomes a step for each of its visits.
+import ./addresses
 import ./lines
 import ./pieces { Piece }
 import ./record { FieldId, Record }
 import ./segment { Action, Actions, Segment, ThreadId }
 import ./sources { Place, Sources }
+import ./traced_array { TracedArray, Visit, Window }
 
 const blanks = ascii_set(" \t")
 const batch_size = 256
 
 pub data LineError { line: Int, message: Text }
 
+// Counts the lines whose addresses overlap no field.
+pub data Unused { outside: Int = 0, in_padding: Int = 0 }
+
 // Lines and threads are numbered as if the excerpt were the whole trace.
 pub data Excerpt {
   segments: List<Segment> = [],
   thread_ids: Map<Text, ThreadId> = Map(),
   line_count: Int = 0,
+  unused: Unused? = none,  // if the lines give addresses
 }
 
 // Adds the lines that come next.
 pub fn Excerpt.append(edit self, take next: Excerpt) {
   new_ids = next.thread_ids.map((name, _) => {
-    unused = @thread_ids.size
-    ThreadId(@thread_ids.get_or_insert(name, unused))
+    free_id = @thread_ids.size
+    ThreadId(@thread_ids.get_or_insert(name, free_id))
   })
+
+  if next.unused is some(more) {
+    had = @unused else Unused {}
+    @unused = Unused {
+      outside: had.outside + more.outside,
+      in_padding: had.in_padding + more.in_padding,
+    }
+  }
 
   @line_count += next.line_count
   for edit piece in next.segments { piece.renumber_threads(new_ids) }
@@ -34,15 +48,21 @@ pub fn Excerpt.append(edit self, take next: Excerpt) {
 pub data SegmentLimits { steps: Size = 1 << 18, actions: Size = sources.max_actions }
   where steps > 0 and 0 < actions <= sources.max_actions
 
+// A visit's thread, whether it writes, and its bytes.
+type VisitKey = (ThreadId, Bool, Window)
+
 pub type Builder {
   declared: read Record,
   field_ids: Map<Text, FieldId>,
+  array: TracedArray?,  // if the lines give addresses
   limits: SegmentLimits,
   thread_ids: Map<Text, ThreadId> = Map(),
   line_number: Int = 0,
+  unused: Unused = Unused {},
   segments: List<Segment> = [],
   // The rest is about the segment that's being read.
   sources: Sources = Sources(),
+  visit_actions: Map<VisitKey, u32> = Map(),
   actions: Actions = Actions(),
   step_instances: List<u32> = [],
   step_actions: List<u32> = [],
@@ -50,10 +70,15 @@ pub type Builder {
   line_ends: List<Size> = [],
   line_fields: List<u32> = [],
   line_pieces: List<Piece> = [],
+  line_visits: List<Visit> = [],
 }
 
-pub fn Builder.new(declared: Record, limits: SegmentLimits = SegmentLimits {}) -> Builder {
-  Builder { declared, field_ids: declared.ids_by_name(), limits }
+pub fn Builder.new(
+  declared: Record,
+  take array: TracedArray? = none,
+  limits: SegmentLimits = SegmentLimits {},
+) -> Builder {
+  Builder { declared, field_ids: declared.ids_by_name(), array, limits }
 }
 
 // Takes lines that each end in LF or CR LF.
@@ -61,11 +86,11 @@ pub fn Builder.add_lines(edit self, text: [u8]) {
   var ends = replace(edit @line_ends, []), next = 0
   line_count = lines.find_line_ends(text, edit ends)
   within_reach = ends[..line_count].partition_point(feed => feed <= text.size - lines.reach)
-  while next < within_reach {
+  while @array is none and next < within_reach {
     next += @add_batch(text, start_of(ends, next), ends[next..min(next + batch_size, within_reach)])
   }
 
-  for at in within_reach..line_count { @add_ended_line(text[start_of(ends, at)..ends[at]]) }
+  for at in next..line_count { @add_ended_line(text[start_of(ends, at)..ends[at]]) }
   @line_ends = ends
 }
 
@@ -105,22 +130,68 @@ fn Builder.add_batch(edit self, text: [u8], start: Size, ends: [Size]) -> Size {
 
 fn Builder.add_ended_line(edit self, line: [u8]) { @add_line(line.strip_suffix("\r") else line) }
 
-// Blank lines, and those that begin with #, are ignored.
+// Blank lines are ignored, as are those that begin with #, or among addresses with ==.
 pub fn Builder.add_line(edit self, line: [u8]) {
   @line_number += 1
   start = line.skip(0, blanks)
   if start == line.size { return }
-  if line[start] == '#' {
+  if line[start] == '#' or (@array is not none and line[start..].starts_with("==")) {
     // If a trace's lines ended in CR alone, one comment would hide all the rest.
     if line.trim_end().has('\r') { fail @error("a line has to end in LF or CR LF") }
     return
   }
 
+  if @array is not none { return @add_address_line(line[start..]) }
   var end = start
   while end < line.size and not blanks.has(line[end]) { end += 1 }
   number = line[start..end].parse_digits(10) else fail @bad_instance()
   instance = u32.of(number) else fail @bad_instance()
   action = @sources.find(line[end..]) else @add_action(line[end..])
+  @add_step(instance, action)
+}
+
+fn Builder.add_address_line(edit self, source: [u8]) {
+  line = addresses.parse_line(source) catch e { fail @error(e.message) }
+  if line.kind is :instruction { return }
+  var visits = replace(edit @line_visits, [])
+  @traced_array().find_visits(line.address, line.size, edit visits)
+  if not visits.is_empty() {
+    thread = @id_of_thread(line.thread)
+    if line.kind.reads { @add_visits(thread, false, visits) }
+    if line.kind.writes { @add_visits(thread, true, visits) }
+  } else if @traced_array().overlaps(line.address, line.size) {
+    @unused.in_padding += 1
+  } else {
+    @unused.outside += 1
+  }
+
+  @line_visits = visits
+}
+
+inline fn Builder.traced_array(self) -> read TracedArray {
+  @array else panic("only a trace that has an array gives addresses")
+}
+
+fn Builder.add_visits(edit self, thread: ThreadId, is_write: Bool, visits: [Visit]) {
+  for visit in visits {
+    key: VisitKey = (thread, is_write, visit.window)
+    action = @visit_actions.get(key) else @add_visit_action(key)
+    @add_step(visit.instance, action)
+  }
+}
+
+fn Builder.add_visit_action(edit self, key: VisitKey) -> u32 {
+  (thread, is_write, window) = key
+  @line_fields.clear()
+  @line_pieces.clear()
+  for access in @traced_array().accesses_in(window) { @add_access(access.field, access.piece) }
+
+  id = @actions.add(Action { thread, is_write, fields: @line_fields, pieces: @line_pieces })
+  @visit_actions[key] = id
+  id
+}
+
+inline fn Builder.add_step(edit self, instance: u32, action: u32) {
   @step_instances.push(instance)
   @step_actions.push(action)
   @end_segment_if_full()
@@ -146,11 +217,15 @@ fn Builder.add_action(edit self, source: [u8]) -> u32 {
   @add_field(first_name)
   while words.next() is some(name) { @add_field(name) }
 
-  next_thread = @thread_ids.size
-  thread = @thread_ids.get_or_insert(thread_name, next_thread)
+  thread = @id_of_thread(thread_name)
   id = @actions.add(Action { thread, is_write, fields: @line_fields, pieces: @line_pieces })
   @sources.add(source)
   id
+}
+
+inline fn Builder.id_of_thread(edit self, name: Str) -> ThreadId {
+  next_thread = @thread_ids.size
+  @thread_ids.get_or_insert(name, next_thread)
 }
 
 inline fn Builder.add_field(edit self, name: Str) {
@@ -180,6 +255,7 @@ fn Builder.end_segment(edit self) {
   if @step_actions.is_empty() { return }
   @segments.push(Segment(replace(edit @actions, Actions()), @step_instances, @step_actions))
   @sources.clear()
+  @visit_actions.clear()
   @step_instances.clear()
   @step_actions.clear()
 }
@@ -193,5 +269,11 @@ fn Builder.bad_instance(self) -> LineError {
 
 pub fn Builder.finish(take self) -> Excerpt {
   @end_segment()
-  Excerpt { segments: take @segments, thread_ids: take @thread_ids, line_count: @line_number }
+  unused: Unused? = if @array is none { none } else { @unused }
+  Excerpt {
+    segments: take @segments,
+    thread_ids: take @thread_ids,
+    line_count: @line_number,
+    unused,
+  }
 }

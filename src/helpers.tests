@@ -10,13 +10,14 @@ import ./record { Record }
 import ./replay { Machine }
 import ./segment { Segment, Step }
 import ./trace { Trace }
+import ./traced_array { RecordCount, TracedArray }
 
 pub fn record_of(members: Str, pins: Str = "") -> Record {
   declaration.parse("struct R \{ {members} };\n{pins}")
 }
 
 pub fn trace_of(declared: Record, text: Str, limits: SegmentLimits = SegmentLimits {}) -> Trace {
-  var builder = Builder(declared, limits)
+  var builder = Builder(declared, limits: limits)
   builder.add_lines(if text.is_empty() or text.ends_with("\n") { text } else { "{text}\n" })
   Trace(declared, builder.finish())
 }
@@ -87,6 +88,39 @@ pub fn untidy_text(field_count: Size, edit rng: random.Rng) -> Text {
   }
 
   text
+}
+
+// An array of a record, and a trace of addresses in and around it, written in all the ways allowed.
+pub data AddressCase { start: u64, count: RecordCount, array: TracedArray, text: Text }
+
+pub fn random_addresses(declared: Record, edit rng: random.Rng) -> AddressCase {
+  count: RecordCount = 1 + rng.below(20)
+  bytes = count * declared.size()
+  last_start = u64.max_value() - u64(bytes - 1)
+  start = [0, u64(rng.below(1 << 40)), last_start][rng.below(3)]
+  var text = ""
+  for _ in 0..rng.below(60) {
+    if rng.below(10) == 0 {
+      text.add(["\n", " \t\r\n", "# L 0,4\n", " ==7== L 0,4\n"][rng.below(4)])
+    }
+
+    // An address just past one end of memory is moved to the other, which is outside the array.
+    address = start +% u64(rng.below(bytes + 40)) -% 20
+    digits = if rng.below(2) == 0 { address.hex(1) } else { address.hex(16).upper_ascii() }
+    size = 1 + rng.below([2, 16, 3 * declared.size()][rng.below(3)])
+    thread = ["", " ", "main ", "wörker\t", " L  "][rng.below(5)]
+    text.add(
+      "{thread}{["L", "S", "M", "I "][rng.below(4)]} {["", "0x"][rng.below(2)]}{digits},{size}"
+    )
+    text.add(["\n", "\n", " \n", "\r\n"][rng.below(4)])
+  }
+
+  AddressCase {
+    start,
+    count,
+    array: TracedArray.of(declared, start, count) else panic("it fits"),
+    text,
+  }
 }
 
 pub fn machine_of(sets: Extent, ways: Extent, line_bytes: Extent) -> Machine {

@@ -113,3 +113,80 @@ fn tied_to(declared: Record, id: Size) -> Set<Size> {
 
   tied
 }
+
+// What a trace of addresses comes to. It stops at the first line that README.md doesn't allow.
+pub data Addressed {
+  visits: List<Line> = [],
+  outside: Int = 0,
+  in_padding: Int = 0,
+  mistake: Int? = none,
+}
+
+// Reads a trace of an array at `start`, asking of each byte whose it is.
+pub fn addressed(declared: Record, start: i128, count: Int, text: [u8]) -> Addressed {
+  owners = owners_of_bytes(declared)
+  var found = Addressed {}
+  for at, ended in text.split('\n').list() {
+    line = ended.strip_suffix("\r") else ended
+    content = line[(line.find_where(byte => byte != ' ' and byte != '\t') else line.size)..]
+    is_comment = content.starts_with("#") or content.starts_with("==")
+    if content.is_empty() or (is_comment and not line.trim_end().has('\r')) { continue }
+    if is_comment or content[0].is_space() { return Addressed { mistake: at + 1 } }
+    (thread, kind, address, size) = address_line(content) else return Addressed { mistake: at + 1 }
+    if kind == "I" { continue }
+
+    var reads = List<Line>(), is_inside = false
+    for k in 0..size {
+      offset = address + k - start
+      if not (0 <= offset < count * owners.size) { continue }
+      is_inside = true
+      instance = Int(offset) / owners.size
+      (id, byte) = owners[Int(offset) % owners.size] else continue
+      if reads.last()?.instance != instance {
+        reads.push(Line { instance, thread, is_write: false, fields: [], bytes: [] })
+      }
+
+      edit visit = reads[reads.size - 1]
+      visit.fields.push_unique(id)
+      visit.bytes.grow_to(visit.fields.size, [])
+      visit.bytes[visit.bytes.size - 1].push(byte)
+    }
+
+    if reads.is_empty() and is_inside { found.in_padding += 1 }
+    if not is_inside { found.outside += 1 }
+    if kind != "S" { found.visits.extend(reads) }
+    if kind != "L" {
+      found.visits.extend(reads.map(visit => Line { ..visit, is_write: true }))
+    }
+  }
+
+  found
+}
+
+// For each byte of the record, its field and which of that field's bytes it is, or none for
+// padding.
+fn owners_of_bytes(declared: Record) -> List<(Int, Int)?> {
+  var owners = List<(Int, Int)?>()
+  for id, field in declared.fields {
+    while owners.size % field.shape.align != 0 { owners.push(none) }
+    for byte in 0..field.shape.size { owners.push((id, byte)) }
+  }
+
+  while declared.fields.any(field => owners.size % field.shape.align != 0) { owners.push(none) }
+  owners
+}
+
+// Returns a line's thread, kind, address and size.
+fn address_line(line: [u8]) -> (Text, Text, i128, Int)? {
+  var words = (try line.utf8()).words().map(word => "{word}")
+  if words.size == 2 { words.insert(0, "main") }
+  [thread, kind, numbers] = words else return none
+  [address, size] = numbers.split(',').list() else return none
+  digits = address.trim_prefix("0x").lower_ascii()
+  if kind.size != 1 or not "LSMI".contains(kind) or not (1 <= digits.size <= 16) { return none }
+  var value: i128 = 0
+  for digit in digits.bytes { value = 16 * value + try "0123456789abcdef".find(digit) }
+  bytes = try size.to_int()
+  if not size[0].is_digit() or not (1 <= bytes <= 65_536) { return none }
+  (thread, kind, value, bytes)
+}

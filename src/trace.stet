@@ -1,6 +1,7 @@
-// An access trace. Each line reads `INSTANCE THREAD r|w FIELD...`, as in `17 physics w x y[2]`.
+// An access trace. Each line reads `INSTANCE THREAD r|w FIELD...`, as in `17 physics w x y[2]`,
+// or else each gives an address.
 import bitset { BitSet }
-import ./excerpt { Excerpt }
+import ./excerpt { Excerpt, Unused }
 import ./record { Record }
 import ./segment { Segment }
 import ./slots { Slots }
@@ -14,6 +15,7 @@ pub type Trace {
   pub readonly step_count: Size,
   pub readonly instance_count: Size,  // one more than the highest instance
   pub readonly touched_count: Size,   // the instances that appear
+  pub readonly unused: Unused?,       // if the lines gave addresses
 }
   claim lists_writers(@usage, @segments)
   claim every piece in @segments { piece.instance_count <= @instance_count }
@@ -37,5 +39,6 @@ pub fn Trace.new(declared: Record, take whole: Excerpt) -> Trace {
     step_count,
     instance_count,
     touched_count: touched.count(),
+    unused: whole.unused,
   }
 }

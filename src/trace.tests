@@ -1,7 +1,8 @@
 import random
-import ./excerpt { Builder, LineError, SegmentLimits }
+import ./excerpt { Builder, LineError, SegmentLimits, Unused }
 import ./helpers {
-  lines_of, numbered_record, random_limits, record_of, steps_of, trace_of, untidy_text,
+  AddressCase, lines_of, numbered_record, random_addresses, random_case, random_limits, record_of,
+  steps_of, trace_of, untidy_text,
 }
 import ./plain_trace
 
@@ -150,4 +151,47 @@ test "a comment can't hide lines that end in CR alone" {
     line: 1,
     message: "a line has to end in LF or CR LF",
   }
+}
+
+// Compares what's read with what the plain reader finds, whether that's visits or a mistake.
+fn check_addresses(declared: Record, case: AddressCase, text: [u8], limits: SegmentLimits) {
+  expected = plain_trace.addressed(declared, case.start, case.count, text)
+  var builder = Builder(declared, case.array, limits)
+  builder.add_lines(text) catch e {
+    expect e.line == expected.mistake
+    return
+  }
+
+  found = Trace(declared, builder.finish())
+  expect expected.mistake is none
+  expect lines_of(declared, found, found.segments) == expected.visits
+  expect found.unused == Unused { outside: expected.outside, in_padding: expected.in_padding }
+  expect found.thread_names == Set.of(expected.visits.map(visit => visit.thread)).keys()
+  expect found.instance_count == (expected.visits.map(visit => visit.instance).max() else -1) + 1
+}
+
+test "addresses become the plain reader's visits, byte for byte" (seed: u64) {
+  var rng = random.new(seed)
+  declared = random_case(edit rng).declared
+  case = random_addresses(declared, edit rng)
+  expect plain_trace.addressed(declared, case.start, case.count, case.text).mistake is none
+  check_addresses(declared, case, case.text, random_limits(edit rng))
+}
+
+test "damaged addresses are refused at their first bad line, or else read whole" (
+  seed: u64,
+  any_byte: u8,
+) {
+  var rng = random.new(seed)
+  declared = record_of("char a; int b[2];")
+  case = random_addresses(declared, edit rng)
+  var text = concat([case.text, "\n\n"])
+  at = rng.below(text.size - 1)
+  byte = [any_byte, 0, '\n', '\r', ' ', '#', '=', '+', '0', 'x', ',', 0xb0][rng.below(12)]
+  if rng.below(2) == 0 { text[at] = byte } else { text.insert(at, byte) }
+  check_addresses(declared, case, text, SegmentLimits {})
+}
+
+test "only a trace of addresses has comments that begin with ==" {
+  expect parsed("==7== Lackey") fails LineError { line: 1, .. }
 }
