@@ -7,6 +7,7 @@ import io
 import parallel
 import settings
 import system
+import ./addresses
 import ./advice
 import ./cache { Extent, Geometry }
 import ./declaration
@@ -19,22 +20,28 @@ import ./report
 import ./search { Effort }
 import ./trace { Trace }
 import ./trace_file
+import ./traced_array { RecordCount, TracedArray }
 
 // Divides a record into arrays, so that the loops in a trace fetch less memory.
 data Options {
-  record: cli.File,               // a C struct, with any `#pragma pin(a, b)`
-  trace: cli.FileOrDash,          // lines of `INSTANCE THREAD r|w FIELD...`
-  replay: Text?,                  // skip the search, and replay this, as in 'x y | mass | name @x'
-  effort: Effort = 1,             // search up to N times as long
-  cache: Text = "32K",            // the size of each thread's cache
-  ways: Extent = 8,               // the lines in each set
-  line: Extent = 64,              // the bytes in a line
-  fetch_cost: Price = 40,         // the cost of fetching a line, where an access costs 1
+  record: cli.File,  // a C struct, with any `#pragma pin(a, b)`
+  trace: cli.FileOrDash,  // lines of `INSTANCE THREAD r|w FIELD...`
+  array: Text?,  // the trace has lines of `[THREAD] L|S|M|I ADDRESS,SIZE`, about this array
+  replay: Text?,  // skip the search, and replay this, as in 'x y | mass | name @x'
+  effort: Effort = 1,  // search up to N times as long
+  cache: Text = "32K",  // the size of each thread's cache
+  ways: Extent = 8,  // the lines in each set
+  line: Extent = 64,  // the bytes in a line
+  fetch_cost: Price = 40,  // the cost of fetching a line, where an access costs 1
   invalidation_cost: Price = 40,  // the cost of taking a line from another thread
 }
 
 Options is cli.Cli {
-  record as "RECORD", trace as "TRACE", replay as "--replay DIVISION", cache as "--cache SIZE"
+  record as "RECORD",
+  trace as "TRACE",
+  array as "--array ADDRESS,COUNT",
+  replay as "--replay DIVISION",
+  cache as "--cache SIZE"
 }
 
 table Problem | exit_code: u8 {
@@ -88,7 +95,8 @@ fn run(options: Options) {
   machine = read_machine(options)
   declared = read_record(options.record)
   given = options.replay.map(text => read_division(declared, text))
-  traced = read_trace(declared, options.trace)
+  array = options.array.map(text => read_array(declared, text))
+  traced = read_trace(declared, array, options.trace)
   text = if given is some(divided) {
     (original, counts) = parallel.both_complete(
       () => replay.replay(declared, traced, machine, division.original(declared)),
@@ -141,8 +149,23 @@ fn read_division(declared: Record, text: Str) -> Division {
   }
 }
 
-fn read_trace(declared: Record, file: cli.FileOrDash) -> Trace {
-  trace_file.read(declared, file.path()) catch e {
+fn read_array(declared: Record, text: Str) -> TracedArray {
+  (start, count) = parse_array(text) else fail Failure {
+    problem: :bad_usage,
+    message: "--array takes a hexadecimal address and a count from 1 to 4294967296, as in 4a2a010,100",
+  }
+
+  TracedArray.of(declared, start, count)
+    else fail Failure { problem: :bad_usage, message: "--array: the array would pass 2^64" }
+}
+
+fn parse_array(text: Str) -> (u64, RecordCount)? {
+  (address, some(count)) = text.cut(',') else return none
+  (try addresses.parse_address(address), try RecordCount.of(try count.parse_digits(10)))
+}
+
+fn read_trace(declared: Record, array: TracedArray?, file: cli.FileOrDash) -> Trace {
+  traced = trace_file.read(declared, array, file.path()) catch e {
     fail match e {
       excerpt.LineError(bad) => Failure {
         problem: :bad_input,
@@ -151,4 +174,13 @@ fn read_trace(declared: Record, file: cli.FileOrDash) -> Trace {
       io.Error(reason) => Failure { problem: :unreadable, message: "{reason}" }
     }
   }
+
+  // The array's address is probably wrong.
+  if traced.step_count == 0
+      and traced.unused is some(unused)
+      and unused.outside + unused.in_padding > 0 {
+    fail Failure { problem: :bad_input, message: "{file.text()}: no access touches a field" }
+  }
+
+  traced
 }

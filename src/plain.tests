@@ -93,7 +93,15 @@ pub fn bytes_of_memory(declared: Record, text: Str, machine: Machine, divided: D
 }
 
 pub fn replay(declared: Record, text: Str, machine: Machine, divided: Division) -> Counts {
-  lines = plain_trace.lines(declared, text)
+  replay_lines(declared, plain_trace.lines(declared, text), machine, divided)
+}
+
+pub fn replay_lines(
+  declared: Record,
+  lines: [Line],
+  machine: Machine,
+  divided: Division,
+) -> Counts {
   memory = place(declared, lines, divided, machine.geometry.line_bytes)
   var world = World { machine, held: Map() }, accesses = 0, index_reads = 0
   for line in lines {

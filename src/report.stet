@@ -71,7 +71,7 @@ pub fn report(
 
 fn summary(declared: Record, traced: Trace, machine: Machine, counts: Counts) -> Text {
   geometry = machine.geometry
-  lines = [
+  var lines: List<Text> = [
     "Record: {declared.name}, with {counted(declared.fields.size, "field")}"
       + " in {counted(declared.size(), "byte")}",
     "Trace:  {counted(counts.accesses, "access", "es")}"
@@ -82,6 +82,11 @@ fn summary(declared: Record, traced: Trace, machine: Machine, counts: Counts) ->
     "Cost:   accesses + index reads + {machine.fetch_price} * lines fetched"
       + " + {machine.invalidation_price} * invalidations",
   ]
+
+  if traced.unused is some(unused) {
+    outside = "{unused.outside.with_commas()} outside the array"
+    lines.insert(2, "Unused: {outside}, {unused.in_padding.with_commas()} in padding")
+  }
 
   lines.join("\n") + "\n"
 }

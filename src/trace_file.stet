@@ -4,37 +4,43 @@ import io
 import ./excerpt { Builder, Excerpt, LineError }
 import ./record { Record }
 import ./trace { Trace }
+import ./traced_array { TracedArray }
 
 const byte_order_mark = "\u{feff}"
 
 const usual_range_bytes = 4 << 20
 
-// There's no path for standard input.
-pub fn read(declared: Record, path: Path?, range_bytes: Int = usual_range_bytes) -> Trace {
+// There's an array if the lines give addresses, and no path for standard input.
+pub fn read(
+  declared: Record,
+  array: TracedArray?,
+  path: Path?,
+  range_bytes: Int = usual_range_bytes,
+) -> Trace {
   require range_bytes > byte_order_mark.size
 
   redirected = if path is none { io.open_stdin() } else { none }
   var reader = if redirected is some(file) { file.reader() } else { io.reader_or_stdin(path) }
   is_large = (reader.size() else 0) > range_bytes
   whole = if is_large and path is some(named) {
-    read_ranges(declared, io.open(named), range_bytes)
+    read_ranges(declared, array, io.open(named), range_bytes)
   } else if is_large and redirected is some(file) {
-    read_ranges(declared, file, range_bytes)
+    read_ranges(declared, array, file, range_bytes)
   } else {
-    read_lines(declared, edit reader)
+    read_lines(declared, array, edit reader)
   }
 
   Trace(declared, whole)
 }
 
 // Each range has the lines that begin in it. If the file grows meanwhile, the rest isn't read.
-fn read_ranges(declared: Record, file: io.File, range_bytes: Int) -> Excerpt {
+fn read_ranges(declared: Record, array: TracedArray?, file: io.File, range_bytes: Int) -> Excerpt {
   size = file.size()
   all = cores.fold(
     List.filled_by(size.ceil_div(range_bytes), k => k * range_bytes),
     :in_order,
     Excerpt {},
-    from => read_range(declared, file, size, from, from + range_bytes),
+    from => read_range(declared, array, file, size, from, from + range_bytes),
     (edit whole, take range) => match take range {
       :lines(next) => whole.append(next)
       :mistake(e) => fail LineError { ..e, line: whole.line_count + e.line }
@@ -49,11 +55,18 @@ fn read_ranges(declared: Record, file: io.File, range_bytes: Int) -> Excerpt {
 // A mistake's line number isn't known until the ranges before it have been read.
 type Range = lines(Excerpt) | mistake(LineError)
 
-fn read_range(declared: Record, file: io.File, size: Size, from: Int, to: Int) -> Range {
+fn read_range(
+  declared: Record,
+  array: TracedArray?,
+  file: io.File,
+  size: Size,
+  from: Int,
+  to: Int,
+) -> Range {
   at = max(from - 1, 0)
   var reader = file.reader(at, size - at)
   if from > 0 { skip_line(edit reader, to) }
-  found = read_lines(declared, edit reader, to) catch LineError(e) { return :mistake(e) }
+  found = read_lines(declared, array, edit reader, to) catch LineError(e) { return :mistake(e) }
   :lines(found)
 }
 
@@ -66,8 +79,13 @@ fn skip_line(edit reader: io.Reader, to: Int) {
 }
 
 // Reads the lines that begin before `to`.
-fn read_lines(declared: Record, edit reader: io.Reader, to: Int = Int.max_value()) -> Excerpt {
-  var builder = Builder(declared)
+fn read_lines(
+  declared: Record,
+  array: TracedArray?,
+  edit reader: io.Reader,
+  to: Int = Int.max_value(),
+) -> Excerpt {
+  var builder = Builder(declared, array)
   if reader.position() == 0 {
     _ = reader.fill(byte_order_mark.size)
     if reader.buffered().starts_with(byte_order_mark) { reader.skip(byte_order_mark.size) }

@@ -1,6 +1,7 @@
 import random
 import system { FakeDisk }
-import ./helpers { lines_of, numbered_record, untidy_text }
+import ./excerpt { Unused }
+import ./helpers { lines_of, numbered_record, random_addresses, record_of, untidy_text }
 import ./plain_trace { Line }
 
 with Fs, Disk, FileInfo, FileControl = FakeDisk.new()
@@ -8,7 +9,7 @@ with Fs, Disk, FileInfo, FileControl = FakeDisk.new()
 fn read_text(text: Str, range_bytes: Int) -> (List<Line>, List<Text>) {
   declared = numbered_record(5)
   io.save("trace", text)
-  traced = read(declared, "trace", range_bytes)
+  traced = read(declared, none, "trace", range_bytes)
   (lines_of(declared, traced, traced.segments), traced.thread_names)
 }
 
@@ -19,6 +20,18 @@ test "wherever a file is cut into ranges, it gives the plain reader's lines" (se
   range_bytes = 4 + text.size / (1 + rng.below(12))
   expect read_text(["", byte_order_mark][rng.below(2)] + text, range_bytes)
     == (expected, Set.of(expected.map(line => line.thread)).keys())
+}
+
+test "the same holds for addresses, and each unused line is counted once" (seed: u64) {
+  var rng = random.new(seed)
+  declared = record_of("char a; long b[2]; short c;")
+  case = random_addresses(declared, edit rng)
+  text = case.text + ["", "last M {case.start.hex(1)},1", "L 0,1"][rng.below(3)]
+  expected = plain_trace.addressed(declared, case.start, case.count, text)
+  io.save("trace", text)
+  traced = read(declared, case.array, "trace", 4 + text.size / (1 + rng.below(12)))
+  expect lines_of(declared, traced, traced.segments) == expected.visits
+  expect traced.unused == Unused { outside: expected.outside, in_padding: expected.in_padding }
 }
 
 test "a line can span several ranges, and several reads" {
@@ -49,7 +62,7 @@ test "a failing disk gives an error or the whole trace, and never a part of it" 
   range_bytes = each(100, 1000)
   io.save("trace", text)
   simulate(() => {
-    traced = read(declared, "trace", range_bytes) catch io.Error(_) { return }
+    traced = read(declared, none, "trace", range_bytes) catch io.Error(_) { return }
     expect lines_of(declared, traced, traced.segments) == plain_trace.lines(declared, text)
   })
 }
@@ -58,5 +71,5 @@ test "a file that's cut short while it's read isn't taken for the whole trace" {
   io.save("trace", "1 t r f0\n".repeat(20))
   file = io.open("trace")
   Disk.size.answer_next(:ok(each(181, 900)))
-  expect read_ranges(numbered_record(5), file, each(10, 45, 100)) fails io.Error { .. }
+  expect read_ranges(numbered_record(5), none, file, each(10, 45, 100)) fails io.Error { .. }
 }
