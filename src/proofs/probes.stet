@@ -358,6 +358,7 @@ proof fn field_is_covered(
     scene.line_bytes > 0,
     describe(by_field, scene.placed, scene.line_bytes)
   require 0 <= k < action.fields.size,
+    action.pieces.is_empty(),
     action.fields[k] < by_field.size,
     by_field[action.fields[k]].lanes != too_many_lanes
   require cover_fields(scene, lanes, spans, action, k)

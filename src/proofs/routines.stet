@@ -62,10 +62,16 @@ pub spec fn is_routine(scene: Scene, spans: [Span], action: Action) -> Bool {
   stand_for(scene, spans, action, action.fields.size, false) and are_in_memory(spans, scene.placed)
 }
 
-// The span for an action's kth field alone.
+// The span for an action's kth access alone.
 pub spec fn is_field_span(scene: Scene, span: Span, action: Action, k: Int) -> Bool {
   0 <= k < action.fields.size
-    and scene.placed.columns.get(action.fields[k]) == span.column
+    and scene.placed.columns.get(action.fields[k]) is some(whole)
+    and span.column.stride == whole.stride
+    and (if action.pieces.get(k) is some(piece) {
+      span.column.start == whole.start + piece.offset and span.column.size == piece.size
+    } else {
+      span.column == whole
+    })
     and is_in_part(scene, span, action, scene.home_of(action, k))
 }
 
