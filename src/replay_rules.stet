@@ -45,8 +45,7 @@ pub spec fn index_touches(scene: Scene, action: Action, k: Int, instance: u32) -
 
 pub spec fn field_touches(scene: Scene, action: Action, k: Int, instance: u32) -> [Touch] {
   column = scene.placed.columns.get(action.fields.get(k) else 0) else return []
-  home = scene.home_of(action, k)
-  row = if scene.index_of(home) is none { Int(instance) } else { scene.indexed_row(home, instance) }
+  row = scene.row_of(scene.home_of(action, k), instance)
   piece = action.pieces.get(k)
     else return row_touches(column, row, action.thread, action.is_write, scene.line_bytes)
   start = column.address(row) + piece.offset
@@ -116,10 +115,45 @@ pub spec fn Scene.home_of(self, action: Action, k: Int) -> Size {
 
 pub spec fn Scene.index_of(self, part: Size) -> Column? { @placed.indexes.get(part) }
 
+spec fn Scene.row_of(self, part: Size, instance: u32) -> Int {
+  if @index_of(part) is none { Int(instance) } else { @indexed_row(part, instance) }
+}
+
 // The proofs take an instance's row in an indexed part from the code. Tests check it.
 pub spec fn Scene.indexed_row(self, part: Size, instance: u32) -> Int {
   opaque
 
   rows = @placed.rows.get(part) else return 0
   rows.row(@slots.slot(instance))
+}
+
+// A check on the rules themselves. Wherever a layout puts a field, an access is charged for a line
+// exactly when that line holds one of the bytes that it touches.
+pub proof fn charges_just_its_bytes(
+  scene: Scene,
+  action: Action,
+  k: Int,
+  instance: u32,
+  line: Int,
+) {
+  require scene.line_bytes > 0, scene.placed.is_complete()
+  require 0 <= k < action.fields.size, action.fields[k] < scene.placed.columns.size
+  claim {
+    (from, to) = touched_bytes(scene, action, k, instance)
+    (any touch in field_touches(scene, action, k, instance) { touch.line == line })
+      == any byte in from..to { byte.floor_div(scene.line_bytes) == line }
+  }
+
+  (from, to) = touched_bytes(scene, action, k, instance)
+  (first, last) = (line_of(from, scene.line_bytes), line_of(to - 1, scene.line_bytes))
+  sweep_has_lines(action.thread, action.is_write, first, last, line)
+  lines_hold_bytes(from, to, scene.line_bytes, line)
+}
+
+// The address of the first byte of an action's kth access, and the one after its last.
+spec fn touched_bytes(scene: Scene, action: Action, k: Int, instance: u32) -> (Int, Int) {
+  column = scene.placed.columns.get(action.fields.get(k) else 0) else return (0, 0)
+  start = column.address(scene.row_of(scene.home_of(action, k), instance))
+  piece = action.pieces.get(k) else return (start, start + column.size)
+  (start + piece.offset, start + piece.offset + piece.size)
 }

@@ -2,6 +2,8 @@
 import ./pieces { Piece }
 import ./record { ByteCount, FieldId, Record }
 
+part proofs/traced_array
+
 // An instance has to fit in an index.
 pub type RecordCount = Int where 1 <= it <= 1 << 32
 
@@ -13,9 +15,24 @@ pub data Visit { instance: u32, window: Window }
 pub data Access { field: FieldId, piece: Piece }
 
 pub type TracedArray { start: u64, count: RecordCount, stride: ByteCount, fields: List<Window> }
+  claim every id, field in @fields {
+    field.from < field.to <= @stride
+      and every earlier in 0..id { @fields[earlier].to <= field.from }
+  }
 
 // Returns none if the array would pass the last address.
 pub fn TracedArray.of(declared: Record, start: u64, count: RecordCount) -> TracedArray? {
+  claim (result is none) == (start + count * declared.size() > 1 << 64)
+  claim if result is some(array) {
+    offsets = record.pack(declared.fields.map(field => field.shape)).offsets
+    (array.start, array.count) == (start, count)
+      and array.stride == declared.size()
+      and array.fields.size == declared.fields.size
+      and every id, field in array.fields {
+        field.from == offsets[id] and field.to == offsets[id] + declared.fields[id].shape.size
+      }
+  }
+
   packing = record.pack(declared.fields.map(field => field.shape))
   if i128(start) + i128(count) * packing.size > i128(u64.max_value()) + 1 { return none }
   fields = List.filled_by(declared.fields.size, id => {
@@ -28,6 +45,8 @@ pub fn TracedArray.of(declared: Record, start: u64, count: RecordCount) -> Trace
 
 // Returns whether any of these bytes is in the array, even in its padding.
 pub inline fn TracedArray.overlaps(self, address: u64, size: u32) -> Bool {
+  claim result == (max(address, @start) < min(address + size, @start + @count * @stride))
+
   (from, to) = @clip(address, size)
   from < to
 }
@@ -41,10 +60,14 @@ inline fn TracedArray.clip(self, address: u64, size: u32) -> (Int, Int) {
 
 // Sets `visits` to one for each instance that has a field among these bytes, in order.
 pub fn TracedArray.find_visits(self, address: u64, size: u32, edit visits: List<Visit>) {
+  claim @are_visits(visits, address, size, @count)
+
   visits.clear()
   (from, to) = @clip(address, size)
   if from >= to { return }
   for instance in from / @stride..(to - 1) / @stride + 1 {
+    invariant @are_visits(visits, address, size, instance)
+
     base = instance * @stride
     window = Window { from: u32(max(from - base, 0)), to: u32(min(to - base, @stride)) }
     if @fields.get(@first_field_in(window)) is some(field) and field.from < window.to {
@@ -56,9 +79,12 @@ pub fn TracedArray.find_visits(self, address: u64, size: u32, edit visits: List<
 // Returns one access to each field that the window overlaps, in order.
 pub fn TracedArray.accesses_in(self, window: Window) -> List<Access> {
   require window.from < window.to
+  claim @are_accesses(result, window, @fields.size)
 
   var accesses = List<Access>()
   for id in @first_field_in(window)..@fields.size {
+    invariant @are_accesses(accesses, window, id)
+
     field = @fields[id]
     if field.from >= window.to { break }
     (from, to) = (max(field.from, window.from), min(field.to, window.to))
@@ -70,5 +96,8 @@ pub fn TracedArray.accesses_in(self, window: Window) -> List<Access> {
 
 // Skips the fields that end before the window begins.
 inline fn TracedArray.first_field_in(self, window: Window) -> Size {
+  claim result <= @fields.size
+    and every id, field in @fields { (id < result) == (field.to <= window.from) }
+
   @fields.partition_point(field => field.to <= window.from)
 }

@@ -22,6 +22,25 @@ pub proof fn sweeps_join(thread: Int, is_write: Bool, a: Int, b: Int, c: Int, d:
   }
 }
 
+proof fn sweep_has_lines(thread: Int, is_write: Bool, first: Int, last: Int, line: Int) {
+  claim (any touch in sweep(thread, is_write, first, last) { touch.line == line })
+    == (first <= line <= last)
+  decreases last - first + 1
+
+  if last >= first { sweep_has_lines(thread, is_write, first, last - 1, line) }
+}
+
+proof fn lines_hold_bytes(from: Int, to: Int, line_bytes: Int, line: Int) {
+  require line_bytes > 0, from < to
+  claim (line_of(from, line_bytes) <= line <= line_of(to - 1, line_bytes))
+    == any byte in from..to { byte.floor_div(line_bytes) == line }
+
+  held = max(from, line * line_bytes)
+  prove if line_of(from, line_bytes) <= line <= line_of(to - 1, line_bytes) {
+    held < to and held.floor_div(line_bytes) == line
+  }
+}
+
 // The index reads of the steps whose actions come before this one.
 pub spec fn index_reads_below(scene: Scene, piece: Segment, id: Int) -> Int {
   opaque
