@@ -21,7 +21,62 @@ Bars separate the parts. `@position` puts a part behind an index that's kept in 
 
     awk -f demo/trace.awk | tmp/main demo/particle.h - --replay 'age position velocity mass alive | color frames_drawn | last_hit_time last_hit_by bounces @ | id created_at name notes'
 
-`--help` lists the options for the cache, the costs and the search's effort. The exit code is 0 for any report, 1 for a mistake in the record or the trace, 2 for a wrong option or an unreadable file, 3 if the report was lost, and 102 if memory ran out.
+## From a program to its report
+[demo/flows.c](demo/flows.c) counts packets in an array of the struct in [demo/flow.h](demo/flow.h). The only thing that it does for the trace is to print where that array is, and how many records it has:
+
+    printf("%" PRIxPTR ",%d\n", (uintptr_t)flows, flow_count);
+
+Run it under Valgrind's Lackey, and pass the log as it is, with what that same run printed:
+
+    cc -O1 demo/flows.c -o tmp/flows
+    array=$(valgrind --tool=lackey --trace-mem=yes --log-file=tmp/flows.log tmp/flows)
+    tmp/main demo/flow.h tmp/flows.log --array "$array"
+
+The counts depend a little on the compiler and the C library:
+
+    Record: Flow, with 5 fields in 1,112 bytes
+    Trace:  161,000 accesses to 1,000 instances by 1 thread
+    Unused: 40,282 outside the array, 0 in padding
+    Cache:  32,768 bytes for each thread, 8-way, with 64-byte lines
+    Cost:   accesses + index reads + 40 * lines fetched + 40 * invalidations
+
+    Recommended: this division costs 71.8% less.
+
+    // 1,000 rows of 8 bytes, one for each instance
+    struct Flow_1 {
+      uint64_t bytes;  // 40,000 reads, 20,000 writes (main)
+    };
+
+    // 1,000 rows of 1,088 bytes, one for each instance
+    struct Flow_2 {
+      uint32_t sizes[256];  // 20,000 reads, 20,000 writes (main)
+      char owner[64];       // never touched
+    };
+
+    // 1,000 rows of 8 bytes, one for each instance
+    struct Flow_3 {
+      uint64_t packets;  // 20,000 reads, 20,000 writes (main)
+    };
+
+    // 1,000 rows of 4 bytes, one for each instance
+    struct Flow_4 {
+      uint32_t key;  // 20,000 reads, 1,000 writes (main)
+    };
+
+                      original    divided
+    accesses           161,000    161,000
+    index reads              0          0
+    lines fetched       85,626     21,254
+    invalidations            0          0
+    cost             3,586,040  1,011,160
+    bytes of memory  1,112,000  1,108,000
+
+    Division: bytes | sizes owner | packets | key
+
+Each bump of a counter in `sizes` is charged for one line, and not for the whole array. The unused lines are the program's other memory, such as its stack. Lackey doesn't name threads, so all of its lines count as one thread's.
+
+## Options
+`--help` lists the options for the cache, the costs and the search's effort. The exit code is 0 for any report, 1 for a mistake in the record or the trace or for addresses that all miss the fields, 2 for a wrong option or an unreadable file, 3 if the report was lost, and 102 if memory ran out.
 
 ## Input
 **The record** is the last struct in a C file, such as [demo/particle.h](demo/particle.h), with the sizes of x86-64 Linux. Its fields can be C's and stdint.h's numbers, pointers, earlier structs, and arrays of those, with `const`, `volatile`, `_Atomic` or a leading `alignas(N)`. The exceptions are complex numbers, and `int_fast16_t`, `int_fast32_t` and their unsigned forms, whose sizes depend on the C library. Write any other type as bytes, as in `alignas(8) char lock[40];`. Outside the struct, `#pragma pin(a, b)` keeps fields in one part.
@@ -30,14 +85,27 @@ Bars separate the parts. `@position` puts a part behind an index that's kept in 
 
     # INSTANCE THREAD r|w FIELD...
     17 physics r position velocity
-    17 physics w position
+    17 physics w position.x name[3]
 
-An instance is a position in the record's array, and a thread is any word. Each field that's named is one access, to all of its bytes.
+An instance is a position in the record's array, and a thread is any word. Each field that's named is one access, to all of its bytes. A piece of a field, such as `sizes[3]`, `pos.x`, `grid[1]` or `hops[2].rtt`, is one access to just the bytes that C gives it. Subscripts are decimal, a name has no spaces, and a pointer has no pieces. Fields still move whole, so pins and divisions name only fields.
+
+**With `--array ADDRESS,COUNT`,** the traced program had COUNT records (1 to 4,294,967,296) in an array at ADDRESS, and the trace's lines give addresses instead. Lines that begin with `==` are comments too.
+
+    # [THREAD] L|S|M|I ADDRESS,SIZE
+    L 04a2a018,8
+    physics M 0x4A2A020,16
+
+- An address is 1 to 16 hexadecimal digits, with an optional `0x`, and SIZE is decimal, from 1 to 65,536. Addresses never wrap around. A missing thread is `main`.
+- `L` reads and `S` writes. `M` is that whole `L` and then that whole `S`, and `I` is ignored.
+- A line is one visit to each instance whose fields it overlaps, and a visit makes one access to just the overlapping bytes of each field. Both go in address order, and visits are never merged.
+- Bytes outside the array or in the record's own padding are dropped. Padding inside a field belongs to that field.
+- A line that overlaps no field is unused, and adds no thread or instance. The report counts it as in padding if it has a byte in the array, and otherwise as outside it. If there are unused lines and no used ones, the address is probably wrong, so there's no report, and the message is `no access touches a field`.
+- ADDRESS and COUNT only locate the accesses. They don't change where the model puts its arrays, or how long those are.
 
 ## The model
 - Each part is an array of C structs. The arrays follow one another in memory, each from the start of a cache line, and are as long as the trace's highest instance needs.
-- A part behind an index has rows only for the instances that touch it, in their order. The index has 4 bytes, and is the last member of its host, or else an array just before its part. A line of the trace reads it once, before its first field in that part.
-- Each thread has its own set-associative cache, which evicts the least recently used line. It starts empty, and is 32 KiB and 8-way with 64-byte lines by default. A write removes the line from every other cache, and each copy that's removed is one invalidation.
+- A part behind an index has rows only for the instances that touch it, in their order. The index has 4 bytes, and is the last member of its host, or else an array just before its part. A visit reads it once, before its first field in that part.
+- Each thread has its own set-associative cache, which evicts the least recently used line. It starts empty, and is 32 KiB and 8-way with 64-byte lines by default. An access touches just the lines that hold its bytes. A write removes each of those from every other cache, and each copy that's removed is one invalidation.
 - The cost is accesses + index reads + 40 × lines fetched + 40 × invalidations, by default.
 
 There's no prefetcher, shared cache or charge for allocating a row, so measure the real program after you change it.
@@ -55,10 +123,12 @@ Memory grows by about four bytes a line, and a file is read faster than a pipe. 
 - A trace whose lines seldom repeat. With each line's fields picked at random, it takes about 4 seconds and 400 MB.
 - More than 8 ways, 32 threads or 4 GiB of arrays, which need a replay that's about four times as slow.
 
+A Lackey log of the demo with 14 million lines takes about 0.2 seconds, and one of 10 million lines that all touch bench/'s record takes under a second. With addresses, memory grows by visit and not by line, so one `M` that covers 1,000 records counts 2,000 times. Accesses that seldom repeat their place in the record cost more: 10 million `M` lines at random places in a 64 KiB field take about 2 seconds and 1 GB.
+
 Each replay also keeps a whole cache for every thread, however little that thread does, and a search runs one on each core. So a trace of just 1 MB that names 40,000 threads takes about 3.5 GB and 11 seconds, and 100 threads with `--cache 32M --ways 16` take 1.7 GB. If your program starts a thread for each task, name the core or the pool's worker in the trace instead.
 
 ## What's proved
-The proofs start from a record and a trace that have been read, and end at the numbers that the report is given. They cover every run that gets as far as a report.
+Apart from those about addresses, the proofs start from a record and a trace that have been read, and end at the numbers that the report is given. They cover every run that gets as far as a report.
 
 **The advice,** whatever the search proposes:
 - A recommended division has every field in exactly one part, and keeps pinned fields together. So does one that `--replay` accepts.
@@ -69,14 +139,22 @@ The proofs start from a record and a trace that have been read, and end at the n
 
 **The counts,** for a search and for `--replay`:
 - The accesses, index reads, lines fetched and invalidations are those of the model above, for the whole trace. src/replay_rules.stet and src/cache_rules.stet state that model, with no shortcuts. This holds for the vector replay and the general one, and none of the vector one's addresses or totals wraps around.
+- By those rules, an access is charged for a cache line exactly when that line holds one of its bytes, wherever the layout puts its field. Finding which bytes a name such as `hops[2].rtt` means is only tested.
 - A step unpacks as it was packed. Picking out just some steps, which only the search does, is only tested.
 - By those rules, there are no more invalidations than fetches, and no more fetches than touches of a line.
 - The counts are for the program's own layout. That gives every field and index all of its bytes in each row, no two of them overlap, and fields of different parts never share a cache line. A part's fields are in the division's order, at the offsets that C gives them. Where each array starts, the size of its rows, where an index is, and which row an instance has behind an index, are only tested.
 
-It's checked as the program runs that each line's thread has a cache, and that the replay's other arithmetic doesn't overflow. It isn't proved that a run never panics.
+**An address and a size,** once they've been read:
+- The visits and accesses that are found for them have a byte of a field exactly when the tracer's bytes include it, in the right instance and field. They're in address order, with one visit for each instance and one access for each field, and none is empty. This takes the fields to be where C puts them, and holds up to the last address, with nothing wrapping around.
+- An array is refused for its size exactly when it would pass 2^64.
+- Storing those visits as the trace's steps, in the right thread and as reads or writes, is only tested. So is counting the unused lines.
+
+It's checked as the program runs that each line's thread has a cache, that a piece is inside its field, and that the replay's other arithmetic doesn't overflow. It isn't proved that a run never panics.
 
 **The rest is only tested:**
 - Reading the record. A C compiler confirms the fields, types and sizes of 150 generated headers with comments, and of the structs that are printed for them. It also has to compile, to the same size, whatever is accepted of a header that's damaged at each byte. Other refusals have examples.
+- Finding a piece's bytes is compared with a plain count, for every piece of generated nested structs and arrays. A C program also writes one trace by names and by real addresses, and the two have to give the same report.
+- Reading addresses is compared with a plain reader that goes byte by byte, on whole and damaged traces. Where Valgrind is installed, the demo above is run with the real Lackey.
 - Reading and sampling a trace are compared with a plain reader, wherever the file is cut between cores. A damaged trace has to be refused at its first bad line, and a failing disk mustn't give part of one.
 - Every number in the printed table, with the bytes of memory, is compared with a slow, byte-by-byte model, on generated records, traces, caches, prices and divisions. So is the verdict, and the printed structs have to match the division. The rest of the report's wording has examples.
 - The printed division is replayed by a second run, which has to print the same report.
