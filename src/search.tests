@@ -119,8 +119,9 @@ fn best_cost(case: helpers.Case, proposals: [Division]) -> i128 {
 // The search can miss the best division, so this uses fixed cases, and judges it on their total.
 test "on small records, the search does about as well as trying every partition" {
   var rng = random.new(1), searched: i128 = 0, exhaustive: i128 = 0
+  has_pieces = each(false, true)
   for _ in 0..100 {
-    case = random_case(edit rng)
+    case = random_case(edit rng, has_pieces)
     all = partitions(case.declared.fields.size)
     least = best_cost(case, all.map(each => moves.tidy(case.declared, case.traced, each)))
     exhaustive += least
