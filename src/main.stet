@@ -24,15 +24,15 @@ import ./traced_array { RecordCount, TracedArray }
 
 // Divides a record into arrays, so that the loops in a trace fetch less memory.
 data Options {
-  record: cli.File,  // a C struct, with any `#pragma pin(a, b)`
-  trace: cli.FileOrDash,  // lines of `INSTANCE THREAD r|w FIELD...`
-  array: Text?,  // the trace has lines of `[THREAD] L|S|M|I ADDRESS,SIZE`, about this array
-  replay: Text?,  // skip the search, and replay this, as in 'x y | mass | name @x'
-  effort: Effort = 1,  // search up to N times as long
-  cache: Text = "32K",  // the size of each thread's cache
-  ways: Extent = 8,  // the lines in each set
-  line: Extent = 64,  // the bytes in a line
-  fetch_cost: Price = 40,  // the cost of fetching a line, where an access costs 1
+  record: cli.File,               // a C struct, with any `#pragma pin(a, b)`
+  trace: cli.FileOrDash,          // lines of `INSTANCE THREAD r|w FIELD...`
+  array: Text?,                   // TRACE has lines of `[THREAD] L|S|M|I ADDRESS,SIZE` instead
+  replay: Text?,                  // skip the search, and replay this, as in 'x y | mass | name @x'
+  effort: Effort = 1,             // search up to N times as long
+  cache: Text = "32K",            // the size of each thread's cache
+  ways: Extent = 8,               // the lines in each set
+  line: Extent = 64,              // the bytes in a line
+  fetch_cost: Price = 40,         // the cost of fetching a line, where an access costs 1
   invalidation_cost: Price = 40,  // the cost of taking a line from another thread
 }
 
@@ -152,7 +152,7 @@ fn read_division(declared: Record, text: Str) -> Division {
 fn read_array(declared: Record, text: Str) -> TracedArray {
   (start, count) = parse_array(text) else fail Failure {
     problem: :bad_usage,
-    message: "--array takes a hexadecimal address and a count from 1 to 4294967296, as in 4a2a010,100",
+    message: "--array takes a hexadecimal address and a count from 1 to 2^32, as in 4a2a010,100",
   }
 
   TracedArray.of(declared, start, count)

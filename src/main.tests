@@ -538,7 +538,7 @@ test "a malformed array is a wrong option" with scenarios {
   array = each("", "10", "10,", ",4", "10,0", "10,4294967297", "10,0x4", "10,+4", "10,4,4", "g,4")
   expect run_with(padded, "", "run.trace --array '{array}'") == refusal(
     2,
-    "--array takes a hexadecimal address and a count from 1 to 4294967296, as in 4a2a010,100",
+    "--array takes a hexadecimal address and a count from 1 to 2^32, as in 4a2a010,100",
   )
 }
 
