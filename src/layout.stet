@@ -165,6 +165,7 @@ pub fn Layout.new(declared: Record, traced: Trace, divided: Division, line_bytes
   var arrays = List<Array>(), rows = List<Rows>(), indexes = Map<Size, Column>()
   var memory = Memory { line_bytes }
   for at, part in divided.parts {
+    // The arrays so far keep the type's claims.
     invariant all_end_by(columns, indexes, memory.end) and none_overlap(columns, indexes)
     invariant has_row_counts(arrays, rows, divided.parts[..at], traced.instance_count)
     invariant if sound { has_fields(columns, homes, arrays, declared) }
@@ -191,6 +192,8 @@ pub fn Layout.new(declared: Record, traced: Trace, divided: Division, line_bytes
     assign(edit columns, edit indexes, part.fields, hosted[at], members, proof_only(memory.end))
     proof if sound {
       division.each_field_has_one_place(divided.parts, declared.fields.size)
+
+      // No field is listed twice, so each still has the member that it was given.
       prove every k, id in part.fields { columns[id] == members[k] }
       prove is_struct(columns, part.fields, declared)
     }

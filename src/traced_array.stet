@@ -83,8 +83,6 @@ pub fn TracedArray.accesses_in(self, window: Window) -> List<Access> {
 
   var accesses = List<Access>()
   for id in @first_field_in(window)..@fields.size {
-    invariant @are_accesses(accesses, window, id)
-
     field = @fields[id]
     if field.from >= window.to { break }
     (from, to) = (max(field.from, window.from), min(field.to, window.to))

@@ -379,7 +379,6 @@ proof fn field_is_covered(
     span_is_ended(scene, begun, spans, span, field.first, thread)
   } else {
     span_goes_on(scene, begun, spans, span, field.first, field.last, thread)
-    prove begun + [lane_at(span, field.last, thread)] == lanes + field_lanes(field, action)
   }
 }
 
