@@ -1,7 +1,7 @@
 # Notes
 
 ## Open questions
-- **Should Valgrind's own warnings be comments?** A Lackey log has to work unedited, but only lines that begin with `#` or `==` are comments. Valgrind begins a few warnings with `--`, such as the one for an unknown system call. They're refused with their line, as "any other line" is.
+- **Should `--max-parts` outrank the separation of threads?** The ticket says that fields which would have been kept apart share a part, and that `--max-parts 1` asks for one struct. Rule 5 forbids that for fields that different threads write, and the ticket doesn't name it, so it stands. If the limit is too low to separate them, the report keeps the original, as it does for the demo with `--max-parts 1`. Pinning those fields together lets them share a part.
 
 ## Rules that must always hold
 1. Every field of my record appears in exactly one part.
@@ -13,6 +13,8 @@
 7. An access is charged for exactly the cache lines that hold its bytes, wherever a division puts them.
 8. Every byte of a field that my tracer saw touched is replayed, in the right instance and field, and no other byte of any field is.
 9. A trace that names only whole fields gives the report that it did before there were pieces and addresses, as fast.
+10. I'm never recommended more parts than I allowed.
+11. Without `--max-parts`, and apart from Valgrind's warnings being comments, every report is as it was before that option, and as fast.
 
 ## Other rules
 - Separating threads is a rule and not a preference, so a recommendation can cost more than a division that mixes two rivals. Two fields are rivals if each is written by a thread that never writes the other.
@@ -24,11 +26,13 @@
 - The search lists the busiest part first, and a part's most aligned fields first. `--replay` keeps the order that it's given.
 - A recommendation can be a single part, if reordering the fields is what helps.
 - A part that's never touched isn't recommended behind an index.
-- `--replay` refuses a division that loses or repeats a field, splits a pin, or keeps an index beside a field that's itself behind one. It prices rivals in one part, and an index on any part, but recommends only what the search could. If a cheaper division isn't recommended, the verdict gives one reason.
+- `--replay` refuses a division that loses or repeats a field, splits a pin, or keeps an index beside a field that's itself behind one. It prices rivals in one part, and an index on any part, but recommends only what the search could. If a cheaper division isn't recommended, the verdict gives one reason. That's the limit on parts only if there's no other.
+- The N of `--max-parts` is decimal digits, with no sign, and may have leading zeros. It has no upper bound.
+- If the search's report without `--max-parts` is within the limit, it's the report with it too. One that keeps the original has one part.
 - The parts of a record R are printed as `struct R_1` and so on, or as `struct R` if there's one. Underscores are added to a name that the header already has as the tag of another type.
 - An empty trace isn't an error, and keeps the original. Nor is one that has only `I` lines. One that has unused lines and no used ones is refused.
 - A subscript, SIZE or COUNT is decimal even if it has leading zeros. An address's prefix is `0x`, and never `0X`. Its leading zeros count among its 16 digits.
-- With `--array`, a line of three words begins with its thread, even if that's named `L`. An `I` line or an unused one has to be as well formed as any other. `==` begins a comment only with `--array`, and may be indented, as `#` may.
+- With `--array`, a line of three words begins with its thread, even if that's named `L`. An `I` line or an unused one has to be as well formed as any other. `==` and `--PID--` begin a comment only with `--array`, and may be indented, as `#` may. So no thread's name can begin with those there, though it can with any other `--`.
 - An array may end exactly at 2^64. The bytes of a line that would pass 2^64 are outside it.
 - Unions, enums, bit fields, function pointers, atomic structs, the form `_Atomic(T)` and typedefs of anything but a struct's definition are refused. So is any directive but `#include`, which isn't followed, `#pragma once` and `#pragma pin`.
 - A directive is on one line, and has it to itself, apart from comments. A backslash or `??/` at the end of a line is refused if it could move a comment's end.
