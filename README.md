@@ -89,7 +89,7 @@ Each bump of a counter in `sizes` is charged for one line, and not for the whole
 
 An instance is a position in the record's array, and a thread is any word. Each field that's named is one access, to all of its bytes. A piece of a field, such as `sizes[3]`, `pos.x`, `grid[1]` or `hops[2].rtt`, is one access to just the bytes that C gives it. Subscripts are decimal, a name has no spaces, and a pointer has no pieces. Fields still move whole, so pins and divisions name only fields.
 
-**With `--array ADDRESS,COUNT`,** the traced program had COUNT records (1 to 4,294,967,296) in an array at ADDRESS, and the trace's lines give addresses instead. Lines that begin with `==` are comments too.
+**With `--array ADDRESS,COUNT`,** the traced program had COUNT records (1 to 4,294,967,296) in an array at ADDRESS, and the trace's lines give addresses instead. Valgrind's own lines are comments too: those that begin with `==`, or with `--`, decimal digits and `--`, as in `--41-- WARNING`.
 
     # [THREAD] L|S|M|I ADDRESS,SIZE
     L 04a2a018,8

@@ -2,6 +2,7 @@
 
 const max_address_digits = 16
 const max_size = 65_536
+const decimal_digits = ascii_set("0123456789")
 
 pub table Kind | reads: Bool | writes: Bool {
   load         | true        | false
@@ -25,6 +26,14 @@ pub table Mistake | message: Str {
   not_utf8        | "the line isn't UTF-8"
   bad_address     | "expected an address of 1 to 16 hexadecimal digits"
   bad_size        | "expected a size from 1 to 65536"
+}
+
+// Valgrind begins its own messages with `==`, and its warnings with `--PID--`. Takes a line without
+// its indent.
+pub inline fn is_message(line: [u8]) -> Bool {
+  rest = line.strip_prefix("--") else return line.starts_with("==")
+  pid_size = rest.skip(0, decimal_digits)
+  pid_size > 0 and rest[pid_size..].starts_with("--")
 }
 
 // Takes a line that isn't a comment, without its indent.

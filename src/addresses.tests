@@ -17,3 +17,24 @@ test "any other line is a mistake" {
   ) fails :bad_size
   expect parse_line(concat([[0xff], " L 10,4"])) fails :not_utf8
 }
+
+test "a warning begins with --, one or more digits and --" {
+  expect is_message(
+    each("--41-- WARNING: x", "--0--", "--41--x", "--41---", "--{"9".repeat(30)}--")
+  )
+  expect not is_message(
+    each(
+      "-",
+      "--",
+      "----",
+      "--41",
+      "--41-",
+      "-41--",
+      "---41--",
+      "--4a--",
+      "-- 41--",
+      "--+4--",
+      "x--4--",
+    )
+  )
+}

@@ -130,12 +130,12 @@ fn Builder.add_batch(edit self, text: [u8], start: Size, ends: [Size]) -> Size {
 
 fn Builder.add_ended_line(edit self, line: [u8]) { @add_line(line.strip_suffix("\r") else line) }
 
-// Blank lines are ignored, as are those that begin with #, or among addresses with ==.
+// Blank lines are ignored, as are those that begin with #, and Valgrind's messages among addresses.
 pub fn Builder.add_line(edit self, line: [u8]) {
   @line_number += 1
   start = line.skip(0, blanks)
   if start == line.size { return }
-  if line[start] == '#' or (@array is not none and line[start..].starts_with("==")) {
+  if line[start] == '#' or (@array is not none and addresses.is_message(line[start..])) {
     // If a trace's lines ended in CR alone, one comment would hide all the rest.
     if line.trim_end().has('\r') { fail @error("a line has to end in LF or CR LF") }
     return

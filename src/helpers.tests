@@ -101,14 +101,14 @@ pub fn random_addresses(declared: Record, edit rng: random.Rng) -> AddressCase {
   var text = ""
   for _ in 0..rng.below(60) {
     if rng.below(10) == 0 {
-      text.add(["\n", " \t\r\n", "# L 0,4\n", " ==7== L 0,4\n"][rng.below(4)])
+      text.add(["\n", " \t\r\n", "# L 0,4\n", " ==7== L 0,4\n", "\t--41-- L 0,4\n"][rng.below(5)])
     }
 
     // An address just past one end of memory is moved to the other, which is outside the array.
     address = start +% u64(rng.below(bytes + 40)) -% 20
     digits = if rng.below(2) == 0 { address.hex(1) } else { address.hex(16).upper_ascii() }
     size = 1 + rng.below([2, 16, 3 * declared.size()][rng.below(3)])
-    thread = ["", " ", "main ", "wörker\t", " L  "][rng.below(5)]
+    thread = ["", " ", "main ", "wörker\t", " L  ", "--41- "][rng.below(6)]
     text.add(
       "{thread}{["L", "S", "M", "I "][rng.below(4)]} {["", "0x"][rng.below(2)]}{digits},{size}"
     )

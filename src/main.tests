@@ -571,3 +571,58 @@ test "addresses get the plain model's counts, from a search or --replay" (seed: 
   expect after_label(shown, "Unused: ")
     == "{expected.outside} outside the array, {expected.in_padding} in padding"
 }
+
+const keyed = "struct R \{ uint64_t key; char name[120]; };"
+
+test "Valgrind's warnings are comments" with scenarios {
+  text = """
+    ==41== Lackey, an example Valgrind tool
+    I  0401ab70,3
+     L 04a2a000,8
+    --41-- WARNING: unhandled amd64-linux syscall: 452
+    --41-- You may be able to write your own handler.
+     L 04a2a080,8
+     S 1ffefffd58,8
+     L 04a2a100,8
+    --41--
+
+    """
+  expected = """
+    Record: R, with 2 fields in 128 bytes
+    Trace:  3 accesses to 3 instances by 1 thread
+    Unused: 1 outside the array, 0 in padding
+    Cache:  32,768 bytes for each thread, 8-way, with 64-byte lines
+    Cost:   accesses + index reads + 40 * lines fetched + 40 * invalidations
+
+    Recommended: this division costs 65.0% less.
+
+    // 3 rows of 8 bytes, one for each instance
+    struct R_1 \{
+      uint64_t key;  // 3 reads
+    };
+
+    // 3 rows of 120 bytes, one for each instance
+    struct R_2 \{
+      char name[120];  // never touched
+    };
+
+                     original  divided
+    accesses                3        3
+    index reads             0        0
+    lines fetched           3        1
+    invalidations           0        0
+    cost                  123       43
+    bytes of memory       384      384
+
+    Division: key | name
+
+    """
+  expect run_with(keyed, text, "run.trace --array 4a2a000,3") == CommandResult { stdout: expected }
+}
+
+test "a warning hides no mistake, and counts as a line" with scenarios {
+  expect run_with(keyed, " --41-- WARNING\n--41 WARNING\n", "run.trace --array 0,3")
+    == refusal(1, "run.trace:2: expected [THREAD] L|S|M|I ADDRESS,SIZE")
+  expect run_with(keyed, "--41-- WARNING\r L 0,8\r L 80,8\n", "run.trace --array 0,3")
+    == refusal(1, "run.trace:1: a line has to end in LF or CR LF")
+}

@@ -129,7 +129,7 @@ pub fn addressed(declared: Record, start: i128, count: Int, text: [u8]) -> Addre
   for at, ended in text.split('\n').list() {
     line = ended.strip_suffix("\r") else ended
     content = line[(line.find_where(byte => byte != ' ' and byte != '\t') else line.size)..]
-    is_comment = content.starts_with("#") or content.starts_with("==")
+    is_comment = content.starts_with("#") or content.starts_with("==") or is_warning(content)
     if content.is_empty() or (is_comment and not line.trim_end().has('\r')) { continue }
     if is_comment or content[0].is_space() { return Addressed { mistake: at + 1 } }
     (thread, kind, address, size) = address_line(content) else return Addressed { mistake: at + 1 }
@@ -161,6 +161,11 @@ pub fn addressed(declared: Record, start: i128, count: Int, text: [u8]) -> Addre
   }
 
   found
+}
+
+fn is_warning(line: [u8]) -> Bool {
+  ["", "", pid, "", _, ..] = line.utf8_lossy().split('-').map(piece => "{piece}") else return false
+  not pid.is_empty() and pid.bytes.all(byte => byte.is_digit())
 }
 
 // For each byte of the record, its field and which of that field's bytes it is, or none for

@@ -187,11 +187,11 @@ test "damaged addresses are refused at their first bad line, or else read whole"
   case = random_addresses(declared, edit rng)
   var text = concat([case.text, "\n\n"])
   at = rng.below(text.size - 1)
-  byte = [any_byte, 0, '\n', '\r', ' ', '#', '=', '+', '0', 'x', ',', 0xb0][rng.below(12)]
+  byte = [any_byte, 0, '\n', '\r', ' ', '#', '=', '-', '+', '0', 'x', ',', 0xb0][rng.below(13)]
   if rng.below(2) == 0 { text[at] = byte } else { text.insert(at, byte) }
   check_addresses(declared, case, text, SegmentLimits {})
 }
 
-test "only a trace of addresses has comments that begin with ==" {
-  expect parsed("==7== Lackey") fails LineError { line: 1, .. }
+test "only a trace of addresses has comments that begin with == or --PID--" {
+  expect parsed(each("==7== Lackey", "--7-- WARNING")) fails LineError { line: 1, .. }
 }
