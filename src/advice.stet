@@ -12,16 +12,27 @@ import ./usage { Usage, is_writer }
 // A part is rare if no more than one in this many of the trace's instances touch it.
 const rare_one_in = 4
 
+// The most parts that may be recommended. An index's own array isn't a part.
+pub type PartLimit = Int where it >= 1
+
+pub const no_limit: PartLimit = Int.max_value()
+
 pub data Advice { original: Counts, better: Outcome? }
 
 // Of proposals that cost the same, the first is chosen.
-pub fn choose(declared: Record, traced: Trace, machine: Machine, proposals: [Division]) -> Advice {
+pub fn choose(
+  declared: Record,
+  traced: Trace,
+  machine: Machine,
+  proposals: [Division],
+  max_parts: PartLimit = no_limit,
+) -> Advice {
   require traced.usage.size == declared.fields.size
 
   claim result.original == replay(declared, traced, machine, division.original(declared))
   claim if result.better is some(chosen) {
     proposals.has(chosen.divided)
-      and may_be_recommended(declared, traced, chosen.divided)
+      and may_be_recommended(declared, traced, chosen.divided, max_parts)
       and chosen.counts == replay(declared, traced, machine, chosen.divided)
       and full_cost(machine, chosen.counts) < full_cost(machine, result.original)
   }
@@ -31,6 +42,7 @@ pub fn choose(declared: Record, traced: Trace, machine: Machine, proposals: [Div
     traced,
     machine,
     proposals,
+    max_parts,
     result.better?.counts else result.original,
   )
 
@@ -43,7 +55,9 @@ pub fn choose(declared: Record, traced: Trace, machine: Machine, proposals: [Div
 
   leaders = declared.pin_leaders()
   var candidates: List<Division> = [division.original(declared)]
-  candidates.append(proposals.filter(proposal => is_allowed(declared, traced, leaders, proposal)))
+  candidates.append(
+    proposals.filter(proposal => is_allowed(declared, traced, leaders, proposal, max_parts))
+  )
   counts = parallel.map(candidates, candidate => replay(declared, traced, machine, candidate))
   best = cheapest(machine, counts)
   if best == 0 { return Advice { original: counts[0], better: none } }
@@ -86,19 +100,26 @@ pub spec fn none_is_cheaper(
   traced: Trace,
   machine: Machine,
   proposals: [Division],
+  max_parts: Int,
   counts: Counts,
 ) -> Bool {
   every proposal in proposals {
-    if may_be_recommended(declared, traced, proposal) {
+    if may_be_recommended(declared, traced, proposal, max_parts) {
       full_cost(machine, counts) <= full_cost(machine, replay(declared, traced, machine, proposal))
     }
   }
 }
 
-pub spec fn may_be_recommended(declared: Record, traced: Trace, divided: Division) -> Bool {
+pub spec fn may_be_recommended(
+  declared: Record,
+  traced: Trace,
+  divided: Division,
+  max_parts: Int,
+) -> Bool {
   is_sound(divided, declared)
     and separates_rivals(divided.parts, traced.segments, declared.pins)
     and indexes_only_rare_parts(divided.parts, traced)
+    and divided.parts.size <= max_parts
 }
 
 // Returns whether a division may be recommended, whatever it costs.
@@ -107,27 +128,42 @@ pub fn is_allowed(
   traced: Trace,
   pin_leaders: [FieldId],
   divided: Division,
+  max_parts: PartLimit = no_limit,
 ) -> Bool {
   require traced.usage.size == declared.fields.size, pin_leaders.size == declared.fields.size
   claim if are_leaders(pin_leaders, declared) {
-    result == may_be_recommended(declared, traced, divided)
+    result == may_be_recommended(declared, traced, divided, max_parts)
   }
 
-  divided.flaw(declared) is none and objection(declared, traced, pin_leaders, divided) is none
+  divided.flaw(declared) is none
+    and objection(declared, traced, pin_leaders, divided, max_parts) is none
 }
 
 // Why a sound division can't be recommended, however cheap it is.
-pub type Objection = rivals(FieldId, FieldId) | not_rare(Part)
+pub type Objection =
+  | rivals(FieldId, FieldId)
+  | not_rare(Part)
+  | too_many_parts(count: Size, limit: PartLimit)
 
 pub fn objection(
   declared: Record,
   traced: Trace,
   pin_leaders: [FieldId],
   divided: Division,
+  max_parts: PartLimit = no_limit,
 ) -> Objection? {
   require traced.usage.size == declared.fields.size, pin_leaders.size == declared.fields.size
   claim if are_leaders(pin_leaders, declared) and is_sound(divided, declared) {
-    (result is none) == may_be_recommended(declared, traced, divided)
+    (result is none) == may_be_recommended(declared, traced, divided, max_parts)
+  }
+
+  // The limit is only the reason for a division that keeps every other rule.
+  claim if are_leaders(pin_leaders, declared) and is_sound(divided, declared) {
+    if result is some(:too_many_parts(count, limit)) {
+      count == divided.parts.size
+        and limit == max_parts
+        and may_be_recommended(declared, traced, divided, no_limit)
+    }
   }
 
   for part in divided.parts {
@@ -138,6 +174,7 @@ pub fn objection(
     if part.storage is not :direct and not is_rare(traced, part.fields) { return :not_rare(part) }
   }
 
+  if divided.parts.size > max_parts { return :too_many_parts(divided.parts.size, max_parts) }
   none
 }
 

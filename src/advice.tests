@@ -72,3 +72,14 @@ test "rivals share a part only if they're pinned" {
   expect chosen(loops(["setup w a b", "one w a"]), ["a b | big"]) == "a b | big"
   expect chosen(loops(["setup w a b", "one w a", "two w b"]), ["a b | big"]) is none
 }
+
+test "a cheaper proposal is passed over if it has too many parts" {
+  declared = record_of("int a, b; char big[120];")
+  traced = trace_of(declared, loops(["t r a"]) + loops(["t r b"], 8))
+  proposals = ["a b | big", "a | b @ | big"].map(text => notation.parse(declared, text))
+  choices = [1, 2, 3].map(max_parts => {
+    choose(declared, traced, machine_of(4, 4, 64), proposals, max_parts).better?.divided
+  })
+
+  expect choices == [none, proposals[0], proposals[1]]
+}

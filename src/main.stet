@@ -8,7 +8,7 @@ import parallel
 import settings
 import system
 import ./addresses
-import ./advice
+import ./advice { PartLimit, no_limit }
 import ./cache { Extent, Geometry }
 import ./declaration
 import ./division { Division }
@@ -28,6 +28,7 @@ data Options {
   trace: cli.FileOrDash,          // lines of `INSTANCE THREAD r|w FIELD...`
   array: Text?,                   // TRACE has lines of `[THREAD] L|S|M|I ADDRESS,SIZE` instead
   replay: Text?,                  // skip the search, and replay this, as in 'x y | mass | name @x'
+  max_parts: Text?,               // recommend at most N parts, not counting an index's own array
   effort: Effort = 1,             // search up to N times as long
   cache: Text = "32K",            // the size of each thread's cache
   ways: Extent = 8,               // the lines in each set
@@ -41,6 +42,7 @@ Options is cli.Cli {
   trace as "TRACE",
   array as "--array ADDRESS,COUNT",
   replay as "--replay DIVISION",
+  max_parts as "--max-parts N",
   cache as "--cache SIZE"
 }
 
@@ -64,15 +66,15 @@ fn main() -> u8 {
 
 fn run(options: Options) {
   // Only a division that the user asked for is shown without keeping all of the advice's rules.
-  claim before report.report(declared, traced, machine, original, shown) {
+  claim before report.report(declared, traced, machine, original, shown, max_parts) {
     if options.replay is none and shown is some(outcome) {
-      advice.may_be_recommended(declared, traced, outcome.divided)
+      advice.may_be_recommended(declared, traced, outcome.divided, max_parts)
         and advice.full_cost(machine, outcome.counts) < advice.full_cost(machine, original)
     }
   }
 
   // Nothing better that the search proposed is kept from the user.
-  claim before report.report(declared, traced, machine, original, shown) {
+  claim before report.report(declared, traced, machine, original, shown, max_parts) {
     if options.replay is none {
       last search.propose returned proposals
         and advice.none_is_cheaper(
@@ -80,19 +82,30 @@ fn run(options: Options) {
           traced,
           machine,
           proposals,
+          max_parts,
           shown?.counts else original,
         )
     }
   }
 
+  // The report is held to the user's own limit, and the search never shows more parts than that.
+  claim before report.report(_, _, _, _, shown, max_parts) {
+    last read_max_parts(options.max_parts) returned allowed
+      and max_parts == allowed
+      and if options.replay is none and shown is some(outcome) {
+        outcome.divided.parts.size <= allowed
+      }
+  }
+
   // A division that the user asked for is the one that's shown.
-  claim before report.report(_, _, _, _, shown) {
+  claim before report.report(_, _, _, _, shown, _) {
     if options.replay is not none {
       last read_division returned given and shown is some(outcome) and outcome.divided == given
     }
   }
 
   machine = read_machine(options)
+  max_parts = read_max_parts(options.max_parts)
   declared = read_record(options.record)
   given = options.replay.map(text => read_division(declared, text))
   array = options.array.map(text => read_array(declared, text))
@@ -103,11 +116,11 @@ fn run(options: Options) {
       () => replay.replay(declared, traced, machine, divided),
     )
 
-    report.report(declared, traced, machine, original, Outcome { divided, counts })
+    report.report(declared, traced, machine, original, Outcome { divided, counts }, max_parts)
   } else {
     proposals = search.propose(declared, traced, machine, options.effort, cores.count())
-    chosen = advice.choose(declared, traced, machine, proposals)
-    report.report(declared, traced, machine, chosen.original, chosen.better)
+    chosen = advice.choose(declared, traced, machine, proposals, max_parts)
+    report.report(declared, traced, machine, chosen.original, chosen.better, max_parts)
   }
 
   io.write_stdout(text) catch e {
@@ -132,6 +145,18 @@ fn read_machine(options: Options) -> Machine {
 
 fn parse_cache_size(text: Str) -> Extent? {
   Extent.of(try settings.SizeBase.binary.parse_size(text))
+}
+
+fn read_max_parts(text: Str?) -> PartLimit {
+  parse_max_parts(text else return no_limit)
+    else fail Failure { problem: :bad_usage, message: "--max-parts takes a whole number from 1 up" }
+}
+
+fn parse_max_parts(text: Str) -> PartLimit? {
+  if text.is_empty() or not text.bytes.all(byte => byte.is_digit()) { return none }
+
+  // A number that's too large for an Int is more parts than any division has.
+  PartLimit.of(text.parse_digits(10) else no_limit)
 }
 
 fn read_record(file: cli.File) -> Record {

@@ -62,11 +62,11 @@ test "a fresh replay of the recommended division prints the same report" with sc
 }
 
 // Returns the verdict on a division of a record that has two small fields and a large one.
-fn verdict_on(divided: Str, text: Str, pins: Str = "") -> Text {
+fn verdict_on(divided: Str, text: Str, pins: Str = "", options: Str = "") -> Text {
   var shown = ""
   header = "struct R \{ int a, b; char big[120]; };\n{pins}"
   scenarios.run(main, autostart: false, files: [("r.h", header), ("trace", text)], () => {
-    shown = run_command("r.h trace --replay '{divided}'").stdout
+    shown = run_command("r.h trace --replay '{divided}' {options}").stdout
   })
 
   shown.split_text("\n\n").list()[1]
@@ -207,11 +207,14 @@ test "--replay prints the plain model's table and verdict" (seed: u64) with scen
   case.declared.pins.clear()
   divided = random_division(case.declared.fields.size, edit rng)
   written = notation.format(case.declared, divided)
-  shown = report_on(case, "--replay '{written}'")
+  max_parts = 1 + rng.below(4)
+  limit = each("", "--max-parts {max_parts}")
+  shown = report_on(case, "--replay '{written}' {limit}")
   expect after_label(shown, "Division: ") == written
 
   costs = check_report(shown, case, [division.original(case.declared), divided])
   is_allowed = plain_trace.is_allowed(case.declared, case.text, divided)
+    and (limit.is_empty() or divided.parts.size <= max_parts)
   expect shown.contains("\nRecommended: ") == (is_allowed and costs[1] < costs[0])
   if costs[0] == costs[1] { return }
   tenths = (costs[1] - costs[0]).abs() * 1000 / costs[0]
@@ -617,7 +620,8 @@ test "Valgrind's warnings are comments" with scenarios {
     Division: key | name
 
     """
-  expect run_with(keyed, text, "run.trace --array 4a2a000,3") == CommandResult { stdout: expected }
+  expect run_with(keyed, text, "run.trace --array 4a2a000,3 {each("", "--max-parts 2")}")
+    == CommandResult { stdout: expected }
 }
 
 test "a warning hides no mistake, and counts as a line" with scenarios {
@@ -625,4 +629,150 @@ test "a warning hides no mistake, and counts as a line" with scenarios {
     == refusal(1, "run.trace:2: expected [THREAD] L|S|M|I ADDRESS,SIZE")
   expect run_with(keyed, "--41-- WARNING\r L 0,8\r L 80,8\n", "run.trace --array 0,3")
     == refusal(1, "run.trace:1: a line has to end in LF or CR LF")
+}
+
+const accounts = "struct R \{ uint8_t state; uint16_t name[60]; uint32_t key; uint64_t total; };"
+
+fn over(from: Int, to: Int, action: Str) -> Text {
+  List.filled_by(to - from, n => "{from + n} {action}\n").join("")
+}
+
+fn accounts_trace() -> Text {
+  over(0, 24, "t r key").repeat(2) + over(0, 8, "t w total") + over(8, 24, "t r state")
+}
+
+test "a report that's within the limit isn't changed by it" with scenarios {
+  expected = """
+    Record: R, with 4 fields in 136 bytes
+    Trace:  72 accesses to 24 instances by 1 thread
+    Cache:  32,768 bytes for each thread, 8-way, with 64-byte lines
+    Cost:   accesses + index reads + 40 * lines fetched + 40 * invalidations
+
+    Recommended: this division costs 81.1% less.
+
+    // 24 rows of 8 bytes, one for each instance
+    struct R_1 \{
+      uint32_t key;   // 48 reads
+      uint8_t state;  // 16 reads
+    };
+
+    // 24 rows of 8 bytes, one for each instance
+    struct R_2 \{
+      uint64_t total;  // 0 reads, 8 writes (t)
+    };
+
+    // 24 rows of 120 bytes, one for each instance
+    struct R_3 \{
+      uint16_t name[60];  // never touched
+    };
+
+                     original  divided
+    accesses               72       72
+    index reads             0        0
+    lines fetched          29        4
+    invalidations           0        0
+    cost                1,232      232
+    bytes of memory     3,264    3,264
+
+    Division: key state | total | name
+
+    """
+  limit = each("", "--max-parts 3", "--max-parts 010", "--max-parts {"9".repeat(30)}")
+  expect run_with(accounts, accounts_trace(), "run.trace {limit}")
+    == CommandResult { stdout: expected }
+}
+
+test "--replay prices a division that's over the limit, but doesn't recommend it" with scenarios {
+  expected = """
+    Record: R, with 4 fields in 136 bytes
+    Trace:  72 accesses to 24 instances by 1 thread
+    Cache:  32,768 bytes for each thread, 8-way, with 64-byte lines
+    Cost:   accesses + index reads + 40 * lines fetched + 40 * invalidations
+
+    Not recommended: this division costs 81.1% less, but it has 3 parts, and the limit is 2.
+
+    // 24 rows of 8 bytes, one for each instance
+    struct R_1 \{
+      uint32_t key;   // 48 reads
+      uint8_t state;  // 16 reads
+    };
+
+    // 24 rows of 8 bytes, one for each instance
+    struct R_2 \{
+      uint64_t total;  // 0 reads, 8 writes (t)
+    };
+
+    // 24 rows of 120 bytes, one for each instance
+    struct R_3 \{
+      uint16_t name[60];  // never touched
+    };
+
+                     original  divided
+    accesses               72       72
+    index reads             0        0
+    lines fetched          29        4
+    invalidations           0        0
+    cost                1,232      232
+    bytes of memory     3,264    3,264
+
+    Division: key state | total | name
+
+    """
+  arguments = "run.trace --max-parts 2 --replay 'key state | total | name'"
+  expect run_with(accounts, accounts_trace(), arguments) == CommandResult { stdout: expected }
+}
+
+test "a part behind an index counts, but the index's array doesn't" with scenarios {
+  text = over(0, 8, "t r key") + "5 t r name\n"
+  expected = """
+    Record: R, with 2 fields in 128 bytes
+    Trace:  9 accesses to 8 instances by 1 thread
+    Cache:  32,768 bytes for each thread, 8-way, with 64-byte lines
+    Cost:   accesses + index reads + 40 * lines fetched + 40 * invalidations
+
+    Recommended: this division costs 53.9% less.
+
+    // 8 rows of 8 bytes, one for each instance
+    struct R_1 \{
+      uint64_t key;  // 8 reads
+    };
+
+    // 1 row of 120 bytes, found through a separate array of uint32_t
+    struct R_2 \{
+      char name[120];  // 1 read
+    };
+
+                     original  divided
+    accesses                9        9
+    index reads             0        1
+    lines fetched           9        4
+    invalidations           0        0
+    cost                  369      170
+    bytes of memory     1,024      216
+
+    Division: key | name @
+
+    """
+  expect run_with(keyed, text, "run.trace --max-parts 2 --replay 'key | name @'")
+    == CommandResult { stdout: expected }
+  expect run_with(keyed, text, "run.trace --max-parts 1 --replay 'key | name @'").stdout
+    .contains("costs 53.9% less, but it has 2 parts, and the limit is 1.\n")
+}
+
+test "the limit changes no verdict of --replay but Recommended" with scenarios {
+  (divided, text, ending) = each(
+    ("a b | big", each_instance("one w a") + each_instance("two w b"), "write a and b."),
+    ("a @ | b big", each_instance("t r a"), "64 of 64 instances touch."),
+    ("a b | big", "0 t r a b big[0]", "more."),
+    ("a b | big", "", "the same."),
+  )
+
+  verdict = verdict_on(divided, text, options: "--max-parts 1")
+  expect verdict.ends_with(ending) and verdict == verdict_on(divided, text)
+}
+
+test "a limit that isn't a whole number from 1 up is a wrong option" with scenarios {
+  limit = each("0", "0".repeat(30), "-1", "+2", "1.5", "2.0", "1e3", "0x2", "1_0", " 2", "two", "")
+  expect run_with(keyed, over(0, 8, "t r key"), "run.trace --max-parts '{limit}'")
+    == refusal(2, "--max-parts takes a whole number from 1 up")
 }

@@ -1,7 +1,7 @@
 // Words the results: the parts as C structs, and their counts beside the original's.
 import printf
 import unicode
-import ./advice { Objection, full_cost, may_be_recommended }
+import ./advice { Objection, PartLimit, full_cost, may_be_recommended }
 import ./division { Division }
 import ./layout { Layout, Rows }
 import ./notation
@@ -19,6 +19,7 @@ pub fn report(
   machine: Machine,
   original: Counts,
   other: Outcome?,
+  max_parts: PartLimit,
 ) -> Text {
   require traced.usage.size == declared.fields.size
 
@@ -42,7 +43,7 @@ pub fn report(
   claim every verdict returned said {
     said.starts_with("Recommended")
       == (other is some(outcome)
-        and may_be_recommended(declared, traced, outcome.divided)
+        and may_be_recommended(declared, traced, outcome.divided, max_parts)
         and full_cost(machine, outcome.counts) < full_cost(machine, original))
   }
 
@@ -53,7 +54,7 @@ pub fn report(
   })
 
   shown = outcomes[outcomes.size - 1].divided
-  objection = advice.objection(declared, traced, declared.pin_leaders(), shown)
+  objection = advice.objection(declared, traced, declared.pin_leaders(), shown, max_parts)
   var sections: List<Text> = [
     summary(declared, traced, machine, original),
     verdict(
@@ -116,6 +117,8 @@ fn explain(declared: Record, traced: Trace, objection: Objection) -> Text {
       "{fields[part.fields[0]].name} is behind an index, in a part that {touching} of"
         + " {counted(traced.touched_count, "instance")} touch"
     }
+    :too_many_parts(count, limit) =>
+      "it has {counted(count, "part")}, and the limit is {limit.with_commas()}"
   }
 }
 

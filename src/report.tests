@@ -7,42 +7,48 @@ test "the report shows each part, its index and its counts" {
   original = Counts { accesses: 3, index_reads: 0, fetches: 2000, invalidations: 7 }
   counts = Counts { accesses: 3, index_reads: 1, fetches: 500, invalidations: 0 }
   divided = notation.parse(declared, "index_2 | name @index_2 | tag @")
-  expect report(declared, traced, machine_of(64, 8, 64), original, Outcome { divided, counts })
-    == """
-      Record: R, with 3 fields in 40 bytes
-      Trace:  3 accesses to 2 instances by 2 threads
-      Cache:  32,768 bytes for each thread, 8-way, with 64-byte lines
-      Cost:   accesses + index reads + 40 * lines fetched + 40 * invalidations
+  expect report(
+    declared,
+    traced,
+    machine_of(64, 8, 64),
+    original,
+    Outcome { divided, counts },
+    advice.no_limit,
+  ) == """
+    Record: R, with 3 fields in 40 bytes
+    Trace:  3 accesses to 2 instances by 2 threads
+    Cache:  32,768 bytes for each thread, 8-way, with 64-byte lines
+    Cost:   accesses + index reads + 40 * lines fetched + 40 * invalidations
 
-      Not recommended: this division costs 75.0% less, but name is behind an index, in a part that 1 of 2 instances touch.
+    Not recommended: this division costs 75.0% less, but name is behind an index, in a part that 1 of 2 instances touch.
 
-      // 2,000 rows of 16 bytes, one for each instance
-      struct R_1 \{
-        double index_2;     // 1 read, 1 write (io)
-        uint32_t index_2_;  // a row of R_2
-      };
+    // 2,000 rows of 16 bytes, one for each instance
+    struct R_1 \{
+      double index_2;     // 1 read, 1 write (io)
+      uint32_t index_2_;  // a row of R_2
+    };
 
-      // 1 row of 20 bytes, found through R_1.index_2_
-      struct R_2 \{
-        char name[20];  // 0 reads, 1 write (io)
-      };
+    // 1 row of 20 bytes, found through R_1.index_2_
+    struct R_2 \{
+      char name[20];  // 0 reads, 1 write (io)
+    };
 
-      // 0 rows of 2 bytes, found through a separate array of uint32_t
-      struct R_3 \{
-        short tag;  // never touched
-      };
+    // 0 rows of 2 bytes, found through a separate array of uint32_t
+    struct R_3 \{
+      short tag;  // never touched
+    };
 
-                       original  divided
-      accesses                3        3
-      index reads             0        1
-      lines fetched       2,000      500
-      invalidations           7        0
-      cost               80,283   20,004
-      bytes of memory    80,000   40,020
+                     original  divided
+    accesses                3        3
+    index reads             0        1
+    lines fetched       2,000      500
+    invalidations           7        0
+    cost               80,283   20,004
+    bytes of memory    80,000   40,020
 
-      Division: index_2 | name @index_2 | tag @
+    Division: index_2 | name @index_2 | tag @
 
-      """
+    """
 }
 
 test "only a lower cost is recommended" {
