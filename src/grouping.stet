@@ -112,6 +112,6 @@ fn group(traced: Trace, all: [Bundle], visits: Visits, least_likeness: F64) -> D
   Division { parts }
 }
 
-fn any_rivals(traced: Trace, these: [FieldId], those: [FieldId]) -> Bool {
+pub fn any_rivals(traced: Trace, these: [FieldId], those: [FieldId]) -> Bool {
   these.any(a => those.any(b => advice.are_rivals(traced.usage[a], traced.usage[b])))
 }

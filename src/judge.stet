@@ -1,6 +1,6 @@
 // Scores divisions for the search, by replaying a sample of the trace.
 import parallel
-import ./advice
+import ./advice { PartLimit, no_limit }
 import ./division { Division }
 import ./floors { Floor, no_floor, stretch_count }
 import ./footprint { TouchedPart }
@@ -28,6 +28,7 @@ pub type Judge {
   pub readonly traced: read Trace,
   pub readonly sampled: read Segment,
   pub readonly machine: Machine,
+  max_parts: PartLimit,
   pin_leaders: List<FieldId>,
   has_pieces: List<Bool>,  // by field, whether any step of the sample touches only some of it
   pub readonly has_floors: Bool,
@@ -40,6 +41,7 @@ pub fn Judge.new(
   sampled: Segment,
   machine: Machine,
   has_floors: Bool,
+  max_parts: PartLimit = no_limit,
 ) -> Judge {
   steps_by_field = parallel.filled_by(if has_floors { stretch_count } else { 0 }, stretch => {
     StepsByField(
@@ -52,7 +54,17 @@ pub fn Judge.new(
 
   pin_leaders = declared.pin_leaders()
   has_pieces = find_fields_in_pieces(declared, sampled)
-  Judge { declared, traced, sampled, machine, pin_leaders, has_pieces, has_floors, steps_by_field }
+  Judge {
+    declared,
+    traced,
+    sampled,
+    machine,
+    max_parts,
+    pin_leaders,
+    has_pieces,
+    has_floors,
+    steps_by_field,
+  }
 }
 
 fn find_fields_in_pieces(declared: Record, sampled: Segment) -> List<Bool> {
@@ -71,7 +83,7 @@ fn find_fields_in_pieces(declared: Record, sampled: Segment) -> List<Bool> {
 // Returns the division tidied, or none if it couldn't be recommended.
 pub fn Judge.admit(self, take untidy: Division) -> Division? {
   divided = moves.tidy(@declared, @traced, untidy)
-  if not advice.is_allowed(@declared, @traced, @pin_leaders, divided) { return none }
+  if not advice.is_allowed(@declared, @traced, @pin_leaders, divided, @max_parts) { return none }
   divided
 }
 

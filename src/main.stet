@@ -76,8 +76,8 @@ fn run(options: Options) {
   // Nothing better that the search proposed is kept from the user.
   claim before report.report(declared, traced, machine, original, shown, max_parts) {
     if options.replay is none {
-      last search.propose returned proposals
-        and advice.none_is_cheaper(
+      search.propose called and every search.propose returned proposals {
+        advice.none_is_cheaper(
           declared,
           traced,
           machine,
@@ -85,6 +85,19 @@ fn run(options: Options) {
           max_parts,
           shown?.counts else original,
         )
+      }
+    }
+  }
+
+  // Advice that keeps to the limit without being told of it is shown as it is.
+  claim before report.report(_, _, _, original, shown, limit) {
+    if options.replay is none {
+      advice.choose(max_parts: no_limit) called
+        and every advice.choose(max_parts: told) returned free {
+          if told == no_limit and (free.better?.divided.parts.size else 1) <= limit {
+            original == free.original and shown == free.better
+          }
+        }
     }
   }
 
@@ -119,7 +132,22 @@ fn run(options: Options) {
     report.report(declared, traced, machine, original, Outcome { divided, counts }, max_parts)
   } else {
     proposals = search.propose(declared, traced, machine, options.effort, cores.count())
-    chosen = advice.choose(declared, traced, machine, proposals, max_parts)
+    var chosen = advice.choose(declared, traced, machine, proposals)
+
+    // A limit would send the search another way, so it's only used once the answer has broken it.
+    if chosen.better is some(outcome) and outcome.divided.parts.size > max_parts {
+      fewer = search.propose(
+        declared,
+        traced,
+        machine,
+        options.effort,
+        cores.count(),
+        max_parts,
+        proposals,
+      )
+      chosen = advice.choose(declared, traced, machine, fewer + proposals, max_parts)
+    }
+
     report.report(declared, traced, machine, chosen.original, chosen.better, max_parts)
   }
 

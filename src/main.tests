@@ -776,3 +776,129 @@ test "a limit that isn't a whole number from 1 up is a wrong option" with scenar
   expect run_with(keyed, over(0, 8, "t r key"), "run.trace --max-parts '{limit}'")
     == refusal(2, "--max-parts takes a whole number from 1 up")
 }
+
+test "fields share a part to keep to the limit" with scenarios {
+  expected = """
+    Record: R, with 4 fields in 136 bytes
+    Trace:  72 accesses to 24 instances by 1 thread
+    Cache:  32,768 bytes for each thread, 8-way, with 64-byte lines
+    Cost:   accesses + index reads + 40 * lines fetched + 40 * invalidations
+
+    Recommended: this division costs 74.6% less.
+
+    // 24 rows of 16 bytes, one for each instance
+    struct R_1 \{
+      uint64_t total;  // 0 reads, 8 writes (t)
+      uint32_t key;    // 48 reads
+      uint8_t state;   // 16 reads
+    };
+
+    // 24 rows of 120 bytes, one for each instance
+    struct R_2 \{
+      uint16_t name[60];  // never touched
+    };
+
+                     original  divided
+    accesses               72       72
+    index reads             0        0
+    lines fetched          29        6
+    invalidations           0        0
+    cost                1,232      312
+    bytes of memory     3,264    3,264
+
+    Division: total key state | name
+
+    """
+  expect run_with(accounts, accounts_trace(), "run.trace --max-parts 2")
+    == CommandResult { stdout: expected }
+}
+
+test "a limit of one part reorders the fields" with scenarios {
+  header = "struct R \{ uint8_t a; double b; uint16_t c; };"
+  expected = """
+    Record: R, with 3 fields in 24 bytes
+    Trace:  48 accesses to 16 instances by 1 thread
+    Cache:  32,768 bytes for each thread, 8-way, with 64-byte lines
+    Cost:   accesses + index reads + 40 * lines fetched + 40 * invalidations
+
+    Recommended: this division costs 27.7% less.
+
+    // 16 rows of 16 bytes, one for each instance
+    struct R \{
+      double b;    // 16 reads
+      uint16_t c;  // 16 reads
+      uint8_t a;   // 16 reads
+    };
+
+                     original  divided
+    accesses               48       48
+    index reads             0        0
+    lines fetched           6        4
+    invalidations           0        0
+    cost                  288      208
+    bytes of memory       384      256
+
+    Division: b c a
+
+    """
+  expect run_with(header, over(0, 16, "t r a b c"), "run.trace --max-parts 1")
+    == CommandResult { stdout: expected }
+}
+
+test "the original is kept if nothing within the limit beats it" with scenarios {
+  expected = """
+    Record: R, with 2 fields in 128 bytes
+    Trace:  8 accesses to 8 instances by 1 thread
+    Cache:  32,768 bytes for each thread, 8-way, with 64-byte lines
+    Cost:   accesses + index reads + 40 * lines fetched + 40 * invalidations
+
+    Keep the original: no division that was tried costs less.
+
+    // 8 rows of 128 bytes, one for each instance
+    struct R \{
+      uint64_t key;    // 8 reads
+      char name[120];  // never touched
+    };
+
+                     original
+    accesses                8
+    index reads             0
+    lines fetched           8
+    invalidations           0
+    cost                  328
+    bytes of memory     1,024
+
+    Division: key name
+
+    """
+  expect run_with(keyed, over(0, 8, "t r key"), "run.trace --max-parts 1")
+    == CommandResult { stdout: expected }
+}
+
+test "the limit doesn't put rivals in one part, unless they're pinned" with scenarios {
+  header = "struct R \{ uint8_t a; double b; uint16_t c; };\n"
+  text = over(0, 16, "one w a") + over(0, 16, "two w c")
+  expect run_with(header, text, "run.trace --max-parts 1").stdout.contains("\nKeep the original")
+  expect run_with(header + "#pragma pin(a, c)", text, "run.trace --max-parts 1").stdout
+    .ends_with("\nDivision: b c a\n")
+}
+
+test "a limit is kept, and changes only a report that breaks it" (seed: u64) with scenarios {
+  var rng = random.new(seed)
+  case = priced_case(edit rng)
+  free = report_on(case, "")
+  part_count = after_label(free, "Division: ").count("|") + 1
+  expect report_on(case, "--max-parts {part_count}") == free
+  if part_count == 1 { return }
+
+  limit = 1 + rng.below(part_count - 1)
+  shown = report_on(case, "--max-parts {limit}")
+  written = after_label(shown, "Division: ")
+  named = notation.parse(case.declared, written)
+  expect named.parts.size <= limit
+  if shown.contains("\nKeep the original") { return }
+
+  costs = check_report(shown, case, [division.original(case.declared), named])
+  expect costs[1] < costs[0] and plain_trace.is_allowed(case.declared, case.text, named)
+  expect report_on(case, "--max-parts {limit} --replay '{written}'") == shown
+}

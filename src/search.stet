@@ -2,11 +2,12 @@
 // that lowers the cost of a sample, until none does or its budget is spent. The budget counts work
 // and not time, so the answer is the same on every run and every computer.
 import parallel
-import ./advice
+import ./advice { PartLimit, no_limit }
 import ./climb { Climber }
 import ./division { Division }
 import ./grouping { Visits }
 import ./judge { Judge, Scored }
+import ./merging
 import ./record { Record }
 import ./replay { Machine }
 import ./sample
@@ -41,20 +42,27 @@ const max_fields_for_floors = 512
 const shortlist_size = 7
 
 // Returns the most promising divisions, best first. They don't depend on the number of cores.
+// Under a limit, it also starts from what an earlier search proposed without one.
 pub fn propose(
   declared: Record,
   traced: Trace,
   machine: Machine,
   effort: Effort,
   core_count: Int = 1,
+  max_parts: PartLimit = no_limit,
+  earlier: [Division] = [],
 ) -> List<Division> {
   window_size = max(min_window_size, window_steps_per_line * machine.geometry.lines())
   sampled = sample.sample(traced, window_count, window_size)
   has_floors =
     sampled.step_count >= min_steps_for_floors and declared.fields.size <= max_fields_for_floors
-  judging = Judge(declared, traced, sampled, machine, has_floors)
+  judging = Judge(declared, traced, sampled, machine, has_floors, max_parts)
   bundles = grouping.bundles(declared, traced)
-  guesses = grouping.guesses(traced, bundles, Visits(traced, bundles, sampled))
+  var guesses = grouping.guesses(traced, bundles, Visits(traced, bundles, sampled))
+  if max_parts != no_limit {
+    guesses = (earlier + guesses).filter_map(guess => merging.fold(traced, guess, max_parts))
+  }
+
   indexed_guesses = guesses.map(guess => with_rare_parts_indexed(judging, guess))
   scored = parallel.map(guesses + indexed_guesses, guess => judging.score(try judging.admit(guess)))
   starts = ranked(scored.filter_map(each => each))

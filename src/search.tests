@@ -111,8 +111,8 @@ fn partitions(field_count: Size) -> List<Division> {
   all
 }
 
-fn best_cost(case: helpers.Case, proposals: [Division]) -> i128 {
-  chosen = advice.choose(case.declared, case.traced, case.machine, proposals)
+fn best_cost(case: helpers.Case, proposals: [Division], max_parts: PartLimit = no_limit) -> i128 {
+  chosen = advice.choose(case.declared, case.traced, case.machine, proposals, max_parts)
   case.machine.cost(chosen.better?.counts else chosen.original)
 }
 
@@ -128,6 +128,50 @@ test "on small records, the search does about as well as trying every partition"
 
     // A gain from an index in one case mustn't hide a miss in another.
     searched += max(least, best_cost(case, propose(case.declared, case.traced, case.machine, 1)))
+  }
+
+  expect searched * 100 <= exhaustive * 101
+}
+
+// Searches without the limit and then with it, as main does.
+fn propose_within(
+  declared: Record,
+  traced: Trace,
+  machine: Machine,
+  max_parts: PartLimit,
+) -> List<Division> {
+  earlier = propose(declared, traced, machine, 1)
+  propose(declared, traced, machine, 1, max_parts: max_parts, earlier: earlier)
+}
+
+fn recommended_within(max_parts: PartLimit, members: Str, text: Str, pins: Str = "") -> Text? {
+  declared = record_of(members, pins)
+  traced = trace_of(declared, text)
+  machine = machine_of(4, 4, 64)
+  proposals = propose_within(declared, traced, machine, max_parts)
+  expect proposals.all(proposal => proposal.parts.size <= max_parts)
+  advice.choose(declared, traced, machine, proposals).better
+    .map(outcome => notation.format(declared, outcome.divided))
+}
+
+test "under a limit, untouched fields can share a rare part's place behind an index" {
+  lines = List.filled_by(256, n => "{n} t r key flags{if n % 16 == 0 { " error" } else { "" }}\n")
+  members = "long key; long error; int flags; char name[16];"
+  text = lines.join("") + scattered("t r key flags")
+  expect recommended_within(2, members, text, "#pragma pin(key, flags)")
+    == "key flags | error name @key"
+}
+
+test "under a limit, it does about as well as trying every partition that's within it" {
+  var rng = random.new(1), searched: i128 = 0, exhaustive: i128 = 0
+  max_parts: PartLimit = each(1, 2, 3)
+  for at in 0..100 {
+    case = random_case(edit rng, has_pieces: at % 2 == 0)
+    all = partitions(case.declared.fields.size).filter(each => each.parts.size <= max_parts)
+    least = best_cost(case, all.map(each => moves.tidy(case.declared, case.traced, each)))
+    exhaustive += least
+    proposals = propose_within(case.declared, case.traced, case.machine, max_parts)
+    searched += max(least, best_cost(case, proposals, max_parts))
   }
 
   expect searched * 100 <= exhaustive * 101
