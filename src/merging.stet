@@ -1,12 +1,32 @@
 // Has parts share, to bring a division within a limit. These are only starts for the search.
 import ./advice { PartLimit }
-import ./division { Division }
-import ./grouping { any_rivals }
+import ./division { Division, Part }
+import ./grouping { Bundle, any_rivals }
+import ./record { FieldId }
 import ./trace { Trace }
+
+// Separating rivals can take exponential time, so it's given up after comparing this many pairs.
+const usual_comparisons = 10_000_000
+
+// Returns divisions that are within the limit, and keep rivals apart.
+pub fn within(
+  traced: Trace,
+  bundles: [Bundle],
+  guesses: [Division],
+  max_parts: PartLimit,
+  effort: Int,
+) -> List<Division> {
+  var found = guesses.filter_map(guess => fold(traced, guess, max_parts))
+  if separate_rivals(traced, bundles, max_parts, usual_comparisons * effort) is some(divided) {
+    found.push(divided)
+  }
+
+  found
+}
 
 // Takes a division whose busiest parts are first, and keeps those. Each of the rest joins the least
 // busy one that has no rival of it. Returns none if they all have one.
-pub fn fold(traced: Trace, take divided: Division, max_parts: PartLimit) -> Division? {
+fn fold(traced: Trace, take divided: Division, max_parts: PartLimit) -> Division? {
   if divided.parts.size <= max_parts { return divided }
 
   // A part may stop being rare, so it's left to the search to put indexes back.
@@ -15,6 +35,66 @@ pub fn fold(traced: Trace, take divided: Division, max_parts: PartLimit) -> Divi
   for extra in parts.split_off(max_parts) {
     home = try parts.find_last_where(part => not any_rivals(traced, part.fields, extra.fields))
     parts[home].fields.extend(extra.fields)
+  }
+
+  Division { parts }
+}
+
+// Bundles that have the same writers have the same rivals, so they can always share a part. One of
+// them stands for all.
+data Kind { example: List<FieldId>, fields: List<FieldId> }
+
+// Returns the kinds with the fewest writers first, since those tend to have the most rivals.
+fn kinds_of(traced: Trace, bundles: [Bundle]) -> List<Kind> {
+  var by_writers = Map<List<List<Size>>, Kind>()
+  for bundle in bundles {
+    var writers = bundle.fields.map(id => traced.usage[id].writers.list()).sorted()
+    writers.dedup()
+    edit kind = by_writers.get_or_insert(writers, Kind { example: bundle.fields, fields: [] })
+    kind.fields.extend(bundle.fields)
+  }
+
+  // A kind that has no writers goes last, so that it's never moved to make room for another.
+  by_writers.values().sorted_by(kind => {
+    count = kind.example.sum(id => traced.usage[id].writers.count())
+    (count == 0, count)
+  })
+}
+
+// Folding can leave a part with nowhere to go, although the rivals could be separated. This tries
+// every way to separate them, whatever it costs to replay, until it finds one.
+fn separate_rivals(
+  traced: Trace,
+  bundles: [Bundle],
+  max_parts: PartLimit,
+  budget: Int,
+) -> Division? {
+  kinds = kinds_of(traced, bundles)
+  var homes = List<Int>(), first_to_try = 0, comparisons = 0
+  while homes.size < kinds.size {
+    if comparisons > budget { return none }
+    comparisons += homes.size
+
+    // Empty parts are all alike, so only one is tried.
+    var is_free = List.filled(min((homes.max() else -1) + 2, max_parts), true)
+    for other, home in homes {
+      if any_rivals(traced, kinds[homes.size].example, kinds[other].example) {
+        is_free[home] = false
+      }
+    }
+
+    if is_free[first_to_try..].find(true) is some(skipped) {
+      homes.push(first_to_try + skipped)
+      first_to_try = 0
+    } else {
+      first_to_try = (try homes.pop()) + 1
+    }
+  }
+
+  var parts = List<Part>()
+  for at, home in homes {
+    parts.grow_to(home + 1, Part { fields: [] })
+    parts[home].fields.extend(kinds[at].fields)
   }
 
   Division { parts }

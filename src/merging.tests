@@ -17,3 +17,34 @@ test "a part doesn't join its rival" {
   expect folded("a | b | c | d", 2, "0 one w b\n0 two w c") == "a c | b d"
   expect folded("a | b | c | d", 1, "0 one w b\n0 two w c") is none
 }
+
+// The nth field is written by the threads that are the bits of the nth number.
+fn written_by(writers: [Int]) -> Text {
+  var text = ""
+  for id, bits in writers {
+    for thread in 0..32 {
+      if (bits >> thread) & 1 == 1 { text.add("0 t{thread} w f{id}\n") }
+    }
+  }
+
+  text
+}
+
+fn separated(writers: [Int], max_parts: PartLimit, budget: Int = usual_comparisons) -> Text? {
+  declared = helpers.numbered_record(writers.size)
+  traced = trace_of(declared, written_by(writers))
+  separate_rivals(traced, grouping.bundles(declared, traced), max_parts, budget)
+    .map(divided => notation.format(declared, divided))
+}
+
+test "a field is moved to make room for a rival, unless the budget is spent" {
+  writers = [0b010, 0b001, 0b011, 0b110]
+  expect separated(writers, 2) == "f0 f3 | f1 f2"
+  expect separated(writers, 1) is none
+  expect separated(writers, 2, budget: 6) is none
+}
+
+test "many fields with the same writers count as one" {
+  writers = List.filled_by(300, id => [0, 0b1111, 0b01, 0b10, 0b100][id % 5])
+  expect separated(writers, 3, budget: 10) is not none
+}

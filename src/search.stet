@@ -60,7 +60,7 @@ pub fn propose(
   bundles = grouping.bundles(declared, traced)
   var guesses = grouping.guesses(traced, bundles, Visits(traced, bundles, sampled))
   if max_parts != no_limit {
-    guesses = (earlier + guesses).filter_map(guess => merging.fold(traced, guess, max_parts))
+    guesses = merging.within(traced, bundles, earlier + guesses, max_parts, effort)
   }
 
   indexed_guesses = guesses.map(guess => with_rare_parts_indexed(judging, guess))

@@ -176,3 +176,45 @@ test "under a limit, it does about as well as trying every partition that's with
 
   expect searched * 100 <= exhaustive * 101
 }
+
+test "something is proposed exactly when the limit lets rivals be apart" (seed: u64) {
+  var rng = random.new(seed)
+  pins = ["", "#pragma pin(f0, f1)", "#pragma pin(f0, f1)\n#pragma pin(f2, f3)"][rng.below(3)]
+  declared = record_of("int f0, f1, f2, f3, f4, f5;", pins)
+  text = List.filled_by(rng.below(30), _ => "0 t{rng.below(3)} w f{rng.below(6)}\n").join("")
+  traced = trace_of(declared, text)
+  fewest = partitions(6)
+      .filter(each => advice.is_allowed(declared, traced, declared.pin_leaders(), each))
+      .map(each => each.parts.size)
+      .min()
+    else panic("bundles may always be apart")
+
+  machine = machine_of(4, 4, 64)
+  proposals = propose_within(declared, traced, machine, fewest)
+  expect not proposals.is_empty()
+  expect proposals.all(
+    each => each.parts.size == fewest and plain_trace.is_allowed(declared, text, each)
+  )
+  if fewest > 1 {
+    expect propose_within(declared, traced, machine, fewest - 1).is_empty()
+  }
+}
+
+// A field has a few threads as its writers, from the start of one of four lists. So four parts
+// are enough, but in some of these cases no guess can be folded into four.
+test "rivals are separated when only a few ways of doing so keep to the limit" {
+  var rng = random.new(1)
+  declared = helpers.numbered_record(24)
+  for _ in 0..20 {
+    var lists = List.filled(4, [0, 1, 2, 3, 4]), text = ""
+    for edit threads in lists { rng.shuffle(edit threads) }
+    for id in 0..24 {
+      for thread in lists[id % 4][..1 + rng.below(4)] { text.add("{id} t{thread} w f{id}\n") }
+      text.add("{id} t0 r f{id}\n".repeat(rng.below(9)))
+    }
+
+    proposals = propose_within(declared, trace_of(declared, text), machine_of(4, 4, 64), 4)
+    expect not proposals.is_empty() and proposals[0].parts.size <= 4
+    expect plain_trace.is_allowed(declared, text, proposals[0])
+  }
+}
