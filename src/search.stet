@@ -38,7 +38,7 @@ const min_steps_for_floors = 4096
 // Floors need a bit for each field and step of the sample.
 const max_fields_for_floors = 512
 
-// With the original, that's eight replays of the whole trace.
+// With the original, that's eight replays of the whole trace, if there's no limit on parts.
 const shortlist_size = 7
 
 // Returns the most promising divisions, best first. They don't depend on the number of cores.
@@ -70,7 +70,24 @@ pub fn propose(
   budget = usual_budget * Int(effort) / work_per_trial(judging)
   var found = copy starts, climber = Climber(judging, bundles, budget, core_count)
   for start in starts { found.push(climber.climb(start)) }
-  ranked(found).first_items(shortlist_size).map(each => each.divided)
+  var shortlist = ranked(found).first_items(shortlist_size).map(each => each.divided)
+  if max_parts != no_limit {
+    for reordered in shortlist.map(each => with_busy_fields_first(declared, traced, each)) {
+      shortlist.push_unique(reordered)
+    }
+  }
+
+  shortlist
+}
+
+// A limit makes busy fields share a part with idle ones, which may lie between them. This brings
+// them together as far as it can without adding padding.
+fn with_busy_fields_first(declared: Record, traced: Trace, take divided: Division) -> Division {
+  for edit part in divided.parts {
+    part.fields.sort_by(id => (-declared.fields[id].shape.align, -traced.usage[id].accesses()))
+  }
+
+  divided
 }
 
 // Sorts them by score, and drops repeats.

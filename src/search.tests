@@ -162,6 +162,13 @@ test "under a limit, untouched fields can share a rare part's place behind an in
     == "key flags | error name @key"
 }
 
+test "under a limit, busy fields are brought together, but only if that costs less" {
+  members = "char tag; long a; long idle[13]; long b;"
+  expect recommended_within(1, members, scattered("t r a b")) == "a b idle tag"
+  expect recommended_within(1, "char tag; long a, b; char end;", sweep("t r a b b tag end"))
+    == "a b tag end"
+}
+
 test "under a limit, it does about as well as trying every partition that's within it" {
   var rng = random.new(1), searched: i128 = 0, exhaustive: i128 = 0
   max_parts: PartLimit = each(1, 2, 3)
