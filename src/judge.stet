@@ -28,7 +28,7 @@ pub type Judge {
   pub readonly traced: read Trace,
   pub readonly sampled: read Segment,
   pub readonly machine: Machine,
-  max_parts: PartLimit,
+  pub readonly max_parts: PartLimit,
   pin_leaders: List<FieldId>,
   has_pieces: List<Bool>,  // by field, whether any step of the sample touches only some of it
   pub readonly has_floors: Bool,

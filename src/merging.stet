@@ -1,4 +1,5 @@
 // Has parts share, to bring a division within a limit. These are only starts for the search.
+import random
 import ./advice { PartLimit }
 import ./division { Division, Part }
 import ./grouping { Bundle, any_rivals }
@@ -38,6 +39,24 @@ fn fold(traced: Trace, take divided: Division, max_parts: PartLimit) -> Division
   }
 
   Division { parts }
+}
+
+// Puts each part in a random group that has no rival of it, or returns none if there's no such
+// group. The result may have empty parts, until it's tidied.
+pub fn deal(
+  traced: Trace,
+  divided: Division,
+  max_parts: PartLimit,
+  edit rng: random.Rng,
+) -> Division? {
+  var groups = List.filled(min(max_parts, divided.parts.size), Part { fields: [] })
+  for part in divided.parts {
+    rng.shuffle(edit groups)
+    home = try groups.find_where(group => not any_rivals(traced, group.fields, part.fields))
+    groups[home].fields.extend(part.fields)
+  }
+
+  Division { parts: groups }
 }
 
 // Bundles that have the same writers have the same rivals, so they can always share a part. One of

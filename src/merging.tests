@@ -1,4 +1,6 @@
+import random
 import ./helpers { record_of, trace_of }
+import ./moves
 import ./notation
 
 fn folded(start: Str, max_parts: PartLimit, text: Str = "") -> Text? {
@@ -16,6 +18,20 @@ test "the parts past the limit join the last one that's kept" {
 test "a part doesn't join its rival" {
   expect folded("a | b | c | d", 2, "0 one w b\n0 two w c") == "a c | b d"
   expect folded("a | b | c | d", 1, "0 one w b\n0 two w c") is none
+}
+
+test "dealing keeps parts whole and rivals apart, and can end in any such way" {
+  declared = record_of("int a, b, c, d;")
+  traced = trace_of(declared, "0 one w b\n0 two w c")
+  start = notation.parse(declared, "a d | b | c @a")
+  var rng = random.new(1), seen = Set<Text>()
+  for _ in 0..20 {
+    dealt = deal(traced, start, 2, edit rng) else panic("two parts are enough")
+    seen.add(notation.format(declared, moves.tidy(declared, traced, dealt)))
+  }
+
+  expect seen == Set.of<Text>(["a b d | c", "a c d | b"])
+  expect deal(traced, start, 1, edit rng) is none
 }
 
 // The nth field is written by the threads that are the bits of the nth number.

@@ -2,10 +2,11 @@
 // that lowers the cost of a sample, until none does or its budget is spent. The budget counts work
 // and not time, so the answer is the same on every run and every computer.
 import parallel
+import random
 import ./advice { PartLimit, no_limit }
 import ./climb { Climber }
-import ./division { Division }
-import ./grouping { Visits }
+import ./division { Division, Part }
+import ./grouping { Bundle, Visits }
 import ./judge { Judge, Scored }
 import ./merging
 import ./record { Record }
@@ -38,11 +39,15 @@ const min_steps_for_floors = 4096
 // Floors need a bit for each field and step of the sample.
 const max_fields_for_floors = 512
 
+// Under a limit, the search also starts at random up to this many times.
+const random_starts = 64
+
 // With the original, that's eight replays of the whole trace, if there's no limit on parts.
 const shortlist_size = 7
 
 // Returns the most promising divisions, best first. They don't depend on the number of cores.
-// Under a limit, it also starts from what an earlier search proposed without one.
+// Under a limit, it also starts from what an earlier search proposed without one, and the divisions
+// are followed by their reorderings.
 pub fn propose(
   declared: Record,
   traced: Trace,
@@ -58,9 +63,11 @@ pub fn propose(
     sampled.step_count >= min_steps_for_floors and declared.fields.size <= max_fields_for_floors
   judging = Judge(declared, traced, sampled, machine, has_floors, max_parts)
   bundles = grouping.bundles(declared, traced)
-  var guesses = grouping.guesses(traced, bundles, Visits(traced, bundles, sampled))
-  if max_parts != no_limit {
-    guesses = merging.within(traced, bundles, earlier + guesses, max_parts, effort)
+  groupings = earlier + grouping.guesses(traced, bundles, Visits(traced, bundles, sampled))
+  guesses = if max_parts == no_limit {
+    groupings
+  } else {
+    merging.within(traced, bundles, groupings, max_parts, effort)
   }
 
   indexed_guesses = guesses.map(guess => with_rare_parts_indexed(judging, guess))
@@ -70,6 +77,10 @@ pub fn propose(
   budget = usual_budget * Int(effort) / work_per_trial(judging)
   var found = copy starts, climber = Climber(judging, bundles, budget, core_count)
   for start in starts { found.push(climber.climb(start)) }
+  if 1 < max_parts < no_limit {
+    found.append(climb_at_random(edit climber, judging, bundles, groupings))
+  }
+
   var shortlist = ranked(found).first_items(shortlist_size).map(each => each.divided)
   if max_parts != no_limit {
     for reordered in shortlist.map(each => with_busy_fields_first(declared, traced, each)) {
@@ -78,6 +89,27 @@ pub fn propose(
   }
 
   shortlist
+}
+
+// At the limit, two groups of fields can't trade parts in one move, so a climb soon gets stuck.
+// Random starts get past that. They're usually worse, so they only have the budget that's left.
+fn climb_at_random(
+  edit climber: Climber,
+  judging: Judge,
+  bundles: [Bundle],
+  groupings: [Division],
+) -> List<Scored> {
+  apart = Division { parts: bundles.map(bundle => Part { fields: bundle.fields }) }
+  var found = List<Scored>(), rng = random.new(0)
+  for turn in 0..random_starts {
+    if climber.trials_left <= 0 { break }
+    source = if turn % 2 == 0 { groupings[turn / 2 % groupings.size] } else { apart }
+    dealt = merging.deal(judging.traced, source, judging.max_parts, edit rng) else continue
+    start = judging.admit(dealt) else continue
+    if judging.score(start) is some(scored) { found.push(climber.climb(scored)) }
+  }
+
+  found
 }
 
 // A limit makes busy fields share a part with idle ones, which may lie between them. This brings

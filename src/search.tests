@@ -169,19 +169,18 @@ test "under a limit, busy fields are brought together, but only if that costs le
     == "a b tag end"
 }
 
-test "under a limit, it does about as well as trying every partition that's within it" {
-  var rng = random.new(1), searched: i128 = 0, exhaustive: i128 = 0
+// The search can miss the best division, but it does in none of these fixed cases.
+test "under a limit, it does as well as trying every partition that's within it" {
+  set_time_limit(120s)
+  var rng = random.new(1)
   max_parts: PartLimit = each(1, 2, 3)
-  for at in 0..100 {
+  for at in 0..300 {
     case = random_case(edit rng, has_pieces: at % 2 == 0)
     all = partitions(case.declared.fields.size).filter(each => each.parts.size <= max_parts)
     least = best_cost(case, all.map(each => moves.tidy(case.declared, case.traced, each)))
-    exhaustive += least
     proposals = propose_within(case.declared, case.traced, case.machine, max_parts)
-    searched += max(least, best_cost(case, proposals, max_parts))
+    expect best_cost(case, proposals, max_parts) <= least
   }
-
-  expect searched * 100 <= exhaustive * 101
 }
 
 test "something is proposed exactly when the limit lets rivals be apart" (seed: u64) {
