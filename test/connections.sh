@@ -7,6 +7,14 @@ awk -f "$bench/trace.awk" > trace
 sh "$bench/run.sh" "$PROGRAM" trace > report
 STET_CORES=1 "$PROGRAM" "$bench/connection.h" trace | diff report -
 
+# A search within a limit doesn't depend on the cores either, and a fresh replay agrees with it.
+"$PROGRAM" "$bench/connection.h" trace --max-parts 3 > limited
+grep -q '^Recommended: this division costs 20.2% less' limited
+test "$(grep -c '^struct' limited)" = 3
+STET_CORES=1 "$PROGRAM" "$bench/connection.h" trace --max-parts 3 | diff limited -
+division=$(sed -n 's/^Division: //p' limited)
+"$PROGRAM" "$bench/connection.h" trace --max-parts 3 --replay "$division" | diff limited -
+
 # Spacing means nothing. This much of the load is enough for the search to spend its whole budget.
 head -n 300000 trace > tidy
 awk 'BEGIN { state = 1 } {

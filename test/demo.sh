@@ -15,6 +15,15 @@ search_and_replay
 grep -q '^Recommended: this division costs 81.1% less' searched
 grep -q '^Division: .*| last_hit_time last_hit_by bounces @position |' searched
 
+# Two threads write different fields, so they can't be in one struct, but two are enough.
+awk -f "$demo/trace.awk" > trace
+"$PROGRAM" "$demo/particle.h" trace --max-parts 6 | diff searched -
+"$PROGRAM" "$demo/particle.h" trace --max-parts 1 > limited
+grep -q '^Keep the original' limited
+"$PROGRAM" "$demo/particle.h" trace --max-parts 2 > limited
+grep -q '^Recommended: this division costs 57.9% less' limited
+test "$(grep -c '^struct' limited)" = 2
+
 # The search sees only a sample of this one, but the counts have to cover it all.
 search_and_replay -v frames=25 -v particles=100000
 grep -q '^Recommended' searched
