@@ -2,6 +2,7 @@
 
 ## Open questions
 - **Should `--max-parts` outrank the separation of threads?** The ticket says that fields which would have been kept apart share a part, and that `--max-parts 1` asks for one struct. Rule 5 forbids that for fields that different threads write, and the ticket doesn't name it, so it stands. If the limit is too low to separate them, the report keeps the original, as it does for the demo with `--max-parts 1`. Pinning those fields together lets them share a part.
+- **Should a limit let the search put a less aligned field first?** It keeps the most aligned fields first, and only reorders those of one alignment. So `--max-parts 1` can miss an order that puts a busy `int` next to a busy `long`, ahead of an idle array of `long`. `--replay` can price any order.
 
 ## Rules that must always hold
 1. Every field of my record appears in exactly one part.
@@ -23,7 +24,7 @@
 - A trace can have any number of threads.
 - The same input and options always give the same report, on any number of cores. A trace's spacing, comments and line ends don't change it.
 - Of two divisions that cost the search the same, it prefers the one with fewer parts and indexes. So an untouched field may sit in a cold part, or serve as its padding.
-- The search lists the busiest part first, and a part's most aligned fields first. `--replay` keeps the order that it's given.
+- The search lists the busiest part first, and a part's most aligned fields first. Those of one alignment keep their declared order, except that a search within a limit puts the busiest first if that costs less. `--replay` keeps the order that it's given.
 - A recommendation can be a single part, if reordering the fields is what helps.
 - A part that's never touched isn't recommended behind an index.
 - `--replay` refuses a division that loses or repeats a field, splits a pin, or keeps an index beside a field that's itself behind one. It prices rivals in one part, and an index on any part, but recommends only what the search could. If a cheaper division isn't recommended, the verdict gives one reason. That's the limit on parts only if there's no other.
@@ -32,7 +33,7 @@
 - The parts of a record R are printed as `struct R_1` and so on, or as `struct R` if there's one. Underscores are added to a name that the header already has as the tag of another type.
 - An empty trace isn't an error, and keeps the original. Nor is one that has only `I` lines. One that has unused lines and no used ones is refused.
 - A subscript, SIZE or COUNT is decimal even if it has leading zeros. An address's prefix is `0x`, and never `0X`. Its leading zeros count among its 16 digits.
-- With `--array`, a line of three words begins with its thread, even if that's named `L`. An `I` line or an unused one has to be as well formed as any other. `==` and `--PID--` begin a comment only with `--array`, and may be indented, as `#` may. So no thread's name can begin with those there, though it can with any other `--`.
+- With `--array`, a line of three words begins with its thread, even if that's named `L`. An `I` line or an unused one has to be as well formed as any other. `==` and `--PID--` begin a comment only with `--array`, and may be indented, as `#` may. There, a line whose thread is named `--41--` is a comment, but `--41` is still a thread.
 - An array may end exactly at 2^64. The bytes of a line that would pass 2^64 are outside it.
 - Unions, enums, bit fields, function pointers, atomic structs, the form `_Atomic(T)` and typedefs of anything but a struct's definition are refused. So is any directive but `#include`, which isn't followed, `#pragma once` and `#pragma pin`.
 - A directive is on one line, and has it to itself, apart from comments. A backslash or `??/` at the end of a line is refused if it could move a comment's end.

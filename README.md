@@ -21,6 +21,18 @@ Bars separate the parts. `@position` puts a part behind an index that's kept in 
 
     awk -f demo/trace.awk | tmp/main demo/particle.h - --replay 'age position velocity mass alive | color frames_drawn | last_hit_time last_hit_by bounces @ | id created_at name notes'
 
+## Limiting the number of parts
+Every part is another array to keep in step. `--max-parts N`, where N is a whole number from 1 up, looks for the cheapest division that has at most N parts, with either kind of trace:
+
+    awk -f demo/trace.awk | tmp/main demo/particle.h - --max-parts 2
+
+For the demo, two parts save 57.9% and three save 80.6%, where all six save 81.1%.
+- Fields that would have been apart share a part instead. `--max-parts 1` asks for the fields reordered in one struct.
+- Fields that different threads write still don't share a part, unless you pin them together. If N is too low to separate them, as 1 is for the demo, the report keeps the original.
+- A part behind an index counts as one, and so does a part that's never touched. An index's own array doesn't count.
+- If the report without the option has at most N parts, the option changes nothing in it.
+- `--replay` still prices a division that's over the limit. Where it would have been recommended, the verdict is instead, for example, `Not recommended: this division costs 81.1% less, but it has 6 parts, and the limit is 2.`
+
 ## From a program to its report
 [demo/flows.c](demo/flows.c) counts packets in an array of the struct in [demo/flow.h](demo/flow.h). The only thing that it does for the trace is to print where that array is, and how many records it has:
 
@@ -121,6 +133,7 @@ bench/ has a server's record of 60 fields, and a trace of it with 10 million lin
 Memory grows by about four bytes a line, and a file is read faster than a pipe. These take longer:
 - A trace in which threads often take lines from each other, since fewer divisions can be ruled out without replaying them. With five times the invalidations, that load takes about 3 seconds.
 - A trace whose lines seldom repeat. With each line's fields picked at random, it takes about 4 seconds and 400 MB.
+- A `--max-parts` that the usual answer is over, since a second search follows the first. That load's search then takes two or three times as long.
 - More than 8 ways, 32 threads or 4 GiB of arrays, which need a replay that's about four times as slow.
 
 A Lackey log of the demo with 14 million lines takes about 0.2 seconds, and one of 10 million lines that all touch bench/'s record takes under a second. With addresses, memory grows by visit and not by line, so one `M` that covers 1,000 records counts 2,000 times. Accesses that seldom repeat their place in the record cost more: 10 million `M` lines at random places in a 64 KiB field take about 2 seconds and 1 GB.
@@ -135,7 +148,8 @@ Apart from those about addresses, the proofs start from a record and a trace tha
 - Its cost, with its index reads, is below the original's, and no proposal that keeps these rules is cheaper. If any such proposal beats the original, one is recommended.
 - It has no part with two fields that are each written by a thread that never writes the other, unless a chain of pins ties them together.
 - A part behind an index has at least one row, and at most a quarter as many as the trace has instances. Counting those rows and instances is only tested.
-- The verdict says "Recommended" exactly when the division costs less than the original, and keeps the rules above on pins, threads and indexes. That goes for `--replay` too.
+- It has no more parts than `--max-parts` allows. If the advice that's chosen without the limit is within it, that's the advice that's shown. Reading the option's number is only tested.
+- The verdict says "Recommended" exactly when the division costs less than the original, and keeps the rules above on pins, threads, indexes and the number of parts. That goes for `--replay` too.
 
 **The counts,** for a search and for `--replay`:
 - The accesses, index reads, lines fetched and invalidations are those of the model above, for the whole trace. src/replay_rules.stet and src/cache_rules.stet state that model, with no shortcuts. This holds for the vector replay and the general one, and none of the vector one's addresses or totals wraps around.
@@ -159,4 +173,5 @@ It's checked as the program runs that each line's thread has a cache, that a pie
 - Every number in the printed table, with the bytes of memory, is compared with a slow, byte-by-byte model, on generated records, traces, caches, prices and divisions. So is the verdict, and the printed structs have to match the division. The rest of the report's wording has examples.
 - The printed division is replayed by a second run, which has to print the same report.
 - That the search proposes a cheaper division at all: it finds known answers, and on small records comes within 1% in total of trying every partition.
+- The search within a limit: on 300 small records, it does as well as trying every partition of up to one, two or three parts. On others, it has to propose something whenever the limit lets threads be separated.
 - The search's shortcuts change no answer: it's compared with one that replays every trial in full, in order. A trace's spacing doesn't change the sample that it's given.
