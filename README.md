@@ -141,29 +141,32 @@ A Lackey log of the demo with 14 million lines takes about 0.2 seconds, and one 
 Each replay also keeps a whole cache for every thread, however little that thread does, and a search runs one on each core. So a trace of just 1 MB that names 40,000 threads takes about 3.5 GB and 11 seconds, and 100 threads with `--cache 32M --ways 16` take 1.7 GB. If your program starts a thread for each task, name the core or the pool's worker in the trace instead.
 
 ## What's proved
-Apart from those about addresses, the proofs start from a record and a trace that have been read, and end at the numbers that the report is given. They cover every run that gets as far as a report.
+The proofs start once the record, the trace and the options have been read, and end before the report is printed. They cover every run that gets as far as a report.
 
-**The advice,** whatever the search proposes:
+**The advice.** The search proposes a few divisions, and the program recommends one or keeps the original. Whatever is proposed:
 - A recommended division has every field in exactly one part, and keeps pinned fields together. So does one that `--replay` accepts.
-- Its cost, with its index reads, is below the original's, and no proposal that keeps these rules is cheaper. If any such proposal beats the original, one is recommended.
-- It has no part with two fields that are each written by a thread that never writes the other, unless a chain of pins ties them together.
+- It costs less than the original, with its index reads.
+- It has no part with two fields that are each written by a thread that never writes the other, unless a chain of pins ties them together. This goes by the threads that the trace names, and a Lackey log names none.
 - A part behind an index has at least one row, and at most a quarter as many as the trace has instances. Counting those rows and instances is only tested.
-- It has no more parts than `--max-parts` allows. If the advice that's chosen without the limit is within it, that's the advice that's shown. Reading the option's number is only tested.
+- It has no more parts than `--max-parts` allows.
+- If any proposal keeps all of those rules, the cheapest such is recommended. A better division, or a better order of fields, may never be proposed, so "Keep the original" doesn't mean that there's none.
+- `--max-parts` changes nothing in a report that's already within it. What's proved is that the run's first answer is kept if it fits. That a run without the option gives that same answer is only tested.
 - The verdict says "Recommended" exactly when the division costs less than the original, and keeps the rules above on pins, threads, indexes and the number of parts. That goes for `--replay` too.
 
 **The counts,** for a search and for `--replay`:
-- The accesses, index reads, lines fetched and invalidations are those of the model above, for the whole trace. src/replay_rules.stet and src/cache_rules.stet state that model, with no shortcuts. This holds for the vector replay and the general one, and none of the vector one's addresses or totals wraps around.
-- By those rules, an access is charged for a cache line exactly when that line holds one of its bytes, wherever the layout puts its field. Finding which bytes a name such as `hops[2].rtt` means is only tested.
-- A step unpacks as it was packed. Picking out just some steps, which only the search does, is only tested.
-- By those rules, there are no more invalidations than fetches, and no more fetches than touches of a line.
-- The counts are for the program's own layout. That gives every field and index all of its bytes in each row, no two of them overlap, and fields of different parts never share a cache line. A part's fields are in the division's order, at the offsets that C gives them. Where each array starts, the size of its rows, where an index is, and which row an instance has behind an index, are only tested.
+- The accesses, index reads, lines fetched and invalidations are those of the model above, for the whole trace, whether the fast replay or the slower one is used. src/replay_rules.stet and src/cache_rules.stet state that model, with no shortcuts.
+- An access is charged for a cache line exactly when that line holds one of its bytes, wherever the division puts its field. Finding which bytes a name such as `hops[2].rtt` means is only tested.
+- There are no more invalidations than fetches, and no more fetches than touches of a line.
+- Packing the trace to save memory loses nothing.
+- In the arrays that are replayed, every field and index has all of its bytes in each row, no two of them overlap, and fields of different parts never share a cache line. A part's fields are in the division's order, at the offsets that C gives them.
+- The counts also depend on where each array starts, the size of its rows, where an index is, and which row an instance has behind an index. Those are only tested.
 
-**An address and a size,** once they've been read:
-- The visits and accesses that are found for them have a byte of a field exactly when the tracer's bytes include it, in the right instance and field. They're in address order, with one visit for each instance and one access for each field, and none is empty. This takes the fields to be where C puts them, and holds up to the last address, with nothing wrapping around.
-- An array is refused for its size exactly when it would pass 2^64.
-- Storing those visits as the trace's steps, in the right thread and as reads or writes, is only tested. So is counting the unused lines.
+**With `--array`,** once a line's address and size have been read:
+- The accesses that are found for it cover exactly the bytes of fields that the tracer saw touched, in the right instances and fields. They're in address order, with one visit for each instance and one access for each field, and none is empty. This takes the fields to be where C puts them, and holds up to the last address, with nothing wrapping around.
+- Adding those accesses to the trace, in the right thread and as reads or writes, is only tested. So is counting the unused lines.
+- An array with a valid COUNT is refused exactly when it would pass 2^64.
 
-It's checked as the program runs that each line's thread has a cache, that a piece is inside its field, and that the replay's other arithmetic doesn't overflow. It isn't proved that a run never panics.
+It's checked as the program runs that each line's thread has a cache, and that a piece is inside its field. The replay's addresses and totals never wrap around, which is proved for the fast replay and otherwise checked as it runs. It isn't proved that a run never panics.
 
 **The rest is only tested:**
 - Reading the record. A C compiler confirms the fields, types and sizes of 150 generated headers with comments, and of the structs that are printed for them. It also has to compile, to the same size, whatever is accepted of a header that's damaged at each byte. Other refusals have examples.
@@ -174,4 +177,5 @@ It's checked as the program runs that each line's thread has a cache, that a pie
 - The printed division is replayed by a second run, which has to print the same report.
 - That the search proposes a cheaper division at all: it finds known answers, and on small records comes within 1% in total of trying every partition.
 - The search within a limit: on 300 small records, it does as well as trying every partition of up to one, two or three parts. On others, it has to propose something whenever the limit lets threads be separated.
+- Both of those comparisons try each partition in just one order, with the most aligned fields first, and with no index. So they don't show that `--max-parts 1` finds the best order.
 - The search's shortcuts change no answer: it's compared with one that replays every trial in full, in order. A trace's spacing doesn't change the sample that it's given.
