@@ -25,3 +25,36 @@ Valgrind also writes two kinds of line that the ticket doesn't make comments: `*
 - Real Lackey logs with a warning, threads, a fork, a crash, `-v` and `-q`.
 - bench/'s 10 million lines under seven limits, each in at most 1.5 seconds, and the same report from one core and from a pipe. Records of up to 10,000 fields, and extreme caches, prices and effort, each took under 3 seconds.
 - A trace that's cut short, cut or replaced while it's read, behind a link, partly read from standard input already, or the program's own report. A full disk for the report.
+
+## 2027-01-07, at bade450, a second look
+**One minor bug, of speed.** No wrong count, broken rule or panic was found.
+
+### Bug: a fully associative cache takes minutes
+
+    awk -f bench/trace.awk > tmp/load
+    time tmp/main bench/connection.h tmp/load --cache 1M --ways 16384
+
+No processor has that cache, but `--help` allows it, and it's the usual way to see which misses aren't conflicts between sets.
+- **Right:** a report in seconds. README.md says that more than 8 ways "need a replay that's about four times as slow". With `--ways 8` the search takes 2.2 seconds and a `--replay` 0.13, and with `--ways 16` they take 18 and 0.6. A separate model of the fully associative cache replays the original in 0.8 seconds, once the trace is read, to the same 10,596,209 fetches.
+- **Seen:** the search took 4 minutes 38 seconds on four cores, and the same `--replay` took 51 seconds, which is about 390 times as slow as with 8 ways. At the default size, `--ways 512` takes only 6 seconds.
+
+### For the owner to decide, worst first
+1. **With a larger cache, the search misses much of the saving, and doesn't say so.** On that load, `--cache 1M` recommends a division that saves 21.0%. The one that's found with the default cache saves 29.3% when it's replayed with `--cache 1M`, and `--effort 32` finds 32.8%, in 50 seconds. With 2M and 4M it misses about as much. README.md only says that the search can miss the best division.
+2. **One initializing write ends the separation of two threads' fields.** That follows from what NOTES.md means by rivals, but a main thread that sets up every field and then works beside the others is common.
+
+       echo 'struct R { long a; char c[120]; long b; char d[120]; };' > tmp/r.h
+       seq 0 9 89999 | sed 's/.*/& main r b\n& main w a\n& worker w b/' > tmp/r.trace
+       (echo '0 main w b'; cat tmp/r.trace) | tmp/main tmp/r.h -
+
+   That recommends `a b c d`, which moves `a` and `b` onto one cache line, though each has 10,000 writes from a different thread. Without the first line, it keeps the original.
+3. **A wrong address or an outdated header gives a confident, wrong report.** On README.md's Lackey demo, an ADDRESS that's 16 too high recommends another division, as saving 7.5% in place of 71.8%, with "0 in padding". With `owner[72]` in the header it's 0.6%, and the only hint is "78 in padding". A log made without `--trace-mem=yes` counts as an empty trace, so it gives "0 accesses" and "Keep the original".
+4. **The report doesn't say that each array has to start on a cache line.** Only README.md's model does. For one instance of `struct R { long a, b; };`, whose fields two threads write in turn, it recommends `a | b` as 98.6% cheaper. Declared as globals, the two printed structs were 8 bytes apart, and from `malloc` 32, so they still shared a line.
+5. **A field that's never touched can be put behind an index,** as NOTES.md allows of a cold part. Most instances then have nowhere to keep it, though the program may use it outside the trace. That happened in 3 of 400 generated cases. In one, such a field had 81 rows, where the direct parts had 4,092.
+
+### What was tried, and held
+- 193 generated traces of 4,095 to 400,000 lines, against a model written afresh, each with a search and a random `--replay`. They sat on the program's own thresholds: where sampling and floors begin, 64, 512 and 1,024 fields, 32 threads, 4 GiB of arrays, sparse instances up to 2^32, and up to 25,000 kinds of line. The counts, the bytes of memory, and each field's reads, writes and writers all matched. So did a `--replay` of each recommendation from a pipe.
+- 400 traces built from known groups of fields, with up to 200 fields and over 1.5 million lines. The search never cost 5% more than the known division.
+- 44 odd headers against gcc, with comments that resemble code, bytes that aren't UTF-8, packing, names that resemble keywords, and the largest sizes. Each was refused with its line, or had gcc's size.
+- Odd trace lines, alone and among good ones, control characters in a thread's name, and odd values of the cache's and the costs' options.
+- A closed standard input or output, a folder, both files as pipes, and one log twice over.
+- bench/'s load with scattered instances, with 360 threads and with a 32 MiB cache, a 1 MiB field that's written whole, and short bursts in 10 million lines. Each took at most 24 seconds, and no burst was missed.
