@@ -1,24 +1,24 @@
 # Notes
 
 ## Open questions
-- **Should `--max-parts` outrank the separation of threads?** The ticket says that fields which would have been kept apart share a part, and that `--max-parts 1` asks for one struct. Rule 5 forbids that for fields that different threads write, and the ticket doesn't name it, so it stands. If the limit is too low to separate them, the report keeps the original, as it does for the demo with `--max-parts 1`. Pinning those fields together lets them share a part.
-- **Should a limit let the search put a less aligned field first?** It keeps the most aligned fields first, and only reorders those of one alignment. So `--max-parts 1` can miss an order that puts a busy `int` next to a busy `long`, ahead of an idle array of `long`. `--replay` can price any order.
+None.
 
 ## Rules that must always hold
 1. Every field of my record appears in exactly one part.
 2. Fields that I pinned together are in the same part.
 3. A division is recommended only if its replayed cost, with its index reads, is below the original's.
-4. The counts that I'm shown are exactly those of a fresh replay of my whole trace.
+4. The counts that I'm shown are exactly those of a fresh replay of my whole trace. Whatever the order of fields, they are the counts of the printed structs, padding included.
 5. Fields written by different threads aren't recommended in one part, unless I pinned them together.
 6. A mistake in my record or trace is reported with its line, and is never skipped or guessed at.
 7. An access is charged for exactly the cache lines that hold its bytes, wherever a division puts them.
 8. Every byte of a field that my tracer saw touched is replayed, in the right instance and field, and no other byte of any field is.
-9. A trace that names only whole fields gives the report that it did before there were pieces and addresses, as fast.
+9. With the default cache and no limit, a trace that names only whole fields gives the report that it did before there were pieces and addresses, as fast.
 10. I'm never recommended more parts than I allowed.
-11. Without `--max-parts`, and apart from Valgrind's warnings being comments, every report is as it was before that option, and as fast.
+11. With the default cache and no limit, every report is as it was before `--max-parts`, and as fast. The exceptions are that Valgrind's warnings are comments, and that a log with no loads or stores is refused.
+12. The reason that a verdict gives is true.
 
 ## Other rules
-- Separating threads is a rule and not a preference, so a recommendation can cost more than a division that mixes two rivals. Two fields are rivals if each is written by a thread that never writes the other.
+- Separating threads is a rule and not a preference, so a recommendation can cost more than a division that mixes two rivals, and `--max-parts` never puts rivals in one part. Two fields are rivals if each is written by a thread that never writes the other.
 - A part is rare if at most a quarter of the instances in the trace touch it. Only a rare part is recommended behind an index.
 - Touching any byte of a field counts as touching the field, for rivals, rare parts and the printed reads and writes. Pins and divisions name only whole fields.
 - A trace can have any number of threads.
