@@ -58,3 +58,10 @@ code=0
 "$PROGRAM" "$demo/particle.h" - < /dev/null >&3 2> err || code=$?
 test "$code" = 3
 grep -q 'the output is incomplete' err
+
+# Nor may the help.
+if [ -w /dev/full ]; then
+  code=0
+  "$PROGRAM" --help > /dev/full 2> err || code=$?
+  test "$code" = 3
+fi
