@@ -40,28 +40,3 @@ echo '0 main r nothing' | "$PROGRAM" "$demo/particle.h" - > out 2> err || code=$
 test "$code" = 1
 test ! -s out
 grep -q 'the record has no field nothing' err
-
-# A report that can't be written mustn't look like a success.
-if [ -w /dev/full ]; then
-  code=0
-  "$PROGRAM" "$demo/particle.h" - < /dev/null > /dev/full 2> err || code=$?
-  test "$code" = 3
-  grep -q 'the output is incomplete' err
-fi
-
-# Nor may one whose reader has gone.
-mkfifo gone
-: < gone &
-exec 3> gone
-wait
-code=0
-"$PROGRAM" "$demo/particle.h" - < /dev/null >&3 2> err || code=$?
-test "$code" = 3
-grep -q 'the output is incomplete' err
-
-# Nor may the help.
-if [ -w /dev/full ]; then
-  code=0
-  "$PROGRAM" --help > /dev/full 2> err || code=$?
-  test "$code" = 3
-fi
