@@ -88,7 +88,7 @@ The counts depend a little on the compiler and the C library:
 Each bump of a counter in `sizes` is charged for one line, and not for the whole array. The unused lines are the program's other memory, such as its stack. Lackey doesn't name threads, so all of its lines count as one thread's.
 
 ## Options
-`--help` lists the options for the cache, the costs and the search's effort. The exit code is 0 for any report, 1 for a mistake in the record or the trace or for addresses that all miss the fields, 2 for a wrong option or an unreadable file, 3 if the report was lost, and 102 if memory ran out.
+`--help` lists the options for the cache, the costs and the search's effort. The exit code is 0 for any report, 1 for a mistake in the record or the trace or for addresses that all miss the fields, 2 for a wrong option or an unreadable file, 3 if the report or the help was lost, and 102 if memory ran out.
 
 ## Input
 **The record** is the last struct in a C file, such as [demo/particle.h](demo/particle.h), with the sizes of x86-64 Linux. Its fields can be C's and stdint.h's numbers, pointers, earlier structs, and arrays of those, with `const`, `volatile`, `_Atomic` or a leading `alignas(N)`. The exceptions are complex numbers, and `int_fast16_t`, `int_fast32_t` and their unsigned forms, whose sizes depend on the C library. Write any other type as bytes, as in `alignas(8) char lock[40];`. Outside the struct, `#pragma pin(a, b)` keeps fields in one part.

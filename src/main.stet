@@ -56,12 +56,25 @@ table Problem | exit_code: u8 {
 data Failure { problem: Problem, message: Text }
 
 fn main() -> u8 {
-  options = cli.read<Options>("splitter") catch e { return cli.report(e) }
-  run(options) catch e {
-    return io.report(e.problem.exit_code, "splitter: {system.unquoted_line(e.message)}")
+  follow_command_line() catch e {
+    return match e {
+      cli.Error(mistake) => cli.report(mistake)
+      Failure(failure) =>
+        io.report(failure.problem.exit_code, "splitter: {system.unquoted_line(failure.message)}")
+    }
   }
 
   0
+}
+
+fn follow_command_line() {
+  // If cli printed the help, losing it wouldn't give our exit code.
+  options = cli.read<Options>("splitter", prints_help: false) catch e {
+    if e.reason is not :help { fail e }
+    return print(e.help.map(line => "{line}\n").join(""))
+  }
+
+  run(options)
 }
 
 fn run(options: Options) {
@@ -151,6 +164,10 @@ fn run(options: Options) {
     report.report(declared, traced, machine, chosen.original, chosen.better, max_parts)
   }
 
+  print(text)
+}
+
+fn print(text: Str) {
   io.write_stdout(text) catch e {
     fail Failure { problem: :output_lost, message: "the output is incomplete: {e}" }
   }

@@ -108,6 +108,15 @@ test "an unreadable record or an unknown option is refused" with scenarios {
   })
 }
 
+test "the help goes to standard output" with scenarios {
+  with_tool(() => {
+    shown = run_command(each("--help", "ship.h -h"))
+    expect shown.exit_code == 0 and shown.stderr.is_empty()
+    expect shown.stdout.starts_with("usage: splitter [options] RECORD TRACE\nDivides a record")
+    expect shown.stdout.ends_with("\n  -h, --help\n")
+  })
+}
+
 // Runs the tool on a case, with these options as well as those for its machine.
 fn report_on(case: Case, options: Str) -> Text {
   Case { declared, text, machine, .. } = case
