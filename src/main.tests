@@ -528,14 +528,29 @@ test "an array may end at the last address" with scenarios {
     == CommandResult { stdout: expected }
 }
 
-test "addresses that touch no field are refused, unless there are none" with scenarios {
+test "addresses that touch no field are refused" with scenarios {
   arguments = "run.trace --array 0x4a2a010,4"
   text = each("I  04a2a010,3\n L 1fff000668,8\n S 04a2a011,4\n", "L 10,4", "M 4a2a011,7")
   expect run_with(padded, text, arguments) == refusal(1, "run.trace: no access touches a field")
+}
 
-  shown = run_with(padded, each("", "==7== \nI  04a2a010,3\n"), arguments)
-  expect shown.exit_code == 0
-  expect shown.stdout.contains("by 0 threads\nUnused: 0 outside the array, 0 in padding\n")
+const no_accesses = "the trace has no loads or stores (Lackey needs --trace-mem=yes)"
+
+test "a log that was made without --trace-mem=yes is refused" with scenarios {
+  text = """
+    ==41== Lackey, an example Valgrind tool
+    ==41=={" "}
+    ==41== Counted 1 call to main()
+    ==41== Exit code:       0
+
+    """
+  expect run_with(keyed, text, "run.trace --array 4a2a000,3")
+    == refusal(1, "run.trace: {no_accesses}")
+  expect run_with(
+    keyed,
+    "I  0401ab70,3\nI  0401ab73,5\n",
+    "- --array 4a2a000,3 --replay 'key | name'",
+  ) == refusal(1, "-: {no_accesses}")
 }
 
 test "a bad line is a mistake, even outside the array" with scenarios {
