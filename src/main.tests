@@ -553,6 +553,34 @@ test "a log that was made without --trace-mem=yes is refused" with scenarios {
   ) == refusal(1, "-: {no_accesses}")
 }
 
+// With the array at 1000, each kind of line outranks those above it in deciding how a run ends.
+table LogLineKind | text: Str        | message: Str {
+  blank           | " "              | no_accesses
+  comment         | "# L 1000,1"     | no_accesses
+  warning         | "--7-- L 1000,1" | no_accesses
+  instruction     | "L I 1000,1"     | no_accesses
+  outside         | "L 10,4"         | "no access touches a field"
+  in_padding      | "M 1001,7"       | "no access touches a field"
+  used            | "S 1000,1"       | ""
+}
+
+test "a log gets a report only if it touches a field, and otherwise the right reason" (
+  kinds: List<LogLineKind>,
+  highest: LogLineKind,
+) with scenarios {
+  kept = kinds.filter(kind => Int(kind) <= Int(highest))
+  text = kept.map(kind => "{kind.text}\n").join("")
+  file = each("run.trace", "-")
+  options = each("", "--max-parts 1", "--replay 'state | in out note'")
+  shown = run_with(padded, text, "{file} --array 1000,4 {options}")
+  deciding = kept.max_by(kind => Int(kind)) else LogLineKind.blank
+  if deciding is :used {
+    expect shown.exit_code == 0 and shown.stdout.contains("\nDivision: ")
+  } else {
+    expect shown == refusal(1, "{file}: {deciding.message}")
+  }
+}
+
 test "a bad line is a mistake, even outside the array" with scenarios {
   text = "==77== \n L 04a2a010,1\n S 1fff000668,0\n"
   expect run_with(padded, text, "run.trace --array 0x4a2a010,4")
