@@ -31,7 +31,7 @@ None.
 - The N of `--max-parts` is decimal digits, with no sign, and may have leading zeros. It has no upper bound.
 - If the search's report without `--max-parts` is within the limit, it's the report with it too. One that keeps the original has one part.
 - The parts of a record R are printed as `struct R_1` and so on, or as `struct R` if there's one. Underscores are added to a name that the header already has as the tag of another type.
-- An empty trace isn't an error, and keeps the original. Nor is one that has only `I` lines. One that has unused lines and no used ones is refused.
+- Without `--array`, an empty trace isn't an error, and keeps the original.
 - A subscript, SIZE or COUNT is decimal even if it has leading zeros. An address's prefix is `0x`, and never `0X`. Its leading zeros count among its 16 digits.
 - With `--array`, a line of three words begins with its thread, even if that's named `L`. An `I` line or an unused one has to be as well formed as any other. `==` and `--PID--` begin a comment only with `--array`, and may be indented, as `#` may. There, a line whose thread is named `--41--` is a comment, but `--41` is still a thread.
 - An array may end exactly at 2^64. The bytes of a line that would pass 2^64 are outside it.

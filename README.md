@@ -88,7 +88,7 @@ The counts depend a little on the compiler and the C library:
 Each bump of a counter in `sizes` is charged for one line, and not for the whole array. The unused lines are the program's other memory, such as its stack. Lackey doesn't name threads, so all of its lines count as one thread's.
 
 ## Options
-`--help` lists the options for the cache, the costs and the search's effort. The exit code is 0 for any report, 1 for a mistake in the record or the trace or for addresses that all miss the fields, 2 for a wrong option or an unreadable file, 3 if the report or the help was lost, and 102 if memory ran out.
+`--help` lists the options for the cache, the costs and the search's effort. The exit code is 0 for any report, 1 for a mistake in the record or the trace or for a trace of addresses that touches no field, 2 for a wrong option or an unreadable file, 3 if the report or the help was lost, and 102 if memory ran out.
 
 ## Input
 **The record** is the last struct in a C file, such as [demo/particle.h](demo/particle.h), with the sizes of x86-64 Linux. Its fields can be C's and stdint.h's numbers, pointers, earlier structs, and arrays of those, with `const`, `volatile`, `_Atomic` or a leading `alignas(N)`. The exceptions are complex numbers, and `int_fast16_t`, `int_fast32_t` and their unsigned forms, whose sizes depend on the C library. Write any other type as bytes, as in `alignas(8) char lock[40];`. Outside the struct, `#pragma pin(a, b)` keeps fields in one part.
@@ -112,6 +112,7 @@ An instance is a position in the record's array, and a thread is any word. Each 
 - A line is one visit to each instance whose fields it overlaps, and a visit makes one access to just the overlapping bytes of each field. Both go in address order, and visits are never merged.
 - Bytes outside the array or in the record's own padding are dropped. Padding inside a field belongs to that field.
 - A line that overlaps no field is unused, and adds no thread or instance. The report counts it as in padding if it has a byte in the array, and otherwise as outside it. If there are unused lines and no used ones, the address is probably wrong, so there's no report, and the message is `no access touches a field`.
+- A trace with no `L`, `S` or `M` line is refused too, even an empty one. The message says that it has `no loads or stores`, and that Lackey needs `--trace-mem=yes`.
 - ADDRESS and COUNT only locate the accesses. They don't change where the model puts its arrays, or how long those are.
 
 ## The model

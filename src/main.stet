@@ -245,11 +245,14 @@ fn read_trace(declared: Record, array: TracedArray?, file: cli.FileOrDash) -> Tr
     }
   }
 
-  // The array's address is probably wrong.
-  if traced.step_count == 0
-      and traced.unused is some(unused)
-      and unused.outside + unused.in_padding > 0 {
-    fail Failure { problem: :bad_input, message: "{file.text()}: no access touches a field" }
+  if traced.step_count == 0 and traced.unused is some(unused) {
+    reason = if unused.outside + unused.in_padding == 0 {
+      "the trace has no loads or stores (Lackey needs --trace-mem=yes)"
+    } else {
+      "no access touches a field"  // The array's address is probably wrong.
+    }
+
+    fail Failure { problem: :bad_input, message: "{file.text()}: {reason}" }
   }
 
   traced
