@@ -954,3 +954,97 @@ test "a limit is kept, and changes only a report that breaks it" (seed: u64) wit
   expect costs[1] < costs[0] and plain_trace.is_allowed(case.declared, case.text, named)
   expect report_on(case, "--max-parts {limit} --replay '{written}'") == shown
 }
+
+test "the verdict says when one part can't separate two threads" with scenarios {
+  expected = """
+    Record: R, with 2 fields in 16 bytes
+    Trace:  10 accesses to 1 instance by 2 threads
+    Cache:  32,768 bytes for each thread, 8-way, with 64-byte lines
+    Cost:   accesses + index reads + 40 * lines fetched + 40 * invalidations
+
+    Keep the original: the limit of 1 is too low to separate fields that different threads write.
+
+    // 1 row of 16 bytes, one for each instance
+    struct R \{
+      long a;  // 0 reads, 5 writes (x)
+      long b;  // 0 reads, 5 writes (y)
+    };
+
+                     original
+    accesses               10
+    index reads             0
+    lines fetched          10
+    invalidations           9
+    cost                  770
+    bytes of memory        16
+
+    Division: a b
+
+    """
+  text = "0 x w a\n0 y w b\n".repeat(5)
+  expect run_with("struct R \{ long a; long b; };", text, "run.trace --max-parts 1")
+    == CommandResult { stdout: expected }
+}
+
+test "the verdict says when two parts can't separate three threads" with scenarios {
+  expected = """
+    Record: R, with 3 fields in 24 bytes
+    Trace:  15 accesses to 1 instance by 3 threads
+    Cache:  32,768 bytes for each thread, 8-way, with 64-byte lines
+    Cost:   accesses + index reads + 40 * lines fetched + 40 * invalidations
+
+    Keep the original: the limit of 2 is too low to separate fields that different threads write.
+
+    // 1 row of 24 bytes, one for each instance
+    struct R \{
+      long a;  // 0 reads, 5 writes (x)
+      long b;  // 0 reads, 5 writes (y)
+      long c;  // 0 reads, 5 writes (z)
+    };
+
+                     original
+    accesses               15
+    index reads             0
+    lines fetched          15
+    invalidations          14
+    cost                1,175
+    bytes of memory        24
+
+    Division: a b c
+
+    """
+  text = "0 x w a\n0 y w b\n0 z w c\n".repeat(5)
+  expect run_with("struct R \{ long a; long b; long c; };", text, "run.trace --max-parts 2")
+    == CommandResult { stdout: expected }
+}
+
+test "the limit isn't blamed if the original would be kept without it" with scenarios {
+  expected = """
+    Record: R, with 2 fields in 128 bytes
+    Trace:  6 accesses to 1 instance by 2 threads
+    Cache:  32,768 bytes for each thread, 8-way, with 64-byte lines
+    Cost:   accesses + index reads + 40 * lines fetched + 40 * invalidations
+
+    Keep the original: no division that was tried costs less.
+
+    // 1 row of 128 bytes, one for each instance
+    struct R \{
+      char a[64];  // 0 reads, 3 writes (x)
+      char b[64];  // 0 reads, 3 writes (y)
+    };
+
+                     original
+    accesses                6
+    index reads             0
+    lines fetched           2
+    invalidations           0
+    cost                   86
+    bytes of memory       128
+
+    Division: a b
+
+    """
+  text = "0 x w a\n0 y w b\n".repeat(3)
+  expect run_with("struct R \{ char a[64]; char b[64]; };", text, "run.trace --max-parts 1")
+    == CommandResult { stdout: expected }
+}

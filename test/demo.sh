@@ -19,7 +19,7 @@ grep -q '^Division: .*| last_hit_time last_hit_by bounces @position |' searched
 awk -f "$demo/trace.awk" > trace
 "$PROGRAM" "$demo/particle.h" trace --max-parts 6 | diff searched -
 "$PROGRAM" "$demo/particle.h" trace --max-parts 1 > limited
-grep -q '^Keep the original' limited
+grep -q '^Keep the original: the limit of 1 is too low to separate fields' limited
 "$PROGRAM" "$demo/particle.h" trace --max-parts 2 > limited
 grep -q '^Recommended: this division costs 57.9% less' limited
 test "$(grep -c '^struct' limited)" = 2
