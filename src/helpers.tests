@@ -183,3 +183,18 @@ pub fn random_division(field_count: Size, edit rng: random.Rng) -> Division {
 
   Division { parts }
 }
+
+// Every way to put the fields in direct parts.
+pub fn partitions(field_count: Size) -> List<Division> {
+  var all: List<Division> = [Division { parts: [] }]
+  for id in 0..field_count {
+    all = all.flat_map(divided => List.filled_by(divided.parts.size + 1, at => {
+      var parts = divided.parts
+      if at == parts.size { parts.push(Part { fields: [] }) }
+      parts[at].fields.push(id)
+      Division { parts }
+    }))
+  }
+
+  all
+}

@@ -1048,3 +1048,43 @@ test "the limit isn't blamed if the original would be kept without it" with scen
   expect run_with("struct R \{ char a[64]; char b[64]; };", text, "run.trace --max-parts 1")
     == CommandResult { stdout: expected }
 }
+
+// Pins may tie rivals together, and two pins may have the same writers.
+fn contended_case(edit rng: random.Rng) -> Case {
+  pins = List.filled_by(rng.below(4), k => "#pragma pin(f{2 * k}, f{2 * k + 1})\n").join("")
+  declared = helpers.record_of("int f0, f1, f2, f3, f4, f5;", pins)
+  thread_count = 2 + rng.below(3)
+  written =
+    List.filled_by(6 + rng.below(1 + rng.below(8)), k => if k < 6 { k } else { rng.below(6) })
+  text = written.map(id => "0 t{rng.below(thread_count)} w f{id}\n").join("").repeat(4)
+  Case {
+    declared,
+    traced: helpers.trace_of(declared, text),
+    text,
+    machine: helpers.machine_of(4, 4, 64),
+  }
+}
+
+test "the verdict blames the limit exactly when no partition within it is allowed" with scenarios {
+  set_time_limit(120s)
+  var rng = random.new(u64(each(0..100)))
+  case = contended_case(edit rng)
+  part_count = after_label(report_on(case, ""), "Division: ").count("|") + 1
+  allowed = helpers.partitions(case.declared.fields.size)
+    .filter(divided => divided.flaw(case.declared) is none)
+    .filter(divided => plain_trace.is_allowed(case.declared, case.text, divided))
+  for limit in 1..part_count {
+    blamed = "\nKeep the original: the limit of {limit} is too low to separate fields that different threads write.\n"
+    expect report_on(case, "--max-parts {limit}").contains(blamed)
+      == allowed.all(divided => divided.parts.size > limit)
+  }
+}
+
+test "two pins that the same two threads write need a part each" with scenarios {
+  header = "struct R \{ long a, b, c, d; char idle[96]; };\n#pragma pin(a, b)\n#pragma pin(c, d)"
+  expect run_with(
+    header,
+    over(0, 64, "x w a c") + over(0, 64, "y w b d"),
+    "run.trace --max-parts 1",
+  ).stdout.contains("\nKeep the original: the limit of 1 is too low")
+}

@@ -1,5 +1,5 @@
 import random
-import ./helpers { machine_of, random_case, record_of, trace_of }
+import ./helpers { machine_of, partitions, random_case, record_of, trace_of }
 import ./moves
 import ./notation
 import ./plain
@@ -94,21 +94,6 @@ test "whatever is recommended keeps the rules, by the plain replay" (seed: u64) 
     == List.filled_by(declared.fields.size, id => Size(id))
   for pin in declared.pins { expect parts.any(part => pin.all(id => part.fields.has(id))) }
   expect plain_trace.is_allowed(declared, text, outcome.divided)
-}
-
-// Every way to put the fields in direct parts.
-fn partitions(field_count: Size) -> List<Division> {
-  var all: List<Division> = [Division { parts: [] }]
-  for id in 0..field_count {
-    all = all.flat_map(divided => List.filled_by(divided.parts.size + 1, at => {
-      var parts = divided.parts
-      if at == parts.size { parts.push(division.Part { fields: [] }) }
-      parts[at].fields.push(id)
-      Division { parts }
-    }))
-  }
-
-  all
 }
 
 fn best_cost(case: helpers.Case, proposals: [Division], max_parts: PartLimit = no_limit) -> i128 {
