@@ -30,6 +30,7 @@ None.
 - `--replay` refuses a division that loses or repeats a field, splits a pin, or keeps an index beside a field that's itself behind one. It prices rivals in one part, and an index on any part, but recommends only what the search could. If a cheaper division isn't recommended, the verdict gives one reason. That's the limit on parts only if there's no other.
 - The N of `--max-parts` is decimal digits, with no sign, and may have leading zeros. It has no upper bound.
 - If the search's report without `--max-parts` is within the limit, it's the report with it too. One that keeps the original has one part.
+- Under a limit, "no division that was tried costs less" is about the divisions within it. A limit that's too low to separate rivals is blamed only if the answer without it is over it.
 - The parts of a record R are printed as `struct R_1` and so on, or as `struct R` if there's one. Underscores are added to a name that the header already has as the tag of another type.
 - Without `--array`, an empty trace isn't an error, and keeps the original.
 - A subscript, SIZE or COUNT is decimal even if it has leading zeros. An address's prefix is `0x`, and never `0X`. Its leading zeros count among its 16 digits.

@@ -28,7 +28,7 @@ Every part is another array to keep in step. `--max-parts N`, where N is a whole
 
 For the demo, two parts save 57.9% and three save 80.6%, where all six save 81.1%.
 - Fields that would have been apart share a part instead. `--max-parts 1` asks for the fields reordered in one struct.
-- Fields that different threads write still don't share a part, unless you pin them together. If N is too low to separate them, as 1 is for the demo, the report keeps the original.
+- Fields that different threads write still don't share a part, unless you pin them together. If N is too low to separate them, as 1 is for the demo, the verdict is `Keep the original: the limit of 1 is too low to separate fields that different threads write.` If the search gives up before it can tell, the verdict is the usual one.
 - A part behind an index counts as one, and so does a part that's never touched. An index's own array doesn't count.
 - If the report without the option has at most N parts, the option changes nothing in it.
 - `--replay` still prices a division that's over the limit. Where it would have been recommended, the verdict is instead, for example, `Not recommended: this division costs 81.1% less, but it has 6 parts, and the limit is 2.`
@@ -178,5 +178,6 @@ It's checked as the program runs that each line's thread has a cache, and that a
 - The printed division is replayed by a second run, which has to print the same report.
 - That the search proposes a cheaper division at all: it finds known answers, and on small records comes within 1% in total of trying every partition.
 - The search within a limit: on 300 small records, it does as well as trying every partition of up to one, two or three parts. On others, it has to propose something whenever the limit lets threads be separated.
+- That the limit is blamed only when it's too low to separate threads, and always then on small records, is compared with trying every partition, with random writers and pins.
 - Both of those comparisons try each partition in just one order, with the most aligned fields first, and with no index. So they don't show that `--max-parts 1` finds the best order.
 - The search's shortcuts change no answer: it's compared with one that replays every trial in full, in order. A trace's spacing doesn't change the sample that it's given.

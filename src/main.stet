@@ -13,6 +13,7 @@ import ./cache { Extent, Geometry }
 import ./declaration
 import ./division { Division }
 import ./excerpt
+import ./merging
 import ./notation
 import ./record { Record }
 import ./replay { Machine, Outcome, Price }
@@ -79,7 +80,7 @@ fn follow_command_line() {
 
 fn run(options: Options) {
   // Only a division that the user asked for is shown without keeping all of the advice's rules.
-  claim before report.report(declared, traced, machine, original, shown, max_parts) {
+  claim before report.report(declared, traced, machine, original, shown, max_parts, _) {
     if options.replay is none and shown is some(outcome) {
       advice.may_be_recommended(declared, traced, outcome.divided, max_parts)
         and advice.full_cost(machine, outcome.counts) < advice.full_cost(machine, original)
@@ -87,7 +88,7 @@ fn run(options: Options) {
   }
 
   // Nothing better that the search proposed is kept from the user.
-  claim before report.report(declared, traced, machine, original, shown, max_parts) {
+  claim before report.report(declared, traced, machine, original, shown, max_parts, _) {
     if options.replay is none {
       search.propose called and every search.propose returned proposals {
         advice.none_is_cheaper(
@@ -103,7 +104,7 @@ fn run(options: Options) {
   }
 
   // Advice that keeps to the limit without being told of it is shown as it is.
-  claim before report.report(_, _, _, original, shown, limit) {
+  claim before report.report(_, _, _, original, shown, limit, _) {
     if options.replay is none {
       advice.choose(max_parts: no_limit) called
         and every advice.choose(max_parts: told) returned free {
@@ -115,7 +116,7 @@ fn run(options: Options) {
   }
 
   // The report is held to the user's own limit, and the search never shows more parts than that.
-  claim before report.report(_, _, _, _, shown, max_parts) {
+  claim before report.report(_, _, _, _, shown, max_parts, _) {
     last read_max_parts(options.max_parts) returned allowed
       and max_parts == allowed
       and if options.replay is none and shown is some(outcome) {
@@ -124,7 +125,7 @@ fn run(options: Options) {
   }
 
   // A division that the user asked for is the one that's shown.
-  claim before report.report(_, _, _, _, shown, _) {
+  claim before report.report(_, _, _, _, shown, _, _) {
     if options.replay is not none {
       last read_division returned given and shown is some(outcome) and outcome.divided == given
     }
@@ -145,7 +146,7 @@ fn run(options: Options) {
     report.report(declared, traced, machine, original, Outcome { divided, counts }, max_parts)
   } else {
     proposals = search.propose(declared, traced, machine, options.effort, cores.count())
-    var chosen = advice.choose(declared, traced, machine, proposals)
+    var chosen = advice.choose(declared, traced, machine, proposals), is_too_low = false
 
     // A limit would send the search another way, so it's only used once the answer has broken it.
     if chosen.better is some(outcome) and outcome.divided.parts.size > max_parts {
@@ -159,9 +160,11 @@ fn run(options: Options) {
         proposals,
       )
       chosen = advice.choose(declared, traced, machine, fewer + proposals, max_parts)
+      is_too_low =
+        chosen.better is none and merging.is_too_low(declared, traced, max_parts, options.effort)
     }
 
-    report.report(declared, traced, machine, chosen.original, chosen.better, max_parts)
+    report.report(declared, traced, machine, chosen.original, chosen.better, max_parts, is_too_low)
   }
 
   print(text)

@@ -3,7 +3,7 @@ import random
 import ./advice { PartLimit }
 import ./division { Division, Part }
 import ./grouping { Bundle, any_rivals }
-import ./record { FieldId }
+import ./record { FieldId, Record }
 import ./trace { Trace }
 
 // Separating rivals can take exponential time, so it's given up after comparing this many pairs.
@@ -18,11 +18,17 @@ pub fn within(
   effort: Int,
 ) -> List<Division> {
   var found = guesses.filter_map(guess => fold(traced, guess, max_parts))
-  if separate_rivals(traced, bundles, max_parts, usual_comparisons * effort) is some(divided) {
+  if separate_rivals(traced, bundles, max_parts, usual_comparisons * effort) is :found(divided) {
     found.push(divided)
   }
 
   found
+}
+
+// Returns true only if it's sure that every division within the limit has rivals in one part.
+pub fn is_too_low(declared: Record, traced: Trace, max_parts: PartLimit, effort: Int) -> Bool {
+  bundles = grouping.bundles(declared, traced)
+  separate_rivals(traced, bundles, max_parts, usual_comparisons * effort) is :impossible
 }
 
 // Takes a division whose busiest parts are first, and keeps those. Each of the rest joins the least
@@ -59,17 +65,21 @@ pub fn deal(
   Division { parts: groups }
 }
 
-// Bundles that have the same writers have the same rivals, so they can always share a part. One of
-// them stands for all.
+// Bundles that have the same writers have the same rivals, so they can share a part, and one of
+// them stands for all. But one that pins rivals together is a rival of any like it, so it stands
+// alone.
 data Kind { example: List<FieldId>, fields: List<FieldId> }
 
 // Returns the kinds with the fewest writers first, since those tend to have the most rivals.
 fn kinds_of(traced: Trace, bundles: [Bundle]) -> List<Kind> {
-  var by_writers = Map<List<List<Size>>, Kind>()
+  var by_writers = Map<(List<List<Size>>, FieldId?), Kind>()
   for bundle in bundles {
     var writers = bundle.fields.map(id => traced.usage[id].writers.list()).sorted()
     writers.dedup()
-    edit kind = by_writers.get_or_insert(writers, Kind { example: bundle.fields, fields: [] })
+    pins_rivals = any_rivals(traced, bundle.fields, bundle.fields)
+    alone: FieldId? = if pins_rivals { bundle.fields[0] } else { none }
+    edit kind =
+      by_writers.get_or_insert((writers, alone), Kind { example: bundle.fields, fields: [] })
     kind.fields.extend(bundle.fields)
   }
 
@@ -80,6 +90,8 @@ fn kinds_of(traced: Trace, bundles: [Bundle]) -> List<Kind> {
   })
 }
 
+type Separation = found(Division) | impossible | gave_up
+
 // Folding can leave a part with nowhere to go, although the rivals could be separated. This tries
 // every way to separate them, whatever it costs to replay, until it finds one.
 fn separate_rivals(
@@ -87,11 +99,11 @@ fn separate_rivals(
   bundles: [Bundle],
   max_parts: PartLimit,
   budget: Int,
-) -> Division? {
+) -> Separation {
   kinds = kinds_of(traced, bundles)
   var homes = List<Int>(), first_to_try = 0, comparisons = 0
   while homes.size < kinds.size {
-    if comparisons > budget { return none }
+    if comparisons > budget { return :gave_up }
     comparisons += homes.size
 
     // Empty parts are all alike, so only one is tried.
@@ -106,7 +118,7 @@ fn separate_rivals(
       homes.push(first_to_try + skipped)
       first_to_try = 0
     } else {
-      first_to_try = (try homes.pop()) + 1
+      first_to_try = (homes.pop() else return :impossible) + 1
     }
   }
 
@@ -116,5 +128,5 @@ fn separate_rivals(
     parts[home].fields.extend(kinds[at].fields)
   }
 
-  Division { parts }
+  :found(Division { parts })
 }

@@ -46,21 +46,31 @@ fn written_by(writers: [Int]) -> Text {
   text
 }
 
-fn separated(writers: [Int], max_parts: PartLimit, budget: Int = usual_comparisons) -> Text? {
+fn separated(writers: [Int], max_parts: PartLimit, budget: Int = usual_comparisons) -> Text {
   declared = helpers.numbered_record(writers.size)
   traced = trace_of(declared, written_by(writers))
-  separate_rivals(traced, grouping.bundles(declared, traced), max_parts, budget)
-    .map(divided => notation.format(declared, divided))
+  match separate_rivals(traced, grouping.bundles(declared, traced), max_parts, budget) {
+    :found(divided) => notation.format(declared, divided)
+    :impossible => "impossible"
+    :gave_up => "gave up"
+  }
 }
 
 test "a field is moved to make room for a rival, unless the budget is spent" {
   writers = [0b010, 0b001, 0b011, 0b110]
   expect separated(writers, 2) == "f0 f3 | f1 f2"
-  expect separated(writers, 1) is none
-  expect separated(writers, 2, budget: 6) is none
+  expect separated(writers, 1) == "impossible"
+  expect separated(writers, 2, budget: 6) == "gave up"
 }
 
 test "many fields with the same writers count as one" {
   writers = List.filled_by(300, id => [0, 0b1111, 0b01, 0b10, 0b100][id % 5])
-  expect separated(writers, 3, budget: 10) is not none
+  expect separated(writers, 3, budget: 10).count("|") == 2
+}
+
+test "a limit isn't called too low by a search that gave up" {
+  declared = helpers.numbered_record(3)
+  traced = trace_of(declared, written_by([0b001, 0b010, 0b100]))
+  expect is_too_low(declared, traced, 2, effort: 1)
+  expect not is_too_low(declared, traced, 2, effort: 0)
 }

@@ -12,7 +12,8 @@ import ./usage { Usage }
 
 const max_named_writers = 3
 
-// Shows a division beside the original. With no division, it says to keep the original.
+// Shows a division beside the original. With no division, it says to keep the original, and
+// blames the limit if that's too low to separate rivals.
 pub fn report(
   declared: Record,
   traced: Trace,
@@ -20,6 +21,7 @@ pub fn report(
   original: Counts,
   other: Outcome?,
   max_parts: PartLimit,
+  is_limit_too_low: Bool = false,
 ) -> Text {
   require traced.usage.size == declared.fields.size
 
@@ -31,7 +33,7 @@ pub fn report(
   }
 
   claim verdict called
-  claim before verdict(cost_before, cost_after, _) {
+  claim before verdict(cost_before, cost_after, _, _) {
     cost_before == full_cost(machine, original)
       and (cost_after is none) == (other is none)
       and if other is some(outcome) and cost_after is some(cost) {
@@ -61,6 +63,7 @@ pub fn report(
       machine.cost(original),
       other.map(outcome => machine.cost(outcome.counts)),
       objection.map(each => explain(declared, traced, each)),
+      if is_limit_too_low { max_parts } else { none },
     ),
   ]
 
@@ -92,11 +95,21 @@ fn summary(declared: Record, traced: Trace, machine: Machine, counts: Counts) ->
   lines.join("\n") + "\n"
 }
 
-fn verdict(original: i128, other: i128?, objection: Text? = none) -> Text {
+fn verdict(
+  original: i128,
+  other: i128?,
+  objection: Text? = none,
+  low_limit: PartLimit? = none,
+) -> Text {
   claim result.starts_with("Recommended")
     == (other is some(divided) and divided < original and objection is none)
 
-  cost = other else return "Keep the original: no division that was tried costs less.\n"
+  cost = other else {
+    limit = low_limit else return "Keep the original: no division that was tried costs less.\n"
+    return "Keep the original: the limit of {limit.with_commas()} is too low"
+      + " to separate fields that different threads write.\n"
+  }
+
   if cost < original {
     saving = percent(original - cost, original)
     reason = objection else return "Recommended: this division costs {saving} less.\n"
