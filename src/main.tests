@@ -1088,3 +1088,85 @@ test "two pins that the same two threads write need a part each" with scenarios 
     "run.trace --max-parts 1",
   ).stdout.contains("\nKeep the original: the limit of 1 is too low")
 }
+
+fn last_cost(shown: Str) -> Int { number_in(after_label(shown, "cost").words().last() else "") }
+
+test "a limit of one part brings together the fields that are used together" with scenarios {
+  (members, text, most) = each(
+    (
+      "char a[32], b[32], c[32], d[32];",
+      over(0, 5000, "t r a c") + over(0, 5000, "t r b d"),
+      420_000,
+    ),
+    ("long a; long cold[15]; int b; char name[124];", over(0, 1000, "t r a b").repeat(2), 84_000),
+  )
+
+  expect last_cost(run_with("struct R \{ {members} };", text, "run.trace --max-parts 1").stdout)
+    <= most
+}
+
+test "the cheapest order may not begin with the busiest field" with scenarios {
+  header = "struct R \{ char a[24]; char b[32]; char c[24]; char d[40]; };"
+  text = over(0, 12, "t r a c") + over(12, 18, "t r b d") + over(18, 25, "t r b") + "27 t r a\n"
+  expected = """
+    Record: R, with 4 fields in 120 bytes
+    Trace:  44 accesses to 26 instances by 1 thread
+    Cache:  32,768 bytes for each thread, 8-way, with 64-byte lines
+    Cost:   accesses + index reads + 40 * lines fetched + 40 * invalidations
+
+    Recommended: this division costs 13.0% less.
+
+    // 28 rows of 120 bytes, one for each instance
+    struct R \{
+      char b[32];  // 13 reads
+      char d[40];  // 6 reads
+      char c[24];  // 12 reads
+      char a[24];  // 13 reads
+    };
+
+                     original  divided
+    accesses               44       44
+    index reads             0        0
+    lines fetched          45       39
+    invalidations           0        0
+    cost                1,844    1,604
+    bytes of memory     3,360    3,360
+
+    Division: b d c a
+
+    """
+  expect run_with(header, text, "run.trace --max-parts 1") == CommandResult { stdout: expected }
+}
+
+test "under a limit, a less aligned field may come first" with scenarios {
+  header = "struct R \{ long a; long cold[9]; int b; char name[116]; };"
+  text = over(0, 7, "t r a b") + "0 t r name\n3 t r cold\n"
+  expected = """
+    Record: R, with 4 fields in 200 bytes
+    Trace:  16 accesses to 7 instances by 1 thread
+    Cache:  32,768 bytes for each thread, 8-way, with 64-byte lines
+    Cost:   accesses + index reads + 40 * lines fetched + 40 * invalidations
+
+    Recommended: this division costs 38.9% less.
+
+    // 7 rows of 200 bytes, one for each instance
+    struct R \{
+      long a;          // 7 reads
+      int b;           // 7 reads
+      char name[116];  // 1 read
+      long cold[9];    // 1 read
+    };
+
+                     original  divided
+    accesses               16       16
+    index reads             0        0
+    lines fetched          15        9
+    invalidations           0        0
+    cost                  616      376
+    bytes of memory     1,400    1,400
+
+    Division: a b name cold
+
+    """
+  expect run_with(header, text, "run.trace --max-parts 1") == CommandResult { stdout: expected }
+}
