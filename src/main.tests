@@ -1170,3 +1170,71 @@ test "under a limit, a less aligned field may come first" with scenarios {
     """
   expect run_with(header, text, "run.trace --max-parts 1") == CommandResult { stdout: expected }
 }
+
+// Counts in base `field_count`, and keeps the numbers whose digits all differ.
+fn plain_orders(field_count: Size) -> List<Division> {
+  List
+    .filled_by(
+      field_count.pow(field_count),
+      n => List.filled_by(field_count, k => Size(n / field_count.pow(k) % field_count)),
+    )
+    .filter(fields => Set.of(fields).size == field_count)
+    .map(fields => Division { parts: [division.Part { fields }] })
+}
+
+test "with a limit of one part, no order of up to five fields beats the answer" (seed: u64)
+    with scenarios {
+  var rng = random.new(seed), case = random_case(edit rng, has_pieces: true)
+  while not (2 <= case.declared.fields.size <= 5) {
+    case = random_case(edit rng, has_pieces: rng.below(2) == 0)
+  }
+
+  // An answer that's within the limit is kept, and rivals rule out every order.
+  if not after_label(report_on(case, ""), "Division: ").contains("|") { return }
+  if not plain_trace.is_allowed(case.declared, case.text, division.original(case.declared)) {
+    return
+  }
+
+  costs = plain_orders(case.declared.fields.size).map(order => cost_of(case, order))
+  expect last_cost(report_on(case, "--max-parts 1")) == costs.min()
+}
+
+fn cost_of(case: Case, divided: Division) -> Int {
+  Int(case.machine.cost(replay.replay(case.declared, case.traced, case.machine, divided)))
+}
+
+// Each group of fields fills one line, and most have a loop that reads them. They're declared in a
+// random order, and the division that's returned has each group together in one struct.
+fn grouped_case(edit rng: random.Rng) -> (Case, Division) {
+  var members = List<Text>(), order = "", text = ""
+  for group in 0..3 + rng.below(4) {
+    (longs, ints, shorts) = (1 + rng.below(3), 1 + rng.below(5), 1 + rng.below(9))
+    members.append([
+      "long l{group}[{longs}];",
+      "int i{group}[{ints}];",
+      "short s{group}[{shorts}];",
+      "char c{group}[{64 - 8 * longs - 4 * ints - 2 * shorts}];",
+    ])
+
+    names = " l{group} i{group} s{group} c{group}"
+    order.add(names)
+    if group < 3 or rng.below(2) == 0 { text.add(over(0, 40, "t r{names}")) }
+  }
+
+  rng.shuffle(edit members)
+  declared = helpers.record_of(members.join(" "), ["", "#pragma pin(l0, c1, i2)"][rng.below(2)])
+  traced = helpers.trace_of(declared, text)
+  (
+    Case { declared, traced, text, machine: helpers.machine_of(4, 4, 64) },
+    notation.parse(declared, order),
+  )
+}
+
+// The search can miss the best order, but it does in none of these fixed cases.
+test "under a limit, a larger record does as well as with each loop's fields together"
+    with scenarios {
+  set_time_limit(120s)
+  var rng = random.new(u64(each(0..12)))
+  (case, together) = grouped_case(edit rng)
+  expect last_cost(report_on(case, "--max-parts {each(1, 2)}")) <= cost_of(case, together)
+}
