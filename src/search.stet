@@ -9,9 +9,11 @@ import ./division { Division, Part }
 import ./grouping { Bundle, Visits }
 import ./judge { Judge, Scored }
 import ./merging
+import ./ordering
 import ./record { Record }
 import ./replay { Machine }
 import ./sample
+import ./segment { Segment }
 import ./trace { Trace }
 
 // A multiple of the usual budget.
@@ -44,6 +46,7 @@ const random_starts = 64
 
 // With the original, that's eight replays of the whole trace, if there's no limit on parts.
 const shortlist_size = 7
+const reordered_shortlist_size = 3
 
 // Returns the most promising divisions, best first. They don't depend on the number of cores.
 // Under a limit, it also starts from what an earlier search proposed without one, and the divisions
@@ -57,8 +60,7 @@ pub fn propose(
   max_parts: PartLimit = no_limit,
   earlier: [Division] = [],
 ) -> List<Division> {
-  window_size = max(min_window_size, window_steps_per_line * machine.geometry.lines())
-  sampled = sample.sample(traced, window_count, window_size)
+  sampled = sample_for(traced, machine)
   has_floors =
     sampled.step_count >= min_steps_for_floors and declared.fields.size <= max_fields_for_floors
   judging = Judge(declared, traced, sampled, machine, has_floors, max_parts)
@@ -89,6 +91,28 @@ pub fn propose(
   }
 
   shortlist
+}
+
+// Takes what a search within a limit proposed, and returns the most promising orders of their
+// fields.
+pub fn reorder(
+  declared: Record,
+  traced: Trace,
+  machine: Machine,
+  divisions: [Division],
+) -> List<Division> {
+  if divisions.is_empty() { return [] }
+
+  sampled = sample_for(traced, machine)
+  judging = Judge(declared, traced, sampled, machine, has_floors: false)
+  ranked(ordering.improve(judging, divisions))
+    .first_items(reordered_shortlist_size)
+    .map(each => each.divided)
+}
+
+fn sample_for(traced: Trace, machine: Machine) -> Segment {
+  window_size = max(min_window_size, window_steps_per_line * machine.geometry.lines())
+  sample.sample(traced, window_count, window_size)
 }
 
 // At the limit, two groups of fields can't trade parts in one move, so a climb soon gets stuck.
