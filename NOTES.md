@@ -24,7 +24,7 @@ None.
 - A trace can have any number of threads.
 - The same input and options always give the same report, on any number of cores. A trace's spacing, comments and line ends don't change it.
 - Of two divisions that cost the search the same, it prefers the one with fewer parts and indexes. So an untouched field may sit in a cold part, or serve as its padding.
-- The search lists the busiest part first, and a part's most aligned fields first. Those of one alignment keep their declared order, except that a search within a limit puts the busiest first if that costs less. `--replay` keeps the order that it's given.
+- The search lists the busiest part first, and a part's most aligned fields first. Those of one alignment keep their declared order. If that answer is over the limit, any other order may be recommended, but only if it costs less. `--replay` keeps the order that it's given.
 - A recommendation can be a single part, if reordering the fields is what helps.
 - A part that's never touched isn't recommended behind an index.
 - `--replay` refuses a division that loses or repeats a field, splits a pin, or keeps an index beside a field that's itself behind one. It prices rivals in one part, and an index on any part, but recommends only what the search could. If a cheaper division isn't recommended, the verdict gives one reason. That's the limit on parts only if there's no other.

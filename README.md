@@ -26,11 +26,13 @@ Every part is another array to keep in step. `--max-parts N`, where N is a whole
 
     awk -f demo/trace.awk | tmp/main demo/particle.h - --max-parts 2
 
-For the demo, two parts save 57.9% and three save 80.6%, where all six save 81.1%.
+For the demo, two parts save 65.1% and three save 80.7%, where all six save 81.1%.
 - Fields that would have been apart share a part instead. `--max-parts 1` asks for the fields reordered in one struct.
+- Within a part, fields that are used together are brought together if that costs less, even if a less aligned one then comes first. The counts include any padding that this adds.
+- With a limit of 1, up to five fields and up to 2,000 visits, the cheapest of all orders is found, unless threads forbid one part. Elsewhere the search may miss the best order.
 - Fields that different threads write still don't share a part, unless you pin them together. If N is too low to separate them, as 1 is for the demo, the verdict is `Keep the original: the limit of 1 is too low to separate fields that different threads write.` If the search gives up before it can tell, the verdict is the usual one.
 - A part behind an index counts as one, and so does a part that's never touched. An index's own array doesn't count.
-- If the report without the option has at most N parts, the option changes nothing in it.
+- If the report without the option has at most N parts, the option changes nothing in it, and no other orders are tried.
 - `--replay` still prices a division that's over the limit. Where it would have been recommended, the verdict is instead, for example, `Not recommended: this division costs 81.1% less, but it has 6 parts, and the limit is 2.`
 
 ## From a program to its report
@@ -178,6 +180,7 @@ It's checked as the program runs that each line's thread has a cache, and that a
 - The printed division is replayed by a second run, which has to print the same report.
 - That the search proposes a cheaper division at all: it finds known answers, and on small records comes within 1% in total of trying every partition.
 - The search within a limit: on 300 small records, it does as well as trying every partition of up to one, two or three parts. On others, it has to propose something whenever the limit lets threads be separated.
+- Both of those comparisons try each partition in just one order, with the most aligned fields first, and with no index.
 - That the limit is blamed only when it's too low to separate threads, and always then on small records, is compared with trying every partition, with random writers and pins.
-- Both of those comparisons try each partition in just one order, with the most aligned fields first, and with no index. So they don't show that `--max-parts 1` finds the best order.
+- The order of fields under a limit: with up to five fields in one part, it's compared with every order. Larger records have to cost no more than with each loop's fields together. Another order is shown only if it costs less.
 - The search's shortcuts change no answer: it's compared with one that replays every trial in full, in order. A trace's spacing doesn't change the sample that it's given.

@@ -161,7 +161,7 @@ fn run(options: Options) {
       )
 
       // Another order may add padding, so it goes last, where it's chosen only if it costs less.
-      reordered = search.reorder(declared, traced, machine, fewer)
+      reordered = search.reorder(declared, traced, machine, options.effort, max_parts, fewer)
       chosen = advice.choose(declared, traced, machine, fewer + proposals + reordered, max_parts)
       is_too_low =
         chosen.better is none and merging.is_too_low(declared, traced, max_parts, options.effort)

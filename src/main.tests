@@ -1238,3 +1238,20 @@ test "under a limit, a larger record does as well as with each loop's fields tog
   (case, together) = grouped_case(edit rng)
   expect last_cost(report_on(case, "--max-parts {each(1, 2)}")) <= cost_of(case, together)
 }
+
+test "another order of the fields is shown only if it costs less" (seed: u64) with scenarios {
+  var rng = random.new(seed)
+  case = priced_case(edit rng)
+  Case { declared, traced, machine, .. } = case
+  part_count = after_label(report_on(case, ""), "Division: ").count("|") + 1
+  if part_count == 1 { return }
+
+  limit: PartLimit = 1 + rng.below(part_count - 1)
+  earlier = search.propose(declared, traced, machine, 1)
+  fewer = search.propose(declared, traced, machine, 1, max_parts: limit, earlier: earlier)
+  usual = advice.choose(declared, traced, machine, fewer + earlier, limit).better?.divided
+    else division.original(declared)
+  named =
+    notation.parse(declared, after_label(report_on(case, "--max-parts {limit}"), "Division: "))
+  expect named == usual or cost_of(case, named) < cost_of(case, usual)
+}

@@ -22,6 +22,9 @@ pub type Effort = u16 where it >= 1
 // In touches of a line, counting every trial as a whole replay of the sample.
 const usual_budget = 3_000_000_000
 
+// This is lower because no floors spare its trials their replays.
+const reordering_budget = usual_budget / 5
+
 // Roughly what a trial's preparations take, in touches.
 const work_per_field = 100
 const work_per_action_field = 20
@@ -99,13 +102,24 @@ pub fn reorder(
   declared: Record,
   traced: Trace,
   machine: Machine,
+  effort: Effort,
+  max_parts: PartLimit,
   divisions: [Division],
 ) -> List<Division> {
   if divisions.is_empty() { return [] }
 
   sampled = sample_for(traced, machine)
-  judging = Judge(declared, traced, sampled, machine, has_floors: false)
-  ranked(ordering.improve(judging, divisions))
+  judging = Judge(declared, traced, sampled, machine, has_floors: false, max_parts: max_parts)
+
+  // That search took the most aligned fields first, so it may have split a group that it couldn't
+  // bring together. The first guesses keep their groups whole.
+  bundles = grouping.bundles(declared, traced)
+  groupings = grouping.guesses(traced, bundles, Visits(traced, bundles, sampled))
+  guesses = merging.within(traced, bundles, groupings, max_parts, effort)
+    .filter_map(guess => judging.admit(guess))
+
+  budget = reordering_budget * Int(effort) / work_per_trial(judging)
+  ranked(ordering.improve(judging, divisions + guesses, budget))
     .first_items(reordered_shortlist_size)
     .map(each => each.divided)
 }

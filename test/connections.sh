@@ -9,7 +9,7 @@ STET_CORES=1 "$PROGRAM" "$bench/connection.h" trace | diff report -
 
 # A search within a limit doesn't depend on the cores either, and a fresh replay agrees with it.
 "$PROGRAM" "$bench/connection.h" trace --max-parts 3 > limited
-grep -q '^Recommended: this division costs 20.2% less' limited
+grep -q '^Recommended: this division costs 26.6% less' limited
 test "$(grep -c '^struct' limited)" = 3
 STET_CORES=1 "$PROGRAM" "$bench/connection.h" trace --max-parts 3 | diff limited -
 division=$(sed -n 's/^Division: //p' limited)

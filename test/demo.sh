@@ -21,7 +21,7 @@ awk -f "$demo/trace.awk" > trace
 "$PROGRAM" "$demo/particle.h" trace --max-parts 1 > limited
 grep -q '^Keep the original: the limit of 1 is too low to separate fields' limited
 "$PROGRAM" "$demo/particle.h" trace --max-parts 2 > limited
-grep -q '^Recommended: this division costs 57.9% less' limited
+grep -q '^Recommended: this division costs 65.1% less' limited
 test "$(grep -c '^struct' limited)" = 2
 
 # The search sees only a sample of this one, but the counts have to cover it all.
