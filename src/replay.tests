@@ -74,6 +74,23 @@ test "the counts are those of the plain replay, with more than 8 ways" (seed: u6
     == plain.replay(case.declared, case.text, machine, divided)
 }
 
+test "the counts are those of the plain replay, with full sets of up to 200 ways" (seed: u64) {
+  var rng = random.new(seed)
+  declared = record_of("char a;")
+  machine = machine_of(1 << rng.below(2), 9 + rng.below(192), 1)
+  spread = 1 + rng.below(4 * machine.geometry.lines())
+  thread_count = 1 + rng.below(3)
+  text = List
+    .filled_by(2000, _ => {
+      "{rng.below(spread)} t{rng.below(thread_count)} {if rng.below(8) == 0 { "w" } else { "r" }} a\n"
+    })
+    .join("")
+
+  divided = division.original(declared)
+  expect replay(declared, trace_of(declared, text), machine, divided)
+    == plain.replay(declared, text, machine, divided)
+}
+
 // The proofs take each instance's row from the code, and the plain replay can't reach these.
 test "sparse instances get the rows of an indexed part in order" (far: List<u32>, near: List<u8>) {
   declared = record_of("int a, b;")
