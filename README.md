@@ -137,7 +137,7 @@ Memory grows by about four bytes a line, and a file is read faster than a pipe. 
 - A trace in which threads often take lines from each other, since fewer divisions can be ruled out without replaying them. With five times the invalidations, that load takes about 3 seconds.
 - A trace whose lines seldom repeat. With each line's fields picked at random, it takes about 4 seconds and 400 MB.
 - A `--max-parts` that the usual answer is over, since a second search follows the first. That load's search then takes two or three times as long.
-- More than 8 ways, 32 threads or 4 GiB of arrays, which need a replay that's about four times as slow.
+- More than 8 ways, 32 threads or 4 GiB of arrays, which need a replay that's four to eight times as slow. That slows further as the ways grow to 128, where it takes about twice as long as with 16, and then stays there. With `--cache 1M`, that load's `--replay` takes about 1.2 seconds with 16 ways and 2 with 16,384, and its search about 20 and 27.
 
 A Lackey log of the demo with 14 million lines takes about 0.2 seconds, and one of 10 million lines that all touch bench/'s record takes under a second. With addresses, memory grows by visit and not by line, so one `M` that covers 1,000 records counts 2,000 times. Accesses that seldom repeat their place in the record cost more: 10 million `M` lines at random places in a 64 KiB field take about 2 seconds and 1 GB.
 

@@ -2,6 +2,7 @@
 // least recently used. A write removes the line from every other thread's cache.
 import ./cache_rules { Touch, after_use, dropped, fetches_of, held, invalidations_of }
 import ./segment { ThreadId }
+import ./sets { Sets }
 
 part proofs/cache
 
@@ -22,7 +23,7 @@ pub fn Geometry.of(bytes: Extent, ways: Extent, line_bytes: Extent) -> Geometry?
 
 pub fn Geometry.lines(self) -> Int { @sets * @ways }
 
-const no_line = -1
+pub const no_line = -1
 
 // The cached lines that have one hash. If thread t holds any, bit t % 64 of `suspects` is set. A
 // bit may stay set after its lines have gone, which only costs a needless search.
@@ -49,9 +50,9 @@ pub spec fn Caches.is_like(self, other: Caches) -> Bool {
 type Contents {
   geometry: Geometry,
   thread_count: Size,
-  // By set, then thread, then way, with the most recently used first. The threads' copies of a set
-  // are side by side, since a write may search them all.
-  lines: List<Int>,
+  // By set, then thread. The threads' copies of a set are side by side, since a write may search
+  // them all.
+  stored: Sets,
   // By hash. These spare a write from searching every other cache, so one thread needs none.
   buckets: List<Bucket>,
 }
@@ -63,8 +64,14 @@ pub fn Caches.new(geometry: Geometry, thread_count: Size) -> Caches {
 
   capacity = geometry.lines() * thread_count
   hash_count = if thread_count > 1 { 2 << capacity.bit_width() } else { 0 }
-  lines = List.filled(capacity, no_line)
-  contents = Contents { geometry, thread_count, lines, buckets: List.filled(hash_count, Bucket {}) }
+  stored = Sets(geometry.sets * thread_count, geometry.ways)
+  contents = Contents {
+    geometry,
+    thread_count,
+    stored,
+    buckets: List.filled(hash_count, Bucket {}),
+  }
+
   proof starts_empty(contents)
   Caches { contents }
 }
@@ -91,10 +98,8 @@ inline fn Contents.load(edit self, thread: ThreadId, line: Int) -> Bool {
   claim @has_loaded(old self, thread, line)
   claim result == not (old self).has(thread, line)
 
-  first = @first_way(thread, line)
   proof row_fits(self, thread, line % @geometry.sets)
-  if @lines[first] == line { return false }
-  evicted = move_to_front(edit @lines[first..first + @geometry.ways], line)
+  evicted = @stored.move_to_front(@set_for(thread, line), line)
   if evicted != line { @record_fetch(thread, line, evicted) }
   proof load_keeps_rules(old self, self, thread, line, evicted)
   evicted != line
@@ -102,7 +107,7 @@ inline fn Contents.load(edit self, thread: ThreadId, line: Int) -> Bool {
 
 inline fn Contents.record_fetch(edit self, thread: ThreadId, line: Int, evicted: Int) {
   proved require @thread_count == 1 or @buckets.size > 0
-  claim @lines == old @lines and @is_shaped_like(old self)
+  claim identical(@stored, old @stored) and @is_shaped_like(old self)
   claim if @thread_count == 1 {
     @buckets == old @buckets
   } else {
@@ -118,24 +123,6 @@ inline fn Contents.record_fetch(edit self, thread: ThreadId, line: Int, evicted:
 }
 
 inline fn suspect_bit(thread: ThreadId) -> u64 { u64(1) << (thread % 64) }
-
-// Returns the line itself if the set had it, and otherwise what fell off the end.
-inline fn move_to_front(edit ways: [Int], line: Int) -> Int {
-  proved require ways.size > 0
-  claim ways == promoted(old ways, line) and result == (old ways)[reused_way(old ways, line)]
-
-  var carried = line
-  for at, edit way in ways {
-    invariant at <= reused_way(old ways, line) + 1
-      and (at == ways.size or at <= reused_way(old ways, line))
-    invariant carried == if at == 0 { line } else { (old ways)[at - 1] }
-
-    carried = replace(edit way, carried)
-    if carried == line { break }
-  }
-
-  carried
-}
 
 // Takes a line that the writer has. Returns how many copies it removed.
 inline fn Contents.invalidate_others(edit self, writer: ThreadId, line: Int) -> Int {
@@ -202,26 +189,15 @@ inline fn Contents.remove_copy(edit self, thread: ThreadId, line: Int, hash: Int
   claim @has_removed(old self, thread, line)
   claim result == (old self).has(thread, line)
 
-  first = @first_way(thread, line)
   proof row_fits(self, thread, line % @geometry.sets)
-  had_it = remove(edit @lines[first..first + @geometry.ways], line)
+  had_it = @stored.remove(@set_for(thread, line), line)
   if had_it { @buckets[hash].copies -= 1 }
   proof removal_keeps_rules(old self, self, thread, line)
   had_it
 }
 
-// Returns whether the set had the line. The gap goes to the end, where the next fetch fills it.
-inline fn remove(edit ways: [Int], line: Int) -> Bool {
-  claim ways == removed_from(old ways, line) and result == (old ways).has(line)
-
-  found = ways.find(line) else return false
-  for way in found..ways.size - 1 { ways[way] = ways[way + 1] }
-  ways[ways.size - 1] = no_line
-  true
-}
-
-inline fn Contents.first_way(self, thread: ThreadId, line: Int) -> Int {
-  ((line & (@geometry.sets - 1)) * @thread_count + thread) * @geometry.ways
+inline fn Contents.set_for(self, thread: ThreadId, line: Int) -> Int {
+  (line & (@geometry.sets - 1)) * @thread_count + thread
 }
 
 // The factor is 2^64 over the golden ratio.

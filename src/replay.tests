@@ -74,10 +74,10 @@ test "the counts are those of the plain replay, with more than 8 ways" (seed: u6
     == plain.replay(case.declared, case.text, machine, divided)
 }
 
-test "the counts are those of the plain replay, with full sets of up to 200 ways" (seed: u64) {
+test "the counts are those of the plain replay, with full sets of up to 300 ways" (seed: u64) {
   var rng = random.new(seed)
   declared = record_of("char a;")
-  machine = machine_of(1 << rng.below(2), 9 + rng.below(192), 1)
+  machine = machine_of(1 << rng.below(2), 9 + rng.below(292), 1)
   spread = 1 + rng.below(4 * machine.geometry.lines())
   thread_count = 1 + rng.below(3)
   text = List

@@ -14,6 +14,7 @@ import ./record { Record }
 import ./replay { Machine }
 import ./sample
 import ./segment { Segment }
+import ./sets
 import ./trace { Trace }
 
 // A multiple of the usual budget.
@@ -198,8 +199,9 @@ fn work_per_trial(judging: Judge) -> Int {
   work_on_each_field =
     work_per_field + judging.declared.fields.size / 4 + judging.traced.touched_count / 64
 
-  // A touch may search its own set, and those of a 64th of the other threads.
-  ways_searched = geometry.ways * (1 + thread_count / 64)
+  // A touch may search its own set, and those of a 64th of the other threads. A long set takes
+  // about as long as the longest one that's searched.
+  ways_searched = min(geometry.ways, sets.max_searched_ways) * (1 + thread_count / 64)
   all_touches * ways_searched.ceil_div(ways_per_touch)
     + actions.sum(action => action.fields.size) * work_per_action_field
     + judging.declared.fields.size * work_on_each_field

@@ -6,8 +6,8 @@ spec fn Contents.ways(self, thread: Int, set: Int) -> [Int] {
   opaque
 
   start = @start(thread, set)
-  if 0 <= start <= @lines.size - @geometry.ways {
-    @lines[start..start + @geometry.ways]
+  if 0 <= start <= @stored.lines.size - @geometry.ways {
+    @stored.lines[start..start + @geometry.ways]
   } else {
     []
   }
@@ -28,14 +28,16 @@ spec fn Contents.has(self, thread: Int, line: Int) -> Bool {
 }
 
 spec fn Contents.is_shaped(self) -> Bool {
-  @lines.size == @geometry.sets * @geometry.ways * @thread_count
+  @stored.lines.size == @geometry.sets * @geometry.ways * @thread_count
+    and @stored.ways == @geometry.ways
     and (@thread_count <= 1 or @buckets.size > 0)
 }
 
 spec fn Contents.is_shaped_like(self, other: Contents) -> Bool {
   @geometry == other.geometry
     and @thread_count == other.thread_count
-    and @lines.size == other.lines.size
+    and @stored.lines.size == other.stored.lines.size
+    and @stored.ways == other.stored.ways
     and @buckets.size == other.buckets.size
 }
 
@@ -57,7 +59,9 @@ spec fn is_suspect(suspects: u64, thread: Int) -> Bool {
 }
 
 spec fn Contents.counts_copies(self) -> Bool {
-  every hash, bucket in @buckets { bucket.copies == copies_in(@lines, hash, @buckets.size) }
+  every hash, bucket in @buckets {
+    bucket.copies == copies_in(@stored.lines, hash, @buckets.size)
+  }
 }
 
 spec fn Contents.suspects_holders(self) -> Bool {
@@ -98,19 +102,19 @@ pub spec fn shows(ways: [Int], lines: [Int], size: Int) -> Bool {
     }
 }
 
-spec fn reused_way(ways: [Int], line: Int) -> Int {
+pub spec fn reused_way(ways: [Int], line: Int) -> Int {
   ways.find_where(way => way == line) else ways.size - 1
 }
 
-spec fn promoted(ways: [Int], line: Int) -> [Int] {
+pub spec fn promoted(ways: [Int], line: Int) -> [Int] {
   if ways.size == 0 { [] } else { [line] + ways.without(reused_way(ways, line)) }
 }
 
-spec fn removed_from(ways: [Int], line: Int) -> [Int] {
+pub spec fn removed_from(ways: [Int], line: Int) -> [Int] {
   if ways.find_where(way => way == line) is some(at) { ways.without(at) + [no_line] } else { ways }
 }
 
-proof fn ways_follow_rules(ways: [Int], lines: [Int], line: Int) {
+pub proof fn ways_follow_rules(ways: [Int], lines: [Int], line: Int) {
   require shows(ways, lines, ways.size), ways.size > 0, line >= 0
   claim (any way in ways { way == line }) == any each in lines { each == line }
   claim shows(promoted(ways, line), after_use(lines, line, ways.size), ways.size)
@@ -124,9 +128,9 @@ proof fn ways_follow_rules(ways: [Int], lines: [Int], line: Int) {
 
 proof fn row_fits(contents: Contents, thread: Int, set: Int) {
   require contents.is_shaped(), contents.is_place(thread, set)
-  claim 0 <= contents.start(thread, set) <= contents.lines.size - contents.geometry.ways
+  claim 0 <= contents.start(thread, set) <= contents.stored.lines.size - contents.geometry.ways
   claim contents.ways(thread, set)
-    == contents.lines[
+    == contents.stored.lines[
       contents.start(thread, set)..contents.start(thread, set) + contents.geometry.ways
     ]
 }
@@ -143,8 +147,9 @@ spec fn Contents.is_spliced(self, before: Contents, thread: Int, set: Int, ways:
   start = before.start(thread, set)
   @is_shaped_like(before)
     and ways.size == before.geometry.ways
-    and 0 <= start <= before.lines.size - ways.size
-    and @lines == before.lines[..start] + ways + before.lines[start + ways.size..]
+    and 0 <= start <= before.stored.lines.size - ways.size
+    and @stored.lines
+      == before.stored.lines[..start] + ways + before.stored.lines[start + ways.size..]
 }
 
 // The same, as the sets see it.
@@ -168,8 +173,8 @@ proof fn splice_changes_one_set(
     after.is_spliced(before, thread, set, ways)
   claim after.has_changed(before, thread, set, ways)
   claim every hash in 0..before.buckets.size {
-    copies_in(after.lines, hash, before.buckets.size)
-      == copies_in(before.lines, hash, before.buckets.size)
+    copies_in(after.stored.lines, hash, before.buckets.size)
+      == copies_in(before.stored.lines, hash, before.buckets.size)
         + copies_in(ways, hash, before.buckets.size)
         - copies_in(before.ways(thread, set), hash, before.buckets.size)
   }
@@ -201,22 +206,25 @@ proof fn only_copy(contents: Contents, thread: Int, line: Int) {
     0 <= thread < contents.thread_count,
     line >= 0,
     contents.has(thread, line)
-  claim copies_in(contents.lines, hash_of(line, contents.buckets.size), contents.buckets.size) > 1
-    or contents.is_alone(thread, line)
+  claim copies_in(
+    contents.stored.lines,
+    hash_of(line, contents.buckets.size),
+    contents.buckets.size,
+  ) > 1 or contents.is_alone(thread, line)
 
   (set, size) = (contents.set_of(line), contents.buckets.size)
   prove every t in 0..contents.thread_count {
     every s in 0..contents.geometry.sets {
       every k, way in contents.ways(t, s) {
         if t != thread and way != no_line and hash_of(way, size) == hash_of(line, size) {
-          copies_in(contents.lines, hash_of(line, size), size) > 1
+          copies_in(contents.stored.lines, hash_of(line, size), size) > 1
         }
       }
     }
   } by {
     rows_are_apart(contents, thread, set, t, s)
     theirs = contents.start(t, s) + k
-    prove contents.lines[theirs] == way
+    prove contents.stored.lines[theirs] == way
   }
 }
 
@@ -277,7 +285,7 @@ spec fn Contents.sharers(self, writer: Int, line: Int) -> Int {
 }
 
 proof fn starts_empty(contents: Contents) {
-  require contents.is_shaped(), every line in contents.lines { line == no_line }
+  require contents.is_shaped(), every line in contents.stored.lines { line == no_line }
   require every bucket in contents.buckets { bucket.copies == 0 }
   claim contents.follow([])
 }
@@ -450,7 +458,7 @@ proof fn touch_follows_rules(
   require if next.is_write {
     after.has_invalidated(loaded, next.thread, next.line)
   } else {
-    after == loaded
+    identical(after, loaded)
   }
 
   claim after.follow(touches + [next])
@@ -467,7 +475,7 @@ proof fn touch_follows_rules(
 // When a bucket's only copy is the writer's, its other suspects can be forgotten.
 proof fn forgetting_keeps_rules(before: Contents, after: Contents, writer: ThreadId, line: Int) {
   require before.can_touch(writer, line), before.has(writer, line), before.thread_count > 1
-  require after.is_shaped_like(before), after.lines == before.lines
+  require after.is_shaped_like(before), after.stored.lines == before.stored.lines
   require every hash, bucket in after.buckets {
     bucket.copies == before.buckets[hash].copies
       and bucket.suspects
