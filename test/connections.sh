@@ -15,6 +15,17 @@ STET_CORES=1 "$PROGRAM" "$bench/connection.h" trace --max-parts 3 | diff limited
 division=$(sed -n 's/^Division: //p' limited)
 "$PROGRAM" "$bench/connection.h" trace --max-parts 3 --replay "$division" | diff limited -
 
+# Takes options, and prints the saving in tenths of a percent.
+saving() {
+  "$PROGRAM" "$bench/connection.h" trace "$@" |
+    sed -n 's/^Recommended: this division costs \([0-9]*\)\.\([0-9]\)% less\.$/\1\2/p'
+}
+
+# The default cache's division saves this much with these caches.
+test "$(saving --cache 256K)" -ge 317
+test "$(saving --cache 1M)" -ge 293
+test "$(saving --cache 4M)" -ge 280
+
 # Spacing means nothing. This much of the load is enough for the search to spend its whole budget.
 head -n 300000 trace > tidy
 awk 'BEGIN { state = 1 } {
