@@ -125,7 +125,7 @@ An instance is a position in the record's array, and a thread is any word. Each 
 
 There's no prefetcher, shared cache or charge for allocating a row, so measure the real program after you change it.
 
-The search runs on a sample of a long trace, and can miss the best division. Its best few are then replayed on the whole trace.
+The search runs on a sample of a long trace, and can miss the best division. Its best few are then replayed on the whole trace. A cache of more than 32 KiB needs a longer sample, which leaves time for fewer trials. So the search is then also run for a 32 KiB, 8-way cache with your line size, if those lines fit, and its best few are replayed with your cache too. A higher `--effort` may still find more.
 
 ## Speed
 bench/ has a server's record of 60 fields, and a trace of it with 10 million lines (400 MB). On four cores, a search and then a `--replay` of its answer take about 1.4 seconds together, and 60 MB:
@@ -136,8 +136,9 @@ bench/ has a server's record of 60 fields, and a trace of it with 10 million lin
 Memory grows by about four bytes a line, and a file is read faster than a pipe. These take longer:
 - A trace in which threads often take lines from each other, since fewer divisions can be ruled out without replaying them. With five times the invalidations, that load takes about 3 seconds.
 - A trace whose lines seldom repeat. With each line's fields picked at random, it takes about 4 seconds and 400 MB.
-- A `--max-parts` that the usual answer is over, since a second search follows the first. That load's search then takes two or three times as long.
-- More than 8 ways, 32 threads or 4 GiB of arrays, which need a replay that's four to eight times as slow. That slows further as the ways grow to 128, where it takes about twice as long as with 16, and then stays there. With `--cache 1M`, that load's `--replay` takes about 1.2 seconds with 16 ways and 2 with 16,384, and its search about 20 and 27.
+- A `--max-parts` that the usual answer is over, since a search within it and one for the order of fields follow the first. That load's search then takes about three times as long.
+- A larger cache. That load's search takes about 2.5 seconds with `--cache 256K`, and 4 with `--cache 4M`.
+- More than 8 ways, 32 threads or 4 GiB of arrays, which need a replay that's four to eight times as slow. That slows further as the ways grow to 128, where it takes about twice as long as with 16, and then stays there. With `--cache 1M`, that load's `--replay` takes about 1.2 seconds with 16 ways and 2 with 16,384, and its search about 25 and 30.
 
 A Lackey log of the demo with 14 million lines takes about 0.2 seconds, and one of 10 million lines that all touch bench/'s record takes under a second. With addresses, memory grows by visit and not by line, so one `M` that covers 1,000 records counts 2,000 times. Accesses that seldom repeat their place in the record cost more: 10 million `M` lines at random places in a 64 KiB field take about 2 seconds and 1 GB.
 
@@ -183,4 +184,6 @@ It's checked as the program runs that each line's thread has a cache, and that a
 - Both of those comparisons try each partition in just one order, with the most aligned fields first, and with no index.
 - That the limit is blamed only when it's too low to separate threads, and always then on small records, is compared with trying every partition, with random writers and pins.
 - The order of fields under a limit: with up to five fields in one part, it's compared with every order. Larger records have to cost no more than with each loop's fields together. Another order is shown only if it costs less.
+- That a larger cache's advice costs no more, in that cache, than the default cache's does: on bench/'s load, and on generated records.
+- That very many ways take only a few times as long as 16: scripts time hits, evictions and invalidations, and allow eight times as long and 8 seconds more.
 - The search's shortcuts change no answer: it's compared with one that replays every trial in full, in order. A trace's spacing doesn't change the sample that it's given.

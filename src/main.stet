@@ -145,32 +145,47 @@ fn run(options: Options) {
 
     report.report(declared, traced, machine, original, Outcome { divided, counts }, max_parts)
   } else {
-    proposals = search.propose(declared, traced, machine, options.effort, cores.count())
-    var chosen = advice.choose(declared, traced, machine, proposals), is_too_low = false
+    effort = options.effort
+    own = search.propose(declared, traced, machine, effort, cores.count())
+    stand_in = search.stand_in_for(machine)
+    borrowed = if stand_in is some(smaller) {
+      search.propose(declared, traced, smaller, effort, cores.count())
+    } else {
+      List<Division>()
+    }
+
+    var chosen = advice.choose(declared, traced, machine, own + borrowed), is_too_low = false
 
     // A limit would send the search another way, so it's only used once the answer has broken it.
     if chosen.better is some(outcome) and outcome.divided.parts.size > max_parts {
-      fewer = search.propose(
-        declared,
-        traced,
-        machine,
-        options.effort,
-        cores.count(),
-        max_parts,
-        proposals,
-      )
+      var proposals = propose_again(declared, traced, machine, effort, max_parts, own)
+      if stand_in is some(smaller) {
+        proposals.append(propose_again(declared, traced, smaller, effort, max_parts, borrowed))
+      }
 
-      // Another order may add padding, so it goes last, where it's chosen only if it costs less.
-      reordered = search.reorder(declared, traced, machine, options.effort, max_parts, fewer)
-      chosen = advice.choose(declared, traced, machine, fewer + proposals + reordered, max_parts)
-      is_too_low =
-        chosen.better is none and merging.is_too_low(declared, traced, max_parts, options.effort)
+      chosen = advice.choose(declared, traced, machine, proposals, max_parts)
+      is_too_low = chosen.better is none and merging.is_too_low(declared, traced, max_parts, effort)
     }
 
     report.report(declared, traced, machine, chosen.original, chosen.better, max_parts, is_too_low)
   }
 
   print(text)
+}
+
+// Adds proposals that are within the limit to the earlier ones.
+fn propose_again(
+  declared: Record,
+  traced: Trace,
+  machine: Machine,
+  effort: Effort,
+  max_parts: PartLimit,
+  earlier: [Division],
+) -> List<Division> {
+  fewer = search.propose(declared, traced, machine, effort, cores.count(), max_parts, earlier)
+
+  // Another order may add padding, so it goes last, where it's chosen only if it costs less.
+  fewer + earlier + search.reorder(declared, traced, machine, effort, max_parts, fewer)
 }
 
 fn print(text: Str) {

@@ -1255,3 +1255,16 @@ test "another order of the fields is shown only if it costs less" (seed: u64) wi
     notation.parse(declared, after_label(report_on(case, "--max-parts {limit}"), "Division: "))
   expect named == usual or cost_of(case, named) < cost_of(case, usual)
 }
+
+test "a larger cache gets its own counts, and advice as cheap as the default cache's" (seed: u64)
+    with scenarios {
+  var rng = random.new(seed), case = priced_case(edit rng)
+  case.machine.geometry = Geometry { sets: 64, ways: 8, line_bytes: 64 }
+  usual = notation.parse(case.declared, after_label(report_on(case, ""), "Division: "))
+
+  case.machine.geometry = Geometry { sets: 1024, ways: 1, line_bytes: 64 }
+  shown = report_on(case, "")
+  named = notation.parse(case.declared, after_label(shown, "Division: "))
+  expect last_cost(shown) == cost_of(case, named)
+  expect last_cost(shown) <= cost_of(case, usual)
+}

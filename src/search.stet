@@ -4,6 +4,7 @@
 import parallel
 import random
 import ./advice { PartLimit, no_limit }
+import ./cache { Geometry }
 import ./climb { Climber }
 import ./division { Division, Part }
 import ./grouping { Bundle, Visits }
@@ -39,6 +40,10 @@ const window_count = 64
 const min_window_size = 4096
 const window_steps_per_line = 8
 
+// The default cache, which is the largest that the shortest windows can fill.
+const stand_in_bytes = 32 << 10
+const stand_in_ways = 8
+
 // On a shorter sample, measuring a floor takes about as long as the replay that it might save.
 const min_steps_for_floors = 4096
 
@@ -48,7 +53,7 @@ const max_fields_for_floors = 512
 // Under a limit, the search also starts at random up to this many times.
 const random_starts = 64
 
-// With the original, that's eight replays of the whole trace, if there's no limit on parts.
+// Each of these takes a replay of the whole trace.
 const shortlist_size = 7
 const reordered_shortlist_size = 3
 
@@ -95,6 +100,14 @@ pub fn propose(
   }
 
   shortlist
+}
+
+// A large cache needs a long sample, so its budget buys few trials, and its search stops early.
+// What suits a small cache usually suits it too, so this gives a small one to search as well.
+pub fn stand_in_for(machine: Machine) -> Machine? {
+  line_bytes = machine.geometry.line_bytes
+  if machine.geometry.lines() * line_bytes <= stand_in_bytes { return none }
+  Machine { ..machine, geometry: try Geometry.of(stand_in_bytes, stand_in_ways, line_bytes) }
 }
 
 // Takes what a search within a limit proposed, and returns the most promising orders of their
