@@ -103,6 +103,20 @@ fn run(options: Options) {
     }
   }
 
+  // Nor is a better order of the fields.
+  claim before report.report(declared, traced, machine, original, shown, max_parts, _) {
+    every search.reorder returned proposals {
+      advice.none_is_cheaper(
+        declared,
+        traced,
+        machine,
+        proposals,
+        max_parts,
+        shown?.counts else original,
+      )
+    }
+  }
+
   // Advice that keeps to the limit without being told of it is shown as it is.
   claim before report.report(_, _, _, original, shown, limit, _) {
     if options.replay is none {
