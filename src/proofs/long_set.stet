@@ -45,5 +45,4 @@ proof fn gap_drops_line(before: [Int], after: [Int], at: Int) {
   claim newest_first(after) == dropped(newest_first(before), before[at])
 
   reads_in_halves(before[..at + 1], before[at + 1..])
-  reads_in_halves(before[..at] + [no_line], before[at + 1..])
 }
