@@ -138,7 +138,7 @@ Memory grows by about four bytes a line, and a file is read faster than a pipe. 
 - A trace whose lines seldom repeat. With each line's fields picked at random, it takes about 4 seconds and 400 MB.
 - A `--max-parts` that the usual answer is over, since a search within it and one for the order of fields follow the first. That load's search then takes about three times as long.
 - A larger cache. That load's search takes about 2.5 seconds with `--cache 256K`, and 4 with `--cache 4M`.
-- More than 8 ways, 32 threads or 4 GiB of arrays, which need a replay that's four to eight times as slow. That slows further as the ways grow to 128, where it takes about twice as long as with 16, and then stays there. With `--cache 1M`, that load's `--replay` takes about 1.2 seconds with 16 ways and 2 with 16,384, and its search about 25 and 30.
+- More than 8 ways, 32 threads or 4 GiB of arrays, which need a replay that's three to eight times as slow. With 128 ways it takes about twice as long as with 16, and more ways than that add little. With `--cache 1M`, that load's `--replay` takes about 1.2 seconds with 16 ways and 2 with 16,384, and its search about 25 and 30.
 
 A Lackey log of the demo with 14 million lines takes about 0.2 seconds, and one of 10 million lines that all touch bench/'s record takes under a second. With addresses, memory grows by visit and not by line, so one `M` that covers 1,000 records counts 2,000 times. Accesses that seldom repeat their place in the record cost more: 10 million `M` lines at random places in a 64 KiB field take about 2 seconds and 1 GB.
 
@@ -155,7 +155,7 @@ The proofs start once the record, the trace and the options have been read, and 
 - It has no more parts than `--max-parts` allows.
 - If any proposal keeps all of those rules, the cheapest such is recommended. A better division, or a better order of fields, may never be proposed, so "Keep the original" doesn't mean that there's none.
 - `--max-parts` changes nothing in a report that's already within it. What's proved is that the run's first answer is kept if it fits. That a run without the option gives that same answer is only tested.
-- The verdict says "Recommended" exactly when the division costs less than the original, and keeps the rules above on pins, threads, indexes and the number of parts. That goes for `--replay` too.
+- The verdict says "Recommended" exactly when the division costs less than the original, and keeps the rules above on pins, threads, indexes and the number of parts. That goes for `--replay` too. That a limit really is too low when the verdict says so is only tested.
 
 **The counts,** for a search and for `--replay`:
 - The accesses, index reads, lines fetched and invalidations are those of the model above, for the whole trace, whether the fast replay or the slower one is used. src/replay_rules.stet and src/cache_rules.stet state that model, with no shortcuts.

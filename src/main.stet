@@ -187,7 +187,7 @@ fn run(options: Options) {
   print(text)
 }
 
-// Adds proposals that are within the limit to the earlier ones.
+// Returns the earlier proposals, along with new ones that are within the limit.
 fn propose_again(
   declared: Record,
   traced: Trace,
