@@ -22,6 +22,12 @@ pub fn trace_of(declared: Record, text: Str, limits: SegmentLimits = SegmentLimi
   Trace(declared, builder.finish())
 }
 
+// The lines of a loop that does one thing, such as "t r x y", to each instance from `from` up to
+// `to`.
+pub fn loop_over(from: Int, to: Int, action: Str) -> Text {
+  List.filled_by(to - from, n => "{from + n} {action}\n").join("")
+}
+
 pub fn steps_of(piece: Segment) -> List<Step> {
   var steps = List<Step>()
   piece.all_steps(step => steps.push(step))

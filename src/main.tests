@@ -1,16 +1,19 @@
 // These tests run the real main on a simulated machine.
 import random
 import server/scenarios { CommandResult, run_command }
-import ./helpers { AddressCase, Case, random_addresses, random_case, random_division }
+import ./helpers { AddressCase, Case, loop_over, random_addresses, random_case, random_division }
 import ./plain
 import ./plain_trace
 
 const ship = "struct Ship \{ float x; char name[120]; float y; };\n#pragma pin(x, y)\n"
 
-fn sweep() -> Text { List.filled_by(64, n => "{n} main r x y\n").join("") }
-
 fn with_tool(scene: fn()) {
-  scenarios.run(main, autostart: false, files: [("ship.h", ship), ("sweep", sweep())], scene)
+  scenarios.run(
+    main,
+    autostart: false,
+    files: [("ship.h", ship), ("sweep", loop_over(0, 64, "main r x y"))],
+    scene,
+  )
 }
 
 fn refusal(exit_code: u8, message: Str) -> CommandResult {
@@ -21,7 +24,8 @@ test "a given division is replayed, from a file or standard input" with scenario
   with_tool(() => {
     shown = run_command("ship.h sweep --replay 'x y | name'")
     expect shown.exit_code == 0 and shown.stdout.contains("\nlines fetched         128        8\n")
-    expect run_command("ship.h - --replay 'x y | name'", input: sweep()) == shown
+    expect run_command("ship.h - --replay 'x y | name'", input: loop_over(0, 64, "main r x y"))
+      == shown
   })
 }
 
@@ -72,10 +76,8 @@ fn verdict_on(divided: Str, text: Str, pins: Str = "", options: Str = "") -> Tex
   shown.split_text("\n\n").list()[1]
 }
 
-fn each_instance(action: Str) -> Text { List.filled_by(64, n => "{n} {action}\n").join("") }
-
 test "--replay doesn't recommend rivals in one part, unless they're pinned" with scenarios {
-  text = each_instance("one w a") + each_instance("two w b")
+  text = loop_over(0, 64, "one w a") + loop_over(0, 64, "two w b")
   expect verdict_on("a b | big", text)
     == "Not recommended: this division costs 86.0% less, but different threads write a and b."
   expect verdict_on("a b | big", text, "#pragma pin(a, b)")
@@ -83,10 +85,10 @@ test "--replay doesn't recommend rivals in one part, unless they're pinned" with
 }
 
 test "--replay recommends an index only for a rare part" with scenarios {
-  expect verdict_on("a @ | b big", each_instance("t r a"))
+  expect verdict_on("a @ | b big", loop_over(0, 64, "t r a"))
     == "Not recommended: this division costs 82.9% less,"
       + " but a is behind an index, in a part that 64 of 64 instances touch."
-  expect verdict_on("a | big b @", each_instance("t r a"))
+  expect verdict_on("a | big b @", loop_over(0, 64, "t r a"))
     == "Not recommended: this division costs 91.4% less,"
       + " but big is behind an index, in a part that 0 of 64 instances touch."
 }
@@ -685,12 +687,10 @@ test "a warning hides no mistake, and counts as a line" with scenarios {
 
 const accounts = "struct R \{ uint8_t state; uint16_t name[60]; uint32_t key; uint64_t total; };"
 
-fn over(from: Int, to: Int, action: Str) -> Text {
-  List.filled_by(to - from, n => "{from + n} {action}\n").join("")
-}
-
 fn accounts_trace() -> Text {
-  over(0, 24, "t r key").repeat(2) + over(0, 8, "t w total") + over(8, 24, "t r state")
+  loop_over(0, 24, "t r key").repeat(2)
+    + loop_over(0, 8, "t w total")
+    + loop_over(8, 24, "t r state")
 }
 
 test "a report that's within the limit isn't changed by it" with scenarios {
@@ -775,7 +775,7 @@ test "--replay prices a division that's over the limit, but doesn't recommend it
 }
 
 test "a part behind an index counts, but the index's array doesn't" with scenarios {
-  text = over(0, 8, "t r key") + "5 t r name\n"
+  text = loop_over(0, 8, "t r key") + "5 t r name\n"
   expected = """
     Record: R, with 2 fields in 128 bytes
     Trace:  9 accesses to 8 instances by 1 thread
@@ -813,8 +813,8 @@ test "a part behind an index counts, but the index's array doesn't" with scenari
 
 test "the limit changes no verdict of --replay but Recommended" with scenarios {
   (divided, text, ending) = each(
-    ("a b | big", each_instance("one w a") + each_instance("two w b"), "write a and b."),
-    ("a @ | b big", each_instance("t r a"), "64 of 64 instances touch."),
+    ("a b | big", loop_over(0, 64, "one w a") + loop_over(0, 64, "two w b"), "write a and b."),
+    ("a @ | b big", loop_over(0, 64, "t r a"), "64 of 64 instances touch."),
     ("a b | big", "0 t r a b big[0]", "more."),
     ("a b | big", "", "the same."),
   )
@@ -825,7 +825,7 @@ test "the limit changes no verdict of --replay but Recommended" with scenarios {
 
 test "a limit that isn't a whole number from 1 up is a wrong option" with scenarios {
   limit = each("0", "0".repeat(30), "-1", "+2", "1.5", "2.0", "1e3", "0x2", "1_0", " 2", "two", "")
-  expect run_with(keyed, over(0, 8, "t r key"), "run.trace --max-parts '{limit}'")
+  expect run_with(keyed, loop_over(0, 8, "t r key"), "run.trace --max-parts '{limit}'")
     == refusal(2, "--max-parts takes a whole number from 1 up")
 }
 
@@ -893,7 +893,7 @@ test "a limit of one part reorders the fields" with scenarios {
     Division: b c a
 
     """
-  expect run_with(header, over(0, 16, "t r a b c"), "run.trace --max-parts 1")
+  expect run_with(header, loop_over(0, 16, "t r a b c"), "run.trace --max-parts 1")
     == CommandResult { stdout: expected }
 }
 
@@ -923,13 +923,13 @@ test "the original is kept if nothing within the limit beats it" with scenarios 
     Division: key name
 
     """
-  expect run_with(keyed, over(0, 8, "t r key"), "run.trace --max-parts 1")
+  expect run_with(keyed, loop_over(0, 8, "t r key"), "run.trace --max-parts 1")
     == CommandResult { stdout: expected }
 }
 
 test "the limit doesn't put rivals in one part, unless they're pinned" with scenarios {
   header = "struct R \{ uint8_t a; double b; uint16_t c; };\n"
-  text = over(0, 16, "one w a") + over(0, 16, "two w c")
+  text = loop_over(0, 16, "one w a") + loop_over(0, 16, "two w c")
   expect run_with(header, text, "run.trace --max-parts 1").stdout.contains("\nKeep the original")
   expect run_with(header + "#pragma pin(a, c)", text, "run.trace --max-parts 1").stdout
     .ends_with("\nDivision: b c a\n")
@@ -1084,7 +1084,7 @@ test "two pins that the same two threads write need a part each" with scenarios 
   header = "struct R \{ long a, b, c, d; char idle[96]; };\n#pragma pin(a, b)\n#pragma pin(c, d)"
   expect run_with(
     header,
-    over(0, 64, "x w a c") + over(0, 64, "y w b d"),
+    loop_over(0, 64, "x w a c") + loop_over(0, 64, "y w b d"),
     "run.trace --max-parts 1",
   ).stdout.contains("\nKeep the original: the limit of 1 is too low")
 }
@@ -1095,10 +1095,14 @@ test "a limit of one part brings together the fields that are used together" wit
   (members, text, most) = each(
     (
       "char a[32], b[32], c[32], d[32];",
-      over(0, 5000, "t r a c") + over(0, 5000, "t r b d"),
+      loop_over(0, 5000, "t r a c") + loop_over(0, 5000, "t r b d"),
       420_000,
     ),
-    ("long a; long cold[15]; int b; char name[124];", over(0, 1000, "t r a b").repeat(2), 84_000),
+    (
+      "long a; long cold[15]; int b; char name[124];",
+      loop_over(0, 1000, "t r a b").repeat(2),
+      84_000,
+    ),
   )
 
   expect last_cost(run_with("struct R \{ {members} };", text, "run.trace --max-parts 1").stdout)
@@ -1107,7 +1111,10 @@ test "a limit of one part brings together the fields that are used together" wit
 
 test "the cheapest order may not begin with the busiest field" with scenarios {
   header = "struct R \{ char a[24]; char b[32]; char c[24]; char d[40]; };"
-  text = over(0, 12, "t r a c") + over(12, 18, "t r b d") + over(18, 25, "t r b") + "27 t r a\n"
+  text = loop_over(0, 12, "t r a c")
+    + loop_over(12, 18, "t r b d")
+    + loop_over(18, 25, "t r b")
+    + "27 t r a\n"
   expected = """
     Record: R, with 4 fields in 120 bytes
     Trace:  44 accesses to 26 instances by 1 thread
@@ -1140,7 +1147,7 @@ test "the cheapest order may not begin with the busiest field" with scenarios {
 
 test "under a limit, a less aligned field may come first" with scenarios {
   header = "struct R \{ long a; long cold[9]; int b; char name[116]; };"
-  text = over(0, 7, "t r a b") + "0 t r name\n3 t r cold\n"
+  text = loop_over(0, 7, "t r a b") + "0 t r name\n3 t r cold\n"
   expected = """
     Record: R, with 4 fields in 200 bytes
     Trace:  16 accesses to 7 instances by 1 thread
@@ -1218,7 +1225,7 @@ fn grouped_case(edit rng: random.Rng) -> (Case, Division) {
 
     names = " l{group} i{group} s{group} c{group}"
     order.add(names)
-    if group < 3 or rng.below(2) == 0 { text.add(over(0, 40, "t r{names}")) }
+    if group < 3 or rng.below(2) == 0 { text.add(loop_over(0, 40, "t r{names}")) }
   }
 
   rng.shuffle(edit members)

@@ -1,10 +1,10 @@
-import ./helpers { machine_of, record_of, trace_of }
+import ./helpers { loop_over, machine_of, record_of, trace_of }
 import ./notation
 
 // Returns the best order that's found for one part, which a loop reads these fields of.
 fn best_order(members: Str, names: Str, budget: Int) -> Text? {
   declared = record_of(members)
-  traced = trace_of(declared, List.filled_by(64, n => "{n} t r {names}\n").join(""))
+  traced = trace_of(declared, loop_over(0, 64, "t r {names}"))
   judging = Judge(declared, traced, traced.segments[0], machine_of(4, 4, 64), false, max_parts: 1)
   improve(judging, [division.original(declared)], budget)
     .min_by(each => each.score)

@@ -1,12 +1,13 @@
 import random
 import ./division { Part }
-import ./helpers { machine_of, random_case, random_division, random_limits, record_of, trace_of }
+import ./helpers {
+  loop_over, machine_of, random_case, random_division, random_limits, record_of, trace_of,
+}
 import ./plain
 
 test "a loop over two small fields, counted by hand" {
   declared = record_of("int x; char name[120]; int y;")
-  traced =
-    trace_of(declared, List.filled_by(64, n => "{n} t r x y").join("\n") + "\n0 t w name name")
+  traced = trace_of(declared, loop_over(0, 64, "t r x y") + "0 t w name name")
   machine = machine_of(2, 2, 64)
   expect replay(declared, traced, machine, division.original(declared))
     == Counts { accesses: 130, index_reads: 0, fetches: 128 + 2, invalidations: 0 }

@@ -1,5 +1,5 @@
 import random
-import ./helpers { machine_of, partitions, random_case, record_of, trace_of }
+import ./helpers { loop_over, machine_of, partitions, random_case, record_of, trace_of }
 import ./moves
 import ./notation
 import ./plain
@@ -13,15 +13,13 @@ fn recommended(members: Str, text: Str, pins: Str = "") -> Text? {
   chosen.better.map(outcome => notation.format(declared, outcome.divided))
 }
 
-fn sweep(action: Str) -> Text { List.filled_by(256, n => "{n} {action}\n").join("") }
-
 fn scattered(action: Str) -> Text {
   List.filled_by(256, n => "{n * 101 % 256} {action}\n").join("")
 }
 
 test "fields that are used together get a part of their own" {
   members = "float x; char name[20]; float y; double mass; char notes[100];"
-  text = scattered("t r x y") + sweep("t r mass")
+  text = scattered("t r x y") + loop_over(0, 256, "t r mass")
   expect recommended(members, text) == "x y | mass | name notes"
   expect recommended(members, text, "#pragma pin(mass, name)") == "x y | mass name | notes"
 }
@@ -63,7 +61,7 @@ test "an array is weighed by the items that are touched" {
 test "a piece of a large field doesn't use up the budget as the whole field would" {
   declared = record_of("char big[1000000];")
   work = ["big[7]", "big"].map(name => {
-    traced = trace_of(declared, sweep("t r {name}"))
+    traced = trace_of(declared, loop_over(0, 256, "t r {name}"))
     work_per_trial(Judge(declared, traced, traced.segments[0], machine_of(4, 4, 64), false))
   })
 
@@ -72,7 +70,7 @@ test "a piece of a large field doesn't use up the budget as the whole field woul
 
 test "a record that's always used whole is kept" {
   expect recommended("long a, b, c, d;", scattered("t r a b c d")) is none
-  expect recommended("long a;", sweep("t r a")) is none
+  expect recommended("long a;", loop_over(0, 256, "t r a")) is none
   expect recommended("long a, b;", "") is none
 }
 
@@ -150,8 +148,11 @@ test "under a limit, untouched fields can share a rare part's place behind an in
 test "under a limit, busy fields are brought together, but only if that costs less" {
   members = "char tag; long a; long idle[13]; long b;"
   expect recommended_within(1, members, scattered("t r a b")) == "a b idle tag"
-  expect recommended_within(1, "char tag; long a, b; char end;", sweep("t r a b b tag end"))
-    == "a b tag end"
+  expect recommended_within(
+    1,
+    "char tag; long a, b; char end;",
+    loop_over(0, 256, "t r a b b tag end"),
+  ) == "a b tag end"
 }
 
 // The search can miss the best division, but it does in none of these fixed cases.
