@@ -5,75 +5,113 @@ import ./helpers { AddressCase, Case, loop_over, random_addresses, random_case, 
 import ./plain
 import ./plain_trace
 
-const ship = "struct Ship \{ float x; char name[120]; float y; };\n#pragma pin(x, y)\n"
+// Runs the tool on a machine that has the header in r.h, and the trace in run.trace. The trace is
+// also its standard input, if the command line asks for that.
+fn run_with(header: Str, text: Str, command_line: Str) -> CommandResult {
+  var ran = CommandResult {}
+  scenarios.run(main, autostart: false, files: [("r.h", header), ("run.trace", text)], () => {
+    ran = run_command(command_line, input: if command_line.words().has("-") { text } else { "" })
+  })
 
-fn with_tool(scene: fn()) {
-  scenarios.run(
-    main,
-    autostart: false,
-    files: [("ship.h", ship), ("sweep", loop_over(0, 64, "main r x y"))],
-    scene,
-  )
+  ran
 }
 
 fn refusal(exit_code: u8, message: Str) -> CommandResult {
   CommandResult { exit_code, stderr: "splitter: {message}\n" }
 }
 
+// Runs the tool on a case, with these options as well as those for its machine.
+fn report_on(case: Case, options: Str = "") -> Text {
+  Case { declared, text, machine, .. } = case
+  members = declared.fields.map(field => "{field.declaration};\n").join("")
+  pins = declared.pins.map(pin => pin.map(id => declared.fields[id].name).join(", "))
+  header = "struct R \{\n{members}};\n" + pins.map(pin => "#pragma pin({pin})\n").join("")
+  Geometry { sets, ways, line_bytes } = machine.geometry
+  cache = "--cache {sets * ways * line_bytes} --ways {ways} --line {line_bytes}"
+  prices = "--fetch-cost {machine.fetch_price} --invalidation-cost {machine.invalidation_price}"
+  run_with(header, text, "r.h run.trace {cache} {prices} {options}").stdout
+}
+
+// Returns the division that the tool prints for a case.
+fn advice_on(case: Case, options: Str = "") -> Division {
+  division_in(report_on(case, options), case.declared)
+}
+
+fn verdict_in(shown: Str) -> Text { shown.split_text("\n\n").list()[1] }
+
+fn division_in(shown: Str, declared: Record) -> Division {
+  notation.parse(declared, division_text(shown))
+}
+
+// The division has to be the report's last line.
+fn division_text(shown: Str) -> Text {
+  written = after_label(shown, "Division: ")
+  expect shown.ends_with("\nDivision: {written}\n")
+  written
+}
+
+// Returns the rest of the report's line that begins with the label.
+fn after_label(shown: Str, label: Str) -> Text {
+  line = shown.lines().first_where(each => each.starts_with(label)) else panic("no {label}")
+  line[label.size..]
+}
+
+// Reads the table's last column, which is that of the printed division.
+fn last_number(shown: Str, label: Str) -> Int {
+  number_in(after_label(shown, label).words().last() else "")
+}
+
+fn last_cost(shown: Str) -> Int { last_number(shown, "cost") }
+
+fn number_in(word: Str) -> Int {
+  word.replace(",", "").to_int() else panic("{word} isn't a number")
+}
+
+const ship = "struct Ship \{ float x; char name[120]; float y; };\n#pragma pin(x, y)\n"
+
+fn ship_trace() -> Text { loop_over(0, 64, "main r x y") }
+
 test "a given division is replayed, from a file or standard input" with scenarios {
-  with_tool(() => {
-    shown = run_command("ship.h sweep --replay 'x y | name'")
-    expect shown.exit_code == 0 and shown.stdout.contains("\nlines fetched         128        8\n")
-    expect run_command("ship.h - --replay 'x y | name'", input: loop_over(0, 64, "main r x y"))
-      == shown
-  })
+  shown = run_with(ship, ship_trace(), "r.h run.trace --replay 'x y | name'")
+  expect shown.exit_code == 0 and shown.stdout.contains("\nlines fetched         128        8\n")
+  expect run_with(ship, ship_trace(), "r.h - --replay 'x y | name'") == shown
 }
 
 test "the options choose the cache and the prices" with scenarios {
-  with_tool(() => {
-    options = "--cache 3K --ways 3 --line 128 --fetch-cost 10 --invalidation-cost 7"
-    shown = run_command("ship.h sweep --replay 'x y | name' {options}").stdout
-    expect shown.contains("3,072 bytes for each thread, 3-way, with 128-byte lines")
-    expect shown.contains("10 * lines fetched + 7 * invalidations")
-    expect shown.contains("\ncost                  768      168\n")
-  })
+  options = "--cache 3K --ways 3 --line 128 --fetch-cost 10 --invalidation-cost 7"
+  shown = run_with(ship, ship_trace(), "r.h run.trace --replay 'x y | name' {options}").stdout
+  expect shown.contains("3,072 bytes for each thread, 3-way, with 128-byte lines")
+  expect shown.contains("10 * lines fetched + 7 * invalidations")
+  expect shown.contains("\ncost                  768      168\n")
 }
 
 test "each mistake has its message and exit code" with scenarios {
-  with_tool(() => {
-    expect run_command("sweep sweep --replay x") == refusal(1, "sweep:1: expected a struct")
-    expect run_command("ship.h - --replay 'x y name'", input: "0 t r x\n1 t r z")
-      == refusal(1, "-:2: the record has no field z")
-    expect run_command("ship.h gone --replay 'x y name'")
-      == refusal(2, "\"gone\": no such file or folder")
-    expect run_command("ship.h sweep --replay 'x | y name'")
-      == refusal(2, "--replay: x and y are pinned together")
-    expect run_command("ship.h sweep --replay x --cache 2G")
-      == refusal(2, "--cache takes a size such as 32K, up to 1G")
-    expect run_command("ship.h sweep --replay x --ways 3") == refusal(
-      2,
-      "--line and the number of sets, --cache / (--ways * --line), must be powers of two",
-    )
-  })
+  expect run_with(ship, ship_trace(), "run.trace run.trace --replay x")
+    == refusal(1, "run.trace:1: expected a struct")
+  expect run_with(ship, "0 t r x\n1 t r z", "r.h - --replay 'x y name'")
+    == refusal(1, "-:2: the record has no field z")
+  expect run_with(ship, ship_trace(), "r.h gone --replay 'x y name'")
+    == refusal(2, "\"gone\": no such file or folder")
+  expect run_with(ship, ship_trace(), "r.h run.trace --replay 'x | y name'")
+    == refusal(2, "--replay: x and y are pinned together")
+  expect run_with(ship, ship_trace(), "r.h run.trace --replay x --cache 2G")
+    == refusal(2, "--cache takes a size such as 32K, up to 1G")
+  expect run_with(ship, ship_trace(), "r.h run.trace --replay x --ways 3") == refusal(
+    2,
+    "--line and the number of sets, --cache / (--ways * --line), must be powers of two",
+  )
 }
 
 test "a fresh replay of the recommended division prints the same report" with scenarios {
-  with_tool(() => {
-    shown = run_command("ship.h sweep")
-    expect shown.stdout.ends_with("\nDivision: x y | name\n")
-    expect run_command("ship.h sweep --replay 'x y | name'") == shown
-  })
+  shown = run_with(ship, ship_trace(), "r.h run.trace")
+  expect division_text(shown.stdout) == "x y | name"
+  expect run_with(ship, ship_trace(), "r.h run.trace --replay 'x y | name'") == shown
 }
 
 // Returns the verdict on a division of a record that has two small fields and a large one.
 fn verdict_on(divided: Str, text: Str, pins: Str = "", options: Str = "") -> Text {
-  var shown = ""
   header = "struct R \{ int a, b; char big[120]; };\n{pins}"
-  scenarios.run(main, autostart: false, files: [("r.h", header), ("trace", text)], () => {
-    shown = run_command("r.h trace --replay '{divided}' {options}").stdout
-  })
-
-  shown.split_text("\n\n").list()[1]
+  verdict_in(run_with(header, text, "r.h run.trace --replay '{divided}' {options}").stdout)
 }
 
 test "--replay doesn't recommend rivals in one part, unless they're pinned" with scenarios {
@@ -94,52 +132,24 @@ test "--replay recommends an index only for a rare part" with scenarios {
 }
 
 test "an empty trace gives no reason to divide" with scenarios {
-  with_tool(() => {
-    shown = run_command("ship.h -", input: "")
-    expect shown.exit_code == 0 and shown.stdout.contains("\nKeep the original")
-    expect shown.stdout.contains("\nstruct Ship \{\n")
-    expect shown.stdout.ends_with("\nDivision: x name y\n")
-  })
+  shown = run_with(ship, "", "r.h -")
+  expect shown.exit_code == 0 and shown.stdout.contains("\nKeep the original")
+  expect shown.stdout.contains("\nstruct Ship \{\n")
+  expect division_text(shown.stdout) == "x name y"
 }
 
 test "an unreadable record or an unknown option is refused" with scenarios {
-  with_tool(() => {
-    expect run_command("gone.h sweep") == refusal(2, "\"gone.h\": no such file or folder")
-    refused = run_command("ship.h sweep --colour")
-    expect refused.exit_code == 2 and refused.stdout.is_empty()
-  })
+  expect run_with(ship, ship_trace(), "gone.h run.trace")
+    == refusal(2, "\"gone.h\": no such file or folder")
+  refused = run_with(ship, ship_trace(), "r.h run.trace --colour")
+  expect refused.exit_code == 2 and refused.stdout.is_empty()
 }
 
 test "the help goes to standard output" with scenarios {
-  with_tool(() => {
-    shown = run_command(each("--help", "ship.h -h"))
-    expect shown.exit_code == 0 and shown.stderr.is_empty()
-    expect shown.stdout.starts_with("usage: splitter [options] RECORD TRACE\nDivides a record")
-    expect shown.stdout.ends_with("\n  -h, --help\n")
-  })
-}
-
-// Runs the tool on a case, with these options as well as those for its machine.
-fn report_on(case: Case, options: Str) -> Text {
-  Case { declared, text, machine, .. } = case
-  members = declared.fields.map(field => "{field.declaration};\n").join("")
-  pins = declared.pins.map(pin => pin.map(id => declared.fields[id].name).join(", "))
-  header = "struct R \{\n{members}};\n" + pins.map(pin => "#pragma pin({pin})\n").join("")
-  Geometry { sets, ways, line_bytes } = machine.geometry
-  cache = "--cache {sets * ways * line_bytes} --ways {ways} --line {line_bytes}"
-  prices = "--fetch-cost {machine.fetch_price} --invalidation-cost {machine.invalidation_price}"
-  var shown = ""
-  scenarios.run(main, autostart: false, files: [("r.h", header), ("trace", text)], () => {
-    shown = run_command("r.h trace {cache} {prices} {options}").stdout
-  })
-
-  shown
-}
-
-// Returns the rest of the report's line that begins with the label.
-fn after_label(shown: Str, label: Str) -> Text {
-  line = shown.lines().first_where(each => each.starts_with(label)) else panic("no {label}")
-  line[label.size..]
+  shown = run_with(ship, ship_trace(), each("--help", "r.h -h"))
+  expect shown.exit_code == 0 and shown.stderr.is_empty()
+  expect shown.stdout.starts_with("usage: splitter [options] RECORD TRACE\nDivides a record")
+  expect shown.stdout.ends_with("\n  -h, --help\n")
 }
 
 // Compares the report's table and its structs with the plain model's, and returns the costs.
@@ -202,10 +212,6 @@ fn check_structs(shown: Str, case: Case, divided: Division) {
     == plain.bytes_of_memory(case.declared, case.text, case.machine, divided)
 }
 
-fn number_in(word: Str) -> Int {
-  word.replace(",", "").to_int() else panic("{word} isn't a number")
-}
-
 fn priced_case(edit rng: random.Rng) -> Case {
   var case = random_case(edit rng, has_pieces: each(false, true))
   case.machine.fetch_price = u32(rng.below(1 << rng.below(33)))
@@ -221,7 +227,7 @@ test "--replay prints the plain model's table and verdict" (seed: u64) with scen
   max_parts = 1 + rng.below(4)
   limit = each("", "--max-parts {max_parts}")
   shown = report_on(case, "--replay '{written}' {limit}")
-  expect after_label(shown, "Division: ") == written
+  expect division_text(shown) == written
 
   costs = check_report(shown, case, [division.original(case.declared), divided])
   is_allowed = plain_trace.is_allowed(case.declared, case.text, divided)
@@ -238,8 +244,8 @@ test "a search prints the plain model's table for the division it names" (seed: 
     with scenarios {
   var rng = random.new(seed)
   case = priced_case(edit rng)
-  shown = report_on(case, "")
-  named = notation.parse(case.declared, after_label(shown, "Division: "))
+  shown = report_on(case)
+  named = division_in(shown, case.declared)
   original = division.original(case.declared)
   if shown.contains("\nKeep the original") {
     expect named == original and not shown.contains("\nRecommended: ")
@@ -248,15 +254,6 @@ test "a search prints the plain model's table for the division it names" (seed: 
     costs = check_report(shown, case, [original, named])
     expect costs[1] < costs[0] and shown.contains("\nRecommended: ")
   }
-}
-
-fn run_with(header: Str, text: Str, arguments: Str) -> CommandResult {
-  var ran = CommandResult {}
-  scenarios.run(main, autostart: false, files: [("r.h", header), ("run.trace", text)], () => {
-    ran = run_command("r.h {arguments}", input: if arguments.starts_with("-") { text } else { "" })
-  })
-
-  ran
 }
 
 const routes = """
@@ -320,13 +317,13 @@ test "a trace may name pieces of fields" with scenarios {
     Division: key | sizes | hops | grid next
 
     """
-  expect run_with(routes, text, "run.trace --replay 'key | sizes | hops | grid next'")
+  expect run_with(routes, text, "r.h run.trace --replay 'key | sizes | hops | grid next'")
     == CommandResult { stdout: expected }
 }
 
 test "a subscript out of range is a mistake in the trace" with scenarios {
   text = "0 t r sizes[255] hops[7].ttl\n0 t r grid[2][39] next\n0 t r grid[0][40]\n"
-  expect run_with(routes, text, "run.trace")
+  expect run_with(routes, text, "r.h run.trace")
     == refusal(1, "run.trace:3: expected a subscript of grid[0] from 0 to 39")
 }
 
@@ -381,7 +378,7 @@ test "a Lackey log is replayed as it is" with scenarios {
     Division: state in out | note
 
     """
-  expect run_with(padded, text, "run.trace --array 0x4a2a010,4 --replay 'state in out | note'")
+  expect run_with(padded, text, "r.h run.trace --array 0x4a2a010,4 --replay 'state in out | note'")
     == CommandResult { stdout: expected }
 }
 
@@ -436,7 +433,7 @@ test "addresses may name their threads, and an unused line adds none" with scena
     Division: hits | sent got | pad
 
     """
-  expect run_with(header, text, "- --array 7F0000,4 --replay 'hits | sent got | pad'")
+  expect run_with(header, text, "r.h - --array 7F0000,4 --replay 'hits | sent got | pad'")
     == CommandResult { stdout: expected }
 }
 
@@ -488,7 +485,7 @@ test "each visit reads an index once, and visits aren't merged" with scenarios {
     Division: id | code why @id
 
     """
-  expect run_with(header, text, "run.trace --array 1000,100 --replay 'id | code why @id'")
+  expect run_with(header, text, "r.h run.trace --array 1000,100 --replay 'id | code why @id'")
     == CommandResult { stdout: expected }
 }
 
@@ -526,12 +523,12 @@ test "an array may end at the last address" with scenarios {
     Division: sizes
 
     """
-  expect run_with(header, text, "run.trace --array fffffffffffff800,2")
+  expect run_with(header, text, "r.h run.trace --array fffffffffffff800,2")
     == CommandResult { stdout: expected }
 }
 
 test "addresses that touch no field are refused" with scenarios {
-  arguments = "run.trace --array 0x4a2a010,4"
+  arguments = "r.h run.trace --array 0x4a2a010,4"
   text = each("I  04a2a010,3\n L 1fff000668,8\n S 04a2a011,4\n", "L 10,4", "M 4a2a011,7")
   expect run_with(padded, text, arguments) == refusal(1, "run.trace: no access touches a field")
 }
@@ -546,12 +543,12 @@ test "a log that was made without --trace-mem=yes is refused" with scenarios {
     ==41== Exit code:       0
 
     """
-  expect run_with(keyed, text, "run.trace --array 4a2a000,3")
+  expect run_with(keyed, text, "r.h run.trace --array 4a2a000,3")
     == refusal(1, "run.trace: {no_accesses}")
   expect run_with(
     keyed,
     "I  0401ab70,3\nI  0401ab73,5\n",
-    "- --array 4a2a000,3 --replay 'key | name'",
+    "r.h - --array 4a2a000,3 --replay 'key | name'",
   ) == refusal(1, "-: {no_accesses}")
 }
 
@@ -574,7 +571,7 @@ test "a log gets a report only if it touches a field, and otherwise the right re
   text = kept.map(kind => "{kind.text}\n").join("")
   file = each("run.trace", "-")
   options = each("", "--max-parts 1", "--replay 'state | in out note'")
-  shown = run_with(padded, text, "{file} --array 1000,4 {options}")
+  shown = run_with(padded, text, "r.h {file} --array 1000,4 {options}")
   deciding = kept.max_by(kind => Int(kind)) else LogLineKind.blank
   if deciding is :used {
     expect shown.exit_code == 0 and shown.stdout.contains("\nDivision: ")
@@ -585,15 +582,15 @@ test "a log gets a report only if it touches a field, and otherwise the right re
 
 test "a bad line is a mistake, even outside the array" with scenarios {
   text = "==77== \n L 04a2a010,1\n S 1fff000668,0\n"
-  expect run_with(padded, text, "run.trace --array 0x4a2a010,4")
+  expect run_with(padded, text, "r.h run.trace --array 0x4a2a010,4")
     == refusal(1, "run.trace:3: expected a size from 1 to 65536")
-  expect run_with(padded, "0 main r state", "run.trace --array 0,4")
+  expect run_with(padded, "0 main r state", "r.h run.trace --array 0,4")
     == refusal(1, "run.trace:1: expected [THREAD] L|S|M|I ADDRESS,SIZE")
 }
 
 test "a malformed array is a wrong option" with scenarios {
   array = each("", "10", "10,", ",4", "10,0", "10,4294967297", "10,0x4", "10,+4", "10,4,4", "g,4")
-  expect run_with(padded, "", "run.trace --array '{array}'") == refusal(
+  expect run_with(padded, "", "r.h run.trace --array '{array}'") == refusal(
     2,
     "--array takes a hexadecimal address and a count from 1 to 2^32, as in 4a2a010,100",
   )
@@ -603,9 +600,9 @@ test "an array may have 2^32 records, but mayn't pass 2^64" with scenarios {
   expect run_with(
     padded,
     "L ffffffffffffff80,1",
-    "run.trace --array ffffff8000000000,4294967296",
+    "r.h run.trace --array ffffff8000000000,4294967296",
   ).stdout.contains("\n// 4,294,967,296 rows of 128 bytes")
-  expect run_with(padded, "", "run.trace --array ffffff8000000001,4294967296")
+  expect run_with(padded, "", "r.h run.trace --array ffffff8000000001,4294967296")
     == refusal(2, "--array: the array would pass 2^64")
 }
 
@@ -619,11 +616,10 @@ test "addresses get the plain model's counts, from a search or --replay" (seed: 
   shown = report_on(case, "--array {start.hex(1)},{count} {each("", "--replay '{divided}'")}")
 
   expected = plain_trace.addressed(case.declared, start, count, case.text)
-  named = notation.parse(case.declared, after_label(shown, "Division: "))
+  named = division_in(shown, case.declared)
   counts = plain.replay_lines(case.declared, expected.visits, case.machine, named)
-  printed = ["accesses", "index reads", "lines fetched", "invalidations"].map(
-    label => number_in(after_label(shown, label).words().last() else "")
-  )
+  labels = ["accesses", "index reads", "lines fetched", "invalidations"]
+  printed = labels.map(label => last_number(shown, label))
   expect printed == [counts.accesses, counts.index_reads, counts.fetches, counts.invalidations]
   expect after_label(shown, "Unused: ")
     == "{expected.outside} outside the array, {expected.in_padding} in padding"
@@ -674,14 +670,14 @@ test "Valgrind's warnings are comments" with scenarios {
     Division: key | name
 
     """
-  expect run_with(keyed, text, "run.trace --array 4a2a000,3 {each("", "--max-parts 2")}")
+  expect run_with(keyed, text, "r.h run.trace --array 4a2a000,3 {each("", "--max-parts 2")}")
     == CommandResult { stdout: expected }
 }
 
 test "a warning hides no mistake, and counts as a line" with scenarios {
-  expect run_with(keyed, " --41-- WARNING\n--41 WARNING\n", "run.trace --array 0,3")
+  expect run_with(keyed, " --41-- WARNING\n--41 WARNING\n", "r.h run.trace --array 0,3")
     == refusal(1, "run.trace:2: expected [THREAD] L|S|M|I ADDRESS,SIZE")
-  expect run_with(keyed, "--41-- WARNING\r L 0,8\r L 80,8\n", "run.trace --array 0,3")
+  expect run_with(keyed, "--41-- WARNING\r L 0,8\r L 80,8\n", "r.h run.trace --array 0,3")
     == refusal(1, "run.trace:1: a line has to end in LF or CR LF")
 }
 
@@ -730,7 +726,7 @@ test "a report that's within the limit isn't changed by it" with scenarios {
 
     """
   limit = each("", "--max-parts 3", "--max-parts 010", "--max-parts {"9".repeat(30)}")
-  expect run_with(accounts, accounts_trace(), "run.trace {limit}")
+  expect run_with(accounts, accounts_trace(), "r.h run.trace {limit}")
     == CommandResult { stdout: expected }
 }
 
@@ -770,7 +766,7 @@ test "--replay prices a division that's over the limit, but doesn't recommend it
     Division: key state | total | name
 
     """
-  arguments = "run.trace --max-parts 2 --replay 'key state | total | name'"
+  arguments = "r.h run.trace --max-parts 2 --replay 'key state | total | name'"
   expect run_with(accounts, accounts_trace(), arguments) == CommandResult { stdout: expected }
 }
 
@@ -805,9 +801,9 @@ test "a part behind an index counts, but the index's array doesn't" with scenari
     Division: key | name @
 
     """
-  expect run_with(keyed, text, "run.trace --max-parts 2 --replay 'key | name @'")
+  expect run_with(keyed, text, "r.h run.trace --max-parts 2 --replay 'key | name @'")
     == CommandResult { stdout: expected }
-  expect run_with(keyed, text, "run.trace --max-parts 1 --replay 'key | name @'").stdout
+  expect run_with(keyed, text, "r.h run.trace --max-parts 1 --replay 'key | name @'").stdout
     .contains("costs 53.9% less, but it has 2 parts, and the limit is 1.\n")
 }
 
@@ -825,7 +821,7 @@ test "the limit changes no verdict of --replay but Recommended" with scenarios {
 
 test "a limit that isn't a whole number from 1 up is a wrong option" with scenarios {
   limit = each("0", "0".repeat(30), "-1", "+2", "1.5", "2.0", "1e3", "0x2", "1_0", " 2", "two", "")
-  expect run_with(keyed, loop_over(0, 8, "t r key"), "run.trace --max-parts '{limit}'")
+  expect run_with(keyed, loop_over(0, 8, "t r key"), "r.h run.trace --max-parts '{limit}'")
     == refusal(2, "--max-parts takes a whole number from 1 up")
 }
 
@@ -861,7 +857,7 @@ test "fields share a part to keep to the limit" with scenarios {
     Division: total key state | name
 
     """
-  expect run_with(accounts, accounts_trace(), "run.trace --max-parts 2")
+  expect run_with(accounts, accounts_trace(), "r.h run.trace --max-parts 2")
     == CommandResult { stdout: expected }
 }
 
@@ -893,7 +889,7 @@ test "a limit of one part reorders the fields" with scenarios {
     Division: b c a
 
     """
-  expect run_with(header, loop_over(0, 16, "t r a b c"), "run.trace --max-parts 1")
+  expect run_with(header, loop_over(0, 16, "t r a b c"), "r.h run.trace --max-parts 1")
     == CommandResult { stdout: expected }
 }
 
@@ -923,36 +919,36 @@ test "the original is kept if nothing within the limit beats it" with scenarios 
     Division: key name
 
     """
-  expect run_with(keyed, loop_over(0, 8, "t r key"), "run.trace --max-parts 1")
+  expect run_with(keyed, loop_over(0, 8, "t r key"), "r.h run.trace --max-parts 1")
     == CommandResult { stdout: expected }
 }
 
 test "the limit doesn't put rivals in one part, unless they're pinned" with scenarios {
   header = "struct R \{ uint8_t a; double b; uint16_t c; };\n"
   text = loop_over(0, 16, "one w a") + loop_over(0, 16, "two w c")
-  expect run_with(header, text, "run.trace --max-parts 1").stdout.contains("\nKeep the original")
-  expect run_with(header + "#pragma pin(a, c)", text, "run.trace --max-parts 1").stdout
-    .ends_with("\nDivision: b c a\n")
+  expect run_with(header, text, "r.h run.trace --max-parts 1").stdout
+    .contains("\nKeep the original")
+  pinned = run_with(header + "#pragma pin(a, c)", text, "r.h run.trace --max-parts 1").stdout
+  expect division_text(pinned) == "b c a"
 }
 
 test "a limit is kept, and changes only a report that breaks it" (seed: u64) with scenarios {
   var rng = random.new(seed)
   case = priced_case(edit rng)
-  free = report_on(case, "")
-  part_count = after_label(free, "Division: ").count("|") + 1
+  free = report_on(case)
+  part_count = division_in(free, case.declared).parts.size
   expect report_on(case, "--max-parts {part_count}") == free
   if part_count == 1 { return }
 
   limit = 1 + rng.below(part_count - 1)
   shown = report_on(case, "--max-parts {limit}")
-  written = after_label(shown, "Division: ")
-  named = notation.parse(case.declared, written)
+  named = division_in(shown, case.declared)
   expect named.parts.size <= limit
   if shown.contains("\nKeep the original") { return }
 
   costs = check_report(shown, case, [division.original(case.declared), named])
   expect costs[1] < costs[0] and plain_trace.is_allowed(case.declared, case.text, named)
-  expect report_on(case, "--max-parts {limit} --replay '{written}'") == shown
+  expect report_on(case, "--max-parts {limit} --replay '{division_text(shown)}'") == shown
 }
 
 test "the verdict says when one part can't separate two threads" with scenarios {
@@ -982,7 +978,7 @@ test "the verdict says when one part can't separate two threads" with scenarios 
 
     """
   text = "0 x w a\n0 y w b\n".repeat(5)
-  expect run_with("struct R \{ long a; long b; };", text, "run.trace --max-parts 1")
+  expect run_with("struct R \{ long a; long b; };", text, "r.h run.trace --max-parts 1")
     == CommandResult { stdout: expected }
 }
 
@@ -1014,7 +1010,7 @@ test "the verdict says when two parts can't separate three threads" with scenari
 
     """
   text = "0 x w a\n0 y w b\n0 z w c\n".repeat(5)
-  expect run_with("struct R \{ long a; long b; long c; };", text, "run.trace --max-parts 2")
+  expect run_with("struct R \{ long a; long b; long c; };", text, "r.h run.trace --max-parts 2")
     == CommandResult { stdout: expected }
 }
 
@@ -1045,7 +1041,7 @@ test "the limit isn't blamed if the original would be kept without it" with scen
 
     """
   text = "0 x w a\n0 y w b\n".repeat(3)
-  expect run_with("struct R \{ char a[64]; char b[64]; };", text, "run.trace --max-parts 1")
+  expect run_with("struct R \{ char a[64]; char b[64]; };", text, "r.h run.trace --max-parts 1")
     == CommandResult { stdout: expected }
 }
 
@@ -1069,7 +1065,7 @@ test "the verdict blames the limit exactly when no partition within it is allowe
   set_time_limit(120s)
   var rng = random.new(u64(each(0..100)))
   case = contended_case(edit rng)
-  part_count = after_label(report_on(case, ""), "Division: ").count("|") + 1
+  part_count = advice_on(case).parts.size
   allowed = helpers.partitions(case.declared.fields.size)
     .filter(divided => divided.flaw(case.declared) is none)
     .filter(divided => plain_trace.is_allowed(case.declared, case.text, divided))
@@ -1085,11 +1081,9 @@ test "two pins that the same two threads write need a part each" with scenarios 
   expect run_with(
     header,
     loop_over(0, 64, "x w a c") + loop_over(0, 64, "y w b d"),
-    "run.trace --max-parts 1",
+    "r.h run.trace --max-parts 1",
   ).stdout.contains("\nKeep the original: the limit of 1 is too low")
 }
-
-fn last_cost(shown: Str) -> Int { number_in(after_label(shown, "cost").words().last() else "") }
 
 test "a limit of one part brings together the fields that are used together" with scenarios {
   (members, text, most) = each(
@@ -1105,7 +1099,7 @@ test "a limit of one part brings together the fields that are used together" wit
     ),
   )
 
-  expect last_cost(run_with("struct R \{ {members} };", text, "run.trace --max-parts 1").stdout)
+  expect last_cost(run_with("struct R \{ {members} };", text, "r.h run.trace --max-parts 1").stdout)
     <= most
 }
 
@@ -1142,7 +1136,7 @@ test "the cheapest order may not begin with the busiest field" with scenarios {
     Division: b d c a
 
     """
-  expect run_with(header, text, "run.trace --max-parts 1") == CommandResult { stdout: expected }
+  expect run_with(header, text, "r.h run.trace --max-parts 1") == CommandResult { stdout: expected }
 }
 
 test "under a limit, a less aligned field may come first" with scenarios {
@@ -1175,7 +1169,7 @@ test "under a limit, a less aligned field may come first" with scenarios {
     Division: a b name cold
 
     """
-  expect run_with(header, text, "run.trace --max-parts 1") == CommandResult { stdout: expected }
+  expect run_with(header, text, "r.h run.trace --max-parts 1") == CommandResult { stdout: expected }
 }
 
 // Counts in base `field_count`, and keeps the numbers whose digits all differ.
@@ -1197,7 +1191,7 @@ test "with a limit of one part, no order of up to five fields beats the answer" 
   }
 
   // An answer that's within the limit is kept, and rivals rule out every order.
-  if not after_label(report_on(case, ""), "Division: ").contains("|") { return }
+  if advice_on(case).parts.size == 1 { return }
   if not plain_trace.is_allowed(case.declared, case.text, division.original(case.declared)) {
     return
   }
@@ -1250,7 +1244,7 @@ test "another order of the fields is shown only if it costs less" (seed: u64) wi
   var rng = random.new(seed)
   case = priced_case(edit rng)
   Case { declared, traced, machine, .. } = case
-  part_count = after_label(report_on(case, ""), "Division: ").count("|") + 1
+  part_count = advice_on(case).parts.size
   if part_count == 1 { return }
 
   limit: PartLimit = 1 + rng.below(part_count - 1)
@@ -1258,8 +1252,7 @@ test "another order of the fields is shown only if it costs less" (seed: u64) wi
   fewer = search.propose(declared, traced, machine, 1, max_parts: limit, earlier: earlier)
   usual = advice.choose(declared, traced, machine, fewer + earlier, limit).better?.divided
     else division.original(declared)
-  named =
-    notation.parse(declared, after_label(report_on(case, "--max-parts {limit}"), "Division: "))
+  named = advice_on(case, "--max-parts {limit}")
   expect named == usual or cost_of(case, named) < cost_of(case, usual)
 }
 
@@ -1267,11 +1260,11 @@ test "a larger cache gets its own counts, and advice as cheap as the default cac
     with scenarios {
   var rng = random.new(seed), case = priced_case(edit rng)
   case.machine.geometry = Geometry { sets: 64, ways: 8, line_bytes: 64 }
-  usual = notation.parse(case.declared, after_label(report_on(case, ""), "Division: "))
+  usual = advice_on(case)
 
   case.machine.geometry = Geometry { sets: 1024, ways: 1, line_bytes: 64 }
-  shown = report_on(case, "")
-  named = notation.parse(case.declared, after_label(shown, "Division: "))
+  shown = report_on(case)
+  named = division_in(shown, case.declared)
   expect last_cost(shown) == cost_of(case, named)
   expect last_cost(shown) <= cost_of(case, usual)
 }
