@@ -1,13 +1,13 @@
-// These tests run the real main on a simulated machine.
+// Runs the real main on a simulated machine, and reads its reports, for the tests in end_to_end/.
 import random
 import server/scenarios { CommandResult, run_command }
-import ./helpers { AddressCase, Case, loop_over, random_addresses, random_case, random_division }
-import ./plain
+import ./helpers { Case, loop_over, random_case, random_division }
 import ./plain_trace
+import ./end_to_end/common { check_report, cost_of, keyed, priced_case, ship, ship_trace }
 
 // Runs the tool on a machine that has the header in r.h, and the trace in run.trace. The trace is
 // also its standard input, if the command line asks for that.
-fn run_with(header: Str, text: Str, command_line: Str) -> CommandResult {
+pub fn run_with(header: Str, text: Str, command_line: Str) -> CommandResult {
   var ran = CommandResult {}
   scenarios.run(main, autostart: false, files: [("r.h", header), ("run.trace", text)], () => {
     ran = run_command(command_line, input: if command_line.words().has("-") { text } else { "" })
@@ -16,12 +16,12 @@ fn run_with(header: Str, text: Str, command_line: Str) -> CommandResult {
   ran
 }
 
-fn refusal(exit_code: u8, message: Str) -> CommandResult {
+pub fn refusal(exit_code: u8, message: Str) -> CommandResult {
   CommandResult { exit_code, stderr: "splitter: {message}\n" }
 }
 
 // Runs the tool on a case, with these options as well as those for its machine.
-fn report_on(case: Case, options: Str = "") -> Text {
+pub fn report_on(case: Case, options: Str = "") -> Text {
   Case { declared, text, machine, .. } = case
   members = declared.fields.map(field => "{field.declaration};\n").join("")
   pins = declared.pins.map(pin => pin.map(id => declared.fields[id].name).join(", "))
@@ -33,43 +33,39 @@ fn report_on(case: Case, options: Str = "") -> Text {
 }
 
 // Returns the division that the tool prints for a case.
-fn advice_on(case: Case, options: Str = "") -> Division {
+pub fn advice_on(case: Case, options: Str = "") -> Division {
   division_in(report_on(case, options), case.declared)
 }
 
-fn verdict_in(shown: Str) -> Text { shown.split_text("\n\n").list()[1] }
+pub fn verdict_in(shown: Str) -> Text { shown.split_text("\n\n").list()[1] }
 
-fn division_in(shown: Str, declared: Record) -> Division {
+pub fn division_in(shown: Str, declared: Record) -> Division {
   notation.parse(declared, division_text(shown))
 }
 
 // The division has to be the report's last line.
-fn division_text(shown: Str) -> Text {
+pub fn division_text(shown: Str) -> Text {
   written = after_label(shown, "Division: ")
   expect shown.ends_with("\nDivision: {written}\n")
   written
 }
 
 // Returns the rest of the report's line that begins with the label.
-fn after_label(shown: Str, label: Str) -> Text {
+pub fn after_label(shown: Str, label: Str) -> Text {
   line = shown.lines().first_where(each => each.starts_with(label)) else panic("no {label}")
   line[label.size..]
 }
 
 // Reads the table's last column, which is that of the printed division.
-fn last_number(shown: Str, label: Str) -> Int {
+pub fn last_number(shown: Str, label: Str) -> Int {
   number_in(after_label(shown, label).words().last() else "")
 }
 
-fn last_cost(shown: Str) -> Int { last_number(shown, "cost") }
+pub fn last_cost(shown: Str) -> Int { last_number(shown, "cost") }
 
-fn number_in(word: Str) -> Int {
+pub fn number_in(word: Str) -> Int {
   word.replace(",", "").to_int() else panic("{word} isn't a number")
 }
-
-const ship = "struct Ship \{ float x; char name[120]; float y; };\n#pragma pin(x, y)\n"
-
-fn ship_trace() -> Text { loop_over(0, 64, "main r x y") }
 
 test "a given division is replayed, from a file or standard input" with scenarios {
   shown = run_with(ship, ship_trace(), "r.h run.trace --replay 'x y | name'")
@@ -131,13 +127,6 @@ test "--replay recommends an index only for a rare part" with scenarios {
       + " but big is behind an index, in a part that 0 of 64 instances touch."
 }
 
-test "an empty trace gives no reason to divide" with scenarios {
-  shown = run_with(ship, "", "r.h -")
-  expect shown.exit_code == 0 and shown.stdout.contains("\nKeep the original")
-  expect shown.stdout.contains("\nstruct Ship \{\n")
-  expect division_text(shown.stdout) == "x name y"
-}
-
 test "an unreadable record or an unknown option is refused" with scenarios {
   expect run_with(ship, ship_trace(), "gone.h run.trace")
     == refusal(2, "\"gone.h\": no such file or folder")
@@ -150,73 +139,6 @@ test "the help goes to standard output" with scenarios {
   expect shown.exit_code == 0 and shown.stderr.is_empty()
   expect shown.stdout.starts_with("usage: splitter [options] RECORD TRACE\nDivides a record")
   expect shown.stdout.ends_with("\n  -h, --help\n")
-}
-
-// Compares the report's table and its structs with the plain model's, and returns the costs.
-fn check_report(shown: Str, case: Case, divisions: [Division]) -> List<Int> {
-  Case { declared, text, machine, .. } = case
-  counts = divisions.map(divided => plain.replay(declared, text, machine, divided))
-  costs = counts.map(each => {
-    each.accesses
-      + each.index_reads
-      + each.fetches * machine.fetch_price
-      + each.invalidations * machine.invalidation_price
-  })
-
-  rows: List<(Text, List<Int>)> = [
-    ("accesses", counts.map(each => each.accesses)),
-    ("index reads", counts.map(each => each.index_reads)),
-    ("lines fetched", counts.map(each => each.fetches)),
-    ("invalidations", counts.map(each => each.invalidations)),
-    ("cost", costs),
-    (
-      "bytes of memory",
-      divisions.map(each => plain.bytes_of_memory(declared, text, machine, each)),
-    ),
-  ]
-
-  for (label, numbers) in rows {
-    printed = after_label(shown, label).words().map(word => "{word}")
-    expect printed == numbers.map(n => n.with_commas())
-  }
-
-  check_structs(shown, case, divisions[divisions.size - 1])
-  costs
-}
-
-// The structs are what a user pastes, so they have to be the division that was counted.
-fn check_structs(shown: Str, case: Case, divided: Division) {
-  sections = shown.split_text("\n\n").filter(section => section.starts_with("// "))
-  expect sections.size == divided.parts.size
-
-  var bytes = 0
-  for at, part in divided.parts {
-    lines = sections[at].lines()
-    guest_count =
-      divided.parts.count(other => other.storage is :index_beside(host) and part.fields.has(host))
-    members = lines[2..lines.size - 1].map(line => "{line.cut(';').0.trim()}")
-    expect members[..part.fields.size]
-      == part.fields.map(id => case.declared.fields[id].declaration)
-    expect members[part.fields.size..].map(member => member.starts_with("uint32_t index_"))
-      == List.filled(guest_count, true)
-    expect lines[0].ends_with("one for each instance") == (part.storage is :direct)
-
-    // As in `// 3 rows of 16 bytes`.
-    words = lines[0].words().list()
-    bytes += number_in(words[1]) * number_in(words[4])
-  }
-
-  highest = plain_trace.lines(case.declared, case.text).map(line => line.instance).max() else -1
-  index_bytes = 4 * (highest + 1) * divided.parts.count(part => part.storage is :index_array)
-  expect bytes + index_bytes
-    == plain.bytes_of_memory(case.declared, case.text, case.machine, divided)
-}
-
-fn priced_case(edit rng: random.Rng) -> Case {
-  var case = random_case(edit rng, has_pieces: each(false, true))
-  case.machine.fetch_price = u32(rng.below(1 << rng.below(33)))
-  case.machine.invalidation_price = u32(rng.below(1 << rng.below(33)))
-  case
 }
 
 test "--replay prints the plain model's table and verdict" (seed: u64) with scenarios {
@@ -254,431 +176,6 @@ test "a search prints the plain model's table for the division it names" (seed: 
     costs = check_report(shown, case, [original, named])
     expect costs[1] < costs[0] and shown.contains("\nRecommended: ")
   }
-}
-
-const routes = """
-  typedef struct \{ uint8_t ttl; double rtt; } Hop;
-  struct R \{
-    uint32_t key;
-    uint32_t sizes[256];
-    Hop hops[8];
-    uint16_t grid[3][40];
-    Hop *next;
-  };
-  """
-
-test "a trace may name pieces of fields" with scenarios {
-  text = """
-    0 t r key sizes[15]
-    0 t w sizes[255] sizes[0]
-    1 t r key hops[2].rtt hops[3]
-    1 t w grid[1][2]
-    2 t r key grid[1]
-    3 t r key hops
-
-    """
-  expected = """
-    Record: R, with 5 fields in 1,408 bytes
-    Trace:  12 accesses to 4 instances by 1 thread
-    Cache:  32,768 bytes for each thread, 8-way, with 64-byte lines
-    Cost:   accesses + index reads + 40 * lines fetched + 40 * invalidations
-
-    Recommended: this division costs 34.9% less.
-
-    // 4 rows of 4 bytes, one for each instance
-    struct R_1 \{
-      uint32_t key;  // 4 reads
-    };
-
-    // 4 rows of 1,024 bytes, one for each instance
-    struct R_2 \{
-      uint32_t sizes[256];  // 1 read, 2 writes (t)
-    };
-
-    // 4 rows of 128 bytes, one for each instance
-    struct R_3 \{
-      Hop hops[8];  // 3 reads
-    };
-
-    // 4 rows of 248 bytes, one for each instance
-    struct R_4 \{
-      uint16_t grid[3][40];  // 1 read, 1 write (t)
-      Hop *next;             // never touched
-    };
-
-                     original  divided
-    accesses               12       12
-    index reads             0        0
-    lines fetched          14        9
-    invalidations           0        0
-    cost                  572      372
-    bytes of memory     5,632    5,616
-
-    Division: key | sizes | hops | grid next
-
-    """
-  expect run_with(routes, text, "r.h run.trace --replay 'key | sizes | hops | grid next'")
-    == CommandResult { stdout: expected }
-}
-
-test "a subscript out of range is a mistake in the trace" with scenarios {
-  text = "0 t r sizes[255] hops[7].ttl\n0 t r grid[2][39] next\n0 t r grid[0][40]\n"
-  expect run_with(routes, text, "r.h run.trace")
-    == refusal(1, "run.trace:3: expected a subscript of grid[0] from 0 to 39")
-}
-
-const padded = "struct R \{ uint8_t state; uint64_t in; uint64_t out; char note[100]; };"
-
-test "a Lackey log is replayed as it is" with scenarios {
-  text = """
-    ==77== Lackey, an example Valgrind tool
-    ==77=={" "}
-    I  0401ab70,3
-     S 1fff000668,8
-     L 04a2a00c,8
-     M 04a2a018,16
-    I  04a2a010,4
-     L 04a2a091,7
-     S 04a2a108,32
-     M 04a2a20c,8
-     L 04a2a190,1
-     L 04a2a210,8
-    ==77== Exit code:       0
-
-    """
-  expected = """
-    Record: R, with 4 fields in 128 bytes
-    Trace:  10 accesses to 4 instances by 1 thread
-    Unused: 2 outside the array, 2 in padding
-    Cache:  32,768 bytes for each thread, 8-way, with 64-byte lines
-    Cost:   accesses + index reads + 40 * lines fetched + 40 * invalidations
-
-    Recommended: this division costs 23.5% less.
-
-    // 4 rows of 24 bytes, one for each instance
-    struct R_1 \{
-      uint8_t state;  // 2 reads, 1 write (main)
-      uint64_t in;    // 1 read, 2 writes (main)
-      uint64_t out;   // 1 read, 2 writes (main)
-    };
-
-    // 4 rows of 100 bytes, one for each instance
-    struct R_2 \{
-      char note[100];  // 0 reads, 1 write (main)
-    };
-
-                     original  divided
-    accesses               10       10
-    index reads             0        0
-    lines fetched           4        3
-    invalidations           0        0
-    cost                  170      130
-    bytes of memory       512      496
-
-    Division: state in out | note
-
-    """
-  expect run_with(padded, text, "r.h run.trace --array 0x4a2a010,4 --replay 'state in out | note'")
-    == CommandResult { stdout: expected }
-}
-
-test "addresses may name their threads, and an unused line adds none" with scenarios {
-  header = "struct R \{ uint64_t hits[16]; uint32_t sent; uint32_t got; char pad[120]; };"
-  text = """
-    idle S 10,8
-    rx M 0x7F0000,8
-    tx M 0x7f0040,8
-    rx M 7f0000,8
-    tx S 7f0080,1
-    rx S 7f0087,1
-    # these have no thread
-    L 7f0180,8
-    L 7f0280,8
-    L 7f0380,8
-
-    """
-  expected = """
-    Record: R, with 4 fields in 256 bytes
-    Trace:  14 accesses to 4 instances by 3 threads
-    Unused: 1 outside the array, 0 in padding
-    Cache:  32,768 bytes for each thread, 8-way, with 64-byte lines
-    Cost:   accesses + index reads + 40 * lines fetched + 40 * invalidations
-
-    Not recommended: this division costs 23.9% less, but different threads write sent and got.
-
-    // 4 rows of 128 bytes, one for each instance
-    struct R_1 \{
-      uint64_t hits[16];  // 3 reads, 3 writes (rx, tx)
-    };
-
-    // 4 rows of 8 bytes, one for each instance
-    struct R_2 \{
-      uint32_t sent;  // 3 reads, 1 write (tx)
-      uint32_t got;   // 3 reads, 1 write (rx)
-    };
-
-    // 4 rows of 120 bytes, one for each instance
-    struct R_3 \{
-      char pad[120];  // never touched
-    };
-
-                     original  divided
-    accesses               14       14
-    index reads             0        0
-    lines fetched           7        5
-    invalidations           1        1
-    cost                  334      254
-    bytes of memory     1,024    1,024
-
-    Division: hits | sent got | pad
-
-    """
-  expect run_with(header, text, "r.h - --array 7F0000,4 --replay 'hits | sent got | pad'")
-    == CommandResult { stdout: expected }
-}
-
-test "each visit reads an index once, and visits aren't merged" with scenarios {
-  header = "struct R \{ uint32_t id; uint32_t code; char why[120]; };"
-  text = """
-    L 1000,4
-    L 1080,4
-    L 1100,4
-    L 1180,4
-    L 1200,4
-    L 1280,4
-    L 1300,4
-    L 1380,4
-    S 1284,12
-    L 1284,4
-    M 12fc,12
-
-    """
-  expected = """
-    Record: R, with 3 fields in 128 bytes
-    Trace:  17 accesses to 8 instances by 1 thread
-    Unused: 0 outside the array, 0 in padding
-    Cache:  32,768 bytes for each thread, 8-way, with 64-byte lines
-    Cost:   accesses + index reads + 40 * lines fetched + 40 * invalidations
-
-    Recommended: this division costs 62.0% less.
-
-    // 8 rows of 8 bytes, one for each instance
-    struct R_1 \{
-      uint32_t id;       // 9 reads, 1 write (main)
-      uint32_t index_2;  // a row of R_2
-    };
-
-    // 2 rows of 124 bytes, found through R_1.index_2
-    struct R_2 \{
-      uint32_t code;  // 2 reads, 2 writes (main)
-      char why[120];  // 1 read, 2 writes (main)
-    };
-
-                     original  divided
-    accesses               17       17
-    index reads             0        6
-    lines fetched           9        3
-    invalidations           0        0
-    cost                  377      143
-    bytes of memory     1,024      312
-
-    Division: id | code why @id
-
-    """
-  expect run_with(header, text, "r.h run.trace --array 1000,100 --replay 'id | code why @id'")
-    == CommandResult { stdout: expected }
-}
-
-test "an array may end at the last address" with scenarios {
-  header = "struct R \{ uint32_t sizes[256]; };"
-  text = """
-    M fffffffffffff80c,4
-    L fffffffffffff83e,4
-    S fffffffffffffffc,65536
-    L 0,8
-
-    """
-  expected = """
-    Record: R, with 1 field in 1,024 bytes
-    Trace:  4 accesses to 2 instances by 1 thread
-    Unused: 1 outside the array, 0 in padding
-    Cache:  32,768 bytes for each thread, 8-way, with 64-byte lines
-    Cost:   accesses + index reads + 40 * lines fetched + 40 * invalidations
-
-    Keep the original: no division that was tried costs less.
-
-    // 2 rows of 1,024 bytes, one for each instance
-    struct R \{
-      uint32_t sizes[256];  // 2 reads, 2 writes (main)
-    };
-
-                     original
-    accesses                4
-    index reads             0
-    lines fetched           3
-    invalidations           0
-    cost                  124
-    bytes of memory     2,048
-
-    Division: sizes
-
-    """
-  expect run_with(header, text, "r.h run.trace --array fffffffffffff800,2")
-    == CommandResult { stdout: expected }
-}
-
-test "addresses that touch no field are refused" with scenarios {
-  arguments = "r.h run.trace --array 0x4a2a010,4"
-  text = each("I  04a2a010,3\n L 1fff000668,8\n S 04a2a011,4\n", "L 10,4", "M 4a2a011,7")
-  expect run_with(padded, text, arguments) == refusal(1, "run.trace: no access touches a field")
-}
-
-const no_accesses = "the trace has no loads or stores (Lackey needs --trace-mem=yes)"
-
-test "a log that was made without --trace-mem=yes is refused" with scenarios {
-  text = """
-    ==41== Lackey, an example Valgrind tool
-    ==41=={" "}
-    ==41== Counted 1 call to main()
-    ==41== Exit code:       0
-
-    """
-  expect run_with(keyed, text, "r.h run.trace --array 4a2a000,3")
-    == refusal(1, "run.trace: {no_accesses}")
-  expect run_with(
-    keyed,
-    "I  0401ab70,3\nI  0401ab73,5\n",
-    "r.h - --array 4a2a000,3 --replay 'key | name'",
-  ) == refusal(1, "-: {no_accesses}")
-}
-
-// With the array at 1000, each kind of line outranks those above it in deciding how a run ends.
-table LogLineKind | text: Str        | message: Str {
-  blank           | " "              | no_accesses
-  comment         | "# L 1000,1"     | no_accesses
-  warning         | "--7-- L 1000,1" | no_accesses
-  instruction     | "L I 1000,1"     | no_accesses
-  outside         | "L 10,4"         | "no access touches a field"
-  in_padding      | "M 1001,7"       | "no access touches a field"
-  used            | "S 1000,1"       | ""
-}
-
-test "a log gets a report only if it touches a field, and otherwise the right reason" (
-  kinds: List<LogLineKind>,
-  highest: LogLineKind,
-) with scenarios {
-  kept = kinds.filter(kind => Int(kind) <= Int(highest))
-  text = kept.map(kind => "{kind.text}\n").join("")
-  file = each("run.trace", "-")
-  options = each("", "--max-parts 1", "--replay 'state | in out note'")
-  shown = run_with(padded, text, "r.h {file} --array 1000,4 {options}")
-  deciding = kept.max_by(kind => Int(kind)) else LogLineKind.blank
-  if deciding is :used {
-    expect shown.exit_code == 0 and shown.stdout.contains("\nDivision: ")
-  } else {
-    expect shown == refusal(1, "{file}: {deciding.message}")
-  }
-}
-
-test "a bad line is a mistake, even outside the array" with scenarios {
-  text = "==77== \n L 04a2a010,1\n S 1fff000668,0\n"
-  expect run_with(padded, text, "r.h run.trace --array 0x4a2a010,4")
-    == refusal(1, "run.trace:3: expected a size from 1 to 65536")
-  expect run_with(padded, "0 main r state", "r.h run.trace --array 0,4")
-    == refusal(1, "run.trace:1: expected [THREAD] L|S|M|I ADDRESS,SIZE")
-}
-
-test "a malformed array is a wrong option" with scenarios {
-  array = each("", "10", "10,", ",4", "10,0", "10,4294967297", "10,0x4", "10,+4", "10,4,4", "g,4")
-  expect run_with(padded, "", "r.h run.trace --array '{array}'") == refusal(
-    2,
-    "--array takes a hexadecimal address and a count from 1 to 2^32, as in 4a2a010,100",
-  )
-}
-
-test "an array may have 2^32 records, but mayn't pass 2^64" with scenarios {
-  expect run_with(
-    padded,
-    "L ffffffffffffff80,1",
-    "r.h run.trace --array ffffff8000000000,4294967296",
-  ).stdout.contains("\n// 4,294,967,296 rows of 128 bytes")
-  expect run_with(padded, "", "r.h run.trace --array ffffff8000000001,4294967296")
-    == refusal(2, "--array: the array would pass 2^64")
-}
-
-test "addresses get the plain model's counts, from a search or --replay" (seed: u64)
-    with scenarios {
-  var rng = random.new(seed), case = random_case(edit rng)
-  case.declared.pins.clear()
-  AddressCase { start, count, text, .. } = random_addresses(case.declared, edit rng)
-  case.text = "L {start.hex(1)},1\n{text}"
-  divided = notation.format(case.declared, random_division(case.declared.fields.size, edit rng))
-  shown = report_on(case, "--array {start.hex(1)},{count} {each("", "--replay '{divided}'")}")
-
-  expected = plain_trace.addressed(case.declared, start, count, case.text)
-  named = division_in(shown, case.declared)
-  counts = plain.replay_lines(case.declared, expected.visits, case.machine, named)
-  labels = ["accesses", "index reads", "lines fetched", "invalidations"]
-  printed = labels.map(label => last_number(shown, label))
-  expect printed == [counts.accesses, counts.index_reads, counts.fetches, counts.invalidations]
-  expect after_label(shown, "Unused: ")
-    == "{expected.outside} outside the array, {expected.in_padding} in padding"
-}
-
-const keyed = "struct R \{ uint64_t key; char name[120]; };"
-
-test "Valgrind's warnings are comments" with scenarios {
-  text = """
-    ==41== Lackey, an example Valgrind tool
-    I  0401ab70,3
-     L 04a2a000,8
-    --41-- WARNING: unhandled amd64-linux syscall: 452
-    --41-- You may be able to write your own handler.
-     L 04a2a080,8
-     S 1ffefffd58,8
-     L 04a2a100,8
-    --41--
-
-    """
-  expected = """
-    Record: R, with 2 fields in 128 bytes
-    Trace:  3 accesses to 3 instances by 1 thread
-    Unused: 1 outside the array, 0 in padding
-    Cache:  32,768 bytes for each thread, 8-way, with 64-byte lines
-    Cost:   accesses + index reads + 40 * lines fetched + 40 * invalidations
-
-    Recommended: this division costs 65.0% less.
-
-    // 3 rows of 8 bytes, one for each instance
-    struct R_1 \{
-      uint64_t key;  // 3 reads
-    };
-
-    // 3 rows of 120 bytes, one for each instance
-    struct R_2 \{
-      char name[120];  // never touched
-    };
-
-                     original  divided
-    accesses                3        3
-    index reads             0        0
-    lines fetched           3        1
-    invalidations           0        0
-    cost                  123       43
-    bytes of memory       384      384
-
-    Division: key | name
-
-    """
-  expect run_with(keyed, text, "r.h run.trace --array 4a2a000,3 {each("", "--max-parts 2")}")
-    == CommandResult { stdout: expected }
-}
-
-test "a warning hides no mistake, and counts as a line" with scenarios {
-  expect run_with(keyed, " --41-- WARNING\n--41 WARNING\n", "r.h run.trace --array 0,3")
-    == refusal(1, "run.trace:2: expected [THREAD] L|S|M|I ADDRESS,SIZE")
-  expect run_with(keyed, "--41-- WARNING\r L 0,8\r L 80,8\n", "r.h run.trace --array 0,3")
-    == refusal(1, "run.trace:1: a line has to end in LF or CR LF")
 }
 
 const accounts = "struct R \{ uint8_t state; uint16_t name[60]; uint32_t key; uint64_t total; };"
@@ -1198,10 +695,6 @@ test "with a limit of one part, no order of up to five fields beats the answer" 
 
   costs = plain_orders(case.declared.fields.size).map(order => cost_of(case, order))
   expect last_cost(report_on(case, "--max-parts 1")) == costs.min()
-}
-
-fn cost_of(case: Case, divided: Division) -> Int {
-  Int(case.machine.cost(replay.replay(case.declared, case.traced, case.machine, divided)))
 }
 
 // Each group of fields fills one line, and most have a loop that reads them. They're declared in a
