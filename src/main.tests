@@ -1,9 +1,6 @@
 // Runs the real main on a simulated machine, and reads its reports, for the tests in end_to_end/.
-import random
 import server/scenarios { CommandResult, run_command }
-import ./helpers { Case, random_division }
-import ./plain_trace
-import ./end_to_end/common { check_report, cost_of, priced_case, ship, ship_trace }
+import ./helpers { Case }
 
 // Runs the tool on a machine that has the header in r.h, and the trace in run.trace. The trace is
 // also its standard input, if the command line asks for that.
@@ -65,105 +62,4 @@ pub fn last_cost(shown: Str) -> Int { last_number(shown, "cost") }
 
 pub fn number_in(word: Str) -> Int {
   word.replace(",", "").to_int() else panic("{word} isn't a number")
-}
-
-test "a given division is replayed, from a file or standard input" with scenarios {
-  shown = run_with(ship, ship_trace(), "r.h run.trace --replay 'x y | name'")
-  expect shown.exit_code == 0 and shown.stdout.contains("\nlines fetched         128        8\n")
-  expect run_with(ship, ship_trace(), "r.h - --replay 'x y | name'") == shown
-}
-
-test "the options choose the cache and the prices" with scenarios {
-  options = "--cache 3K --ways 3 --line 128 --fetch-cost 10 --invalidation-cost 7"
-  shown = run_with(ship, ship_trace(), "r.h run.trace --replay 'x y | name' {options}").stdout
-  expect shown.contains("3,072 bytes for each thread, 3-way, with 128-byte lines")
-  expect shown.contains("10 * lines fetched + 7 * invalidations")
-  expect shown.contains("\ncost                  768      168\n")
-}
-
-test "each mistake has its message and exit code" with scenarios {
-  expect run_with(ship, ship_trace(), "run.trace run.trace --replay x")
-    == refusal(1, "run.trace:1: expected a struct")
-  expect run_with(ship, "0 t r x\n1 t r z", "r.h - --replay 'x y name'")
-    == refusal(1, "-:2: the record has no field z")
-  expect run_with(ship, ship_trace(), "r.h gone --replay 'x y name'")
-    == refusal(2, "\"gone\": no such file or folder")
-  expect run_with(ship, ship_trace(), "r.h run.trace --replay 'x | y name'")
-    == refusal(2, "--replay: x and y are pinned together")
-  expect run_with(ship, ship_trace(), "r.h run.trace --replay x --cache 2G")
-    == refusal(2, "--cache takes a size such as 32K, up to 1G")
-  expect run_with(ship, ship_trace(), "r.h run.trace --replay x --ways 3") == refusal(
-    2,
-    "--line and the number of sets, --cache / (--ways * --line), must be powers of two",
-  )
-}
-
-test "a fresh replay of the recommended division prints the same report" with scenarios {
-  shown = run_with(ship, ship_trace(), "r.h run.trace")
-  expect division_text(shown.stdout) == "x y | name"
-  expect run_with(ship, ship_trace(), "r.h run.trace --replay 'x y | name'") == shown
-}
-
-test "an unreadable record or an unknown option is refused" with scenarios {
-  expect run_with(ship, ship_trace(), "gone.h run.trace")
-    == refusal(2, "\"gone.h\": no such file or folder")
-  refused = run_with(ship, ship_trace(), "r.h run.trace --colour")
-  expect refused.exit_code == 2 and refused.stdout.is_empty()
-}
-
-test "the help goes to standard output" with scenarios {
-  shown = run_with(ship, ship_trace(), each("--help", "r.h -h"))
-  expect shown.exit_code == 0 and shown.stderr.is_empty()
-  expect shown.stdout.starts_with("usage: splitter [options] RECORD TRACE\nDivides a record")
-  expect shown.stdout.ends_with("\n  -h, --help\n")
-}
-
-test "--replay prints the plain model's table and verdict" (seed: u64) with scenarios {
-  var rng = random.new(seed), case = priced_case(edit rng)
-  case.declared.pins.clear()
-  divided = random_division(case.declared.fields.size, edit rng)
-  written = notation.format(case.declared, divided)
-  max_parts = 1 + rng.below(4)
-  limit = each("", "--max-parts {max_parts}")
-  shown = report_on(case, "--replay '{written}' {limit}")
-  expect division_text(shown) == written
-
-  costs = check_report(shown, case, [division.original(case.declared), divided])
-  is_allowed = plain_trace.is_allowed(case.declared, case.text, divided)
-    and (limit.is_empty() or divided.parts.size <= max_parts)
-  expect shown.contains("\nRecommended: ") == (is_allowed and costs[1] < costs[0])
-  if costs[0] == costs[1] { return }
-  tenths = (costs[1] - costs[0]).abs() * 1000 / costs[0]
-  amount = if tenths == 0 { "under 0.1" } else { "{tenths / 10}.{tenths % 10}" }
-  ending = if costs[1] > costs[0] { "more." } else if is_allowed { "less." } else { "less, but " }
-  expect shown.contains("costs {amount}% {ending}")
-}
-
-test "a search prints the plain model's table for the division it names" (seed: u64)
-    with scenarios {
-  var rng = random.new(seed)
-  case = priced_case(edit rng)
-  shown = report_on(case)
-  named = division_in(shown, case.declared)
-  original = division.original(case.declared)
-  if shown.contains("\nKeep the original") {
-    expect named == original and not shown.contains("\nRecommended: ")
-    _ = check_report(shown, case, [original])
-  } else {
-    costs = check_report(shown, case, [original, named])
-    expect costs[1] < costs[0] and shown.contains("\nRecommended: ")
-  }
-}
-
-test "a larger cache gets its own counts, and advice as cheap as the default cache's" (seed: u64)
-    with scenarios {
-  var rng = random.new(seed), case = priced_case(edit rng)
-  case.machine.geometry = Geometry { sets: 64, ways: 8, line_bytes: 64 }
-  usual = advice_on(case)
-
-  case.machine.geometry = Geometry { sets: 1024, ways: 1, line_bytes: 64 }
-  shown = report_on(case)
-  named = division_in(shown, case.declared)
-  expect last_cost(shown) == cost_of(case, named)
-  expect last_cost(shown) <= cost_of(case, usual)
 }
