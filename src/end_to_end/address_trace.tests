@@ -1,7 +1,6 @@
 // Traces of addresses, which are read with --array.
 import random
 import server/scenarios { CommandResult }
-import ../division { Division }
 import ../helpers { AddressCase, random_addresses, random_case, random_division }
 import ../main { after_label, division_in, last_number, refusal, report_on, run_with }
 import ../notation

@@ -1,5 +1,5 @@
 // The operands, the options and the exit codes.
-import server/scenarios
+import server/scenarios { CommandResult }
 import ../main { refusal, run_with }
 import ./common { ship, ship_trace }
 
@@ -15,6 +15,42 @@ test "the options choose the cache and the prices" with scenarios {
   expect shown.contains("3,072 bytes for each thread, 3-way, with 128-byte lines")
   expect shown.contains("10 * lines fetched + 7 * invalidations")
   expect shown.contains("\ncost                  768      168\n")
+}
+
+test "the chosen cache and prices decide what separating threads saves" with scenarios {
+  text = "0 tx w sent\n1 rx w got\n".repeat(4) + "2 tx r sent\n"
+  expected = """
+    Record: R, with 2 fields in 16 bytes
+    Trace:  9 accesses to 3 instances by 2 threads
+    Cache:  65,536 bytes for each thread, 256-way, with 128-byte lines
+    Cost:   accesses + index reads + 10 * lines fetched + 70 * invalidations
+
+    Recommended: this division costs 95.0% less.
+
+    // 3 rows of 8 bytes, one for each instance
+    struct R_1 \{
+      long sent;  // 1 read, 4 writes (tx)
+    };
+
+    // 3 rows of 8 bytes, one for each instance
+    struct R_2 \{
+      long got;  // 0 reads, 4 writes (rx)
+    };
+
+                     original  divided
+    accesses                9        9
+    index reads             0        0
+    lines fetched           9        2
+    invalidations           7        0
+    cost                  589       29
+    bytes of memory        48       48
+
+    Division: sent | got
+
+    """
+  options = "--cache 64K --ways 256 --line 128 --fetch-cost 10 --invalidation-cost 70"
+  expect run_with("struct R \{ long sent; long got; };", text, "r.h run.trace {options}")
+    == CommandResult { stdout: expected }
 }
 
 test "the help goes to standard output" with scenarios {

@@ -1,8 +1,7 @@
 // Traces whose lines name their fields.
 import server/scenarios { CommandResult }
-import ../division { Division }
 import ../main { division_text, refusal, run_with }
-import ./common { ship }
+import ./common { keyed, ship }
 
 const routes = """
   typedef struct \{ uint8_t ttl; double rtt; } Hop;
@@ -80,4 +79,33 @@ test "an empty trace gives no reason to divide" with scenarios {
   expect shown.exit_code == 0 and shown.stdout.contains("\nKeep the original")
   expect shown.stdout.contains("\nstruct Ship \{\n")
   expect division_text(shown.stdout) == "x name y"
+}
+
+test "the report on an empty trace has no rows and no cost" with scenarios {
+  expected = """
+    Record: R, with 2 fields in 128 bytes
+    Trace:  0 accesses to 0 instances by 0 threads
+    Cache:  32,768 bytes for each thread, 8-way, with 64-byte lines
+    Cost:   accesses + index reads + 40 * lines fetched + 40 * invalidations
+
+    Keep the original: no division that was tried costs less.
+
+    // 0 rows of 128 bytes, one for each instance
+    struct R \{
+      uint64_t key;    // never touched
+      char name[120];  // never touched
+    };
+
+                     original
+    accesses                0
+    index reads             0
+    lines fetched           0
+    invalidations           0
+    cost                    0
+    bytes of memory         0
+
+    Division: key name
+
+    """
+  expect run_with(keyed, "", "r.h run.trace") == CommandResult { stdout: expected }
 }

@@ -1,10 +1,13 @@
 // Which verdict a report gives, and whether its reason is true.
 import random
 import server/scenarios { CommandResult }
-import ../division { Division }
 import ../helpers { Case, loop_over }
 import ../main { advice_on, report_on, run_with, verdict_in }
 import ../plain_trace
+import ./common { keyed }
+
+const two_pins =
+  "struct R \{ long a, b, c, d; char idle[96]; };\n#pragma pin(a, b)\n#pragma pin(c, d)"
 
 // Returns the verdict on a division of a record that has two small fields and a large one.
 fn verdict_on(divided: Str, text: Str, pins: Str = "", options: Str = "") -> Text {
@@ -43,6 +46,77 @@ test "--replay recommends an index only for a rare part" with scenarios {
   expect verdict_on("a | big b @", loop_over(0, 64, "t r a"))
     == "Not recommended: this division costs 91.4% less,"
       + " but big is behind an index, in a part that 0 of 64 instances touch."
+}
+
+test "a part that just over a quarter of the instances touch isn't rare" with scenarios {
+  text = loop_over(0, 11, "t r key") + loop_over(0, 3, "t r name")
+  expected = """
+    Record: R, with 2 fields in 128 bytes
+    Trace:  14 accesses to 11 instances by 1 thread
+    Cache:  32,768 bytes for each thread, 8-way, with 64-byte lines
+    Cost:   accesses + index reads + 40 * lines fetched + 40 * invalidations
+
+    Not recommended: this division costs 34.3% less, but name is behind an index, in a part that 3 of 11 instances touch.
+
+    // 11 rows of 16 bytes, one for each instance
+    struct R_1 \{
+      uint64_t key;      // 11 reads
+      uint32_t index_2;  // a row of R_2
+    };
+
+    // 3 rows of 120 bytes, found through R_1.index_2
+    struct R_2 \{
+      char name[120];  // 3 reads
+    };
+
+                     original  divided
+    accesses               14       14
+    index reads             0        3
+    lines fetched          14        9
+    invalidations           0        0
+    cost                  574      377
+    bytes of memory     1,408      536
+
+    Division: key | name @key
+
+    """
+  expect run_with(keyed, text, "r.h run.trace --replay 'key | name @key'")
+    == CommandResult { stdout: expected }
+}
+
+test "--replay says how much more a dearer division costs" with scenarios {
+  text = loop_over(0, 4, "t r x y")
+  expected = """
+    Record: R, with 2 fields in 8 bytes
+    Trace:  8 accesses to 4 instances by 1 thread
+    Cache:  32,768 bytes for each thread, 8-way, with 64-byte lines
+    Cost:   accesses + index reads + 40 * lines fetched + 40 * invalidations
+
+    Not recommended: this division costs 83.3% more.
+
+    // 4 rows of 4 bytes, one for each instance
+    struct R_1 \{
+      int y;  // 4 reads
+    };
+
+    // 4 rows of 4 bytes, one for each instance
+    struct R_2 \{
+      int x;  // 4 reads
+    };
+
+                     original  divided
+    accesses                8        8
+    index reads             0        0
+    lines fetched           1        2
+    invalidations           0        0
+    cost                   48       88
+    bytes of memory        32       32
+
+    Division: y | x
+
+    """
+  expect run_with("struct R \{ int x; int y; };", text, "r.h run.trace --replay 'y | x'")
+    == CommandResult { stdout: expected }
 }
 
 test "the limit changes no verdict of --replay but Recommended" with scenarios {
@@ -121,12 +195,45 @@ test "the verdict says when two parts can't separate three threads" with scenari
 }
 
 test "two pins that the same two threads write need a part each" with scenarios {
-  header = "struct R \{ long a, b, c, d; char idle[96]; };\n#pragma pin(a, b)\n#pragma pin(c, d)"
   expect run_with(
-    header,
+    two_pins,
     loop_over(0, 64, "x w a c") + loop_over(0, 64, "y w b d"),
     "r.h run.trace --max-parts 1",
   ).stdout.contains("\nKeep the original: the limit of 1 is too low")
+}
+
+test "the original is shown whole when such pins are over the limit" with scenarios {
+  text = loop_over(0, 8, "x w a c") + loop_over(0, 8, "y w b d")
+  expected = """
+    Record: R, with 5 fields in 128 bytes
+    Trace:  32 accesses to 8 instances by 2 threads
+    Cache:  32,768 bytes for each thread, 8-way, with 64-byte lines
+    Cost:   accesses + index reads + 40 * lines fetched + 40 * invalidations
+
+    Keep the original: the limit of 1 is too low to separate fields that different threads write.
+
+    // 8 rows of 128 bytes, one for each instance
+    struct R \{
+      long a;         // 0 reads, 8 writes (x)
+      long b;         // 0 reads, 8 writes (y)
+      long c;         // 0 reads, 8 writes (x)
+      long d;         // 0 reads, 8 writes (y)
+      char idle[96];  // never touched
+    };
+
+                     original
+    accesses               32
+    index reads             0
+    lines fetched          16
+    invalidations           8
+    cost                  992
+    bytes of memory     1,024
+
+    Division: a b c d idle
+
+    """
+  expect run_with(two_pins, text, "r.h run.trace --max-parts 1")
+    == CommandResult { stdout: expected }
 }
 
 test "the limit isn't blamed if the original would be kept without it" with scenarios {
