@@ -176,9 +176,9 @@ fn Round.next_trial(edit self, bundles: [Bundle]) -> Job? {
 
 // Returns the most that a trial could cost and still be chosen, or none if it has come too late.
 fn Round.limit_for(self, ticket: Ticket) -> i128? {
-  gain = @gain else return @best.score.0
+  gain = @gain else return @best.score.cost
   if gain.ticket.turn < ticket.turn { return none }
-  if gain.ticket.turn == ticket.turn { gain.scored.score.0 } else { @best.score.0 }
+  if gain.ticket.turn == ticket.turn { gain.scored.score.cost } else { @best.score.cost }
 }
 
 fn Round.finish_job(edit self, take outcome: Outcome) {
@@ -195,7 +195,7 @@ fn Round.finish_job(edit self, take outcome: Outcome) {
     }
     :measured(id, floor) => @known.floors.record(id, floor)
     :replayed(found, placement) => {
-      if not placement.is_empty() { @known.costs[placement] = found.scored.score.0 }
+      if not placement.is_empty() { @known.costs[placement] = found.scored.score.cost }
       @offer(found)
     }
   }

@@ -15,7 +15,7 @@ fn plain_score(case: Case, take untidy: Division, max_parts: Int) -> Scored? {
   row_counts = indexed.map(part => Rows(traced, part.fields).count)
   if row_counts.any(count => count == 0 or 4 * count > traced.touched_count) { return none }
   cost = machine.cost(replay.replay(declared, traced, machine, divided))
-  Scored { score: (cost, divided.parts.size + indexed.size), divided }
+  Scored { score: Score { cost, parts_and_indexes: divided.parts.size + indexed.size }, divided }
 }
 
 // Tries one move at a time, and returns where it ends and the budget that's left.

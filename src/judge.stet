@@ -14,13 +14,15 @@ import ./segment { Segment }
 import ./trace { Trace }
 
 // Lower is better. Of two divisions that cost the same, the one with fewer parts and indexes wins.
-pub type Score = (i128, Int)
+pub data Score { cost: i128, parts_and_indexes: Int }
+
+pub Score is Ordered
 
 pub data Scored { divided: Division, score: Score }
 
 pub fn Scored.new(take divided: Division, cost: i128) -> Scored {
   index_count = divided.parts.count(part => part.storage is not :direct)
-  Scored { score: (cost, divided.parts.size + index_count), divided }
+  Scored { score: Score { cost, parts_and_indexes: divided.parts.size + index_count }, divided }
 }
 
 pub type Judge {

@@ -10,7 +10,7 @@ test "a part's floor counts the fetches that it would have alone" {
   judging = Judge(declared, traced, traced.segments[0], machine_of(1, 2, 64), has_floors: true)
   divided = notation.parse(declared, "a | b")
   expect judging.floor_of(divided, 1)[..3] == [2, 1, 0]
-  expect judging.score(divided)?.score == (64 + 40 * 64, 2)
+  expect judging.score(divided)?.score == Score { cost: 64 + 40 * 64, parts_and_indexes: 2 }
   expect judging.score(divided, limit: 40 * 32) is none
 }
 
@@ -40,7 +40,7 @@ test "no stretch has fewer fetches than its floors, whichever division they came
     // So a trial that only ties with the limit is never given up.
     cost = machine.cost(replayed.counts())
     expect judging.least_cost(total) <= cost
-    expect judging.score(divided, cost, total)?.score.0 == cost
+    expect judging.score(divided, cost, total)?.score.cost == cost
   }
 }
 

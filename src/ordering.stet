@@ -150,7 +150,7 @@ fn climb(judging: Judge, take start: Scored, groups: Groups, edit trials_left: I
     results = parallel.map(moves, move => {
       var divided = best.divided
       divided.parts[homes[leader]].fields = apply(runs, at, move)
-      judging.score(divided, best.score.0)
+      judging.score(divided, best.score.cost)
     })
 
     trials_left -= moves.size
