@@ -8,6 +8,19 @@ import ./trace { Trace }
 // Fields that pins tie together, or one field that has no pin. A bundle is never split.
 pub data Bundle { fields: List<FieldId>, accesses: Int }
 
+// The last can't be reached, so it gives each bundle a part of its own.
+const least_likenesses = [1.0, 0.75, 0.4, 0.1, 0.0, 2.0]
+
+// There's a guess for each of those. None has rivals in one part, apart from pins.
+pub data Grouping { bundles: List<Bundle>, guesses: List<Division> }
+
+pub fn Grouping.new(declared: Record, traced: Trace, sampled: Segment) -> Grouping {
+  all = bundles(declared, traced)
+  visits = Visits(traced, all, sampled)
+  guesses = least_likenesses.map(least => group(traced, all, visits, least))
+  Grouping { bundles: all, guesses }
+}
+
 // Returns the bundles, busiest first.
 pub fn bundles(declared: Record, traced: Trace) -> List<Bundle> {
   var by_leader = Map<FieldId, Bundle>()
@@ -22,12 +35,12 @@ pub fn bundles(declared: Record, traced: Trace) -> List<Bundle> {
 
 // A visit is a run of one thread's steps on one instance. Visits that touch the same bundles are of
 // one kind.
-pub type Visits {
+type Visits {
   counts: List<Int>,        // by kind
   kinds: List<List<Size>>,  // by bundle, the kinds that touch it
 }
 
-pub fn Visits.new(traced: Trace, all: [Bundle], sampled: Segment) -> Visits {
+fn Visits.new(traced: Trace, all: [Bundle], sampled: Segment) -> Visits {
   var bundle_of = List.filled(traced.usage.size, Size(0))
   for at, bundle in all {
     for id in bundle.fields { bundle_of[id] = at }
@@ -60,14 +73,6 @@ fn Visit.close(edit self, edit counts: Map<List<Size>, Int>) {
   @touched.dedup()
   counts.increment(@touched)
   @touched.clear()
-}
-
-// The last can't be reached, so it gives each bundle a part of its own.
-const least_likenesses = [1.0, 0.75, 0.4, 0.1, 0.0, 2.0]
-
-// Returns a division for each of those. None has rivals in one part, apart from pins.
-pub fn guesses(traced: Trace, all: [Bundle], visits: Visits) -> List<Division> {
-  least_likenesses.map(least => group(traced, all, visits, least))
 }
 
 // A group is compared by its first bundle, which is its busiest, and has `visits` visits.

@@ -4,8 +4,7 @@ import ./notation
 import ./sample
 
 fn all_guesses(declared: Record, traced: Trace) -> List<Division> {
-  all = bundles(declared, traced)
-  guesses(traced, all, Visits(traced, all, sample.sample(traced, 1, 1000)))
+  Grouping(declared, traced, sample.sample(traced, 1, 1000)).guesses
 }
 
 fn guessed(text: Str, pins: Str = "") -> List<Text> {

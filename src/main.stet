@@ -15,10 +15,11 @@ import ./division { Division }
 import ./excerpt
 import ./merging
 import ./notation
+import ./ordering
 import ./record { Record }
 import ./replay { Machine, Outcome, Price }
 import ./report
-import ./search { Effort }
+import ./search { Effort, Search }
 import ./trace { Trace }
 import ./trace_file
 import ./traced_array { RecordCount, TracedArray }
@@ -90,31 +91,32 @@ fn run(options: Options) {
   // Nothing better that the search proposed is kept from the user.
   claim before report.report(declared, traced, machine, original, shown, max_parts, _) {
     if options.replay is none {
-      search.propose called and every search.propose returned proposals {
-        advice.none_is_cheaper(
-          declared,
-          traced,
-          machine,
-          proposals,
-          max_parts,
-          shown?.counts else original,
-        )
-      }
+      Search.propose called
+        and every Search.propose returned proposals {
+          advice.none_is_cheaper(
+            declared,
+            traced,
+            machine,
+            proposals,
+            max_parts,
+            shown?.counts else original,
+          )
+        }
     }
   }
 
-  // Nor is a better order of the fields.
+  // Nor is anything better within the limit, in any order of the fields.
   claim before report.report(declared, traced, machine, original, shown, max_parts, _) {
-    every search.reorder returned proposals {
-      advice.none_is_cheaper(
-        declared,
-        traced,
-        machine,
-        proposals,
-        max_parts,
-        shown?.counts else original,
-      )
-    }
+    counts = shown?.counts else original
+    (every Search.propose_within returned proposals {
+      advice.none_is_cheaper(declared, traced, machine, proposals, max_parts, counts)
+    })
+      and (every ordering.with_busy_fields_first returned proposals {
+        advice.none_is_cheaper(declared, traced, machine, proposals, max_parts, counts)
+      })
+      and every Search.reorder returned proposals {
+        advice.none_is_cheaper(declared, traced, machine, proposals, max_parts, counts)
+      }
   }
 
   // Advice that keeps to the limit without being told of it is shown as it is.
@@ -160,10 +162,10 @@ fn run(options: Options) {
     report.report(declared, traced, machine, original, Outcome { divided, counts }, max_parts)
   } else {
     effort = options.effort
-    own = search.propose(declared, traced, machine, effort, cores.count())
+    own = Search(declared, traced, machine, effort, cores.count()).propose()
     stand_in = search.stand_in_for(machine)
     borrowed = if stand_in is some(smaller) {
-      search.propose(declared, traced, smaller, effort, cores.count())
+      Search(declared, traced, smaller, effort, cores.count()).propose()
     } else {
       List<Division>()
     }
@@ -196,10 +198,12 @@ fn propose_again(
   max_parts: PartLimit,
   earlier: [Division],
 ) -> List<Division> {
-  fewer = search.propose(declared, traced, machine, effort, cores.count(), max_parts, earlier)
+  searching = Search(declared, traced, machine, effort, cores.count())
+  within = searching.propose_within(max_parts, earlier)
+  fewer = within + ordering.with_busy_fields_first(declared, traced, within)
 
   // Another order may add padding, so it goes last, where it's chosen only if it costs less.
-  fewer + earlier + search.reorder(declared, traced, machine, effort, max_parts, fewer)
+  fewer + earlier + searching.reorder(max_parts, fewer)
 }
 
 fn print(text: Str) {

@@ -1,13 +1,10 @@
 // Looks for a cheap order of the fields in each part. A limit makes fields share a part although
 // they aren't used together, and their order then decides how many lines a loop fetches.
-//
-// It starts with each group of fields that are used together in one run. It then moves whole runs,
-// and after them single fields, for as long as that lowers the cost.
 import parallel
 import ./division { Division, Part }
-import ./grouping { Visits }
 import ./judge { Judge, Scored }
 import ./record { FieldId, Record }
+import ./trace { Trace }
 
 // These are all tried, whatever the budget.
 const max_fields_for_every_order = 5
@@ -21,8 +18,37 @@ type Groups = List<Size>
 
 data Start { divided: Division, groups: Groups }
 
-// Takes divisions that have been admitted, best first, and returns reorderings of them.
-pub fn improve(judging: Judge, divisions: [Division], budget: Int) -> List<Scored> {
+// Idle fields may lie between a part's busy ones. This brings those together as far as it can
+// without adding padding, which takes no replay. It returns only the divisions that are new.
+pub fn with_busy_fields_first(
+  declared: Record,
+  traced: Trace,
+  divisions: [Division],
+) -> List<Division> {
+  var found = List<Division>()
+  for source in divisions {
+    var divided = source
+    for edit part in divided.parts {
+      part.fields.sort_by(id => (-declared.fields[id].shape.align, -traced.usage[id].accesses()))
+    }
+
+    if not divisions.has(divided) { found.push_unique(divided) }
+  }
+
+  found
+}
+
+// Takes divisions that have been admitted, best first, and returns reorderings of them. The parts
+// of each guess are groups of fields that are used together.
+//
+// It starts with each group in one run. It then moves whole runs, and after them single fields, for
+// as long as that lowers the cost.
+pub fn improve(
+  judging: Judge,
+  divisions: [Division],
+  guesses: [Division],
+  budget: Int,
+) -> List<Scored> {
   field_count = judging.declared.fields.size
   if judging.max_parts == 1 and field_count <= max_fields_for_every_order {
     return parallel.map(every_order(field_count), fields => full_score(judging, Division {
@@ -30,7 +56,7 @@ pub fn improve(judging: Judge, divisions: [Division], budget: Int) -> List<Score
     }))
   }
 
-  var starts = starts_from(judging, divisions)
+  var starts = starts_from(judging.declared, divisions, guesses)
   starts.truncate(max(min_starts, budget / 2))
   var scored = parallel.map(starts, start => (full_score(judging, start.divided), start.groups))
   scored.sort_by(((each, _)) => each.score)
@@ -59,19 +85,12 @@ fn full_score(judging: Judge, take divided: Division) -> Scored {
   judging.score(divided) else panic("a trial with no limit on its cost isn't given up")
 }
 
-fn starts_from(judging: Judge, divisions: [Division]) -> List<Start> {
-  // A pin keeps fields in one part, but not side by side.
-  bundles = grouping.bundles(Record { ..judging.declared, pins: [] }, judging.traced)
-  groupings = grouping.guesses(
-    judging.traced,
-    bundles,
-    Visits(judging.traced, bundles, judging.sampled),
-  ).map(guess => guess.homes(judging.declared.fields.size))
-
+fn starts_from(declared: Record, divisions: [Division], guesses: [Division]) -> List<Start> {
+  groupings = guesses.map(guess => guess.homes(declared.fields.size))
   var starts = List<Start>()
   for source in divisions {
     for groups in groupings {
-      divided = in_runs(judging.declared, source, groups)
+      divided = in_runs(declared, source, groups)
       if not starts.any(start => start.divided == divided) {
         starts.push(Start { divided, groups })
       }

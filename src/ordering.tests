@@ -1,3 +1,4 @@
+import ./grouping { Grouping }
 import ./helpers { loop_over, machine_of, record_of, trace_of }
 import ./notation
 
@@ -6,7 +7,8 @@ fn best_order(members: Str, names: Str, budget: Int) -> Text? {
   declared = record_of(members)
   traced = trace_of(declared, loop_over(0, 64, "t r {names}"))
   judging = Judge(declared, traced, traced.segments[0], machine_of(4, 4, 64), false, max_parts: 1)
-  improve(judging, [division.original(declared)], budget)
+  guesses = Grouping(declared, traced, judging.sampled).guesses
+  improve(judging, [division.original(declared)], guesses, budget)
     .min_by(each => each.score)
     .map(best => notation.format(declared, best.divided))
 }

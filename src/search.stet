@@ -3,11 +3,11 @@
 // and not time, so the answer is the same on every run and every computer.
 import parallel
 import random
-import ./advice { PartLimit, no_limit }
+import ./advice { PartLimit }
 import ./cache { Geometry }
 import ./climb { Climber }
 import ./division { Division, Part }
-import ./grouping { Bundle, Visits }
+import ./grouping { Bundle, Grouping }
 import ./judge { Judge, Scored }
 import ./merging
 import ./ordering
@@ -57,51 +57,6 @@ const random_starts = 64
 const shortlist_size = 7
 const reordered_shortlist_size = 3
 
-// Returns the most promising divisions, best first. They don't depend on the number of cores.
-// Under a limit, it also starts from what an earlier search proposed without one, and the divisions
-// are followed by their reorderings.
-pub fn propose(
-  declared: Record,
-  traced: Trace,
-  machine: Machine,
-  effort: Effort,
-  core_count: Int = 1,
-  max_parts: PartLimit = no_limit,
-  earlier: [Division] = [],
-) -> List<Division> {
-  sampled = sample_for(traced, machine)
-  has_floors =
-    sampled.step_count >= min_steps_for_floors and declared.fields.size <= max_fields_for_floors
-  judging = Judge(declared, traced, sampled, machine, has_floors, max_parts)
-  bundles = grouping.bundles(declared, traced)
-  groupings = earlier + grouping.guesses(traced, bundles, Visits(traced, bundles, sampled))
-  guesses = if max_parts == no_limit {
-    groupings
-  } else {
-    merging.within(traced, bundles, groupings, max_parts, effort)
-  }
-
-  indexed_guesses = guesses.map(guess => with_rare_parts_indexed(judging, guess))
-  scored = parallel.map(guesses + indexed_guesses, guess => judging.score(try judging.admit(guess)))
-  starts = ranked(scored.filter_map(each => each))
-
-  budget = usual_budget * Int(effort) / work_per_trial(judging)
-  var found = copy starts, climber = Climber(judging, bundles, budget, core_count)
-  for start in starts { found.push(climber.climb(start)) }
-  if 1 < max_parts < no_limit {
-    found.append(climb_at_random(edit climber, judging, bundles, groupings))
-  }
-
-  var shortlist = ranked(found).first_items(shortlist_size).map(each => each.divided)
-  if max_parts != no_limit {
-    for reordered in shortlist.map(each => with_busy_fields_first(declared, traced, each)) {
-      shortlist.push_unique(reordered)
-    }
-  }
-
-  shortlist
-}
-
 // A large cache needs a long sample, so its budget buys few trials, and its search stops early.
 // What suits a small cache usually suits it too, so this gives a small one to search as well.
 pub fn stand_in_for(machine: Machine) -> Machine? {
@@ -110,37 +65,86 @@ pub fn stand_in_for(machine: Machine) -> Machine? {
   Machine { ..machine, geometry: try Geometry.of(stand_in_bytes, stand_in_ways, line_bytes) }
 }
 
-// Takes what a search within a limit proposed, and returns the most promising orders of their
-// fields.
-pub fn reorder(
+// A search for one machine, with the sample and the first guesses that all of its stages share.
+pub type Search {
+  declared: read Record,
+  traced: read Trace,
+  machine: Machine,
+  effort: Effort,
+  core_count: Int,
+  sampled: Segment,
+  grouped: Grouping,
+}
+
+pub fn Search.new(
   declared: Record,
   traced: Trace,
   machine: Machine,
-  effort: Effort,
-  max_parts: PartLimit,
-  divisions: [Division],
-) -> List<Division> {
-  if divisions.is_empty() { return [] }
-
-  sampled = sample_for(traced, machine)
-  judging = Judge(declared, traced, sampled, machine, has_floors: false, max_parts: max_parts)
-
-  // That search took the most aligned fields first, so it may have split a group that it couldn't
-  // bring together. The first guesses keep their groups whole.
-  bundles = grouping.bundles(declared, traced)
-  groupings = grouping.guesses(traced, bundles, Visits(traced, bundles, sampled))
-  guesses = merging.within(traced, bundles, groupings, max_parts, effort)
-    .filter_map(guess => judging.admit(guess))
-
-  budget = reordering_budget * Int(effort) / work_per_trial(judging)
-  ranked(ordering.improve(judging, divisions + guesses, budget))
-    .first_items(reordered_shortlist_size)
-    .map(each => each.divided)
+  effort: Effort = 1,
+  core_count: Int = 1,
+) -> Search {
+  window_size = max(min_window_size, window_steps_per_line * machine.geometry.lines())
+  sampled = sample.sample(traced, window_count, window_size)
+  grouped = Grouping(declared, traced, sampled)
+  Search { declared, traced, machine, effort, core_count, sampled, grouped }
 }
 
-fn sample_for(traced: Trace, machine: Machine) -> Segment {
-  window_size = max(min_window_size, window_steps_per_line * machine.geometry.lines())
-  sample.sample(traced, window_count, window_size)
+// Returns the most promising divisions, best first, however many parts they have.
+pub fn Search.propose(self) -> List<Division> {
+  judging = Judge(@declared, @traced, @sampled, @machine, @has_floors())
+  var climber = Climber(judging, @grouped.bundles, @trials_in(usual_budget), @core_count)
+  best_of(climb_from_guesses(edit climber, judging, @grouped.guesses), shortlist_size)
+}
+
+// The same within a limit. It also starts from what was proposed without one.
+pub fn Search.propose_within(self, max_parts: PartLimit, unlimited: [Division]) -> List<Division> {
+  judging = Judge(@declared, @traced, @sampled, @machine, @has_floors(), max_parts)
+  var climber = Climber(judging, @grouped.bundles, @trials_in(usual_budget), @core_count)
+  guesses = unlimited + @grouped.guesses
+  merged = merging.within(@traced, @grouped.bundles, guesses, max_parts, @effort)
+  var found = climb_from_guesses(edit climber, judging, merged)
+  if max_parts > 1 {
+    found.append(climb_at_random(edit climber, judging, @grouped.bundles, guesses))
+  }
+
+  best_of(found, shortlist_size)
+}
+
+// Takes what was proposed within a limit, and returns the most promising orders of their fields.
+pub fn Search.reorder(self, max_parts: PartLimit, divisions: [Division]) -> List<Division> {
+  if divisions.is_empty() { return [] }
+
+  judging = Judge(@declared, @traced, @sampled, @machine, has_floors: false, max_parts: max_parts)
+
+  // Those were found with the most aligned fields first, which may have split a group that couldn't
+  // be brought together. The first guesses keep their groups whole.
+  merged = merging.within(@traced, @grouped.bundles, @grouped.guesses, max_parts, @effort)
+    .filter_map(guess => judging.admit(guess))
+
+  budget = @trials_in(reordering_budget)
+  found = ordering.improve(judging, divisions + merged, @unpinned_guesses(), budget)
+  best_of(found, reordered_shortlist_size)
+}
+
+// A pin keeps fields in one part, but not side by side, so it has no say in their order.
+fn Search.unpinned_guesses(self) -> List<Division> {
+  if @declared.pins.is_empty() { return @grouped.guesses }
+  Grouping(Record { ..@declared, pins: [] }, @traced, @sampled).guesses
+}
+
+fn Search.has_floors(self) -> Bool {
+  @sampled.step_count >= min_steps_for_floors and @declared.fields.size <= max_fields_for_floors
+}
+
+// Returns the guesses that could be recommended, and where a climb from each one ends.
+fn climb_from_guesses(edit climber: Climber, judging: Judge, guesses: [Division]) -> List<Scored> {
+  indexed_guesses = guesses.map(guess => with_rare_parts_indexed(judging, guess))
+  scored = parallel.map(guesses + indexed_guesses, guess => judging.score(try judging.admit(guess)))
+  starts = ranked(scored.filter_map(each => each))
+
+  var found = copy starts
+  for start in starts { found.push(climber.climb(start)) }
+  found
 }
 
 // At the limit, two groups of fields can't trade parts in one move, so a climb soon gets stuck.
@@ -164,14 +168,8 @@ fn climb_at_random(
   found
 }
 
-// A limit makes busy fields share a part with idle ones, which may lie between them. This brings
-// them together as far as it can without adding padding.
-fn with_busy_fields_first(declared: Record, traced: Trace, take divided: Division) -> Division {
-  for edit part in divided.parts {
-    part.fields.sort_by(id => (-declared.fields[id].shape.align, -traced.usage[id].accesses()))
-  }
-
-  divided
+fn best_of(found: [Scored], count: Size) -> List<Division> {
+  ranked(found).first_items(count).map(each => each.divided)
 }
 
 // Sorts them by score, and drops repeats.
@@ -193,30 +191,31 @@ fn with_rare_parts_indexed(judging: Judge, guess: Division) -> Division {
   Division { parts }
 }
 
+fn Search.trials_in(self, budget: Int) -> Int { budget * Int(@effort) / @work_per_trial() }
+
 // Estimates the work of one trial.
-fn work_per_trial(judging: Judge) -> Int {
-  geometry = judging.machine.geometry
-  actions = List.filled_by(judging.sampled.actions.count(), id => judging.sampled.actions.at(id))
+fn Search.work_per_trial(self) -> Int {
+  geometry = @machine.geometry
+  actions = List.filled_by(@sampled.actions.count(), id => @sampled.actions.at(id))
   touches = actions.map(action => if action.pieces.is_empty() {
-    action.fields.sum(id => 1 + judging.declared.fields[id].shape.size / geometry.line_bytes)
+    action.fields.sum(id => 1 + @declared.fields[id].shape.size / geometry.line_bytes)
   } else {
     action.pieces.sum(piece => 1 + Int(piece.size) / geometry.line_bytes)
   })
 
   var all_touches = 0
-  for id, repeats in judging.sampled.repeats { all_touches += repeats * touches[id] }
+  for id, repeats in @sampled.repeats { all_touches += repeats * touches[id] }
 
-  thread_count = judging.traced.thread_names.size
+  thread_count = @traced.thread_names.size
 
   // A field may be compared with the others in its part, and its instances may be given rows.
-  work_on_each_field =
-    work_per_field + judging.declared.fields.size / 4 + judging.traced.touched_count / 64
+  work_on_each_field = work_per_field + @declared.fields.size / 4 + @traced.touched_count / 64
 
   // A touch may search its own set, and those of a 64th of the other threads. A long set takes
   // about as long as the longest one that's searched.
   ways_searched = min(geometry.ways, sets.max_searched_ways) * (1 + thread_count / 64)
   all_touches * ways_searched.ceil_div(ways_per_touch)
     + actions.sum(action => action.fields.size) * work_per_action_field
-    + judging.declared.fields.size * work_on_each_field
+    + @declared.fields.size * work_on_each_field
     + geometry.lines() * thread_count * work_per_cache_line
 }

@@ -1,16 +1,33 @@
 import random
+import ./advice { no_limit }
 import ./helpers { loop_over, machine_of, partitions, random_case, record_of, trace_of }
 import ./moves
 import ./notation
 import ./plain
 import ./plain_trace
 
-fn recommended(members: Str, text: Str, pins: Str = "") -> Text? {
+// Under a limit, this leaves out the search for other orders, which could hide a poor division.
+fn proposed(
+  declared: Record,
+  traced: Trace,
+  machine: Machine,
+  max_parts: PartLimit = no_limit,
+) -> List<Division> {
+  searching = Search(declared, traced, machine)
+  unlimited = searching.propose()
+  if max_parts == no_limit { return unlimited }
+  within = searching.propose_within(max_parts, unlimited)
+  within + ordering.with_busy_fields_first(declared, traced, within)
+}
+
+fn recommended(members: Str, text: Str, pins: Str = "", max_parts: PartLimit = no_limit) -> Text? {
   declared = record_of(members, pins)
   traced = trace_of(declared, text)
   machine = machine_of(4, 4, 64)
-  chosen = advice.choose(declared, traced, machine, propose(declared, traced, machine, 1))
-  chosen.better.map(outcome => notation.format(declared, outcome.divided))
+  proposals = proposed(declared, traced, machine, max_parts)
+  expect proposals.all(proposal => proposal.parts.size <= max_parts)
+  advice.choose(declared, traced, machine, proposals).better
+    .map(outcome => notation.format(declared, outcome.divided))
 }
 
 fn scattered(action: Str) -> Text {
@@ -62,7 +79,7 @@ test "a piece of a large field doesn't use up the budget as the whole field woul
   declared = record_of("char big[1000000];")
   work = ["big[7]", "big"].map(name => {
     traced = trace_of(declared, loop_over(0, 256, "t r {name}"))
-    work_per_trial(Judge(declared, traced, traced.segments[0], machine_of(4, 4, 64), false))
+    Search(declared, traced, machine_of(4, 4, 64)).work_per_trial()
   })
 
   expect work[1] - work[0] == 256 * 1_000_000 / 64
@@ -78,7 +95,7 @@ test "whatever is recommended keeps the rules, by the plain replay" (seed: u64) 
   var rng = random.new(seed)
   helpers.Case { declared, text, traced, machine } =
     random_case(edit rng, has_pieces: each(false, true))
-  chosen = advice.choose(declared, traced, machine, propose(declared, traced, machine, 1))
+  chosen = advice.choose(declared, traced, machine, proposed(declared, traced, machine))
   before = chosen.original
   expect before == plain.replay(declared, text, machine, division.original(declared))
   outcome = chosen.better else return
@@ -110,49 +127,25 @@ test "on small records, the search does about as well as trying every partition"
     exhaustive += least
 
     // A gain from an index in one case mustn't hide a miss in another.
-    searched += max(least, best_cost(case, propose(case.declared, case.traced, case.machine, 1)))
+    searched += max(least, best_cost(case, proposed(case.declared, case.traced, case.machine)))
   }
 
   expect searched * 100 <= exhaustive * 101
-}
-
-// Searches without the limit and then with it, as main does.
-fn propose_within(
-  declared: Record,
-  traced: Trace,
-  machine: Machine,
-  max_parts: PartLimit,
-) -> List<Division> {
-  earlier = propose(declared, traced, machine, 1)
-  propose(declared, traced, machine, 1, max_parts: max_parts, earlier: earlier)
-}
-
-fn recommended_within(max_parts: PartLimit, members: Str, text: Str, pins: Str = "") -> Text? {
-  declared = record_of(members, pins)
-  traced = trace_of(declared, text)
-  machine = machine_of(4, 4, 64)
-  proposals = propose_within(declared, traced, machine, max_parts)
-  expect proposals.all(proposal => proposal.parts.size <= max_parts)
-  advice.choose(declared, traced, machine, proposals).better
-    .map(outcome => notation.format(declared, outcome.divided))
 }
 
 test "under a limit, untouched fields can share a rare part's place behind an index" {
   lines = List.filled_by(256, n => "{n} t r key flags{if n % 16 == 0 { " error" } else { "" }}\n")
   members = "long key; long error; int flags; char name[16];"
   text = lines.join("") + scattered("t r key flags")
-  expect recommended_within(2, members, text, "#pragma pin(key, flags)")
+  expect recommended(members, text, "#pragma pin(key, flags)", max_parts: 2)
     == "key flags | error name @key"
 }
 
 test "under a limit, busy fields are brought together, but only if that costs less" {
   members = "char tag; long a; long idle[13]; long b;"
-  expect recommended_within(1, members, scattered("t r a b")) == "a b idle tag"
-  expect recommended_within(
-    1,
-    "char tag; long a, b; char end;",
-    loop_over(0, 256, "t r a b b tag end"),
-  ) == "a b tag end"
+  expect recommended(members, scattered("t r a b"), max_parts: 1) == "a b idle tag"
+  text = loop_over(0, 256, "t r a b b tag end")
+  expect recommended("char tag; long a, b; char end;", text, max_parts: 1) == "a b tag end"
 }
 
 // The search can miss the best division, but it does in none of these fixed cases.
@@ -164,7 +157,7 @@ test "under a limit, it does as well as trying every partition that's within it"
     case = random_case(edit rng, has_pieces: at % 2 == 0)
     all = partitions(case.declared.fields.size).filter(each => each.parts.size <= max_parts)
     least = best_cost(case, all.map(each => moves.tidy(case.declared, case.traced, each)))
-    proposals = propose_within(case.declared, case.traced, case.machine, max_parts)
+    proposals = proposed(case.declared, case.traced, case.machine, max_parts)
     expect best_cost(case, proposals, max_parts) <= least
   }
 }
@@ -182,13 +175,13 @@ test "something is proposed exactly when the limit lets rivals be apart" (seed: 
     else panic("bundles may always be apart")
 
   machine = machine_of(4, 4, 64)
-  proposals = propose_within(declared, traced, machine, fewest)
+  proposals = proposed(declared, traced, machine, fewest)
   expect not proposals.is_empty()
   expect proposals.all(
     each => each.parts.size == fewest and plain_trace.is_allowed(declared, text, each)
   )
   if fewest > 1 {
-    expect propose_within(declared, traced, machine, fewest - 1).is_empty()
+    expect proposed(declared, traced, machine, fewest - 1).is_empty()
   }
 }
 
@@ -205,7 +198,7 @@ test "rivals are separated when only a few ways of doing so keep to the limit" {
       text.add("{id} t0 r f{id}\n".repeat(rng.below(9)))
     }
 
-    proposals = propose_within(declared, trace_of(declared, text), machine_of(4, 4, 64), 4)
+    proposals = proposed(declared, trace_of(declared, text), machine_of(4, 4, 64), 4)
     expect not proposals.is_empty() and proposals[0].parts.size <= 4
     expect plain_trace.is_allowed(declared, text, proposals[0])
   }

@@ -6,8 +6,9 @@ import ../division { Division }
 import ../helpers { Case, loop_over, random_case }
 import ../main { advice_on, last_cost, report_on, run_with }
 import ../notation
+import ../ordering
 import ../plain_trace
-import ../search
+import ../search { Search }
 import ./common { cost_of, priced_case }
 
 // Counts in base `field_count`, and keeps the numbers whose digits all differ.
@@ -201,9 +202,11 @@ test "another order of the fields is shown only if it costs less" (seed: u64) wi
   if part_count == 1 { return }
 
   limit: PartLimit = 1 + rng.below(part_count - 1)
-  earlier = search.propose(declared, traced, machine, 1)
-  fewer = search.propose(declared, traced, machine, 1, max_parts: limit, earlier: earlier)
-  usual = advice.choose(declared, traced, machine, fewer + earlier, limit).better?.divided
+  searching = Search(declared, traced, machine)
+  unlimited = searching.propose()
+  within = searching.propose_within(limit, unlimited)
+  aligned = within + ordering.with_busy_fields_first(declared, traced, within) + unlimited
+  usual = advice.choose(declared, traced, machine, aligned, limit).better?.divided
     else division.original(declared)
   named = advice_on(case, "--max-parts {limit}")
   expect named == usual or cost_of(case, named) < cost_of(case, usual)
