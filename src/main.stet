@@ -23,6 +23,7 @@ import ./search { Effort, Search }
 import ./trace { Trace }
 import ./trace_file
 import ./traced_array { RecordCount, TracedArray }
+import ./verdict { Finding }
 
 // Divides a record into arrays, so that the loops in a trace fetch less memory.
 data Options {
@@ -81,15 +82,15 @@ fn follow_command_line() {
 
 fn run(options: Options) {
   // Only a division that the user asked for is shown without keeping all of the advice's rules.
-  claim before report.report(declared, traced, machine, original, shown, max_parts, _) {
-    if options.replay is none and shown is some(outcome) {
+  claim before report.report(declared, traced, machine, original, shown, max_parts) {
+    if options.replay is none and shown is :division(outcome) {
       advice.may_be_recommended(declared, traced, outcome.divided, max_parts)
         and advice.full_cost(machine, outcome.counts) < advice.full_cost(machine, original)
     }
   }
 
   // Nothing better that the search proposed is kept from the user.
-  claim before report.report(declared, traced, machine, original, shown, max_parts, _) {
+  claim before report.report(declared, traced, machine, original, shown, max_parts) {
     if options.replay is none {
       Search.propose called
         and every Search.propose returned proposals {
@@ -99,15 +100,15 @@ fn run(options: Options) {
             machine,
             proposals,
             max_parts,
-            shown?.counts else original,
+            shown.outcome()?.counts else original,
           )
         }
     }
   }
 
   // Nor is anything better within the limit, in any order of the fields.
-  claim before report.report(declared, traced, machine, original, shown, max_parts, _) {
-    counts = shown?.counts else original
+  claim before report.report(declared, traced, machine, original, shown, max_parts) {
+    counts = shown.outcome()?.counts else original
     (every Search.propose_within returned proposals {
       advice.none_is_cheaper(declared, traced, machine, proposals, max_parts, counts)
     })
@@ -120,30 +121,30 @@ fn run(options: Options) {
   }
 
   // Advice that keeps to the limit without being told of it is shown as it is.
-  claim before report.report(_, _, _, original, shown, limit, _) {
+  claim before report.report(_, _, _, original, shown, limit) {
     if options.replay is none {
       advice.choose(max_parts: no_limit) called
         and every advice.choose(max_parts: told) returned free {
           if told == no_limit and (free.better?.divided.parts.size else 1) <= limit {
-            original == free.original and shown == free.better
+            original == free.original and shown.outcome() == free.better
           }
         }
     }
   }
 
   // The report is held to the user's own limit, and the search never shows more parts than that.
-  claim before report.report(_, _, _, _, shown, max_parts, _) {
+  claim before report.report(_, _, _, _, shown, max_parts) {
     last read_max_parts(options.max_parts) returned allowed
       and max_parts == allowed
-      and if options.replay is none and shown is some(outcome) {
+      and if options.replay is none and shown is :division(outcome) {
         outcome.divided.parts.size <= allowed
       }
   }
 
   // A division that the user asked for is the one that's shown.
-  claim before report.report(_, _, _, _, shown, _, _) {
+  claim before report.report(_, _, _, _, shown, _) {
     if options.replay is not none {
-      last read_division returned given and shown is some(outcome) and outcome.divided == given
+      last read_division returned given and shown is :division(outcome) and outcome.divided == given
     }
   }
 
@@ -159,7 +160,14 @@ fn run(options: Options) {
       () => replay.replay(declared, traced, machine, divided),
     )
 
-    report.report(declared, traced, machine, original, Outcome { divided, counts }, max_parts)
+    report.report(
+      declared,
+      traced,
+      machine,
+      original,
+      :division(Outcome { divided, counts }),
+      max_parts,
+    )
   } else {
     effort = options.effort
     own = Search(declared, traced, machine, effort, cores.count()).propose()
@@ -183,7 +191,12 @@ fn run(options: Options) {
       is_too_low = chosen.better is none and merging.is_too_low(declared, traced, max_parts, effort)
     }
 
-    report.report(declared, traced, machine, chosen.original, chosen.better, max_parts, is_too_low)
+    finding: Finding = match chosen.better {
+      some(outcome) => :division(outcome)
+      none => if is_too_low { :limit_too_low } else { :nothing_cheaper }
+    }
+
+    report.report(declared, traced, machine, chosen.original, finding, max_parts)
   }
 
   print(text)

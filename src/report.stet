@@ -9,62 +9,61 @@ import ./record { Record }
 import ./replay { Counts, Machine, Outcome, replay }
 import ./trace { Trace }
 import ./usage { Usage }
+import ./verdict { Costs, Finding, Verdict }
 
 const max_named_writers = 3
 
-// Shows a division beside the original. With no division, it says to keep the original, and
-// blames the limit if that's too low to separate rivals.
+// Shows the division that was found beside the original, or else the original alone.
 pub fn report(
   declared: Record,
   traced: Trace,
   machine: Machine,
   original: Counts,
-  other: Outcome?,
+  finding: Finding,
   max_parts: PartLimit,
-  is_limit_too_low: Bool = false,
 ) -> Text {
   require traced.usage.size == declared.fields.size
 
   // Whichever way a division came here, it's sound, and its counts are those of a fresh replay.
   proved require original == replay(declared, traced, machine, division.original(declared))
-  proved require if other is some(outcome) {
+  proved require if finding is :division(outcome) {
     division.is_sound(outcome.divided, declared)
       and outcome.counts == replay(declared, traced, machine, outcome.divided)
   }
 
-  claim verdict called
-  claim before verdict(cost_before, cost_after, _, _) {
-    cost_before == full_cost(machine, original)
-      and (cost_after is none) == (other is none)
-      and if other is some(outcome) and cost_after is some(cost) {
-        cost == full_cost(machine, outcome.counts)
-      }
+  // The verdict is about what was found, and has its real costs.
+  claim verdict_line called
+  claim before verdict_line(_, _, decided) {
+    match decided {
+      :recommended(costs) | :cheaper_but(costs, _) | :dearer(costs) => finding is :division(outcome)
+        and costs.original == full_cost(machine, original)
+        and costs.divided == full_cost(machine, outcome.counts)
+      :same_cost => finding is :division(outcome)
+        and full_cost(machine, outcome.counts) == full_cost(machine, original)
+      :nothing_cheaper => finding is :nothing_cheaper
+      :limit_too_low(limit) => finding is :limit_too_low and limit == max_parts
+    }
   }
 
   // "Recommended" means the same of a user's own division as of the search's.
-  claim every verdict returned said {
+  claim every verdict_line returned said {
     said.starts_with("Recommended")
-      == (other is some(outcome)
+      == (finding is :division(outcome)
         and may_be_recommended(declared, traced, outcome.divided, max_parts)
         and full_cost(machine, outcome.counts) < full_cost(machine, original))
   }
 
   var outcomes: List<Outcome> = [Outcome { divided: division.original(declared), counts: original }]
-  if other is some(outcome) { outcomes.push(outcome) }
+  if finding is :division(outcome) { outcomes.push(outcome) }
   layouts = outcomes.map(outcome => {
     Layout(declared, traced, outcome.divided, machine.geometry.line_bytes)
   })
 
   shown = outcomes[outcomes.size - 1].divided
-  objection = advice.objection(declared, traced, declared.pin_leaders(), shown, max_parts)
+  decided = verdict.decide(declared, traced, machine, original, finding, max_parts)
   var sections: List<Text> = [
     summary(declared, traced, machine, original),
-    verdict(
-      machine.cost(original),
-      other.map(outcome => machine.cost(outcome.counts)),
-      objection.map(each => explain(declared, traced, each)),
-      if is_limit_too_low { max_parts } else { none },
-    ),
+    verdict_line(declared, traced, decided),
   ]
 
   sections.append(structs(declared, traced, shown, layouts[layouts.size - 1]))
@@ -95,29 +94,19 @@ fn summary(declared: Record, traced: Trace, machine: Machine, counts: Counts) ->
   lines.join("\n") + "\n"
 }
 
-fn verdict(
-  original: i128,
-  other: i128?,
-  objection: Text? = none,
-  low_limit: PartLimit? = none,
-) -> Text {
-  claim result.starts_with("Recommended")
-    == (other is some(divided) and divided < original and objection is none)
+fn verdict_line(declared: Record, traced: Trace, decided: Verdict) -> Text {
+  claim result.starts_with("Recommended") == (decided is :recommended(_))
 
-  cost = other else {
-    limit = low_limit else return "Keep the original: no division that was tried costs less.\n"
-    return "Keep the original: the limit of {limit.with_commas()} is too low"
+  match decided {
+    :recommended(costs) => "Recommended: this division costs {difference(costs)} less.\n"
+    :cheaper_but(costs, objection) =>
+      "Not recommended: this division costs {difference(costs)} less,"
+        + " but {explain(declared, traced, objection)}.\n"
+    :same_cost => "Not recommended: this division costs the same.\n"
+    :dearer(costs) => "Not recommended: this division costs {difference(costs)} more.\n"
+    :nothing_cheaper => "Keep the original: no division that was tried costs less.\n"
+    :limit_too_low(limit) => "Keep the original: the limit of {limit.with_commas()} is too low"
       + " to separate fields that different threads write.\n"
-  }
-
-  if cost < original {
-    saving = percent(original - cost, original)
-    reason = objection else return "Recommended: this division costs {saving} less.\n"
-    "Not recommended: this division costs {saving} less, but {reason}.\n"
-  } else if cost == original {
-    "Not recommended: this division costs the same.\n"
-  } else {
-    "Not recommended: this division costs {percent(cost - original, original)} more.\n"
   }
 }
 
@@ -135,9 +124,9 @@ fn explain(declared: Record, traced: Trace, objection: Objection) -> Text {
   }
 }
 
-// Rounds down, so that a saving is never overstated.
-fn percent(part: i128, whole: i128) -> Text {
-  tenths = part * 1000 / whole
+// As a percentage of the original's cost. It rounds down, so that a saving is never overstated.
+fn difference(costs: Costs) -> Text {
+  tenths = (costs.divided - costs.original).abs() * 1000 / costs.original
   if tenths == 0 { "under 0.1%" } else { "{tenths / 10}.{tenths % 10}%" }
 }
 

@@ -12,7 +12,7 @@ test "the report shows each part, its index and its counts" {
     traced,
     machine_of(64, 8, 64),
     original,
-    Outcome { divided, counts },
+    :division(Outcome { divided, counts }),
     advice.no_limit,
   ) == """
     Record: R, with 3 fields in 40 bytes
@@ -51,12 +51,31 @@ test "the report shows each part, its index and its counts" {
     """
 }
 
+fn costing(cost: Int) -> Counts {
+  Counts { accesses: cost, index_reads: 0, fetches: 0, invalidations: 0 }
+}
+
+// Takes the original's cost, and that of a division that keeps every rule, if one was found.
+fn verdict_on(original: Int, other: Int?) -> Text {
+  declared = record_of("int a, b;")
+  traced = trace_of(declared, "")
+  finding: Finding = match other {
+    some(cost) =>
+      :division(Outcome { divided: notation.parse(declared, "a | b"), counts: costing(cost) })
+    none => :nothing_cheaper
+  }
+
+  machine = machine_of(64, 8, 64)
+  decided = verdict.decide(declared, traced, machine, costing(original), finding, advice.no_limit)
+  verdict_line(declared, traced, decided)
+}
+
 test "only a lower cost is recommended" {
-  expect verdict(10_000, 9999) == "Recommended: this division costs under 0.1% less.\n"
-  expect verdict(10_000, 1) == "Recommended: this division costs 99.9% less.\n"
-  expect verdict(0, 0) == "Not recommended: this division costs the same.\n"
-  expect verdict(100, 350) == "Not recommended: this division costs 250.0% more.\n"
-  expect verdict(100, none) == "Keep the original: no division that was tried costs less.\n"
+  expect verdict_on(10_000, 9999) == "Recommended: this division costs under 0.1% less.\n"
+  expect verdict_on(10_000, 1) == "Recommended: this division costs 99.9% less.\n"
+  expect verdict_on(0, 0) == "Not recommended: this division costs the same.\n"
+  expect verdict_on(100, 350) == "Not recommended: this division costs 250.0% more.\n"
+  expect verdict_on(100, none) == "Keep the original: no division that was tried costs less.\n"
 }
 
 test "a field's writers are named, unless there are more than three" {
