@@ -10,6 +10,11 @@ pub const max_bytes = 1 << 30
 
 pub type Extent = Int where 1 <= it <= max_bytes
 
+// The cache that's modeled unless the user names another.
+pub const default_cache_bytes = 32 << 10
+pub const default_ways = 8
+pub const default_line_bytes = 64
+
 pub data Geometry { sets: Extent, ways: Extent, line_bytes: Extent }
   where sets.is_power_of_two() and line_bytes.is_power_of_two()
 

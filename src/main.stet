@@ -9,15 +9,14 @@ import settings
 import system
 import ./addresses
 import ./advice { PartLimit, no_limit }
-import ./cache { Extent, Geometry }
+import ./cache { Extent, Geometry, default_cache_bytes, default_line_bytes, default_ways }
 import ./declaration
 import ./division { Division }
 import ./excerpt
-import ./merging
 import ./notation
-import ./ordering
+import ./plan
 import ./record { Record }
-import ./replay { Machine, Outcome, Price }
+import ./replay { Counts, Machine, Outcome, Price }
 import ./report
 import ./search { Effort, Search }
 import ./trace { Trace }
@@ -25,18 +24,20 @@ import ./trace_file
 import ./traced_array { RecordCount, TracedArray }
 import ./verdict { Finding }
 
+const default_cache = "{default_cache_bytes >> 10}K"
+
 // Divides a record into arrays, so that the loops in a trace fetch less memory.
 data Options {
-  record: cli.File,               // a C struct, with any `#pragma pin(a, b)`
-  trace: cli.FileOrDash,          // lines of `INSTANCE THREAD r|w FIELD...`
-  array: Text?,                   // TRACE has lines of `[THREAD] L|S|M|I ADDRESS,SIZE` instead
-  replay: Text?,                  // skip the search, and replay this, as in 'x y | mass | name @x'
-  max_parts: Text?,               // recommend at most N parts, not counting an index's own array
-  effort: Effort = 1,             // search up to N times as long
-  cache: Text = "32K",            // the size of each thread's cache
-  ways: Extent = 8,               // the lines in each set
-  line: Extent = 64,              // the bytes in a line
-  fetch_cost: Price = 40,         // the cost of fetching a line, where an access costs 1
+  record: cli.File,  // a C struct, with any `#pragma pin(a, b)`
+  trace: cli.FileOrDash,  // lines of `INSTANCE THREAD r|w FIELD...`
+  array: Text?,  // TRACE has lines of `[THREAD] L|S|M|I ADDRESS,SIZE` instead
+  replay: Text?,  // skip the search, and replay this, as in 'x y | mass | name @x'
+  max_parts: Text?,  // recommend at most N parts, not counting an index's own array
+  effort: Effort = 1,  // search up to N times as long
+  cache: Text = default_cache,  // the size of each thread's cache
+  ways: Extent = default_ways,  // the lines in each set
+  line: Extent = default_line_bytes,  // the bytes in a line
+  fetch_cost: Price = 40,  // the cost of fetching a line, where an access costs 1
   invalidation_cost: Price = 40,  // the cost of taking a line from another thread
 }
 
@@ -91,33 +92,9 @@ fn run(options: Options) {
 
   // Nothing better that the search proposed is kept from the user.
   claim before report.report(declared, traced, machine, original, shown, max_parts) {
-    if options.replay is none {
-      Search.propose called
-        and every Search.propose returned proposals {
-          advice.none_is_cheaper(
-            declared,
-            traced,
-            machine,
-            proposals,
-            max_parts,
-            shown.outcome()?.counts else original,
-          )
-        }
-    }
-  }
-
-  // Nor is anything better within the limit, in any order of the fields.
-  claim before report.report(declared, traced, machine, original, shown, max_parts) {
     counts = shown.outcome()?.counts else original
-    (every Search.propose_within returned proposals {
-      advice.none_is_cheaper(declared, traced, machine, proposals, max_parts, counts)
-    })
-      and (every ordering.with_busy_fields_first returned proposals {
-        advice.none_is_cheaper(declared, traced, machine, proposals, max_parts, counts)
-      })
-      and every Search.reorder returned proposals {
-        advice.none_is_cheaper(declared, traced, machine, proposals, max_parts, counts)
-      }
+    (options.replay is not none or Search.propose called)
+      and plan.no_proposal_is_cheaper(declared, traced, machine, max_parts, counts)
   }
 
   // Advice that keeps to the limit without being told of it is shown as it is.
@@ -154,69 +131,26 @@ fn run(options: Options) {
   given = options.replay.map(text => read_division(declared, text))
   array = options.array.map(text => read_array(declared, text))
   traced = read_trace(declared, array, options.trace)
-  text = if given is some(divided) {
-    (original, counts) = parallel.both_complete(
-      () => replay.replay(declared, traced, machine, division.original(declared)),
-      () => replay.replay(declared, traced, machine, divided),
-    )
-
-    report.report(
-      declared,
-      traced,
-      machine,
-      original,
-      :division(Outcome { divided, counts }),
-      max_parts,
-    )
-  } else {
-    effort = options.effort
-    own = Search(declared, traced, machine, effort, cores.count()).propose()
-    stand_in = search.stand_in_for(machine)
-    borrowed = if stand_in is some(smaller) {
-      Search(declared, traced, smaller, effort, cores.count()).propose()
-    } else {
-      List<Division>()
-    }
-
-    var chosen = advice.choose(declared, traced, machine, own + borrowed), is_too_low = false
-
-    // A limit would send the search another way, so it's only used once the answer has broken it.
-    if chosen.better is some(outcome) and outcome.divided.parts.size > max_parts {
-      var proposals = propose_again(declared, traced, machine, effort, max_parts, own)
-      if stand_in is some(smaller) {
-        proposals.append(propose_again(declared, traced, smaller, effort, max_parts, borrowed))
-      }
-
-      chosen = advice.choose(declared, traced, machine, proposals, max_parts)
-      is_too_low = chosen.better is none and merging.is_too_low(declared, traced, max_parts, effort)
-    }
-
-    finding: Finding = match chosen.better {
-      some(outcome) => :division(outcome)
-      none => if is_too_low { :limit_too_low } else { :nothing_cheaper }
-    }
-
-    report.report(declared, traced, machine, chosen.original, finding, max_parts)
+  (original, finding) = match given {
+    some(divided) => replay_beside_original(declared, traced, machine, divided)
+    none => plan.advise(declared, traced, machine, max_parts, options.effort, cores.count())
   }
 
-  print(text)
+  print(report.report(declared, traced, machine, original, finding, max_parts))
 }
 
-// Returns the earlier proposals, along with new ones that are within the limit.
-fn propose_again(
+fn replay_beside_original(
   declared: Record,
   traced: Trace,
   machine: Machine,
-  effort: Effort,
-  max_parts: PartLimit,
-  earlier: [Division],
-) -> List<Division> {
-  searching = Search(declared, traced, machine, effort, cores.count())
-  within = searching.propose_within(max_parts, earlier)
-  fewer = within + ordering.with_busy_fields_first(declared, traced, within)
+  divided: Division,
+) -> (Counts, Finding) {
+  (original, counts) = parallel.both_complete(
+    () => replay.replay(declared, traced, machine, division.original(declared)),
+    () => replay.replay(declared, traced, machine, divided),
+  )
 
-  // Another order may add padding, so it goes last, where it's chosen only if it costs less.
-  fewer + earlier + searching.reorder(max_parts, fewer)
+  (original, :division(Outcome { divided, counts }))
 }
 
 fn print(text: Str) {

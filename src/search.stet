@@ -1,6 +1,7 @@
 // Looks for cheap divisions. It starts from each guess in turn, cheapest first, and makes any move
 // that lowers the cost of a sample, until none does or its budget is spent. The budget counts work
-// and not time, so the answer is the same on every run and every computer.
+// and not time, so the answer is the same on every run and every computer. `plan` runs the stages
+// in order.
 import parallel
 import random
 import ./advice { PartLimit }
@@ -35,14 +36,11 @@ const work_per_cache_line = 8
 // Searching this many ways takes about as long as a touch.
 const ways_per_touch = 32
 
-// A window has to be long enough to fill the cache, or the sample would show no evictions.
+// A window has to be long enough to fill the cache, or the sample would show no evictions. The
+// shortest windows fill the default cache, and no larger one.
 const window_count = 64
 const min_window_size = 4096
 const window_steps_per_line = 8
-
-// The default cache, which is the largest that the shortest windows can fill.
-const stand_in_bytes = 32 << 10
-const stand_in_ways = 8
 
 // On a shorter sample, measuring a floor takes about as long as the replay that it might save.
 const min_steps_for_floors = 4096
@@ -57,18 +55,10 @@ const random_starts = 64
 const shortlist_size = 7
 const reordered_shortlist_size = 3
 
-// A large cache needs a long sample, so its budget buys few trials, and its search stops early.
-// What suits a small cache usually suits it too, so this gives a small one to search as well.
-pub fn stand_in_for(machine: Machine) -> Machine? {
-  line_bytes = machine.geometry.line_bytes
-  if machine.geometry.lines() * line_bytes <= stand_in_bytes { return none }
-  Machine { ..machine, geometry: try Geometry.of(stand_in_bytes, stand_in_ways, line_bytes) }
-}
-
 // A search for one machine, with the sample and the first guesses that all of its stages share.
 pub type Search {
-  declared: read Record,
-  traced: read Trace,
+  pub readonly declared: read Record,
+  pub readonly traced: read Trace,
   machine: Machine,
   effort: Effort,
   core_count: Int,

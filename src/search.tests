@@ -203,13 +203,3 @@ test "rivals are separated when only a few ways of doing so keep to the limit" {
     expect plain_trace.is_allowed(declared, text, proposals[0])
   }
 }
-
-test "only a cache that's larger than the default has a stand-in, with its own line and prices" {
-  expect stand_in_for(machine_of(64, 8, 64)) is none
-  expect stand_in_for(machine_of(64, 12, 64)) == machine_of(64, 8, 64)
-  expect stand_in_for(Machine { ..machine_of(1, 8192, 128), fetch_price: 7 })
-    == Machine { ..machine_of(32, 8, 128), fetch_price: 7 }
-
-  // Eight of these lines don't fit in the default size.
-  expect stand_in_for(machine_of(64, 8, 8192)) is none
-}
