@@ -2,9 +2,10 @@
 // time that its segment has it. A line that gives an address becomes a step for each of its visits.
 import ./addresses
 import ./lines
-import ./pieces { Piece }
+import ./packer { Packed, Packer, SegmentLimits }
+import ./pieces
 import ./record { FieldId, Record }
-import ./segment { Action, Actions, Segment, ThreadId }
+import ./segment { Segment, ThreadId }
 import ./sources { Place, Sources }
 import ./traced_array { TracedArray, Visit, Window }
 
@@ -44,10 +45,6 @@ pub fn Excerpt.append(edit self, take next: Excerpt) {
   @segments.append(take next.segments)
 }
 
-// A segment ends when it has this many of either.
-pub data SegmentLimits { steps: Size = 1 << 18, actions: Size = sources.max_actions }
-  where steps > 0 and 0 < actions <= sources.max_actions
-
 // A visit's thread, whether it writes, and its bytes.
 type VisitKey = (ThreadId, Bool, Window)
 
@@ -55,21 +52,14 @@ pub type Builder {
   declared: read Record,
   field_ids: Map<Text, FieldId>,
   array: TracedArray?,  // if the lines give addresses
-  limits: SegmentLimits,
-  thread_ids: Map<Text, ThreadId> = Map(),
+  packer: Packer,
   line_number: Int = 0,
   unused: Unused = Unused {},
-  segments: List<Segment> = [],
-  // The rest is about the segment that's being read.
+  // The actions of the segment that's being filled.
   sources: Sources = Sources(),
   visit_actions: Map<VisitKey, u32> = Map(),
-  actions: Actions = Actions(),
-  step_instances: List<u32> = [],
-  step_actions: List<u32> = [],
   // These are only kept to be used again.
   line_ends: List<Size> = [],
-  line_fields: List<u32> = [],
-  line_pieces: List<Piece> = [],
   line_visits: List<Visit> = [],
 }
 
@@ -78,7 +68,7 @@ pub fn Builder.new(
   take array: TracedArray? = none,
   limits: SegmentLimits = SegmentLimits {},
 ) -> Builder {
-  Builder { declared, field_ids: declared.ids_by_name(), array, limits }
+  Builder { declared, field_ids: declared.ids_by_name(), array, packer: Packer(declared, limits) }
 }
 
 // Takes lines that each end in LF or CR LF.
@@ -105,20 +95,19 @@ fn Builder.add_batch(edit self, text: [u8], start: Size, ends: [Size]) -> Size {
 
   var instances = [u32(0); batch_size], ids = [u32(0); batch_size]
   var places = [Place { start: 0, size: 0 }; batch_size]
-  count = min(ends.size, @limits.steps - @step_actions.size)
+  count = min(ends.size, @packer.room_for_steps())
   lines.split_lines(text, start, ends[..count], edit instances[..count], edit places[..count])
   @sources.find_all(text, places[..count], edit ids[..count])
 
-  segment_count = @segments.size
+  segment_count = @packer.segment_count()
   var next: Size = 0
-  while next < count and @segments.size == segment_count {
+  while next < count and @packer.segment_count() == segment_count {
     if ids[next] == sources.unknown {
       @add_ended_line(text[(if next == 0 { start } else { start_of(ends, next) })..ends[next]])
       next += 1
     } else {
       end = next + (ids[next..count].find(sources.unknown) else count - next)
-      @step_instances.extend(instances[next..end])
-      @step_actions.extend(ids[next..end])
+      @packer.add_steps(instances[next..end], ids[next..end])
       @line_number += end - next
       @end_segment_if_full()
       next = end
@@ -156,7 +145,7 @@ fn Builder.add_address_line(edit self, source: [u8]) {
   var visits = replace(edit @line_visits, [])
   @traced_array().find_visits(line.address, line.size, edit visits)
   if not visits.is_empty() {
-    thread = @id_of_thread(line.thread)
+    thread = @packer.id_of_thread(line.thread)
     if line.kind.reads { @add_visits(thread, false, visits) }
     if line.kind.writes { @add_visits(thread, true, visits) }
   } else if @traced_array().overlaps(line.address, line.size) {
@@ -182,23 +171,26 @@ fn Builder.add_visits(edit self, thread: ThreadId, is_write: Bool, visits: [Visi
 
 fn Builder.add_visit_action(edit self, key: VisitKey) -> u32 {
   (thread, is_write, window) = key
-  @line_fields.clear()
-  @line_pieces.clear()
-  for access in @traced_array().accesses_in(window) { @add_access(access.field, access.piece) }
+  @packer.begin_action()
+  for access in @traced_array().accesses_in(window) {
+    @packer.add_access(access.field, access.piece)
+  }
 
-  id = @actions.add(Action { thread, is_write, fields: @line_fields, pieces: @line_pieces })
+  id = @packer.end_action(thread, is_write)
   @visit_actions[key] = id
   id
 }
 
 inline fn Builder.add_step(edit self, instance: u32, action: u32) {
-  @step_instances.push(instance)
-  @step_actions.push(action)
+  @packer.add_step(instance, action)
   @end_segment_if_full()
 }
 
 fn Builder.end_segment_if_full(edit self) {
-  if @step_actions.size >= @limits.steps or @actions.count() >= @limits.actions { @end_segment() }
+  if not @packer.is_full() { return }
+  @packer.end_segment()
+  @sources.clear()
+  @visit_actions.clear()
 }
 
 fn Builder.add_action(edit self, source: [u8]) -> u32 {
@@ -212,52 +204,20 @@ fn Builder.add_action(edit self, source: [u8]) -> u32 {
     else => fail @error("expected r or w, but found {mode}")
   }
 
-  @line_fields.clear()
-  @line_pieces.clear()
+  @packer.begin_action()
   @add_field(first_name)
   while words.next() is some(name) { @add_field(name) }
 
-  thread = @id_of_thread(thread_name)
-  id = @actions.add(Action { thread, is_write, fields: @line_fields, pieces: @line_pieces })
+  thread = @packer.id_of_thread(thread_name)
+  id = @packer.end_action(thread, is_write)
   @sources.add(source)
   id
 }
 
-inline fn Builder.id_of_thread(edit self, name: Str) -> ThreadId {
-  next_thread = @thread_ids.size
-  @thread_ids.get_or_insert(name, next_thread)
-}
-
 inline fn Builder.add_field(edit self, name: Str) {
-  if @line_pieces.is_empty() and @field_ids.get(name) is some(field) {
-    return @line_fields.push(u32(field))
-  }
-
+  if @field_ids.get(name) is some(field) { return @packer.add_whole_access(field) }
   (field, piece) = pieces.find(@declared, @field_ids, name) catch e { fail @error(e.message) }
-  @add_access(field, piece)
-}
-
-// A line has no pieces until one of its accesses touches less than a whole field.
-fn Builder.add_access(edit self, field: FieldId, piece: Piece) {
-  fields = @declared.fields
-  if not @line_pieces.is_empty() or piece != pieces.whole(fields[field]) {
-    for earlier in @line_fields[@line_pieces.size..] {
-      @line_pieces.push(pieces.whole(fields[earlier]))
-    }
-
-    @line_pieces.push(piece)
-  }
-
-  @line_fields.push(u32(field))
-}
-
-fn Builder.end_segment(edit self) {
-  if @step_actions.is_empty() { return }
-  @segments.push(Segment(replace(edit @actions, Actions()), @step_instances, @step_actions))
-  @sources.clear()
-  @visit_actions.clear()
-  @step_instances.clear()
-  @step_actions.clear()
+  @packer.add_access(field, piece)
 }
 
 fn Builder.error(self, message: Str) -> LineError { LineError { line: @line_number, message } }
@@ -268,12 +228,7 @@ fn Builder.bad_instance(self) -> LineError {
 }
 
 pub fn Builder.finish(take self) -> Excerpt {
-  @end_segment()
   unused: Unused? = if @array is none { none } else { @unused }
-  Excerpt {
-    segments: take @segments,
-    thread_ids: take @thread_ids,
-    line_count: @line_number,
-    unused,
-  }
+  Packed { segments, thread_ids } = (take @packer).finish()
+  Excerpt { segments, thread_ids, line_count: @line_number, unused }
 }

@@ -3,7 +3,8 @@ import random
 import ./cache { Extent, Geometry }
 import ./declaration
 import ./division { Division, Part, Storage }
-import ./excerpt { Builder, SegmentLimits }
+import ./excerpt { Builder }
+import ./packer { SegmentLimits }
 import ./pieces
 import ./plain_trace { Line }
 import ./record { Record }
