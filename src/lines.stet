@@ -5,6 +5,24 @@ import ./sources { Place, key_bytes }
 // The bytes that may be read from the start of a line, however short it is.
 pub const reach = 16 + key_bytes
 
+pub const blanks = ascii_set(" \t")
+
+pub data LineError { line: Int, message: Text }
+
+// If a trace's lines ended in CR alone, one comment would hide all the rest.
+pub fn check_comment(comment: [u8], line: Int) {
+  if comment.trim_end().has('\r') {
+    fail LineError { line, message: "a line has to end in LF or CR LF" }
+  }
+}
+
+// Takes all that comes before a line feed.
+pub inline fn without_cr(line: [u8]) -> [u8] { line.strip_suffix("\r") else line }
+
+pub inline fn start_of(ends: [Size], line: Int) -> Size {
+  if line == 0 { 0 } else { ends[line - 1] + 1 }
+}
+
 // Puts the position of each line feed at the start of `ends`, and returns how many there are.
 pub simd fn find_line_ends(text: [u8], edit ends: List<Size>) -> Size {
   var count: Size = 0

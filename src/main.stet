@@ -12,7 +12,7 @@ import ./advice { PartLimit, no_limit }
 import ./cache { Extent, Geometry, default_cache_bytes, default_line_bytes, default_ways }
 import ./declaration
 import ./division { Division }
-import ./excerpt
+import ./lines
 import ./notation
 import ./plan
 import ./record { Record }
@@ -223,7 +223,7 @@ fn parse_array(text: Str) -> (u64, RecordCount)? {
 fn read_trace(declared: Record, array: TracedArray?, file: cli.FileOrDash) -> Trace {
   traced = trace_file.read(declared, array, file.path()) catch e {
     fail match e {
-      excerpt.LineError(bad) => Failure {
+      lines.LineError(bad) => Failure {
         problem: :bad_input,
         message: "{file.text()}:{bad.line}: {bad.message}",
       }

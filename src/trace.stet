@@ -1,7 +1,8 @@
 // An access trace. Each line reads `INSTANCE THREAD r|w FIELD...`, as in `17 physics w x y[2]`,
 // or else each gives an address.
 import bitset { BitSet }
-import ./excerpt { Excerpt, Unused }
+import ./address_reader { Unused }
+import ./excerpt { Excerpt }
 import ./record { Record }
 import ./segment { Segment }
 import ./slots { Slots }

@@ -1,9 +1,10 @@
 import random
-import ./excerpt { Builder, LineError, Unused }
+import ./excerpt { Builder }
 import ./helpers {
   AddressCase, lines_of, numbered_record, random_addresses, random_case, random_limits, record_of,
   steps_of, trace_of, untidy_text,
 }
+import ./lines { LineError }
 import ./packer { SegmentLimits }
 import ./plain_trace
 

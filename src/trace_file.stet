@@ -1,7 +1,8 @@
 // Reads a trace from a file or from standard input. A large file is read on all cores, in ranges.
 import cores
 import io
-import ./excerpt { Builder, Excerpt, LineError }
+import ./excerpt { Builder, Excerpt }
+import ./lines { LineError }
 import ./record { Record }
 import ./trace { Trace }
 import ./traced_array { TracedArray }

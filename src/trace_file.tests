@@ -1,6 +1,6 @@
 import random
 import system { FakeDisk }
-import ./excerpt { Unused }
+import ./address_reader { Unused }
 import ./helpers { lines_of, numbered_record, random_addresses, record_of, untidy_text }
 import ./plain_trace { Line }
 
