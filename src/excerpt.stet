@@ -30,7 +30,7 @@ pub fn Excerpt.append(edit self, take next: Excerpt) {
   }
 
   @line_count += next.line_count
-  for edit piece in next.segments { piece.renumber_threads(new_ids) }
+  for edit segment in next.segments { segment.renumber_threads(new_ids) }
   @segments.append(take next.segments)
 }
 

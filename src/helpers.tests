@@ -29,16 +29,16 @@ pub fn loop_over(from: Int, to: Int, action: Str) -> Text {
   List.filled_by(to - from, n => "{from + n} {action}\n").join("")
 }
 
-pub fn steps_of(piece: Segment) -> List<Step> {
+pub fn steps_of(segment: Segment) -> List<Step> {
   var steps = List<Step>()
-  piece.all_steps(step => steps.push(step))
+  segment.all_steps(step => steps.push(step))
   steps
 }
 
 // Unpacks a trace's segments, or its sample, into what the plain reader gives.
 pub fn lines_of(declared: Record, traced: Trace, segments: [Segment]) -> List<Line> {
-  segments.flat_map(piece => steps_of(piece).map(step => {
-    action = piece.actions.at(step.action)
+  segments.flat_map(segment => steps_of(segment).map(step => {
+    action = segment.actions.at(step.action)
     Line {
       instance: step.instance,
       thread: traced.thread_names[action.thread],

@@ -52,9 +52,9 @@ pub fn first_mistake(declared: Record, text: [u8]) -> Int? {
 }
 
 fn is_valid(declared: Record, line: [u8]) -> Bool {
-  pieces =
-    line.split_where(byte => byte == ' ' or byte == '\t').filter(piece => not piece.is_empty())
-  first = pieces.first() else return true
+  tokens =
+    line.split_where(byte => byte == ' ' or byte == '\t').filter(token => not token.is_empty())
+  first = tokens.first() else return true
   if first[0] == '#' { return not line.trim_end().has('\r') }
   words = line.words().list()
   line.utf8() is not none
@@ -164,7 +164,7 @@ pub fn addressed(declared: Record, start: i128, count: Int, text: [u8]) -> Addre
 }
 
 fn is_warning(line: [u8]) -> Bool {
-  ["", "", pid, "", _, ..] = line.utf8_lossy().split('-').map(piece => "{piece}") else return false
+  ["", "", pid, "", _, ..] = line.utf8_lossy().split('-').map(token => "{token}") else return false
   not pid.is_empty() and pid.bytes.all(byte => byte.is_digit())
 }
 

@@ -60,7 +60,7 @@ pub spec fn follows_rules(
 ) -> Bool {
   touches = trace_touches(scene, segments)
   counts.accesses == accesses_of(segments)
-    and counts.index_reads == segments.sum(piece => index_reads_of(scene, piece))
+    and counts.index_reads == segments.sum(segment => index_reads_of(scene, segment))
     and counts.fetches == fetches_of(touches, geometry)
     and counts.invalidations == invalidations_of(touches, geometry, thread_count)
 }
@@ -93,8 +93,8 @@ pub fn Replay.new(
 }
 
 fn Replay.run_all(take self, segments: [Segment]) -> Counts {
-  claim if (old self).is_whole() and (old self).has_played([]) and every piece in segments {
-    piece.instance_count <= (old self).compiled.scene().placed.instance_count
+  claim if (old self).is_whole() and (old self).has_played([]) and every segment in segments {
+    segment.instance_count <= (old self).compiled.scene().placed.instance_count
   } {
     follows_rules(
       result,
@@ -108,16 +108,16 @@ fn Replay.run_all(take self, segments: [Segment]) -> Counts {
   spec scene = @compiled.scene()
   spec is_exact = @is_whole()
     and @has_played([])
-    and every piece in segments { piece.instance_count <= scene.placed.instance_count }
-  for at, piece in segments {
+    and every segment in segments { segment.instance_count <= scene.placed.instance_count }
+  for at, segment in segments {
     invariant @is_like(old self)
     invariant if is_exact { @is_whole() and @has_played(segments[..at]) }
 
     spec before = @touches()
-    @begin(piece)
-    @run(piece, 0, piece.step_count)
+    @begin(segment)
+    @run(segment, 0, segment.step_count)
     proof if is_exact {
-      prove piece.steps()[0..piece.step_count] == piece.steps()
+      prove segment.steps()[0..segment.step_count] == segment.steps()
       segment_is_added(scene, segments, at, before, @touches())
     }
   }
@@ -132,59 +132,60 @@ fn Replay.run_all(take self, segments: [Segment]) -> Counts {
 }
 
 // Gets ready for a segment, and counts all of its accesses and index reads.
-pub fn Replay.begin(edit self, piece: Segment) {
+pub fn Replay.begin(edit self, segment: Segment) {
   claim @is_like(old self)
     and @touches() == (old self).touches()
-    and @accesses == old @accesses + piece.accesses
+    and @accesses == old @accesses + segment.accesses
   claim if (old self).is_whole() {
-    @is_ready(piece.actions)
+    @is_ready(segment.actions)
       and @compiled.index_reads
-        == old @compiled.index_reads + index_reads_of(@compiled.scene(), piece)
+        == old @compiled.index_reads + index_reads_of(@compiled.scene(), segment)
   }
 
-  @accesses += piece.accesses
+  @accesses += segment.accesses
   @compiled.clear()
   match edit @model {
-    :vector(fast) => fast.begin(piece, edit @compiled)
-    :general(_, by_action) => add_routines(edit by_action, edit @compiled, piece)
+    :vector(fast) => fast.begin(segment, edit @compiled)
+    :general(_, by_action) => add_routines(edit by_action, edit @compiled, segment)
   }
 }
 
-fn add_routines(edit by_action: List<Routine>, edit compiled: Routines, piece: Segment) {
-  claim compiled.is_like(old compiled) and by_action.size == piece.actions.count()
-  claim compiled.index_reads == old compiled.index_reads + index_reads_of(compiled.scene(), piece)
-  claim if compiled.are_whole() { are_routines(by_action, compiled, piece.actions) }
+fn add_routines(edit by_action: List<Routine>, edit compiled: Routines, segment: Segment) {
+  claim compiled.is_like(old compiled) and by_action.size == segment.actions.count()
+  claim compiled.index_reads == old compiled.index_reads + index_reads_of(compiled.scene(), segment)
+  claim if compiled.are_whole() { are_routines(by_action, compiled, segment.actions) }
 
   by_action.clear()
-  for id, repeats in piece.repeats {
+  for id, repeats in segment.repeats {
     invariant compiled.is_like(old compiled) and by_action.size == id
     invariant compiled.index_reads
-      == old compiled.index_reads + index_reads_below(compiled.scene(), piece, id)
+      == old compiled.index_reads + index_reads_below(compiled.scene(), segment, id)
 
-    by_action.push(compiled.add(piece.actions.at(id), repeats))
-    proof replay_rules.index_reads_add_up(compiled.scene(), piece, id)
+    by_action.push(compiled.add(segment.actions.at(id), repeats))
+    proof replay_rules.index_reads_add_up(compiled.scene(), segment, id)
   }
 }
 
 // Takes the segment that was begun last, and replays its steps from `from` up to `to`.
-pub fn Replay.run(edit self, piece: Segment, from: Int, to: Int) {
+pub fn Replay.run(edit self, segment: Segment, from: Int, to: Int) {
   claim @is_like(old self)
-  claim if (old self).can_run(piece) and 0 <= from <= to <= piece.step_count {
-    @is_whole() and @batch(piece).part(from, to).leads((old self).touches(), @touches(), to - from)
+  claim if (old self).can_run(segment) and 0 <= from <= to <= segment.step_count {
+    @is_whole()
+      and @batch(segment).part(from, to).leads((old self).touches(), @touches(), to - from)
   }
 
-  spec is_exact = @can_run(piece) and 0 <= from <= to <= piece.step_count
-  spec batch = @batch(piece).part(from, to)
+  spec is_exact = @can_run(segment) and 0 <= from <= to <= segment.step_count
+  spec batch = @batch(segment).part(from, to)
   var instances = [u32(0); steps_at_once], actions = [u32(0); steps_at_once], first = from
   while first < to {
     invariant if is_exact {
       from <= first <= to
-        and @is_ready(piece.actions)
+        and @is_ready(segment.actions)
         and batch.leads((old self).touches(), @touches(), first - from)
     }
 
     count = min(steps_at_once, to - first)
-    piece.unpack(first, edit instances[..count], edit actions[..count])
+    segment.unpack(first, edit instances[..count], edit actions[..count])
     spec before = @touches()
     spec next = batch.part(first - from, first - from + count)
     @run_steps(
@@ -209,10 +210,10 @@ pub fn Replay.run(edit self, piece: Segment, from: Int, to: Int) {
 }
 
 // The same for only some steps, which `chosen` has as Segment.unpack_chosen takes them.
-pub fn Replay.run_chosen(edit self, piece: Segment, from: Int, chosen: [u64]) {
+pub fn Replay.run_chosen(edit self, segment: Segment, from: Int, chosen: [u64]) {
   var instances = [u32(0); 2 * steps_at_once], actions = [u32(0); 2 * steps_at_once], first = from
   for words in chosen.chunks(instances.size / 64) {
-    count = piece.unpack_chosen(first, words, edit instances, edit actions)
+    count = segment.unpack_chosen(first, words, edit instances, edit actions)
     @run_steps(instances[..count], actions[..count], proof_only(none))
     first += instances.size
   }

@@ -2,7 +2,7 @@
 // turn, with no shortcuts, and is never run.
 import ./cache_rules { Touch, squeezed, squeezed_join }
 import ./layout { Column, Layout }
-import ./segment { Action, Actions, Segment, Step }
+import ./segment { Action, Actions, Segment, Step, sum_adds_action }
 import ./slots { Slots }
 
 part proofs/replay_rules
@@ -12,7 +12,7 @@ pub spec data Scene { placed: Layout, slots: Slots, line_bytes: Int }
 
 // Each field or piece that a line names is one access.
 pub spec fn accesses_of(segments: [Segment]) -> Int {
-  segments.sum(piece => piece.steps().sum(step => piece.actions.field_count(step.action)))
+  segments.sum(segment => segment.steps().sum(step => segment.actions.field_count(step.action)))
 }
 
 pub spec fn trace_touches(scene: Scene, segments: [Segment]) -> [Touch] {
@@ -58,8 +58,8 @@ pub spec fn reads_index(scene: Scene, action: Action, k: Int) -> Bool {
   scene.index_of(home) is not none and every j in 0..k { scene.home_of(action, j) != home }
 }
 
-pub spec fn index_reads_of(scene: Scene, piece: Segment) -> Int {
-  piece.steps().sum(step => step_index_reads(scene, piece.actions, step.action))
+pub spec fn index_reads_of(scene: Scene, segment: Segment) -> Int {
+  segment.steps().sum(step => step_index_reads(scene, segment.actions, step.action))
 }
 
 spec fn step_index_reads(scene: Scene, actions: Actions, id: Int) -> Int {

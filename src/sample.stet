@@ -45,12 +45,12 @@ fn first_uses(traced: Trace, known: Actions) -> List<Int> {
   }
 
   var position = 0
-  for piece in traced.segments {
+  for segment in traced.segments {
     if not is_missed.has(true) { break }
-    var is_seen = List.filled(piece.actions.count(), false)
-    piece.all_steps(step => {
+    var is_seen = List.filled(segment.actions.count(), false)
+    segment.all_steps(step => {
       if not replace(edit is_seen[step.action], true) {
-        fields = piece.actions.at(step.action).fields
+        fields = segment.actions.at(step.action).fields
         if fields.any(field => is_missed[field]) { positions.push(position) }
         for field in fields { is_missed[field] = false }
       }
@@ -65,14 +65,14 @@ fn first_uses(traced: Trace, known: Actions) -> List<Int> {
 // Copies the steps that any stretch has into one segment. The stretches are sorted by their starts.
 fn gather(segments: [Segment], stretches: [Stretch]) -> Segment {
   var kept = Gathered {}, first = 0, next = 0, done = 0
-  for piece in segments {
+  for segment in segments {
     var new_ids = List<u32?>()
-    end = first + piece.step_count
+    end = first + segment.step_count
     while stretches.get(next) is some(stretch) and stretch.from < end {
       from = max(stretch.from, done)
       done = max(done, min(stretch.to, end))
-      new_ids.grow_to(piece.actions.count(), none)
-      kept.add(piece, Stretch { from: from - first, to: done - first }, edit new_ids)
+      new_ids.grow_to(segment.actions.count(), none)
+      kept.add(segment, Stretch { from: from - first, to: done - first }, edit new_ids)
       if stretch.to > end { break }
       next += 1
     }
@@ -94,9 +94,9 @@ type Gathered {
 }
 
 // `new_ids` remembers what each of the segment's actions has become.
-fn Gathered.add(edit self, piece: Segment, stretch: Stretch, edit new_ids: [u32?]) {
-  piece.each_step(stretch.from, stretch.to, step => {
-    id = new_ids[step.action] else @id_of(piece.actions, step.action)
+fn Gathered.add(edit self, segment: Segment, stretch: Stretch, edit new_ids: [u32?]) {
+  segment.each_step(stretch.from, stretch.to, step => {
+    id = new_ids[step.action] else @id_of(segment.actions, step.action)
     new_ids[step.action] = id
     @instances.push(step.instance)
     @action_ids.push(id)

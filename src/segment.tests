@@ -12,13 +12,13 @@ test "steps come back as they went in, whether all are unpacked or only some" (s
     Step { instance: u32(rng.below(1 << bits)), action: u32(rng.below(actions.count())) }
   })
 
-  piece = Segment(actions, steps.map(step => step.instance), steps.map(step => step.action))
-  expect steps_of(piece) == steps
+  segment = Segment(actions, steps.map(step => step.instance), steps.map(step => step.action))
+  expect steps_of(segment) == steps
 
   from = rng.below(steps.size + 1)
   rest = steps[from..]
   var instances = List.filled(512, u32(0)), ids = List.filled(512, u32(0))
-  piece.unpack(from, edit instances[..rest.size], edit ids[..rest.size])
+  segment.unpack(from, edit instances[..rest.size], edit ids[..rest.size])
   expect List.filled_by(rest.size, at => Step { instance: instances[at], action: ids[at] }) == rest
 
   var chosen = List.filled(rest.size.ceil_div(64), u64(0)), expected = List<Step>()
@@ -28,6 +28,6 @@ test "steps come back as they went in, whether all are unpacked or only some" (s
     expected.push(step)
   }
 
-  count = piece.unpack_chosen(from, chosen, edit instances, edit ids)
+  count = segment.unpack_chosen(from, chosen, edit instances, edit ids)
   expect List.filled_by(count, at => Step { instance: instances[at], action: ids[at] }) == expected
 }

@@ -19,15 +19,15 @@ pub type Trace {
   pub readonly unused: Unused?,       // if the lines gave addresses
 }
   claim lists_writers(@usage, @segments)
-  claim every piece in @segments { piece.instance_count <= @instance_count }
+  claim every segment in @segments { segment.instance_count <= @instance_count }
 
 pub fn Trace.new(declared: Record, take whole: Excerpt) -> Trace {
   claim identical(result.segments, (old whole).segments)
     and result.usage.size == declared.fields.size
 
   segments = take whole.segments
-  step_count = Size(segments.sum(piece => piece.step_count))
-  instance_count = segments.map(piece => piece.instance_count).max() else 0
+  step_count = Size(segments.sum(segment => segment.step_count))
+  instance_count = segments.map(segment => segment.instance_count).max() else 0
   slots = Slots(segments, step_count, instance_count)
   by_field = usage.measure(declared.fields.size, segments, slots)
   var touched = BitSet.new()

@@ -56,7 +56,7 @@ test "a damaged line doesn't panic" (position: u8, new_byte: u8?) {
   at = Int(position) % line.size
   if new_byte is some(byte) { line[at] = byte } else { line.truncate(at) }
   builder.add_line(line) catch e { expect e.line == 1 }
-  expect builder.finish().segments.sum(piece => piece.step_count) <= 1
+  expect builder.finish().segments.sum(segment => segment.step_count) <= 1
 }
 
 test "the steps and the usage are those of the plain reader" (seed: u64) {

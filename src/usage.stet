@@ -21,8 +21,8 @@ pub fn Usage.accesses(self) -> Int { @reads + @writes }
 
 // Some line of the trace has this thread write this field.
 pub spec fn is_writer(segments: [Segment], thread: Int, field: Int) -> Bool {
-  any piece in segments {
-    any step in piece.steps() { is_write_by(piece.actions, step.action, thread, field) }
+  any segment in segments {
+    any step in segment.steps() { is_write_by(segment.actions, step.action, thread, field) }
   }
 }
 
@@ -46,10 +46,10 @@ pub fn measure(field_count: Size, segments: [Segment], slots: Slots) -> List<Usa
 
   var all = count_accesses(field_count, segments)
   if field_count > max_fields_for_passes {
-    for piece in segments {
-      piece.all_steps(step => {
+    for segment in segments {
+      segment.all_steps(step => {
         slot = slots.slot_of(step.instance)
-        for field in piece.actions.at(step.action).fields { all[field].instance_slots.add(slot) }
+        for field in segment.actions.at(step.action).fields { all[field].instance_slots.add(slot) }
       })
     }
 
@@ -112,32 +112,33 @@ fn tally(field_count: Size, segments: [Segment]) -> List<Usage> {
 
   unused = Usage { reads: 0, writes: 0, writers: BitSet.new(), instance_slots: BitSet.new() }
   var all = List.filled(field_count, unused)
-  for piece in segments { add_accesses(edit all, piece) }
+  for segment in segments { add_accesses(edit all, segment) }
 
   all
 }
 
-fn add_accesses(edit all: [Usage], piece: Segment) {
+fn add_accesses(edit all: [Usage], segment: Segment) {
   claim every field, used in all {
     every thread: Int {
       used.writers.has(thread)
-        == ((old all)[field].writers.has(thread)
-          or any step in piece.steps() { is_write_by(piece.actions, step.action, thread, field) })
+        == ((old all)[field].writers.has(thread) or any step in segment.steps() {
+          is_write_by(segment.actions, step.action, thread, field)
+        })
     }
   }
 
-  for id, count in piece.repeats {
+  for id, count in segment.repeats {
     invariant every field, used in all {
       every thread: Int {
         used.writers.has(thread)
-          == ((old all)[field].writers.has(thread) or any step in piece.steps() {
-            step.action < id and is_write_by(piece.actions, step.action, thread, field)
+          == ((old all)[field].writers.has(thread) or any step in segment.steps() {
+            step.action < id and is_write_by(segment.actions, step.action, thread, field)
           })
       }
     }
 
-    prove (count > 0) == any step in piece.steps() { step.action == id }
-    if count > 0 { add_action(edit all, piece.actions.at(id), count) }
+    prove (count > 0) == any step in segment.steps() { step.action == id }
+    if count > 0 { add_action(edit all, segment.actions.at(id), count) }
   }
 }
 
@@ -165,7 +166,7 @@ inline fn add_action(edit all: [Usage], action: Action, count: Int) {
 // Returns a word for each slot, whose bit k is set if that instance touches field
 // `first_field + k`.
 fn fields_by_slot(segments: [Segment], slots: Slots, first_field: Int) -> List<u64> {
-  step_count = segments.sum(piece => piece.step_count)
+  step_count = segments.sum(segment => segment.step_count)
   parallel.fold(
     segments.size,
     (step_count / (steps_per_word * slots.count + 1)).clamp(1, max_parts),
@@ -181,17 +182,17 @@ fn fields_by_slot(segments: [Segment], slots: Slots, first_field: Int) -> List<u
   )
 }
 
-fn mark_fields(edit touched: [u64], piece: Segment, slots: Slots, first_field: Int) {
-  bits_by_action = List.filled_by(piece.actions.count(), id => {
+fn mark_fields(edit touched: [u64], segment: Segment, slots: Slots, first_field: Int) {
+  bits_by_action = List.filled_by(segment.actions.count(), id => {
     var bits: u64 = 0
-    for field in piece.actions.at(id).fields {
+    for field in segment.actions.at(id).fields {
       if 0 <= field - first_field < 64 { bits |= u64(1) << (field - first_field) }
     }
 
     bits
   })
 
-  piece.all_steps(step => {
+  segment.all_steps(step => {
     touched[slots.slot_of(step.instance)] |= bits_by_action[step.action]
   })
 }

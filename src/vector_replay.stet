@@ -67,29 +67,29 @@ pub spec fn VectorReplay.is_ready(self, compiled: Routines, actions: Actions) ->
 }
 
 // Gets ready for a segment. Only the actions that need it are given routines.
-pub simd fn VectorReplay.begin(edit self, piece: Segment, edit compiled: Routines) {
+pub simd fn VectorReplay.begin(edit self, segment: Segment, edit compiled: Routines) {
   claim compiled.is_like(old compiled) and @caches == old @caches
   claim if (old self).is_whole(old compiled) {
     @is_whole(compiled)
-      and @is_ready(compiled, piece.actions)
+      and @is_ready(compiled, segment.actions)
       and compiled.index_reads
         == old compiled.index_reads
-          + index_reads_below(compiled.scene(), piece, piece.actions.count())
+          + index_reads_below(compiled.scene(), segment, segment.actions.count())
   }
 
   spec whole: Scene? = if @is_whole(compiled) { compiled.scene() } else { none }
   @probes.clear()
-  @probes.reserve(piece.repeats.size)
-  for id, repeats in piece.repeats {
+  @probes.reserve(segment.repeats.size)
+  for id, repeats in segment.repeats {
     invariant compiled.is_like(old compiled)
       and every each in @probes { each.is_by_one_of(@caches.real_threads) }
     invariant @probes.size == id
     invariant if whole is some(scene) {
-      are_ready(@probes, scene, compiled.all_spans(), piece.actions)
-        and compiled.index_reads == old compiled.index_reads + index_reads_below(scene, piece, id)
+      are_ready(@probes, scene, compiled.all_spans(), segment.actions)
+        and compiled.index_reads == old compiled.index_reads + index_reads_below(scene, segment, id)
     }
 
-    action = piece.actions.at(id)
+    action = segment.actions.at(id)
     if action.thread >= @caches.real_threads { panic("every thread has a cache") }
     spec earlier = compiled.all_spans()
     @probes.push(Probes {})
@@ -102,7 +102,7 @@ pub simd fn VectorReplay.begin(edit self, piece: Segment, edit compiled: Routine
       }
     }
 
-    proof if whole is some(scene) { index_reads_add_up(scene, piece, id) }
+    proof if whole is some(scene) { index_reads_add_up(scene, segment, id) }
   }
 }
 

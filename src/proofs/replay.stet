@@ -49,19 +49,19 @@ spec fn Replay.is_like(self, other: Replay) -> Bool {
     and @thread_count() == other.thread_count()
 }
 
-spec fn Replay.batch(self, piece: Segment) -> Batch {
-  Batch { scene: @compiled.scene(), actions: piece.actions, steps: piece.steps() }
+spec fn Replay.batch(self, segment: Segment) -> Batch {
+  Batch { scene: @compiled.scene(), actions: segment.actions, steps: segment.steps() }
 }
 
-spec fn Replay.can_run(self, piece: Segment) -> Bool {
-  @is_ready(piece.actions) and piece.instance_count <= @compiled.scene().placed.instance_count
+spec fn Replay.can_run(self, segment: Segment) -> Bool {
+  @is_ready(segment.actions) and segment.instance_count <= @compiled.scene().placed.instance_count
 }
 
 // It has the counts of these segments.
 spec fn Replay.has_played(self, segments: [Segment]) -> Bool {
   scene = @compiled.scene()
   @accesses == accesses_of(segments)
-    and @compiled.index_reads == segments.sum(piece => index_reads_of(scene, piece))
+    and @compiled.index_reads == segments.sum(segment => index_reads_of(scene, segment))
     and squeezed(@touches()) == squeezed(trace_touches(scene, segments))
 }
 

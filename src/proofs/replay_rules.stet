@@ -42,34 +42,30 @@ proof fn lines_hold_bytes(from: Int, to: Int, line_bytes: Int, line: Int) {
 }
 
 // The index reads of the steps whose actions come before this one.
-pub spec fn index_reads_below(scene: Scene, piece: Segment, id: Int) -> Int {
+pub spec fn index_reads_below(scene: Scene, segment: Segment, id: Int) -> Int {
   opaque
 
   claim if id == 0 { result == 0 }
-  claim if id == piece.actions.count() { result == index_reads_of(scene, piece) }
+  claim if id == segment.actions.count() { result == index_reads_of(scene, segment) }
 
-  piece.steps().sum(step => if step.action < id {
-    step_index_reads(scene, piece.actions, step.action)
+  segment.steps().sum(step => if step.action < id {
+    step_index_reads(scene, segment.actions, step.action)
   } else {
     0
   })
 }
 
-pub proof fn index_reads_add_up(scene: Scene, piece: Segment, id: Int) {
-  require 0 <= id < piece.actions.count()
-  claim index_reads_below(scene, piece, id + 1)
-    == index_reads_below(scene, piece, id)
-      + piece.repeats[id] * action_index_reads(
+pub proof fn index_reads_add_up(scene: Scene, segment: Segment, id: Int) {
+  require 0 <= id < segment.actions.count()
+  claim index_reads_below(scene, segment, id + 1)
+    == index_reads_below(scene, segment, id)
+      + segment.repeats[id] * action_index_reads(
         scene,
-        piece.actions.at(id),
-        piece.actions.at(id).fields.size,
+        segment.actions.at(id),
+        segment.actions.at(id).fields.size,
       )
 
-  segment.sum_adds_action(
-    piece.steps(),
-    id,
-    action => step_index_reads(scene, piece.actions, action),
-  )
+  sum_adds_action(segment.steps(), id, action => step_index_reads(scene, segment.actions, action))
 }
 
 // Some steps of a segment, for a replay that leaves nothing out.
