@@ -103,7 +103,7 @@ inline fn Contents.load(edit self, thread: ThreadId, line: Int) -> Bool {
   claim @has_loaded(old self, thread, line)
   claim result == not (old self).has(thread, line)
 
-  proof row_fits(self, thread, line % @geometry.sets)
+  proof set_fits(self, thread, line % @geometry.sets)
   evicted = @stored.move_to_front(@set_for(thread, line), line)
   if evicted != line { @record_fetch(thread, line, evicted) }
   proof load_keeps_rules(old self, self, thread, line, evicted)
@@ -194,7 +194,7 @@ inline fn Contents.remove_copy(edit self, thread: ThreadId, line: Int, hash: Int
   claim @has_removed(old self, thread, line)
   claim result == (old self).has(thread, line)
 
-  proof row_fits(self, thread, line % @geometry.sets)
+  proof set_fits(self, thread, line % @geometry.sets)
   had_it = @stored.remove(@set_for(thread, line), line)
   if had_it { @buckets[hash].copies -= 1 }
   proof removal_keeps_rules(old self, self, thread, line)

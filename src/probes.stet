@@ -9,7 +9,7 @@ import ./routines {
   Addresses, Routine, Routines, Span, are_in_memory, everywhere, is_routine, routine_touches,
   stand_for,
 }
-import ./rows { Row }
+import ./vectors { Vector }
 import ./segment { Action }
 import ./vector_cache { is_mark, mark }
 
@@ -17,11 +17,11 @@ part proofs/probes
 
 // Lane k is at starts[k] + instance * strides[k], and spare lanes repeat the last. An action that
 // needs more lanes, or that touches an indexed part, isn't regular, and goes by its routine. This
-// takes 128 bytes, so no row straddles two of the processor's own lines.
+// takes 128 bytes, so no vector straddles two of the processor's own lines.
 pub data Probes {
-  starts: Row = [0; 8],
-  strides: Row = [0; 8],
-  marks: Row = [0; 8],
+  starts: Vector = [0; 8],
+  strides: Vector = [0; 8],
+  marks: Vector = [0; 8],
   is_regular: Bool = false,
   routine: Routine = Routine { first_span: 0, end_span: 0, thread: 0 },
 }

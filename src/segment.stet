@@ -4,7 +4,7 @@
 // once, as an action. Each segment numbers its own actions, which keeps the numbers short, and the
 // tables that they index small, however many different lines the whole trace has.
 import ./pieces { Piece }
-import ./rows
+import ./vectors
 
 part proofs/segment
 
@@ -267,8 +267,8 @@ simd fn pick(items: [u32], chosen: [u64], edit picked: [u32]) -> Size {
       edit room = picked[count..count + 64]
       var taken = 0
       for k in 0..8 {
-        taken += rows.pack(
-          rows.load(block, 8 * k),
+        taken += vectors.pack(
+          vectors.load(block, 8 * k),
           u32((~word >> (8 * k)) & 0xff),
           edit room,
           taken,

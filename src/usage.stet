@@ -57,8 +57,8 @@ pub fn measure(field_count: Size, segments: [Segment], slots: Slots) -> List<Usa
   }
 
   for first_field in 0..field_count by 64 {
-    columns = transposed(fields_by_slot(segments, slots, first_field))
-    for k, words in take columns {
+    strings = transposed(fields_by_slot(segments, slots, first_field))
+    for k, words in take strings {
       if first_field + k < field_count {
         all[first_field + k].instance_slots = BitSet.of_words(words)
       }
@@ -200,7 +200,7 @@ fn mark_fields(edit touched: [u64], segment: Segment, slots: Slots, first_field:
 // Returns 64 bit strings. Bit n of string k is bit k of word n. Each ends at its last word that
 // isn't zero.
 fn transposed(words: [u64]) -> List<List<u64>> {
-  var columns = List.filled(64, List<u64>())
+  var strings = List.filled(64, List<u64>())
   for at in 0..words.size by 64 {
     var square = [u64(0); 64]
     count = min(64, words.size - at)
@@ -208,12 +208,12 @@ fn transposed(words: [u64]) -> List<List<u64>> {
     transpose(edit square)
     for k, word in square {
       if word == 0 { continue }
-      columns[k].grow_to(at / 64, 0)
-      columns[k].push(word)
+      strings[k].grow_to(at / 64, 0)
+      strings[k].push(word)
     }
   }
 
-  columns
+  strings
 }
 
 // Swaps the two quarters that are off the diagonal, then does so within each quarter, and so on.
@@ -222,10 +222,10 @@ fn transpose(edit square: [u64; 64]) {
   for level in reverse 0..6 {
     half = 1 << level
     for top in 0..64 by 2 * half {
-      for row in top..top + half {
-        differences = ((square[row] >> half) ^ square[row + half]) & low_halves
-        square[row] ^= differences << half
-        square[row + half] ^= differences
+      for at in top..top + half {
+        differences = ((square[at] >> half) ^ square[at + half]) & low_halves
+        square[at] ^= differences << half
+        square[at + half] ^= differences
       }
     }
 

@@ -4,7 +4,7 @@
 // write. So its low bits are the position of its set, in units of two lanes.
 import ./cache { Geometry }
 import ./cache_rules { Touch, after_use, dropped, fetches_of, held, invalidations_of }
-import ./rows { Row, bits_of, compare, load, permute, store }
+import ./vectors { Vector, bits_of, compare, load, permute, store }
 import ./segment { ThreadId }
 
 part proofs/vector_cache
@@ -29,8 +29,8 @@ pub type VectorCaches {
   // By set, then thread, then way, with the most recently used first.
   lines: List<u32>,
   // By the mask of the ways that have a line, where each way's next line comes from.
-  promotions: Box<[Row; 256]>,
-  removals: Box<[Row; 256]>,
+  promotions: Box<[Vector; 256]>,
+  removals: Box<[Vector; 256]>,
   pub readonly geometry: Geometry,
   pub readonly real_threads: Size,
   pub readonly touches: ProofOnly<List<Touch>> = proof_only([]),  // all of them so far
@@ -94,7 +94,7 @@ pub fn VectorCaches.of(geometry: Geometry, threads: Size, line_count: Int) -> Ve
   }
 }
 
-fn make_tables(ways: Int) -> (Box<[Row; 256]>, Box<[Row; 256]>) {
+fn make_tables(ways: Int) -> (Box<[Vector; 256]>, Box<[Vector; 256]>) {
   require 1 <= ways <= 8
   claim are_promotions(result.0, ways) and are_removals(result.1)
 
@@ -227,10 +227,10 @@ simd fn VectorCaches.touch_each<threads>(edit self, touches: [u32]) {
 inline fn look_up(
   lines: [u32],
   own: Int,
-  line: Row,
-  promotions: [Row],
+  line: Vector,
+  promotions: [Vector],
   ways: ProofOnly<Int>,
-) -> (Row, Row) {
+) -> (Vector, Vector) {
   proved require is_spread(line),
     is_held_once(lines, own, line[0]),
     are_promotions(promotions, ways)
@@ -248,7 +248,7 @@ inline fn look_up(
   (same, next)
 }
 
-inline fn count_hit(edit hits: Row, same: Row, way: ProofOnly<Int>) {
+inline fn count_hit(edit hits: Vector, same: Vector, way: ProofOnly<Int>) {
   proved require 0 <= way <= 8, marks_lane(same, way), lane_sum(hits) < u32.max_value()
   claim lane_sum(hits) == lane_sum(old hits) + Int(way < 8)
 
@@ -259,10 +259,10 @@ inline fn count_hit(edit hits: Row, same: Row, way: ProofOnly<Int>) {
 inline fn count_copies<threads>(
   lines: [u32],
   first: Int,
-  line: Row,
-  same: Row,
+  line: Vector,
+  same: Vector,
   writer: ProofOnly<Int>,
-) -> Row {
+) -> Vector {
   proved require 0 <= writer < threads <= 32,
     is_spread(line),
     each_holds_once(lines, first, threads, line[0])
@@ -290,10 +290,10 @@ inline fn count_copies<threads>(
   copies
 }
 
-inline fn any_lane(row: Row) -> Bool {
-  claim result == (lane_sum(row) != 0)
+inline fn any_lane(vector: Vector) -> Bool {
+  claim result == (lane_sum(vector) != 0)
 
-  bits_of(compare(row, [0; 8])) != 0xff
+  bits_of(compare(vector, [0; 8])) != 0xff
 }
 
 // The gap goes to the end, where the next fetch fills it.
@@ -301,8 +301,8 @@ inline fn remove_from_set(
   edit lines: [u32],
   first: Int,
   thread_count: Int,
-  line: Row,
-  removals: [Row; 256],
+  line: Vector,
+  removals: [Vector; 256],
 ) {
   proved require is_spread(line),
     each_holds_once(lines, first, thread_count, line[0]),

@@ -8,7 +8,7 @@ import ./replay_rules {
   Batch, Scene, index_reads_add_up, index_reads_below, line_of, no_steps_yet, step_is_added, sweep,
 }
 import ./routines { Addresses, Routine, Routines, Span, everywhere, routine_touches }
-import ./rows { Row, bits_of, compare, permute }
+import ./vectors { Vector, bits_of, compare, permute }
 import ./segment { Actions, Segment, ThreadId }
 import ./vector_cache {
   Shift, VectorCaches, are_touches, has_room, mark, no_line, touch_of, word_keeps_mark,
@@ -323,7 +323,7 @@ simd fn queue_regular(
 
     spec before = queue[..queued]
     repeats = find_repeats(touches, edit earlier, proof_only(before))
-    queued += rows.pack(touches, repeats, edit queue, queued)
+    queued += vectors.pack(touches, repeats, edit queue, queued)
     proof dropping_repeats_is_safe(before, touches, repeats, 8, line_shift)
     proof if whole is some(batch) {
       words_are_the_step(batch, at, lanes, touches, byte_shift, line_shift, thread_count)
@@ -343,7 +343,7 @@ simd fn queue_regular(
 
 // Touching a line twice running does nothing more than touching it once. The first lane follows the
 // last step's last.
-inline fn find_repeats(touches: Row, edit earlier: Row, queued: ProofOnly<[u32]>) -> u32 {
+inline fn find_repeats(touches: Vector, edit earlier: Vector, queued: ProofOnly<[u32]>) -> u32 {
   proved require touches[0] != no_line, earlier[7] == no_line or queued.last() == earlier[7]
   claim earlier == touches and marks_repeats(result, touches, queued)
 
@@ -352,7 +352,7 @@ inline fn find_repeats(touches: Row, edit earlier: Row, queued: ProofOnly<[u32]>
   }
 
   same = compare(touches, permute(earlier, [7, 0, 1, 2, 3, 4, 5, 6]))
-  proof rows.top_bits_are_lanes(same)
+  proof vectors.top_bits_are_lanes(same)
   earlier = copy touches
   bits_of(same)
 }

@@ -126,7 +126,7 @@ pub proof fn ways_follow_rules(ways: [Int], lines: [Int], line: Int) {
 
 // Where the sets are
 
-proof fn row_fits(contents: Contents, thread: Int, set: Int) {
+proof fn set_fits(contents: Contents, thread: Int, set: Int) {
   require contents.is_shaped(), contents.is_place(thread, set)
   claim 0 <= contents.start(thread, set) <= contents.stored.lines.size - contents.geometry.ways
   claim contents.ways(thread, set)
@@ -135,7 +135,7 @@ proof fn row_fits(contents: Contents, thread: Int, set: Int) {
     ]
 }
 
-proof fn rows_are_apart(contents: Contents, thread: Int, set: Int, other: Int, other_set: Int) {
+proof fn sets_are_apart(contents: Contents, thread: Int, set: Int, other: Int, other_set: Int) {
   require contents.is_place(thread, set), contents.is_place(other, other_set)
   require thread != other or set != other_set
   claim contents.start(thread, set) + contents.geometry.ways <= contents.start(other, other_set)
@@ -184,7 +184,7 @@ proof fn splice_changes_one_set(
       after.ways(t, s) == if t == thread and s == set { ways } else { before.ways(t, s) }
     }
   } by {
-    if t != thread or s != set { rows_are_apart(before, thread, set, t, s) }
+    if t != thread or s != set { sets_are_apart(before, thread, set, t, s) }
   }
 }
 
@@ -222,7 +222,7 @@ proof fn only_copy(contents: Contents, thread: Int, line: Int) {
       }
     }
   } by {
-    rows_are_apart(contents, thread, set, t, s)
+    sets_are_apart(contents, thread, set, t, s)
     theirs = contents.start(t, s) + k
     prove contents.stored.lines[theirs] == way
   }

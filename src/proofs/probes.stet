@@ -263,8 +263,8 @@ proof fn span_is_ended(
   claim cover(scene, lanes, spans + [next], thread)
 }
 
-// The rows have these lanes, and the spare ones repeat the last.
-spec fn have_lanes(starts: Row, strides: Row, marks: Row, lanes: [Lane]) -> Bool {
+// The vectors have these lanes, and the spare ones repeat the last.
+spec fn have_lanes(starts: Vector, strides: Vector, marks: Vector, lanes: [Lane]) -> Bool {
   lanes.size == 0
     or (lanes.size <= 8 and every k in 0..8 {
       lane = lanes[min(k, lanes.size - 1)]

@@ -106,13 +106,13 @@ spec fn sharers(lanes: [u32], first: Int, thread_count: Int, writer: Int, key: I
     .count(thread => thread != writer and lane_of(lanes, first + 8 * thread, key) < 8)
 }
 
-spec fn is_spread(row: Row) -> Bool {
-  every k in 0..8 { row[k] == row[0] }
+spec fn is_spread(vector: Vector) -> Bool {
+  every k in 0..8 { vector[k] == vector[0] }
 }
 
-spec fn marks_lane(row: Row, lane: Int) -> Bool {
+spec fn marks_lane(vector: Vector, lane: Int) -> Bool {
   every k in 0..8 {
-    row[k] == if k == lane { u32.max_value() } else { 0 }
+    vector[k] == if k == lane { u32.max_value() } else { 0 }
   }
 }
 
@@ -122,22 +122,22 @@ spec fn mask_of(lane: Int) -> Int {
   if 0 <= lane < 8 { [1, 2, 4, 8, 16, 32, 64, 128][lane] } else { 0 }
 }
 
-proof fn mask_names_lane(row: Row, lane: Int) {
-  require 0 <= lane <= 8, marks_lane(row, lane)
-  claim rows.top_bits(row) == mask_of(lane)
+proof fn mask_names_lane(vector: Vector, lane: Int) {
+  require 0 <= lane <= 8, marks_lane(vector, lane)
+  claim vectors.top_bits(vector) == mask_of(lane)
 }
 
-spec fn lane_sum(row: Row) -> Int {
-  Int(row[0]) + row[1] + row[2] + row[3] + row[4] + row[5] + row[6] + row[7]
+spec fn lane_sum(vector: Vector) -> Int {
+  Int(vector[0]) + vector[1] + vector[2] + vector[3] + vector[4] + vector[5] + vector[6] + vector[7]
 }
 
 // A lane's count of copies, which is one too low until the writer's own has been passed.
-spec fn owed(copies: Row, k: Int, own_way: Int, is_early: Bool) -> Int {
+spec fn owed(copies: Vector, k: Int, own_way: Int, is_early: Bool) -> Int {
   if not (0 <= k < 8) { return 0 }
   if is_early and k == own_way { Int(copies[k] +% 1) } else { Int(copies[k]) }
 }
 
-spec fn owed_sum(copies: Row, own_way: Int, is_early: Bool) -> Int {
+spec fn owed_sum(copies: Vector, own_way: Int, is_early: Bool) -> Int {
   owed(copies, 0, own_way, is_early)
     + owed(copies, 1, own_way, is_early)
     + owed(copies, 2, own_way, is_early)
@@ -148,29 +148,29 @@ spec fn owed_sum(copies: Row, own_way: Int, is_early: Bool) -> Int {
     + owed(copies, 7, own_way, is_early)
 }
 
-spec fn is_promotion(order: Row, found: Int, ways: Int) -> Bool {
+spec fn is_promotion(order: Vector, found: Int, ways: Int) -> Bool {
   every way in 0..8 {
     order[way] == if 0 < way <= min(found, ways - 1) { way - 1 } else { way }
   }
 }
 
-spec fn is_removal(order: Row, found: Int) -> Bool {
+spec fn is_removal(order: Vector, found: Int) -> Bool {
   every way in 0..8 {
     order[way] == if way < found { way } else if way < 7 { way + 1 } else { found }
   }
 }
 
-spec fn are_promotions(orders: [Row], ways: Int) -> Bool {
+spec fn are_promotions(orders: [Vector], ways: Int) -> Bool {
   orders.size == 256 and every found in 0..9 { is_promotion(orders[mask_of(found)], found, ways) }
 }
 
-spec fn are_removals(orders: [Row]) -> Bool {
+spec fn are_removals(orders: [Vector]) -> Bool {
   orders.size == 256 and every found in 0..9 { is_removal(orders[mask_of(found)], found) }
 }
 
-spec fn is_promoted(row: Row, lanes: [u32], at: Int, key: Int, ways: Int) -> Bool {
-  0 <= at <= lanes.size - 8 and row[0] == key and every k in 1..8 {
-    row[k]
+spec fn is_promoted(vector: Vector, lanes: [u32], at: Int, key: Int, ways: Int) -> Bool {
+  0 <= at <= lanes.size - 8 and vector[0] == key and every k in 1..8 {
+    vector[k]
       == if k <= min(lane_of(lanes, at, key), ways - 1) { lanes[at + k - 1] } else { lanes[at + k] }
   }
 }
@@ -257,7 +257,7 @@ proof fn promotion_is_use(
   before: [u32],
   after: [u32],
   at: Int,
-  row: Row,
+  vector: Vector,
   lines: [Int],
   line: Int,
 ) {
@@ -265,8 +265,8 @@ proof fn promotion_is_use(
     grid.shows(before, at, lines),
     cache_rules.are_distinct(lines),
     lines.size <= grid.geometry.ways
-  require is_promoted(row, before, at, grid.key(line), grid.geometry.ways)
-  require after.size == before.size, every k in 0..8 { after[at + k] == row[k] }
+  require is_promoted(vector, before, at, grid.key(line), grid.geometry.ways)
+  require after.size == before.size, every k in 0..8 { after[at + k] == vector[k] }
   claim grid.shows(after, at, after_use(lines, line, grid.geometry.ways))
 
   lane_is_position(grid, before, at, lines, line)
@@ -287,7 +287,7 @@ proof fn removal_is_drop(
   lane_is_position(grid, before, at, lines, line)
 }
 
-// `cleared` is after any invalidations, and `after` has the toucher's new row as well.
+// `cleared` is after any invalidations, and `after` has the toucher's new vector as well.
 proof fn touch_follows_rules(
   grid: Grid,
   touches: [Touch],
@@ -295,7 +295,7 @@ proof fn touch_follows_rules(
   before: [u32],
   cleared: [u32],
   after: [u32],
-  row: Row,
+  vector: Vector,
 ) {
   require grid.is_valid(),
     grid.follows(before, touches),
@@ -309,7 +309,7 @@ proof fn touch_follows_rules(
     before,
     cleared,
     after,
-    row,
+    vector,
   )
   claim grid.follows(after, touches + [next])
 
@@ -325,7 +325,7 @@ proof fn touch_follows_rules(
     at = grid.start(s) + 8 * t
     prove grid.shows(before, at, lines)
     if s != set {} else if t == next.thread {
-      promotion_is_use(grid, before, after, at, row, lines, next.line)
+      promotion_is_use(grid, before, after, at, vector, lines, next.line)
     } else if next.is_write {
       prove is_removed(cleared, before, at, key)
       removal_is_drop(grid, before, after, at, lines, next.line)
@@ -341,16 +341,16 @@ spec fn is_touch(
   before: [u32],
   cleared: [u32],
   after: [u32],
-  row: Row,
+  vector: Vector,
 ) -> Bool {
   own = first + 8 * next.thread
-  is_promoted(row, before, own, key, grid.geometry.ways)
+  is_promoted(vector, before, own, key, grid.geometry.ways)
     and ((cleared == before
         and (not next.is_write or sharers(before, first, grid.thread_count, next.thread, key) == 0))
       or (next.is_write and has_removed(cleared, before, first, grid.thread_count, key)))
     and after.size == cleared.size
     and every k, lane in after {
-      lane == if own <= k < own + 8 { row[k - own] } else { cleared[k] }
+      lane == if own <= k < own + 8 { vector[k - own] } else { cleared[k] }
     }
 }
 

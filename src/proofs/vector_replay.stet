@@ -68,7 +68,7 @@ proof fn words_are_the_step(
   batch: Batch,
   at: Int,
   lanes: Probes,
-  words: Row,
+  words: Vector,
   byte_shift: Shift,
   line_shift: Shift,
   thread_count: Int,
@@ -102,9 +102,9 @@ proof fn words_are_the_step(
 }
 
 // A lane is dropped only if it's the same as the word before it, which may be the queue's last.
-spec fn marks_repeats(repeats: Int, words: Row, queued: [u32]) -> Bool {
+spec fn marks_repeats(repeats: Int, words: Vector, queued: [u32]) -> Bool {
   every k in 0..8 {
-    if rows.is_dropped(repeats, k) {
+    if vectors.is_dropped(repeats, k) {
       if k == 0 { queued.last() == words[0] } else { words[k - 1] == words[k] }
     }
   }
@@ -112,27 +112,27 @@ spec fn marks_repeats(repeats: Int, words: Row, queued: [u32]) -> Bool {
 
 proof fn dropping_repeats_is_safe(
   queued: [u32],
-  words: Row,
+  words: Vector,
   repeats: Int,
   count: Int,
   line_shift: Shift,
 ) {
   require marks_repeats(repeats, words, queued), 0 <= count <= 8
-  claim squeezed(decoded(queued + rows.kept(words, repeats, count), line_shift))
+  claim squeezed(decoded(queued + vectors.kept(words, repeats, count), line_shift))
     == squeezed(decoded(queued, line_shift) + decoded(words[..count], line_shift))
-  claim (queued + rows.kept(words, repeats, count)).last() == (queued + words[..count]).last()
+  claim (queued + vectors.kept(words, repeats, count)).last() == (queued + words[..count]).last()
 
   if count == 0 { return }
   dropping_repeats_is_safe(queued, words, repeats, count - 1, line_shift)
   next = touch_of(words[count - 1], line_shift)
-  kept = queued + rows.kept(words, repeats, count - 1)
+  kept = queued + vectors.kept(words, repeats, count - 1)
   all = decoded(queued, line_shift) + decoded(words[..count - 1], line_shift)
   prove decoded(queued, line_shift) + decoded(words[..count], line_shift) == all + [next]
-  if rows.is_dropped(repeats, count - 1) {
-    prove queued + rows.kept(words, repeats, count) == kept
+  if vectors.is_dropped(repeats, count - 1) {
+    prove queued + vectors.kept(words, repeats, count) == kept
     cache_rules.one_more(all, next)
   } else {
-    prove queued + rows.kept(words, repeats, count) == kept + [words[count - 1]]
+    prove queued + vectors.kept(words, repeats, count) == kept + [words[count - 1]]
     prove decoded(kept + [words[count - 1]], line_shift) == decoded(kept, line_shift) + [next]
     cache_rules.squeezed_join(decoded(kept, line_shift), [next], all, [next])
   }
