@@ -5,7 +5,7 @@ BEGIN {
   if (!instances) instances = 200000
   seed = 1
 
-  # A worker's visit takes one of these paths through the code, and may leave it after three lines.
+  # A worker's stay takes one of these paths through the code, and may leave it after three lines.
   paths = split("r fd state flags;r read_buf read_pos read_len read_cap;w read_len bytes_in;" \
     "r parse_state method header_count;w parse_state read_pos body_left;w last_active deadline;" \
     "r handler context host;w requests status state;r keep_alive timeout_ms" \
@@ -45,7 +45,7 @@ BEGIN {
   }
 }
 
-# Prints the worker's next few lines, so that the threads' visits overlap.
+# Prints the worker's next few lines, so that the threads' stays overlap.
 function work_on(w,    burst, popularity) {
   for (burst = 1 + below(6); burst > 0; burst--) {
     if (at[w] == end[w]) {

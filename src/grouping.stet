@@ -16,8 +16,8 @@ pub data Grouping { bundles: List<Bundle>, guesses: List<Division> }
 
 pub fn Grouping.new(declared: Record, traced: Trace, sampled: Segment) -> Grouping {
   all = bundles(declared, traced)
-  visits = Visits(traced, all, sampled)
-  guesses = least_likenesses.map(least => group(traced, all, visits, least))
+  stays = Stays(traced, all, sampled)
+  guesses = least_likenesses.map(least => group(traced, all, stays, least))
   Grouping { bundles: all, guesses }
 }
 
@@ -33,56 +33,56 @@ pub fn bundles(declared: Record, traced: Trace) -> List<Bundle> {
   by_leader.values().sorted_by(bundle => -bundle.accesses)
 }
 
-// A visit is a run of one thread's steps on one instance. Visits that touch the same bundles are of
+// A stay is a run of one thread's visits to one instance. Stays that touch the same bundles are of
 // one kind.
-type Visits {
+type Stays {
   counts: List<Int>,        // by kind
   kinds: List<List<Size>>,  // by bundle, the kinds that touch it
 }
 
-fn Visits.new(traced: Trace, all: [Bundle], sampled: Segment) -> Visits {
+fn Stays.new(traced: Trace, all: [Bundle], sampled: Segment) -> Stays {
   var bundle_of = List.filled(traced.usage.size, Size(0))
   for at, bundle in all {
     for id in bundle.fields { bundle_of[id] = at }
   }
 
   var counts = Map<List<Size>, Int>()
-  var open = List.filled(traced.thread_names.size, Visit { instance: 0, touched: [] })
+  var open = List.filled(traced.thread_names.size, Stay { instance: 0, touched: [] })
   sampled.all_steps(step => {
     action = sampled.actions.at(step.action)
-    edit visit = open[action.thread]
-    if visit.instance != step.instance { visit.close(edit counts) }
-    visit.instance = step.instance
-    for id in action.fields { visit.touched.push(bundle_of[id]) }
+    edit stay = open[action.thread]
+    if stay.instance != step.instance { stay.close(edit counts) }
+    stay.instance = step.instance
+    for id in action.fields { stay.touched.push(bundle_of[id]) }
   })
 
-  for edit visit in open { visit.close(edit counts) }
+  for edit stay in open { stay.close(edit counts) }
 
   var kinds = List.filled(all.size, List<Size>())
   for kind, touched in counts.keys() {
     for bundle in touched { kinds[bundle].push(kind) }
   }
 
-  Visits { counts: counts.values(), kinds }
+  Stays { counts: counts.values(), kinds }
 }
 
-type Visit { instance: u32, touched: List<Size> }
+type Stay { instance: u32, touched: List<Size> }
 
-fn Visit.close(edit self, edit counts: Map<List<Size>, Int>) {
+fn Stay.close(edit self, edit counts: Map<List<Size>, Int>) {
   @touched.sort()
   @touched.dedup()
   counts.increment(@touched)
   @touched.clear()
 }
 
-// A group is compared by its first bundle, which is its busiest, and has `visits` visits.
-data Group { fields: List<FieldId>, visits: Int }
+// A group is compared by its first bundle, which is its busiest, and has `stays` stays.
+data Group { fields: List<FieldId>, stays: Int }
 
 // Each bundle joins the group that it's most like, if it's alike enough, and otherwise starts one.
-// Likeness is the share of the visits to either that touch both.
-fn group(traced: Trace, all: [Bundle], visits: Visits, least_likeness: F64) -> Division {
+// Likeness is the share of the stays with either that touch both.
+fn group(traced: Trace, all: [Bundle], stays: Stays, least_likeness: F64) -> Division {
   var groups = List<Group>(), untouched = List<FieldId>()
-  var groups_by_kind = List.filled(visits.counts.size, List<Size>())
+  var groups_by_kind = List.filled(stays.counts.size, List<Size>())
   for at, bundle in all {
     if bundle.accesses == 0 {
       untouched.extend(bundle.fields)
@@ -90,15 +90,15 @@ fn group(traced: Trace, all: [Bundle], visits: Visits, least_likeness: F64) -> D
     }
 
     var shared = List.filled(groups.size, 0), own = 0
-    for kind in visits.kinds[at] {
-      own += visits.counts[kind]
-      for other in groups_by_kind[kind] { shared[other] += visits.counts[kind] }
+    for kind in stays.kinds[at] {
+      own += stays.counts[kind]
+      for other in groups_by_kind[kind] { shared[other] += stays.counts[kind] }
     }
 
     var best: Size? = none, best_likeness = -1.0
     for other, candidate in groups {
       both = shared[other]
-      likeness = if both == 0 { 0.0 } else { F64(both) / F64(own + candidate.visits - both) }
+      likeness = if both == 0 { 0.0 } else { F64(both) / F64(own + candidate.stays - both) }
       if likeness < least_likeness or likeness <= best_likeness { continue }
       if any_rivals(traced, bundle.fields, candidate.fields) { continue }
       (best, best_likeness) = (other, likeness)
@@ -107,8 +107,8 @@ fn group(traced: Trace, all: [Bundle], visits: Visits, least_likeness: F64) -> D
     if best is some(other) {
       groups[other].fields.extend(bundle.fields)
     } else {
-      for kind in visits.kinds[at] { groups_by_kind[kind].push(groups.size) }
-      groups.push(Group { fields: bundle.fields, visits: own })
+      for kind in stays.kinds[at] { groups_by_kind[kind].push(groups.size) }
+      groups.push(Group { fields: bundle.fields, stays: own })
     }
   }
 

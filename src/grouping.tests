@@ -23,7 +23,7 @@ test "fields are grouped by how often they're visited together" {
   ]
 }
 
-test "a visit can take several lines, with another thread's between them" {
+test "a stay can take several lines, with another thread's between them" {
   expect guessed("0 one r a\n5 two r c\n0 one r b\n5 two r d")[0] == "a b | c d | e"
 }
 

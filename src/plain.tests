@@ -1,5 +1,5 @@
 // A slow replay that's written from README.md's description, and calls none of the program's code.
-// It works from the trace's text, and visits every byte.
+// It works from the trace's text, and goes through every byte.
 import ./division { Division }
 import ./plain_trace { Line }
 import ./record { Record }

@@ -75,7 +75,7 @@ pub fn Actions.add(edit self, action: Action) -> u32 {
   u32(id)
 }
 
-// One line.
+// One visit, as a segment keeps it.
 pub data Step { instance: u32, action: u32 }
 
 type InstanceBits = Int where 0 <= it < 32
@@ -194,22 +194,24 @@ pub fn Segment.renumber_threads(edit self, new_ids: [ThreadId]) {
   }
 }
 
-// Calls `visit` with each step from `from` up to `to`.
-pub inline fn Segment.each_step(self, from: Int, to: Int, visit: fn(Step)) {
+// Calls `handle` with each step from `from` up to `to`.
+pub inline fn Segment.each_step(self, from: Int, to: Int, handle: fn(Step)) {
   match @packing {
     :narrow(words, bits) => {
       low_bits = (u32(1) << bits) - 1
       for word in words[from..to] {
-        visit(Step { instance: word & low_bits, action: word >> bits })
+        handle(Step { instance: word & low_bits, action: word >> bits })
       }
     }
     :wide(instances, actions) => {
-      for at in from..to { visit(Step { instance: instances[at], action: actions[at] }) }
+      for at in from..to {
+        handle(Step { instance: instances[at], action: actions[at] })
+      }
     }
   }
 }
 
-pub inline fn Segment.all_steps(self, visit: fn(Step)) { @each_step(0, @step_count, visit) }
+pub inline fn Segment.all_steps(self, handle: fn(Step)) { @each_step(0, @step_count, handle) }
 
 // Fills the two with the steps from `from` on.
 pub simd fn Segment.unpack(self, from: Int, edit instances: [u32], edit action_ids: [u32]) {

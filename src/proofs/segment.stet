@@ -26,11 +26,11 @@ pub proof fn sum_adds_action(steps: [Step], id: Int, weight: fn(Int) -> Int) {
 }
 
 // Nothing calls this. It's here to prove what each_step passes to its callback.
-pub fn visited_steps(segment: Segment, from: Int, to: Int) -> List<Step> {
+pub fn handled_steps(segment: Segment, from: Int, to: Int) -> List<Step> {
   require 0 <= from <= to <= segment.step_count
   claim result == segment.steps()[from..to]
 
-  var visited = List<Step>()
-  segment.each_step(from, to, step => visited.push(step))
-  visited
+  var handled = List<Step>()
+  segment.each_step(from, to, step => handled.push(step))
+  handled
 }
