@@ -5,13 +5,13 @@ import ./lines { LineError, blanks, start_of, without_cr }
 import ./packer { Packed, Packer, SegmentLimits }
 import ./record { Record }
 import ./segment { ThreadId }
-import ./traced_array { TracedArray, Visit, Window }
+import ./traced_array { TracedArray, Visit, ByteRange }
 
 // Counts the lines whose addresses overlap no field.
 pub data Unused { outside: Int = 0, in_padding: Int = 0 }
 
 // A visit's thread, whether it writes, and its bytes.
-type VisitKey = (ThreadId, Bool, Window)
+type VisitKey = (ThreadId, Bool, ByteRange)
 
 pub type AddressReader {
   array: TracedArray,
@@ -74,16 +74,16 @@ inline fn AddressReader.add_parsed_line(edit self, line: AddressLine) {
 
 fn AddressReader.add_visits(edit self, thread: ThreadId, is_write: Bool, visits: [Visit]) {
   for visit in visits {
-    key: VisitKey = (thread, is_write, visit.window)
+    key: VisitKey = (thread, is_write, visit.range)
     action = @visit_actions.get(key) else @add_visit_action(key)
     @add_step(visit.instance, action)
   }
 }
 
 fn AddressReader.add_visit_action(edit self, key: VisitKey) -> u32 {
-  (thread, is_write, window) = key
+  (thread, is_write, range) = key
   @packer.begin_action()
-  for access in @array.accesses_in(window) { @packer.add_access(access.field, access.piece) }
+  for access in @array.accesses_in(range) { @packer.add_access(access.field, access.piece) }
 
   id = @packer.end_action(thread, is_write)
   @visit_actions[key] = id

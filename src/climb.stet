@@ -9,7 +9,7 @@
 import parallel
 import ./division { Division }
 import ./floors { Floor, FloorId, Floors }
-import ./footprint { Start, TouchedPart }
+import ./footprint { FirstSets, TouchedPart }
 import ./grouping { Bundle }
 import ./judge { Judge, Score, Scored }
 import ./moves { Move }
@@ -18,7 +18,7 @@ import ./moves { Move }
 const max_parts_for_floors = 64
 
 // The footprints of a division's touched parts, and where they start.
-type Placement = List<(FloorId, Start)>
+type Placement = List<(FloorId, FirstSets)>
 
 // What earlier trials have found. All is forgotten once there are more floors or costs than the
 // capacity, so that a long search doesn't fill the memory.
@@ -44,7 +44,7 @@ pub fn Climber.climb(edit self, take start: Scored) -> Scored {
       at_once: @core_count,
       next: (edit agenda) => agenda.next_job(@judging, @bundles),
       run: (take job) => @run_job(job),
-      finish: (edit agenda, take outcome) => agenda.finish_job(outcome),
+      finish: (edit agenda, take done) => agenda.finish_job(done),
     )
 
     if not round.start_again() { break }
@@ -63,13 +63,13 @@ type Job =
   | measure(FloorId, Division, part: Size)
   | replay(Trial, limit: i128, Floor)
 
-type Outcome =
+type JobResult =
   | dropped
   | made(Ticket, Division, List<TouchedPart>)
   | measured(FloorId, Floor)
   | replayed(Gain, Placement)
 
-fn Climber.run_job(self, take job: Job) -> Outcome {
+fn Climber.run_job(self, take job: Job) -> JobResult {
   match take job {
     :make(ticket, from, move) => {
       bundle = @bundles[ticket.turn % @bundles.size]
@@ -181,8 +181,8 @@ fn Round.limit_for(self, ticket: Ticket) -> i128? {
   if gain.ticket.turn == ticket.turn { gain.scored.score.cost } else { @best.score.cost }
 }
 
-fn Round.finish_job(edit self, take outcome: Outcome) {
-  match take outcome {
+fn Round.finish_job(edit self, take done: JobResult) {
+  match take done {
     :dropped => {}
     :made(ticket, divided, touched) => {
       var trial = Trial { ticket, divided, parts: [], placement: [] }

@@ -19,9 +19,9 @@ pub data Footprint {
 }
 
 // The sets that an array starts in, and its index's own array if it has one.
-pub data Start { set: Int, index_set: Int? }
+pub data FirstSets { set: Int, index_set: Int? }
 
-pub data TouchedPart { part: Size, footprint: Footprint, start: Start }
+pub data TouchedPart { part: Size, footprint: Footprint, start: FirstSets }
 
 // Leaves out the parts that are never touched. `has_pieces` goes by field.
 pub fn touched_parts(
@@ -61,7 +61,7 @@ pub fn touched_parts(
     found.push(TouchedPart {
       part: at,
       footprint,
-      start: Start { set: set_of(first, geometry), index_set },
+      start: FirstSets { set: set_of(first, geometry), index_set },
     })
   }
 

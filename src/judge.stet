@@ -9,7 +9,7 @@ import ./moves
 import ./pieces
 import ./record { FieldId, Record }
 import ./replay { Counts, Machine, Replay }
-import ./routines { Addresses }
+import ./routines { Region }
 import ./segment { Segment }
 import ./trace { Trace }
 
@@ -132,7 +132,7 @@ pub fn Judge.floor_of(self, divided: Division, part: Size) -> Floor {
   fields = divided.parts[part].fields + guests.flat_map(guest => divided.parts[guest].fields)
   start = placed.columns[fields[0]].start
   array = placed.arrays[part]
-  only = Addresses { first: start, last: start + array.stride * array.row_count - 1 }
+  only = Region { first: start, last: start + array.stride * array.row_count - 1 }
   var replayed = Replay(placed, @machine.geometry, @traced, only)
   replayed.begin(@sampled)
 

@@ -1,5 +1,5 @@
 import random
-import ./footprint { Footprint, Start }
+import ./footprint { Footprint, FirstSets }
 import ./helpers { Case, machine_of, random_case, random_division, record_of, trace_of }
 import ./notation
 import ./sample
@@ -44,7 +44,7 @@ test "no stretch has fewer fetches than its floors, whichever division they came
   }
 }
 
-fn placement(judging: Judge, divided: Division) -> List<(Footprint, Start)> {
+fn placement(judging: Judge, divided: Division) -> List<(Footprint, FirstSets)> {
   judging.touched_parts(divided).map(each => (each.footprint, each.start))
 }
 
@@ -58,7 +58,7 @@ test "moving padding or an untouched field can leave the footprints as they were
 }
 
 test "divisions with the same footprints and starts cost the same" (seed: u64) {
-  var rng = random.new(seed), costs = Map<List<(Footprint, Start)>, i128>()
+  var rng = random.new(seed), costs = Map<List<(Footprint, FirstSets)>, i128>()
   Case { declared, traced, machine, .. } = random_case(edit rng, has_pieces: each(false, true))
   sampled = sample.sample(traced, 1, 1000)
   judging = Judge(declared, traced, sampled, machine, has_floors: true)

@@ -6,12 +6,12 @@ import ./record { Record }
 import ./replay { Counts, Machine }
 
 // The addresses of one member's bytes, for each instance that has a row.
-type Addresses = Map<Int, List<Int>>
+type MemberBytes = Map<Int, List<Int>>
 
 data Member { name: Text, size: Int, align: Int }
 
 // Only the bytes in an array count as used, and not the gaps between arrays.
-data Memory { by_member: Map<Text, Addresses> = Map(), next: Int = 0, used: Int = 0 }
+data Memory { by_member: Map<Text, MemberBytes> = Map(), next: Int = 0, used: Int = 0 }
 
 fn Memory.add_array(edit self, members: [Member], instances: [Int], line_bytes: Int) {
   var next = @next

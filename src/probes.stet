@@ -6,7 +6,7 @@ import ./replay_rules {
   Scene, action_index_reads, action_touches, line_of, lines_are_near, sweep, sweeps_join,
 }
 import ./routines {
-  Addresses, Routine, Routines, Span, are_in_memory, everywhere, is_routine, routine_touches,
+  Region, Routine, Routines, Span, are_in_memory, everywhere, is_routine, routine_touches,
   stand_for,
 }
 import ./vectors { Vector }
@@ -40,7 +40,7 @@ pub data FieldProbes { first: u32, last: u32, stride: u32, lanes: u32 }
 const too_many_lanes = 9
 
 // Returns them by field. The layout's addresses have to fit in 32 bits.
-pub fn of_fields(placed: Layout, line_bytes: Int, only: Addresses) -> List<FieldProbes> {
+pub fn of_fields(placed: Layout, line_bytes: Int, only: Region) -> List<FieldProbes> {
   require line_bytes.is_power_of_two()
   claim if only == everywhere and placed.is_complete() { describe(result, placed, line_bytes) }
 
@@ -49,7 +49,7 @@ pub fn of_fields(placed: Layout, line_bytes: Int, only: Addresses) -> List<Field
   })
 }
 
-fn of_field(column: Column, is_indexed: Bool, line_bytes: Int, only: Addresses) -> FieldProbes {
+fn of_field(column: Column, is_indexed: Bool, line_bytes: Int, only: Region) -> FieldProbes {
   require line_bytes.is_power_of_two()
   claim if only == everywhere and column.size > 0 {
     describes(result, column, is_indexed, line_bytes)

@@ -7,7 +7,7 @@ import ./record { Record }
 import ./replay_rules {
   Batch, Scene, accesses_of, index_reads_below, index_reads_of, no_steps_yet, sweep, trace_touches,
 }
-import ./routines { Addresses, Routine, Routines, everywhere, routine_touches }
+import ./routines { Region, Routine, Routines, everywhere, routine_touches }
 import ./segment { Actions, Segment }
 import ./trace { Trace }
 import ./vector_replay { VectorReplay }
@@ -73,7 +73,7 @@ pub fn Replay.new(
   placed: Layout,
   geometry: Geometry,
   traced: Trace,
-  only: Addresses = everywhere,
+  only: Region = everywhere,
 ) -> Replay {
   claim identical(result.compiled.scene(), Scene {
     placed,
@@ -171,11 +171,11 @@ pub fn Replay.run(edit self, segment: Segment, from: Int, to: Int) {
   claim @is_like(old self)
   claim if (old self).can_run(segment) and 0 <= from <= to <= segment.step_count {
     @is_whole()
-      and @batch(segment).part(from, to).leads((old self).touches(), @touches(), to - from)
+      and @batch(segment).between(from, to).leads((old self).touches(), @touches(), to - from)
   }
 
   spec is_exact = @can_run(segment) and 0 <= from <= to <= segment.step_count
-  spec batch = @batch(segment).part(from, to)
+  spec batch = @batch(segment).between(from, to)
   var instances = [u32(0); steps_at_once], actions = [u32(0); steps_at_once], first = from
   while first < to {
     invariant if is_exact {
@@ -187,7 +187,7 @@ pub fn Replay.run(edit self, segment: Segment, from: Int, to: Int) {
     count = min(steps_at_once, to - first)
     segment.unpack(first, edit instances[..count], edit actions[..count])
     spec before = @touches()
-    spec next = batch.part(first - from, first - from + count)
+    spec next = batch.between(first - from, first - from + count)
     @run_steps(
       instances[..count],
       actions[..count],
@@ -294,7 +294,7 @@ pub fn Replay.counts(self) -> Counts {
 // The two give the same counts. The vector one is several times as fast, but has limits.
 type Model = vector(VectorReplay) | general(Caches, by_action: List<Routine>)
 
-fn Model.new(placed: Layout, geometry: Geometry, thread_count: Size, only: Addresses) -> Model {
+fn Model.new(placed: Layout, geometry: Geometry, thread_count: Size, only: Region) -> Model {
   match take VectorReplay.of(placed, geometry, thread_count, only) {
     some(fast) => :vector(fast)
     none => :general(Caches(geometry, thread_count), [])

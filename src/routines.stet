@@ -18,18 +18,18 @@ pub data Span { column: Column, indexed_part: Size?, is_write: Bool }
 pub data Routine { first_span: Size, end_span: Size, thread: ThreadId }
 
 // Memory from its first byte to its last.
-pub data Addresses { first: Int, last: Int }
+pub data Region { first: Int, last: Int }
 
-pub const everywhere = Addresses { first: Int.min_value(), last: Int.max_value() }
+pub const everywhere = Region { first: Int.min_value(), last: Int.max_value() }
 
-pub inline fn Addresses.has(self, column: Column) -> Bool { @first <= column.start <= @last }
+pub inline fn Region.has(self, column: Column) -> Bool { @first <= column.start <= @last }
 
 pub type Routines {
   placed: read Layout,
   slots: read Slots,
   line_shift: Int,
   indexes: List<Column?>,  // by part
-  only: Addresses,
+  only: Region,
   spans: List<Span> = [],
   looked_up: List<Size> = [],         // only kept to be used again
   pub readonly index_reads: Int = 0,  // in all the segments so far
@@ -38,7 +38,7 @@ pub type Routines {
   claim every part, index in @indexes { index == @placed.indexes.get(part) }
 
 // The routines leave out any array that isn't in `only`.
-pub fn Routines.new(placed: Layout, slots: Slots, line_bytes: Int, only: Addresses) -> Routines {
+pub fn Routines.new(placed: Layout, slots: Slots, line_bytes: Int, only: Region) -> Routines {
   require line_bytes.is_power_of_two()
   claim identical(result.scene(), Scene { placed, slots, line_bytes }) and result.index_reads == 0
   claim result.are_whole() == (only == everywhere and placed.is_complete())

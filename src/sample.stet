@@ -1,4 +1,4 @@
-// A part of a long trace, on which the search can afford to try thousands of divisions.
+// Some of a long trace, on which the search can afford to try thousands of divisions.
 import random
 import ./pieces { Piece }
 import ./segment { Actions, Segment }

@@ -8,13 +8,13 @@ part proofs/traced_array
 pub type RecordCount = Int where 1 <= it <= 1 << 32
 
 // Bytes of the record, counted from its start. `to` is the one after the last.
-pub data Window { from: u32, to: u32 }
+pub data ByteRange { from: u32, to: u32 }
 
-pub data Visit { instance: u32, window: Window }
+pub data Visit { instance: u32, range: ByteRange }
 
 pub data Access { field: FieldId, piece: Piece }
 
-pub type TracedArray { start: u64, count: RecordCount, stride: ByteCount, fields: List<Window> }
+pub type TracedArray { start: u64, count: RecordCount, stride: ByteCount, fields: List<ByteRange> }
   claim every id, field in @fields {
     field.from < field.to <= @stride
       and every earlier in 0..id { @fields[earlier].to <= field.from }
@@ -37,7 +37,7 @@ pub fn TracedArray.of(declared: Record, start: u64, count: RecordCount) -> Trace
   if i128(start) + i128(count) * packing.size > i128(u64.max_value()) + 1 { return none }
   fields = List.filled_by(declared.fields.size, id => {
     offset = packing.offsets[id]
-    Window { from: u32(offset), to: u32(offset + declared.fields[id].shape.size) }
+    ByteRange { from: u32(offset), to: u32(offset + declared.fields[id].shape.size) }
   })
 
   TracedArray { start, count, stride: ByteCount(packing.size), fields }
@@ -69,33 +69,33 @@ pub fn TracedArray.find_visits(self, address: u64, size: u32, edit visits: List<
     invariant @are_visits(visits, address, size, instance)
 
     base = instance * @stride
-    window = Window { from: u32(max(from - base, 0)), to: u32(min(to - base, @stride)) }
-    if @fields.get(@first_field_in(window)) is some(field) and field.from < window.to {
-      visits.push(Visit { instance: u32(instance), window })
+    range = ByteRange { from: u32(max(from - base, 0)), to: u32(min(to - base, @stride)) }
+    if @fields.get(@first_field_in(range)) is some(field) and field.from < range.to {
+      visits.push(Visit { instance: u32(instance), range })
     }
   }
 }
 
-// Returns one access to each field that the window overlaps, in order.
-pub fn TracedArray.accesses_in(self, window: Window) -> List<Access> {
-  require window.from < window.to
-  claim @are_accesses(result, window, @fields.size)
+// Returns one access to each field that the range overlaps, in order.
+pub fn TracedArray.accesses_in(self, range: ByteRange) -> List<Access> {
+  require range.from < range.to
+  claim @are_accesses(result, range, @fields.size)
 
   var accesses = List<Access>()
-  for id in @first_field_in(window)..@fields.size {
+  for id in @first_field_in(range)..@fields.size {
     field = @fields[id]
-    if field.from >= window.to { break }
-    (from, to) = (max(field.from, window.from), min(field.to, window.to))
+    if field.from >= range.to { break }
+    (from, to) = (max(field.from, range.from), min(field.to, range.to))
     accesses.push(Access { field: id, piece: Piece { offset: from - field.from, size: to - from } })
   }
 
   accesses
 }
 
-// Skips the fields that end before the window begins.
-inline fn TracedArray.first_field_in(self, window: Window) -> Size {
+// Skips the fields that end before the range begins.
+inline fn TracedArray.first_field_in(self, range: ByteRange) -> Size {
   claim result <= @fields.size
-    and every id, field in @fields { (id < result) == (field.to <= window.from) }
+    and every id, field in @fields { (id < result) == (field.to <= range.from) }
 
-  @fields.partition_point(field => field.to <= window.from)
+  @fields.partition_point(field => field.to <= range.from)
 }

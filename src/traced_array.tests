@@ -10,8 +10,8 @@ fn touched(array: TracedArray?, address: u64, size: u32) -> List<(Int, Int, Int,
   found = array else panic("the array fits")
   var visits = List<Visit>()
   found.find_visits(address, size, edit visits)
-  expect visits.all(visit => not found.accesses_in(visit.window).is_empty())
-  visits.flat_map(visit => found.accesses_in(visit.window).map(access => {
+  expect visits.all(visit => not found.accesses_in(visit.range).is_empty())
+  visits.flat_map(visit => found.accesses_in(visit.range).map(access => {
     (Int(visit.instance), Int(access.field), Int(access.piece.offset), Int(access.piece.size))
   }))
 }

@@ -8,9 +8,9 @@ import ./slots { Slots }
 // to go through the accesses one by one.
 const max_fields_for_passes = 1024
 
-// A part of a pass keeps a word for each slot, so it's given at least this many steps for each.
+// A share of a pass keeps a word for each slot, so it's given at least this many steps for each.
 const steps_per_word = 4
-const max_parts = 4
+const max_shares_of_pass = 4
 
 // Reads and writes are counted in this many shares of the segments, side by side.
 const max_shares = 16
@@ -169,7 +169,7 @@ fn fields_by_slot(segments: [Segment], slots: Slots, first_field: Int) -> List<u
   step_count = segments.sum(segment => segment.step_count)
   parallel.fold(
     segments.size,
-    (step_count / (steps_per_word * slots.count + 1)).clamp(1, max_parts),
+    (step_count / (steps_per_word * slots.count + 1)).clamp(1, max_shares_of_pass),
     List<u64>(),
     (edit touched, at) => {
       touched.grow_to(slots.count, 0)

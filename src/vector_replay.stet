@@ -7,7 +7,7 @@ import ./probes { FieldProbes, Probes, later_spans_change_nothing }
 import ./replay_rules {
   Batch, Scene, index_reads_add_up, index_reads_below, line_of, no_steps_yet, step_is_added, sweep,
 }
-import ./routines { Addresses, Routine, Routines, Span, everywhere, routine_touches }
+import ./routines { Region, Routine, Routines, Span, everywhere, routine_touches }
 import ./vectors { Vector, bits_of, compare, permute }
 import ./segment { Actions, Segment, ThreadId }
 import ./vector_cache {
@@ -32,7 +32,7 @@ pub fn VectorReplay.of(
   placed: Layout,
   geometry: Geometry,
   thread_count: Size,
-  only: Addresses,
+  only: Region,
 ) -> VectorReplay? {
   claim if result is some(made) {
     made.caches.touches == []
@@ -146,11 +146,11 @@ pub fn VectorReplay.run(
       edit @queue,
       edit queued,
       proof_only(@caches.real_threads),
-      proof_only(if whole is some(batch) { some(batch.part(next, actions.size)) } else { none }),
+      proof_only(if whole is some(batch) { some(batch.between(next, actions.size)) } else { none }),
     )
     proof if whole is some(batch) {
       replay_rules.history_is_kept(
-        batch.part(next, actions.size),
+        batch.between(next, actions.size),
         @caches.touches,
         waiting,
         decoded(@queue[..queued], @caches.line_shift),

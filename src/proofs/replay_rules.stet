@@ -71,7 +71,7 @@ pub proof fn index_reads_add_up(scene: Scene, segment: Segment, id: Int) {
 // Some steps of a segment, for a replay that leaves nothing out.
 pub spec data Batch { scene: Scene, actions: Actions, steps: [Step] }
 
-pub spec fn Batch.part(self, from: Int, to: Int) -> Batch {
+pub spec fn Batch.between(self, from: Int, to: Int) -> Batch {
   Batch { ..self, steps: if 0 <= from <= to <= @steps.size { @steps[from..to] } else { [] } }
 }
 
@@ -148,7 +148,7 @@ pub proof fn steps_are_added(
 ) {
   require at <= end <= batch.steps.size,
     batch.leads(start, before, at),
-    batch.part(at, end).leads(before, after, count)
+    batch.between(at, end).leads(before, after, count)
   claim batch.leads(start, after, at + count)
 
   (earlier, later) = (batch.steps[..at], batch.steps[at..end][..count])

@@ -8,8 +8,8 @@ spec fn TracedArray.are_visits(self, visits: [Visit], address: Int, size: Int, e
     base = @start + visit.instance * @stride
     visit.instance < end
       and @is_touched(visit.instance, address, size)
-      and base + visit.window.from == max(base, address)
-      and base + visit.window.to == min(base + @stride, address + size)
+      and base + visit.range.from == max(base, address)
+      and base + visit.range.to == min(base + @stride, address + size)
       and every earlier in 0..at { visits[earlier].instance < visit.instance }
   })
     and every instance in 0..end {
@@ -26,18 +26,18 @@ spec fn TracedArray.is_touched(self, instance: Int, address: Int, size: Int) -> 
   }
 }
 
-// They go, in order, to just those fields below `end` that the window overlaps. Each has just the
+// They go, in order, to just those fields below `end` that the range overlaps. Each has just the
 // bytes that are in both.
-spec fn TracedArray.are_accesses(self, accesses: [Access], window: Window, end: Int) -> Bool {
+spec fn TracedArray.are_accesses(self, accesses: [Access], range: ByteRange, end: Int) -> Bool {
   (every at, access in accesses {
     access.field < end
       and @fields.get(access.field) is some(field)
-      and field.from + access.piece.offset == max(field.from, window.from)
-      and field.from + access.piece.offset + access.piece.size == min(field.to, window.to)
+      and field.from + access.piece.offset == max(field.from, range.from)
+      and field.from + access.piece.offset + access.piece.size == min(field.to, range.to)
       and every earlier in 0..at { accesses[earlier].field < access.field }
   })
     and every id, field in @fields {
-      if id < end and field.from < window.to and window.from < field.to {
+      if id < end and field.from < range.to and range.from < field.to {
         any access in accesses { access.field == id }
       }
     }
@@ -57,7 +57,7 @@ pub proof fn replays_just_the_traced_bytes(
 ) {
   require array.are_visits(visits, address, size, array.count), accesses.size == visits.size
   require every at, visit in visits {
-    array.are_accesses(accesses[at], visit.window, array.fields.size)
+    array.are_accesses(accesses[at], visit.range, array.fields.size)
   }
 
   require instance < array.count, id < array.fields.size
