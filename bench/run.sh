@@ -1,5 +1,5 @@
 #!/bin/sh
-# Runs the load in TICKET.md: a search, and then a replay of the division that it prints.
+# Runs a search on connection.h and a trace of it, and then replays the division that it prints.
 #
 #     awk -f bench/trace.awk > tmp/load
 #     time bench/run.sh tmp/main tmp/load

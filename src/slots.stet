@@ -8,6 +8,10 @@ import ./segment { Segment }
 const steps_per_dense_instance = 4
 const low_instances = 4096
 
+// The segments are searched in this many shares, side by side. There are few, since each share
+// fills a map of its own, and those then have to be merged.
+const max_shares = 4
+
 // Which of 64 neighboring instances appear, and how many appear before them.
 data Block { present: u64 = 0, before: Size = 0 }
 
@@ -34,7 +38,7 @@ pub fn Slots.new(segments: [Segment], step_count: Size, instance_count: Size) ->
 fn find_blocks(segments: [Segment]) -> Map<u32, Block> {
   parallel.fold(
     segments.size,
-    4,
+    max_shares,
     Map<u32, Block>(),
     (edit blocks, at) => segments[at].all_steps(step => {
       blocks.get_or_insert(step.instance / 64, Block {}).present |= bit_of(step.instance)
