@@ -16,7 +16,7 @@ None.
 
 ## Other rules
 The advice:
-- Only a rare part is recommended behind an index. A part is rare if at least one of the instances in the trace touches it, and at most a quarter of them do.
+- A part counts as rare if at least one of the instances in the trace touches it, and at most a quarter of them do.
 - Touching any byte of a field counts as touching the field, for rivals, rare parts and the printed reads and writes.
 - The same input and options always give the same report, on any number of cores. A trace's spacing, comments and line ends don't change it.
 - Of two divisions that cost the search the same, it prefers the one with fewer parts and indexes. So an untouched field may sit in a cold part, or serve as its padding.

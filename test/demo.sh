@@ -11,6 +11,12 @@ search_and_replay() {
   diff searched replayed
 }
 
+# README.md's first run.
+echo 'struct Ship { float x; char name[120]; float y; };' > ship.h
+seq -f '%g main r x y' 0 999 > ship.trace
+"$PROGRAM" ship.h ship.trace > searched
+sed -n '/^    Record: Ship/,/^    Division:/{s/^    //;p;}' "$demo/../README.md" | diff searched -
+
 search_and_replay
 grep -q '^Recommended: this division costs 81.1% less' searched
 grep -q '^Division: .*| last_hit_time last_hit_by bounces @position |' searched
