@@ -5,7 +5,7 @@
 // 2. Otherwise, search within the limit.
 // 3. Then look for better orders of the fields in what that found.
 //
-// Each stage runs for the user's cache, and then for a smaller stand-in if that cache is large.
+// The stages run for the user's cache, and also for a smaller stand-in if that cache is large.
 // Either way, `advice` replays the proposals with the user's cache, and takes the first of any that
 // cost the same. So their order here decides ties: the user's own cache wins over the stand-in,
 // and for each cache, the usual order of fields wins over another, which may add padding.
