@@ -69,12 +69,7 @@ fn propose_unlimited(searches: [Search]) -> List<List<Division>> {
   claim every Search.propose returned found { result.has(found) }
 
   var unlimited = List<List<Division>>()
-  for at, searching in searches {
-    invariant unlimited.size == at and (at == 0 or Search.propose called)
-    invariant every Search.propose returned found { unlimited.has(found) }
-
-    unlimited.push(searching.propose())
-  }
+  for searching in searches { unlimited.push(searching.propose()) }
 
   unlimited
 }
