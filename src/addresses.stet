@@ -37,7 +37,7 @@ pub inline fn is_message(line: [u8]) -> Bool {
 }
 
 // Takes a line that isn't a comment, without its indent.
-pub fn parse_line(line: [u8]) -> AddressLine {
+pub inline fn parse_line(line: [u8]) -> AddressLine {
   var words = line.words()
   (some(first), some(second), third, none) =
     (words.next(), words.next(), words.next(), words.next()) else fail Mistake.bad_words
